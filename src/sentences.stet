@@ -1,0 +1,130 @@
+// Where paragraphs and sentences end, and when two sentences are the same.
+//
+// A line can be wrapped at a space, beside a dash, after a hyphen that the wrapping added, or
+// between two Chinese or Japanese characters. So nothing here tells a line break from a space, or
+// needs a space between two sentences.
+import unicode
+
+const line_breaks = ascii_set("\r\n")
+const never_a_stop = ascii_set_where(c => c is not '.' | '!' | '?')
+
+const titles: List<Text> = [
+  "Mr", "Mrs", "Ms", "Mx", "Dr", "Prof", "St", "Mt", "Rev", "Capt", "Col", "Gen", "Lt", "Sgt", "vs",
+]
+
+pub fn is_in_word(c: Char) -> Bool { unicode.is_letter(c) or unicode.is_digit(c) }
+
+fn is_stop(c: Char) -> Bool { c is '.' | '!' | '?' | '…' | '。' | '！' | '？' | '؟' | '।' }
+fn always_closes(c: Char) -> Bool { c is ')' | ']' | '”' | '」' | '』' | '）' }
+fn may_close(c: Char) -> Bool { c is '"' | '\'' | '’' | '»' | '*' | '_' }
+
+// Whether wrapping a line can add this character or take it away: white space, a hyphen, a soft
+// hyphen or a zero-width space.
+fn comes_with_wrapping(c: Char) -> Bool {
+  c.is_space() or c is '-' | '\u{2010}' | '\u{ad}' | '\u{200b}'
+}
+
+// Splits the text at its blank lines.
+pub fn paragraphs(text: Str) -> List<Str> {
+  var found = List<Str>(), start: Size = 0, at: Size = 0
+  while at < text.size {
+    end = at + text[at..].find_in_or_end(line_breaks)
+    next = if text[end..].starts_with("\r\n") { end + 2 } else { min(end + 1, text.size) }
+    if unicode.trim(text[at..end]).is_empty() {
+      if start < at { found.push(text[start..at]) }
+      start = next
+    }
+
+    at = next
+  }
+
+  if start < text.size { found.push(text[start..]) }
+  found
+}
+
+// Splits off what comes before the first letter or digit.
+pub fn split_at_word(text: Str) -> (Str, Str) {
+  unicode.split_prefix_where(text, c => not is_in_word(c))
+}
+
+// Splits the first sentence from the rest of its paragraph.
+pub fn split_first(paragraph: Str) -> (Str, Str) {
+  claim result.0.bytes + result.1.bytes == paragraph.bytes
+
+  end = first_end(paragraph)
+  (paragraph[..end], paragraph[end..])
+}
+
+fn first_end(paragraph: Str) -> Size {
+  var at = split_at_word(paragraph).0.size
+  loop {
+    at = paragraph.skip(at, never_a_stop)
+    (c, size) = paragraph.decode_char(at) else return paragraph.size
+    if not is_stop(c) {
+      at += size
+      continue
+    }
+
+    (gap, following) = split_at_word(paragraph[at..])
+    if following.is_empty() { return paragraph.size }
+    if is_boundary(paragraph[..at], gap, following) { return at + closing_size(gap) }
+    at += gap.size
+  }
+}
+
+// Whether a sentence ends in this gap between two words, which begins with a stop.
+fn is_boundary(preceding: Str, gap: Str, following: Str) -> Bool {
+  if starts_with_lowercase(following) or gap.bytes.any(c => c is ',' | ';' | ':') { return false }
+  if gap == "." and following[0].is_digit() { return false }
+  closing = gap[..closing_size(gap)]
+  not (closing == "." and ends_with_abbreviation(preceding))
+}
+
+pub fn starts_with_lowercase(text: Str) -> Bool {
+  text.decode_char(0) is some((first, _)) and unicode.is_lower(first)
+}
+
+fn ends_with_abbreviation(text: Str) -> Bool {
+  (rest, word) = unicode.split_suffix_where(text, is_in_word)
+  is_initial = word.char_count() == 1
+    and word.chars.all(unicode.is_upper)
+    and word != "I"
+    and not ends_inside_contraction(rest)
+  is_initial or titles.any(title => title == word) or text.ends_with("e.g") or text.ends_with("i.e")
+}
+
+// As after the N and the apostrophe of DON'T.
+fn ends_inside_contraction(text: Str) -> Bool {
+  stem = text.strip_suffix("'") else text.strip_suffix("’") else return false
+  not unicode.split_suffix_where(stem, is_in_word).1.is_empty()
+}
+
+// Returns how much of a gap belongs to the sentence before it: the stops, and the quotes and
+// brackets that close after them. A straight quote after a space opens the next sentence.
+fn closing_size(gap: Str) -> Size {
+  var end: Size = 0
+  for (at, c) in unicode.char_indices(gap) {
+    if is_stop(c) or always_closes(c) or (may_close(c) and at == end) {
+      end = at + c.utf8_size()
+    } else if not c.is_space() {
+      break
+    }
+  }
+
+  end
+}
+
+// Two sentences match when their keys are equal. Spaces and hyphens are left out altogether, as
+// nothing in a wrapped text says whether "re-" and "cover" were "recover" or "re-cover".
+pub fn key(sentence: Str) -> Text {
+  var kept = ""
+  kept.reserve(sentence.size)
+  for c in sentence.chars {
+    if not comes_with_wrapping(c) { kept.push_char(c) }
+  }
+
+  kept
+}
+
+// Puts a sentence on one line, for showing it.
+pub fn unwrapped(sentence: Str) -> Text { unicode.words(sentence).join(" ") }

@@ -1,0 +1,51 @@
+// Returns a paragraph's sentences with a bar between them.
+fn marked(paragraph: Str) -> Text {
+  var found = List<Text>(), rest = paragraph
+  while not rest.is_empty() {
+    (sentence, following) = split_first(rest)
+    found.push(unwrapped(sentence))
+    rest = following
+  }
+
+  found.join("|")
+}
+
+test "where sentences end" {
+  expected = each(
+    "One.|Two!|Three?|No stop",
+    `"Go home."|He went.|"Why?" she asked.|'No.'|(Never.)|Then.`,
+    "“Go.”|“No!”|’Tis late.",
+    "Mr. Hale met Dr. J. R. Orr.|So did I.|DON'T.|Ask 'J. Orr'.",
+    "It cost 3.50 in 1990.|12 came, e.g. Ann, etc., Bob.",
+    "...And so . . .|Wait… no.|What?!|Élan. été",
+    "*Run.*|_Now._|Go. * * *",
+    "他走了。|「好。」|她笑了！",
+  )
+  expect marked(expected.replace("|", " ")) == expected
+  expect marked(expected.replace("|", "\n").replace(" ", "\r\n  ")) == expected
+}
+
+test "sentences need no space between them" {
+  expect marked("他走了。「好。\n」她笑了！") == "他走了。|「好。 」|她笑了！"
+  expect marked(`"Stop!"—He ran.`) == `"Stop!"|—He ran.`
+}
+
+test "a blank line ends a paragraph, however lines end" {
+  line_end = each("\n", "\r\n", "\r")
+  text = "\n a\nb\n \t\u{a0}\nc\n\n\nd".replace("\n", line_end)
+  expect paragraphs(text).map(unwrapped) == ["a b", "c", "d"]
+  expect paragraphs("").is_empty()
+}
+
+test "a key ignores what wrapping does" {
+  expect key("A well-known\texample—here.") == key(" A well-\nknown exam-\r\n  ple—\nhere.\n")
+  expect key("No\u{a0}hy\u{ad}phen.") == key("No hyphen.")
+}
+
+test "a key keeps letters, case and punctuation" {
+  expect key("He ran.") != key(each("He run.", "he ran.", "He ran!", "He, ran.", "Hé ran."))
+}
+
+test "any text is split to its end" (paragraph: Text) {
+  expect paragraph.is_empty() or not split_first(paragraph).0.is_empty()
+}
