@@ -10,17 +10,22 @@ type Command =
   | compare(old_draft: cli.File, new_draft: cli.File, Options)  // count the surviving sentences
 
 data Options {
+  chapters: List<Text>,     // count within the chapters whose headings have these words
   passages: List<Passage>,  // count within these sentences of the new draft
 }
 
 Command is cli.Cli
-Options is cli.Cli { passages as "-p --passage FIRST-LAST" }
+
+Options is cli.Cli {
+  chapters as "-c --chapter WORDS", passages as "-p --passage FIRST-LAST"
+}
 
 fn run(command: Command) -> Text {
   match command {
     :compare(old_draft, new_draft, options) => {
       (before, after) = (io.read_text(old_draft.path()), io.read_text(new_draft.path()))
-      report.answer(Draft(before), Draft(after), Questions { passages: options.passages })
+      questions = Questions { chapters: options.chapters, passages: options.passages }
+      report.answer(Draft(before), Draft(after), questions)
     }
   }
 }

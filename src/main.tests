@@ -33,6 +33,45 @@ test "counts for the whole draft and for passages" with scenarios {
   })
 }
 
+const old_book = "Chapter 1\n\nAnn woke. She left.\n\nChapter 2\n\nBo waited. He slept. It rained."
+const new_book = """
+  Prologue
+
+  All new.
+
+  Chapter 1
+
+  Bo waited. He slept. It rained.
+
+  Chapter 2: A Title That Goes On for Much Too Long
+
+  Ann woke. She left.
+  """
+
+test "every chapter is counted unless something else is asked" with scenarios {
+  with_drafts(old_book, new_book, () => {
+    expect run_command("compare old new") == printed("""
+      The old draft has 5 sentences, and the new one has 7.
+
+      Stretch                               Sentences  Length  Survived  Share
+      Whole draft                                 1-7       7         3    42%
+      Prologue                                    1-1       1         0     0%
+      Chapter 1                                   2-4       3         3   100%
+      Chapter 2: A Title That Goes On for…        5-7       3         2    66%
+      """)
+    expect run_command("compare old new --chapter 1 -c prologue") == printed("""
+      The old draft has 5 sentences, and the new one has 7.
+
+      Stretch      Sentences  Length  Survived  Share
+      Whole draft        1-7       7         3    42%
+      Chapter 1          2-4       3         3   100%
+      Prologue           1-1       1         0     0%
+      """)
+    expect run_command("compare old new -c 3")
+      == refused(1, `no chapter of the new draft has "3" in its heading`)
+  })
+}
+
 test "either draft may be empty" with scenarios {
   with_drafts("One.", "", () => {
     expect run_command("compare old new") == printed("""

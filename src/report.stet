@@ -1,8 +1,10 @@
 // The questions that can be asked about two drafts, and the table that answers them.
 import unicode
 import ./alignment { Alignment, Stretch }
-import ./draft { Draft }
+import ./draft { Chapter, Draft }
 import ./plain
+
+const heading_columns = 36
 
 // Sentences as a user numbers them: from 1, and including the last.
 pub data Passage { first: Int, last: Int } where 1 <= first <= last
@@ -22,14 +24,16 @@ pub Passage is FromText {
   }
 }
 
-pub data Questions { passages: List<Passage> = [] }
+// If nothing is asked, the answer has every chapter.
+pub data Questions { chapters: List<Text> = [], passages: List<Passage> = [] }
 
-pub type Refusal = too_many_sentences | past_the_end(Passage, sentences: Size)
+pub type Refusal = too_many_sentences | no_chapter(Text) | past_the_end(Passage, sentences: Size)
 
 Refusal is Shown {
   fn text(self) -> Text {
     match self {
       :too_many_sentences => "the new draft has more than {counted(plain.max_sentences)}"
+      :no_chapter(name) => "no chapter of the new draft has \"{name}\" in its heading"
       :past_the_end(passage, sentences) =>
         "there's no passage {passage}: the new draft has {counted(sentences)}"
     }
@@ -43,6 +47,10 @@ pub fn answer(before: Draft, after: Draft, questions: Questions) -> Text {
   var rows: List<Row> = [
     Row { label: "Whole draft", stretch: Stretch { start: 0, end: after.size() } },
   ]
+  for chapter in chosen_chapters(after, questions) {
+    rows.push(Row { label: shortened(chapter.heading), stretch: chapter.stretch })
+  }
+
   for passage in questions.passages {
     rows.push(Row { label: "Passage", stretch: passage.within(after.size()) })
   }
@@ -51,6 +59,15 @@ pub fn answer(before: Draft, after: Draft, questions: Questions) -> Text {
   alignment = Alignment(old_keys.map(key => key[..]), new_keys.map(key => key[..]))
   sizes = "The old draft has {counted(before.size())}, and the new one has {after.size()}."
   "{sizes}\n\n{table_of(rows, alignment)}"
+}
+
+fn chosen_chapters(draft: Draft, questions: Questions) -> List<Chapter> {
+  if questions == Questions {} { return draft.chapters }
+  questions.chapters.flat_map(name => {
+    named = draft.chapters.filter(chapter => chapter.is_named(name))
+    if named.is_empty() { fail Refusal.no_chapter(name) }
+    named
+  })
 }
 
 fn Passage.within(self, sentences: Size) -> Stretch {
@@ -74,5 +91,7 @@ fn table_of(rows: [Row], alignment: Alignment) -> Text {
 
   unicode.format_table(cells, [:left, :right, :right, :right, :right])
 }
+
+fn shortened(heading: Str) -> Text { unicode.truncate(heading, heading_columns) }
 
 fn counted(sentences: Int) -> Text { sentences.with_noun("sentence", "sentences") }

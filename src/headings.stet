@@ -1,0 +1,61 @@
+// Recognizes the marker that begins a chapter, such as "Chapter Twenty-One:" or "## Prologue".
+//
+// It goes by words and never by lines, since wrapping can put any word at the start of a line.
+import unicode
+import ./sentences
+
+const units = "one two three four five six seven eight nine"
+const teens = "ten eleven twelve thirteen fourteen fifteen sixteen seventeen eighteen nineteen"
+const tens = "twenty thirty forty fifty sixty seventy eighty ninety"
+
+// If a chapter begins where this sentence does, returns what follows its marker.
+pub fn after_marker(text: Str, starts_paragraph: Bool) -> Str? {
+  if starts_paragraph and after_hashes(text) is some(title) { return after_name(title) else title }
+  after_name(text)
+}
+
+fn after_hashes(text: Str) -> Str? {
+  (hashes, rest) = unicode.split_prefix_where(skip(text, c => c.is_space()), c => c == '#')
+  (following, _) = try rest.decode_char(0)
+  if not hashes.is_empty() and following.is_space() { rest } else { none }
+}
+
+fn after_name(text: Str) -> Str? {
+  (name, after_word) = split_word(skip(text, c => c.is_space() or is_emphasis(c)))
+  if is_one_of(name, "prologue epilogue") { return after_separator(after_word) }
+  if not is_one_of(name, "chapter") { return none }
+
+  (number, rest) = split_word(skip(after_word, c => c.is_space()))
+  if is_one_of(number, tens) {
+    (unit, after_unit) = split_word(skip(rest, c => c.is_space() or c == '-'))
+    if is_one_of(unit, units) and after_separator(after_unit) is some(title) { return title }
+  }
+
+  if is_number(number) { after_separator(rest) } else { none }
+}
+
+// Passes over the punctuation that ends a marker. Returns none if the sentence goes on instead, as
+// in "Chapter 3 was dull".
+fn after_separator(text: Str) -> Str? {
+  (gap, following) = sentences.split_at_word(text)
+  if gap.starts_with(",") or sentences.starts_with_lowercase(following) { return none }
+  ending = skip(text, c => is_emphasis(c) or c is '.' | ':')
+  skip(ending, c => c.is_space() or c is '-' | '–' | '—')
+}
+
+fn is_number(word: Str) -> Bool {
+  is_numeral = word.bytes.all(c => c.is_digit()) or word.bytes.all(c => "IVXLC".has(c))
+  is_spelled = is_one_of(word, units) or is_one_of(word, teens) or is_one_of(word, tens)
+  (is_numeral and not word.is_empty()) or is_spelled
+}
+
+fn is_one_of(word: Str, choices: Str) -> Bool {
+  choices.words().any(choice => choice.equals_no_case_ascii(word))
+}
+
+fn is_emphasis(c: Char) -> Bool { c is '*' | '_' }
+fn split_word(text: Str) -> (Str, Str) { unicode.split_prefix_where(text, sentences.is_in_word) }
+
+fn skip(text: Str, is_skipped: fn(Char) -> Bool) -> Str {
+  unicode.split_prefix_where(text, is_skipped).1
+}

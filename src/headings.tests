@@ -1,0 +1,19 @@
+test after_marker {
+  "Chapter 1", true                        => ""
+  " CHAPTER XIV. The Storm", true          => "The Storm"
+  "Chapter\nTwelve\nIt was dark.", false   => "It was dark."
+  "Chapter Twenty-\none — Home", true      => "Home"
+  "Chapter Twenty\nOne day he left.", true => "One day he left."
+  "**Chapter 2:** Away", true              => "Away"
+  "Prologue", true                         => ""
+  "## Epilogue: Later", true               => "Later"
+  "# The Storm", true                      => " The Storm"
+  "# The Storm", false                     => none
+  "#1 fan", true                           => none
+  "Chapter 3 was dull.", true              => none
+  "Chapter 3, Ann said, was dull.", true   => none
+  "Chapter 3's end was dull.", true        => none
+  "Chapter Meetings Begin", true           => none
+  "Chapter", true                          => none
+  "Prologues Bore Me", true                => none
+}
