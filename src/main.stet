@@ -3,7 +3,7 @@ import cli
 import io
 import system
 import ./draft { Draft }
-import ./report { Passage, Questions, Refusal }
+import ./report { Length, Passage, Questions, Refusal }
 
 // Says how much of an old draft survives, in order, within any stretch of the new one.
 type Command =
@@ -12,19 +12,27 @@ type Command =
 data Options {
   chapters: List<Text>,     // count within the chapters whose headings have these words
   passages: List<Passage>,  // count within these sentences of the new draft
+  lengths: List<Length>,    // find the most heavily rewritten stretch of this many sentences
 }
 
 Command is cli.Cli
 
 Options is cli.Cli {
-  chapters as "-c --chapter WORDS", passages as "-p --passage FIRST-LAST"
+  chapters as "-c --chapter WORDS",
+  passages as "-p --passage FIRST-LAST",
+  lengths as "-r --rewritten LENGTH"
 }
 
 fn run(command: Command) -> Text {
   match command {
     :compare(old_draft, new_draft, options) => {
       (before, after) = (io.read_text(old_draft.path()), io.read_text(new_draft.path()))
-      questions = Questions { chapters: options.chapters, passages: options.passages }
+      questions = Questions {
+        chapters: options.chapters,
+        passages: options.passages,
+        lengths: options.lengths,
+      }
+
       report.answer(Draft(before), Draft(after), questions)
     }
   }

@@ -72,6 +72,35 @@ test "every chapter is counted unless something else is asked" with scenarios {
   })
 }
 
+test "the most rewritten stretch is shown by its first and last sentences" with scenarios {
+  with_drafts(old_book, new_book, () => {
+    expect run_command("compare old new --rewritten 3") == printed("""
+      The old draft has 5 sentences, and the new one has 7.
+
+      Stretch         Sentences  Length  Survived  Share
+      Whole draft           1-7       7         3    42%
+      Most rewritten        4-6       3         1    33%
+
+      The most rewritten stretch of 3 sentences
+        from 4 (Chapter 1): It rained.
+        to 6 (Chapter 2: A Title That Goes On for…): Ann woke.
+      """)
+    expect run_command("compare old new -r 7").stdout.contains("Most rewritten        1-7")
+    expect run_command("compare old new -r 8")
+      == refused(1, "there's no stretch of 8 sentences: the new draft has 7")
+    expect run_command("compare old new -r 0").exit_code == 2
+  })
+}
+
+test "a draft can't send escape codes to the terminal" with scenarios {
+  with_drafts("", "# Red\u{1b}[31m\n\nBell\u{7}.", () => {
+    output = run_command("compare old new -c red -r 2").stdout
+    expect output.contains("Bell")
+      and not output.contains("\u{1b}")
+      and not output.contains("\u{7}")
+  })
+}
+
 test "either draft may be empty" with scenarios {
   with_drafts("One.", "", () => {
     expect run_command("compare old new") == printed("""

@@ -1,10 +1,13 @@
 // The questions that can be asked about two drafts, and the table that answers them.
+import printf
 import unicode
 import ./alignment { Alignment, Stretch }
 import ./draft { Chapter, Draft }
 import ./plain
+import ./sentences
 
 const heading_columns = 36
+const excerpt_columns = 60
 
 // Sentences as a user numbers them: from 1, and including the last.
 pub data Passage { first: Int, last: Int } where 1 <= first <= last
@@ -24,18 +27,31 @@ pub Passage is FromText {
   }
 }
 
-// If nothing is asked, the answer has every chapter.
-pub data Questions { chapters: List<Text> = [], passages: List<Passage> = [] }
+// The length of a most rewritten stretch, in sentences.
+pub type Length = Int where it >= 1, "must be at least 1"
 
-pub type Refusal = too_many_sentences | no_chapter(Text) | past_the_end(Passage, sentences: Size)
+// If nothing is asked, the answer has every chapter.
+pub data Questions {
+  chapters: List<Text> = [],
+  passages: List<Passage> = [],
+  lengths: List<Length> = [],
+}
+
+pub type Refusal =
+  | too_many_sentences
+  | no_chapter(Text)
+  | past_the_end(Passage, draft_size: Size)
+  | too_long(Length, draft_size: Size)
 
 Refusal is Shown {
   fn text(self) -> Text {
     match self {
       :too_many_sentences => "the new draft has more than {counted(plain.max_sentences)}"
       :no_chapter(name) => "no chapter of the new draft has \"{name}\" in its heading"
-      :past_the_end(passage, sentences) =>
-        "there's no passage {passage}: the new draft has {counted(sentences)}"
+      :past_the_end(passage, draft_size) =>
+        "there's no passage {passage}: the new draft has {counted(draft_size)}"
+      :too_long(length, draft_size) =>
+        "there's no stretch of {counted(length)}: the new draft has {draft_size}"
     }
   }
 }
@@ -55,10 +71,26 @@ pub fn answer(before: Draft, after: Draft, questions: Questions) -> Text {
     rows.push(Row { label: "Passage", stretch: passage.within(after.size()) })
   }
 
-  (old_keys, new_keys) = (before.keys(), after.keys())
-  alignment = Alignment(old_keys.map(key => key[..]), new_keys.map(key => key[..]))
+  for length in questions.lengths {
+    if length > after.size() { fail Refusal.too_long(length, after.size()) }
+  }
+
+  alignment = align(before, after)
+  var excerpts = ""
+  for length in questions.lengths {
+    stretch = alignment.most_rewritten(length)
+    rows.push(Row { label: "Most rewritten", stretch })
+    excerpts.add("\nThe most rewritten stretch of {counted(length)}\n")
+    excerpts.add("  from {excerpt(after, stretch.start)}\n  to {excerpt(after, stretch.end - 1)}\n")
+  }
+
   sizes = "The old draft has {counted(before.size())}, and the new one has {after.size()}."
-  "{sizes}\n\n{table_of(rows, alignment)}"
+  "{sizes}\n\n{table_of(rows, alignment)}{excerpts}"
+}
+
+fn align(before: Draft, after: Draft) -> Alignment {
+  (old_keys, new_keys) = (before.keys(), after.keys())
+  Alignment(old_keys.map(key => key[..]), new_keys.map(key => key[..]))
 }
 
 fn chosen_chapters(draft: Draft, questions: Questions) -> List<Chapter> {
@@ -70,11 +102,11 @@ fn chosen_chapters(draft: Draft, questions: Questions) -> List<Chapter> {
   })
 }
 
-fn Passage.within(self, sentences: Size) -> Stretch {
-  claim fails == (@last > sentences)
+fn Passage.within(self, draft_size: Size) -> Stretch {
+  claim fails == (@last > draft_size)
   claim if succeeds { result.start + 1 == @first and result.end == @last }
 
-  if @last > sentences { fail Refusal.past_the_end(self, sentences) }
+  if @last > draft_size { fail Refusal.past_the_end(self, draft_size) }
   Stretch { start: @first - 1, end: @last }
 }
 
@@ -92,6 +124,14 @@ fn table_of(rows: [Row], alignment: Alignment) -> Text {
   unicode.format_table(cells, [:left, :right, :right, :right, :right])
 }
 
+// Gives a sentence's number, chapter and first words, so that a reader can find it.
+fn excerpt(draft: Draft, at: Size) -> Text {
+  chapter = draft.chapters.first_where(it => at < it.stretch.end)
+  place = if chapter is some(found) { " ({shortened(found.heading)})" } else { "" }
+  opening = unicode.truncate(sentences.unwrapped(draft.sentences[at]), excerpt_columns)
+  printf.replace_control_chars("{at + 1}{place}: {opening}")
+}
+
 fn shortened(heading: Str) -> Text { unicode.truncate(heading, heading_columns) }
 
-fn counted(sentences: Int) -> Text { sentences.with_noun("sentence", "sentences") }
+fn counted(count: Int) -> Text { count.with_noun("sentence", "sentences") }
