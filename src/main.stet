@@ -8,6 +8,7 @@ import ./report { Length, Passage, Questions, Refusal }
 // Says how much of an old draft survives, in order, within any stretch of the new one.
 type Command =
   | compare(old_draft: cli.File, new_draft: cli.File, Options)  // count the surviving sentences
+  | sentences(draft: cli.File)  // list a draft's sentences by number
 
 data Options {
   chapters: List<Text>,     // count within the chapters whose headings have these words
@@ -34,6 +35,10 @@ fn run(command: Command) -> Text {
       }
 
       report.answer(Draft(before), Draft(after), questions)
+    }
+    :sentences(file) => {
+      text = io.read_text(file.path())
+      report.listing(Draft(text))
     }
   }
 }

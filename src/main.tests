@@ -94,10 +94,28 @@ test "the most rewritten stretch is shown by its first and last sentences" with 
 
 test "a draft can't send escape codes to the terminal" with scenarios {
   with_drafts("", "# Red\u{1b}[31m\n\nBell\u{7}.", () => {
-    output = run_command("compare old new -c red -r 2").stdout
+    output = run_command("compare old new -c red -r 2").stdout + run_command("sentences new").stdout
     expect output.contains("Bell")
       and not output.contains("\u{1b}")
       and not output.contains("\u{7}")
+  })
+}
+
+test "sentences are listed with the numbers that passages use" with scenarios {
+  with_drafts("", new_book, () => {
+    expect run_command("sentences old") == CommandResult {}
+    expect run_command("sentences new") == printed("""
+      [Prologue]
+      1  All new.
+      [Chapter 1]
+      2  Bo waited.
+      3  He slept.
+      4  It rained.
+      [Chapter 2: A Title That Goes On for Much Too Long]
+      5  A Title That Goes On for Much Too Long
+      6  Ann woke.
+      7  She left.
+      """)
   })
 }
 

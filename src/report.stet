@@ -124,6 +124,23 @@ fn table_of(rows: [Row], alignment: Alignment) -> Text {
   unicode.format_table(cells, [:left, :right, :right, :right, :right])
 }
 
+// Lists a draft's sentences by number, so that a reader can choose a passage.
+pub fn listing(draft: Draft) -> Text {
+  headings = Map.of(draft.chapters, chapter => (chapter.stretch.start, chapter.heading[..]))
+  width = "{draft.size()}".size
+  var lines = ""
+  for at, sentence in draft.sentences {
+    if headings.get(at) is some(heading) {
+      lines.add("[{printf.replace_control_chars(heading)}]\n")
+    }
+
+    number = "{at + 1}".pad_start(width)
+    lines.add("{number}  {printf.replace_control_chars(sentences.unwrapped(sentence))}\n")
+  }
+
+  lines
+}
+
 // Gives a sentence's number, chapter and first words, so that a reader can find it.
 fn excerpt(draft: Draft, at: Size) -> Text {
   chapter = draft.chapters.first_where(it => at < it.stretch.end)
