@@ -151,4 +151,7 @@ fn excerpt(draft: Draft, at: Size) -> Text {
 
 fn shortened(heading: Str) -> Text { unicode.truncate(heading, heading_columns) }
 
-fn counted(count: Int) -> Text { count.with_noun("sentence", "sentences") }
+// It has no commas, like the numbers in the table and the ones that --passage takes.
+fn counted(count: Int) -> Text {
+  if count == 1 { "1 sentence" } else { "{count} sentences" }
+}

@@ -71,6 +71,7 @@ began = time.monotonic()
 output = subprocess.run(command, check=True, capture_output=True, encoding="utf-8").stdout
 print(f"{len(new)} sentences took {time.monotonic() - began:.3f} s")
 
+assert output.startswith(f"The old draft has {len(old)} sentences,"), output
 rows = [line.split()[-4:-1] for line in output.split("\n\n")[1].splitlines()[1:]]
 expected = [
     [f"{start + 1}-{end}", str(end - start), str(compare_directly(old, new[start:end]))]
