@@ -4,6 +4,8 @@ import ./alignment { Stretch }
 import ./headings
 import ./sentences
 
+const hashes_and_spaces = ascii_set("# ")
+
 pub data Chapter { heading: Text, stretch: Stretch }
 
 // A chapter's marker isn't a sentence, so renumbering chapters changes no count. Its title is one.
@@ -40,7 +42,7 @@ fn has_word(text: Str) -> Bool { not sentences.split_at_word(text).1.is_empty() 
 fn heading_text(from_marker: Str, following: Str) -> Text {
   is_title = headings.after_marker(following, false) is none
   rest = if is_title { sentences.split_first(following).1 } else { following }
-  sentences.unwrapped(from_marker[..from_marker.size - rest.size]).trim_chars(ascii_set("# "))
+  sentences.unwrapped(from_marker[..from_marker.size - rest.size]).trim_chars(hashes_and_spaces)
 }
 
 fn chapters_of(starts: [Heading], size: Size) -> List<Chapter> {
