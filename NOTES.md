@@ -3,6 +3,12 @@
 ## Open questions
 - **Is a blank line part of line wrapping?** Taken as no: it ends a paragraph, and so a sentence.
   A draft with a blank line after every line is therefore split at every line.
+- **Is cutting a word at any letter, with no hyphen, line wrapping?** Taken as no. Sentences still
+  match across such a cut, but one that lands in an abbreviation, a number or a chapter marker, or
+  between a full stop and a straight quote, can move the end of a sentence.
+- **Should the permutation be saved between runs?** Taken as no, since a novel is combed in
+  milliseconds. One run answers any number of questions from it. It keeps only what stretches of the
+  new draft need, so all the strands that enter from the old draft's side share the number 0.
 - **Is a stretch compared with all of the old draft?** Taken as yes. A chapter that was only moved
   survives whole, so the chapters' counts can add up to more than the whole draft's.
 - **What is a stretch's length measured in?** Taken as sentences of the new draft.
@@ -17,3 +23,24 @@
 5. No text goes missing: every word of a draft is in exactly one sentence or chapter marker.
 6. If I ask about something that isn't in the draft, I'm told so, and never get a count for
    something else.
+
+## Other rules
+- Two sentences match if they're the same apart from white space and hyphens, which wrapping can add
+  or remove. So "a part" matches "apart". Case, accents, punctuation and the style of quotes all count.
+- A sentence ends with its paragraph, or at `.`, `!`, `?`, `…` or another script's form of them, with
+  any closing quotes and brackets.
+- It doesn't end there if a lowercase word, a comma, a colon or a semicolon comes next, nor at the
+  period of a decimal, an initial, "e.g.", "i.e.", "vs." or a common title such as "Mr.".
+- A paragraph with no letter or digit, such as `* * *` or a lone `#`, isn't a sentence.
+- A chapter begins at a paragraph that starts with one or more `#` and a space. It also begins at a
+  sentence that starts with "Prologue", "Epilogue" or "Chapter" and a number (7, VII or Seven), unless
+  a comma or a lowercase word follows, as in "Chapter 3 was dull".
+- That marker isn't a sentence, so renumbering chapters changes no count. A title after it is one.
+- Text before the first chapter is called "Opening". A chapter with no sentences isn't listed.
+- `--chapter` gives every chapter whose heading has those whole words together, in any case. The
+  heading is the marker, and the next sentence if that's in the same paragraph.
+- `--passage` includes both ends, and a single number is one sentence.
+- If stretches tie for most rewritten, the earliest is given. It may run across chapters.
+- A share is of the stretch's own length, and is rounded down, so 100% means every sentence.
+- If any question is refused, nothing is printed but the reason.
+- The new draft may have up to 4,294,967,295 sentences, as a strand's number has 32 bits.
