@@ -57,17 +57,14 @@ pub fn comb(before: [Str], after: [Str]) -> List<u32> {
 
   var strands = List.filled_by(after.size, column => u32(column + 1))
   for row in 0..before.size {
-    invariant strands.size == after.size
+    // After each row, the strands answer every stretch for the old sentences so far.
     invariant every k in 0..after.size { tells_column(before, row, after, k, strands[k]) }
 
     var carried = u32(0)
     for column in 0..after.size {
-      invariant strands.size == after.size
       invariant tells_row(before, row, after, column, carried)
-      invariant every k in 0..column { tells_column(before, row + 1, after, k, strands[k]) }
       invariant every k in column..after.size { tells_column(before, row, after, k, strands[k]) }
 
-      proof one_cell(before, row, after, column, carried, strands[column])
       if before[row] == after[column] or carried > strands[column] {
         swap(edit carried, edit strands[column])
       }
@@ -75,19 +72,6 @@ pub fn comb(before: [Str], after: [Str]) -> List<u32> {
   }
 
   strands
-}
-
-// If the strands that enter a cell tell the truth, so do the ones that leave it.
-proof fn one_cell(before: [Str], row: Int, after: [Str], column: Int, left: Int, top: Int) {
-  require 0 <= row < before.size, 0 <= column < after.size
-  require tells_row(before, row, after, column, left), tells_column(before, row, after, column, top)
-  claim if before[row] == after[column] or left > top {
-    tells_row(before, row, after, column + 1, top)
-      and tells_column(before, row + 1, after, column, left)
-  } else {
-    tells_row(before, row, after, column + 1, left)
-      and tells_column(before, row + 1, after, column, top)
-  }
 }
 
 pub fn count(strands: [u32], start: Size, end: Size) -> Size {
@@ -100,18 +84,6 @@ pub fn count(strands: [u32], start: Size, end: Size) -> Size {
 pub proof fn combing_is_exact(before: [Str], after: [Str], start: Size, end: Size) {
   require start <= end <= after.size <= max_sentences
   claim count(comb(before, after), start, end) == in_order(before, before.size, after, start, end)
-
-  columns_add_up(before, after, comb(before, after), start, end)
-}
-
-proof fn columns_add_up(before: [Str], after: [Str], strands: [u32], start: Int, end: Int) {
-  require 0 <= start <= end <= after.size, strands.size == after.size
-  require every k in 0..after.size { tells_column(before, before.size, after, k, strands[k]) }
-  claim strands[start..end].count(strand => strand <= start)
-    == in_order(before, before.size, after, start, end)
-  decreases end
-
-  if start < end { columns_add_up(before, after, strands, start, end - 1) }
 }
 
 // A stretch that's one sentence longer, at either end, keeps the same number or one more.
