@@ -11,7 +11,6 @@
 //
 // So the inner loop has no shuffles, branches or ragged edges, and its time doesn't depend on what
 // the drafts say.
-import arrays
 import ./plain
 
 const lanes = 16
@@ -69,8 +68,12 @@ fn Lines.advance(edit self, sentence: u32) {
 // Combs each lane's group of rows through that lane's band of columns.
 simd fn comb_bands(edit group: [Lines; group_size], edit columns: [Lines]) {
   // Local arrays can stay in registers.
-  sentences = arrays.map(group, row => row.sentences)
-  var carried = arrays.map(group, row => row.strands)
+  var sentences = [[no_sentence; lanes]; group_size], carried = [[u32(0); lanes]; group_size]
+  for row in 0..group_size {
+    sentences[row] = group[row].sentences
+    carried[row] = group[row].strands
+  }
+
   for edit column in columns {
     var falling = column.strands
     for row in 0..group_size {
