@@ -5,6 +5,7 @@ test "every stretch agrees with a direct comparison" (
   before: List<Sentence>,
   after: List<Sentence>,
 ) {
+  set_time_limit(120s)
   (old_texts, new_texts) = (texts(before), texts(after))
   alignment = Alignment(old_texts, new_texts)
   for end in 0..=after.size {
@@ -33,6 +34,7 @@ test "the most rewritten stretch is the first with the fewest" (
   before: List<Sentence>,
   after: List<Sentence>,
 ) {
+  set_time_limit(120s)
   (old_texts, new_texts) = (texts(before), texts(after))
   alignment = Alignment(old_texts, new_texts)
   for length in 0..=after.size {

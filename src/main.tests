@@ -92,6 +92,13 @@ test "the most rewritten stretch is shown by its first and last sentences" with 
   })
 }
 
+test "a draft with no chapters has a most rewritten stretch too" with scenarios {
+  with_drafts(old_text, new_text, () => {
+    expect run_command("compare old new -r 1").stdout
+      .ends_with("of 1 sentence\n  from 3: It snowed.\n  to 3: It snowed.\n")
+  })
+}
+
 test "a draft can't send escape codes to the terminal" with scenarios {
   with_drafts("", "# Red\u{1b}[31m\n\nBell\u{7}.", () => {
     output = run_command("compare old new -c red -r 2").stdout + run_command("sentences new").stdout

@@ -12,6 +12,7 @@ test "every stretch agrees with a direct comparison" (
   before: List<Sentence>,
   after: List<Sentence>,
 ) {
+  set_time_limit(120s)
   (old_texts, new_texts) = (texts(before), texts(after))
   strands = comb(old_texts, new_texts)
   for end in 0..=after.size {

@@ -30,5 +30,10 @@ expect_text err "there's no passage 2-4"
 expect_exit 2 "$PROGRAM" compare old missing
 expect_text err 'no such file or folder'
 
+if [ -w /dev/full ]; then
+  expect_exit 3 sh -c '"$PROGRAM" sentences new > /dev/full'
+  expect_text err 'the output is incomplete'
+fi
+
 expect_exit 0 "$PROGRAM" --help
 expect_text out usage
