@@ -1,98 +1,222 @@
-// Seaweed combing in vectors. plain.stet explains the grid and its strands.
+// Seaweed combing that skips the cells in which no strand can bend. plain.stet explains the grid.
 //
-// Each cell waits for the one to its left, so neighbors can't share a vector. Instead the columns
-// are cut into 16 bands, one for each lane, and the rows into groups. A group is combed through one
-// band in each pass, and then moves on to the next lane:
+// The rows are combed a batch at a time. Two drafts mostly match along one diagonal, so a batch
+// leaves nearly every column as it was. The few that it may change are picked out, and only those
+// are combed, by bands.stet.
 //
-//             lane 0    lane 1    lane 2
-//   pass 0    group 0
-//   pass 1    group 1   group 0
-//   pass 2    group 2   group 1   group 0
-//
-// So the inner loop has no shuffles, branches or ragged edges, and its time doesn't depend on what
-// the drafts say.
+// A sentence is known by its *kind*, which is the first column that has it. A row whose sentence
+// isn't in the new draft would bend nothing, so callers leave it out.
+import masks
+import ./bands { Label, Tile }
 import ./plain
 
-const lanes = 16
+// A column whose sentence is also in an earlier one.
+pub data Repeat { column: u32, kind: u32 }
 
-// The rows of a group share each load and store of a column.
-const group_size = 4
+// A vector holds twice as many strands if their numbers fit in 16 bits.
+pub type Comber = narrow(Grid<u16, 32>) | wide(Grid<u32, 16>)
 
-// Pads the last band and the first and last passes. A row of it matches no real column, so its
-// strand stays 0 and bends nothing. The columns of it are to the right of all the real ones.
-const no_sentence = u32.max_value()
+pub fn Comber.new(size: Size, take repeats: List<Repeat>) -> Comber {
+  require size <= plain.max_sentences
 
-type Vector = [u32; lanes]
+  if size <= u16.max_value() {
+    :narrow(Grid.new(size, repeats))
+  } else {
+    :wide(Grid.new(size, repeats))
+  }
+}
 
-// A row or a column in each lane: the number of its sentence, and the strand that's in it now.
-data Lines { sentences: Vector = [no_sentence; lanes], strands: Vector = [0; lanes] }
+// Combs the old draft's next sentences, given by their kinds.
+pub fn Comber.add(edit self, rows: [u32]) {
+  match edit self {
+    :narrow(grid) => grid.add(rows)
+    :wide(grid) => grid.add(rows)
+  }
+}
+
+// Returns the strand that leaves the bottom of each column.
+pub fn Comber.finish(take self) -> List<u32> {
+  match take self {
+    :narrow(grid) => grid.finish()
+    :wide(grid) => grid.finish()
+  }
+}
+
+// A kind that's in at least one column of this many is in most batches, so it's cheaper to treat
+// all of its columns as matched than to mark them each time.
+const common_one_in = 1024
+
+// What a batch pays for each picked column, apart from its rows, measured in cells.
+const cells_per_pick = 200
+
+// Sets of columns have a bit for each. The columns are padded to whole words of those bits, with
+// ones that match nothing.
+type Grid<T: Label, lanes> {
+  size: Size,
+  kinds: List<T>,
+  strands: List<T>,
+  common: List<u64>,
+  rare_repeats: List<Repeat>,  // In order of kind.
+  has_rare_repeats: List<u64>,
+  waiting: List<T> = [],
+  batch_size: Size = cells_per_pick,
+
+  // The rest is scratch space for one batch.
+  matched: List<u64> = [],
+  picked: List<T> = [],
+  tile: Tile<T, lanes>,
+}
+
+fn Grid.new(size: Size, take repeats: List<Repeat>) -> Grid<T, lanes> {
+  words = size.ceil_div(64)
+  var kinds = List.filled_by(64 * words, column => T.of(column))
+  var strands = List.filled(64 * words, T.highest())
+  for column, edit strand in strands[..size] { strand = T.of(column + 1) }
+
+  var common = List.filled(words, u64(0)), has_rare_repeats = List.filled(words, u64(0))
+  var rare_repeats = List<Repeat>()
+  repeats.sort_by_int(repeat => Int(repeat.kind))
+  for same in repeats.chunks_by(repeat => repeat.kind) {
+    for repeat in same { kinds[repeat.column] = T.of(repeat.kind) }
+    if same.size >= size / common_one_in {
+      for repeat in same { add_bit(edit common, repeat.column) }
+    } else {
+      add_bit(edit has_rare_repeats, same[0].kind)
+      rare_repeats.extend(same)
+    }
+  }
+
+  Grid { size, kinds, strands, common, rare_repeats, has_rare_repeats, tile: Tile.new() }
+}
+
+inline fn add_bit(edit set: [u64], at: Size) { set[at / 64] |= u64(1) << (at % 64) }
+inline fn has_bit(set: [u64], at: Size) -> Bool { (set[at / 64] >> (at % 64)) & 1 == 1 }
+
+fn Grid.add(edit self, rows: [u32]) {
+  var rest = rows
+  while not rest.is_empty() {
+    batch = rest.first_items(@batch_size - @waiting.size)
+    for kind in batch { @waiting.push(T.of(kind)) }
+    rest = rest[batch.size..]
+    if @waiting.size == @batch_size { @comb_waiting() }
+  }
+}
+
+fn Grid.finish(take self) -> List<u32> {
+  @comb_waiting()
+  @strands[..@size].map(strand => u32(strand.to_size()))
+}
+
+fn Grid.comb_waiting(edit self) {
+  @mark_matches()
+  count = pick(@strands, @matched, @waiting.size, edit @picked)
+  @tile.comb(@waiting, @picked[..count], @kinds, edit @strands)
+  @waiting.clear()
+
+  // More rows would share the cost of picking, but each would add a column for all the others.
+  @batch_size = (cells_per_pick * (count + cells_per_pick)).isqrt()
+}
+
+// Marks every column that matches a waiting row, and perhaps some others.
+fn Grid.mark_matches(edit self) {
+  @matched.clear()
+  @matched.extend(@common)
+  for row in @waiting {
+    kind = row.to_size()
+    if has_bit(@has_rare_repeats, kind) and not has_bit(@matched, kind) {
+      for repeat in @rare_repeats[@rare_repeats.partition_point(it => it.kind < kind)..] {
+        if repeat.kind != kind { break }
+        add_bit(edit @matched, repeat.column)
+      }
+    }
+
+    add_bit(edit @matched, kind)
+  }
+}
+
+// Lists the columns that a batch of rows may change, at the start of `picked`, and counts them.
+//
+// Every row starts with strand 0, and can only get another at a match. Call a row *loaded* while it
+// has one. A column is left alone, and leaves the rows alone, in either of two cases:
+// - It has no match and still has its own strand, which is higher than any that a row can bring.
+// - No row is loaded, and the column has either no match or strand 0.
+//
+// A matched column whose strand isn't 0 loads at most one more row. An unmatched one whose strand
+// is 0 unloads exactly one, if any is loaded. No other column adds to their number.
+simd fn pick<T: Label>(strands: [T], matched: [u64], rows: Size, edit picked: List<T>) -> Size {
+  require strands.size == 64 * matched.size
+
+  var count: Size = 0, most_loaded = 0
+  for word, matches in matched {
+    if most_loaded == 0 and matches == 0 { continue }
+    first = 64 * word
+    block = strands[first..first + 64]
+    zeros = masks.bitmask_x64(k => block[k] == T.of(0))
+    (loaders, unloaders) = (matches & ~zeros, zeros & ~matches)
+    if most_loaded == 0 and loaders == 0 { continue }
+
+    start = T.of(first)
+    var chosen = matches | masks.bitmask_x64(k => block[k] <= start.plus(k))
+    if most_loaded > unloaders.count_ones() {
+      most_loaded = min(most_loaded - unloaders.count_ones() + loaders.count_ones(), rows)
+    } else {
+      chosen &= while_loaded(loaders, unloaders, edit most_loaded)
+    }
+
+    if picked.size < count + 64 { picked.grow_to(2 * count + 64, T.of(0)) }
+    list_bits(chosen, start, edit picked[count..count + 64])
+    count += chosen.count_ones()
+  }
+
+  count
+}
+
+// Returns the columns of one word at which some row may be loaded, and updates their number.
+inline fn while_loaded(loaders: u64, unloaders: u64, edit most_loaded: Int) -> u64 {
+  var reached = if most_loaded > 0 { u64.max_value() } else { 0 }, ahead = u64.max_value()
+  loop {
+    changes = ahead & if most_loaded > 0 { loaders | unloaders } else { loaders }
+    if changes == 0 { return reached }
+    next = changes & (0 -% changes)
+    ahead = ~(changes ^ (changes - 1))
+    if next & loaders != 0 {
+      most_loaded += 1
+      reached |= next | ahead
+    } else {
+      most_loaded -= 1
+      if most_loaded == 0 { reached &= ~ahead }
+    }
+  }
+}
+
+// Lists the positions of a word's set bits, and may overwrite what's after them. It goes four at a
+// time, since a loop that stopped at the last one would mispredict for nearly every word.
+inline fn list_bits<T: Label>(word: u64, start: T, edit positions: [T]) {
+  require positions.size == 64
+
+  var rest = word
+  for at in 0..64 by 4 {
+    for k in 0..4 {
+      positions[at + k] = start.plus(masks.first_set_bit(rest | (u64(1) << 63)))
+      rest = masks.clear_first_set_bit(rest)
+    }
+
+    if rest == 0 { break }
+  }
+}
 
 // Returns the strand that leaves the bottom of each column.
 pub fn comb(before: [Str], after: [Str]) -> List<u32> {
   require after.size <= plain.max_sentences
   tested claim same as plain.comb
 
-  band_size = after.size.ceil_div(lanes)
-  var numbers = Map<Str, u32>(), columns = List.filled(band_size, Lines {})
-  for at, sentence in after {
-    edit column = columns[at % band_size]
-    column.sentences[at / band_size] = numbers.get_or_insert(sentence, u32(at))
-    column.strands[at / band_size] = u32(at + 1)
+  var kinds = Map<Str, u32>(), repeats = List<Repeat>()
+  for column, sentence in after {
+    kind = kinds.get_or_insert(sentence, u32(column))
+    if kind != column { repeats.push(Repeat { column: u32(column), kind }) }
   }
 
-  // A row whose sentence isn't in the new draft would bend nothing, so it's left out.
-  rows = before.filter_map(sentence => numbers.get(sentence))
-  var group = [Lines {}; group_size]
-  for pass in 0..rows.size.ceil_div(group_size) + lanes - 1 {
-    for k, edit row in group {
-      row.advance(rows.get(pass * group_size + k) else no_sentence)
-    }
-
-    comb_bands(edit group, edit columns)
-  }
-
-  List.filled_by(after.size, at => columns[at % band_size].strands[at / band_size])
-}
-
-// Moves each row on to the next lane, and starts a new one in the first.
-fn Lines.advance(edit self, sentence: u32) {
-  for lane in reverse 1..lanes {
-    @sentences[lane] = @sentences[lane - 1]
-    @strands[lane] = @strands[lane - 1]
-  }
-
-  @sentences[0] = sentence
-  @strands[0] = 0
-}
-
-// Combs each lane's group of rows through that lane's band of columns.
-simd fn comb_bands(edit group: [Lines; group_size], edit columns: [Lines]) {
-  // Local arrays can stay in registers.
-  var sentences = [[no_sentence; lanes]; group_size], carried = [[u32(0); lanes]; group_size]
-  for row in 0..group_size {
-    sentences[row] = group[row].sentences
-    carried[row] = group[row].strands
-  }
-
-  for edit column in columns {
-    var falling = column.strands
-    for row in 0..group_size {
-      for lane in 0..lanes {
-        is_match = sentences[row][lane] == column.sentences[lane]
-        (carried[row][lane], falling[lane]) = meet(carried[row][lane], falling[lane], is_match)
-      }
-    }
-
-    column.strands = falling
-  }
-
-  for row in 0..group_size { group[row].strands = carried[row] }
-}
-
-// Returns the strands that leave a cell to the right and at the bottom.
-inline fn meet(left: u32, top: u32, is_match: Bool) -> (u32, u32) {
-  claim result == if is_match or left > top { (top, left) } else { (left, top) }
-
-  right = if is_match { top } else { min(left, top) }
-  (right, left ^ top ^ right)
+  var comber = Comber(after.size, repeats)
+  comber.add(before.filter_map(sentence => kinds.get(sentence)))
+  comber.finish()
 }

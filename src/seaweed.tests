@@ -5,20 +5,81 @@ test "short drafts comb as in the plain version" (before: List<Sentence>, after:
   expect comb(texts(before), texts(after)) == plain.comb(texts(before), texts(after))
 }
 
-fn expect_plain_answer(seed: Int, rows: Size, columns: Size, kinds: Int) {
+// Only a very long draft gets wide strands, so this tries both widths whatever the size.
+fn expect_plain_answer(before: [Int], after: [Int]) {
+  var kinds = Map<Int, u32>(), repeats = List<Repeat>()
+  for column, sentence in after {
+    kind = kinds.get_or_insert(sentence, u32(column))
+    if kind != column { repeats.push(Repeat { column: u32(column), kind }) }
+  }
+
+  (old_texts, new_texts) = (before.map(it => "{it}"), after.map(it => "{it}"))
+  expected = plain.comb(old_texts.map(it => it[..]), new_texts.map(it => it[..]))
+  for is_wide in [false, true] {
+    var comber: Comber = if is_wide {
+      :wide(Grid.new(after.size, repeats))
+    } else {
+      Comber(after.size, repeats)
+    }
+
+    for rows in before.filter_map(sentence => kinds.get(sentence)).chunks(150) { comber.add(rows) }
+    expect comber.finish() == expected
+  }
+}
+
+fn expect_plain_answer_at_random(seed: Int, rows: Size, columns: Size, kinds: Int) {
   var rng = random.new(seed)
-  sentences = List.filled_by(kinds, kind => "{kind}")
-  before = List.filled_by(rows, _ => sentences[rng.below(kinds)][..])
-  after = List.filled_by(columns, _ => sentences[rng.below(kinds)][..])
-  expect comb(before, after) == plain.comb(before, after)
+  before = List.filled_by(rows, _ => rng.below(kinds))
+  expect_plain_answer(before, List.filled_by(columns, _ => rng.below(kinds)))
 }
 
 test "every way to pad the last band and the last group" {
-  for rows in 0..=2 * group_size + 1 {
-    for columns in 0..=3 * lanes + 1 { expect_plain_answer(rows * 100 + columns, rows, columns, 3) }
+  for rows in 0..=2 * bands.group_size + 1 {
+    for columns in 0..=3 * 32 + 1 {
+      expect_plain_answer_at_random(rows * 100 + columns, rows, columns, 3)
+    }
   }
 }
 
 test "drafts that fill every lane, with many matches or few" (seed: u32, extra: u8, kinds: u8) {
-  expect_plain_answer(seed, lanes * group_size + extra, 100 + seed % 100, 1 + Int(kinds))
+  set_time_limit(120s)
+  rows = 32 * bands.group_size + Int(extra)
+  expect_plain_answer_at_random(seed, rows, 100 + seed % 100, 1 + Int(kinds))
+}
+
+// Returns sentences in rising order, with stock lines and rarer repeats among them.
+fn any_novel(size: Size, edit rng: random.Rng) -> List<Int> {
+  List.filled_by(size, at => match rng.below(20) {
+    0 => rng.below(3)
+    1 => rng.below(size)
+    else => at
+  })
+}
+
+test "a revised novel, where most columns are skipped" (seed: u32) {
+  set_time_limit(120s)
+  var rng = random.new(seed)
+  after = any_novel(2 * common_one_in + rng.below(200), edit rng)
+  var before = List<Int>()
+  while before.size < 600 {
+    before.extend(after[rng.below(after.size)..].first_items(rng.below(300)))
+  }
+
+  before.retain(_ => rng.below(4) > 0)
+  expect_plain_answer(before, after)
+}
+
+test "the last column that narrow strands can number, and the first that they can't" {
+  size = each(65_535, 65_536)
+  var after = List.filled_by(size, at => at)
+  after[size - 2] = 7
+  expect_plain_answer([size - 1, 7, size - 3, 7, size - 1], after)
+}
+
+test "a batch picks only the columns that it may change" {
+  // Column 1 loads a row, column 2 passes it by, and column 4 unloads it.
+  var strands = List.filled_by(128, column => u16(column + 1)), picked = List<u16>()
+  (strands[0], strands[3], strands[4], strands[5], strands[70]) = (0, 1, 0, 0, 0)
+  count = pick(strands, [0b10, 1 << 6], 1, edit picked)
+  expect picked[..count] == [1, 3, 4]
 }
