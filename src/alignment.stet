@@ -1,36 +1,74 @@
 // Two drafts, reduced to one packed permutation. It keeps none of their text.
+import ./counting { Counter }
 import ./plain
-import ./seaweed
-import ./wavelet
+import ./seaweed { Comber, Repeat }
 
 // The new draft's sentences at start..end, counting from 0.
 pub data Stretch { start: Size, end: Size } where start <= end
 
 pub fn Stretch.size(self) -> Size { @end - @start }
 
-pub type Alignment { strands: wavelet.Matrix }
+// An alignment that's still being given the old draft.
+pub type Aligner = narrow(Comber<u16, 32>) | wide(Comber<u32, 16>)
+
+pub fn Aligner.new(size: Size, take repeats: List<Repeat>) -> Aligner {
+  require size <= plain.max_sentences
+
+  if size <= u16.max_value() { return :narrow(Comber.new(size, repeats)) }
+  :wide(Comber.new(size, repeats))
+}
+
+// Adds the old draft's next sentences, given by their kinds.
+pub fn Aligner.add(edit self, rows: [u32]) {
+  match edit self {
+    :narrow(comber) => comber.add(rows)
+    :wide(comber) => comber.add(rows)
+  }
+}
+
+pub fn Aligner.finish(take self) -> Alignment {
+  match take self {
+    :narrow(comber) => :narrow(Counter.new(comber.finish()))
+    :wide(comber) => :wide(Counter.new(comber.finish()))
+  }
+}
+
+pub type Alignment = narrow(Counter<u16>) | wide(Counter<u32>)
 
 pub fn Alignment.new(before: [Str], after: [Str]) -> Alignment {
   require after.size <= plain.max_sentences
 
-  Alignment { strands: wavelet.Matrix(seaweed.comb(before, after)) }
+  (rows, repeats) = seaweed.find_kinds(before, after)
+  var aligner = Aligner(after.size, repeats)
+  aligner.add(rows)
+  aligner.finish()
+}
+
+// The number of sentences in the new draft.
+pub fn Alignment.size(self) -> Size {
+  match self {
+    :narrow(counter) => counter.size
+    :wide(counter) => counter.size
+  }
 }
 
 // Returns how many of the old draft's sentences survive in order within the stretch.
 pub fn Alignment.survivors(self, stretch: Stretch) -> Size {
-  require stretch.end <= @strands.size
+  require stretch.end <= @size()
 
-  @strands.count_at_most(stretch.start, stretch.end, stretch.start)
+  match self {
+    :narrow(counter) => counter.count(stretch.start, stretch.end)
+    :wide(counter) => counter.count(stretch.start, stretch.end)
+  }
 }
 
 // Returns the earliest stretch of this length that has the fewest survivors.
 pub fn Alignment.most_rewritten(self, length: Size) -> Stretch {
-  require length <= @strands.size
-  claim result.size() == length and result.end <= @strands.size
+  require length <= @size()
+  claim result.size() == length and result.end <= @size()
 
-  start = first_lowest(@strands.size - length, at => {
-    @survivors(Stretch { start: at, end: at + length })
-  })
+  start =
+    first_lowest(@size() - length, at => { @survivors(Stretch { start: at, end: at + length }) })
 
   Stretch { start, end: start + length }
 }

@@ -70,3 +70,13 @@ test "a moved part survives by itself, but not in order with the rest" {
   expect alignment.survivors(Stretch { start: 0, end: 5 }) == 3
   expect alignment.most_rewritten(2) == Stretch { start: 1, end: 3 }
 }
+
+test "drafts on either side of the limit for narrow strands" {
+  size = each(65_535, 65_536)
+  var aligner = Aligner(size, [])
+  aligner.add([0, u32(size - 1), 9, u32(size - 2), u32(size - 1)])
+  alignment = aligner.finish()
+  expect alignment.survivors(Stretch { start: 0, end: size }) == 4
+  expect alignment.survivors(Stretch { start: 10, end: size }) == 2
+  expect alignment.survivors(Stretch { start: size - 1, end: size }) == 1
+}

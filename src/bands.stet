@@ -10,32 +10,10 @@
 //   pass 2    group 2   group 1   group 0
 //
 // So the inner loop has no shuffles, branches or ragged edges.
-import masks
+import ./labels { Label }
 
 // The rows of a group share each load and store of a column.
 pub const group_size = 4
-
-// The number of a column, a strand or a kind of sentence.
-pub trait Label: Plain + Ordered {
-  of(value: Size) -> Self
-  highest() -> Self
-  to_size(self) -> Size
-  plus(self, offset: masks.Lane64) -> Self  // Only for a multiple of 64.
-}
-
-u16 is Label {
-  fn of(value: Size) -> u16 { u16(value) }
-  fn highest() -> u16 { u16.max_value() }
-  fn to_size(self) -> Size { self }
-  fn plus(self, offset: masks.Lane64) -> u16 { self | u16(offset) }
-}
-
-u32 is Label {
-  fn of(value: Size) -> u32 { u32(value) }
-  fn highest() -> u32 { u32.max_value() }
-  fn to_size(self) -> Size { self }
-  fn plus(self, offset: masks.Lane64) -> u32 { self | u32(offset) }
-}
 
 // A column in each lane: the kind of its sentence, and the strand that's in it now.
 data Columns<T: Label, lanes> { kinds: [T; lanes], strands: [T; lanes] }

@@ -7,40 +7,12 @@
 // A sentence is known by its *kind*, which is the first column that has it. A row whose sentence
 // isn't in the new draft would bend nothing, so callers leave it out.
 import masks
-import ./bands { Label, Tile }
+import ./bands { Tile }
+import ./labels { Label }
 import ./plain
 
 // A column whose sentence is also in an earlier one.
 pub data Repeat { column: u32, kind: u32 }
-
-// A vector holds twice as many strands if their numbers fit in 16 bits.
-pub type Comber = narrow(Grid<u16, 32>) | wide(Grid<u32, 16>)
-
-pub fn Comber.new(size: Size, take repeats: List<Repeat>) -> Comber {
-  require size <= plain.max_sentences
-
-  if size <= u16.max_value() {
-    :narrow(Grid.new(size, repeats))
-  } else {
-    :wide(Grid.new(size, repeats))
-  }
-}
-
-// Combs the old draft's next sentences, given by their kinds.
-pub fn Comber.add(edit self, rows: [u32]) {
-  match edit self {
-    :narrow(grid) => grid.add(rows)
-    :wide(grid) => grid.add(rows)
-  }
-}
-
-// Returns the strand that leaves the bottom of each column.
-pub fn Comber.finish(take self) -> List<u32> {
-  match take self {
-    :narrow(grid) => grid.finish()
-    :wide(grid) => grid.finish()
-  }
-}
 
 // A kind that's in at least one column of this many is in most batches, so it's cheaper to treat
 // all of its columns as matched than to mark them each time.
@@ -51,7 +23,7 @@ const cells_per_pick = 200
 
 // Sets of columns have a bit for each. The columns are padded to whole words of those bits, with
 // ones that match nothing.
-type Grid<T: Label, lanes> {
+pub type Comber<T: Label, lanes> {
   size: Size,
   kinds: List<T>,
   strands: List<T>,
@@ -67,7 +39,9 @@ type Grid<T: Label, lanes> {
   tile: Tile<T, lanes>,
 }
 
-fn Grid.new(size: Size, take repeats: List<Repeat>) -> Grid<T, lanes> {
+pub fn Comber.new(size: Size, take repeats: List<Repeat>) -> Comber<T, lanes> {
+  require size <= T.highest().to_size()
+
   words = size.ceil_div(64)
   var kinds = List.filled_by(64 * words, column => T.of(column))
   var strands = List.filled(64 * words, T.highest())
@@ -86,13 +60,14 @@ fn Grid.new(size: Size, take repeats: List<Repeat>) -> Grid<T, lanes> {
     }
   }
 
-  Grid { size, kinds, strands, common, rare_repeats, has_rare_repeats, tile: Tile.new() }
+  Comber { size, kinds, strands, common, rare_repeats, has_rare_repeats, tile: Tile.new() }
 }
 
 inline fn add_bit(edit set: [u64], at: Size) { set[at / 64] |= u64(1) << (at % 64) }
 inline fn has_bit(set: [u64], at: Size) -> Bool { (set[at / 64] >> (at % 64)) & 1 == 1 }
 
-fn Grid.add(edit self, rows: [u32]) {
+// Combs the old draft's next sentences, given by their kinds.
+pub fn Comber.add(edit self, rows: [u32]) {
   var rest = rows
   while not rest.is_empty() {
     batch = rest.first_items(@batch_size - @waiting.size)
@@ -102,12 +77,14 @@ fn Grid.add(edit self, rows: [u32]) {
   }
 }
 
-fn Grid.finish(take self) -> List<u32> {
+// Returns the strand that leaves the bottom of each column.
+pub fn Comber.finish(take self) -> List<T> {
   @comb_waiting()
-  @strands[..@size].map(strand => u32(strand.to_size()))
+  @strands.truncate(@size)
+  take @strands
 }
 
-fn Grid.comb_waiting(edit self) {
+fn Comber.comb_waiting(edit self) {
   @mark_matches()
   count = pick(@strands, @matched, @waiting.size, edit @picked)
   @tile.comb(@waiting, @picked[..count], @kinds, edit @strands)
@@ -118,7 +95,7 @@ fn Grid.comb_waiting(edit self) {
 }
 
 // Marks every column that matches a waiting row, and perhaps some others.
-fn Grid.mark_matches(edit self) {
+fn Comber.mark_matches(edit self) {
   @matched.clear()
   @matched.extend(@common)
   for row in @waiting {
@@ -205,18 +182,25 @@ inline fn list_bits<T: Label>(word: u64, start: T, edit positions: [T]) {
   }
 }
 
-// Returns the strand that leaves the bottom of each column.
+// The whole job on sentences that are in memory, which is how it's compared with the plain version.
+// The command finds the kinds as it reads, and drives a Comber itself.
 pub fn comb(before: [Str], after: [Str]) -> List<u32> {
   require after.size <= plain.max_sentences
   tested claim same as plain.comb
 
+  (rows, repeats) = find_kinds(before, after)
+  var comber = Comber<u32, 16>.new(after.size, repeats)
+  comber.add(rows)
+  comber.finish()
+}
+
+// Returns the kinds of the old sentences that are in the new draft, and the new draft's repeats.
+pub fn find_kinds(before: [Str], after: [Str]) -> (List<u32>, List<Repeat>) {
   var kinds = Map<Str, u32>(), repeats = List<Repeat>()
   for column, sentence in after {
     kind = kinds.get_or_insert(sentence, u32(column))
     if kind != column { repeats.push(Repeat { column: u32(column), kind }) }
   }
 
-  var comber = Comber(after.size, repeats)
-  comber.add(before.filter_map(sentence => kinds.get(sentence)))
-  comber.finish()
+  (before.filter_map(sentence => kinds.get(sentence)), repeats)
 }
