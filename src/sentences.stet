@@ -14,13 +14,13 @@ const titles: List<Text> = [
 
 pub fn is_in_word(c: Char) -> Bool { unicode.is_letter(c) or unicode.is_digit(c) }
 
-fn is_stop(c: Char) -> Bool { c is '.' | '!' | '?' | '…' | '。' | '！' | '？' | '؟' | '।' }
+pub fn is_stop(c: Char) -> Bool { c is '.' | '!' | '?' | '…' | '。' | '！' | '？' | '؟' | '।' }
 fn always_closes(c: Char) -> Bool { c is ')' | ']' | '”' | '」' | '』' | '）' }
 fn may_close(c: Char) -> Bool { c is '"' | '\'' | '’' | '»' | '*' | '_' }
 
 // Whether wrapping a line can add this character or take it away: white space, a hyphen, a soft
 // hyphen or a zero-width space.
-fn comes_with_wrapping(c: Char) -> Bool {
+pub fn comes_with_wrapping(c: Char) -> Bool {
   c.is_space() or c is '-' | '\u{2010}' | '\u{ad}' | '\u{200b}'
 }
 

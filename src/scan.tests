@@ -1,0 +1,36 @@
+fn expect_plain_answer(text: Str) {
+  scan = Scan(text)
+  expect scan.keys[..scan.key_offset(text.size)] == sentences.key(text).bytes
+
+  var events = List<Size>(), at: Size = 0, kept = 0, previous: Char = ' '
+  for c in text.chars {
+    starts_line = previous == '\n' or (previous == '\r' and c != '\n')
+    if sentences.is_stop(c) or (starts_line and c.is_space()) { events.push(at) }
+    expect scan.key_offset(at) == kept
+    if not sentences.comes_with_wrapping(c) { kept += c.utf8_size() }
+    (at, previous) = (at + c.utf8_size(), c)
+  }
+
+  expect scan.events == events
+}
+
+test "any text gives the plain keys and events" (text: Text, indent: u8) {
+  expect_plain_answer("x".repeat(indent) + text)
+}
+
+test "each kind of character, at every place in a block" {
+  sample = "a.\r\n\r\n\u{3000}“é”…\r\r\u{a0}b-\u{2010}c\n\t。\u{200b}😀!"
+  for indent in 0..=130 { expect_plain_answer("x".repeat(indent) + sample) }
+}
+
+test "a text that's all stops" { expect_plain_answer("?".repeat(1000)) }
+
+test "every character that matters is looked at" {
+  for code in 0x80..=0xffff {
+    c = Char.of(u32(code)) else continue
+    if sentences.is_stop(c) or sentences.comes_with_wrapping(c) {
+      bytes = "{c}"
+      for third in 0..256 { expect is_unusual(bytes[0], bytes.get(2) else u8(third)) }
+    }
+  }
+}
