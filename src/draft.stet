@@ -1,10 +1,9 @@
 // A manuscript, read as sentences and chapters.
 import unicode
 import ./alignment { Stretch }
-import ./headings
+import ./scan { Scan }
 import ./sentences
-
-const hashes_and_spaces = ascii_set("# ")
+import ./splitting { Heading, Split }
 
 pub data Chapter { heading: Text, stretch: Stretch }
 
@@ -12,38 +11,16 @@ pub data Chapter { heading: Text, stretch: Stretch }
 // A chapter with no sentences, as in a table of contents, is left out.
 pub type Draft { pub readonly sentences: List<Str> = [], pub readonly chapters: List<Chapter> = [] }
 
-data Heading { text: Text, start: Size }
-
-pub fn Draft.new(text: Str) -> Draft {
-  var found = List<Str>(), starts = List<Heading>()
-  for paragraph in sentences.paragraphs(text.trim_prefix("\u{feff}")) {
-    var rest = paragraph
-
-    // A paragraph with no word in it, such as "* * *", isn't a sentence.
-    while has_word(rest) {
-      if headings.after_marker(rest, rest.size == paragraph.size) is some(following) {
-        starts.push(Heading { text: heading_text(rest, following), start: found.size })
-        rest = following
-      } else {
-        (sentence, following) = sentences.split_first(rest)
-        found.push(sentence)
-        rest = following
-      }
-    }
+pub fn Draft.new(whole_text: Str) -> Draft {
+  text = whole_text.trim_prefix("\u{feff}")
+  split = Split(text, Scan(text))
+  Draft {
+    sentences: split.sentences.map(span => text[span.start..span.end]),
+    chapters: chapters_of(split.headings, split.sentences.size),
   }
-
-  chapters = chapters_of(starts, found.size)
-  Draft { sentences: found, chapters }
 }
 
 fn has_word(text: Str) -> Bool { not sentences.split_at_word(text).1.is_empty() }
-
-// Returns a marker, and the title if one follows it in the same paragraph.
-fn heading_text(from_marker: Str, following: Str) -> Text {
-  is_title = headings.after_marker(following, false) is none
-  rest = if is_title { sentences.split_first(following).1 } else { following }
-  sentences.unwrapped(from_marker[..from_marker.size - rest.size]).trim_chars(hashes_and_spaces)
-}
 
 fn chapters_of(starts: [Heading], size: Size) -> List<Chapter> {
   first = starts.first() else return []

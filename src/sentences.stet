@@ -5,10 +5,10 @@
 // needs a space between two sentences.
 import unicode
 
-const line_breaks = ascii_set("\r\n")
+pub const line_breaks = ascii_set("\r\n")
 const never_a_stop = ascii_set_where(c => c is not '.' | '!' | '?')
 
-const titles: List<Text> = [
+pub const titles: List<Text> = [
   "Mr", "Mrs", "Ms", "Mx", "Dr", "Prof", "St", "Mt", "Rev", "Capt", "Col", "Gen", "Lt", "Sgt", "vs",
 ]
 
@@ -73,7 +73,7 @@ fn first_end(paragraph: Str) -> Size {
 }
 
 // Whether a sentence ends in this gap between two words, which begins with a stop.
-fn is_boundary(preceding: Str, gap: Str, following: Str) -> Bool {
+pub fn is_boundary(preceding: Str, gap: Str, following: Str) -> Bool {
   if starts_with_lowercase(following) or gap.bytes.any(c => c is ',' | ';' | ':') { return false }
   if gap == "." and following[0].is_digit() { return false }
   closing = gap[..closing_size(gap)]
@@ -101,7 +101,7 @@ fn ends_inside_contraction(text: Str) -> Bool {
 
 // Returns how much of a gap belongs to the sentence before it: the stops, and the quotes and
 // brackets that close after them. A straight quote after a space opens the next sentence.
-fn closing_size(gap: Str) -> Size {
+pub fn closing_size(gap: Str) -> Size {
   var end: Size = 0
   for (at, c) in unicode.char_indices(gap) {
     if is_stop(c) or always_closes(c) or (may_close(c) and at == end) {

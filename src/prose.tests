@@ -1,0 +1,80 @@
+// Generated text, and the plain way to split it, for the tests of the code that reads a draft.
+import random
+import unicode
+import ./headings
+import ./sentences
+
+pub data PlainSplit { sentences: List<Str> = [], headings: List<(Text, Size)> = [] }
+
+// Goes through each paragraph, taking a marker or a sentence from its front.
+pub fn split_plainly(text: Str) -> PlainSplit {
+  var found = PlainSplit {}
+  for paragraph in sentences.paragraphs(text) {
+    var rest = paragraph
+
+    // A paragraph with no word in it, such as "* * *", isn't a sentence.
+    while not sentences.split_at_word(rest).1.is_empty() {
+      if headings.after_marker(rest, rest.size == paragraph.size) is some(following) {
+        found.headings.push((heading_text(rest, following), found.sentences.size))
+        rest = following
+      } else {
+        (sentence, following) = sentences.split_first(rest)
+        found.sentences.push(unicode.trim(sentence))
+        rest = following
+      }
+    }
+  }
+
+  found
+}
+
+fn heading_text(from_marker: Str, following: Str) -> Text {
+  is_title = headings.after_marker(following, false) is none
+  rest = if is_title { sentences.split_first(following).1 } else { following }
+  sentences.unwrapped(from_marker[..from_marker.size - rest.size]).trim_chars(ascii_set("# "))
+}
+
+const words = """
+  he ran home a it Ann The He I J É été Ж 他 3 12 VII one Twenty forty Mr Mrs Prof Capt vs e.g i.e
+  DON'T N’T Chapter chapter CHAPTER Prologue epilogue Chaplin well-known
+  """
+
+const marks = `. . . . ! ? … 。 ؟ " ' “ ” ‘ ’ » ) ( * _ # ## , : ; - — ‐`
+
+const spaces: List<Text> = [
+  " ",
+  " ",
+  " ",
+  "\n",
+  "\n",
+  "\n\n",
+  "\n\n",
+  "\r\n",
+  "\r\n\r\n",
+  "\r",
+  "\t",
+  "\n \n",
+  "\u{a0}",
+  "\u{2028}",
+  "\u{c}",
+  "\u{1}",
+  "\u{ad}",
+  "                 ",
+]
+
+// Returns words with every sort of gap between them, most of which are nearly ordinary.
+pub fn any_prose(size: Size, edit rng: random.Rng) -> Text {
+  (all_words, all_marks) = (words.words().list(), marks.words().list())
+  disorder = 2 + rng.below(12)
+  var text = ""
+  while text.size < size {
+    if rng.below(disorder) > 0 { text.add(all_words[rng.below(all_words.size)]) }
+    if rng.below(2) == 0 { text.add(all_marks[rng.below(6)]) }
+    while rng.below(disorder) == 0 { text.add(all_marks[rng.below(all_marks.size)]) }
+    if rng.below(disorder) > 0 { text.add(spaces[rng.below(7)]) }
+    while rng.below(disorder) == 0 { text.add(spaces[rng.below(spaces.size)]) }
+    if rng.below(disorder) == 0 { text.add(all_marks[rng.below(all_marks.size)]) }
+  }
+
+  text
+}
