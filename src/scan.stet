@@ -1,12 +1,10 @@
 // One pass over a text in vectors, which finds where a sentence may end and makes the keys.
 import masks
+import ./keys { Padded, stride }
 import ./sentences
 
 // A block is 64 bytes, and is read with a few of the bytes after it.
 const block_reach = 72
-
-// The keys are followed by this many bytes, so that a reader can load whole vectors.
-pub const key_padding = 128
 
 // Which of a block's bytes are in a key, and how many were before it.
 data Block { kept: u64, kept_before: Size }
@@ -15,8 +13,8 @@ pub type Scan {
   // Every stop, and the start of every line that begins with white space and so may be blank.
   pub readonly events: List<Size>,
 
-  // The text without what `sentences.key` leaves out.
-  pub readonly keys: List<u8>,
+  // The text without what `sentences.key` leaves out, and then padding.
+  keys: List<u8>,
   blocks: List<Block>,
 }
 
@@ -32,7 +30,7 @@ data Progress {
 pub fn Scan.new(text: Str) -> Scan {
   var scan = Scan {
     events: List.filled(text.size / 32 + 64, 0),
-    keys: List.filled(text.size + 64 + key_padding, u8(0)),
+    keys: List.filled(text.size + 64 + stride, u8(0)),
     blocks: List.filled(text.size / 64 + 1, Block { kept: 0, kept_before: 0 }),
   }
 
@@ -56,8 +54,14 @@ pub fn Scan.new(text: Str) -> Scan {
   scan
 }
 
+// Returns the key of the text at start..end.
+pub inline fn Scan.key(self, start: Size, end: Size) -> Padded {
+  from = @key_offset(start)
+  Padded { bytes: @keys[from..], size: @key_offset(end) - from }
+}
+
 // Returns where a place in the text is among the keys.
-pub inline fn Scan.key_offset(self, at: Size) -> Size {
+inline fn Scan.key_offset(self, at: Size) -> Size {
   block = @blocks[at / 64]
   block.kept_before + (block.kept & ((u64(1) << (at % 64)) - 1)).count_ones()
 }

@@ -1,6 +1,7 @@
 fn expect_plain_answer(text: Str) {
   scan = Scan(text)
-  expect scan.keys[..scan.key_offset(text.size)] == sentences.key(text).bytes
+  key = scan.key(0, text.size)
+  expect key.bytes[..key.size] == sentences.key(text).bytes
 
   var events = List<Size>(), at: Size = 0, kept = 0, previous: Char = ' '
   for c in text.chars {

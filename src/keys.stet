@@ -1,0 +1,94 @@
+// Hashes and compares sentences' keys in vectors, without building a Text for each.
+import masks
+import ./sentences
+
+// Most sentences are shorter than this, so their loops here have one pass and never mispredict.
+pub const stride = 128
+
+// The first `size` bytes are the text. The rest mean nothing, but let it be read in whole vectors.
+pub data Padded { bytes: [u8], size: Size } where size + stride <= bytes.size
+
+// Ones and then zeros, from which a mask of any length can be read.
+const tail_masks: List<u8> = List.filled(stride, u8(255)) + List.filled(stride, u8(0))
+
+// Arbitrary numbers, so that a word counts differently in each place.
+const salts: List<u64> = List.filled_by(stride / 8, at => mixed(mixed(u64(at + 1))))
+
+inline fn mixed(value: u64) -> u64 {
+  spread = value *% 0x9e37_79b9_7f4a_7c15
+  spread ^ (spread >> 32)
+}
+
+// Equal keys have equal fingerprints, and others seldom do. It never decides a match by itself.
+pub inline fn fingerprint(key: Padded) -> u32 {
+  var state = u64(key.size)
+  for at in 0..key.size by stride {
+    bytes = key.bytes[at..at + stride]
+    mask = tail_masks[stride - min(key.size - at, stride)..][..stride]
+
+    // As in the NH hash, each salted word's halves are multiplied together.
+    var sums = [u64(0); 8]
+    for half in 0..2 {
+      for k in 0..8 {
+        word = 8 * half + k
+        salted = (bytes.load_le64(8 * word) & mask.load_le64(8 * word)) ^ salts[word]
+        sums[k] +%= (salted & 0xffff_ffff) * (salted >> 32)
+      }
+    }
+
+    var total = u64(0)
+    for k in 0..8 { total +%= sums[k] }
+    state = mixed(state +% total)
+  }
+
+  u32.wrap(state)
+}
+
+// Whether two sentences, as they're written, have the same key.
+pub inline fn is_same_sentence(left: Padded, right: Padded) -> Bool {
+  if left.size == right.size and alike_size(left.bytes, right.bytes) >= left.size { return true }
+  is_same_but_for_wrapping(left, right)
+}
+
+simd fn is_same_but_for_wrapping(left: Padded, right: Padded) -> Bool {
+  (left_text, right_text) = (left.bytes[..left.size], right.bytes[..right.size])
+  var i: Size = 0, j: Size = 0
+  loop {
+    var alike =
+      min(alike_size(left.bytes[i..], right.bytes[j..]), min(left.size - i, right.size - j))
+    while alike > 0 and i + alike < left.size and is_inside_char(left_text[i + alike]) {
+      alike -= 1
+    }
+
+    (i, j) = (i + alike, j + alike)
+    if i == left.size and j == right.size { return true }
+
+    (left_skip, right_skip) = (wrapping_size(left_text, i), wrapping_size(right_text, j))
+    if alike + left_skip + right_skip == 0 { return false }
+    (i, j) = (i + left_skip, j + right_skip)
+  }
+}
+
+// Returns how many of the first `stride` bytes agree, taking a line feed for a space.
+inline fn alike_size(left: [u8], right: [u8]) -> Size {
+  require left.size >= stride, right.size >= stride
+
+  first = masks.first_set_bit(masks.bitmask_x64(k => unwrapped(left[k]) != unwrapped(right[k])))
+  second = masks.bitmask_x64(k => unwrapped(left[64 + k]) != unwrapped(right[64 + k]))
+  first + (first / 64) * masks.first_set_bit(second)
+}
+
+inline fn unwrapped(c: u8) -> u8 {
+  if c == '\n' { ' ' } else { c }
+}
+
+fn is_inside_char(c: u8) -> Bool { c & 0xc0 == 0x80 }
+
+// Returns the size of the character here if keys leave it out, and otherwise 0.
+fn wrapping_size(text: [u8], at: Size) -> Size {
+  if text.decode_char(at) is some((c, size)) and sentences.comes_with_wrapping(c) {
+    size
+  } else {
+    0
+  }
+}
