@@ -1,4 +1,4 @@
-// One pass over a text in vectors, which finds where a sentence may end and makes the keys.
+// Reads a text in vectors, to find where a sentence may end and to make the keys.
 import masks
 import ./keys { Padded, stride }
 import ./sentences
@@ -6,11 +6,16 @@ import ./sentences
 // A block is 64 bytes, and is read with a few of the bytes after it.
 const block_reach = 72
 
-// Which of a block's bytes are in a key, and how many were before it.
-data Block { kept: u64, kept_before: Size }
+// The masks have a bit for each byte.
+data Block {
+  kept: u64 = 0,  // The bytes that are in a key.
+  events: u64 = 0,
+  unusual: u64 = 0,  // The characters that have to be decoded before the other masks are right.
+  kept_before: Size = 0,
+}
 
 pub type Scan {
-  // Every stop, and the start of every line that begins with white space and so may be blank.
+  // Every stop, and every line break that a blank line may follow.
   pub readonly events: List<Size>,
 
   // The text without what `sentences.key` leaves out, and then padding.
@@ -18,40 +23,21 @@ pub type Scan {
   blocks: List<Block>,
 }
 
-// What one block tells the next.
-data Progress {
-  events: Size = 0,
-  kept: Size = 0,
-  after_lf: u64 = 0,
-  after_cr: u64 = 0,
-  dropped: u64 = 0,  // The rest of a character that began in the block before.
-}
-
 pub fn Scan.new(text: Str) -> Scan {
-  var scan = Scan {
-    events: List.filled(text.size / 32 + 64, 0),
-    keys: List.filled(text.size + 64 + stride, u8(0)),
-    blocks: List.filled(text.size / 64 + 1, Block { kept: 0, kept_before: 0 }),
-  }
-
   // The last block or two are read from a copy, which is padded with what no key has.
   whole = max(text.size - 8, 0) / 64
   var tail = [u8('-'); 64 + block_reach]
   tail[..text.size - 64 * whole].copy_from(text.bytes[64 * whole..])
 
-  var progress = Progress {}
-  progress =
-    add_blocks(text, 0, progress, edit scan.blocks[..whole], edit scan.events, edit scan.keys)
-  progress = add_blocks(
-    tail,
-    64 * whole,
-    progress,
-    edit scan.blocks[whole..],
-    edit scan.events,
-    edit scan.keys,
-  )
-  scan.events.truncate(progress.events)
-  scan
+  var blocks = List.filled(text.size / 64 + 1, Block {})
+  mark(text, edit blocks[..whole])
+  mark(tail, edit blocks[whole..])
+  (kept, event_count) = settle(text, edit blocks)
+
+  var keys = List.filled(kept + stride, u8(0))
+  pack(text, blocks[..whole], edit keys)
+  pack(tail, blocks[whole..], edit keys)
+  Scan { events: list_events(blocks, event_count), keys, blocks }
 }
 
 // Returns the key of the text at start..end.
@@ -66,8 +52,25 @@ inline fn Scan.key_offset(self, at: Size) -> Size {
   block.kept_before + (block.kept & ((u64(1) << (at % 64)) - 1)).count_ones()
 }
 
-pub inline fn is_ascii_space(c: u8) -> Bool { (c == ' ') | (c -% '\t' <= '\r' - '\t') }
-pub inline fn is_ascii_stop(c: u8) -> Bool { (c == '.') | (c == '!') | (c == '?') }
+// Sets the masks as if every character beyond ASCII were an ordinary letter.
+simd fn mark(bytes: [u8], edit blocks: [Block]) {
+  for number, edit block in blocks {
+    window = bytes[64 * number..][..block_reach]
+    var row = [u8(0); 64]
+    for k in 0..64 { row[k] = window[k] }
+
+    block.kept = masks.bitmask_x64(k => (not is_ascii_space(row[k])) & (row[k] != '-'))
+    block.events = masks.bitmask_x64(k => is_event(row[k], window[k + 1]))
+    block.unusual = masks.bitmask_x64(k => is_unusual(row[k], window[k + 2]))
+  }
+}
+
+inline fn is_ascii_space(c: u8) -> Bool { (c == ' ') | (c -% '\t' <= '\r' - '\t') }
+
+inline fn is_event(c: u8, next: u8) -> Bool {
+  ends_line = (c == '\n') | ((c == '\r') & (next != '\n'))
+  (c == '.') | (c == '!') | (c == '?') | (ends_line & (next <= ' '))
+}
 
 // Whether a character with these first and third bytes may be a stop, or be left out of a key. Most
 // alphabets, Chinese characters, long dashes and curly quotes are known to be neither.
@@ -79,90 +82,61 @@ inline fn is_unusual(first: u8, third: u8) -> Bool {
     & (not is_punctuation)
 }
 
-simd fn add_blocks(
-  bytes: [u8],
-  offset: Size,
-  before: Progress,
-  edit blocks: [Block],
-  edit events: List<Size>,
-  edit keys: [u8],
-) -> Progress {
-  var now = before
-  for number, edit block in blocks {
-    window = bytes[64 * number..][..block_reach]
-    var row = [u8(0); 64]
-    for k in 0..64 { row[k] = window[k] }
-
-    var spaces = masks.bitmask_x64(k => is_ascii_space(row[k]))
-    var stops = masks.bitmask_x64(k => is_ascii_stop(row[k]))
-    var dropped = spaces | masks.bitmask_x64(k => row[k] == '-') | now.dropped
-    now.dropped = 0
-    unusual = masks.bitmask_x64(k => is_unusual(row[k], window[k + 2]))
-    if unusual != 0 {
-      found = classify(window, unusual)
-      (spaces, stops) = (spaces | found.spaces, stops | found.stops)
-      (dropped, now.dropped) = (dropped | found.dropped, found.dropped_after)
+// Corrects the masks for the unusual characters, and counts the kept bytes and the events.
+simd fn settle(text: Str, edit blocks: [Block]) -> (Size, Size) {
+  for number in 0..blocks.size {
+    var rest = blocks[number].unusual
+    while rest != 0 {
+      mark_char(text, 64 * number + masks.first_set_bit(rest), edit blocks)
+      rest = masks.clear_first_set_bit(rest)
     }
-
-    (lfs, crs) = (masks.bitmask_x64(k => row[k] == '\n'), masks.bitmask_x64(k => row[k] == '\r'))
-    line_starts = (lfs <<% 1) | now.after_lf | (((crs <<% 1) | now.after_cr) & ~lfs)
-    (now.after_lf, now.after_cr) = (lfs >> 63, crs >> 63)
-
-    if events.size < now.events + 64 { events.grow_to(2 * now.events + 64, 0) }
-    found = stops | (line_starts & spaces)
-    list_bits(found, offset + 64 * number, edit events[now.events..][..64])
-    now.events += found.count_ones()
-
-    block = Block { kept: ~dropped, kept_before: now.kept }
-    pack(window, ~dropped, edit keys[now.kept..][..block_reach])
-    now.kept += (~dropped).count_ones()
   }
 
-  now
+  var kept: Size = 0, events: Size = 0
+  for edit block in blocks {
+    block.kept_before = kept
+    kept += block.kept.count_ones()
+    events += block.events.count_ones()
+  }
+
+  (kept, events)
 }
 
-data Unusual { stops: u64 = 0, spaces: u64 = 0, dropped: u64 = 0, dropped_after: u64 = 0 }
-
-// Decodes the characters that begin at these bits.
-fn classify(window: [u8], starts: u64) -> Unusual {
-  var found = Unusual {}, rest = starts
-  while rest != 0 {
-    at = masks.first_set_bit(rest)
-    (c, size) = window.decode_char(at) else panic("a Str is valid UTF-8")
-    if sentences.is_stop(c) { found.stops |= u64(1) << at }
-    if c.is_space() { found.spaces |= u64(1) << at }
-    if sentences.comes_with_wrapping(c) {
-      for byte in at..at + size {
-        if byte < 64 {
-          found.dropped |= u64(1) << byte
-        } else {
-          found.dropped_after |= u64(1) << (byte - 64)
-        }
-      }
-    }
-
-    rest = masks.clear_first_set_bit(rest)
+fn mark_char(text: Str, at: Size, edit blocks: [Block]) {
+  (c, size) = text.decode_char(at) else panic("a Str is valid UTF-8")
+  if sentences.is_stop(c) { blocks[at / 64].events |= bit(at) }
+  if c.is_space() and at > 0 and sentences.line_breaks.has(text[at - 1]) {
+    blocks[(at - 1) / 64].events |= bit(at - 1)
   }
 
-  found
+  if sentences.comes_with_wrapping(c) {
+    for byte in at..at + size { blocks[byte / 64].kept &= ~bit(byte) }
+  }
 }
 
-// Lists the positions of a word's set bits, and may overwrite what's after them. It always does
-// three, since a loop that stopped at the last one would mispredict for most words.
-inline fn list_bits(word: u64, start: Size, edit positions: [Size]) {
-  require positions.size == 64
+inline fn bit(at: Size) -> u64 { u64(1) << (at % 64) }
 
-  var rest = word
-  for at in 0..3 {
-    positions[at] = start + masks.first_set_bit(rest)
-    rest = masks.clear_first_set_bit(rest)
+// It stores three for every block and lets the next overwrite the spare ones, since a loop that
+// stopped at the last would mispredict for most blocks.
+simd fn list_events(blocks: [Block], count: Size) -> List<Size> {
+  var events = List<Size>.filled(count + 3, 0), listed = 0
+  for number, block in blocks {
+    var rest = block.events
+    edit three = events[listed..][..3]
+    for k in 0..3 {
+      three[k] = 64 * number + masks.first_set_bit(rest)
+      rest = masks.clear_first_set_bit(rest)
+    }
+
+    listed += block.events.count_ones() - rest.count_ones()
+    while rest != 0 {
+      events[listed] = 64 * number + masks.first_set_bit(rest)
+      (rest, listed) = (masks.clear_first_set_bit(rest), listed + 1)
+    }
   }
 
-  var at = 3
-  while rest != 0 {
-    positions[at] = start + masks.first_set_bit(rest)
-    (rest, at) = (masks.clear_first_set_bit(rest), at + 1)
-  }
+  events.truncate(count)
+  events
 }
 
 // For each mask of eight bytes, the shuffle that brings the kept ones to the front.
@@ -176,17 +150,19 @@ const shuffles: List<[u8; 8]> = List.filled_by(256, kept => {
   order
 })
 
-// Copies a block's kept bytes, and may overwrite what's after them.
-inline fn pack(window: [u8], kept: u64, edit packed: [u8]) {
-  require window.size == block_reach, packed.size == block_reach
-
-  var count = 0
-  for group in 0..8 {
-    var source = [u8(0); 16]
-    for k in 0..16 { source[k] = window[8 * group + k] }
-    mask = u8.wrap(kept >> (8 * group))
-    order = shuffles[mask]
-    for k in 0..8 { packed[count + k] = source[order[k] & 15] }
-    count += mask.count_ones()
+// Copies the blocks' kept bytes to their places among the keys.
+simd fn pack(bytes: [u8], blocks: [Block], edit keys: [u8]) {
+  for number, block in blocks {
+    window = bytes[64 * number..][..block_reach]
+    edit packed = keys[block.kept_before..][..64]
+    var count = 0
+    for group in 0..8 {
+      var source = [u8(0); 16]
+      for k in 0..16 { source[k] = window[8 * group + k] }
+      mask = u8.wrap(block.kept >> (8 * group))
+      order = shuffles[mask]
+      for k in 0..8 { packed[count + k] = source[order[k] & 15] }
+      count += mask.count_ones()
+    }
   }
 }

@@ -3,13 +3,14 @@ fn expect_plain_answer(text: Str) {
   key = scan.key(0, text.size)
   expect key.bytes[..key.size] == sentences.key(text).bytes
 
-  var events = List<Size>(), at: Size = 0, kept = 0, previous: Char = ' '
+  var events = List<Size>(), at: Size = 0, kept = 0
   for c in text.chars {
-    starts_line = previous == '\n' or (previous == '\r' and c != '\n')
-    if sentences.is_stop(c) or (starts_line and c.is_space()) { events.push(at) }
+    next = text.decode_char(at + c.utf8_size())?.0 else 'x'
+    ends_line = c == '\n' or (c == '\r' and next != '\n')
+    if sentences.is_stop(c) or (ends_line and (next.is_space() or next < ' ')) { events.push(at) }
     expect scan.key_offset(at) == kept
     if not sentences.comes_with_wrapping(c) { kept += c.utf8_size() }
-    (at, previous) = (at + c.utf8_size(), c)
+    at += c.utf8_size()
   }
 
   expect scan.events == events

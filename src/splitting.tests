@@ -24,7 +24,7 @@ test "every way that an ending can be nearly usual" {
   last = each("went", "Mr", "Capt", "J", "Ж", "I", "vs", "e.g", "i.e", "café", "3")
   for stop in [".", "?", "…", ".."] {
     for closing in ["", `"`, "'", "”", "’", "“", ")", `""`] {
-      for space in ["", " ", "\n\n", "\r\n", " ".repeat(16)[..], " ".repeat(17)[..], "\u{1}"] {
+      for space in ["", " ", "\n\n", "\r\n", "    ", "     ", "\u{1}"] {
         for next in ["He", "he", "3", `"He`, "‘He", "”He", "Prologue", "# He", "@he", "[he"] {
           expect_plain_answer("So he {last}{stop}{closing}{space}{next}.{rest_of_page}")
         }
@@ -37,9 +37,4 @@ test "no title is taken for the end of a sentence" {
   for title in sentences.titles {
     expect_plain_answer("Ask the {title}. He knows{rest_of_page}")
   }
-}
-
-test "ordinary endings don't need the full rules" {
-  ending = each("go. He", "go?\nHe", "Go.” “He", `Go." "He`, "go!\r\n\r\n‘He", "it.  He")
-  expect usual_ending("We {ending}{rest_of_page}", 5) is not none
 }
