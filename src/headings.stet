@@ -4,6 +4,7 @@
 import unicode
 import ./sentences
 
+const unnumbered = "prologue epilogue"
 const units = "one two three four five six seven eight nine"
 const teens = "ten eleven twelve thirteen fourteen fifteen sixteen seventeen eighteen nineteen"
 const tens = "twenty thirty forty fifty sixty seventy eighty ninety"
@@ -14,6 +15,9 @@ pub fn after_marker(text: Str, starts_paragraph: Bool) -> Str? {
   after_name(text)
 }
 
+// Whether a marker can have this as its last word.
+pub fn may_end_marker(word: Str) -> Bool { is_number(word) or is_one_of(word, unnumbered) }
+
 fn after_hashes(text: Str) -> Str? {
   (hashes, rest) = unicode.split_prefix_where(skip(text, c => c.is_space()), c => c == '#')
   (following, _) = try rest.decode_char(0)
@@ -22,7 +26,7 @@ fn after_hashes(text: Str) -> Str? {
 
 fn after_name(text: Str) -> Str? {
   (name, after_word) = split_word(skip(text, c => c.is_space() or is_emphasis(c)))
-  if is_one_of(name, "prologue epilogue") { return after_separator(after_word) }
+  if is_one_of(name, unnumbered) { return after_separator(after_word) }
   if not is_one_of(name, "chapter") { return none }
 
   (number, rest) = split_word(skip(after_word, c => c.is_space()))

@@ -90,8 +90,10 @@ fn ends_with_abbreviation(text: Str) -> Bool {
     and word.chars.all(unicode.is_upper)
     and word != "I"
     and not ends_inside_contraction(rest)
-  is_initial or titles.any(title => title == word) or text.ends_with("e.g") or text.ends_with("i.e")
+  is_initial or is_title(word) or text.ends_with("e.g") or text.ends_with("i.e")
 }
+
+pub fn is_title(word: Str) -> Bool { titles.any(title => title == word) }
 
 // As after the N and the apostrophe of DON'T.
 fn ends_inside_contraction(text: Str) -> Bool {

@@ -7,17 +7,15 @@ import ./endings { Ending }
 import ./headings
 import ./scan { Scan }
 import ./sentences
+import ./source { Span }
 
 const hashes_and_spaces = ascii_set("# ")
-
-// Where a sentence is, in bytes, without the white space around it.
-pub data Span { start: Size, end: Size }
 
 // `start` is the number of sentences before it.
 pub data Heading { text: Text, start: Size }
 
 pub type Split {
-  pub readonly sentences: List<Span> = [],
+  pub readonly sentences: List<Span> = [],  // Without the white space around them.
   pub readonly headings: List<Heading> = [],
 
   // The end of the last paragraph that had to be measured.

@@ -1,0 +1,58 @@
+// A draft's text, which can be read in any order.
+//
+// A long file is never held whole. Reading a part of it again is quicker than filling that much
+// fresh memory.
+import io
+import ./keys { Padded, stride }
+
+// Where some text is, in bytes.
+pub data Span { start: Size, end: Size } where start <= end
+
+pub fn Span.size(self) -> Size { @end - @start }
+
+type Store = text(Str) | file(read io.File)
+
+pub type Source { store: Store, pub readonly size: Size }
+
+pub fn Source.of(text: Str) -> Source { Source { store: :text(text), size: text.size } }
+
+// The file wasn't UTF-8, or it changed while it was being read.
+pub data Unreadable {}
+
+// Bytes that were read from a source, with padding after them.
+pub type Window { start: Size = 0, end: Size = 0, buffer: List<u8> = [] }
+
+pub fn Window.new() -> Window { Window {} }
+
+// Reads as much of the span as the source has, in place of what the window held.
+pub fn Window.load(edit self, source: Source, span: Span) {
+  (@start, @end) = (span.start, span.start)
+  @extend_to(source, span.end)
+}
+
+pub fn Window.extend_to(edit self, source: Source, wanted_end: Size) {
+  end = min(wanted_end, source.size)
+  if end < @end { return }
+  @buffer.grow_to(end - @start + stride, 0)
+  edit into = @buffer[@end - @start..end - @start]
+  match source.store {
+    :text(text) => into.copy_from(text.bytes[@end..end])
+    :file(file) => if file.read_at(@end, edit into) < into.size { fail Unreadable {} }
+  }
+
+  @end = end
+}
+
+pub fn Window.has(self, span: Span) -> Bool { @start <= span.start and span.end <= @end }
+
+pub inline fn Window.padded(self, span: Span) -> Padded {
+  require @has(span)
+
+  Padded { bytes: @buffer[span.start - @start..], size: span.size() }
+}
+
+pub fn Window.bytes(self, span: Span) -> [u8] {
+  require @has(span)
+
+  @buffer[span.start - @start..span.end - @start]
+}
