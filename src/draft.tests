@@ -1,6 +1,14 @@
 import random
+import ./prose
 
-fn shown(text: Str) -> List<Text> { Draft(text).sentences.map(sentences.unwrapped) }
+fn draft_of(text: Str) -> Draft { Draft.read(Source.of(text)) }
+
+fn Draft.texts(self) -> List<Text> {
+  var window = Window()
+  List.filled_by(@size, at => @sentence(at, edit window))
+}
+
+fn shown(text: Str) -> List<Text> { draft_of(text).texts().map(it => sentences.unwrapped(it)) }
 
 test "paragraphs, scene breaks and a byte-order mark" {
   expect shown("\u{feff}A title\n\nOne is\nhere. Two\n\n* * *\n\n#\n\nThree.")
@@ -9,7 +17,7 @@ test "paragraphs, scene breaks and a byte-order mark" {
 }
 
 fn outline(text: Str) -> List<Text> {
-  Draft(text).chapters
+  draft_of(text).chapters
     .map(chapter => "{chapter.heading} {chapter.stretch.start}..{chapter.stretch.end}")
 }
 
@@ -101,9 +109,9 @@ test "wrapping never changes the sentences that are compared" (seed: u32) {
   paragraphs = any_paragraphs(vocabulary + markers, edit rng)
   rewrapped = paragraphs.map(paragraph => wrapped(paragraph, edit rng)).join("\r\n \r\n")
   unbroken = paragraphs.join("\n\n")
-  expect Draft(rewrapped).keys() == Draft(unbroken).keys()
-  expect Draft(rewrapped).chapters.map(it => it.stretch)
-    == Draft(unbroken).chapters.map(it => it.stretch)
+  expect draft_of(rewrapped).keys() == draft_of(unbroken).keys()
+  expect draft_of(rewrapped).chapters.map(it => it.stretch)
+    == draft_of(unbroken).chapters.map(it => it.stretch)
 }
 
 fn letters_and_digits(text: Str) -> List<Char> {
@@ -113,7 +121,7 @@ fn letters_and_digits(text: Str) -> List<Char> {
 test "no word is lost or repeated" (seed: u32, noise: Text) {
   var rng = random.new(seed)
   text = any_paragraphs(vocabulary, edit rng).join("\n\n") + noise
-  expect letters_and_digits(Draft(text).keys().join("")) == letters_and_digits(text)
+  expect letters_and_digits(draft_of(text).keys().join("")) == letters_and_digits(text)
 }
 
 test "markers take no words but their own" (seed: u32) {
@@ -121,18 +129,42 @@ test "markers take no words but their own" (seed: u32) {
   paragraphs = any_paragraphs(vocabulary, edit rng)
   headed = paragraphs.map(paragraph => "Chapter 7. Title. {paragraph}").join("\n\n")
   titled = paragraphs.map(paragraph => "Title. {paragraph}").join("\n\n")
-  expect Draft(headed).keys() == Draft(titled).keys()
+  expect draft_of(headed).keys() == draft_of(titled).keys()
 }
 
 test "if there are chapters, each sentence is in exactly one" (seed: u32) {
   var rng = random.new(seed)
   text = any_paragraphs(vocabulary + markers, edit rng).join("\n\n") + "\n\nEpilogue"
-  draft = Draft(text)
+  draft = draft_of(text)
   var covered = 0
   for chapter in draft.chapters {
     expect chapter.stretch.start == covered
     covered = chapter.stretch.end
   }
 
-  expect covered == draft.size()
+  expect covered == draft.size
+}
+
+fn expect_plain_answer(text: Str, piece_size: Size) {
+  draft = Draft.read(Source.of(text), piece_size)
+  plain = prose.split_plainly(text)
+  plain_headings = plain.headings.map(((heading, start)) => Heading { text: heading, start })
+  expect draft.texts() == plain.sentences.map(sentence => "{sentence}")
+  expect draft.chapters == chapters_of(plain_headings, plain.sentences.size)
+}
+
+test "a draft that's read in pieces has the plain version's sentences" (seed: u32, extra: u8) {
+  var rng = random.new(seed)
+  expect_plain_answer(prose.any_prose(rng.below(8000), edit rng), 20 + Int(extra))
+}
+
+test "sentences of every size that's stored in its own way" {
+  text = List.filled_by(300, size => "A{"a".repeat(size)}!").join(" ")
+  expect_plain_answer(text, each(100, 100_000))
+}
+
+test "a piece with more sentences than one part holds" {
+  set_time_limit(120s)
+  text = List.filled_by(max_part_size + 10, number => "N{number}!").join(" ")
+  expect_plain_answer(text, pieces.usual_size)
 }

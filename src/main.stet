@@ -4,6 +4,7 @@ import io
 import system
 import ./draft { Draft }
 import ./report { Length, Passage, Questions, Refusal }
+import ./source { Source, Unreadable }
 
 // Says how much of an old draft survives, in order, within any stretch of the new one.
 type Command =
@@ -34,11 +35,11 @@ fn run(command: Command) -> Text {
         lengths: options.lengths,
       }
 
-      report.answer(Draft(before), Draft(after), questions)
+      report.answer(Draft.read(Source.of(before)), Draft.read(Source.of(after)), questions)
     }
     :sentences(file) => {
       text = io.read_text(file.path())
-      report.listing(Draft(text))
+      report.listing(Draft.read(Source.of(text)))
     }
   }
 }
@@ -53,6 +54,7 @@ fn main() -> u8 {
     return match e {
       Refusal(refusal) => complain(1, "{refusal}")
       io.Error(unreadable) => complain(2, "{unreadable}")
+      Unreadable(_) => panic("a text that's in memory is UTF-8, and can't change")
     }
   }
 

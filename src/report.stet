@@ -5,6 +5,7 @@ import ./alignment { Alignment, Stretch }
 import ./draft { Chapter, Draft }
 import ./plain
 import ./sentences
+import ./source { Window }
 
 const heading_columns = 36
 const excerpt_columns = 60
@@ -59,20 +60,20 @@ Refusal is Shown {
 data Row { label: Text, stretch: Stretch }
 
 pub fn answer(before: Draft, after: Draft, questions: Questions) -> Text {
-  if after.size() > plain.max_sentences { fail Refusal.too_many_sentences }
+  if after.size > plain.max_sentences { fail Refusal.too_many_sentences }
   var rows: List<Row> = [
-    Row { label: "Whole draft", stretch: Stretch { start: 0, end: after.size() } },
+    Row { label: "Whole draft", stretch: Stretch { start: 0, end: after.size } },
   ]
   for chapter in chosen_chapters(after, questions) {
     rows.push(Row { label: shortened(chapter.heading), stretch: chapter.stretch })
   }
 
   for passage in questions.passages {
-    rows.push(Row { label: "Passage", stretch: passage.within(after.size()) })
+    rows.push(Row { label: "Passage", stretch: passage.within(after.size) })
   }
 
   for length in questions.lengths {
-    if length > after.size() { fail Refusal.too_long(length, after.size()) }
+    if length > after.size { fail Refusal.too_long(length, after.size) }
   }
 
   alignment = align(before, after)
@@ -84,7 +85,7 @@ pub fn answer(before: Draft, after: Draft, questions: Questions) -> Text {
     excerpts.add("  from {excerpt(after, stretch.start)}\n  to {excerpt(after, stretch.end - 1)}\n")
   }
 
-  sizes = "The old draft has {counted(before.size())}, and the new one has {after.size()}."
+  sizes = "The old draft has {counted(before.size)}, and the new one has {after.size}."
   "{sizes}\n\n{table_of(rows, alignment)}{excerpts}"
 }
 
@@ -127,14 +128,15 @@ fn table_of(rows: [Row], alignment: Alignment) -> Text {
 // Lists a draft's sentences by number, so that a reader can choose a passage.
 pub fn listing(draft: Draft) -> Text {
   headings = Map.of(draft.chapters, chapter => (chapter.stretch.start, chapter.heading[..]))
-  width = "{draft.size()}".size
-  var lines = ""
-  for at, sentence in draft.sentences {
+  width = "{draft.size}".size
+  var lines = "", window = Window()
+  for at in 0..draft.size {
     if headings.get(at) is some(heading) {
       lines.add("[{printf.replace_control_chars(heading)}]\n")
     }
 
     number = "{at + 1}".pad_start(width)
+    sentence = draft.sentence(at, edit window)
     lines.add("{number}  {printf.replace_control_chars(sentences.unwrapped(sentence))}\n")
   }
 
@@ -145,7 +147,8 @@ pub fn listing(draft: Draft) -> Text {
 fn excerpt(draft: Draft, at: Size) -> Text {
   chapter = draft.chapters.first_where(it => at < it.stretch.end)
   place = if chapter is some(found) { " ({shortened(found.heading)})" } else { "" }
-  opening = unicode.truncate(sentences.unwrapped(draft.sentences[at]), excerpt_columns)
+  var window = Window()
+  opening = unicode.truncate(sentences.unwrapped(draft.sentence(at, edit window)), excerpt_columns)
   printf.replace_control_chars("{at + 1}{place}: {opening}")
 }
 

@@ -10,6 +10,11 @@ pub data Span { start: Size, end: Size } where start <= end
 
 pub fn Span.size(self) -> Size { @end - @start }
 
+// Returns where a span of some text is, if that text comes after this many bytes.
+pub fn Span.after(self, offset: Size) -> Span {
+  Span { start: offset + @start, end: offset + @end }
+}
+
 type Store = text(Str) | file(read io.File)
 
 pub type Source { store: Store, pub readonly size: Size }

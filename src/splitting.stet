@@ -5,6 +5,7 @@
 import unicode
 import ./endings { Ending }
 import ./headings
+import ./keys
 import ./scan { Scan }
 import ./sentences
 import ./source { Span }
@@ -16,6 +17,7 @@ pub data Heading { text: Text, start: Size }
 
 pub type Split {
   pub readonly sentences: List<Span> = [],  // Without the white space around them.
+  pub readonly fingerprints: List<u32> = [],
   pub readonly headings: List<Heading> = [],
 
   // The end of the last paragraph that had to be measured.
@@ -26,7 +28,8 @@ pub type Split {
 // left, both are at the end of the text.
 data Position { start: Size, word: Size }
 
-pub fn Split.new(text: Str, scan: Scan) -> Split {
+pub fn Split.new(text: Str) -> Split {
+  scan = Scan(text)
   var split = Split {}, found = [Ending {}; endings.batch_size]
   split.sentences.reserve_exact(scan.events.size + 1)
   var now = split.begin(text, 0, true)
@@ -45,7 +48,12 @@ pub fn Split.new(text: Str, scan: Scan) -> Split {
   }
 
   if now.start < text.size { split.close(text, now.start, text.size) }
+  split.fingerprints = fingerprints_of(split.sentences, scan)
   split
+}
+
+simd fn fingerprints_of(spans: [Span], scan: Scan) -> List<u32> {
+  spans.map(span => keys.fingerprint(scan.key(span.start, span.end)))
 }
 
 // Applies the full rules at a stop, or at a line break that a blank line may follow.

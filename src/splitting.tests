@@ -2,7 +2,7 @@ import random
 import ./prose
 
 fn expect_plain_answer(text: Str) {
-  split = Split(text, Scan(text))
+  split = Split(text)
   plain = prose.split_plainly(text)
   expect split.sentences.map(span => text[span.start..span.end]) == plain.sentences
   expect split.headings.map(heading => (heading.text, heading.start)) == plain.headings
