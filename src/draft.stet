@@ -104,6 +104,9 @@ fn Part.of(piece: Piece, spans: [Span], take fingerprints: List<u32>) -> Part {
   part
 }
 
+// Returns every sentence's fingerprint, in runs.
+pub fn Draft.fingerprints(self) -> List<[u32]> { @parts.map(part => part.fingerprints[..]) }
+
 pub type Location = kept(Padded) | in_source(Span)
 
 pub inline fn Draft.locate(self, at: Size) -> Location {

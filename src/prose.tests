@@ -78,3 +78,11 @@ pub fn any_prose(size: Size, edit rng: random.Rng) -> Text {
 
   text
 }
+
+// Each pair has one fingerprint. The first two are short enough to be kept, and the others aren't.
+pub const twins: List<Text> = [
+  "Room 84686!",
+  "Room 92434!",
+  "The door of room 173158 stood open all night!",
+  "The door of room 174562 stood open all night!",
+]
