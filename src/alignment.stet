@@ -35,15 +35,6 @@ pub fn Aligner.finish(take self) -> Alignment {
 
 pub type Alignment = narrow(Counter<u16>) | wide(Counter<u32>)
 
-pub fn Alignment.new(before: [Str], after: [Str]) -> Alignment {
-  require after.size <= plain.max_sentences
-
-  (rows, repeats) = seaweed.find_kinds(before, after)
-  var aligner = Aligner(after.size, repeats)
-  aligner.add(rows)
-  aligner.finish()
-}
-
 // The number of sentences in the new draft.
 pub fn Alignment.size(self) -> Size {
   match self {

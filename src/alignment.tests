@@ -1,13 +1,20 @@
 import random
 import ./model { Sentence, compare_directly, texts }
 
+fn align(before: [Str], after: [Str]) -> Alignment {
+  (rows, repeats) = seaweed.find_kinds(before, after)
+  var aligner = Aligner(after.size, repeats)
+  aligner.add(rows)
+  aligner.finish()
+}
+
 test "every stretch agrees with a direct comparison" (
   before: List<Sentence>,
   after: List<Sentence>,
 ) {
   set_time_limit(120s)
   (old_texts, new_texts) = (texts(before), texts(after))
-  alignment = Alignment(old_texts, new_texts)
+  alignment = align(old_texts, new_texts)
   for end in 0..=after.size {
     for start in 0..=end {
       expect alignment.survivors(Stretch { start, end })
@@ -20,7 +27,7 @@ test "one more sentence at either end adds zero or one" (
   before: List<Sentence>,
   after: List<Sentence>,
 ) {
-  alignment = Alignment(texts(before), texts(after))
+  alignment = align(texts(before), texts(after))
   for end in 1..=after.size {
     for start in 0..end {
       longer = alignment.survivors(Stretch { start, end })
@@ -36,7 +43,7 @@ test "the most rewritten stretch is the first with the fewest" (
 ) {
   set_time_limit(120s)
   (old_texts, new_texts) = (texts(before), texts(after))
-  alignment = Alignment(old_texts, new_texts)
+  alignment = align(old_texts, new_texts)
   for length in 0..=after.size {
     counts = List.filled_by(after.size - length + 1, start => {
       compare_directly(old_texts, new_texts[start..start + length])
@@ -59,12 +66,12 @@ test "a long draft with repeats, edits and a moved part" (seed: u32) {
 
   end = rng.below(after.size + 1)
   start = rng.below(end + 1)
-  expect Alignment(before, after).survivors(Stretch { start, end })
+  expect align(before, after).survivors(Stretch { start, end })
     == compare_directly(before, after[start..end])
 }
 
 test "a moved part survives by itself, but not in order with the rest" {
-  alignment = Alignment(["a", "b", "c", "d", "e"], ["d", "e", "a", "b", "c"])
+  alignment = align(["a", "b", "c", "d", "e"], ["d", "e", "a", "b", "c"])
   expect alignment.survivors(Stretch { start: 0, end: 2 }) == 2
   expect alignment.survivors(Stretch { start: 2, end: 5 }) == 3
   expect alignment.survivors(Stretch { start: 0, end: 5 }) == 3

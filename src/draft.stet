@@ -181,8 +181,3 @@ fn padded_words(text: Str) -> Text {
   words = unicode.split_where(lowered, c => not sentences.is_in_word(c))
   " {words.filter(word => not word.is_empty()).join(" ")} "
 }
-
-pub fn Draft.keys(self) -> List<Text> {
-  var window = Window()
-  List.filled_by(@size, at => sentences.key(@sentence(at, edit window)))
-}

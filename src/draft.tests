@@ -8,6 +8,8 @@ fn Draft.texts(self) -> List<Text> {
   List.filled_by(@size, at => @sentence(at, edit window))
 }
 
+fn Draft.keys(self) -> List<Text> { @texts().map(text => sentences.key(text)) }
+
 fn shown(text: Str) -> List<Text> { draft_of(text).texts().map(it => sentences.unwrapped(it)) }
 
 test "paragraphs, scene breaks and a byte-order mark" {

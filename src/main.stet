@@ -35,7 +35,7 @@ fn run(command: Command) -> Text {
         lengths: options.lengths,
       }
 
-      report.answer(Draft.read(Source.of(before)), Draft.read(Source.of(after)), questions)
+      report.answer(Source.of(before), Draft.read(Source.of(after)), questions)
     }
     :sentences(file) => {
       text = io.read_text(file.path())

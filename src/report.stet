@@ -2,10 +2,11 @@
 import printf
 import unicode
 import ./alignment { Alignment, Stretch }
+import ./comparing { Comparison }
 import ./draft { Chapter, Draft }
 import ./plain
 import ./sentences
-import ./source { Window }
+import ./source { Source, Window }
 
 const heading_columns = 36
 const excerpt_columns = 60
@@ -59,7 +60,7 @@ Refusal is Shown {
 
 data Row { label: Text, stretch: Stretch }
 
-pub fn answer(before: Draft, after: Draft, questions: Questions) -> Text {
+pub fn answer(before: Source, after: Draft, questions: Questions) -> Text {
   if after.size > plain.max_sentences { fail Refusal.too_many_sentences }
   var rows: List<Row> = [
     Row { label: "Whole draft", stretch: Stretch { start: 0, end: after.size } },
@@ -76,7 +77,7 @@ pub fn answer(before: Draft, after: Draft, questions: Questions) -> Text {
     if length > after.size { fail Refusal.too_long(length, after.size) }
   }
 
-  alignment = align(before, after)
+  Comparison { old_size, alignment } = comparing.compare(before, after)
   var excerpts = ""
   for length in questions.lengths {
     stretch = alignment.most_rewritten(length)
@@ -85,13 +86,8 @@ pub fn answer(before: Draft, after: Draft, questions: Questions) -> Text {
     excerpts.add("  from {excerpt(after, stretch.start)}\n  to {excerpt(after, stretch.end - 1)}\n")
   }
 
-  sizes = "The old draft has {counted(before.size)}, and the new one has {after.size}."
+  sizes = "The old draft has {counted(old_size)}, and the new one has {after.size}."
   "{sizes}\n\n{table_of(rows, alignment)}{excerpts}"
-}
-
-fn align(before: Draft, after: Draft) -> Alignment {
-  (old_keys, new_keys) = (before.keys(), after.keys())
-  Alignment(old_keys.map(key => key[..]), new_keys.map(key => key[..]))
 }
 
 fn chosen_chapters(draft: Draft, questions: Questions) -> List<Chapter> {
