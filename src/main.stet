@@ -1,4 +1,4 @@
-// Reads the command line and the drafts, and prints the answer. Only this module uses ports.
+// Reads the command line and the drafts, and prints the answer.
 import cli
 import io
 import system
@@ -28,19 +28,29 @@ Options is cli.Cli {
 fn run(command: Command) -> Text {
   match command {
     :compare(old_draft, new_draft, options) => {
-      (before, after) = (io.read_text(old_draft.path()), io.read_text(new_draft.path()))
       questions = Questions {
         chapters: options.chapters,
         passages: options.passages,
         lengths: options.lengths,
       }
 
-      report.answer(Source.of(before), Draft.read(Source.of(after)), questions)
+      compare(old_draft.path(), new_draft.path(), questions)
     }
     :sentences(file) => {
       text = io.read_text(file.path())
       report.listing(Draft.read(Source.of(text)))
     }
+  }
+}
+
+fn compare(old_path: Path, new_path: Path, questions: Questions) -> Text {
+  answer = source.try_in_place(old_path, new_path, (before, after) => {
+    report.answer(before, Draft.read(after), questions)
+  })
+
+  answer else {
+    (before, after) = (io.read_text(old_path), io.read_text(new_path))
+    report.answer(Source.of(before), Draft.read(Source.of(after)), questions)
   }
 }
 

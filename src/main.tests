@@ -170,3 +170,44 @@ test "a reader that goes away ends the tool with 141" with scenarios {
     expect process.wait_for_exit(1m) == 141
   })
 }
+
+// It's long enough to be read in place, and so is any text that has it.
+fn long_chapter(name: Str) -> Text {
+  filler = "and on ".repeat(40)
+  "Chapter {name}\n\n{List.filled_by(500, at => "Line {at} of {name} goes on {filler}!").join("\n\n")}"
+}
+
+test "long drafts are compared where they are" with scenarios {
+  set_time_limit(120s)
+  (one, two) = (long_chapter("One"), long_chapter("Two"))
+  revised = one.replace("Line 300 ", "Page 300 ").replace(" and", "\nand")
+  with_drafts("{one}\n\n{two}", "{two}\n\n{revised}", () => {
+    expect run_command("compare old new -c chapter -r 1") == printed("""
+      The old draft has 1000 sentences, and the new one has 1000.
+
+      Stretch         Sentences  Length  Survived  Share
+      Whole draft        1-1000    1000       500    50%
+      Chapter Two         1-500     500       500   100%
+      Chapter One      501-1000     500       499    99%
+      Most rewritten    801-801       1         0     0%
+
+      The most rewritten stretch of 1 sentence
+        from 801 (Chapter One): Page 300 of One goes on and on and on and on and on and on …
+        to 801 (Chapter One): Page 300 of One goes on and on and on and on and on and on …
+      """)
+  })
+}
+
+test "a long draft that isn't UTF-8 is named, before any question is refused" with scenarios {
+  set_time_limit(120s)
+  text = long_chapter("One")
+  with_drafts(text, text, () => {
+    write_file("binary", concat([text, [u8(0xff)]]))
+    not_text = refused(2, `"binary": it isn't UTF-8 text`)
+    expect run_command("compare binary new -p 9999") == not_text
+    expect run_command("compare binary new") == not_text
+    expect run_command("compare old binary") == not_text
+    expect run_command("compare old new -p 9999")
+      == refused(1, "there's no passage 9999-9999: the new draft has 500 sentences")
+  })
+}

@@ -21,6 +21,34 @@ pub type Source { store: Store, pub readonly size: Size }
 
 pub fn Source.of(text: Str) -> Source { Source { store: :text(text), size: text.size } }
 
+// A shorter file is as quick to read whole, and may be one whose size means nothing, as in /sys.
+const min_file_size = 128 * 1024
+
+// Calls `work` on two files that stay on the disk. Returns none unless both are long regular files
+// and nothing goes wrong. The caller then reads them whole, which is also how a failure is
+// reported, so that one can't come from a file that was changing.
+pub fn try_in_place<E>(
+  first: Path,
+  second: Path,
+  work: fn(Source, Source) -> Text fails E,
+) -> Text? {
+  {
+    if not (is_long_file(first) and is_long_file(second)) { return none }
+    (first_file, second_file) = (io.open(first), io.open(second))
+    first_file.fail_if_changed(() => second_file.fail_if_changed(() => {
+      work(Source.in_file(first_file), Source.in_file(second_file))
+    }))
+  } catch _ {
+    none
+  }
+}
+
+fn is_long_file(path: Path) -> Bool {
+  io.stat(path) is some(stat) and stat.kind is :file and stat.size >= min_file_size
+}
+
+fn Source.in_file(file: io.File) -> Source { Source { store: :file(file), size: file.size() } }
+
 // The file wasn't UTF-8, or it changed while it was being read.
 pub data Unreadable {}
 
