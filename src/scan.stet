@@ -59,27 +59,36 @@ simd fn mark(bytes: [u8], edit blocks: [Block]) {
     var row = [u8(0); 64]
     for k in 0..64 { row[k] = window[k] }
 
-    block.kept = masks.bitmask_x64(k => (not is_ascii_space(row[k])) & (row[k] != '-'))
+    block.kept = masks.bitmask_x64(k => (not is_in(spaces, row[k])) & (row[k] != '-'))
     block.events = masks.bitmask_x64(k => is_event(row[k], window[k + 1]))
     block.unusual = masks.bitmask_x64(k => is_unusual(row[k], window[k + 2]))
   }
 }
 
-inline fn is_ascii_space(c: u8) -> Bool { (c == ' ') | (c -% '\t' <= '\r' - '\t') }
+// A set of bytes that all differ in their low four bits, so that one shuffle can look them up.
+type ByteSet = [u8; 16]
+
+fn byte_set(members: [u8]) -> ByteSet {
+  var set = [members[0]; 16]
+  for member in members { set[member & 15] = member }
+  set
+}
+
+inline fn is_in(set: ByteSet, c: u8) -> Bool { set[c & 15] == c }
+
+const spaces = byte_set(" \t\n\u{b}\u{c}\r")
+const stops = byte_set(".!?")
+const unusual_first_bytes = byte_set([0xc2, 0xd8, 0xe0, 0xe1, 0xe3, 0xef])
 
 inline fn is_event(c: u8, next: u8) -> Bool {
   ends_line = (c == '\n') | ((c == '\r') & (next != '\n'))
-  (c == '.') | (c == '!') | (c == '?') | (ends_line & (next <= ' '))
+  is_in(stops, c) | (ends_line & (next <= ' '))
 }
 
-// Whether a character with these first and third bytes may be a stop, or be left out of a key. Most
-// alphabets, Chinese characters, long dashes and curly quotes are known to be neither.
+// Whether a character with these first and third bytes may be a stop, or be left out of a key. Of
+// those that begin with E2, the long dashes and curly quotes are known to be neither.
 inline fn is_unusual(first: u8, third: u8) -> Bool {
-  is_punctuation = (first == 0xe2) & (third -% 0x93 <= 0x9e - 0x93)
-  (first >= 0xc0)
-    & (first -% 0xc3 > 0xd7 - 0xc3)
-    & (first -% 0xe4 > 0xee - 0xe4)
-    & (not is_punctuation)
+  is_in(unusual_first_bytes, first) | ((first == 0xe2) & (third -% 0x93 > 0x9e - 0x93))
 }
 
 // Corrects the masks for the unusual characters, and counts the kept bytes and the events.

@@ -28,7 +28,7 @@ test "each kind of character, at every place in a block" {
 test "a text that's all stops" { expect_plain_answer("?".repeat(1000)) }
 
 test "every character that matters is looked at" {
-  for code in 0x80..=0xffff {
+  for code in 0x80..=0x1_ffff {
     c = Char.of(u32(code)) else continue
     if sentences.is_stop(c) or sentences.comes_with_wrapping(c) {
       bytes = "{c}"

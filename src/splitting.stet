@@ -94,7 +94,7 @@ fn Split.begin(edit self, text: Str, from: Size, starts_paragraph: Bool) -> Posi
     }
 
     has_hash = is_first and text[start..word].has('#')
-    may_begin_chapter = has_hash or endings.may_be_marker(text.bytes[word..].load_le64_padded())
+    may_begin_chapter = has_hash or endings.may_be_marker(text.bytes.le32(word) else 0)
     if may_begin_chapter and @take_marker(text, start, word, is_first) is some(end) {
       (start, is_first) = (end, false)
     } else {
