@@ -18,7 +18,7 @@ fn expect_plain_kinds(sentences: [Text], others: [Text]) {
   (catalog, repeats) = Catalog.of(draft)
   asked = sentences + others
   (rows, plain_repeats) = seaweed.find_kinds(asked.map(it => it[..]), sentences.map(it => it[..]))
-  expect repeats == plain_repeats
+  expect repeats.sorted_by(repeat => repeat.column) == plain_repeats
   expect asked.filter_map(sentence => kind_of(catalog, draft, sentence)) == rows
 }
 
@@ -33,7 +33,7 @@ test "kinds and repeats are those that a Map finds" (seed: u32) {
 }
 
 test "the last bucket overflows into the first" {
-  is_in_last = List.filled_by(200, numbered).filter(it => Split(it).fingerprints[0] >= 0xc000_0000)
+  is_in_last = List.filled_by(800, numbered).filter(it => Split(it).fingerprints[0] >= 0xf000_0000)
   expect_plain_kinds(is_in_last[..25], is_in_last[25..])
 }
 
@@ -42,4 +42,9 @@ test "sentences with the same fingerprint are told apart" {
   expect prints[0] == prints[1] and prints[2] == prints[3]
   expect_plain_kinds(prose.twins + prose.twins.reversed(), [])
   expect_plain_kinds([prose.twins[0], prose.twins[3]], prose.twins)
+}
+
+test "a draft that's long enough to share among the cores" {
+  set_time_limit(120s)
+  expect_plain_kinds(List.filled_by(min_shared_size, at => numbered(at % 3000)), [numbered(3000)])
 }
