@@ -3,16 +3,19 @@
 // All the cores split pieces and find their sentences' kinds, while one at a time combs them.
 import cores
 import ./alignment { Aligner, Alignment }
-import ./catalog { Catalog }
-import ./draft { Draft, Location }
-import ./keys
+import ./catalog { Catalog, Guess }
+import ./draft { Draft }
+import ./keys { Padded }
 import ./pieces { Piece }
 import ./plain
 import ./source { Source, Span, Window }
 import ./splitting { Split }
 
-// Reading this many bytes that aren't needed is no slower than asking for two spans separately.
-const max_gap = 4096
+// A run of guesses may skip this many sentences of the new draft, since reading them is no slower
+// than making another call. It may also pass over a few guesses in a row that lead elsewhere.
+const max_step = 64
+const max_strays = 8
+const max_run = 1024
 
 pub data Comparison { old_size: Size, alignment: Alignment }
 
@@ -40,43 +43,49 @@ pub fn compare(before: Source, after: Draft, piece_size: Size = pieces.usual_siz
 simd fn find_rows(piece: Piece, draft: Draft, catalog: Catalog) -> (Size, List<u32>) {
   split = Split(piece.text())
   guesses = catalog.guess(split.fingerprints)
-  locations = guesses.map(guess => draft.locate(guess.kind))
-  var rows = List<u32>(), window = Window(), spare_window = Window()
+  text = piece.window.padded(piece.span).bytes
+  var rows = List<u32>(), run = Window(), stray = Window()
   rows.reserve_exact(guesses.size)
   for k, guess in guesses {
-    sentence = piece.window.padded(split.sentences[guess.at].after(piece.span.start))
-    is_right = match locations[k] {
-      :kept(text) => keys.is_same_sentence(sentence, text)
-      :in_source(span) => {
-        if not window.has(span) {
-          window.load(draft.source, run_from(span, locations[k + 1..]))
-        }
-
-        keys.is_same_sentence(sentence, window.padded(span))
-      }
+    span = split.sentences[guess.at]
+    sentence = Padded { bytes: text[span.start..], size: span.size() }
+    is_confirmed = match draft.locate(guess.kind) {
+      :kept(other) => keys.is_same_sentence(sentence, other)
+      :in_source(other) => (run.has(other) or load_run(draft, other, guesses[k..], edit run))
+        and keys.is_same_sentence(sentence, run.padded(other))
     }
 
-    if is_right {
+    if is_confirmed {
       rows.push(guess.kind)
-    } else if catalog.find(draft, sentence, split.fingerprints[guess.at], edit spare_window)
-        is some(kind) {
-      rows.push(kind)
+    } else {
+      fingerprint = split.fingerprints[guess.at]
+      if catalog.find(draft, sentence, fingerprint, edit stray) is some(kind) { rows.push(kind) }
     }
   }
 
   (split.sentences.size, rows)
 }
 
-// Extends a span over the later ones for as long as each comes soon after the last, as they do
-// until a passage was moved.
-fn run_from(first: Span, later: [Location]) -> Span {
-  var end = first.end
-  for location in later {
-    :in_source(span) = location else continue
-    if span.start < first.start or span.start - end > max_gap { break }
-    if span.end - first.start > 2 * pieces.usual_size { break }
-    end = max(end, span.end)
+// The guesses mostly rise in small steps, until a passage was moved. Reads the sentences of that
+// run at once, beginning with the one at `first`. Returns false if that one is by itself.
+fn load_run(draft: Draft, first: Span, guesses: [Guess], edit window: Window) -> Bool {
+  var last = guesses[0].kind, strays = 0
+  for guess in guesses[1..].first_items(max_run) {
+    if 0 < Int(guess.kind) - last <= max_step {
+      (last, strays) = (guess.kind, 0)
+    } else {
+      strays += 1
+      if strays > max_strays { break }
+    }
   }
 
-  Span { start: first.start, end }
+  for at in reverse guesses[0].kind + 1..=last {
+    if draft.locate(at) is :in_source(span) {
+      end = min(span.end, first.end + 2 * pieces.usual_size)
+      window.load(draft.source, Span { start: first.start, end })
+      return true
+    }
+  }
+
+  false
 }

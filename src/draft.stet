@@ -11,7 +11,7 @@ import ./sentences
 import ./source { Source, Span, Unreadable, Window }
 import ./splitting { Heading, Split }
 
-const max_short_size = 32
+const max_short_size = 24
 
 // A sentence's *place* has a position in its high 24 bits, and its size in the low 8. The position
 // is in its part's `short_text`, or else in the source, from the part's `offset`. If either number

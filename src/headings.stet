@@ -4,10 +4,13 @@
 import unicode
 import ./sentences
 
-const unnumbered = "prologue epilogue"
-const units = "one two three four five six seven eight nine"
-const teens = "ten eleven twelve thirteen fourteen fifteen sixteen seventeen eighteen nineteen"
-const tens = "twenty thirty forty fifty sixty seventy eighty ninety"
+const unnumbered = word_list("prologue epilogue")
+const units = word_list("one two three four five six seven eight nine")
+
+const teens =
+  word_list("ten eleven twelve thirteen fourteen fifteen sixteen seventeen eighteen nineteen")
+
+const tens = word_list("twenty thirty forty fifty sixty seventy eighty ninety")
 
 // If a chapter begins where this sentence does, returns what follows its marker.
 pub fn after_marker(text: Str, starts_paragraph: Bool) -> Str? {
@@ -27,7 +30,7 @@ fn after_hashes(text: Str) -> Str? {
 fn after_name(text: Str) -> Str? {
   (name, after_word) = split_word(skip(text, c => c.is_space() or is_emphasis(c)))
   if is_one_of(name, unnumbered) { return after_separator(after_word) }
-  if not is_one_of(name, "chapter") { return none }
+  if not name.equals_no_case_ascii("chapter") { return none }
 
   (number, rest) = split_word(skip(after_word, c => c.is_space()))
   if is_one_of(number, tens) {
@@ -53,8 +56,10 @@ fn is_number(word: Str) -> Bool {
   (is_numeral and not word.is_empty()) or is_spelled
 }
 
-fn is_one_of(word: Str, choices: Str) -> Bool {
-  choices.words().any(choice => choice.equals_no_case_ascii(word))
+fn word_list(words: Str) -> List<Text> { words.words().map(word => "{word}") }
+
+fn is_one_of(word: Str, choices: [Text]) -> Bool {
+  choices.any(choice => choice.equals_no_case_ascii(word))
 }
 
 fn is_emphasis(c: Char) -> Bool { c is '*' | '_' }
