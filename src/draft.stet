@@ -171,9 +171,32 @@ fn chapters_of(starts: [Heading], size: Size) -> List<Chapter> {
   chapters
 }
 
-// Whether the heading has these whole words together, whatever their case and punctuation.
-pub fn Chapter.is_named(self, name: Str) -> Bool {
-  has_word(name) and padded_words(@heading).contains(padded_words(name))
+// The words of every heading in one text, so that a name takes one search however many there are.
+pub type Contents { words: Text, ends: List<Size> }
+
+pub fn Contents.of(chapters: [Chapter]) -> Contents {
+  var words = "", ends = List<Size>()
+  for chapter in chapters {
+    words.add("{padded_words(chapter.heading)}\n")
+    ends.push(words.size)
+  }
+
+  Contents { words, ends }
+}
+
+// Returns the places of the chapters whose headings have these whole words together, whatever their
+// case and punctuation.
+pub fn Contents.find(self, name: Str) -> List<Size> {
+  if not has_word(name) { return [] }
+  wanted = padded_words(name)
+  var found = List<Size>(), from: Size = 0
+  while @words.bytes[from..].find_bytes(wanted) is some(at) {
+    chapter = @ends.partition_point(end => end <= from + at)
+    found.push(chapter)
+    from = @ends[chapter]
+  }
+
+  found
 }
 
 fn padded_words(text: Str) -> Text {

@@ -41,8 +41,17 @@ test "a chapter that's only mentioned begins nothing, wherever the line breaks" 
 
 test "a chapter is named by whole words of its heading" {
   chapter = Chapter { heading: "Chapter 12: The Storm", stretch: Stretch { start: 0, end: 1 } }
-  for name in ["12", "chapter 12", "the STORM", "12: The"] { expect chapter.is_named(name) }
-  for name in ["1", "2", "Stor", "chapter storm", "", ":"] { expect not chapter.is_named(name) }
+  contents = Contents.of([chapter])
+  for name in ["12", "chapter 12", "the STORM", "12: The"] { expect contents.find(name) == [0] }
+  for name in ["1", "2", "Stor", "chapter storm", "", ":"] { expect contents.find(name).is_empty() }
+}
+
+test "a name finds each chapter that has it once, and can't run from one heading to the next" {
+  contents = Contents.of(draft_of("# A a\n\nGo.\n\n# B\n\nGo.\n\n# B a\n\nGo.").chapters)
+  expect contents.find("a") == [0, 2]
+  expect contents.find("b") == [1, 2]
+  expect contents.find("b a") == [2]
+  expect contents.find("a b").is_empty()
 }
 
 // These are the words and marks that the splitting rules look at.

@@ -3,7 +3,7 @@ import printf
 import unicode
 import ./alignment { Alignment, Stretch }
 import ./comparing { Comparison }
-import ./draft { Chapter, Draft }
+import ./draft { Chapter, Contents, Draft }
 import ./plain
 import ./sentences
 import ./source { Source, Window }
@@ -92,8 +92,10 @@ pub fn answer(before: Source, after: Draft, questions: Questions) -> Text {
 
 fn chosen_chapters(draft: Draft, questions: Questions) -> List<Chapter> {
   if questions == Questions {} { return draft.chapters }
+  if questions.chapters.is_empty() { return [] }
+  contents = Contents.of(draft.chapters)
   questions.chapters.flat_map(name => {
-    named = draft.chapters.filter(chapter => chapter.is_named(name))
+    named = contents.find(name).map(at => draft.chapters[at])
     if named.is_empty() { fail Refusal.no_chapter(name) }
     named
   })
