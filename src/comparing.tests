@@ -39,3 +39,10 @@ test "sentences that are far apart, or out of order, are read separately" {
   before = [0, 1, 399, 200, 201, 203, 202, 5].map(number => lines[number][..]).join(" ")
   expect_plain_answer(before, lines.join(" "), pieces.usual_size)
 }
+
+test "the counts don't depend on which core finishes first" {
+  lines = List.filled_by(30, number => "This is the line with the number {number % 25}!")
+  simulate(only: [], () => {
+    expect_plain_answer(lines.join("\n\n"), (lines[10..] + lines[..10]).join("\n\n"), 200)
+  })
+}
