@@ -34,14 +34,30 @@ It exits with 1 if the draft has no such stretch, 2 for a wrong command line or 
 be read, and 3 if output was lost.
 
 ## How it works
-Seaweed combing (src/plain.stet explains it, and src/seaweed.stet does it in vectors) reduces the
-two drafts to one permutation, with an entry for each new sentence. That's packed in a wavelet
-matrix (src/wavelet.stet), at about 16 bits a sentence for a novel. Each count then takes one step
-for each bit of an entry, and never looks at the text.
+Both drafts are read in pieces of 32 KB on every core (`STET_CORES` sets how many). Vector code
+splits each piece into sentences and hashes them. Only the place of each new sentence is kept, and a
+match that a hash suggests is confirmed by reading that text again. Pipes and short files are read
+whole.
 
-Combing takes time in proportion to the two sizes multiplied. On one core with AVX-512, a whole run
-takes 15 ms for drafts of 10,000 sentences, 0.4 s for 100,000, and 22 s and 500 MB for a million.
-With AVX2, the combing takes a little over twice as long.
+Seaweed combing (src/plain.stet explains it) then reduces the two drafts to one permutation, with an
+entry for each new sentence. src/seaweed.stet skips the columns in which no strand can bend, and
+src/bands.stet combs the rest in vectors. The permutation and its inverse are packed with a small
+table of counts (src/counting.stet), at about 34 bits a sentence for a novel. A count is one entry of
+that table and two short scans, and never looks at the text.
+
+These are whole runs on four cores with AVX-512, for a revised novel like the one in bench/novel.py:
+
+| Sentences | Time | Memory |
+|-|-|-|
+| 10 | 0.6 ms | 2.2 MB |
+| 10,000 | 3 ms | 3.7 MB |
+| 40,000 | 5 ms | 4.6 MB |
+| 100,000 | 12 ms | 6.6 MB |
+| 1,000,000 | 0.5 s | 32 MB |
+
+The 40,000 take 9 ms on one core, or 6 ms on four with AVX2. If the sentences are shuffled, or
+nearly all are repeats, little can be skipped. Combing then takes time in proportion to the two sizes
+multiplied, and a run on 40,000 takes 20 to 50 ms.
 
 ## What's proved
 - Plain seaweed combing gives, for every stretch, the count that a direct comparison does. The
@@ -53,11 +69,15 @@ With AVX2, the combing takes a little over twice as long.
 - A passage is refused exactly when it runs past the end of the new draft.
 
 ## What's only tested
-- The vector combing agrees with the plain one, and the wavelet matrix with counting one at a time.
+- The fast combing, with the columns that it skips, agrees with the plain one, and the table of
+  counts agrees with counting one at a time.
 - The counts that come out of the two agree with a direct comparison, and rise by zero or one. That's
-  tried on every stretch of small generated drafts. Chapters and passages of a 100,000-sentence
-  manuscript are also compared through the built program.
-- Finding sentences and chapters loses no word, and wrapping lines at random changes no sentence.
+  tried on every stretch of small generated drafts. Chapters and passages of manuscripts of 40,000
+  and 100,000 sentences are also compared through the built program.
+- Splitting in vectors, a piece at a time, finds the sentences and chapters that a plain loop over
+  the paragraphs does. It loses no word, and wrapping lines at random changes no sentence.
+- Two sentences match exactly when their texts do, apart from wrapping, even if their hashes collide.
+- No answer comes from a long file whose size changes while it's read in pieces.
 - Reading the command line, choosing chapters and printing the table.
 
 Indexes and arithmetic that the compiler doesn't prove safe are checked at run time.

@@ -24,7 +24,7 @@ pub fn comes_with_wrapping(c: Char) -> Bool {
   c.is_space() or c is '-' | '\u{2010}' | '\u{ad}' | '\u{200b}'
 }
 
-// Splits the text at its blank lines.
+// Splits the text at its blank lines. splitting.stet is tested against this.
 pub fn paragraphs(text: Str) -> List<Str> {
   var found = List<Str>(), start: Size = 0, at: Size = 0
   while at < text.size {
@@ -117,7 +117,8 @@ pub fn closing_size(gap: Str) -> Size {
 }
 
 // Two sentences match when their keys are equal. Spaces and hyphens are left out altogether, as
-// nothing in a wrapped text says whether "re-" and "cover" were "recover" or "re-cover".
+// nothing in a wrapped text says whether "re-" and "cover" were "recover" or "re-cover". The
+// command makes and compares keys in scan.stet and keys.stet, which are tested against this.
 pub fn key(sentence: Str) -> Text {
   var kept = ""
   kept.reserve(sentence.size)
