@@ -31,6 +31,8 @@
   any closing quotes and brackets.
 - It doesn't end there if a lowercase word, a comma, a colon or a semicolon comes next, nor at the
   period of a decimal, an initial, "e.g.", "i.e.", "vs." or a common title such as "Mr.".
+- One hyphen between two letters doesn't part words, even with white space after it, as wrapping may
+  have put it there. So "re-vs." isn't "vs.", and nor is "ex-Mrs." a title or "Jean-P." an initial.
 - A paragraph with no letter or digit, such as `* * *` or a lone `#`, isn't a sentence.
 - A chapter begins at a paragraph that starts with one or more `#` and a space. It also begins at a
   sentence that starts with "Prologue", "Epilogue" or "Chapter" and a number (7, VII or Seven), unless

@@ -61,6 +61,11 @@ const vocabulary: List<Text> = [
   "I",
   "J.",
   "Mr.",
+  "Capt.",
+  "ex-Mrs.",
+  "revs.",
+  "USA.",
+  "DON'T.",
   "ran.",
   "Why?",
   "no!",
@@ -113,6 +118,41 @@ fn wrapped(paragraph: Str, edit rng: random.Rng) -> Text {
   }
 
   text
+}
+
+// Returns the text with a word broken at each place in turn where two letters meet.
+fn hyphenations(text: Str, joint: Str) -> List<Text> {
+  chars = unicode.char_indices(text).list()
+  List.filled_by(chars.size - 1, k => k).filter_map(k => {
+    ((_, left), (at, right)) = (chars[k], chars[k + 1])
+    if not (unicode.is_letter(left) and unicode.is_letter(right)) { return none }
+    "{text[..at]}{joint}{text[at..]}"
+  })
+}
+
+const joints: List<Text> = ["-\n", "-\r\n", "- \n    ", "\u{2010}\n", "\u{ad}\n", "\u{ad}", "-"]
+
+// The small pieces put a cut at every place that allows one.
+fn expect_same_when_hyphenated(text: Str) {
+  whole = draft_of(text)
+  for joint in joints {
+    for broken in hyphenations(text, joint) {
+      for piece_size in [pieces.usual_size, 19, 31] {
+        draft = Draft.read(Source.of(broken), piece_size)
+        expect draft.keys() == whole.keys()
+        expect draft.chapters.map(it => it.stretch) == whole.chapters.map(it => it.stretch)
+      }
+    }
+  }
+}
+
+test "a hyphen at the end of a line neither makes nor breaks an abbreviation" {
+  set_time_limit(120s)
+  for word in sentences.titles + ["revs", "USA", "NextGen", "DMs", "ÉTÉ", "DON'T", "ex-Mrs"] {
+    expect_same_when_hyphenated("So we ask {word}. He is not at home.")
+  }
+
+  expect shown("It re-\nvs. Ask Ca-\npt. Hale.") == ["It re- vs.", "Ask Ca- pt. Hale."]
 }
 
 test "wrapping never changes the sentences that are compared" (seed: u32) {

@@ -44,7 +44,9 @@ inline fn ending(before: u32, at_stop: u32, next: u32, last: u32) -> u32 {
     & is_space(gap)
     & (((start >> (8 * opening)) & 0xff) -% 'A' < 26)
     & (not may_be_marker(start))
-    & (not ((stop == '.') & (closing == 0) & may_end_abbreviation(before)))
+    & (not ((stop == '.')
+      & (closing == 0)
+      & (may_end_abbreviation(before) | may_be_hyphenated(before))))
 
   end = 1 + closing
   next_start = end + 1 + more_spaces
@@ -84,6 +86,7 @@ inline fn quote_size(bytes: u32, curl: u8) -> u32 {
 
 const marker_starts = ["chap", "prol", "epil"].map(start => start.bytes.load_le32(0))
 const versus = u32("vs".bytes.load_le16(0))
+const title_ends = [" apt", " rof"].map(end => end.bytes.load_le32(0) >> 8)
 
 // Whether these bytes may begin "Chapter", "Prologue" or "Epilogue".
 pub inline fn may_be_marker(bytes: u32) -> Bool {
@@ -96,4 +99,14 @@ inline fn may_end_abbreviation(bytes: u32) -> Bool {
   has_capital = (bytes >> 1) & ~bytes & 0x2020_2020 != 0
   ends_beyond_ascii = bytes >= 0x8000_0000
   has_capital | ends_beyond_ascii | (bytes >> 16 == versus) | ((bytes >> 16) & 0xff == '.')
+}
+
+// Whether these bytes may end a title that has a hyphen in it, and perhaps white space after that.
+// One or two letters then follow a hyphen or two bytes that aren't ASCII letters, and three letters
+// can only be the end of "Capt" or "Prof".
+inline fn may_be_hyphenated(bytes: u32) -> Bool {
+  others = ((bytes >> 1) | ~bytes) & 0x40_4040
+  has_hyphen = ((bytes >> 8) & 0xff == '-') | ((bytes >> 16) & 0xff == '-')
+  has_gap = others & (others >> 8) != 0
+  has_hyphen | has_gap | (bytes >> 8 == title_ends[0]) | (bytes >> 8 == title_ends[1])
 }

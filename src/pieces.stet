@@ -55,8 +55,9 @@ fn first_cut(bytes: [u8]) -> Size? {
   bytes.find_bytes("\n\n") else bytes.find_bytes("\n\r\n") else first_sure_ending(bytes)
 }
 
-// For a draft with no blank lines, finds a space, a lowercase word, a stop, a space and a capital.
-// The word can't be an abbreviation or part of a chapter's marker.
+// For a draft with no blank lines, finds a letter, a space, a lowercase word, a stop, a space and a
+// capital. The word can't be an abbreviation or part of a chapter's marker, and the letter shows
+// that it isn't the end of a hyphenated one.
 fn first_sure_ending(bytes: [u8]) -> Size? {
   var at: Size = 0
   loop {
@@ -66,6 +67,7 @@ fn first_sure_ending(bytes: [u8]) -> Size? {
     if word.is_empty() or not stops.has(try bytes.get(at)) { continue }
     next = bytes.skip(at + 1, spaces)
     is_sure = next > at + 1
+      and (start >= 2 and bytes[start - 2].is_letter())
       and (try bytes.get(next)) is 'A'..='Z'
       and not sentences.is_title(word)
       and not headings.may_end_marker(word)

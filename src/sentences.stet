@@ -2,7 +2,7 @@
 //
 // A line can be wrapped at a space, beside a dash, after a hyphen that the wrapping added, or
 // between two Chinese or Japanese characters. So nothing here tells a line break from a space, or
-// needs a space between two sentences.
+// needs a space between two sentences, or takes a hyphen between two letters for the end of a word.
 import unicode
 
 pub const line_breaks = ascii_set("\r\n")
@@ -18,11 +18,11 @@ pub fn is_stop(c: Char) -> Bool { c is '.' | '!' | '?' | '…' | '。' | '！' |
 fn always_closes(c: Char) -> Bool { c is ')' | ']' | '”' | '」' | '』' | '）' }
 fn may_close(c: Char) -> Bool { c is '"' | '\'' | '’' | '»' | '*' | '_' }
 
+fn is_hyphen(c: Char) -> Bool { c is '-' | '\u{2010}' | '\u{ad}' }
+
 // Whether wrapping a line can add this character or take it away: white space, a hyphen, a soft
 // hyphen or a zero-width space.
-pub fn comes_with_wrapping(c: Char) -> Bool {
-  c.is_space() or c is '-' | '\u{2010}' | '\u{ad}' | '\u{200b}'
-}
+pub fn comes_with_wrapping(c: Char) -> Bool { c.is_space() or is_hyphen(c) or c == '\u{200b}' }
 
 // Splits the text at its blank lines. splitting.stet is tested against this.
 pub fn paragraphs(text: Str) -> List<Str> {
@@ -85,12 +85,35 @@ pub fn starts_with_lowercase(text: Str) -> Bool {
 }
 
 fn ends_with_abbreviation(text: Str) -> Bool {
-  (rest, word) = unicode.split_suffix_where(text, is_in_word)
+  rest = before_last_word(text)
+  word = key(text[rest.size..])
   is_initial = word.char_count() == 1
     and word.chars.all(unicode.is_upper)
     and word != "I"
     and not ends_inside_contraction(rest)
   is_initial or is_title(word) or text.ends_with("e.g") or text.ends_with("i.e")
+}
+
+// The word goes back over its hyphens, as "re-" and "vs" on two lines may be "revs".
+fn before_last_word(text: Str) -> Str {
+  var rest = text
+  loop {
+    (before, part) = unicode.split_suffix_where(rest, is_in_word)
+    if not starts_with_letter(part) { return before }
+    rest = before_hyphen(before) else return before
+  }
+}
+
+// If the text ends in a letter, a hyphen and any white space, returns it as far as that letter.
+fn before_hyphen(text: Str) -> Str? {
+  trimmed = unicode.split_suffix_where(text, c => c.is_space()).0
+  (stem, hyphens) = unicode.split_suffix_where(trimmed, is_hyphen)
+  ends_in_letter = not unicode.split_suffix_where(stem, unicode.is_letter).1.is_empty()
+  if hyphens.char_count() == 1 and ends_in_letter { stem } else { none }
+}
+
+fn starts_with_letter(text: Str) -> Bool {
+  text.decode_char(0) is some((first, _)) and unicode.is_letter(first)
 }
 
 pub fn is_title(word: Str) -> Bool { titles.any(title => title == word) }
