@@ -37,6 +37,8 @@
 - A chapter begins at a paragraph that starts with one or more `#` and a space. It also begins at a
   sentence that starts with "Prologue", "Epilogue" or "Chapter" and a number (7, VII or Seven), unless
   a comma or a lowercase word follows, as in "Chapter 3 was dull".
+- A hyphen doesn't part a marker's words either, but a capital beside a lowercase letter does. So
+  "Chapter IV-The Storm" begins a chapter, and "CHAPTER TEN-ANTS" and "CHAPTER IV-THE STORM" don't.
 - That marker isn't a sentence, so renumbering chapters changes no count. A title after it is one.
 - Text before the first chapter is called "Opening". A chapter with no sentences isn't listed.
 - `--chapter` gives every chapter whose heading has those whole words together, in any case. The

@@ -90,7 +90,7 @@ const vocabulary: List<Text> = [
   "他走了。「好。」",
 ]
 
-const markers: List<Text> = ["Chapter 7", "Chapter Forty-Two:", "Prologue", "#"]
+const markers: List<Text> = ["Chapter 7", "Chapter Forty-Two:", "CHAPTER SIXTEEN", "Prologue", "#"]
 
 fn any_paragraphs(words: [Text], edit rng: random.Rng) -> List<Text> {
   List.filled_by(1 + rng.below(4), _ => {
@@ -100,9 +100,12 @@ fn any_paragraphs(words: [Text], edit rng: random.Rng) -> List<Text> {
 
 // Breaks lines at random, in the places where an editor or a typesetter might.
 fn wrapped(paragraph: Str, edit rng: random.Rng) -> Text {
-  var text = ""
+  var text = "", previous = ' '
   for c in paragraph.chars {
     line_break = ["\n", "\r\n", " \n", "\n\t"][rng.below(4)]
+    is_in_word = unicode.is_letter(previous) and unicode.is_letter(c)
+    if is_in_word and rng.below(4) == 0 { text.add("-{line_break}") }
+    previous = c
     if rng.below(2) == 0 or text.is_empty() or text.last_bytes(2).contains("\n") {
       text.push_char(c)
       continue
@@ -153,6 +156,23 @@ test "a hyphen at the end of a line neither makes nor breaks an abbreviation" {
   }
 
   expect shown("It re-\nvs. Ask Ca-\npt. Hale.") == ["It re- vs.", "Ask Ca- pt. Hale."]
+}
+
+test "a hyphen at the end of a line neither makes nor breaks a chapter's marker" {
+  set_time_limit(120s)
+  marker = each(
+    "Chapter 3",
+    "Chapter Seventeen",
+    "chapter twenty-one.",
+    "CHAPTER SIXTY SIX",
+    "Chapter XIV-The",
+    "Prologue:",
+    "EPILOGUE",
+    "PROLOGUES",
+    "CHAPTER TENANTS",
+    "CHAPTER CIVIC",
+  )
+  expect_same_when_hyphenated("So it ended. {marker} Dawn came. It went.")
 }
 
 test "wrapping never changes the sentences that are compared" (seed: u32) {

@@ -88,11 +88,20 @@ const marker_starts = ["chap", "prol", "epil"].map(start => start.bytes.load_le3
 const versus = u32("vs".bytes.load_le16(0))
 const title_ends = [" apt", " rof"].map(end => end.bytes.load_le32(0) >> 8)
 
-// Whether these bytes may begin "Chapter", "Prologue" or "Epilogue".
+// Whether these bytes may begin "Chapter", "Prologue" or "Epilogue". From a hyphen on, they may be
+// anything.
 pub inline fn may_be_marker(bytes: u32) -> Bool {
+  from_fourth: u32 = if may_be_hyphen(bytes >> 24) { 0xff_ffff } else { 0xffff_ffff }
+  from_third = if may_be_hyphen(bytes >> 16) { 0xffff } else { from_fourth }
+  known = if may_be_hyphen(bytes >> 8) { 0xff } else { from_third }
   lowered = bytes | 0x2020_2020
-  (lowered == marker_starts[0]) | (lowered == marker_starts[1]) | (lowered == marker_starts[2])
+  ((lowered ^ marker_starts[0]) & known == 0)
+    | ((lowered ^ marker_starts[1]) & known == 0)
+    | ((lowered ^ marker_starts[2]) & known == 0)
 }
+
+// A soft hyphen begins with C2, and U+2010 with E2.
+inline fn may_be_hyphen(bytes: u32) -> Bool { (bytes & 0xff == '-') | (bytes & 0xdf == 0xc2) }
 
 // Whether these bytes may end an initial, a title, "vs", "e.g" or "i.e".
 inline fn may_end_abbreviation(bytes: u32) -> Bool {

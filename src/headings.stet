@@ -1,6 +1,7 @@
 // Recognizes the marker that begins a chapter, such as "Chapter Twenty-One:" or "## Prologue".
 //
-// It goes by words and never by lines, since wrapping can put any word at the start of a line.
+// It goes by words and never by lines, since wrapping can put any word at the start of a line. It
+// can also put a hyphen in any word, so "Seven-teen" has to be read just as "Seventeen" is.
 import unicode
 import ./sentences
 
@@ -19,7 +20,9 @@ pub fn after_marker(text: Str, starts_paragraph: Bool) -> Str? {
 }
 
 // Whether a marker can have this as its last word.
-pub fn may_end_marker(word: Str) -> Bool { is_number(word) or is_one_of(word, unnumbered) }
+pub fn may_end_marker(word: Str) -> Bool {
+  is_number(split_word(word).0) or is_one_of(word, unnumbered)
+}
 
 fn after_hashes(text: Str) -> Str? {
   (hashes, rest) = unicode.split_prefix_where(skip(text, c => c.is_space()), c => c == '#')
@@ -32,9 +35,12 @@ fn after_name(text: Str) -> Str? {
   if is_one_of(name, unnumbered) { return after_separator(after_word) }
   if not name.equals_no_case_ascii("chapter") { return none }
 
-  (number, rest) = split_word(skip(after_word, c => c.is_space()))
+  (spaces, numbered) = unicode.split_prefix_where(after_word, c => c.is_space())
+  if spaces.is_empty() { return none }
+
+  (number, rest) = split_word(numbered)
   if is_one_of(number, tens) {
-    (unit, after_unit) = split_word(skip(rest, c => c.is_space() or c == '-'))
+    (unit, after_unit) = split_word(skip(rest, c => c.is_space() or sentences.is_hyphen(c)))
     if is_one_of(unit, units) and after_separator(after_unit) is some(title) { return title }
   }
 
@@ -47,7 +53,7 @@ fn after_separator(text: Str) -> Str? {
   (gap, following) = sentences.split_at_word(text)
   if gap.starts_with(",") or sentences.starts_with_lowercase(following) { return none }
   ending = skip(text, c => is_emphasis(c) or c is '.' | ':')
-  skip(ending, c => c.is_space() or c is '-' | '–' | '—')
+  skip(ending, c => c.is_space() or sentences.is_hyphen(c) or c is '–' | '—')
 }
 
 fn is_number(word: Str) -> Bool {
@@ -63,7 +69,50 @@ fn is_one_of(word: Str, choices: [Text]) -> Bool {
 }
 
 fn is_emphasis(c: Char) -> Bool { c is '*' | '_' }
-fn split_word(text: Str) -> (Str, Str) { unicode.split_prefix_where(text, sentences.is_in_word) }
+
+// Returns the first word without its hyphens, and what follows it. As a hyphen tells nothing, it's
+// the letters that show where "One-The", "IV-The" and "twenty-one" come apart.
+fn split_word(text: Str) -> (Text, Str) {
+  written = text[..text.size - sentences.after_first_word(text).size]
+  letters = sentences.key(written)
+  word = without_unit(letters[..before_capital(letters)])
+  (word, after_letters(text, word.size))
+}
+
+// Returns the size of what comes before a capital that follows a letter, and is beside a lowercase
+// one.
+fn before_capital(letters: Str) -> Size {
+  var previous = ' '
+  for (at, c) in unicode.char_indices(letters) {
+    is_beside_lowercase =
+      unicode.is_lower(previous) or sentences.starts_with_lowercase(letters[at + c.utf8_size()..])
+    if unicode.is_letter(previous) and unicode.is_upper(c) and is_beside_lowercase { return at }
+    previous = c
+  }
+
+  letters.size
+}
+
+// Returns "twenty" for "twentyone", and any other word as it is.
+fn without_unit(word: Str) -> Str {
+  for ten in tens {
+    start = word.first_bytes(ten.size)
+    if start.equals_no_case_ascii(ten) and is_one_of(word[start.size..], units) { return start }
+  }
+
+  word
+}
+
+// Passes over this many bytes of letters and digits, and the hyphens and spaces among them.
+fn after_letters(text: Str, size: Size) -> Str {
+  var passed = 0
+  for (at, c) in unicode.char_indices(text) {
+    if passed == size { return text[at..] }
+    if sentences.is_in_word(c) { passed += c.utf8_size() }
+  }
+
+  ""
+}
 
 fn skip(text: Str, is_skipped: fn(Char) -> Bool) -> Str {
   unicode.split_prefix_where(text, is_skipped).1

@@ -16,4 +16,11 @@ test after_marker {
   "Chapter Meetings Begin", true           => none
   "Chapter", true                          => none
   "Prologues Bore Me", true                => none
+  "Chap-\nter Seven-\nteen", true          => ""
+  "Chapter One-The Storm", true            => "The Storm"
+  "Chapter IV-The Storm", true             => "The Storm"
+  "CHAPTER 7-THE STORM", true              => "THE STORM"
+  "CHAPTER TWENTY-ONE", true               => ""
+  "CHAPTER TEN-\nANTS MEET", true          => none
+  "Chapter-One", true                      => none
 }

@@ -18,7 +18,7 @@ pub fn is_stop(c: Char) -> Bool { c is '.' | '!' | '?' | '…' | '。' | '！' |
 fn always_closes(c: Char) -> Bool { c is ')' | ']' | '”' | '」' | '』' | '）' }
 fn may_close(c: Char) -> Bool { c is '"' | '\'' | '’' | '»' | '*' | '_' }
 
-fn is_hyphen(c: Char) -> Bool { c is '-' | '\u{2010}' | '\u{ad}' }
+pub fn is_hyphen(c: Char) -> Bool { c is '-' | '\u{2010}' | '\u{ad}' }
 
 // Whether wrapping a line can add this character or take it away: white space, a hyphen, a soft
 // hyphen or a zero-width space.
@@ -94,6 +94,23 @@ fn ends_with_abbreviation(text: Str) -> Bool {
   is_initial or is_title(word) or text.ends_with("e.g") or text.ends_with("i.e")
 }
 
+// Returns what follows the word that the text begins with. The word goes on over its hyphens.
+pub fn after_first_word(text: Str) -> Str {
+  var rest = text
+  loop {
+    (part, after) = unicode.split_prefix_where(rest, is_in_word)
+    if not ends_with_letter(part) { return after }
+    rest = after_hyphen(after) else return after
+  }
+}
+
+// If the text begins with a hyphen, any white space and a letter, returns it from that letter on.
+fn after_hyphen(text: Str) -> Str? {
+  (hyphens, spaced) = unicode.split_prefix_where(text, is_hyphen)
+  rest = unicode.split_prefix_where(spaced, c => c.is_space()).1
+  if hyphens.char_count() == 1 and starts_with_letter(rest) { rest } else { none }
+}
+
 // The word goes back over its hyphens, as "re-" and "vs" on two lines may be "revs".
 fn before_last_word(text: Str) -> Str {
   var rest = text
@@ -108,12 +125,15 @@ fn before_last_word(text: Str) -> Str {
 fn before_hyphen(text: Str) -> Str? {
   trimmed = unicode.split_suffix_where(text, c => c.is_space()).0
   (stem, hyphens) = unicode.split_suffix_where(trimmed, is_hyphen)
-  ends_in_letter = not unicode.split_suffix_where(stem, unicode.is_letter).1.is_empty()
-  if hyphens.char_count() == 1 and ends_in_letter { stem } else { none }
+  if hyphens.char_count() == 1 and ends_with_letter(stem) { stem } else { none }
 }
 
 fn starts_with_letter(text: Str) -> Bool {
   text.decode_char(0) is some((first, _)) and unicode.is_letter(first)
+}
+
+fn ends_with_letter(text: Str) -> Bool {
+  not unicode.split_suffix_where(text, unicode.is_letter).1.is_empty()
 }
 
 pub fn is_title(word: Str) -> Bool { titles.any(title => title == word) }
