@@ -171,6 +171,8 @@ fn chapters_of(starts: [Heading], size: Size) -> List<Chapter> {
   chapters
 }
 
+const line_end_hyphens: List<Text> = ["- ", "\u{2010} ", "\u{ad} ", "\u{ad}"]
+
 // The words of every heading in one text, so that a name takes one search however many there are.
 pub type Contents { words: Text, ends: List<Size> }
 
@@ -178,6 +180,11 @@ pub fn Contents.of(chapters: [Chapter]) -> Contents {
   var words = "", ends = List<Size>()
   for chapter in chapters {
     words.add("{padded_words(chapter.heading)}\n")
+
+    // A hyphen that ended a line may be inside a word, so the heading is read that way too.
+    var joined = chapter.heading
+    for hyphen in line_end_hyphens { joined = joined.replace(hyphen, "") }
+    if joined != chapter.heading { words.add("{padded_words(joined)}\n") }
     ends.push(words.size)
   }
 

@@ -54,6 +54,14 @@ test "a name finds each chapter that has it once, and can't run from one heading
   expect contents.find("a b").is_empty()
 }
 
+test "a chapter is found by its words when they're hyphenated" {
+  text = "Chap-\nter Seven-\nteen: Home-\nward\n\nGo.\n\nChapter Twen-\nty-\none\n\nGo."
+  contents = Contents.of(draft_of(text).chapters)
+  expect contents.find(each("chapter seventeen", "homeward")) == [0]
+  expect contents.find("twenty-one") == [1]
+  expect contents.find("seven").is_empty()
+}
+
 // These are the words and marks that the splitting rules look at.
 const vocabulary: List<Text> = [
   "he",

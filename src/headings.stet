@@ -19,6 +19,20 @@ pub fn after_marker(text: Str, starts_paragraph: Bool) -> Str? {
   after_name(text)
 }
 
+// Returns a marker without the hyphens inside its words, so that "Seven-teen" isn't found as
+// "seven".
+pub fn mended(marker: Str) -> Text {
+  var whole = "", rest = marker
+  while not rest.is_empty() {
+    (gap, from_word) = sentences.split_at_word(rest)
+    (word, following) = split_word(from_word)
+    whole.add("{gap}{word}")
+    rest = following
+  }
+
+  whole
+}
+
 // Whether a marker can have this as its last word.
 pub fn may_end_marker(word: Str) -> Bool {
   is_number(split_word(word).0) or is_one_of(word, unnumbered)

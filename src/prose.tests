@@ -30,8 +30,9 @@ pub fn split_plainly(text: Str) -> PlainSplit {
 
 fn heading_text(from_marker: Str, following: Str) -> Text {
   is_title = headings.after_marker(following, false) is none
-  rest = if is_title { sentences.split_first(following).1 } else { following }
-  sentences.unwrapped(from_marker[..from_marker.size - rest.size]).trim_chars(ascii_set("# "))
+  title = if is_title { sentences.split_first(following).0 } else { "" }
+  marker = headings.mended(from_marker[..from_marker.size - following.size])
+  sentences.unwrapped("{marker}{title}").trim_chars(ascii_set("# "))
 }
 
 const words = """

@@ -119,8 +119,9 @@ fn Split.take_marker(edit self, text: Str, start: Size, word: Size, is_first: Bo
 // Returns a marker, and the title if one follows it in the same paragraph.
 fn heading_text(from_marker: Str, following: Str) -> Text {
   is_title = headings.after_marker(following, false) is none
-  rest = if is_title { sentences.split_first(following).1 } else { following }
-  sentences.unwrapped(from_marker[..from_marker.size - rest.size]).trim_chars(hashes_and_spaces)
+  title = if is_title { sentences.split_first(following).0 } else { "" }
+  marker = headings.mended(from_marker[..from_marker.size - following.size])
+  sentences.unwrapped("{marker}{title}").trim_chars(hashes_and_spaces)
 }
 
 // Returns where the first line break is that a blank line follows.
