@@ -10,14 +10,21 @@
 // enter from the left, so they are all numbered 0. A stretch's count is then the number of strands
 // that leave through its columns, having entered to the left of it.
 //
-// The command doesn't run this module. It's what the fast code is checked against.
+// The command doesn't run this module. The fast code is proved against `in_order`, and tested
+// against `comb`.
 
 // A strand's number has to fit in a u32.
 pub const max_sentences = (1 << 32) - 1
 
 // The direct comparison: the length of the longest common subsequence of before[..rows] and
 // after[start..end].
-pub spec fn in_order(before: [Str], rows: Int, after: [Str], start: Int, end: Int) -> Int {
+pub spec fn in_order<T: Equal + Exact>(
+  before: [T],
+  rows: Int,
+  after: [T],
+  start: Int,
+  end: Int,
+) -> Int {
   require rows <= before.size, 0 <= start, end <= after.size
   decreases rows + end
 
@@ -29,7 +36,13 @@ pub spec fn in_order(before: [Str], rows: Int, after: [Str], start: Int, end: In
 }
 
 // Whether a strand that leaves this column tells which stretches gain a sentence from the column.
-spec fn tells_column(before: [Str], rows: Int, after: [Str], column: Int, strand: Int) -> Bool {
+pub spec fn tells_column<T: Equal + Exact>(
+  before: [T],
+  rows: Int,
+  after: [T],
+  column: Int,
+  strand: Int,
+) -> Bool {
   require rows <= before.size, 0 <= column < after.size
 
   strand <= column + 1 and every start in 0..column + 1 {
@@ -40,7 +53,13 @@ spec fn tells_column(before: [Str], rows: Int, after: [Str], column: Int, strand
 
 // Whether a strand that has come along a row as far as `end` tells which stretches that end there
 // gain a sentence from the row.
-spec fn tells_row(before: [Str], row: Int, after: [Str], end: Int, strand: Int) -> Bool {
+pub spec fn tells_row<T: Equal + Exact>(
+  before: [T],
+  row: Int,
+  after: [T],
+  end: Int,
+  strand: Int,
+) -> Bool {
   require row < before.size, 0 <= end <= after.size
 
   strand <= end and every start in 0..end + 1 {
@@ -87,10 +106,10 @@ pub proof fn combing_is_exact(before: [Str], after: [Str], start: Size, end: Siz
 }
 
 // A stretch that's one sentence longer, at either end, keeps the same number or one more.
-pub proof fn one_more_adds_zero_or_one(
-  before: [Str],
+pub proof fn one_more_adds_zero_or_one<T: Equal + Exact>(
+  before: [T],
   rows: Int,
-  after: [Str],
+  after: [T],
   start: Int,
   end: Int,
 ) {
@@ -118,7 +137,13 @@ pub proof fn one_more_adds_zero_or_one(
 
 // No count is more than the stretch or the old draft has, and none is made up: it's 0 exactly when
 // the two share no sentence.
-pub proof fn nothing_is_invented(before: [Str], rows: Int, after: [Str], start: Int, end: Int) {
+pub proof fn nothing_is_invented<T: Equal + Exact>(
+  before: [T],
+  rows: Int,
+  after: [T],
+  start: Int,
+  end: Int,
+) {
   require 0 <= rows <= before.size, 0 <= start <= end <= after.size
   claim 0 <= in_order(before, rows, after, start, end) <= min(rows, end - start)
   claim (in_order(before, rows, after, start, end) == 0) == every row in 0..rows {
