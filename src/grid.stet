@@ -36,6 +36,24 @@ pub spec fn Grid.bottom(self, column: Int) -> Int {
   @down(@rows.size, column)
 }
 
+// Whether no row changes a column's strand, and the column changes no row's.
+pub spec fn Grid.is_idle(self, column: Int) -> Bool {
+  require 0 <= column < @width()
+
+  @bottom(column) == @strands[column]
+    and every row in 0..@rows.size { @across(row, column + 1) == @across(row, column) }
+}
+
+// Whether `picked` lists columns in order, and leaves out none before `end` that isn't idle. It
+// may go on past the last column.
+pub spec fn Grid.has_busy_columns_in(self, picked: [Int], end: Int) -> Bool {
+  every k in 0..picked.size + 1 {
+    from = if k == 0 { 0 } else { picked[k - 1] + 1 }
+    to = if k == picked.size { end } else { picked[k] }
+    0 <= from <= to and every column in from..min(to, @width()) { @is_idle(column) }
+  }
+}
+
 // The grid of two drafts.
 pub spec fn whole(rows: [Int], kinds: [Int]) -> Grid {
   Grid { rows, kinds, strands: range_list(1, kinds.size + 1) }

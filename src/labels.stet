@@ -9,6 +9,10 @@ pub trait Label: Plain + Ordered {
   plus(self, offset: masks.Lane64) -> Self  // Only for a multiple of 64.
 }
 
+pub spec fn numbers<T: Label>(labels: [T]) -> List<Int> {
+  labels.map(label => Int(label.to_size()))
+}
+
 pub u16 is Label {
   fn of(value: Size) -> u16 { u16(value) }
   fn highest() -> u16 { u16.max_value() }

@@ -8,7 +8,8 @@
 // isn't in the new draft would bend nothing, so callers leave it out.
 import masks
 import ./bands { Tile }
-import ./labels { Label }
+import ./grid { Grid }
+import ./labels { Label, numbers }
 import ./plain
 
 // A column whose sentence is also in an earlier one.
@@ -38,6 +39,10 @@ pub type Comber<T: Label, lanes> {
   picked: List<T> = [],
   tile: Tile<T, lanes>,
 }
+  claim @size <= @kinds.size and @kinds.size == @strands.size
+
+// The kind of each column.
+pub spec fn Comber.columns(self) -> List<Int> { numbers(@kinds[..@size]) }
 
 pub fn Comber.new(size: Size, take repeats: List<Repeat>) -> Comber<T, lanes> {
   require size <= T.highest().to_size()
@@ -85,9 +90,15 @@ pub fn Comber.finish(take self) -> List<T> {
 }
 
 fn Comber.comb_waiting(edit self) {
+  spec batch = Grid {
+    rows: numbers(@waiting),
+    kinds: @columns(),
+    strands: numbers(@strands[..@size]),
+  }
+
   @mark_matches()
   count = pick(@strands, @matched, @waiting.size, edit @picked)
-  @tile.comb(@waiting, @picked[..count], @kinds, edit @strands)
+  @tile.comb(@waiting, @picked[..count], @kinds, edit @strands, proof_only(batch))
   @waiting.clear()
 
   // More rows would share the cost of picking, but each would add a column for all the others.
