@@ -6,7 +6,8 @@ pub trait Label: Plain + Ordered {
   of(value: Size) -> Self
   highest() -> Self
   to_size(self) -> Size
-  plus(self, offset: masks.Lane64) -> Self  // Only for a multiple of 64.
+  plus(self, offset: masks.Lane64) -> Self
+    claim if @to_size() % 64 == 0 { result.to_size() == @to_size() + offset }
 }
 
 pub spec fn numbers<T: Label>(labels: [T]) -> List<Int> {

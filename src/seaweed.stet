@@ -6,6 +6,8 @@
 //
 // A sentence is known by its *kind*, which is the first column that has it. A row whose sentence
 // isn't in the new draft would bend nothing, so callers leave it out.
+part proofs/picking
+
 import masks
 import ./bands { Tile }
 import ./grid { Grid }
@@ -58,9 +60,9 @@ pub fn Comber.new(size: Size, take repeats: List<Repeat>) -> Comber<T, lanes> {
   for same in repeats.chunks_by(repeat => repeat.kind) {
     for repeat in same { kinds[repeat.column] = T.of(repeat.kind) }
     if same.size >= size / common_one_in {
-      for repeat in same { add_bit(edit common, repeat.column) }
+      for repeat in same { add_column(edit common, repeat.column) }
     } else {
-      add_bit(edit has_rare_repeats, same[0].kind)
+      add_column(edit has_rare_repeats, same[0].kind)
       rare_repeats.extend(same)
     }
   }
@@ -68,8 +70,24 @@ pub fn Comber.new(size: Size, take repeats: List<Repeat>) -> Comber<T, lanes> {
   Comber { size, kinds, strands, common, rare_repeats, has_rare_repeats, tile: Tile.new() }
 }
 
-inline fn add_bit(edit set: [u64], at: Size) { set[at / 64] |= u64(1) << (at % 64) }
-inline fn has_bit(set: [u64], at: Size) -> Bool { (set[at / 64] >> (at % 64)) & 1 == 1 }
+spec fn is_in(set: [u64], at: Int) -> Bool {
+  0 <= at < 64 * set.size and has_bit(set[at / 64], at % 64)
+}
+
+inline fn add_column(edit set: [u64], at: Size) {
+  claim at < 64 * set.size
+  claim every column in 0..64 * set.size {
+    is_in(set, column) == (is_in(old set, column) or column == at)
+  }
+
+  set[at / 64] |= u64(1) << (at % 64)
+}
+
+inline fn has_column(set: [u64], at: Size) -> Bool {
+  claim at < 64 * set.size and result == is_in(set, at)
+
+  (set[at / 64] >> (at % 64)) & 1 == 1
+}
 
 // Combs the old draft's next sentences, given by their kinds.
 pub fn Comber.add(edit self, rows: [u32]) {
@@ -97,7 +115,7 @@ fn Comber.comb_waiting(edit self) {
   }
 
   @mark_matches()
-  count = pick(@strands, @matched, @waiting.size, edit @picked)
+  count = pick(@strands, @matched, @waiting.size, edit @picked, proof_only(batch))
   @tile.comb(@waiting, @picked[..count], @kinds, edit @strands, proof_only(batch))
   @waiting.clear()
 
@@ -111,14 +129,14 @@ fn Comber.mark_matches(edit self) {
   @matched.extend(@common)
   for row in @waiting {
     kind = row.to_size()
-    if has_bit(@has_rare_repeats, kind) and not has_bit(@matched, kind) {
+    if has_column(@has_rare_repeats, kind) and not has_column(@matched, kind) {
       for repeat in @rare_repeats[@rare_repeats.partition_point(it => it.kind < kind)..] {
         if repeat.kind != kind { break }
-        add_bit(edit @matched, repeat.column)
+        add_column(edit @matched, repeat.column)
       }
     }
 
-    add_bit(edit @matched, kind)
+    add_column(edit @matched, kind)
   }
 }
 
@@ -131,28 +149,90 @@ fn Comber.mark_matches(edit self) {
 //
 // A matched column whose strand isn't 0 loads at most one more row. An unmatched one whose strand
 // is 0 unloads exactly one, if any is loaded. No other column adds to their number.
-simd fn pick<T: Label>(strands: [T], matched: [u64], rows: Size, edit picked: List<T>) -> Size {
+simd fn pick<T: Label>(
+  strands: [T],
+  matched: [u64],
+  rows: Size,
+  edit picked: List<T>,
+  grid: ProofOnly<Grid>,
+) -> Size {
   require strands.size == 64 * matched.size
+  proved require rows == grid.rows.size and grid.width() <= strands.size and is_bounded(grid)
+  proved require every column in 0..grid.width() {
+    strands[column].to_size() == grid.strands[column]
+  }
+
+  proved require every column in 0..grid.width() {
+    is_in(matched, column) or not is_matched(grid, column)
+  }
+
+  claim result <= picked.size and grid.has_busy_columns_in(numbers(picked[..result]), strands.size)
 
   var count: Size = 0, most_loaded = 0
+  proof none_start_loaded(grid, rows)
   for word, matches in matched {
+    invariant count <= picked.size and grid.has_busy_columns_in(numbers(picked[..count]), 64 * word)
+    invariant most_loaded >= 0
+      and (64 * word > grid.width() or loaded(grid, rows, 64 * word) <= most_loaded)
+
+    prove every k in 0..64 { has_bit(matches, k) == is_in(matched, 64 * word + k) }
+    proof if most_loaded == 0 and matches == 0 {
+      quiet_word_is_idle(grid, numbers(picked[..count]), 64 * word)
+    }
+
     if most_loaded == 0 and matches == 0 { continue }
     first = 64 * word
     block = strands[first..first + 64]
     zeros = masks.bitmask_x64(k => block[k] == T.of(0))
     (loaders, unloaders) = (matches & ~zeros, zeros & ~matches)
+    prove every k in 0..64 { has_bit(zeros, k) == (strands[first + k].to_size() == 0) }
+    prove every k in 0..64 {
+      has_bit(loaders, k) == (has_bit(matches, k) and not has_bit(zeros, k))
+    }
+
+    prove every k in 0..64 {
+      has_bit(unloaders, k) == (has_bit(zeros, k) and not has_bit(matches, k))
+    }
+
+    proof if most_loaded == 0 and loaders == 0 {
+      quiet_word_is_idle(grid, numbers(picked[..count]), first)
+    }
+
     if most_loaded == 0 and loaders == 0 { continue }
 
+    spec load = Load { loaders, unloaders, at_start: most_loaded }
+    proof load_is_a_bound(grid, load, first, 64)
     start = T.of(first)
     var chosen = matches | masks.bitmask_x64(k => block[k] <= start.plus(k))
+    prove every k in 0..64 {
+      has_bit(chosen, k) == (has_bit(matches, k) or strands[first + k].to_size() <= first + k)
+    }
+
+    spec may_bend = chosen
     if most_loaded > unloaders.count_ones() {
+      proof load_stays_positive(load, 64)
       most_loaded = min(most_loaded - unloaders.count_ones() + loaders.count_ones(), rows)
     } else {
       chosen &= while_loaded(loaders, unloaders, edit most_loaded)
     }
 
+    prove every k in 0..64 {
+      if not has_bit(chosen, k) {
+        not has_bit(may_bend, k) or (load.at(k) == 0 and not has_bit(loaders, k))
+      }
+    }
+
+    prove every k in 0..64 {
+      if not has_bit(chosen, k) and first + k < grid.width() { grid.is_idle(first + k) }
+    } by {
+      column_is_idle(grid, first + k)
+    }
+
+    spec earlier = numbers(picked[..count])
     if picked.size < count + 64 { picked.grow_to(2 * count + 64, T.of(0)) }
     list_bits(chosen, start, edit picked[count..count + 64])
+    prove numbers(picked[..count]) == earlier
+    proof word_is_listed(grid, picked, count, chosen, first, 64)
     count += chosen.count_ones()
   }
 
@@ -161,12 +241,36 @@ simd fn pick<T: Label>(strands: [T], matched: [u64], rows: Size, edit picked: Li
 
 // Returns the columns of one word at which some row may be loaded, and updates their number.
 inline fn while_loaded(loaders: u64, unloaders: u64, edit most_loaded: Int) -> u64 {
+  spec load = Load { loaders, unloaders, at_start: old most_loaded }
+  proved require most_loaded >= 0
+  claim most_loaded == load.at(64)
+  claim every k in 0..64 {
+    has_bit(result, k) or (load.at(k) == 0 and not has_bit(loaders, k))
+  }
+
   var reached = if most_loaded > 0 { u64.max_value() } else { 0 }, ahead = u64.max_value()
+  spec var done = 0
   loop {
+    invariant 0 <= done <= 64 and most_loaded == load.at(done)
+    invariant every k in 0..64 { has_bit(ahead, k) == (k >= done) }
+    invariant every k in 0..done {
+      has_bit(reached, k) or (load.at(k) == 0 and not has_bit(loaders, k))
+    }
+
+    invariant every k in done..64 { has_bit(reached, k) or most_loaded == 0 }
+
     changes = ahead & if most_loaded > 0 { loaders | unloaders } else { loaders }
+    spec place = masks.first_set_bit(changes)
+    prove every k in done..place {
+      not has_bit(loaders, k) and (most_loaded == 0 or not has_bit(unloaders, k))
+    }
+
+    prove every k in done..place + 1 { load.at(k) == most_loaded }
     if changes == 0 { return reached }
     next = changes & (0 -% changes)
     ahead = ~(changes ^ (changes - 1))
+    proof lowest_bit_masks(changes, loaders)
+    spec done = place + 1
     if next & loaders != 0 {
       most_loaded += 1
       reached |= next | ahead
@@ -181,12 +285,23 @@ inline fn while_loaded(loaders: u64, unloaders: u64, edit most_loaded: Int) -> u
 // time, since a loop that stopped at the last one would mispredict for nearly every word.
 inline fn list_bits<T: Label>(word: u64, start: T, edit positions: [T]) {
   require positions.size == 64
+  proved require start.to_size() % 64 == 0
+  claim has_listed(positions, word, start.to_size(), 0)
 
   var rest = word
   for at in 0..64 by 4 {
+    invariant is_left(word, rest, at) and has_listed(positions, word, start.to_size(), rest)
+
     for k in 0..4 {
+      invariant is_left(word, rest, at + k) and has_listed(positions, word, start.to_size(), rest)
+
+      proof next_bit_is_next_in_rank(word, rest, at + k)
       positions[at + k] = start.plus(masks.first_set_bit(rest | (u64(1) << 63)))
       rest = masks.clear_first_set_bit(rest)
+    }
+
+    prove if at == 60 {
+      every k in 0..64 { not has_bit(rest, k) }
     }
 
     if rest == 0 { break }

@@ -74,6 +74,6 @@ test "a batch picks only the columns that it may change" {
   // Column 1 loads a row, column 2 passes it by, and column 4 unloads it.
   var strands = List.filled_by(128, column => u16(column + 1)), picked = List<u16>()
   (strands[0], strands[3], strands[4], strands[5], strands[70]) = (0, 1, 0, 0, 0)
-  count = pick(strands, [0b10, 1 << 6], 1, edit picked)
+  count = pick(strands, [0b10, 1 << 6], 1, edit picked, proof_only(grid.whole([0], [])))
   expect picked[..count] == [1, 3, 4]
 }
