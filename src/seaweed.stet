@@ -6,16 +6,16 @@
 //
 // A sentence is known by its *kind*, which is the first column that has it. A row whose sentence
 // isn't in the new draft would bend nothing, so callers leave it out.
-part proofs/picking
+part proofs/marking, proofs/picking
 
 import masks
 import ./bands { Tile }
-import ./grid { Grid }
+import ./grid { Grid, whole }
 import ./labels { Label, numbers }
 import ./plain
 
 // A column whose sentence is also in an earlier one.
-pub data Repeat { column: u32, kind: u32 }
+pub data Repeat { column: u32, kind: u32 } where kind < column
 
 // A kind that's in at least one column of this many is in most batches, so it's cheaper to treat
 // all of its columns as matched than to mark them each time.
@@ -33,6 +33,7 @@ pub type Comber<T: Label, lanes> {
   common: List<u64>,
   rare_repeats: List<Repeat>,  // In order of kind.
   has_rare_repeats: List<u64>,
+  combed: ProofOnly<List<Int>> = proof_only([]),
   waiting: List<T> = [],
   batch_size: Size = cells_per_pick,
 
@@ -41,33 +42,128 @@ pub type Comber<T: Label, lanes> {
   picked: List<T> = [],
   tile: Tile<T, lanes>,
 }
-  claim @size <= @kinds.size and @kinds.size == @strands.size
+  claim @size <= T.highest().to_size()
+  claim @size <= @kinds.size and @kinds.size == @strands.size and @kinds.size == 64 * @common.size
+  claim are_kinds(@kinds, @size)
+  claim only_has_repeats(@kinds, @size, @common, @rare_repeats) and is_by_kind(@rare_repeats)
+  claim every column in 0..@size {
+    kind = @kinds[column].to_size()
+    kind == column or is_indexed(column, kind, @common, @rare_repeats, @has_rare_repeats)
+  }
+  claim are_combed(@strands, @combed, numbers(@kinds[..@size]))
 
 // The kind of each column.
 pub spec fn Comber.columns(self) -> List<Int> { numbers(@kinds[..@size]) }
 
+// The kinds of all the rows that it has been given.
+pub spec fn Comber.rows(self) -> List<Int> { @combed + numbers(@waiting) }
+
+// Whether each column's kind is the one that the repeats give it, or else its own number.
+pub spec fn follow_repeats(columns: [Int], repeats: [Repeat]) -> Bool {
+  (every repeat in repeats {
+    repeat.column < columns.size and columns[repeat.column] == repeat.kind
+  })
+    and every column, kind in columns {
+      kind == column or any repeat in repeats { repeat.column == column }
+    }
+}
+
+// Whether these are the strands that leave the bottom of the two drafts' grid.
+pub spec fn are_combed<T: Label>(strands: [T], rows: [Int], columns: [Int]) -> Bool {
+  columns.size <= strands.size and every column in 0..columns.size {
+    strands[column].to_size() == whole(rows, columns).bottom(column)
+  }
+}
+
 pub fn Comber.new(size: Size, take repeats: List<Repeat>) -> Comber<T, lanes> {
   require size <= T.highest().to_size()
+  claim result.rows() == [] and result.columns().size == size
+  claim follow_repeats(result.columns(), repeats)
 
   words = size.ceil_div(64)
-  var kinds = List.filled_by(64 * words, column => T.of(column))
   var strands = List.filled(64 * words, T.highest())
   for column, edit strand in strands[..size] { strand = T.of(column + 1) }
 
+  repeats.sort_by_int(repeat => Int(repeat.kind))
+  kinds = kinds_from<T>(repeats, size, 64 * words)
   var common = List.filled(words, u64(0)), has_rare_repeats = List.filled(words, u64(0))
   var rare_repeats = List<Repeat>()
-  repeats.sort_by_int(repeat => Int(repeat.kind))
-  for same in repeats.chunks_by(repeat => repeat.kind) {
-    for repeat in same { kinds[repeat.column] = T.of(repeat.kind) }
+  spec var done = 0
+  runs = repeats.chunks_by(repeat => repeat.kind)
+  for _run, same in runs {
+    invariant 0 <= done <= repeats.size
+      and runs[_run..] == repeats[done..].chunks_by(repeat => repeat.kind)
+    invariant only_has_repeats(kinds, size, common, rare_repeats) and is_by_kind(rare_repeats)
+    invariant every earlier in rare_repeats {
+      every at in done..repeats.size { earlier.kind <= repeats[at].kind }
+    }
+
+    invariant every at in 0..done {
+      is_indexed(repeats[at].column, repeats[at].kind, common, rare_repeats, has_rare_repeats)
+    }
+
+    proof first_run(repeats[done..])
+    prove same == runs[_run..][0]
+    prove done + same.size <= repeats.size and same == repeats[done..done + same.size]
+    prove every at in done..done + same.size {
+      repeats[at] == same[at - done] and repeats[at].kind == same[0].kind
+    }
+
+    spec (had_common, had_rare) = (common, rare_repeats)
     if same.size >= size / common_one_in {
-      for repeat in same { add_column(edit common, repeat.column) }
+      for _at, repeat in same {
+        invariant only_has_repeats(kinds, size, common, rare_repeats)
+        invariant every column in 0..64 * words {
+          if is_in(had_common, column) { is_in(common, column) }
+        }
+
+        invariant every at in done..done + _at { is_in(common, repeats[at].column) }
+
+        add_column(edit common, repeat.column)
+      }
     } else {
       add_column(edit has_rare_repeats, same[0].kind)
       rare_repeats.extend(same)
+      prove every at in done..done + same.size {
+        rare_repeats[had_rare.size + at - done] == repeats[at]
+      }
+
+      prove every at in 0..had_rare.size { rare_repeats[at] == had_rare[at] }
     }
+
+    spec done += same.size
   }
 
+  prove done == repeats.size
   Comber { size, kinds, strands, common, rare_repeats, has_rare_repeats, tile: Tile.new() }
+}
+
+// Marking a batch's matches would miss some if the repeats disagreed, so this checks that they
+// don't.
+fn kinds_from<T: Label>(repeats: [Repeat], size: Size, padded_size: Size) -> List<T> {
+  require size <= padded_size
+  claim result.size == padded_size and are_kinds(result, size)
+  claim follow_repeats(numbers(result[..size]), repeats)
+
+  var kinds = List.filled_by(padded_size, column => T.of(column))
+  for repeat in repeats {
+    invariant every column in 0..size {
+      kinds[column].to_size() == column or any other in repeats { other.column == column }
+    }
+
+    kinds[repeat.column] = T.of(repeat.kind)
+  }
+
+  agree = repeats.all(repeat => {
+    kind = T.of(repeat.kind)
+    repeat.column < size and kinds[repeat.column] == kind and kinds[repeat.kind] == kind
+  })
+
+  if not agree {
+    panic("a repeat has one kind, which is the first column with its sentence")
+  }
+
+  kinds
 }
 
 spec fn is_in(set: [u64], at: Int) -> Bool {
@@ -91,10 +187,22 @@ inline fn has_column(set: [u64], at: Size) -> Bool {
 
 // Combs the old draft's next sentences, given by their kinds.
 pub fn Comber.add(edit self, rows: [u32]) {
+  claim @rows() == (old self).rows() + numbers(rows) and @columns() == (old self).columns()
+
   var rest = rows
   while not rest.is_empty() {
+    invariant @rows() + numbers(rest) == (old self).rows() + numbers(rows)
+    invariant @columns() == (old self).columns()
+
     batch = rest.first_items(@batch_size - @waiting.size)
-    for kind in batch { @waiting.push(T.of(kind)) }
+    spec earlier = numbers(@waiting)
+    for _at, kind in batch {
+      invariant numbers(@waiting) == earlier + numbers(batch[.._at])
+
+      @waiting.push(T.of(kind))
+    }
+
+    prove numbers(rest) == numbers(batch) + numbers(rest[batch.size..])
     rest = rest[batch.size..]
     if @waiting.size == @batch_size { @comb_waiting() }
   }
@@ -102,22 +210,30 @@ pub fn Comber.add(edit self, rows: [u32]) {
 
 // Returns the strand that leaves the bottom of each column.
 pub fn Comber.finish(take self) -> List<T> {
+  claim result.size == @columns().size and result.size <= T.highest().to_size()
+  claim are_combed(result, @rows(), @columns())
+
   @comb_waiting()
   @strands.truncate(@size)
   take @strands
 }
 
 fn Comber.comb_waiting(edit self) {
+  claim @waiting.is_empty() and @rows() == (old self).rows() and @columns() == (old self).columns()
+
   spec batch = Grid {
     rows: numbers(@waiting),
     kinds: @columns(),
     strands: numbers(@strands[..@size]),
   }
 
+  spec all_rows = @rows()
+  proof batch_carries_on(@combed, batch)
   @mark_matches()
   count = pick(@strands, @matched, @waiting.size, edit @picked, proof_only(batch))
   @tile.comb(@waiting, @picked[..count], @kinds, edit @strands, proof_only(batch))
   @waiting.clear()
+  @combed = proof_only(all_rows)
 
   // More rows would share the cost of picking, but each would add a column for all the others.
   @batch_size = (cells_per_pick * (count + cells_per_pick)).isqrt()
@@ -125,18 +241,54 @@ fn Comber.comb_waiting(edit self) {
 
 // Marks every column that matches a waiting row, and perhaps some others.
 fn Comber.mark_matches(edit self) {
+  claim identical(self, Comber { ..old self, matched: @matched })
+  claim every column in 0..@size {
+    every row in @waiting { row != @kinds[column] or is_in(@matched, column) }
+  }
+
   @matched.clear()
   @matched.extend(@common)
-  for row in @waiting {
+  for _done, row in @waiting {
+    invariant is_marked_by_kind(@matched, @kinds, @size, @common)
+    invariant every at in 0.._done { is_in(@matched, @waiting[at].to_size()) }
+
     kind = row.to_size()
+    spec earlier = @matched
     if has_column(@has_rare_repeats, kind) and not has_column(@matched, kind) {
-      for repeat in @rare_repeats[@rare_repeats.partition_point(it => it.kind < kind)..] {
-        if repeat.kind != kind { break }
-        add_column(edit @matched, repeat.column)
-      }
+      mark_repeats(@rare_repeats, kind, edit @matched)
+    }
+
+    prove every column in 0..@size {
+      if @kinds[column].to_size() == kind and column != kind { is_in(@matched, column) }
+    }
+
+    prove every column in 0..@size {
+      if @kinds[column].to_size() == column { is_in(@matched, column) == is_in(earlier, column) }
     }
 
     add_column(edit @matched, kind)
+  }
+}
+
+inline fn mark_repeats(repeats: [Repeat], kind: Size, edit matched: [u64]) {
+  proved require is_by_kind(repeats)
+  claim every repeat in repeats { repeat.kind != kind or is_in(matched, repeat.column) }
+  claim every column in 0..64 * matched.size {
+    keeps_or_repeats(old matched, matched, repeats, column)
+  }
+
+  first = repeats.partition_point(it => it.kind < kind)
+  for _done, repeat in repeats[first..] {
+    invariant every at in 0..first + _done {
+      repeats[at].kind != kind or is_in(matched, repeats[at].column)
+    }
+
+    invariant every column in 0..64 * matched.size {
+      keeps_or_repeats(old matched, matched, repeats, column)
+    }
+
+    if repeat.kind != kind { break }
+    add_column(edit matched, repeat.column)
   }
 }
 
