@@ -1,5 +1,7 @@
 // Two drafts, reduced to one packed permutation. It keeps none of their text.
 import ./counting { Counter }
+import ./grid
+import ./labels { Label }
 import ./plain
 import ./seaweed { Comber, Repeat }
 
@@ -28,9 +30,16 @@ pub fn Aligner.add(edit self, rows: [u32]) {
 
 pub fn Aligner.finish(take self) -> Alignment {
   match take self {
-    :narrow(comber) => :narrow(Counter.new(comber.finish()))
-    :wide(comber) => :wide(Counter.new(comber.finish()))
+    :narrow(comber) => :narrow(counter_of(comber))
+    :wide(comber) => :wide(counter_of(comber))
   }
+}
+
+fn counter_of<T: Label, lanes>(take comber: Comber<T, lanes>) -> Counter<T> {
+  spec (rows, columns) = (comber.rows(), comber.columns())
+  strands = comber.finish()
+  proof combing_leaves_a_permutation(strands, rows, columns)
+  Counter.new(strands)
 }
 
 pub type Alignment = narrow(Counter<u16>) | wide(Counter<u32>)
@@ -95,4 +104,21 @@ spec fn falls_slowly(last: Size, count: fn(Size) -> Size) -> Bool {
 spec fn is_first_lowest(best: Size, last: Size, count: fn(Size) -> Size) -> Bool {
   (every at in 0..=last { count(best) <= count(at) })
     and every at in 0..best { count(best) < count(at) }
+}
+
+proof fn combing_leaves_a_permutation<T: Label>(strands: [T], rows: [Int], columns: [Int]) {
+  require seaweed.are_combed(strands, rows, columns)
+  claim counting.is_permutation_of_strands(strands, columns.size)
+
+  prove every column in 0..columns.size { strands[column].to_size() <= column + 1 } by {
+    grid.bottom_tells(rows, columns, column)
+  }
+
+  prove every later in 0..columns.size {
+    every column in 0..later {
+      strands[column].to_size() == 0 or strands[column].to_size() != strands[later].to_size()
+    }
+  } by {
+    grid.no_strand_leaves_twice(rows, columns, column, later)
+  }
 }
