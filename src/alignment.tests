@@ -2,7 +2,7 @@ import random
 import ./model { Sentence, compare_directly, texts }
 
 fn align(before: [Str], after: [Str]) -> Alignment {
-  (rows, repeats) = seaweed.find_kinds(before, after)
+  (rows, repeats) = model.find_kinds(before, after)
   var aligner = Aligner(after.size, repeats)
   aligner.add(rows)
   aligner.finish()

@@ -1,4 +1,5 @@
 import random
+import ./model
 import ./prose
 import ./source { Source }
 import ./splitting { Split }
@@ -17,7 +18,7 @@ fn expect_plain_kinds(sentences: [Text], others: [Text]) {
   draft = Draft.read(Source.of(text))
   (catalog, repeats) = Catalog.of(draft)
   asked = sentences + others
-  (rows, plain_repeats) = seaweed.find_kinds(asked.map(it => it[..]), sentences.map(it => it[..]))
+  (rows, plain_repeats) = model.find_kinds(asked.map(it => it[..]), sentences.map(it => it[..]))
   expect repeats.sorted_by(repeat => repeat.column) == plain_repeats
   expect asked.filter_map(sentence => kind_of(catalog, draft, sentence)) == rows
 }

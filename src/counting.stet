@@ -17,6 +17,7 @@ pub type Counter<T: Label> {
   corners: List<u32>,  // A row for each block of columns, with an entry for each block of strands.
 }
   claim @size <= @strands.size and @size <= T.highest().to_size()
+  claim @strands.size % 64 == 0 and @exits.size % 64 == 0
   claim is_permutation_of_strands(@strands, @size)
   claim has_exits(@strands, @exits, @size, @size)
   claim has_corners(@strands, @corners, (@size >> @block_bits) + 1, 1 << @block_bits)
@@ -35,6 +36,8 @@ pub spec fn is_permutation_of_strands<T: Label>(strands: [T], size: Int) -> Bool
 pub spec fn at_most<T: Label>(values: [T], end: Int, limit: Int) -> Int {
   require end <= values.size
   decreases end
+
+  claim 0 <= result <= max(end, 0)
 
   if end <= 0 {
     0
@@ -165,6 +168,7 @@ simd fn tally<T: Label>(
 pub fn Counter.count(self, start: Size, end: Size) -> Size {
   require start <= end <= @size
   claim result == at_most(@strands, end, start) - at_most(@strands, start, start)
+  claim never panics
 
   if end - start <= 1 << @block_bits { return count_at_most(@strands, start, end, T.of(start)) }
 
@@ -185,7 +189,8 @@ pub fn Counter.count(self, start: Size, end: Size) -> Size {
 }
 
 simd fn count_at_most<T: Label>(values: [T], start: Size, end: Size, limit: T) -> Size {
-  proved require start <= end <= values.size
+  proved require start <= end <= values.size and values.size % 64 == 0
+  claim never panics
   claim result == at_most(values, end, limit.to_size()) - at_most(values, start, limit.to_size())
 
   var count: Size = 0, wanted = ~lowest_bits(start % 64)

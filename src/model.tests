@@ -1,4 +1,5 @@
 // The direct comparison that tests check counts against, written from the spec's words.
+import ./seaweed { Repeat }
 
 // With so few sentences to choose from, generated drafts share and repeat many of them.
 pub type Sentence = a | b | c | d | e
@@ -19,4 +20,15 @@ pub fn compare_directly(before: [Str], stretch: [Str]) -> Int {
   }
 
   longest[0][0]
+}
+
+// Returns the kinds of the old sentences that are in the new draft, and the new draft's repeats.
+pub fn find_kinds(before: [Str], after: [Str]) -> (List<u32>, List<Repeat>) {
+  var kinds = Map<Str, u32>(), repeats = List<Repeat>()
+  for column, sentence in after {
+    kind = kinds.get_or_insert(sentence, u32(column))
+    if kind != column { repeats.push(Repeat { column: u32(column), kind }) }
+  }
+
+  (before.filter_map(sentence => kinds.get(sentence)), repeats)
 }

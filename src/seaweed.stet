@@ -12,7 +12,6 @@ import masks
 import ./bands { Tile }
 import ./grid { Grid, whole }
 import ./labels { Label, numbers }
-import ./plain
 
 // A column whose sentence is also in an earlier one.
 pub data Repeat { column: u32, kind: u32 } where kind < column
@@ -458,27 +457,4 @@ inline fn list_bits<T: Label>(word: u64, start: T, edit positions: [T]) {
 
     if rest == 0 { break }
   }
-}
-
-// The whole job on sentences that are in memory, which is how it's compared with the plain version.
-// The command finds the kinds as it reads, and drives a Comber itself.
-pub fn comb(before: [Str], after: [Str]) -> List<u32> {
-  require after.size <= plain.max_sentences
-  tested claim same as plain.comb
-
-  (rows, repeats) = find_kinds(before, after)
-  var comber = Comber<u32, 16>.new(after.size, repeats)
-  comber.add(rows)
-  comber.finish()
-}
-
-// Returns the kinds of the old sentences that are in the new draft, and the new draft's repeats.
-pub fn find_kinds(before: [Str], after: [Str]) -> (List<u32>, List<Repeat>) {
-  var kinds = Map<Str, u32>(), repeats = List<Repeat>()
-  for column, sentence in after {
-    kind = kinds.get_or_insert(sentence, u32(column))
-    if kind != column { repeats.push(Repeat { column: u32(column), kind }) }
-  }
-
-  (before.filter_map(sentence => kinds.get(sentence)), repeats)
 }

@@ -1,8 +1,9 @@
 import random
-import ./model { Sentence, texts }
+import ./model { Sentence, find_kinds }
+import ./plain
 
 test "short drafts comb as in the plain version" (before: List<Sentence>, after: List<Sentence>) {
-  expect comb(texts(before), texts(after)) == plain.comb(texts(before), texts(after))
+  expect_plain_answer(before.map(it => Int(it)), after.map(it => Int(it)))
 }
 
 fn expect_plain_answer(before: [Int], after: [Int]) {
