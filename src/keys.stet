@@ -1,12 +1,17 @@
 // Hashes and compares sentences' keys in vectors, without building a Text for each.
+part proofs/keys
+
 import masks
 import ./sentences
+import ./wrapping { is_wrapping, key_of }
 
 // Most sentences are shorter than this, so their loops here have one pass and never mispredict.
 pub const stride = 128
 
 // The first `size` bytes are the text. The rest mean nothing, but let it be read in whole vectors.
 pub data Padded { bytes: [u8], size: Size } where size + stride <= bytes.size
+
+pub spec fn Padded.text(self) -> [u8] { @bytes[..@size] }
 
 // Ones and then zeros, from which a mask of any length can be read.
 const tail_masks: List<u8> = List.filled(stride, u8(255)) + List.filled(stride, u8(0))
@@ -46,21 +51,45 @@ pub inline fn fingerprint(key: Padded) -> u32 {
 
 // Whether two sentences, as they're written, have the same key.
 pub inline fn is_same_sentence(left: Padded, right: Padded) -> Bool {
+  claim if is_utf8(left.text()) and is_utf8(right.text()) {
+    result == (key_of(left.text()) == key_of(right.text()))
+  }
+
+  proof alike_start_is_ignored(left.text(), right.text(), left.size)
   if left.size == right.size and alike_size(left.bytes, right.bytes) >= left.size { return true }
   is_same_but_for_wrapping(left, right)
 }
 
 simd fn is_same_but_for_wrapping(left: Padded, right: Padded) -> Bool {
+  spec are_valid = is_utf8(left.text()) and is_utf8(right.text())
+  spec is_same = key_of(left.text()) == key_of(right.text())
+  claim if are_valid { result == is_same }
+
   (left_text, right_text) = (left.bytes[..left.size], right.bytes[..right.size])
   var i: Size = 0, j: Size = 0
   loop {
+    invariant i <= left.size and j <= right.size
+    invariant if are_valid { is_utf8(left_text[i..]) and is_utf8(right_text[j..]) }
+    invariant if are_valid {
+      is_same == (key_of(left_text[i..]) == key_of(right_text[j..]))
+    }
+
+    spec (left_rest, right_rest) = (left_text[i..], right_text[j..])
     var alike =
       min(alike_size(left.bytes[i..], right.bytes[j..]), min(left.size - i, right.size - j))
+    spec most = alike
+    prove are_alike(left_rest, right_rest, most)
     while alike > 0 and i + alike < left.size and is_inside_char(left_text[i + alike]) {
+      invariant 0 <= alike <= most
+        and every k in alike + 1..most + 1 { is_continuation_byte(left_rest, k) }
+
       alike -= 1
     }
 
+    proof alike_start_is_ignored(left_rest, right_rest, alike)
+    proof if are_valid and alike == 0 { unlike_starts_differ(left_rest, right_rest, most) }
     (i, j) = (i + alike, j + alike)
+    prove left_text[i..] == left_rest[alike..] and right_text[j..] == right_rest[alike..]
     if i == left.size and j == right.size { return true }
 
     (left_skip, right_skip) = (wrapping_size(left_text, i), wrapping_size(right_text, j))
@@ -72,6 +101,8 @@ simd fn is_same_but_for_wrapping(left: Padded, right: Padded) -> Bool {
 // Returns how many of the first `stride` bytes agree, taking a line feed for a space.
 inline fn alike_size(left: [u8], right: [u8]) -> Size {
   require left.size >= stride, right.size >= stride
+  claim result <= stride and are_alike(left, right, result)
+  claim result == stride or unwrapped(left[result]) != unwrapped(right[result])
 
   first = masks.first_set_bit(masks.bitmask_x64(k => unwrapped(left[k]) != unwrapped(right[k])))
   second = masks.bitmask_x64(k => unwrapped(left[64 + k]) != unwrapped(right[64 + k]))
@@ -86,6 +117,13 @@ fn is_inside_char(c: u8) -> Bool { c & 0xc0 == 0x80 }
 
 // Returns the size of the character here if keys leave it out, and otherwise 0.
 fn wrapping_size(text: [u8], at: Size) -> Size {
+  proved require at <= text.size
+  claim at + result <= text.size and key_of(text[at + result..]) == key_of(text[at..])
+  claim if is_utf8(text[at..]) { is_utf8(text[at + result..]) }
+  claim (result > 0) == starts_with_wrapping(text[at..])
+
+  proof if is_utf8(text[at..]) and at < text.size { utf8_rest(text[at..]) }
+  prove if text.decode_char(at) is some((c, _)) { Int(c) == utf8_point(text[at..], 0) }
   if text.decode_char(at) is some((c, size)) and sentences.comes_with_wrapping(c) {
     size
   } else {

@@ -4,6 +4,7 @@
 // between two Chinese or Japanese characters. So nothing here tells a line break from a space, or
 // needs a space between two sentences, or takes a hyphen between two letters for the end of a word.
 import unicode
+import ./wrapping { is_wrapping, key_of }
 
 pub const line_breaks = ascii_set("\r\n")
 const never_a_stop = ascii_set_where(c => c is not '.' | '!' | '?')
@@ -22,7 +23,11 @@ pub fn is_hyphen(c: Char) -> Bool { c is '-' | '\u{2010}' | '\u{ad}' }
 
 // Whether wrapping a line can add this character or take it away: white space, a hyphen, a soft
 // hyphen or a zero-width space.
-pub fn comes_with_wrapping(c: Char) -> Bool { c.is_space() or is_hyphen(c) or c == '\u{200b}' }
+pub fn comes_with_wrapping(c: Char) -> Bool {
+  claim result == is_wrapping(Int(c))
+
+  c.is_space() or is_hyphen(c) or c == '\u{200b}'
+}
 
 // Splits the text at its blank lines. splitting.stet is tested against this.
 pub fn paragraphs(text: Str) -> List<Str> {
@@ -161,11 +166,15 @@ pub fn closing_size(gap: Str) -> Size {
 
 // Two sentences match when their keys are equal. Spaces and hyphens are left out altogether, as
 // nothing in a wrapped text says whether "re-" and "cover" were "recover" or "re-cover". The
-// command makes and compares keys in scan.stet and keys.stet, which are tested against this.
+// command makes and compares keys in scan.stet and keys.stet.
 pub fn key(sentence: Str) -> Text {
+  claim result.bytes == key_of(sentence)
+
   var kept = ""
   kept.reserve(sentence.size)
   for c in sentence.chars {
+    invariant kept.bytes + key_of(_rest) == key_of(sentence)
+
     if not comes_with_wrapping(c) { kept.push_char(c) }
   }
 

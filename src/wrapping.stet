@@ -1,0 +1,58 @@
+// What a sentence's key is, for the proofs, and why wrapping can't change one.
+
+// Unicode's white space, the three hyphens and the zero-width space.
+pub spec fn is_wrapping(code: Int) -> Bool {
+  code is 0x09..=0x0d | 0x20 | 0x85 | 0xa0 | 0x1680 | 0x2000..=0x200a | 0x2028 | 0x2029 | 0x202f
+      | 0x205f | 0x3000
+    or code is 0x2d | 0xad | 0x2010 | 0x200b
+}
+
+// The text without those characters.
+pub spec fn key_of(text: [u8]) -> [u8] {
+  decreases text.size
+
+  if text.size == 0 or not utf8_whole(text, 0) { return [] }
+  width = utf8_width(text[0])
+  if is_wrapping(utf8_point(text, 0)) {
+    key_of(text[width..])
+  } else {
+    text[..width] + key_of(text[width..])
+  }
+}
+
+// Adding white space or hyphens anywhere, or taking them away, leaves the key as it was.
+pub proof fn wrapping_changes_no_key(before: [u8], added: [u8], after: [u8]) {
+  require is_utf8(before), is_utf8(added), utf8_chars(added).all(code => is_wrapping(code))
+  claim key_of(before + added + after) == key_of(before + after)
+
+  keys_join(before, after)
+  keys_join(before, added + after)
+  keys_join(added, after)
+  wrapping_has_no_key(added)
+}
+
+pub proof fn keys_join(first: [u8], second: [u8]) {
+  require is_utf8(first)
+  claim key_of(first + second) == key_of(first) + key_of(second)
+  decreases first.size
+
+  if first.size > 0 {
+    utf8_rest(first)
+    width = utf8_width(first[0])
+    keys_join(first[width..], second)
+    prove (first + second)[width..] == first[width..] + second
+    prove utf8_whole(first + second, 0) and utf8_point(first + second, 0) == utf8_point(first, 0)
+  }
+}
+
+proof fn wrapping_has_no_key(text: [u8]) {
+  require utf8_chars(text).all(code => is_wrapping(code))
+  claim key_of(text) == []
+  decreases text.size
+
+  if text.size > 0 and utf8_whole(text, 0) {
+    prove utf8_chars(text)[0] == utf8_point(text, 0)
+    prove utf8_chars(text)[1..] == utf8_chars(text[utf8_width(text[0])..])
+    wrapping_has_no_key(text[utf8_width(text[0])..])
+  }
+}
