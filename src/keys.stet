@@ -1,5 +1,5 @@
 // Hashes and compares sentences' keys in vectors, without building a Text for each.
-part proofs/keys
+part proofs/fingerprints, proofs/keys
 
 import masks
 import ./sentences
@@ -24,26 +24,58 @@ inline fn mixed(value: u64) -> u64 {
   spread ^ (spread >> 32)
 }
 
-// Equal keys have equal fingerprints, and others seldom do. It never decides a match by itself.
+// Whatever their padding is, equal keys have equal fingerprints.
+pub proof fn equal_keys_have_equal_fingerprints(left: Padded, right: Padded) {
+  require left.text() == right.text()
+  claim fingerprint(left) == fingerprint(right)
+}
+
+// Other keys seldom have the same fingerprint, but it never decides a match by itself.
 pub inline fn fingerprint(key: Padded) -> u32 {
+  claim result == fingerprint_of(key.text())
+
   var state = u64(key.size)
+  spec var done = 0
   for at in 0..key.size by stride {
+    invariant at == done * stride
+      and done <= key.size.ceil_div(stride)
+      and state == state_after(key.text(), done)
+
     bytes = key.bytes[at..at + stride]
     mask = tail_masks[stride - min(key.size - at, stride)..][..stride]
+
+    prove every k in 0..stride {
+      mask[k] == if at + k < key.size { 255 } else { 0 }
+    } by {
+      tail_masks_are_ones_and_zeros()
+    }
 
     // As in the NH hash, each salted word's halves are multiplied together.
     var sums = [u64(0); 8]
     for half in 0..2 {
+      invariant every k in 0..8 { sums[k] == lane_sum(key.text(), at, k, half) }
+
       for k in 0..8 {
+        invariant every lane in 0..8 {
+          sums[lane] == lane_sum(key.text(), at, lane, half + Int(lane < k))
+        }
+
         word = 8 * half + k
+        proof mask_hides_padding(bytes, mask, 8 * word, key.text(), at + 8 * word)
         salted = (bytes.load_le64(8 * word) & mask.load_le64(8 * word)) ^ salts[word]
         sums[k] +%= (salted & 0xffff_ffff) * (salted >> 32)
       }
     }
 
     var total = u64(0)
-    for k in 0..8 { total +%= sums[k] }
+    for k in 0..8 {
+      invariant total == lanes_total(key.text(), at, k)
+
+      total +%= sums[k]
+    }
+
     state = mixed(state +% total)
+    spec done += 1
   }
 
   u32.wrap(state)

@@ -2,21 +2,21 @@ import random
 
 fn with_padding(text: Str, filler: u8) -> List<u8> { concat([text, List.filled(stride, filler)]) }
 
-fn fingerprint_of(key: Str, filler: u8) -> u32 {
+fn padded_fingerprint(key: Str, filler: u8) -> u32 {
   bytes = with_padding(key, filler)
   fingerprint(Padded { bytes, size: key.size })
 }
 
 test "a fingerprint doesn't depend on the padding" (key: Text, indent: u8, filler: u8) {
   long_key = "x".repeat(indent) + key
-  expect fingerprint_of(long_key, filler) == fingerprint_of(long_key, 0)
+  expect padded_fingerprint(long_key, filler) == padded_fingerprint(long_key, 0)
 }
 
 test "keys that differ in one place, or only in size, have different fingerprints" {
   var seen = Set<u32>()
   for at in 0..300 {
-    seen.add(fingerprint_of("x".repeat(at) + "y" + "x".repeat(299 - at), 0))
-    seen.add(fingerprint_of("\u{0}".repeat(at), 0))
+    seen.add(padded_fingerprint("x".repeat(at) + "y" + "x".repeat(299 - at), 0))
+    seen.add(padded_fingerprint("\u{0}".repeat(at), 0))
   }
 
   expect seen.size == 600
