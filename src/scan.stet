@@ -1,7 +1,10 @@
 // Reads a text in vectors, to find where a sentence may end and to make the keys.
+part proofs/scan
+
 import masks
 import ./keys { Padded, stride }
 import ./sentences
+import ./wrapping { is_wrapping, key_of }
 
 // A block is 64 bytes, and is read with a few of the bytes after it.
 const block_reach = 72
@@ -21,40 +24,75 @@ pub type Scan {
   // The text without what `sentences.key` leaves out, and then padding.
   keys: List<u8>,
   blocks: List<Block>,
+  pub readonly text: ProofOnly<List<u8>>,
 }
+  claim is_utf8(@text) and @blocks.size == @text.size / 64 + 1 and are_settled(@blocks, @text, 0)
+  claim is_packed(@keys, @text, @text.size)
 
 pub fn Scan.new(text: Str) -> Scan {
+  claim result.text == text.bytes
+
   // The last block or two are read from a copy, which is padded with what no key has.
   whole = max(text.size - 8, 0) / 64
   var tail = [u8('-'); 64 + block_reach]
   tail[..text.size - 64 * whole].copy_from(text.bytes[64 * whole..])
 
   var blocks = List.filled(text.size / 64 + 1, Block {})
-  mark(text, edit blocks[..whole])
-  mark(tail, edit blocks[whole..])
+  prove every at in 0..text.size - 64 * whole { tail[at] == text[64 * whole + at] }
+  prove every at in text.size - 64 * whole..tail.size { tail[at] == '-' }
+  mark(text, edit blocks[..whole], proof_only(text.bytes), proof_only(0))
+  mark(tail, edit blocks[whole..], proof_only(text.bytes), proof_only(whole))
+  prove every number in 0..blocks.size { is_marked(blocks[number], text, number) } by {
+    if number < whole {
+      prove blocks[number] == blocks[..whole][number]
+    } else {
+      prove blocks[number] == blocks[whole..][number - whole]
+    }
+  }
+
   (kept, event_count) = settle(text, edit blocks)
 
   var keys = List.filled(kept + stride, u8(0))
-  pack(text, blocks[..whole], edit keys)
-  pack(tail, blocks[whole..], edit keys)
-  Scan { events: list_events(blocks, event_count), keys, blocks }
+  pack(text, blocks[..whole], edit keys, proof_only(text.bytes), proof_only(0))
+  pack(tail, blocks[whole..], edit keys, proof_only(text.bytes), proof_only(whole))
+  Scan { events: list_events(blocks, event_count), keys, blocks, text: proof_only(text.bytes) }
+}
+
+pub spec fn is_between_chars(text: [u8], start: Int, end: Int) -> Bool {
+  0 <= start <= end <= text.size
+    and not is_continuation_byte(text, start)
+    and not is_continuation_byte(text, end)
 }
 
 // Returns the key of the text at start..end.
 pub inline fn Scan.key(self, start: Size, end: Size) -> Padded {
+  claim if is_between_chars(@text, start, end) { result.text() == key_of(@text[start..end]) }
+
+  proof if is_between_chars(@text, start, end) {
+    packed_bytes_are_the_key(@keys, @text, start, end)
+  }
+
   from = @key_offset(start)
   Padded { bytes: @keys[from..], size: @key_offset(end) - from }
 }
 
 // Returns where a place in the text is among the keys.
 inline fn Scan.key_offset(self, at: Size) -> Size {
+  claim result == kept_before(@text, at)
+
   block = @blocks[at / 64]
+  proof mask_counts_kept(block.kept & ((u64(1) << (at % 64)) - 1), @text, at - at % 64, at % 64, 64)
   block.kept_before + (block.kept & ((u64(1) << (at % 64)) - 1)).count_ones()
 }
 
 // Sets the masks as if every character beyond ASCII were an ordinary letter.
-simd fn mark(bytes: [u8], edit blocks: [Block]) {
+simd fn mark(bytes: [u8], edit blocks: [Block], text: ProofOnly<List<u8>>, first: ProofOnly<Size>) {
+  proved require is_copy(bytes, text, first)
+  claim every number in 0..blocks.size { is_marked(blocks[number], text, first + number) }
+
   for number, edit block in blocks {
+    invariant every done in 0..number { is_marked(blocks[done], text, first + done) }
+
     window = bytes[64 * number..][..block_reach]
     var row = [u8(0); 64]
     for k in 0..64 { row[k] = window[k] }
@@ -62,6 +100,17 @@ simd fn mark(bytes: [u8], edit blocks: [Block]) {
     block.kept = masks.bitmask_x64(k => (not is_in(spaces, row[k])) & (row[k] != '-'))
     block.events = masks.bitmask_x64(k => is_event(row[k], window[k + 1]))
     block.unusual = masks.bitmask_x64(k => is_unusual(row[k], window[k + 2]))
+    spec start = 64 * (first + number)
+    prove every k in 0..block_reach { window[k] == (text.get(start + k) else '-') }
+    prove every k in 0..64 { has_bit(block.kept, k) == is_kept_by(text, 0, start + k) } by {
+      ascii_wrapping_is_known(row[k])
+    }
+
+    prove every k in 0..64 {
+      has_bit(block.unusual, k) or wrapping_at(text, start + k) <= 1
+    } by {
+      other_wrapping_is_unusual(text, start + k, window[k + 2])
+    }
   }
 }
 
@@ -93,16 +142,56 @@ inline fn is_unusual(first: u8, third: u8) -> Bool {
 
 // Corrects the masks for the unusual characters, and counts the kept bytes and the events.
 simd fn settle(text: Str, edit blocks: [Block]) -> (Size, Size) {
+  proved require every number in 0..blocks.size { is_marked(blocks[number], text, number) }
+  claim are_settled(blocks, text, 0)
+
   for number in 0..blocks.size {
+    invariant have_kept(blocks, text, 64 * number)
+    invariant every at in 0..blocks.size { blocks[at].unusual == (old blocks)[at].unusual }
+
     var rest = blocks[number].unusual
+    spec var done = 64 * number
     while rest != 0 {
+      invariant 64 * number <= done <= 64 * number + 64 and have_kept(blocks, text, done)
+      invariant every at in 0..blocks.size { blocks[at].unusual == (old blocks)[at].unusual }
+      invariant every k in 0..64 {
+        has_bit(rest, k) == (has_bit(blocks[number].unusual, k) and 64 * number + k >= done)
+      }
+
+      spec place = 64 * number + masks.first_set_bit(rest)
+      prove every at in done..place { wrapping_at(text, at) <= 1 } by {
+        prove not has_bit(rest, at - 64 * number)
+      }
+
+      proof usual_chars_are_settled(blocks, text, done, place)
       mark_char(text, 64 * number + masks.first_set_bit(rest), edit blocks)
       rest = masks.clear_first_set_bit(rest)
+      spec done = place + 1
     }
+
+    prove every at in done..64 * number + 64 { wrapping_at(text, at) <= 1 } by {
+      prove not has_bit(rest, at - 64 * number)
+    }
+
+    proof usual_chars_are_settled(blocks, text, done, 64 * number + 64)
   }
 
+  prove every number in 0..blocks.size {
+    every k in 0..64 {
+      has_bit(blocks[number].kept, k) == is_kept(text, 64 * number + k)
+    }
+  } by {
+    prove has_kept(blocks, 64 * number + k) == is_kept(text, 64 * number + k)
+  }
+
+  spec settled = blocks
   var kept: Size = 0, events: Size = 0
-  for edit block in blocks {
+  for _number, edit block in blocks {
+    invariant kept == kept_before(text, 64 * _number)
+    invariant every at in 0..blocks.size { blocks[at].kept == settled[at].kept }
+    invariant every at in 0.._number { blocks[at].kept_before == kept_before(text, 64 * at) }
+
+    proof mask_counts_kept(block.kept, text, 64 * _number, 64, 64)
     block.kept_before = kept
     kept += block.kept.count_ones()
     events += block.events.count_ones()
@@ -112,14 +201,29 @@ simd fn settle(text: Str, edit blocks: [Block]) -> (Size, Size) {
 }
 
 fn mark_char(text: Str, at: Size, edit blocks: [Block]) {
+  proved require have_kept(blocks, text, at)
+  claim have_kept(blocks, text, at + 1)
+  claim every number in 0..blocks.size { blocks[number].unusual == (old blocks)[number].unusual }
+
   (c, size) = text.decode_char(at) else panic("a Str is valid UTF-8")
+  prove wrapping_at(text, at) == if is_wrapping(Int(c)) { size } else { 0 }
   if sentences.is_stop(c) { blocks[at / 64].events |= bit(at) }
   if c.is_space() and at > 0 and sentences.line_breaks.has(text[at - 1]) {
     blocks[(at - 1) / 64].events |= bit(at - 1)
   }
 
   if sentences.comes_with_wrapping(c) {
-    for byte in at..at + size { blocks[byte / 64].kept &= ~bit(byte) }
+    for byte in at..at + size {
+      invariant every number in 0..blocks.size {
+        blocks[number].unusual == (old blocks)[number].unusual
+      }
+
+      invariant every other in 0..64 * blocks.size {
+        has_kept(blocks, other) == (is_kept_by(text, at, other) and not (at <= other < byte))
+      }
+
+      blocks[byte / 64].kept &= ~bit(byte)
+    }
   }
 }
 
@@ -160,18 +264,45 @@ const shuffles: List<[u8; 8]> = List.filled_by(256, kept => {
 })
 
 // Copies the blocks' kept bytes to their places among the keys.
-simd fn pack(bytes: [u8], blocks: [Block], edit keys: [u8]) {
+simd fn pack(
+  bytes: [u8],
+  blocks: [Block],
+  edit keys: [u8],
+  text: ProofOnly<List<u8>>,
+  first: ProofOnly<Size>,
+) {
+  proved require is_copy(bytes, text, first)
+    and are_settled(blocks, text, first)
+    and is_packed(keys, text, 64 * first)
+  claim is_packed(keys, text, 64 * (first + blocks.size))
+
   for number, block in blocks {
+    invariant is_packed(keys, text, 64 * (first + number))
+
+    spec (start, earlier) = (64 * (first + number), keys)
     window = bytes[64 * number..][..block_reach]
     edit packed = keys[block.kept_before..][..64]
     var count = 0
     for group in 0..8 {
+      invariant count == kept_before(text, start + 8 * group) - block.kept_before
+      invariant has_packed(packed, text, start, start + 8 * group)
+
       var source = [u8(0); 16]
       for k in 0..16 { source[k] = window[8 * group + k] }
       mask = u8.wrap(block.kept >> (8 * group))
       order = shuffles[mask]
+      spec (from, unpacked) = (start + 8 * group, packed)
+      prove every k in 0..8 { source[k] == (text.get(from + k) else '-') }
+      proof byte_of_mask(block.kept, group)
+      prove every k in 0..64 { has_bit(mask, k) == (k < 8 and is_kept(text, from + k)) }
       for k in 0..8 { packed[count + k] = source[order[k] & 15] }
+      prove every k in 0..8 { packed[count + k] == source[shuffles[mask][k] & 15] }
+      proof group_is_packed(unpacked, packed, source, mask, text, start, from)
+      proof mask_counts_kept(mask, text, from, 8, 64)
+      prove mask.count_ones() == count_ones(mask, 64)
       count += mask.count_ones()
     }
+
+    proof block_is_packed(earlier, keys, text, start)
   }
 }
