@@ -5,6 +5,7 @@
 // there, it ends a sentence whether or not it ends a paragraph.
 //
 // Bytes are held four to a u32 with the first one lowest, and nothing branches on them.
+part proofs/endings
 
 pub const batch_size = 64
 
@@ -16,18 +17,44 @@ pub inline fn Ending.end(self) -> u8 { u8.wrap(@packed) }
 pub inline fn Ending.next_start(self) -> u8 { u8.wrap(@packed >> 8) }
 pub inline fn Ending.next_word(self) -> u8 { u8.wrap(@packed >> 16) }
 
+// Whether there's some ASCII white space and nothing else between the two sentences, and the second
+// starts with a whole character.
+pub spec fn parts_at_spaces(text: [u8], at: Int, found: Ending) -> Bool {
+  (end, next_start) = (at + found.end(), at + found.next_start())
+  0 <= at < end < next_start <= at + found.next_word()
+    and next_start < text.size
+    and not is_continuation_byte(text, next_start)
+    and every k in end..next_start { text[k] is ' ' | '\t'..='\r' }
+}
+
 // Finds the ending at each of these places, which needn't be stops.
 pub simd fn recognize(text: [u8], places: [Size], edit endings: [Ending; batch_size]) {
   require places.size <= batch_size
+  claim every k, at in places {
+    if endings[k].is_usual() { parts_at_spaces(text, at, endings[k]) }
+  }
 
   var words = [[u32(0); batch_size]; 4]
   for k, at in places {
+    invariant every done in 0..k {
+      every word in 0..4 { words[word][done] == word_near(text, places[done], word) }
+    }
+
+    invariant every later in k..batch_size {
+      every word in 0..4 { words[word][later] == 0 }
+    }
+
     if 4 <= at <= text.size - 12 {
       for word in 0..4 { words[word][k] = text.load_le32(at - 4 + 4 * word) }
     }
   }
 
   for k in 0..places.size {
+    invariant every done in 0..k {
+      if endings[done].is_usual() { parts_at_spaces(text, places[done], endings[done]) }
+    }
+
+    proof usual_ending_has_spaces(text, places[k])
     endings[k].packed = ending(words[0][k], words[1][k], words[2][k], words[3][k])
   }
 }

@@ -4,7 +4,7 @@ part proofs/scan
 import masks
 import ./keys { Padded, stride }
 import ./sentences
-import ./wrapping { is_wrapping, key_of }
+import ./wrapping { is_between_chars, is_wrapping, key_of }
 
 // A block is 64 bytes, and is read with a few of the bytes after it.
 const block_reach = 72
@@ -56,12 +56,6 @@ pub fn Scan.new(text: Str) -> Scan {
   pack(text, blocks[..whole], edit keys, proof_only(text.bytes), proof_only(0))
   pack(tail, blocks[whole..], edit keys, proof_only(text.bytes), proof_only(whole))
   Scan { events: list_events(blocks, event_count), keys, blocks, text: proof_only(text.bytes) }
-}
-
-pub spec fn is_between_chars(text: [u8], start: Int, end: Int) -> Bool {
-  0 <= start <= end <= text.size
-    and not is_continuation_byte(text, start)
-    and not is_continuation_byte(text, end)
 }
 
 // Returns the key of the text at start..end.

@@ -4,7 +4,7 @@
 // between two Chinese or Japanese characters. So nothing here tells a line break from a space, or
 // needs a space between two sentences, or takes a hyphen between two letters for the end of a word.
 import unicode
-import ./wrapping { is_wrapping, key_of }
+import ./wrapping { is_between_chars, is_wrapping, key_of }
 
 pub const line_breaks = ascii_set("\r\n")
 const never_a_stop = ascii_set_where(c => c is not '.' | '!' | '?')
@@ -14,6 +14,24 @@ pub const titles: List<Text> = [
 ]
 
 pub fn is_in_word(c: Char) -> Bool { unicode.is_letter(c) or unicode.is_digit(c) }
+
+// Whether a letter or a digit starts at this byte.
+pub spec fn is_letter_at(text: [u8], at: Int) -> Bool {
+  0 <= at < text.size and utf8_whole(text, at) and is_letter_code(utf8_point(text, at))
+}
+
+spec fn is_letter_code(code: Int) -> Bool {
+  0 <= code <= 0x10_ffff and Char.of(u32(code)) is some(c) and is_in_word(c)
+}
+
+pub spec fn has_no_word(text: [u8], start: Int, end: Int) -> Bool {
+  every at in start..end { not is_letter_at(text, at) }
+}
+
+pub proof fn spaces_are_not_letters(code: Int) {
+  require is_wrapping(code)
+  claim not is_letter_code(code)
+}
 
 pub fn is_stop(c: Char) -> Bool { c is '.' | '!' | '?' | '…' | '。' | '！' | '？' | '؟' | '।' }
 fn always_closes(c: Char) -> Bool { c is ')' | ']' | '”' | '」' | '』' | '）' }
@@ -49,7 +67,56 @@ pub fn paragraphs(text: Str) -> List<Str> {
 
 // Splits off what comes before the first letter or digit.
 pub fn split_at_word(text: Str) -> (Str, Str) {
-  unicode.split_prefix_where(text, c => not is_in_word(c))
+  claim result.0.size <= text.size and has_no_word(text, 0, result.0.size)
+
+  var at: Size = 0
+  while text.decode_char(at) is some((c, size)) and not is_in_word(c) {
+    invariant at <= text.size and has_no_word(text, 0, at)
+
+    prove Int(c) == utf8_point(text, at)
+    at += size
+  }
+
+  (text[..at], text[at..])
+}
+
+// Returns where the white space that begins at `start` ends.
+pub fn after_spaces(text: Str, start: Size) -> Size {
+  proved require is_between_chars(text, start, start)
+  claim is_between_chars(text, start, result) and has_no_word(text, start, result)
+
+  var at = start
+  while text.decode_char(at) is some((c, size)) and c.is_space() {
+    invariant is_between_chars(text, start, at) and has_no_word(text, start, at)
+
+    proof spaces_are_not_letters(utf8_point(text, at))
+    proof utf8_part(text, at, text.size)
+    proof utf8_rest(text.bytes[at..])
+    prove not is_continuation_byte(text.bytes[at..][size..], 0)
+    at += size
+  }
+
+  at
+}
+
+// Returns where the white space at the end of text[start..end] begins.
+pub fn before_spaces(text: Str, start: Size, end: Size) -> Size {
+  proved require is_between_chars(text, start, end)
+  claim is_between_chars(text, start, result) and result <= end and has_no_word(text, result, end)
+
+  var first = end
+  for at in reverse start..end {
+    invariant at <= first <= end
+      and is_between_chars(text, start, first)
+      and has_no_word(text, at, end)
+
+    (c, _) = text.decode_char(at) else continue
+    if not c.is_space() { break }
+    proof spaces_are_not_letters(utf8_point(text, at))
+    first = at
+  }
+
+  first
 }
 
 // Splits the first sentence from the rest of its paragraph.

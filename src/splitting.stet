@@ -2,13 +2,15 @@
 //
 // It looks only at the places that scan.stet found. Most sentences end in one of the ways that
 // endings.stet knows, and the rules in sentences.stet and headings.stet decide the rest.
-import unicode
+part proofs/splitting
+
 import ./endings { Ending }
 import ./headings
 import ./keys
 import ./scan { Scan }
-import ./sentences
+import ./sentences { has_no_word, is_letter_at }
 import ./source { Span }
+import ./wrapping { is_between_chars, key_of }
 
 const hashes_and_spaces = ascii_set("# ")
 
@@ -19,6 +21,7 @@ pub type Split {
   pub readonly sentences: List<Span> = [],  // Without the white space around them.
   pub readonly fingerprints: List<u32> = [],
   pub readonly headings: List<Heading> = [],
+  pub readonly markers: ProofOnly<List<Span>> = proof_only([]),  // One for each heading.
 
   // The end of the last paragraph that had to be measured.
   paragraph_end: Size = 0,
@@ -26,20 +29,40 @@ pub type Split {
 
 // Where the current sentence starts, and the last word that it's known to reach. If no sentence is
 // left, both are at the end of the text.
-data Position { start: Size, word: Size }
+data Position { start: Size, word: Size } where start <= word
+
+// How many sentences and markers have this byte.
+pub spec fn Split.owners(self, at: Int) -> Int {
+  @sentences.count(span => span.start <= at < span.end)
+    + @markers.count(span => span.start <= at < span.end)
+}
 
 pub fn Split.new(text: Str) -> Split {
+  // No text goes missing, or is read twice.
+  claim every at in 0..text.size {
+    if is_letter_at(text, at) { result.owners(at) == 1 }
+  }
+
+  claim result.markers.size == result.headings.size
+  claim are_in_order(text, result.sentences, text.size)
+  claim are_fingerprints(result.fingerprints, result.sentences, text)
+
   scan = Scan(text)
   var split = Split {}, found = [Ending {}; endings.batch_size]
   split.sentences.reserve_exact(scan.events.size + 1)
   var now = split.begin(text, 0, true)
   for events in scan.events.chunks(endings.batch_size) {
+    invariant split.has_reached(text, now)
+
     endings.recognize(text, events, edit found)
     for k, at in events {
+      invariant split.has_reached(text, now)
+
       if at < now.word { continue }
       ending = found[k]
       if ending.is_usual() {
-        split.sentences.push(Span { start: now.start, end: at + ending.end() })
+        proof usual_ending_loses_nothing(text, at, ending)
+        split.add(text, Span { start: now.start, end: at + ending.end() })
         now = Position { start: at + ending.next_start(), word: at + ending.next_word() }
       } else {
         now = split.examine(text, now, at)
@@ -52,12 +75,26 @@ pub fn Split.new(text: Str) -> Split {
   split
 }
 
+// Whether these are the fingerprints of the sentences' keys.
+pub spec fn are_fingerprints(fingerprints: [u32], spans: [Span], text: [u8]) -> Bool {
+  fingerprints.size == spans.size and every k, span in spans {
+    span.end <= text.size
+      and fingerprints[k] == keys.fingerprint_of(key_of(text[span.start..span.end]))
+  }
+}
+
 simd fn fingerprints_of(spans: [Span], scan: Scan) -> List<u32> {
+  proved require every span in spans { is_between_chars(scan.text, span.start, span.end) }
+  claim are_fingerprints(result, spans, scan.text)
+
   spans.map(span => keys.fingerprint(scan.key(span.start, span.end)))
 }
 
 // Applies the full rules at a stop, or at a line break that a blank line may follow.
 fn Split.examine(edit self, text: Str, now: Position, at: Size) -> Position {
+  proved require @has_reached(text, now) and now.start <= at
+  claim @has_reached(text, result)
+
   if sentences.line_breaks.has(text[at]) {
     return if starts_blank_line(text[at + 1..]) { @end_paragraph(text, now.start, at) } else { now }
   }
@@ -69,27 +106,47 @@ fn Split.examine(edit self, text: Str, now: Position, at: Size) -> Position {
   }
 
   end = at + sentences.closing_size(gap)
-  @sentences.push(Span { start: now.start, end })
+  @add(text, Span { start: now.start, end })
   @begin(text, end, false)
 }
 
 fn Split.end_paragraph(edit self, text: Str, start: Size, end: Size) -> Position {
+  proved require @covers(text, start) and is_between_chars(text, start, end)
+  claim @has_reached(text, result)
+
   @close(text, start, end)
   @begin(text, end, true)
 }
 
 fn Split.close(edit self, text: Str, start: Size, end: Size) {
-  spaces = unicode.split_suffix_where(text[start..end], c => c.is_space()).1
-  @sentences.push(Span { start, end: end - spaces.size })
+  proved require @covers(text, start) and is_between_chars(text, start, end)
+  claim @covers(text, end)
+
+  @add(text, Span { start, end: sentences.before_spaces(text, start, end) })
+}
+
+inline fn Split.add(edit self, _text: Str, span: Span) {
+  proved require @covers(_text, span.start) and is_between_chars(_text, span.start, span.end)
+  claim @covers(_text, span.end)
+
+  @sentences.push(span)
 }
 
 // Finds the next sentence, passing over chapter markers and paragraphs that have no word.
 fn Split.begin(edit self, text: Str, from: Size, starts_paragraph: Bool) -> Position {
+  proved require @covers(text, from)
+  claim @has_reached(text, result)
+
   var start = from, is_first = starts_paragraph
   loop {
+    invariant @covers(text, start)
+
     word = start + sentences.split_at_word(text[start..]).0.size
+    proof letters_are_where_they_were(text, start, word)
     if word == text.size { return Position { start: word, word } }
     while paragraph_break(text[start..word]) is some(end) {
+      invariant start <= word and @covers(text, start) and has_no_word(text, start, word)
+
       (start, is_first) = (start + end + 1, true)
     }
 
@@ -98,14 +155,16 @@ fn Split.begin(edit self, text: Str, from: Size, starts_paragraph: Bool) -> Posi
     if may_begin_chapter and @take_marker(text, start, word, is_first) is some(end) {
       (start, is_first) = (end, false)
     } else {
-      spaces = unicode.split_prefix_where(text[start..word], c => c.is_space()).0
-      return Position { start: start + spaces.size, word }
+      return Position { start: sentences.after_spaces(text, start), word }
     }
   }
 }
 
 // If a chapter begins here, notes its heading and returns where its marker ends.
 fn Split.take_marker(edit self, text: Str, start: Size, word: Size, is_first: Bool) -> Size? {
+  proved require @covers(text, start)
+  claim @covers(text, result else start)
+
   if @paragraph_end <= word {
     @paragraph_end = word + (paragraph_break(text[word..]) else text.size - word)
   }
@@ -113,7 +172,9 @@ fn Split.take_marker(edit self, text: Str, start: Size, word: Size, is_first: Bo
   rest = text[start..@paragraph_end]
   following = try headings.after_marker(rest, is_first)
   @headings.push(Heading { text: heading_text(rest, following), start: @sentences.size })
-  @paragraph_end - following.size
+  end = @paragraph_end - following.size
+  @markers = proof_only(@markers + [Span { start, end }])
+  end
 }
 
 // Returns a marker, and the title if one follows it in the same paragraph.
@@ -126,6 +187,8 @@ fn heading_text(from_marker: Str, following: Str) -> Text {
 
 // Returns where the first line break is that a blank line follows.
 fn paragraph_break(text: Str) -> Size? {
+  claim if result is some(end) { end < text.size and text[end] < 128 }
+
   var at: Size = 0
   loop {
     end = at + try text[at..].find_in(sentences.line_breaks)

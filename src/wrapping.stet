@@ -7,7 +7,13 @@ pub spec fn is_wrapping(code: Int) -> Bool {
     or code is 0x2d | 0xad | 0x2010 | 0x200b
 }
 
-// The text without those characters.
+pub spec fn is_between_chars(text: [u8], start: Int, end: Int) -> Bool {
+  0 <= start <= end <= text.size
+    and not is_continuation_byte(text, start)
+    and not is_continuation_byte(text, end)
+}
+
+// The text without the characters that come with wrapping.
 pub spec fn key_of(text: [u8]) -> [u8] {
   decreases text.size
 

@@ -1,0 +1,44 @@
+// How far a Split has got through its text.
+part of splitting
+
+// The spans are whole characters of text[..end], and each comes after the one before it.
+pub spec fn are_in_order(text: [u8], spans: [Span], end: Int) -> Bool {
+  every k, span in spans {
+    is_between_chars(text, span.start, span.end)
+      and span.end <= end
+      and (k == 0 or spans[k - 1].end <= span.start)
+  }
+}
+
+// Each letter and digit before `end` has one owner, and the later ones have none.
+spec fn Split.covers(self, text: [u8], end: Int) -> Bool {
+  0 <= end <= text.size
+    and @markers.size == @headings.size
+    and are_in_order(text, @sentences, end)
+    and every at in 0..text.size {
+      if is_letter_at(text, at) { @owners(at) == Int(at < end) }
+    }
+}
+
+spec fn Split.has_reached(self, text: [u8], now: Position) -> Bool {
+  @covers(text, now.start) and not is_continuation_byte(text, now.start)
+}
+
+proof fn usual_ending_loses_nothing(text: [u8], at: Int, ending: Ending) {
+  require endings.parts_at_spaces(text, at, ending)
+  claim has_no_word(text, at + ending.end(), at + ending.next_start())
+  claim not is_continuation_byte(text, at + ending.end())
+
+  prove every k in at + ending.end()..at + ending.next_start() { not is_letter_at(text, k) } by {
+    sentences.spaces_are_not_letters(text[k])
+  }
+}
+
+proof fn letters_are_where_they_were(text: [u8], start: Int, end: Int) {
+  require 0 <= start <= end <= text.size, has_no_word(text[start..], 0, end - start)
+  claim has_no_word(text, start, end)
+
+  prove every at in start..end { not is_letter_at(text, at) } by {
+    prove not is_letter_at(text[start..], at - start)
+  }
+}
