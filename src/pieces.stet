@@ -8,12 +8,61 @@ import ./source { Source, Span, Unreadable, Window }
 // A piece and its keys fit in a core's own cache.
 pub const usual_size = 32 * 1024
 
+// How far a cut is looked for.
+const max_reach = 2048
+
 const byte_order_mark = "\u{feff}"
 const lowercase = ascii_set_where(c => c is 'a'..='z')
 const stops = ascii_set(".!?")
 const spaces = ascii_set(" \r\n")
 
 pub type Piece { pub readonly window: Window, pub readonly span: Span }
+
+// Where a piece starts. One that has no cut is empty, and starts where the next one does.
+pub spec fn start_of(text: [u8], number: Int, piece_size: Int) -> Int {
+  require number >= 0, piece_size >= byte_order_mark.size
+  decreases text.size - number * piece_size
+  claim min(number * piece_size, text.size) <= result <= text.size
+
+  near = number * piece_size
+  if near >= text.size { return text.size }
+  if number == 0 {
+    return if text.starts_with(byte_order_mark) { byte_order_mark.size } else { 0 }
+  }
+
+  cut = first_cut(text[near..min(near + min(piece_size, max_reach), text.size)])
+  if cut is some(at) { near + at } else { start_of(text, number + 1, piece_size) }
+}
+
+pub spec fn piece_of(text: [u8], number: Int, piece_size: Int) -> [u8] {
+  require number >= 0, piece_size >= byte_order_mark.size
+
+  text[start_of(text, number, piece_size)..start_of(text, number + 1, piece_size)]
+}
+
+// The pieces in order are the whole text, apart from a byte-order mark.
+pub proof fn pieces_make_up_the_text(text: [u8], piece_size: Int) {
+  require piece_size >= byte_order_mark.size
+
+  spec numbers = range_list(0, text.size.ceil_div(piece_size))
+  claim numbers.flat_map(number => piece_of(text, number, piece_size))
+    == (text.strip_prefix(byte_order_mark) else text)
+
+  first_pieces_join(text, text.size.ceil_div(piece_size), piece_size)
+}
+
+proof fn first_pieces_join(text: [u8], end: Int, piece_size: Int) {
+  require end >= 0, piece_size >= byte_order_mark.size
+  claim start_of(text, 0, piece_size) <= start_of(text, end, piece_size)
+  claim range_list(0, end).flat_map(number => piece_of(text, number, piece_size))
+    == text[start_of(text, 0, piece_size)..start_of(text, end, piece_size)]
+  decreases end
+
+  if end > 0 {
+    first_pieces_join(text, end - 1, piece_size)
+    prove range_list(0, end) == range_list(0, end - 1) + [end - 1]
+  }
+}
 
 pub fn count(source: Source, piece_size: Size) -> Size {
   require piece_size > 0
@@ -26,14 +75,33 @@ pub fn count(source: Source, piece_size: Size) -> Size {
 pub fn Piece.read(source: Source, number: Size, piece_size: Size) -> Piece {
   require piece_size >= byte_order_mark.size, number < count(source, piece_size)
 
-  reach = min(piece_size, 2048)
+  claim every text: List<u8> {
+    if succeeds and source.holds(text) {
+      result.window.shows(text)
+        and result.span.end <= text.size
+        and text[result.span.start..result.span.end] == piece_of(text, number, piece_size)
+    }
+  }
+
+  reach = min(piece_size, max_reach)
   var near = number * piece_size, window = Window()
   window.load(source, Span { start: near, end: near + piece_size + reach })
   front = window.bytes(Span { start: near, end: min(near + reach, source.size) })
   mark_size = if front.starts_with(byte_order_mark) { byte_order_mark.size } else { 0 }
   cut = if number == 0 { mark_size } else { first_cut(front) }
   start = near + (cut else return Piece { window, span: Span { start: near, end: near } })
+  spec var last = number
   loop {
+    invariant last >= number and near == last * piece_size
+    invariant every text: List<u8> {
+      if source.holds(text) {
+        window.shows(text)
+          and start == start_of(text, number, piece_size)
+          and start_of(text, number + 1, piece_size) == start_of(text, last + 1, piece_size)
+      }
+    }
+
+    spec last += 1
     near += piece_size
     window.extend_to(source, near + reach)
     if near >= source.size {
@@ -52,6 +120,8 @@ pub fn Piece.text(self) -> Str { @window.bytes(@span).utf8() else fail Unreadabl
 // Finds a place where a sentence ends and another paragraph could begin, whatever is around these
 // bytes.
 fn first_cut(bytes: [u8]) -> Size? {
+  claim if result is some(at) { at <= bytes.size }
+
   bytes.find_bytes("\n\n") else bytes.find_bytes("\n\r\n") else first_sure_ending(bytes)
 }
 

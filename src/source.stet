@@ -18,6 +18,15 @@ pub fn Span.after(self, offset: Size) -> Span {
 type Store = text(Str) | file(read io.File)
 
 pub type Source { store: Store, pub readonly size: Size }
+  claim if @store is :text(text) { @size == text.size }
+
+// Whether these are the source's bytes. For a file, every read so far has to have agreed with them.
+pub spec fn Source.holds(self, contents: [u8]) -> Bool {
+  @size == contents.size and match @store {
+    :text(text) => text.bytes == contents
+    :file(file) => io.holds(file.name, contents)
+  }
+}
 
 pub fn Source.of(text: Str) -> Source { Source { store: :text(text), size: text.size } }
 
@@ -55,15 +64,32 @@ pub data Unreadable {}
 // Bytes that were read from a source, with padding after them.
 pub type Window { start: Size = 0, end: Size = 0, buffer: List<u8> = [] }
 
+// Whether the window has this text's bytes, for as far as it reaches.
+pub spec fn Window.shows(self, text: [u8]) -> Bool {
+  @start == @end
+    or (@start < @end <= text.size
+      and @end - @start <= @buffer.size
+      and @buffer[..@end - @start] == text[@start..@end])
+}
+
 pub fn Window.new() -> Window { Window {} }
 
 // Reads as much of the span as the source has, in place of what the window held.
 pub fn Window.load(edit self, source: Source, span: Span) {
+  claim every contents: List<u8> {
+    if succeeds and source.holds(contents) { @shows(contents) }
+  }
+
   (@start, @end) = (span.start, span.start)
   @extend_to(source, span.end)
 }
 
 pub fn Window.extend_to(edit self, source: Source, wanted_end: Size) {
+  claim never uses files except [files.read]
+  claim every contents: List<u8> {
+    if succeeds and source.holds(contents) and (old self).shows(contents) { @shows(contents) }
+  }
+
   end = min(wanted_end, source.size)
   if end < @end { return }
   @buffer.grow_to(end - @start + stride, 0)
