@@ -2,6 +2,8 @@
 //
 // It keeps where each sentence is, and not its text. The exception is a short sentence, since those
 // are the ones that repeat all over a book, and would be slow to fetch one at a time.
+part proofs/draft
+
 import cores
 import unicode
 import ./alignment { Stretch }
@@ -10,6 +12,7 @@ import ./pieces { Piece }
 import ./sentences
 import ./source { Source, Span, Unreadable, Window }
 import ./splitting { Heading, Split }
+import ./wrapping { key_of }
 
 const max_short_size = 24
 
@@ -33,6 +36,7 @@ data Part {
   fingerprints: List<u32>,
   short_text: List<u8> = [],
   outliers: List<Span> = [],
+  texts: ProofOnly<List<List<u8>>>,
 }
 
 pub data Chapter { heading: Text, stretch: Stretch }
@@ -45,49 +49,167 @@ pub type Draft {
   pub readonly chapters: List<Chapter>,
   parts: List<Part>,
   marks: List<Size>,
+  pub readonly texts: ProofOnly<List<List<u8>>>,  // Each sentence, as it's written.
+}
+  claim are_in_a_row(@parts) and @texts == texts_of(@parts) and @size == @texts.size
+
+// Whether the draft's sentences are where it says in this text, which its source still holds.
+pub spec fn Draft.is_in(self, text: [u8]) -> Bool { @source.holds(text) and @fits(text) }
+
+pub spec fn Draft.fits(self, text: [u8]) -> Bool {
+  every part in @parts { part.fits(text) }
 }
 
 pub fn Draft.read(source: Source, piece_size: Size = pieces.usual_size) -> Draft {
+  require piece_size >= pieces.min_size
+  claim every text: List<u8> {
+    if succeeds and source.holds(text) {
+      result.is_in(text) and result.texts == pieces.sentences_of(text, piece_size)
+    }
+  }
+
   numbers = List.filled_by(pieces.count(source, piece_size), number => number)
   found = cores.map(numbers, number => summarize(Piece.read(source, number, piece_size)))
+  prove every text: List<u8> {
+    if source.holds(text) {
+      every number in 0..found.size {
+        are_parts_of(found[number].0, pieces.piece_of(text, number, piece_size), text)
+      }
+    }
+  }
 
+  Draft.join(source, found, proof_only(piece_size))
+}
+
+fn Draft.join(
+  source: Source,
+  take found: List<(List<Part>, List<Heading>)>,
+  piece_size: ProofOnly<Size>,
+) -> Draft {
+  proved require piece_size >= pieces.min_size and every summary in found { are_whole(summary.0) }
+  claim identical(result.source, source)
+  claim every text: List<u8> {
+    if are_summaries(found, text, piece_size) {
+      result.fits(text) and result.texts == pieces.sentences_of(text, piece_size)
+    }
+  }
+
+  spec summaries = found
   var size: Size = 0, headings = List<Heading>(), parts = List<Part>(), marks = List<Size>()
-  for (its_parts, its_headings) in take found {
+  for _number, (its_parts, its_headings) in take found {
+    invariant are_in_a_row(parts) and size == texts_of(parts).size
+    invariant every text: List<u8> {
+      if are_summaries(summaries, text, piece_size) {
+        texts_of(parts) == pieces.sentences_before(text, _number, piece_size)
+          and every part in parts { part.fits(text) }
+      }
+    }
+
     for heading in take its_headings {
       headings.push(Heading { ..heading, start: size + heading.start })
     }
 
-    for part in take its_parts {
+    spec (earlier, added) = (texts_of(parts), summaries[_number].0)
+    for _at, part in take its_parts {
+      invariant are_in_a_row(parts) and size == texts_of(parts).size
+      invariant texts_of(parts) == earlier + texts_of(added[.._at])
+      invariant every text: List<u8> {
+        if are_summaries(summaries, text, piece_size) {
+          every other in parts { other.fits(text) }
+        }
+      }
+
       first = size
       size += part.places.size
       marks.grow_to(size.ceil_div(sentences_per_mark), parts.size)
+      proof one_more_part(parts, Part { ..part, first })
+      prove added[.._at + 1][.._at] == added[.._at]
       parts.push(Part { ..part, first })
     }
+
+    prove added[..added.size] == added
   }
 
-  Draft { source, size, chapters: chapters_of(headings, size), parts, marks }
+  spec texts = texts_of(parts)
+  Draft {
+    source,
+    size,
+    chapters: chapters_of(headings, size),
+    parts,
+    marks,
+    texts: proof_only(texts),
+  }
 }
 
 fn summarize(piece: Piece) -> (List<Part>, List<Heading>) {
+  claim if succeeds { are_whole(result.0) }
+  claim every whole: List<u8> {
+    if succeeds and piece.is_in(whole) {
+      are_parts_of(result.0, whole[piece.span.start..piece.span.end], whole)
+    }
+  }
+
   text = piece.text()
   split = Split(text)
-  parts = List.filled_by(split.sentences.size.ceil_div(max_part_size), number => {
-    spans = split.sentences[..].chunk_up_to(number, max_part_size)
-    fingerprints = copy split.fingerprints[..].chunk_up_to(number, max_part_size)
-    Part.of(piece, spans, fingerprints)
-  })
+  spec texts = split.sentences.map(span => text.bytes[span.start..span.end])
+  prove texts == splitting.sentences_in(text)
+  prove every k, span in split.sentences { is_utf8(texts[k]) } by {
+    utf8_part(text, span.start, span.end)
+  }
+
+  var parts = List<Part>(), first: Size = 0
+  while first < split.sentences.size {
+    invariant first <= texts.size and texts_of(parts) == texts[..first] and are_whole(parts)
+    invariant every whole: List<u8> {
+      if piece.is_in(whole) {
+        every part in parts { part.fits(whole) }
+      }
+    }
+
+    end = min(first + max_part_size, split.sentences.size)
+    fingerprints = copy split.fingerprints[first..end]
+    part = Part.of(piece, split.sentences[first..end], fingerprints, proof_only(texts[first..end]))
+    proof one_more_part(parts, part)
+    parts.push(part)
+    first = end
+  }
 
   (parts, split.headings)
 }
 
-fn Part.of(piece: Piece, spans: [Span], take fingerprints: List<u32>) -> Part {
+fn Part.of(
+  piece: Piece,
+  spans: [Span],
+  take fingerprints: List<u32>,
+  texts: ProofOnly<List<List<u8>>>,
+) -> Part {
+  proved require texts.size == spans.size and are_sentences(texts, fingerprints)
+  proved require every whole: List<u8> {
+    if piece.is_in(whole) {
+      every k, span in spans { is_at(texts[k], span, piece.span.start, whole) }
+    }
+  }
+
+  claim result.texts == texts and result.is_whole()
+  claim every whole: List<u8> {
+    if piece.is_in(whole) { result.fits(whole) }
+  }
+
   origin = spans[0].start
-  var part = Part { offset: piece.span.start + origin, fingerprints }
+  var part = Part { offset: piece.span.start + origin, fingerprints, texts }
   part.places.reserve_exact(spans.size)
   part.short_text.reserve_exact(
     stride + spans.sum(span => Int(span.size() <= max_short_size) * span.size())
   )
-  for span in spans {
+  for _done, span in spans {
+    invariant part.places.size == _done
+    invariant every whole: List<u8> {
+      if piece.is_in(whole) {
+        every k in 0.._done { part.finds(part.places[k], texts[k], whole) }
+      }
+    }
+
+    spec earlier = part
     var position = span.start - origin, size = span.size()
     if size <= max_short_size {
       position = part.short_text.size
@@ -98,24 +220,56 @@ fn Part.of(piece: Piece, spans: [Span], take fingerprints: List<u32>) -> Part {
     }
 
     part.places.push(u32((position << 8) | size))
+    proof place_comes_apart(position, size)
+    proof growing_loses_nothing(earlier, part)
   }
 
+  spec unpadded = part
   part.short_text.grow_by(stride, 0)
+  proof growing_loses_nothing(unpadded, part)
   part
 }
 
 // Returns every sentence's fingerprint, in runs.
-pub fn Draft.fingerprints(self) -> List<[u32]> { @parts.map(part => part.fingerprints[..]) }
+pub fn Draft.fingerprints(self) -> List<[u32]> {
+  claim are_sentences(@texts, joined(result))
+
+  proof fingerprints_join(@parts)
+  @parts.map(part => part.fingerprints[..])
+}
+
+pub spec fn joined(runs: [[u32]]) -> List<u32> {
+  decreases runs.size
+
+  last = runs.last() else return []
+  joined(runs[..runs.size - 1]) + last
+}
+
+// Whether these are valid texts, and the fingerprints of their keys.
+pub spec fn are_sentences(texts: [List<u8>], fingerprints: [u32]) -> Bool {
+  texts.size == fingerprints.size and every k in 0..texts.size {
+    is_utf8(texts[k]) and fingerprints[k] == keys.fingerprint_of(key_of(texts[k]))
+  }
+}
 
 pub type Location = kept(Padded) | in_source(Span)
 
 pub inline fn Draft.locate(self, at: Size) -> Location {
   require at < @size
+  claim every text: List<u8> {
+    if @fits(text) {
+      match result {
+        :kept(sentence) => sentence.text() == @texts[at]
+        :in_source(span) => is_at(@texts[at], span, 0, text)
+      }
+    }
+  }
 
   var number = @marks[at / sentences_per_mark]
   while at - @parts[number].first >= @parts[number].places.size { number += 1 }
   part = @parts[number]
   place = part.places[at - part.first]
+  proof part_has_its_texts(@parts, number, at - part.first)
   (position, size) = (Int(place >> 8), Int(place & 0xff))
   if size <= max_short_size {
     return :kept(Padded { bytes: part.short_text[position..], size })
@@ -131,6 +285,9 @@ const read_ahead = 2048
 // Reads a sentence into the window, unless it's there already or was kept.
 pub fn Draft.fetch(self, at: Size, edit window: Window) {
   require at < @size
+  claim every text: List<u8> {
+    if succeeds and @is_in(text) and (old window).shows(text) { window.shows(text) }
+  }
 
   if @locate(at) is :in_source(span) and not window.has(span) {
     window.load(@source, Span { ..span, end: span.end + read_ahead })
@@ -140,9 +297,12 @@ pub fn Draft.fetch(self, at: Size, edit window: Window) {
 // Returns a sentence that has been fetched into this window, as it's written.
 pub fn Draft.fetched(self, at: Size, window: Window) -> Padded {
   require at < @size
+  claim every text: List<u8> {
+    if @fits(text) and window.shows(text) { result.text() == @texts[at] }
+  }
 
   match @locate(at) {
-    :kept(text) => text
+    :kept(sentence) => sentence
     :in_source(span) => window.padded(span)
   }
 }

@@ -3,14 +3,14 @@ import ./prose
 
 fn draft_of(text: Str) -> Draft { Draft.read(Source.of(text)) }
 
-fn Draft.texts(self) -> List<Text> {
+fn Draft.written(self) -> List<Text> {
   var window = Window()
   List.filled_by(@size, at => @sentence(at, edit window))
 }
 
-fn Draft.keys(self) -> List<Text> { @texts().map(text => sentences.key(text)) }
+fn Draft.keys(self) -> List<Text> { @written().map(text => sentences.key(text)) }
 
-fn shown(text: Str) -> List<Text> { draft_of(text).texts().map(it => sentences.unwrapped(it)) }
+fn shown(text: Str) -> List<Text> { draft_of(text).written().map(it => sentences.unwrapped(it)) }
 
 test "paragraphs, scene breaks and a byte-order mark" {
   expect shown("\u{feff}A title\n\nOne is\nhere. Two\n\n* * *\n\n#\n\nThree.")
@@ -228,7 +228,7 @@ fn expect_plain_answer(text: Str, piece_size: Size) {
   draft = Draft.read(Source.of(text), piece_size)
   plain = prose.split_plainly(text)
   plain_headings = plain.headings.map(((heading, start)) => Heading { text: heading, start })
-  expect draft.texts() == plain.sentences.map(sentence => "{sentence}")
+  expect draft.written() == plain.sentences.map(sentence => "{sentence}")
   expect draft.chapters == chapters_of(plain_headings, plain.sentences.size)
 }
 

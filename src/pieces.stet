@@ -4,6 +4,7 @@
 import ./headings
 import ./sentences
 import ./source { Source, Span, Unreadable, Window }
+import ./splitting
 
 // A piece and its keys fit in a core's own cache.
 pub const usual_size = 32 * 1024
@@ -12,15 +13,20 @@ pub const usual_size = 32 * 1024
 const max_reach = 2048
 
 const byte_order_mark = "\u{feff}"
+pub const min_size = byte_order_mark.size
+
 const lowercase = ascii_set_where(c => c is 'a'..='z')
 const stops = ascii_set(".!?")
 const spaces = ascii_set(" \r\n")
 
 pub type Piece { pub readonly window: Window, pub readonly span: Span }
 
+// Whether the piece has this text's bytes.
+pub spec fn Piece.is_in(self, text: [u8]) -> Bool { @window.shows(text) and @span.end <= text.size }
+
 // Where a piece starts. One that has no cut is empty, and starts where the next one does.
 pub spec fn start_of(text: [u8], number: Int, piece_size: Int) -> Int {
-  require number >= 0, piece_size >= byte_order_mark.size
+  require number >= 0, piece_size >= min_size
   decreases text.size - number * piece_size
   claim min(number * piece_size, text.size) <= result <= text.size
 
@@ -35,14 +41,31 @@ pub spec fn start_of(text: [u8], number: Int, piece_size: Int) -> Int {
 }
 
 pub spec fn piece_of(text: [u8], number: Int, piece_size: Int) -> [u8] {
-  require number >= 0, piece_size >= byte_order_mark.size
+  require number >= 0, piece_size >= min_size
 
   text[start_of(text, number, piece_size)..start_of(text, number + 1, piece_size)]
 }
 
+// The sentences of a text's first pieces.
+pub spec fn sentences_before(text: [u8], end: Int, piece_size: Int) -> List<List<u8>> {
+  require piece_size >= min_size
+  decreases end
+
+  if end <= 0 { return [] }
+  sentences_before(text, end - 1, piece_size)
+    + splitting.sentences_in(piece_of(text, end - 1, piece_size))
+}
+
+// A draft's sentences, as they're written.
+pub spec fn sentences_of(text: [u8], piece_size: Int) -> List<List<u8>> {
+  require piece_size >= min_size
+
+  sentences_before(text, text.size.ceil_div(piece_size), piece_size)
+}
+
 // The pieces in order are the whole text, apart from a byte-order mark.
 pub proof fn pieces_make_up_the_text(text: [u8], piece_size: Int) {
-  require piece_size >= byte_order_mark.size
+  require piece_size >= min_size
 
   spec numbers = range_list(0, text.size.ceil_div(piece_size))
   claim numbers.flat_map(number => piece_of(text, number, piece_size))
@@ -52,7 +75,7 @@ pub proof fn pieces_make_up_the_text(text: [u8], piece_size: Int) {
 }
 
 proof fn first_pieces_join(text: [u8], end: Int, piece_size: Int) {
-  require end >= 0, piece_size >= byte_order_mark.size
+  require end >= 0, piece_size >= min_size
   claim start_of(text, 0, piece_size) <= start_of(text, end, piece_size)
   claim range_list(0, end).flat_map(number => piece_of(text, number, piece_size))
     == text[start_of(text, 0, piece_size)..start_of(text, end, piece_size)]
@@ -73,12 +96,11 @@ pub fn count(source: Source, piece_size: Size) -> Size {
 // Reads from the cut that's soon after `number * piece_size` to the next one. If there's no cut
 // there, the piece is empty, and an earlier one goes on instead.
 pub fn Piece.read(source: Source, number: Size, piece_size: Size) -> Piece {
-  require piece_size >= byte_order_mark.size, number < count(source, piece_size)
+  require piece_size >= min_size, number < count(source, piece_size)
 
   claim every text: List<u8> {
     if succeeds and source.holds(text) {
-      result.window.shows(text)
-        and result.span.end <= text.size
+      result.is_in(text)
         and text[result.span.start..result.span.end] == piece_of(text, number, piece_size)
     }
   }
@@ -115,7 +137,13 @@ pub fn Piece.read(source: Source, number: Size, piece_size: Size) -> Piece {
   }
 }
 
-pub fn Piece.text(self) -> Str { @window.bytes(@span).utf8() else fail Unreadable {} }
+pub fn Piece.text(self) -> Str {
+  claim every text: List<u8> {
+    if succeeds and @is_in(text) { result.bytes == text[@span.start..@span.end] }
+  }
+
+  @window.bytes(@span).utf8() else fail Unreadable {}
+}
 
 // Finds a place where a sentence ends and another paragraph could begin, whatever is around these
 // bytes.

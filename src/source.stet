@@ -106,12 +106,18 @@ pub fn Window.has(self, span: Span) -> Bool { @start <= span.start and span.end 
 
 pub inline fn Window.padded(self, span: Span) -> Padded {
   require @has(span)
+  claim every text: List<u8> {
+    if @shows(text) and span.end <= text.size { result.text() == text[span.start..span.end] }
+  }
 
   Padded { bytes: @buffer[span.start - @start..], size: span.size() }
 }
 
 pub fn Window.bytes(self, span: Span) -> [u8] {
   require @has(span)
+  claim every text: List<u8> {
+    if @shows(text) and span.end <= text.size { result == text[span.start..span.end] }
+  }
 
   @buffer[span.start - @start..span.end - @start]
 }

@@ -75,6 +75,20 @@ pub fn Split.new(text: Str) -> Split {
   split
 }
 
+// The sentences that a Split finds in these bytes, as they're written.
+pub spec fn sentences_in(bytes: [u8]) -> List<List<u8>> {
+  if bytes.size > Size.max_items() { return [] }
+  split = split_if_valid(bytes) else return []
+  split.sentences.map(span => bytes[span.start..span.end])
+}
+
+// Only proofs call this. To them, an optional result is none if the call doesn't return.
+fn split_if_valid(bytes: [u8]) -> Split? {
+  claim if result is some(split) { are_in_order(bytes, split.sentences, bytes.size) }
+
+  Split(try bytes.utf8())
+}
+
 // Whether these are the fingerprints of the sentences' keys.
 pub spec fn are_fingerprints(fingerprints: [u32], spans: [Span], text: [u8]) -> Bool {
   fingerprints.size == spans.size and every k, span in spans {
