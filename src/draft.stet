@@ -12,7 +12,7 @@ import ./pieces { Piece }
 import ./sentences
 import ./source { Source, Span, Unreadable, Window }
 import ./splitting { Heading, Split }
-import ./wrapping { key_of }
+import ./wrapping { key_of, keys_of }
 
 const max_short_size = 24
 
@@ -52,6 +52,7 @@ pub type Draft {
   pub readonly texts: ProofOnly<List<List<u8>>>,  // Each sentence, as it's written.
 }
   claim are_in_a_row(@parts) and @texts == texts_of(@parts) and @size == @texts.size
+  claim every text in @texts { is_utf8(text) }
 
 // Whether the draft's sentences are where it says in this text, which its source still holds.
 pub spec fn Draft.is_in(self, text: [u8]) -> Bool { @source.holds(text) and @fits(text) }
@@ -59,6 +60,8 @@ pub spec fn Draft.is_in(self, text: [u8]) -> Bool { @source.holds(text) and @fit
 pub spec fn Draft.fits(self, text: [u8]) -> Bool {
   every part in @parts { part.fits(text) }
 }
+
+pub spec fn Draft.keys(self) -> List<List<u8>> { keys_of(@texts) }
 
 pub fn Draft.read(source: Source, piece_size: Size = pieces.usual_size) -> Draft {
   require piece_size >= pieces.min_size
@@ -131,6 +134,7 @@ fn Draft.join(
   }
 
   spec texts = texts_of(parts)
+  proof fingerprints_join(parts)
   Draft {
     source,
     size,

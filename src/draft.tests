@@ -8,7 +8,7 @@ fn Draft.written(self) -> List<Text> {
   List.filled_by(@size, at => @sentence(at, edit window))
 }
 
-fn Draft.keys(self) -> List<Text> { @written().map(text => sentences.key(text)) }
+fn Draft.plain_keys(self) -> List<Text> { @written().map(text => sentences.key(text)) }
 
 fn shown(text: Str) -> List<Text> { draft_of(text).written().map(it => sentences.unwrapped(it)) }
 
@@ -150,7 +150,7 @@ fn expect_same_when_hyphenated(text: Str) {
     for broken in hyphenations(text, joint) {
       for piece_size in [pieces.usual_size, 19, 31] {
         draft = Draft.read(Source.of(broken), piece_size)
-        expect draft.keys() == whole.keys()
+        expect draft.plain_keys() == whole.plain_keys()
         expect draft.chapters.map(it => it.stretch) == whole.chapters.map(it => it.stretch)
       }
     }
@@ -188,7 +188,7 @@ test "wrapping never changes the sentences that are compared" (seed: u32) {
   paragraphs = any_paragraphs(vocabulary + markers, edit rng)
   rewrapped = paragraphs.map(paragraph => wrapped(paragraph, edit rng)).join("\r\n \r\n")
   unbroken = paragraphs.join("\n\n")
-  expect draft_of(rewrapped).keys() == draft_of(unbroken).keys()
+  expect draft_of(rewrapped).plain_keys() == draft_of(unbroken).plain_keys()
   expect draft_of(rewrapped).chapters.map(it => it.stretch)
     == draft_of(unbroken).chapters.map(it => it.stretch)
 }
@@ -200,7 +200,7 @@ fn letters_and_digits(text: Str) -> List<Char> {
 test "no word is lost or repeated" (seed: u32, noise: Text) {
   var rng = random.new(seed)
   text = any_paragraphs(vocabulary, edit rng).join("\n\n") + noise
-  expect letters_and_digits(draft_of(text).keys().join("")) == letters_and_digits(text)
+  expect letters_and_digits(draft_of(text).plain_keys().join("")) == letters_and_digits(text)
 }
 
 test "markers take no words but their own" (seed: u32) {
@@ -208,7 +208,7 @@ test "markers take no words but their own" (seed: u32) {
   paragraphs = any_paragraphs(vocabulary, edit rng)
   headed = paragraphs.map(paragraph => "Chapter 7. Title. {paragraph}").join("\n\n")
   titled = paragraphs.map(paragraph => "Title. {paragraph}").join("\n\n")
-  expect draft_of(headed).keys() == draft_of(titled).keys()
+  expect draft_of(headed).plain_keys() == draft_of(titled).plain_keys()
 }
 
 test "if there are chapters, each sentence is in exactly one" (seed: u32) {

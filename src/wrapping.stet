@@ -26,6 +26,10 @@ pub spec fn key_of(text: [u8]) -> [u8] {
   }
 }
 
+pub spec fn keys_of(sentences: [List<u8>]) -> List<List<u8>> {
+  sentences.map(sentence => key_of(sentence))
+}
+
 // Adding white space or hyphens anywhere, or taking them away, leaves the key as it was.
 pub proof fn wrapping_changes_no_key(before: [u8], added: [u8], after: [u8]) {
   require is_utf8(before), is_utf8(added), utf8_chars(added).all(code => is_wrapping(code))
