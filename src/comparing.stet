@@ -1,15 +1,20 @@
 // Aligns an old draft with the new one, as it reads the old one a piece at a time.
 //
 // All the cores split pieces and find their sentences' kinds, while one at a time combs them.
+part proofs/comparing
+
 import cores
 import ./alignment { Aligner, Alignment }
 import ./catalog { Catalog, Guess }
 import ./draft { Draft }
+import ./grid { kinds_of }
 import ./keys { Padded }
+import ./labels { numbers }
 import ./pieces { Piece }
 import ./plain
 import ./source { Source, Span, Window }
 import ./splitting { Split }
+import ./wrapping { key_of, keys_of }
 
 // A run of guesses may skip this many sentences of the new draft, since reading them is no slower
 // than making another call. It may also pass over a few guesses in a row that lead elsewhere.
@@ -41,34 +46,87 @@ pub fn compare(before: Source, after: Draft, piece_size: Size = pieces.usual_siz
 
 // Returns how many sentences a piece has, and the kinds of those that are in the new draft.
 simd fn find_rows(piece: Piece, draft: Draft, catalog: Catalog) -> (Size, List<u32>) {
-  split = Split(piece.text())
+  spec known = draft.keys()
+  spec is_ready = catalog.keys == known and catalog.is_right()
+  claim every old_text: List<u8> {
+    every new_text: List<u8> {
+      if succeeds and piece.is_in(old_text) and draft.is_in(new_text) and is_ready {
+        are_rows_of(result, old_text[piece.span.start..piece.span.end], known)
+      }
+    }
+  }
+
+  written = piece.text()
+  split = Split(written)
   guesses = catalog.guess(split.fingerprints)
   text = piece.window.padded(piece.span).bytes
+  spec sought = keys_of(splitting.sentences_in(written))
+  prove text[..written.size] == written.bytes
+  prove splitting.sentences_in(written)
+    == split.sentences.map(span => written.bytes[span.start..span.end])
+  prove every at in 0..sought.size { split.fingerprints[at] == keys.fingerprint_of(sought[at]) }
+
   var rows = List<u32>(), run = Window(), stray = Window()
   rows.reserve_exact(guesses.size)
+  spec var done = 0
   for k, guess in guesses {
+    invariant done == if k == 0 { 0 } else { guesses[k - 1].at + 1 }
+    invariant done <= sought.size
+    invariant every new_text: List<u8> {
+      if draft.is_in(new_text) and is_ready {
+        run.shows(new_text)
+          and stray.shows(new_text)
+          and numbers(rows) == kinds_of(sought[..done], known)
+      }
+    }
+
     span = split.sentences[guess.at]
     sentence = Padded { bytes: text[span.start..], size: span.size() }
+    proof utf8_part(written, span.start, span.end)
+    prove sentence.text() == written.bytes[span.start..span.end]
+    prove key_of(sentence.text()) == sought[guess.at]
+    proof if is_ready {
+      unknown_sentences_have_no_rows(sought, split.fingerprints, known, done, guess.at)
+    }
+
     is_confirmed = match draft.locate(guess.kind) {
       :kept(other) => keys.is_same_sentence(sentence, other)
       :in_source(other) => (run.has(other) or load_run(draft, other, guesses[k..], edit run))
         and keys.is_same_sentence(sentence, run.padded(other))
     }
 
+    prove every new_text: List<u8> {
+      if draft.is_in(new_text) and is_ready and is_confirmed {
+        known.find(sought[guess.at]) == guess.kind
+      }
+    }
+
+    prove sought[..guess.at + 1][..guess.at] == sought[..guess.at]
     if is_confirmed {
       rows.push(guess.kind)
     } else {
       fingerprint = split.fingerprints[guess.at]
       if catalog.find(draft, sentence, fingerprint, edit stray) is some(kind) { rows.push(kind) }
     }
+
+    spec done = guess.at + 1
   }
 
+  proof if is_ready {
+    unknown_sentences_have_no_rows(sought, split.fingerprints, known, done, sought.size)
+  }
+
+  prove sought[..sought.size] == sought
   (split.sentences.size, rows)
 }
 
 // The guesses mostly rise in small steps, until a passage was moved. Reads the sentences of that
 // run at once, beginning with the one at `first`. Returns false if that one is by itself.
 fn load_run(draft: Draft, first: Span, guesses: [Guess], edit window: Window) -> Bool {
+  claim every text: List<u8> {
+    if succeeds and draft.is_in(text) and (old window).shows(text) { window.shows(text) }
+  }
+
   var last = guesses[0].kind, strays = 0
   for guess in guesses[1..].first_items(max_run) {
     if 0 < Int(guess.kind) - last <= max_step {
