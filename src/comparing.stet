@@ -5,13 +5,14 @@ part proofs/comparing
 
 import cores
 import ./alignment { Aligner, Alignment }
-import ./catalog { Catalog, Guess }
+import ./catalog { Catalog, Guess, are_repeats }
 import ./draft { Draft }
 import ./grid { kinds_of }
 import ./keys { Padded }
 import ./labels { numbers }
 import ./pieces { Piece }
 import ./plain
+import ./seaweed
 import ./source { Source, Span, Window }
 import ./splitting { Split }
 import ./wrapping { key_of, keys_of }
@@ -24,24 +25,92 @@ const max_run = 1024
 
 pub data Comparison { old_size: Size, alignment: Alignment }
 
-data Progress { old_size: Size = 0, aligner: Aligner }
+// Whether every stretch's count is what a direct comparison of these keys finds.
+pub spec fn Comparison.is_of(self, before: [List<u8>], after: [List<u8>]) -> Bool {
+  @old_size == before.size
+    and @alignment.columns.size == after.size
+    and every end in 0..after.size + 1 {
+      every start in 0..end + 1 {
+        @alignment.in_order(start, end) == plain.in_order(before, before.size, after, start, end)
+      }
+    }
+}
 
+type Progress {
+  old_size: Size = 0,
+  aligner: Aligner,
+  added: ProofOnly<List<(Size, List<u32>)>> = proof_only([]),
+}
+  claim @old_size == size_of(@added) and @aligner.rows() == rows_of(@added)
+
+fn Progress.add(edit self, found: (Size, List<u32>)) {
+  claim @added == old @added + [found] and @aligner.columns() == (old self).aligner.columns()
+
+  prove (@added + [found])[..@added.size] == @added
+  @old_size += found.0
+  @aligner.add(found.1)
+  @added = proof_only(@added + [found])
+}
+
+// The counts are those of a direct comparison, if neither draft changes while it's read.
 pub fn compare(before: Source, after: Draft, piece_size: Size = pieces.usual_size) -> Comparison {
-  require after.size <= plain.max_sentences
+  require after.size <= plain.max_sentences, piece_size >= pieces.min_size
+  claim never uses files except [files.read]
+  claim if succeeds { result.alignment.columns.size == after.size }
+  claim every old_text: List<u8> {
+    every new_text: List<u8> {
+      if succeeds and before.holds(old_text) and after.is_in(new_text) {
+        result.is_of(keys_of(pieces.sentences_of(old_text, piece_size)), after.keys())
+      }
+    }
+  }
 
   (catalog, repeats) = Catalog.of(after)
+  spec found_repeats = repeats
   done = cores.fold(
     List.filled_by(pieces.count(before, piece_size), number => number),
     :in_order,
     Progress { aligner: Aligner(after.size, repeats) },
     number => find_rows(Piece.read(before, number, piece_size), after, catalog),
-    (edit progress, take found) => {
-      progress.old_size += found.0
-      progress.aligner.add(found.1)
-    },
+    (edit progress, take found) => progress.add(found),
   )
 
-  Comparison { old_size: done.old_size, alignment: done.aligner.finish() }
+  prove every new_text: List<u8> {
+    if after.is_in(new_text) {
+      catalog.is_right() and are_repeats(found_repeats, after.keys())
+    }
+  }
+
+  prove seaweed.follow_repeats(done.aligner.columns(), found_repeats)
+    and done.aligner.columns().size == after.size
+  prove done.added.size == before.size.ceil_div(piece_size)
+  prove every old_text: List<u8> {
+    every new_text: List<u8> {
+      if before.holds(old_text) and after.is_in(new_text) {
+        every number in 0..done.added.size {
+          are_rows_of(
+            done.added[number],
+            pieces.piece_of(old_text, number, piece_size),
+            after.keys(),
+          )
+        }
+      }
+    }
+  }
+
+  spec (added, known) = (done.added, after.keys())
+  comparison = Comparison { old_size: done.old_size, alignment: done.aligner.finish() }
+  prove every old_text: List<u8> {
+    if are_rows_of_pieces(added, old_text, piece_size, known)
+        and added.size == old_text.size.ceil_div(piece_size)
+        and are_repeats(found_repeats, known) {
+      comparison.is_of(keys_of(pieces.sentences_of(old_text, piece_size)), known)
+    }
+  } by {
+    pieces_add_up(comparison, added, found_repeats, old_text, piece_size, known)
+  }
+
+  comparison
 }
 
 // Returns how many sentences a piece has, and the kinds of those that are in the new draft.

@@ -65,6 +65,7 @@ pub spec fn Draft.keys(self) -> List<List<u8>> { keys_of(@texts) }
 
 pub fn Draft.read(source: Source, piece_size: Size = pieces.usual_size) -> Draft {
   require piece_size >= pieces.min_size
+  claim never uses files except [files.read]
   claim every text: List<u8> {
     if succeeds and source.holds(text) {
       result.is_in(text) and result.texts == pieces.sentences_of(text, piece_size)

@@ -199,7 +199,7 @@ pub proof fn kinds_stand_for_sentences(
   first_rows_agree(before, after, before.size, start, end)
 }
 
-proof fn every_column_has_a_kind(after: [List<u8>], size: Int) {
+pub proof fn every_column_has_a_kind(after: [List<u8>], size: Int) {
   require 0 <= size <= after.size
   claim kinds_of(after[..size], after).size == size
   claim every column in 0..size {

@@ -96,7 +96,7 @@ pub fn count(source: Source, piece_size: Size) -> Size {
 // Reads from the cut that's soon after `number * piece_size` to the next one. If there's no cut
 // there, the piece is empty, and an earlier one goes on instead.
 pub fn Piece.read(source: Source, number: Size, piece_size: Size) -> Piece {
-  require piece_size >= min_size, number < count(source, piece_size)
+  require piece_size >= min_size, number * piece_size < source.size
 
   claim every text: List<u8> {
     if succeeds and source.holds(text) {
