@@ -34,9 +34,9 @@
 - One hyphen between two letters doesn't part words, even with white space after it, as wrapping may
   have put it there. So "re-vs." isn't "vs.", and nor is "ex-Mrs." a title or "Jean-P." an initial.
 - A paragraph with no letter or digit, such as `* * *` or a lone `#`, isn't a sentence.
-- A chapter begins at a paragraph that starts with one or more `#` and a space. It also begins at a
-  sentence that starts with "Prologue", "Epilogue" or "Chapter" and a number (7, VII or Seven), unless
-  a comma or a lowercase word follows, as in "Chapter 3 was dull".
+- A chapter begins at a paragraph that starts with one or more `#` and a space or a dash. It also
+  begins at a sentence that starts with "Prologue", "Epilogue" or "Chapter" and a number (7, VII or
+  Seven), unless a comma or a lowercase word follows, as in "Chapter 3 was dull".
 - A hyphen doesn't part a marker's words either, but a capital beside a lowercase letter does. So
   "Chapter IV-The Storm" begins a chapter, and "CHAPTER TEN-ANTS" and "CHAPTER IV-THE STORM" don't.
 - That marker isn't a sentence, so renumbering chapters changes no count. A title after it is one.

@@ -193,6 +193,38 @@ test "wrapping never changes the sentences that are compared" (seed: u32) {
     == draft_of(unbroken).chapters.map(it => it.stretch)
 }
 
+// Wraps disorderly text again: at a space, after a hyphen, beside a dash or inside a word. It never
+// puts two line breaks together, which would end a paragraph.
+fn wrapped_again(text: Str, edit rng: random.Rng) -> Text {
+  chars = text.char_list()
+  var result = ""
+  for at, c in chars {
+    (previous, next) = (chars.get(at - 1) else ' ', chars.get(at + 1) else ' ')
+    if previous.is_space() or rng.below(3) > 0 {
+      result.push_char(c)
+    } else if c == ' ' and not next.is_space() {
+      result.add("\n")
+    } else if unicode.is_letter(previous) and unicode.is_letter(c) {
+      result.add("{joints[rng.below(joints.size)]}{c}")
+    } else if not c.is_space() and (previous is '-' | '‐' | '\u{ad}' | '—' or c == '—') {
+      result.add("\n{c}")
+    } else {
+      result.push_char(c)
+    }
+  }
+
+  result
+}
+
+test "wrapping changes no sentence of disorderly prose" (seed: u32, extra: u8) {
+  var rng = random.new(seed)
+  text = prose.any_prose(rng.below(1500), edit rng)
+  (rewrapped, original) = (wrapped_again(text, edit rng), draft_of(text))
+  draft = Draft.read(Source.of(rewrapped), 20 + Int(extra))
+  expect draft.plain_keys() == original.plain_keys()
+  expect draft.chapters.map(it => it.stretch) == original.chapters.map(it => it.stretch)
+}
+
 fn letters_and_digits(text: Str) -> List<Char> {
   text.char_list().filter(c => unicode.is_letter(c) or unicode.is_digit(c))
 }

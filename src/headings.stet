@@ -41,7 +41,9 @@ pub fn may_end_marker(word: Str) -> Bool {
 fn after_hashes(text: Str) -> Str? {
   (hashes, rest) = unicode.split_prefix_where(skip(text, c => c.is_space()), c => c == '#')
   (following, _) = try rest.decode_char(0)
-  if not hashes.is_empty() and following.is_space() { rest } else { none }
+
+  // A line may be wrapped before a dash, which puts a space there.
+  if not hashes.is_empty() and (following.is_space() or is_dash(following)) { rest } else { none }
 }
 
 fn after_name(text: Str) -> Str? {
@@ -67,7 +69,7 @@ fn after_separator(text: Str) -> Str? {
   (gap, following) = sentences.split_at_word(text)
   if gap.starts_with(",") or sentences.starts_with_lowercase(following) { return none }
   ending = skip(text, c => is_emphasis(c) or c is '.' | ':')
-  skip(ending, c => c.is_space() or sentences.is_hyphen(c) or c is '–' | '—')
+  skip(ending, c => c.is_space() or sentences.is_hyphen(c) or is_dash(c))
 }
 
 fn is_number(word: Str) -> Bool {
@@ -82,6 +84,7 @@ fn is_one_of(word: Str, choices: [Text]) -> Bool {
   choices.any(choice => choice.equals_no_case_ascii(word))
 }
 
+fn is_dash(c: Char) -> Bool { c is '–' | '—' }
 fn is_emphasis(c: Char) -> Bool { c is '*' | '_' }
 
 // Returns the first word without its hyphens, and what follows it. As a hyphen tells nothing, it's

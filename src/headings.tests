@@ -9,6 +9,8 @@ test after_marker {
   "## Epilogue: Later", true               => "Later"
   "# The Storm", true                      => " The Storm"
   "# The Storm", false                     => none
+  "##—Home", true                          => "—Home"
+  "##\n—Home", true                        => "\n—Home"
   "#1 fan", true                           => none
   "Chapter 3 was dull.", true              => none
   "Chapter 3, Ann said, was dull.", true   => none
