@@ -61,6 +61,18 @@ Refusal is Shown {
 data Row { label: Text, stretch: Stretch }
 
 pub fn answer(before: Source, after: Draft, questions: Questions) -> Text {
+  // There's no answer about a passage or a length that the draft hasn't got.
+  claim if succeeds {
+    every passage in questions.passages { passage.last <= after.size }
+  }
+
+  claim if succeeds {
+    every length in questions.lengths { length <= after.size }
+  }
+
+  claim if fails Refusal.past_the_end(passage, _) { passage.last > after.size }
+  claim if fails Refusal.too_long(length, _) { length > after.size }
+
   if after.size > plain.max_sentences { fail Refusal.too_many_sentences }
   var rows: List<Row> = [
     Row { label: "Whole draft", stretch: Stretch { start: 0, end: after.size } },
@@ -111,16 +123,21 @@ fn Passage.within(self, draft_size: Size) -> Stretch {
 
 fn table_of(rows: [Row], alignment: Alignment) -> Text {
   var cells: List<List<Text>> = [["Stretch", "Sentences", "Length", "Survived", "Share"]]
-  for row in rows {
-    (length, survivors) = (row.stretch.size(), alignment.survivors(row.stretch))
-    numbers = if length == 0 { "-" } else { "{row.stretch.start + 1}-{row.stretch.end}" }
-
-    // It's rounded down, so that 100% means every sentence.
-    share = if length == 0 { "-" } else { "{100 * survivors / length}%" }
-    cells.push([row.label, numbers, "{length}", "{survivors}", share])
-  }
-
+  for row in rows { cells.push(row.cells(alignment)) }
   unicode.format_table(cells, [:left, :right, :right, :right, :right])
+}
+
+fn Row.cells(self, alignment: Alignment) -> List<Text> {
+  require @stretch.end <= alignment.size()
+  claim result.size == 5
+    and result[3].bytes == signed_decimal(alignment.in_order(@stretch.start, @stretch.end))
+
+  (length, survivors) = (@stretch.size(), alignment.survivors(@stretch))
+  numbers = if length == 0 { "-" } else { "{@stretch.start + 1}-{@stretch.end}" }
+
+  // It's rounded down, so that 100% means every sentence.
+  share = if length == 0 { "-" } else { "{100 * survivors / length}%" }
+  [@label, numbers, "{length}", "{survivors}", share]
 }
 
 // Lists a draft's sentences by number, so that a reader can choose a passage.
