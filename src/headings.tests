@@ -22,6 +22,7 @@ test after_marker {
   "Chapter One-The Storm", true            => "The Storm"
   "Chapter IV-The Storm", true             => "The Storm"
   "CHAPTER 7-THE STORM", true              => "THE STORM"
+  "CHAPTER I--THE STORM", true             => "THE STORM"
   "CHAPTER TWENTY-ONE", true               => ""
   "CHAPTER TEN-\nANTS MEET", true          => none
   "Chapter-One", true                      => none

@@ -36,6 +36,8 @@ test "no cut parts a marker from its title, or a title from a name" {
   middle = each(
     "chapter one. The",
     "Chapter Twenty one! The",
+    "Chapter twentyone. The",
+    "Chapter seven-\nteen. The",
     "Chapter 1 chapter two. The",
     "prologue? The",
     "Ann vs. Bo",

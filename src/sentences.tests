@@ -16,6 +16,7 @@ test "where sentences end" {
     `"Go home."|He went.|"Why?" she asked.|'No.'|(Never.)|Then.`,
     "“Go.”|“No!”|’Tis late.",
     "Mr. Hale met Dr. J. R. Orr.|So did I.|DON'T.|Ask 'J. Orr'.",
+    "It re-vs.|He came--Mr. Hale, Lt.-Col. Orr.|Ask Mr-.|No.",
     "It cost 3.50 in 1990.|12 came, e.g. Ann, etc., Bob.",
     "...And so . . .|Wait… no.|What?!|Élan. été",
     "*Run.*|_Now._|Go. * * *",
