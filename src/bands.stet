@@ -62,15 +62,11 @@ pub fn Tile.comb(
     invariant is_loaded(columns, slots, lane, 0)
 
     for at, column in picked[lane * band_size..].first_items(band_size) {
-      invariant is_loaded(columns, slots, lane, at)
-
-      prove column.to_size() == slots.columns[lane * band_size + at]
       columns[at].kinds[lane] = kinds[column.to_size()]
       columns[at].strands[lane] = strands[column.to_size()]
     }
   }
 
-  prove picked.size.ceil_div(band_size) * band_size >= picked.size
   comb_bands(rows, edit columns, proof_only(slots))
   for lane in 0..picked.size.ceil_div(band_size) {
     invariant is_stored(strands, slots, min(lane * band_size, picked.size))
@@ -78,7 +74,6 @@ pub fn Tile.comb(
     for at, column in picked[lane * band_size..].first_items(band_size) {
       invariant is_stored(strands, slots, lane * band_size + at)
 
-      prove column.to_size() == slots.columns[lane * band_size + at]
       strands[column.to_size()] = columns[at].strands[lane]
     }
   }
@@ -100,17 +95,8 @@ simd fn comb_bands<T: Label, lanes>(
   spec band_size = columns.size
   var kinds = [[T.highest(); lanes]; group_size], carried = [[T.of(0); lanes]; group_size]
   for pass in 0..rows.size.ceil_div(group_size) + lanes - 1 {
-    invariant every at in 0..band_size { has_kinds(columns[at].kinds, slots, band_size, at) }
-    invariant every at in 0..band_size {
-      has_falling(columns[at].strands, slots, band_size, at, pass * group_size)
-    }
-
     invariant every row in 0..group_size {
       has_rows(kinds[row], rows, (pass - 1) * group_size + row)
-    }
-
-    invariant every row in 0..group_size {
-      has_carried(carried[row], slots, band_size, band_size, (pass - 1) * group_size + row)
     }
 
     spec first = pass * group_size
@@ -159,7 +145,6 @@ simd fn comb_bands<T: Label, lanes>(
 
         spec (left, top, others) = (carried[row], falling, carried)
         for lane in 0..lanes {
-          invariant every other in 0..group_size { other == row or carried[other] == others[other] }
           invariant every k in lane..lanes { carried[row][k] == left[k] and falling[k] == top[k] }
           invariant every k in 0..lane {
             (carried[row][k], falling[k]) == meet(left[k], top[k], kinds[row][k] == column.kinds[k])

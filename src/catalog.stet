@@ -74,17 +74,14 @@ fn Catalog.join(
   claim result.0.keys == known
   claim if are_built { result.0.is_right() and are_repeats(result.1, known) }
 
-  spec all = built
   var shards = List<Shard>(), repeats = List<Repeat>()
   for _number, (shard, its_repeats) in take built {
-    invariant shards == all[.._number].map(it => it.0)
     invariant if are_built {
       are_right(repeats, known) and every column in 0..known.size {
         shard_of(known, column) >= _number or is_kind(known, column) or has_column(repeats, column)
       }
     }
 
-    proof repeats_join(repeats, its_repeats)
     shards.push(shard)
     repeats.append(its_repeats)
   }
@@ -193,10 +190,6 @@ inline fn in_shard(fingerprints: [u32], number: u32) -> u64 {
 
   var found = u64(0)
   for k, fingerprint in fingerprints {
-    invariant every at in 0..64 {
-      has_bit(found, at) == (at < k and fingerprints[at] >> shard_shift == number)
-    }
-
     found |= u64(Int(fingerprint >> shard_shift == number)) << k
   }
 
@@ -254,7 +247,6 @@ simd fn Shard.find_or_add(
   var probe = @probe(fingerprint)
   proof key_is_ahead(self, known, known[column], column)
   while @next_hit(fingerprint, edit probe) is some(kind) {
-    invariant @can_go_on(probe)
     invariant every text: List<u8> {
       if draft.is_in(text) and (old windows).show(text) and @lists(known, number, column) {
         windows.show(text) and @has_key_ahead(probe, known, known[column], column)
@@ -276,11 +268,7 @@ simd fn Shard.find_or_add(
   }
 
   var at = @home(fingerprint)
-  while free_slots(@buckets[at]) == 0 {
-    invariant at < @buckets.size and @is_full_between(@home(fingerprint), at)
-
-    at = @after(at)
-  }
+  while free_slots(@buckets[at]) == 0 { at = @after(at) }
 
   spec before = self
   slot = free_slots(@buckets[at]).trailing_zeros()
@@ -315,7 +303,6 @@ pub simd fn Catalog.find(
   var probe = shard.probe(fingerprint)
   proof key_is_ahead(shard, @keys, key, @keys.size)
   while shard.next_hit(fingerprint, edit probe) is some(kind) {
-    invariant shard.can_go_on(probe)
     invariant every text: List<u8> {
       if draft.is_in(text) and (old window).shows(text) and is_ready {
         window.shows(text) and shard.has_key_ahead(probe, @keys, key, @keys.size)
@@ -325,11 +312,6 @@ pub simd fn Catalog.find(
     draft.fetch(kind, edit window)
     is_same = keys.is_same_sentence(sentence, draft.fetched(kind, window))
     prove if is_ready { is_kind(@keys, kind) }
-    prove every text: List<u8> {
-      if draft.is_in(text) and (old window).shows(text) and is_ready {
-        is_same == (@keys[kind] == key)
-      }
-    }
 
     if is_same { return kind }
   }
@@ -425,7 +407,6 @@ pub simd fn Catalog.guess(self, fingerprints: [u32]) -> List<Guess> {
 
     shard = @shards[fingerprint >> shard_shift]
     var probe = shard.probe(fingerprint)
-    spec earlier = guesses[..count]
     proof fingerprint_is_ahead(shard, @keys, fingerprint)
     bucket = shard.buckets[probe.at]
     if bucket[15] == empty {
@@ -439,15 +420,6 @@ pub simd fn Catalog.guess(self, fingerprints: [u32]) -> List<Guess> {
     } else if shard.next_hit(fingerprint, edit probe) is some(kind) {
       guesses[count] = Guess { at, kind }
       count += 1
-    }
-
-    prove guesses[..earlier.size] == earlier
-    prove if @is_right() {
-      if count == earlier.size {
-        is_unknown(fingerprint, @keys)
-      } else {
-        is_kind(@keys, guesses[count - 1].kind)
-      }
     }
   }
 

@@ -46,7 +46,6 @@ type Progress {
 fn Progress.add(edit self, found: (Size, List<u32>)) {
   claim @added == old @added + [found] and @aligner.columns() == (old self).aligner.columns()
 
-  prove (@added + [found])[..@added.size] == @added
   @old_size += found.0
   @aligner.add(found.1)
   @added = proof_only(@added + [found])
@@ -152,8 +151,6 @@ simd fn find_rows(piece: Piece, draft: Draft, catalog: Catalog) -> (Size, List<u
     span = split.sentences[guess.at]
     sentence = Padded { bytes: text[span.start..], size: span.size() }
     proof utf8_part(written, span.start, span.end)
-    prove sentence.text() == written.bytes[span.start..span.end]
-    prove key_of(sentence.text()) == sought[guess.at]
     proof if is_ready {
       unknown_sentences_have_no_rows(sought, split.fingerprints, known, done, guess.at)
     }
@@ -164,13 +161,6 @@ simd fn find_rows(piece: Piece, draft: Draft, catalog: Catalog) -> (Size, List<u
         and keys.is_same_sentence(sentence, run.padded(other))
     }
 
-    prove every new_text: List<u8> {
-      if draft.is_in(new_text) and is_ready and is_confirmed {
-        known.find(sought[guess.at]) == guess.kind
-      }
-    }
-
-    prove sought[..guess.at + 1][..guess.at] == sought[..guess.at]
     if is_confirmed {
       rows.push(guess.kind)
     } else {
@@ -185,7 +175,6 @@ simd fn find_rows(piece: Piece, draft: Draft, catalog: Catalog) -> (Size, List<u
     unknown_sentences_have_no_rows(sought, split.fingerprints, known, done, sought.size)
   }
 
-  prove sought[..sought.size] == sought
   (split.sentences.size, rows)
 }
 

@@ -62,22 +62,18 @@ pub fn Counter.new(take strands: List<T>) -> Counter<T> {
   var exits = List.filled((size + 1).round_up(64), T.highest()), corners = List<u32>()
   var seen = List.filled(side + 1, u32(0))
   corners.reserve_exact(side * side)
-  prove is_permutation_of_strands(strands, size)
   prove side == (size >> block_bits) + 1
   for block in 0..side {
     invariant seen.size == side + 1 and corners.size == block * side
     invariant has_exits(strands, exits, size, min(block * block_size, size))
     invariant has_totals(strands, seen, min(block * block_size, size), block_size)
-    invariant has_corners(strands, corners, side, block_size)
 
     prove block * block_size <= size
     var total = u32(0)
     for at, count in seen[..side] {
-      invariant corners.size == block * side + at
       invariant total == at_most(strands, block * block_size, (at - 1) * block_size)
       invariant has_corners(strands, corners, side, block_size)
 
-      proof corner_place(block, at, side)
       total += count
       corners.push(total)
     }
@@ -126,7 +122,6 @@ simd fn tally<T: Label>(
     word = strands[first..first + 64]
     zeros = masks.bitmask_x64(k => word[k] == T.of(0))
     spec last = min(first + 64, end)
-    prove every k in 0..64 { has_bit(zeros, k) == (strands[first + k].to_size() == 0) }
     proof mask_counts(zeros, 64, strands, first, first, last, 0)
     seen[0] += u32(zeros.count_ones())
     var others = ~zeros & lowest_bits(end - first)
@@ -143,9 +138,6 @@ simd fn tally<T: Label>(
       }
 
       k = masks.first_set_bit(others)
-      prove every at in done..first + k { strands[at].to_size() == 0 } by {
-        prove not has_bit(others, at - first)
-      }
 
       proof zeros_are_in_no_block(strands, done, first + k, block_size)
       proof one_more_in_block(strands, first + k, block_bits)
@@ -153,10 +145,6 @@ simd fn tally<T: Label>(
       seen[((word[k].to_size() - 1) >> block_bits) + 1] += 1
       others = masks.clear_first_set_bit(others)
       spec done = first + k + 1
-    }
-
-    prove every at in done..last { strands[at].to_size() == 0 } by {
-      prove not has_bit(others, at - first)
     }
 
     proof zeros_are_in_no_block(strands, done, last, block_size)
@@ -179,7 +167,6 @@ pub fn Counter.count(self, start: Size, end: Size) -> Size {
   further = count_at_most(@strands, corner_column, end, T.of(start))
 
   proof corner_place(columns, strands, (@size >> @block_bits) + 1)
-  prove columns <= @size >> @block_bits and strands <= @size >> @block_bits
   prove up_to_corner == at_most(@strands, corner_column, corner_strand)
   proof exits_count_strands(@strands, @exits, @size, corner_column, corner_strand, start)
 

@@ -126,12 +126,8 @@ fn Draft.join(
       first = size
       size += part.places.size
       marks.grow_to(size.ceil_div(sentences_per_mark), parts.size)
-      proof one_more_part(parts, Part { ..part, first })
-      prove added[.._at + 1][.._at] == added[.._at]
       parts.push(Part { ..part, first })
     }
-
-    prove added[..added.size] == added
   }
 
   spec texts = texts_of(parts)
@@ -158,9 +154,6 @@ fn summarize(piece: Piece) -> (List<Part>, List<Heading>) {
   split = Split(text)
   spec texts = split.sentences.map(span => text.bytes[span.start..span.end])
   prove texts == splitting.sentences_in(text)
-  prove every k, span in split.sentences { is_utf8(texts[k]) } by {
-    utf8_part(text, span.start, span.end)
-  }
 
   var parts = List<Part>(), first: Size = 0
   while first < split.sentences.size {
@@ -174,7 +167,6 @@ fn summarize(piece: Piece) -> (List<Part>, List<Heading>) {
     end = min(first + max_part_size, split.sentences.size)
     fingerprints = copy split.fingerprints[first..end]
     part = Part.of(piece, split.sentences[first..end], fingerprints, proof_only(texts[first..end]))
-    proof one_more_part(parts, part)
     parts.push(part)
     first = end
   }
@@ -214,7 +206,6 @@ fn Part.of(
       }
     }
 
-    spec earlier = part
     var position = span.start - origin, size = span.size()
     if size <= max_short_size {
       position = part.short_text.size
@@ -225,13 +216,9 @@ fn Part.of(
     }
 
     part.places.push(u32((position << 8) | size))
-    proof place_comes_apart(position, size)
-    proof growing_loses_nothing(earlier, part)
   }
 
-  spec unpadded = part
   part.short_text.grow_by(stride, 0)
-  proof growing_loses_nothing(unpadded, part)
   part
 }
 

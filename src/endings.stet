@@ -50,10 +50,6 @@ pub simd fn recognize(text: [u8], places: [Size], edit endings: [Ending; batch_s
   }
 
   for k in 0..places.size {
-    invariant every done in 0..k {
-      if endings[done].is_usual() { parts_at_spaces(text, places[done], endings[done]) }
-    }
-
     proof usual_ending_has_spaces(text, places[k])
     endings[k].packed = ending(words[0][k], words[1][k], words[2][k], words[3][k])
   }

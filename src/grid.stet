@@ -77,15 +77,6 @@ proof fn down_tells(rows: [Int], kinds: [Int], row: Int, column: Int) {
   if row > 0 {
     down_tells(rows, kinds, row - 1, column)
     across_tells(rows, kinds, row - 1, column)
-    grid = whole(rows, kinds)
-    cell_tells(
-      rows,
-      kinds,
-      row - 1,
-      column,
-      grid.across(row - 1, column),
-      grid.down(row - 1, column),
-    )
   }
 }
 
@@ -98,25 +89,7 @@ proof fn across_tells(rows: [Int], kinds: [Int], row: Int, column: Int) {
   if column > 0 {
     down_tells(rows, kinds, row, column - 1)
     across_tells(rows, kinds, row, column - 1)
-    grid = whole(rows, kinds)
-    cell_tells(
-      rows,
-      kinds,
-      row,
-      column - 1,
-      grid.across(row, column - 1),
-      grid.down(row, column - 1),
-    )
   }
-}
-
-proof fn cell_tells(rows: [Int], kinds: [Int], row: Int, column: Int, left: Int, top: Int) {
-  require 0 <= row < rows.size, 0 <= column < kinds.size
-  require tells_row(rows, row, kinds, column, left), tells_column(rows, row, kinds, column, top)
-
-  spec bends = rows[row] == kinds[column] or left > top
-  claim tells_row(rows, row, kinds, column + 1, if bends { top } else { left })
-  claim tells_column(rows, row + 1, kinds, column, if bends { left } else { top })
 }
 
 // No strand but 0 leaves twice.
@@ -230,10 +203,6 @@ proof fn first_rows_agree(before: [List<u8>], after: [List<u8>], size: Int, star
     earlier = kinds_of(before[..size - 1], after)
     later_rows_are_ignored(earlier, rows, earlier.size, kinds, start, end)
     later_rows_are_ignored(earlier, rows, earlier.size, kinds, start, end - 1)
-    plain.one_more_adds_zero_or_one(before, size - 1, after, start, end)
-    prove if after.find(before[size - 1]) is some(kind) {
-      (kind == kinds[end - 1]) == (before[size - 1] == after[end - 1])
-    }
   }
 }
 

@@ -53,8 +53,6 @@ pub inline fn fingerprint(key: Padded) -> u32 {
     // As in the NH hash, each salted word's halves are multiplied together.
     var sums = [u64(0); 8]
     for half in 0..2 {
-      invariant every k in 0..8 { sums[k] == lane_sum(key.text(), at, k, half) }
-
       for k in 0..8 {
         invariant every lane in 0..8 {
           sums[lane] == lane_sum(key.text(), at, lane, half + Int(lane < k))
@@ -100,7 +98,6 @@ simd fn is_same_but_for_wrapping(left: Padded, right: Padded) -> Bool {
   (left_text, right_text) = (left.bytes[..left.size], right.bytes[..right.size])
   var i: Size = 0, j: Size = 0
   loop {
-    invariant i <= left.size and j <= right.size
     invariant if are_valid { is_utf8(left_text[i..]) and is_utf8(right_text[j..]) }
     invariant if are_valid {
       is_same == (key_of(left_text[i..]) == key_of(right_text[j..]))
@@ -110,7 +107,6 @@ simd fn is_same_but_for_wrapping(left: Padded, right: Padded) -> Bool {
     var alike =
       min(alike_size(left.bytes[i..], right.bytes[j..]), min(left.size - i, right.size - j))
     spec most = alike
-    prove are_alike(left_rest, right_rest, most)
     while alike > 0 and i + alike < left.size and is_inside_char(left_text[i + alike]) {
       invariant 0 <= alike <= most
         and every k in alike + 1..most + 1 { is_continuation_byte(left_rest, k) }
@@ -121,7 +117,6 @@ simd fn is_same_but_for_wrapping(left: Padded, right: Padded) -> Bool {
     proof alike_start_is_ignored(left_rest, right_rest, alike)
     proof if are_valid and alike == 0 { unlike_starts_differ(left_rest, right_rest, most) }
     (i, j) = (i + alike, j + alike)
-    prove left_text[i..] == left_rest[alike..] and right_text[j..] == right_rest[alike..]
     if i == left.size and j == right.size { return true }
 
     (left_skip, right_skip) = (wrapping_size(left_text, i), wrapping_size(right_text, j))
@@ -154,7 +149,6 @@ fn wrapping_size(text: [u8], at: Size) -> Size {
   claim if is_utf8(text[at..]) { is_utf8(text[at + result..]) }
   claim (result > 0) == starts_with_wrapping(text[at..])
 
-  proof if is_utf8(text[at..]) and at < text.size { utf8_rest(text[at..]) }
   prove if text.decode_char(at) is some((c, _)) { Int(c) == utf8_point(text[at..], 0) }
   if text.decode_char(at) is some((c, size)) and sentences.comes_with_wrapping(c) {
     size

@@ -81,10 +81,7 @@ proof fn first_pieces_join(text: [u8], end: Int, piece_size: Int) {
     == text[start_of(text, 0, piece_size)..start_of(text, end, piece_size)]
   decreases end
 
-  if end > 0 {
-    first_pieces_join(text, end - 1, piece_size)
-    prove range_list(0, end) == range_list(0, end - 1) + [end - 1]
-  }
+  if end > 0 { first_pieces_join(text, end - 1, piece_size) }
 }
 
 pub fn count(source: Source, piece_size: Size) -> Size {

@@ -82,6 +82,8 @@ pub fn comb(before: [Str], after: [Str]) -> List<u32> {
     var carried = u32(0)
     for column in 0..after.size {
       invariant tells_row(before, row, after, column, carried)
+
+      // The columns that this row hasn't reached still answer for the rows above it.
       invariant every k in column..after.size { tells_column(before, row, after, k, strands[k]) }
 
       if before[row] == after[column] or carried > strands[column] {

@@ -38,17 +38,8 @@ pub fn Scan.new(text: Str) -> Scan {
   tail[..text.size - 64 * whole].copy_from(text.bytes[64 * whole..])
 
   var blocks = List.filled(text.size / 64 + 1, Block {})
-  prove every at in 0..text.size - 64 * whole { tail[at] == text[64 * whole + at] }
-  prove every at in text.size - 64 * whole..tail.size { tail[at] == '-' }
   mark(text, edit blocks[..whole], proof_only(text.bytes), proof_only(0))
   mark(tail, edit blocks[whole..], proof_only(text.bytes), proof_only(whole))
-  prove every number in 0..blocks.size { is_marked(blocks[number], text, number) } by {
-    if number < whole {
-      prove blocks[number] == blocks[..whole][number]
-    } else {
-      prove blocks[number] == blocks[whole..][number - whole]
-    }
-  }
 
   (kept, event_count) = settle(text, edit blocks)
 
@@ -157,7 +148,6 @@ simd fn settle(text: Str, edit blocks: [Block]) -> (Size, Size) {
         prove not has_bit(rest, at - 64 * number)
       }
 
-      proof usual_chars_are_settled(blocks, text, done, place)
       mark_char(text, 64 * number + masks.first_set_bit(rest), edit blocks)
       rest = masks.clear_first_set_bit(rest)
       spec done = place + 1
@@ -166,8 +156,6 @@ simd fn settle(text: Str, edit blocks: [Block]) -> (Size, Size) {
     prove every at in done..64 * number + 64 { wrapping_at(text, at) <= 1 } by {
       prove not has_bit(rest, at - 64 * number)
     }
-
-    proof usual_chars_are_settled(blocks, text, done, 64 * number + 64)
   }
 
   prove every number in 0..blocks.size {
@@ -183,7 +171,6 @@ simd fn settle(text: Str, edit blocks: [Block]) -> (Size, Size) {
   for _number, edit block in blocks {
     invariant kept == kept_before(text, 64 * _number)
     invariant every at in 0..blocks.size { blocks[at].kept == settled[at].kept }
-    invariant every at in 0.._number { blocks[at].kept_before == kept_before(text, 64 * at) }
 
     proof mask_counts_kept(block.kept, text, 64 * _number, 64, 64)
     block.kept_before = kept
@@ -208,10 +195,6 @@ fn mark_char(text: Str, at: Size, edit blocks: [Block]) {
 
   if sentences.comes_with_wrapping(c) {
     for byte in at..at + size {
-      invariant every number in 0..blocks.size {
-        blocks[number].unusual == (old blocks)[number].unusual
-      }
-
       invariant every other in 0..64 * blocks.size {
         has_kept(blocks, other) == (is_kept_by(text, at, other) and not (at <= other < byte))
       }
@@ -271,8 +254,6 @@ simd fn pack(
   claim is_packed(keys, text, 64 * (first + blocks.size))
 
   for number, block in blocks {
-    invariant is_packed(keys, text, 64 * (first + number))
-
     spec (start, earlier) = (64 * (first + number), keys)
     window = bytes[64 * number..][..block_reach]
     edit packed = keys[block.kept_before..][..64]
@@ -290,10 +271,8 @@ simd fn pack(
       proof byte_of_mask(block.kept, group)
       prove every k in 0..64 { has_bit(mask, k) == (k < 8 and is_kept(text, from + k)) }
       for k in 0..8 { packed[count + k] = source[order[k] & 15] }
-      prove every k in 0..8 { packed[count + k] == source[shuffles[mask][k] & 15] }
       proof group_is_packed(unpacked, packed, source, mask, text, start, from)
       proof mask_counts_kept(mask, text, from, 8, 64)
-      prove mask.count_ones() == count_ones(mask, 64)
       count += mask.count_ones()
     }
 

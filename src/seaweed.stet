@@ -102,16 +102,11 @@ pub fn Comber.new(size: Size, take repeats: List<Repeat>) -> Comber<T, lanes> {
     }
 
     proof first_run(repeats[done..])
-    prove same == runs[_run..][0]
     prove done + same.size <= repeats.size and same == repeats[done..done + same.size]
-    prove every at in done..done + same.size {
-      repeats[at] == same[at - done] and repeats[at].kind == same[0].kind
-    }
 
     spec (had_common, had_rare) = (common, rare_repeats)
     if same.size >= size / common_one_in {
       for _at, repeat in same {
-        invariant only_has_repeats(kinds, size, common, rare_repeats)
         invariant every column in 0..64 * words {
           if is_in(had_common, column) { is_in(common, column) }
         }
@@ -123,17 +118,11 @@ pub fn Comber.new(size: Size, take repeats: List<Repeat>) -> Comber<T, lanes> {
     } else {
       add_column(edit has_rare_repeats, same[0].kind)
       rare_repeats.extend(same)
-      prove every at in done..done + same.size {
-        rare_repeats[had_rare.size + at - done] == repeats[at]
-      }
-
-      prove every at in 0..had_rare.size { rare_repeats[at] == had_rare[at] }
     }
 
     spec done += same.size
   }
 
-  prove done == repeats.size
   Comber { size, kinds, strands, common, rare_repeats, has_rare_repeats, tile: Tile.new() }
 }
 
@@ -191,7 +180,6 @@ pub fn Comber.add(edit self, rows: [u32]) {
   var rest = rows
   while not rest.is_empty() {
     invariant @rows() + numbers(rest) == (old self).rows() + numbers(rows)
-    invariant @columns() == (old self).columns()
 
     batch = rest.first_items(@batch_size - @waiting.size)
     spec earlier = numbers(@waiting)
@@ -201,7 +189,6 @@ pub fn Comber.add(edit self, rows: [u32]) {
       @waiting.push(T.of(kind))
     }
 
-    prove numbers(rest) == numbers(batch) + numbers(rest[batch.size..])
     rest = rest[batch.size..]
     if @waiting.size == @batch_size { @comb_waiting() }
   }
@@ -252,17 +239,8 @@ fn Comber.mark_matches(edit self) {
     invariant every at in 0.._done { is_in(@matched, @waiting[at].to_size()) }
 
     kind = row.to_size()
-    spec earlier = @matched
     if has_column(@has_rare_repeats, kind) and not has_column(@matched, kind) {
       mark_repeats(@rare_repeats, kind, edit @matched)
-    }
-
-    prove every column in 0..@size {
-      if @kinds[column].to_size() == kind and column != kind { is_in(@matched, column) }
-    }
-
-    prove every column in 0..@size {
-      if @kinds[column].to_size() == column { is_in(@matched, column) == is_in(earlier, column) }
     }
 
     add_column(edit @matched, kind)
@@ -277,15 +255,7 @@ inline fn mark_repeats(repeats: [Repeat], kind: Size, edit matched: [u64]) {
   }
 
   first = repeats.partition_point(it => it.kind < kind)
-  for _done, repeat in repeats[first..] {
-    invariant every at in 0..first + _done {
-      repeats[at].kind != kind or is_in(matched, repeats[at].column)
-    }
-
-    invariant every column in 0..64 * matched.size {
-      keeps_or_repeats(old matched, matched, repeats, column)
-    }
-
+  for repeat in repeats[first..] {
     if repeat.kind != kind { break }
     add_column(edit matched, repeat.column)
   }
@@ -322,11 +292,9 @@ simd fn pick<T: Label>(
   var count: Size = 0, most_loaded = 0
   proof none_start_loaded(grid, rows)
   for word, matches in matched {
-    invariant count <= picked.size and grid.has_busy_columns_in(numbers(picked[..count]), 64 * word)
     invariant most_loaded >= 0
       and (64 * word > grid.width() or loaded(grid, rows, 64 * word) <= most_loaded)
 
-    prove every k in 0..64 { has_bit(matches, k) == is_in(matched, 64 * word + k) }
     proof if most_loaded == 0 and matches == 0 {
       quiet_word_is_idle(grid, numbers(picked[..count]), 64 * word)
     }
@@ -336,14 +304,6 @@ simd fn pick<T: Label>(
     block = strands[first..first + 64]
     zeros = masks.bitmask_x64(k => block[k] == T.of(0))
     (loaders, unloaders) = (matches & ~zeros, zeros & ~matches)
-    prove every k in 0..64 { has_bit(zeros, k) == (strands[first + k].to_size() == 0) }
-    prove every k in 0..64 {
-      has_bit(loaders, k) == (has_bit(matches, k) and not has_bit(zeros, k))
-    }
-
-    prove every k in 0..64 {
-      has_bit(unloaders, k) == (has_bit(zeros, k) and not has_bit(matches, k))
-    }
 
     proof if most_loaded == 0 and loaders == 0 {
       quiet_word_is_idle(grid, numbers(picked[..count]), first)
@@ -359,7 +319,6 @@ simd fn pick<T: Label>(
       has_bit(chosen, k) == (has_bit(matches, k) or strands[first + k].to_size() <= first + k)
     }
 
-    spec may_bend = chosen
     if most_loaded > unloaders.count_ones() {
       proof load_stays_positive(load, 64)
       most_loaded = min(most_loaded - unloaders.count_ones() + loaders.count_ones(), rows)
@@ -368,21 +327,13 @@ simd fn pick<T: Label>(
     }
 
     prove every k in 0..64 {
-      if not has_bit(chosen, k) {
-        not has_bit(may_bend, k) or (load.at(k) == 0 and not has_bit(loaders, k))
-      }
-    }
-
-    prove every k in 0..64 {
       if not has_bit(chosen, k) and first + k < grid.width() { grid.is_idle(first + k) }
     } by {
       column_is_idle(grid, first + k)
     }
 
-    spec earlier = numbers(picked[..count])
     if picked.size < count + 64 { picked.grow_to(2 * count + 64, T.of(0)) }
     list_bits(chosen, start, edit picked[count..count + 64])
-    prove numbers(picked[..count]) == earlier
     proof word_is_listed(grid, picked, count, chosen, first, 64)
     count += chosen.count_ones()
   }
@@ -449,10 +400,6 @@ inline fn list_bits<T: Label>(word: u64, start: T, edit positions: [T]) {
       proof next_bit_is_next_in_rank(word, rest, at + k)
       positions[at + k] = start.plus(masks.first_set_bit(rest | (u64(1) << 63)))
       rest = masks.clear_first_set_bit(rest)
-    }
-
-    prove if at == 60 {
-      every k in 0..64 { not has_bit(rest, k) }
     }
 
     if rest == 0 { break }

@@ -87,12 +87,8 @@ pub fn after_spaces(text: Str, start: Size) -> Size {
 
   var at = start
   while text.decode_char(at) is some((c, size)) and c.is_space() {
-    invariant is_between_chars(text, start, at) and has_no_word(text, start, at)
-
     proof spaces_are_not_letters(utf8_point(text, at))
     proof utf8_part(text, at, text.size)
-    proof utf8_rest(text.bytes[at..])
-    prove not is_continuation_byte(text.bytes[at..][size..], 0)
     at += size
   }
 

@@ -56,12 +56,9 @@ pub fn Split.new(text: Str) -> Split {
 
     endings.recognize(text, events, edit found)
     for k, at in events {
-      invariant split.has_reached(text, now)
-
       if at < now.word { continue }
       ending = found[k]
       if ending.is_usual() {
-        proof usual_ending_loses_nothing(text, at, ending)
         split.add(text, Span { start: now.start, end: at + ending.end() })
         now = Position { start: at + ending.next_start(), word: at + ending.next_word() }
       } else {
@@ -159,8 +156,6 @@ fn Split.begin(edit self, text: Str, from: Size, starts_paragraph: Bool) -> Posi
     proof letters_are_where_they_were(text, start, word)
     if word == text.size { return Position { start: word, word } }
     while paragraph_break(text[start..word]) is some(end) {
-      invariant start <= word and @covers(text, start) and has_no_word(text, start, word)
-
       (start, is_first) = (start + end + 1, true)
     }
 

@@ -36,8 +36,6 @@ pub proof fn wrapping_changes_no_key(before: [u8], added: [u8], after: [u8]) {
   claim key_of(before + added + after) == key_of(before + after)
 
   keys_join(before, after)
-  keys_join(before, added + after)
-  keys_join(added, after)
   wrapping_has_no_key(added)
 }
 
@@ -47,11 +45,8 @@ pub proof fn keys_join(first: [u8], second: [u8]) {
   decreases first.size
 
   if first.size > 0 {
-    utf8_rest(first)
     width = utf8_width(first[0])
     keys_join(first[width..], second)
-    prove (first + second)[width..] == first[width..] + second
-    prove utf8_whole(first + second, 0) and utf8_point(first + second, 0) == utf8_point(first, 0)
   }
 }
 
@@ -60,9 +55,5 @@ proof fn wrapping_has_no_key(text: [u8]) {
   claim key_of(text) == []
   decreases text.size
 
-  if text.size > 0 and utf8_whole(text, 0) {
-    prove utf8_chars(text)[0] == utf8_point(text, 0)
-    prove utf8_chars(text)[1..] == utf8_chars(text[utf8_width(text[0])..])
-    wrapping_has_no_key(text[utf8_width(text[0])..])
-  }
+  if text.size > 0 and utf8_whole(text, 0) { wrapping_has_no_key(text[utf8_width(text[0])..]) }
 }

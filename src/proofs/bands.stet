@@ -165,37 +165,4 @@ proof fn cells_meet<T: Label, lanes>(
 
   claim has_carried(right, slots, band_size, at + 1, row)
   claim has_falling(bottom, slots, band_size, at, row + 1)
-
-  prove every k in 0..lanes {
-    slots.has_across(right[k], row - k * group_size, k * band_size + at + 1)
-      and slots.has_down(bottom[k], row - k * group_size + 1, k * band_size + at)
-  } by {
-    cell_meets(
-      left[k],
-      top[k],
-      row_kinds[k],
-      kinds[k],
-      rows,
-      slots,
-      k * band_size + at,
-      row - k * group_size,
-    )
-  }
-}
-
-proof fn cell_meets<T: Label>(
-  left: T,
-  top: T,
-  row_kind: T,
-  kind: T,
-  rows: [T],
-  slots: Slots,
-  slot: Int,
-  row: Int,
-) {
-  require numbers(rows) == slots.grid.rows, slots.follow_on(), slot >= 0
-  require slots.has_kind(kind, slot), row_kind == (rows.get(row) else T.highest())
-  require slots.has_across(left, row, slot), slots.has_down(top, row, slot)
-  claim slots.has_across(meet(left, top, row_kind == kind).0, row, slot + 1)
-  claim slots.has_down(meet(left, top, row_kind == kind).1, row + 1, slot)
 }

@@ -120,13 +120,6 @@ proof fn probe_finds_what_is_stored(shard: Shard, at: Size, fingerprint: u32) {
       shard.is_ahead(probe, fingerprint, kind)
     }
   }
-
-  entries_come_apart(shard, fingerprint)
-  prove every to in 0..shard.buckets.size {
-    if to != at and shard.is_full_between(at, to) {
-      is_full(shard.buckets[at]) and shard.is_full_between(shard.after(at), to)
-    }
-  }
 }
 
 proof fn key_is_ahead(shard: Shard, known: [List<u8>], key: [u8], done: Int) {
@@ -136,7 +129,6 @@ proof fn key_is_ahead(shard: Shard, known: [List<u8>], key: [u8], done: Int) {
   }
 
   probe_finds_what_is_stored(shard, shard.home(fingerprint), fingerprint)
-  if known.find(key) is some(kind) { prove known[kind] == key and is_kind(known, kind) }
 }
 
 proof fn fingerprint_is_ahead(shard: Shard, known: [List<u8>], fingerprint: u32) {
@@ -218,8 +210,6 @@ proof fn repeats_join(first: [Repeat], second: [Repeat]) {
   claim every column: Int {
     has_column(first + second, column) == (has_column(first, column) or has_column(second, column))
   }
-
-  prove every k in 0..second.size { (first + second)[first.size + k] == second[k] }
 }
 
 proof fn run_is_in_place(runs: [[u32]], number: Int) {
@@ -232,9 +222,5 @@ proof fn run_is_in_place(runs: [[u32]], number: Int) {
 
   decreases runs.size
 
-  prove runs[..number + 1][..number] == runs[..number]
-  if number < runs.size - 1 {
-    run_is_in_place(runs[..runs.size - 1], number)
-    prove runs[..runs.size - 1][..number] == runs[..number]
-  }
+  if number < runs.size - 1 { run_is_in_place(runs[..runs.size - 1], number) }
 }

@@ -25,8 +25,6 @@ proof fn unknown_sentences_have_no_rows(
 
   if start < end {
     unknown_sentences_have_no_rows(sought, fingerprints, known, start, end - 1)
-    prove sought[..end][..end - 1] == sought[..end - 1]
-    if known.find(sought[end - 1]) is some(kind) { prove catalog.is_kind(known, kind) }
   }
 }
 
@@ -79,7 +77,6 @@ proof fn pieces_add_up(
   grid.every_column_has_a_kind(known, known.size)
   columns = comparison.alignment.columns
   prove every column in 0..known.size { known.find(known[column]) == columns[column] }
-  prove known[..known.size] == known and columns == kinds_of(known, known)
   prove every end in 0..known.size + 1 {
     every start in 0..end + 1 {
       comparison.alignment.in_order(start, end)
@@ -112,8 +109,5 @@ proof fn kinds_join(first: [List<u8>], second: [List<u8>], known: [List<u8>]) {
   claim kinds_of(first + second, known) == kinds_of(first, known) + kinds_of(second, known)
   decreases second.size
 
-  if second.size > 0 {
-    kinds_join(first, second[..second.size - 1], known)
-    prove (first + second)[..first.size + second.size - 1] == first + second[..second.size - 1]
-  }
+  if second.size > 0 { kinds_join(first, second[..second.size - 1], known) }
 }

@@ -41,9 +41,7 @@ proof fn corner_place(row: Int, at: Int, side: Int) {
 
 proof fn blocks_are_whole_words(block: Int, block_bits: Int) {
   require 0 <= block, 6 <= block_bits <= 32
-  claim (block * (1 << block_bits)) % 64 == 0 and (1 << block_bits) % 64 == 0 by {
-    cases block_bits
-  }
+  claim (block * (1 << block_bits)) % 64 == 0 and (1 << block_bits) % 64 == 0
 }
 
 proof fn none_below_zero<T: Label>(values: [T], end: Int, limit: Int) {
@@ -75,7 +73,6 @@ proof fn mask_counts<T: Label>(
 
   if bits > 0 {
     mask_counts(mask, bits - 1, values, first, start, end, limit)
-    prove count_ones(mask, bits) == count_ones(mask, bits - 1) + Int(has_bit(mask, bits - 1))
   }
 }
 

@@ -56,35 +56,6 @@ spec fn are_summaries(found: [(List<Part>, List<Heading>)], text: [u8], piece_si
   }
 }
 
-proof fn one_more_part(parts: [Part], part: Part) {
-  claim texts_of(parts + [part]) == texts_of(parts) + part.texts
-  claim if are_in_a_row(parts) and part.is_whole() and part.first == texts_of(parts).size {
-    are_in_a_row(parts + [part])
-  }
-
-  prove every at in 0..parts.size + 1 { (parts + [part])[..at] == parts[..at] }
-}
-
-proof fn place_comes_apart(position: Int, size: Int) {
-  require 0 <= position <= max_position, 0 <= size < 256
-
-  spec place = u32((position << 8) | size)
-  claim place >> 8 == position and place & 0xff == size
-}
-
-proof fn growing_loses_nothing(before: Part, after: Part) {
-  require before.offset == after.offset,
-    before.short_text.is_prefix_of(after.short_text),
-    before.outliers.is_prefix_of(after.outliers)
-  claim every text: List<u8> {
-    every k in 0..min(before.places.size, before.texts.size) {
-      if before.finds(before.places[k], before.texts[k], text) {
-        after.finds(before.places[k], before.texts[k], text)
-      }
-    }
-  }
-}
-
 proof fn part_has_its_texts(parts: [Part], number: Int, k: Int) {
   require 0 <= number < parts.size, 0 <= k < parts[number].texts.size
 
@@ -93,10 +64,7 @@ proof fn part_has_its_texts(parts: [Part], number: Int, k: Int) {
 
   decreases parts.size
 
-  if number < parts.size - 1 {
-    part_has_its_texts(parts[..parts.size - 1], number, k)
-    prove parts[..parts.size - 1][..number] == parts[..number]
-  }
+  if number < parts.size - 1 { part_has_its_texts(parts[..parts.size - 1], number, k) }
 }
 
 proof fn fingerprints_join(parts: [Part]) {
@@ -107,7 +75,5 @@ proof fn fingerprints_join(parts: [Part]) {
   if parts.size > 0 {
     earlier = parts[..parts.size - 1]
     fingerprints_join(earlier)
-    prove parts.map(part => part.fingerprints)[..earlier.size]
-      == earlier.map(part => part.fingerprints)
   }
 }

@@ -38,9 +38,6 @@ proof fn usual_ending_has_spaces(text: [u8], at: Int) {
 
   ending_has_spaces(before, at_stop, next, last)
   if found.is_usual() {
-    prove every k in 0..12 { byte_after(at_stop, next, last, k) == text[at + k] } by { cases k }
-    prove every k in at + found.end()..at + found.next_start() { text[k] is ' ' | '\t'..='\r' } by {
-      prove byte_after(at_stop, next, last, k - at) == text[k]
-    }
+    prove every k in 0..12 { byte_after(at_stop, next, last, k) == text[at + k] }
   }
 }

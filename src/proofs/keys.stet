@@ -23,26 +23,9 @@ proof fn alike_start_is_ignored(left: [u8], right: [u8], size: Int) {
   decreases size
 
   if applies and size > 0 {
-    utf8_rest(left)
-    utf8_rest(right)
     width = utf8_width(left[0])
-    prove unwrapped(left[0]) == unwrapped(right[0])
-    prove width == utf8_width(right[0]) and width <= size
-    prove left[..width] == right[..width]
-      or (starts_with_wrapping(left) and starts_with_wrapping(right))
-    prove starts_with_wrapping(left) == starts_with_wrapping(right)
-    prove are_alike(left[width..], right[width..], size - width)
     alike_start_is_ignored(left[width..], right[width..], size - width)
-    prove left[width..][size - width..] == left[size..]
-      and right[width..][size - width..] == right[size..]
-    same_start_cancels(left[..width], key_of(left[width..]), key_of(right[width..]))
   }
-}
-
-proof fn same_start_cancels(start: [u8], left: [u8], right: [u8]) {
-  claim (start + left == start + right) == (left == right)
-
-  prove (start + left)[start.size..] == left and (start + right)[start.size..] == right
 }
 
 // The texts are alike for `size` bytes, which isn't the whole of the first character.
@@ -55,15 +38,4 @@ proof fn unlike_starts_differ(left: [u8], right: [u8], size: Int) {
     or starts_with_wrapping(left)
     or starts_with_wrapping(right)
     or key_of(left) != key_of(right)
-
-  if left.size > 0 { utf8_rest(left) }
-  if right.size > 0 { utf8_rest(right) }
-  if left.size > 0
-      and right.size > 0
-      and not starts_with_wrapping(left)
-      and not starts_with_wrapping(right) {
-    prove not is_continuation_byte(left, utf8_width(left[0]))
-    prove size < utf8_width(left[0]) and size < utf8_width(right[0])
-    prove key_of(left)[size] == left[size] and key_of(right)[size] == right[size]
-  }
 }

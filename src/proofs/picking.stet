@@ -103,11 +103,7 @@ proof fn load_is_a_bound(grid: Grid, load: Load, first: Int, end: Int) {
 
   if end > 0 {
     load_is_a_bound(grid, load, first, end - 1)
-    if first + end <= grid.width() {
-      column_passes(grid, grid.rows.size, first + end - 1)
-      prove loaded(grid, grid.rows.size, first + end - 1) <= load.at(end - 1)
-      prove loaded(grid, grid.rows.size, first + end) <= load.at(end)
-    }
+    if first + end <= grid.width() { column_passes(grid, grid.rows.size, first + end - 1) }
   }
 }
 
@@ -121,11 +117,7 @@ proof fn load_stays_positive(load: Load, end: Int) {
     == load.at_start - count_ones(load.unloaders, end) + count_ones(load.loaders, end)
   decreases end
 
-  if end > 0 {
-    rank_rises(load.loaders, end - 1)
-    rank_rises(load.unloaders, end - 1)
-    load_stays_positive(load, end - 1)
-  }
+  if end > 0 { load_stays_positive(load, end - 1) }
 }
 
 // A word with no loaded row, and nothing to load one, can be passed over.
@@ -140,10 +132,8 @@ proof fn quiet_word_is_idle(grid: Grid, picked: [Int], first: Int) {
   claim first + 64 > grid.width() or loaded(grid, grid.rows.size, first + 64) == 0
 
   load = Load { loaders: 0, unloaders: 0, at_start: 0 }
-  prove every k in 0..65 { load.at(k) == 0 }
   load_is_a_bound(grid, load, first, 64)
   prove every column in first..min(first + 64, grid.width()) { grid.is_idle(column) } by {
-    prove load.at(column - first) == 0
     column_is_idle(grid, column)
   }
 }
@@ -157,22 +147,8 @@ proof fn lowest_bit_masks(word: u64, other: u64) {
   claim (word & (0 -% word) & other != 0) == has_bit(other, place) by bits
 }
 
-// A set bit's *rank* is the number of those below it, and is its place in their list.
-proof fn rank_rises(word: u64, k: Int) {
-  require 0 <= k < 64
-  claim count_ones(word, k + 1) == count_ones(word, k) + Int(has_bit(word, k))
-}
-
-proof fn ranks_are_in_order(word: u64, low: Int, high: Int) {
-  require 0 <= low < high <= 64
-  claim count_ones(word, high) >= count_ones(word, low) + Int(has_bit(word, low))
-  decreases high
-
-  rank_rises(word, high - 1)
-  if low < high - 1 { ranks_are_in_order(word, low, high - 1) }
-}
-
-// `rest` has the word's bits from this rank on.
+// `rest` has the word's bits from this rank on. A set bit's *rank* is the number of those below it,
+// and is its place in their list.
 spec fn is_left(word: u64, rest: u64, rank: Int) -> Bool {
   every k in 0..64 {
     has_bit(rest, k) == (has_bit(word, k) and count_ones(word, k) >= rank)
@@ -197,14 +173,9 @@ proof fn next_bit_is_next_in_rank(word: u64, rest: u64, rank: Int) {
   claim is_left(word, masks.clear_first_set_bit(rest), rank + 1)
 
   if rest != 0 {
-    prove masks.first_set_bit(rest | (u64(1) << 63)) == place by bits
-    prove every k in 0..place + 1 { count_ones(word, k) <= rank } by {
-      if k > 0 { rank_rises(word, k - 1) }
-    }
+    prove every k in 0..place + 1 { count_ones(word, k) <= rank }
 
-    prove every k in place + 1..64 { count_ones(word, k) > rank } by {
-      ranks_are_in_order(word, place, k)
-    }
+    prove every k in place + 1..64 { count_ones(word, k) > rank }
   }
 }
 
@@ -226,22 +197,5 @@ proof fn word_is_listed<T: Label>(
   claim grid.has_busy_columns_in(numbers(picked[..count + count_ones(chosen, end)]), first + end)
   decreases end
 
-  if end > 0 {
-    word_is_listed(grid, picked, count, chosen, first, end - 1)
-    rank_rises(chosen, end - 1)
-    listed = count + count_ones(chosen, end - 1)
-    one_more_column(grid, numbers(picked[..listed]), first + end - 1)
-    if has_bit(chosen, end - 1) {
-      prove picked[listed].to_size() == first + end - 1
-      prove numbers(picked[..listed + 1]) == numbers(picked[..listed]) + [first + end - 1]
-    }
-  }
-}
-
-proof fn one_more_column(grid: Grid, picked: [Int], column: Int) {
-  require column >= 0, grid.has_busy_columns_in(picked, column)
-  claim grid.has_busy_columns_in(picked + [column], column + 1)
-  claim if column >= grid.width() or grid.is_idle(column) {
-    grid.has_busy_columns_in(picked, column + 1)
-  }
+  if end > 0 { word_is_listed(grid, picked, count, chosen, first, end - 1) }
 }

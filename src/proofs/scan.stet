@@ -75,13 +75,6 @@ proof fn other_wrapping_is_unusual(text: [u8], at: Int, third: u8) {
   claim if wrapping_at(text, at) > 1 { is_unusual(text[at], third) }
 }
 
-proof fn usual_chars_are_settled(blocks: [Block], text: [u8], start: Int, end: Int) {
-  require start <= end,
-    have_kept(blocks, text, start),
-    every at in start..end { wrapping_at(text, at) <= 1 }
-  claim have_kept(blocks, text, end)
-}
-
 proof fn mask_counts_kept(mask: u64, text: [u8], start: Int, size: Int, bits: Int) {
   require 0 <= start, 0 <= size, 0 <= bits <= 64
   require every k in 0..64 { has_bit(mask, k) == (k < size and is_kept(text, start + k)) }
@@ -93,16 +86,6 @@ proof fn mask_counts_kept(mask: u64, text: [u8], start: Int, size: Int, bits: In
     mask_counts_kept(mask, text, start, size, bits - 1)
     prove count_ones(mask, bits) == count_ones(mask, bits - 1) + Int(has_bit(mask, bits - 1))
   }
-}
-
-proof fn kept_bytes_are_in_order(text: [u8], at: Int, end: Int) {
-  require 0 <= at < end
-  claim kept_before(text, at) + Int(is_kept(text, at))
-    <= kept_before(text, end)
-    <= kept_before(text, at) + end - at
-  decreases end
-
-  if at < end - 1 { kept_bytes_are_in_order(text, at, end - 1) }
 }
 
 proof fn byte_of_mask(mask: u64, group: Int) {
@@ -155,13 +138,9 @@ proof fn group_is_packed(
       after.get(kept_before(text, at) - kept_before(text, start)) == text[at]
     }
   } by {
-    if at < from {
-      kept_bytes_are_in_order(text, at, from)
-    } else {
-      prove has_bit(mask, at - from)
+    if at < from {} else {
       mask_counts_kept(mask, text, from, 8, at - from)
       shuffle_finds_kept_byte(mask, at - from)
-      prove after[count + count_ones(mask, at - from)] == source[at - from]
     }
   }
 }
@@ -174,12 +153,6 @@ proof fn block_is_packed(before: [u8], after: [u8], text: [u8], start: Int) {
   require has_packed(after[count..][..64], text, start, start + 64)
 
   claim is_packed(after, text, start + 64)
-
-  prove every at in 0..start + 64 {
-    if is_kept(text, at) { after.get(kept_before(text, at)) == text[at] }
-  } by {
-    if at < start { kept_bytes_are_in_order(text, at, start) }
-  }
 }
 
 proof fn packed_bytes_are_the_key(keys: [u8], text: [u8], start: Int, end: Int) {
@@ -192,24 +165,13 @@ proof fn packed_bytes_are_the_key(keys: [u8], text: [u8], start: Int, end: Int) 
   decreases end - start
 
   if start < end {
-    utf8_part(text, start, end)
     utf8_rest(text[start..end])
     width = utf8_width(text[start])
-    prove text[start..end][width..] == text[start + width..end]
-    prove is_between_chars(text, start + width, end)
     packed_bytes_are_the_key(keys, text, start + width, end)
-    prove utf8_whole(text, start) and utf8_point(text, start) == utf8_point(text[start..end], 0)
     prove every at in start..start + width { is_kept(text, at) == (wrapping_at(text, start) == 0) }
     prove every at in start..start + width + 1 {
       kept_before(text, at)
         == kept_before(text, start) + if wrapping_at(text, start) == 0 { at - start } else { 0 }
-    }
-
-    if wrapping_at(text, start) == 0 {
-      prove key == text[start..start + width] + key_of(text[start + width..end])
-      prove every at in start..start + width {
-        keys.get(kept_before(text, start) + at - start) == text[at]
-      }
     }
   }
 }

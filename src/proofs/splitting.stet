@@ -24,21 +24,7 @@ spec fn Split.has_reached(self, text: [u8], now: Position) -> Bool {
   @covers(text, now.start) and not is_continuation_byte(text, now.start)
 }
 
-proof fn usual_ending_loses_nothing(text: [u8], at: Int, ending: Ending) {
-  require endings.parts_at_spaces(text, at, ending)
-  claim has_no_word(text, at + ending.end(), at + ending.next_start())
-  claim not is_continuation_byte(text, at + ending.end())
-
-  prove every k in at + ending.end()..at + ending.next_start() { not is_letter_at(text, k) } by {
-    sentences.spaces_are_not_letters(text[k])
-  }
-}
-
 proof fn letters_are_where_they_were(text: [u8], start: Int, end: Int) {
   require 0 <= start <= end <= text.size, has_no_word(text[start..], 0, end - start)
   claim has_no_word(text, start, end)
-
-  prove every at in start..end { not is_letter_at(text, at) } by {
-    prove not is_letter_at(text[start..], at - start)
-  }
 }
