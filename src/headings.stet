@@ -90,24 +90,22 @@ fn is_emphasis(c: Char) -> Bool { c is '*' | '_' }
 // Returns the first word without its hyphens, and what follows it. As a hyphen tells nothing, it's
 // the letters that show where "One-The", "IV-The" and "twenty-one" come apart.
 fn split_word(text: Str) -> (Text, Str) {
-  written = text[..text.size - sentences.after_first_word(text).size]
-  letters = sentences.key(written)
-  word = without_unit(letters[..before_capital(letters)])
+  var letters = "", rest = text
+  while sentences.next_in_word(rest) is some((c, following)) {
+    letters.push_char(c)
+    if starts_new_word(c, following) { break }
+    rest = following
+  }
+
+  word = without_unit(letters)
   (word, after_letters(text, word.size))
 }
 
-// Returns the size of what comes before a capital that follows a letter, and is beside a lowercase
-// one.
-fn before_capital(letters: Str) -> Size {
-  var previous = ' '
-  for (at, c) in unicode.char_indices(letters) {
-    is_beside_lowercase =
-      unicode.is_lower(previous) or sentences.starts_with_lowercase(letters[at + c.utf8_size()..])
-    if unicode.is_letter(previous) and unicode.is_upper(c) and is_beside_lowercase { return at }
-    previous = c
-  }
-
-  letters.size
+// Whether the text begins with a capital that follows a letter, and is beside a lowercase one.
+fn starts_new_word(previous: Char, text: Str) -> Bool {
+  (c, following) = sentences.next_in_word(text) else return false
+  is_beside_lowercase = unicode.is_lower(previous) or sentences.starts_with_lowercase(following)
+  unicode.is_letter(previous) and unicode.is_upper(c) and is_beside_lowercase
 }
 
 // Returns "twenty" for "twentyone", and any other word as it is.

@@ -162,14 +162,13 @@ fn ends_with_abbreviation(text: Str) -> Bool {
   is_initial or is_title(word) or text.ends_with("e.g") or text.ends_with("i.e")
 }
 
-// Returns what follows the word that the text begins with. The word goes on over its hyphens.
-pub fn after_first_word(text: Str) -> Str {
-  var rest = text
-  loop {
-    (part, after) = unicode.split_prefix_where(rest, is_in_word)
-    if not ends_with_letter(part) { return after }
-    rest = after_hyphen(after) else return after
-  }
+// If the text begins with a letter or a digit, returns that and the text from which its word may go
+// on, which is past any hyphen between two letters.
+pub fn next_in_word(text: Str) -> (Char, Str)? {
+  (c, size) = try text.decode_char(0)
+  if not is_in_word(c) { return none }
+  rest = text[size..]
+  (c, if unicode.is_letter(c) { after_hyphen(rest) else rest } else { rest })
 }
 
 // If the text begins with a hyphen, any white space and a letter, returns it from that letter on.

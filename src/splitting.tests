@@ -33,6 +33,10 @@ test "every way that an ending can be nearly usual" {
   }
 }
 
+test "markers that are joined by hyphens are read in linear time" {
+  expect Split("Prologue- ".repeat(20_000)).headings.size == 20_000
+}
+
 test "no title is taken for the end of a sentence" {
   for title in sentences.titles {
     expect_plain_answer("Ask the {title}. He knows{rest_of_page}")
