@@ -6,6 +6,9 @@
 - **Is cutting a word at any letter, with no hyphen, line wrapping?** Taken as no. Sentences still
   match across such a cut, but one that lands in an abbreviation, a number or a chapter marker, or
   between a full stop and a straight quote, can move the end of a sentence.
+- **Is a hyphen between two letters part of the word?** Taken as yes, even with white space after it,
+  since nothing says whether wrapping added it, and rule 3 comes first. The cost is that a sentence
+  ends at "ex-Mrs." or "Jean-P.", and that "CHAPTER IV-THE STORM" begins no chapter.
 - **Should the permutation be saved between runs?** Taken as no, since a novel is combed in
   milliseconds. One run answers any number of questions from it. It keeps only what stretches of the
   new draft need, so all the strands that enter from the old draft's side share the number 0.
@@ -31,14 +34,13 @@
   any closing quotes and brackets.
 - It doesn't end there if a lowercase word, a comma, a colon or a semicolon comes next, nor at the
   period of a decimal, an initial, "e.g.", "i.e.", "vs." or a common title such as "Mr.".
-- One hyphen between two letters doesn't part words, even with white space after it, as wrapping may
-  have put it there. So "re-vs." isn't "vs.", and nor is "ex-Mrs." a title or "Jean-P." an initial.
+- One hyphen between two letters doesn't part words, so "re-vs." isn't "vs.". Two hyphens do.
 - A paragraph with no letter or digit, such as `* * *` or a lone `#`, isn't a sentence.
 - A chapter begins at a paragraph that starts with one or more `#` and a space or a dash. It also
   begins at a sentence that starts with "Prologue", "Epilogue" or "Chapter" and a number (7, VII or
   Seven), unless a comma or a lowercase word follows, as in "Chapter 3 was dull".
 - A hyphen doesn't part a marker's words either, but a capital beside a lowercase letter does. So
-  "Chapter IV-The Storm" begins a chapter, and "CHAPTER TEN-ANTS" and "CHAPTER IV-THE STORM" don't.
+  "Chapter IV-The Storm" begins a chapter, and "CHAPTER TEN-ANTS" doesn't.
 - That marker isn't a sentence, so renumbering chapters changes no count. A title after it is one.
 - Text before the first chapter is called "Opening". A chapter with no sentences isn't listed.
 - `--chapter` gives every chapter whose heading has those whole words together, in any case. The

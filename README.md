@@ -60,24 +60,43 @@ nearly all are repeats, little can be skipped. Combing then takes time in propor
 multiplied, and a run on 40,000 takes 20 to 50 ms.
 
 ## What's proved
-- Plain seaweed combing gives, for every stretch, the count that a direct comparison does. The
-  command runs a faster version, whose rule for one cell is proved and whose loops are only tested.
-- In a direct comparison, one more sentence at either end of a stretch adds zero or one. A count
-  is never more than the stretch or the old draft has, and is 0 exactly when they share nothing.
-- The search for the most rewritten stretch skips ahead, and still finds the first with the lowest
-  count, provided that sliding a stretch by one sentence lowers its count by at most one.
-- A passage is refused exactly when it runs past the end of the new draft.
+These are claims on the code that the command runs, in both widths of strand. The claims are beside
+the code, and most of their lemmas are in src/proofs/.
+
+- **Every count is what a direct comparison finds** between the old draft's sentences and the
+  stretch's, whatever hashes collide. That covers reading the sentences back, matching them, skipping
+  columns, combing and counting (`Draft.read`, `comparing.compare`, `Alignment.survivors`). The
+  sentences are those that the splitter finds, and where it ends them is only tested.
+- **One more sentence at either end of a stretch adds zero or one.** A count is never more than the
+  stretch or the old draft has, and is 0 exactly when they share nothing.
+- **The most rewritten stretch** has the length that was asked for, and is the first with the lowest
+  count (`Alignment.most_rewritten`).
+- **Two sentences match exactly when they're the same apart from white space and hyphens**
+  (src/wrapping.stet, `keys.is_same_sentence`), and they then have the same fingerprint. That wrapping
+  moves no sentence's end is only tested.
+- **No text goes missing.** The pieces make up the whole draft, apart from a byte-order mark
+  (`Piece.read`). Each letter and digit of a piece is in exactly one sentence or chapter marker
+  (`Split.new`), and the draft keeps all those sentences in order. That a marker takes no words but
+  its own, and that no word is cut in two, are only tested.
+- **A passage or a length that the draft hasn't got gets no answer,** and none that it has got is
+  refused as too long (`report.answer`).
+
+The proofs stop here:
+- A long file is read more than once, so they suppose that every read agrees with one text.
+- They're about runs that finish. Only the counting and the search for the most rewritten stretch
+  are proved never to panic. Other indexes and arithmetic are checked at run time, unless the
+  compiler finds them safe.
+- They take it from the library that work on several cores gives a plain loop's result.
+- The count in a row of the table is proved to be that row's. Passing the right drafts and stretches
+  to the proved functions, in src/main.stet and src/report.stet, is only tested.
 
 ## What's only tested
-- The fast combing, with the columns that it skips, agrees with the plain one, and the table of
-  counts agrees with counting one at a time.
-- The counts that come out of the two agree with a direct comparison, and rise by zero or one. That's
-  tried on every stretch of small generated drafts. Chapters and passages of manuscripts of 40,000
-  and 100,000 sentences are also compared through the built program.
 - Splitting in vectors, a piece at a time, finds the sentences and chapters that a plain loop over
-  the paragraphs does. It loses no word, and wrapping lines at random changes no sentence.
-- Two sentences match exactly when their texts do, apart from wrapping, even if their hashes collide.
+  the paragraphs does.
+- Wrapping changes no sentence and no chapter. Generated prose is broken at spaces, beside dashes and
+  with a hyphen inside any word, and each abbreviation and kind of marker at every letter. A
+  hyphenated novel also goes through the built program.
+- The built program's counts agree with another algorithm's, on manuscripts of 40,000 and 100,000
+  sentences. Each proved stage is also still tested against a plain version.
 - No answer comes from a long file whose size changes while it's read in pieces.
 - Reading the command line, choosing chapters and printing the table.
-
-Indexes and arithmetic that the compiler doesn't prove safe are checked at run time.
