@@ -83,8 +83,8 @@ the code, and most of their lemmas are in src/proofs/.
 
 The proofs stop here:
 - A long file is read more than once, so they suppose that every read agrees with one text.
-- They're about runs that finish. Only the counting and the search for the most rewritten stretch
-  are proved never to panic. Other indexes and arithmetic are checked at run time, unless the
+- They're about runs that finish. Only looking up a count and searching for the most rewritten
+  stretch are proved never to panic. Other indexes and arithmetic are checked at run time, unless the
   compiler finds them safe.
 - They take it from the library that work on several cores gives a plain loop's result.
 - The count in a row of the table is proved to be that row's. Passing the right drafts and stretches
