@@ -183,6 +183,11 @@ test "a hyphen at the end of a line neither makes nor breaks a chapter's marker"
   expect_same_when_hyphenated("So it ended. {marker} Dawn came. It went.")
 }
 
+test "a line may end between a Chinese character and an initial" {
+  expect shown("作者是\nJ.K.罗琳。") == ["作者是 J.K.罗琳。"]
+  expect shown("作者是J.K.罗琳。") == ["作者是J.K.罗琳。"]
+}
+
 test "wrapping never changes the sentences that are compared" (seed: u32) {
   var rng = random.new(seed)
   paragraphs = any_paragraphs(vocabulary + markers, edit rng)
