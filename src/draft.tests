@@ -188,6 +188,23 @@ test "a line may end between a Chinese character and an initial" {
   expect shown("作者是J.K.罗琳。") == ["作者是J.K.罗琳。"]
 }
 
+// Letters of scripts that have no spaces, so that a line may end on either side of one.
+const unspaced_letters: List<Text> = ["是", "の", "ー", "々", "ｱ", "가", "ก"]
+
+test "a line break beside a letter that needs no space changes no sentence or chapter" {
+  set_time_limit(120s)
+  letter = each(0..unspaced_letters.size)
+  for word in vocabulary + markers + ["vs.", "'J.", "-J.", "Chapter Six", "Chapter IV"] {
+    parts = ["So.", word[..], unspaced_letters[letter][..], word[..], " Ann came."]
+    whole = draft_of(parts.join(""))
+    for at in [2, 3] {
+      broken = draft_of("{parts[..at].join("")}\n{parts[at..].join("")}")
+      expect broken.plain_keys() == whole.plain_keys()
+      expect broken.chapters.map(it => it.stretch) == whole.chapters.map(it => it.stretch)
+    }
+  }
+}
+
 test "wrapping never changes the sentences that are compared" (seed: u32) {
   var rng = random.new(seed)
   paragraphs = any_paragraphs(vocabulary + markers, edit rng)
