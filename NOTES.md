@@ -35,6 +35,8 @@
 - It doesn't end there if a lowercase word, a comma, a colon or a semicolon comes next, nor at the
   period of a decimal, an initial, "e.g.", "i.e.", "vs." or a common title such as "Mr.".
 - One hyphen between two letters doesn't part words, so "re-vs." isn't "vs.". Two hyphens do.
+- A letter of a script with no capitals, such as Chinese, is never part of an abbreviation or a
+  marker, since a line may end beside it. So "是J." ends with an initial.
 - A paragraph with no letter or digit, such as `* * *` or a lone `#`, isn't a sentence.
 - A chapter begins at a paragraph that starts with one or more `#` and a space or a dash. It also
   begins at a sentence that starts with "Prologue", "Epilogue" or "Chapter" and a number (7, VII or

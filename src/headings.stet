@@ -101,9 +101,11 @@ fn split_word(text: Str) -> (Text, Str) {
   (word, after_letters(text, word.size))
 }
 
-// Whether the text begins with a capital that follows a letter, and is beside a lowercase one.
+// Whether the text begins with a capital that follows a letter, and is beside a lowercase one. A
+// caseless letter is a word by itself.
 fn starts_new_word(previous: Char, text: Str) -> Bool {
   (c, following) = sentences.next_in_word(text) else return false
+  if sentences.is_caseless(previous) or sentences.is_caseless(c) { return true }
   is_beside_lowercase = unicode.is_lower(previous) or sentences.starts_with_lowercase(following)
   unicode.is_letter(previous) and unicode.is_upper(c) and is_beside_lowercase
 }

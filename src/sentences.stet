@@ -1,8 +1,8 @@
 // Where paragraphs and sentences end, and when two sentences are the same.
 //
 // A line can be wrapped at a space, beside a dash, after a hyphen that the wrapping added, or
-// between two Chinese or Japanese characters. So nothing here tells a line break from a space, or
-// needs a space between two sentences, or takes a hyphen between two letters for the end of a word.
+// beside a Chinese or Japanese character. So nothing here tells a line break from a space, or needs
+// a space between two sentences, or takes a hyphen between two letters for the end of a word.
 import unicode
 import ./wrapping { is_between_chars, is_wrapping, key_of }
 
@@ -14,6 +14,15 @@ pub const titles: List<Text> = [
 ]
 
 pub fn is_in_word(c: Char) -> Bool { unicode.is_letter(c) or unicode.is_digit(c) }
+
+// Whether this is a letter of a script that has no capitals, such as Chinese. It may need no space
+// before another word, so it's never part of an abbreviation or a marker. The letters below U+0300
+// that have no case are apostrophes and the like.
+pub fn is_caseless(c: Char) -> Bool {
+  c >= '\u{300}' and unicode.is_letter(c) and not unicode.is_upper(c) and not unicode.is_lower(c)
+}
+
+fn is_in_cased_word(c: Char) -> Bool { is_in_word(c) and not is_caseless(c) }
 
 // Whether a letter or a digit starts at this byte.
 pub spec fn is_letter_at(text: [u8], at: Int) -> Bool {
@@ -182,7 +191,7 @@ fn after_hyphen(text: Str) -> Str? {
 fn before_last_word(text: Str) -> Str {
   var rest = text
   loop {
-    (before, part) = unicode.split_suffix_where(rest, is_in_word)
+    (before, part) = unicode.split_suffix_where(rest, is_in_cased_word)
     if not starts_with_letter(part) { return before }
     rest = before_hyphen(before) else return before
   }
@@ -208,7 +217,7 @@ pub fn is_title(word: Str) -> Bool { titles.any(title => title == word) }
 // As after the N and the apostrophe of DON'T.
 fn ends_inside_contraction(text: Str) -> Bool {
   stem = text.strip_suffix("'") else text.strip_suffix("’") else return false
-  not unicode.split_suffix_where(stem, is_in_word).1.is_empty()
+  not unicode.split_suffix_where(stem, is_in_cased_word).1.is_empty()
 }
 
 // Returns how much of a gap belongs to the sentence before it: the stops, and the quotes and
