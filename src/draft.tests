@@ -30,6 +30,19 @@ test "chapters run from one marker to the next" {
   expect outline("No heading.").is_empty()
 }
 
+test "a marker is its whole number, and none of the title" {
+  expect shown("Chapter Twenty - One Last Chance") == ["One Last Chance"]
+  expect shown("CHAPTER THIRTY--TWO SISTERS") == ["TWO SISTERS"]
+  expect shown("Chapter One Hundred and Two\n\nChapter 12.5").is_empty()
+  for mention in [
+    "Chapter Twenty-One was dull.",
+    "Chapter 3.5 was dull.",
+    "*Prologue*, Ann typed.",
+  ] {
+    expect shown(mention) == [mention] and outline(mention).is_empty()
+  }
+}
+
 test "a draft with no blank lines has chapters too" {
   expect outline("Chapter One\nGo. Stop.\nChapter Two\nEnd.")
     == ["Chapter One Go. 0..2", "Chapter Two End. 2..3"]
