@@ -278,6 +278,48 @@ test "markers take no words but their own" (seed: u32) {
   expect draft_of(headed).plain_keys() == draft_of(titled).plain_keys()
 }
 
+fn spelled(number: Int) -> Text {
+  small = """
+    One Two Three Four Five Six Seven Eight Nine Ten Eleven Twelve Thirteen Fourteen Fifteen Sixteen
+    Seventeen Eighteen Nineteen
+    """
+  tens = "Twenty Thirty Forty Fifty Sixty Seventy Eighty Ninety"
+  if number < 20 { return small.words().list()[number - 1] }
+  (first, joint, rest) = if number < 100 {
+    ("{tens.words().list()[number / 10 - 2]}", "-", number % 10)
+  } else {
+    ("{spelled(number / 100)} Hundred", " and ", number % 100)
+  }
+
+  if rest == 0 { first } else { "{first}{joint}{spelled(rest)}" }
+}
+
+// Some ways to write a number, with their lines broken at random.
+fn any_marker(number: Int, edit rng: random.Rng) -> Text {
+  words = spelled(number)
+  ways: List<Text> = ["{number}", "{number}.5", words, words.upper_ascii(), words.lower_ascii()]
+  wrapped("Chapter {ways[rng.below(ways.size)]}", edit rng)
+}
+
+test "a chapter has the same sentences whatever its number is" (seed: u32) {
+  var rng = random.new(seed)
+  marker = any_marker(1 + rng.below(250), edit rng)
+  for title in ["Home", "One Last Chance", "TWO SISTERS", "Hundred Acres", "And Then", "5 Days"] {
+    for separator in [". ", ": ", " - ", " -\n", "--", " -- ", "—", " – ", "\n\n"] {
+      text = "{marker}{separator}{title}"
+      expect shown(text) == [title] and outline(text).size == 1
+    }
+  }
+}
+
+test "a mention begins no chapter, whatever its number is" (seed: u32) {
+  var rng = random.new(seed)
+  marker = any_marker(1 + rng.below(250), edit rng)
+  for text in ["{marker} was dull.", "{marker}, Ann said.", "_{marker}_, Ann said."] {
+    expect shown(text) == [sentences.unwrapped(text)] and outline(text).is_empty()
+  }
+}
+
 test "if there are chapters, each sentence is in exactly one" (seed: u32) {
   var rng = random.new(seed)
   text = any_paragraphs(vocabulary + markers, edit rng).join("\n\n") + "\n\nEpilogue"
