@@ -39,8 +39,9 @@
   marker, since a line may end beside it. So "是J." ends with an initial.
 - A paragraph with no letter or digit, such as `* * *` or a lone `#`, isn't a sentence.
 - A chapter begins at a paragraph that starts with one or more `#` and a space or a dash. It also
-  begins at a sentence that starts with "Prologue", "Epilogue" or "Chapter" and a number (7, VII or
-  Seven), unless a comma or a lowercase word follows, as in "Chapter 3 was dull".
+  begins at a sentence that starts with "Prologue", "Epilogue" or "Chapter" and a number (7, 7.5, VII,
+  Seven or One Hundred and Seven), unless a comma or a lowercase word follows, as in "Chapter 3 was
+  dull". A dash ends the number, so "Chapter Twenty - One Last Chance" is chapter 20.
 - A hyphen doesn't part a marker's words either, but a capital beside a lowercase letter does. So
   "Chapter IV-The Storm" begins a chapter, and "CHAPTER TEN-ANTS" doesn't.
 - That marker isn't a sentence, so renumbering chapters changes no count. A title after it is one.

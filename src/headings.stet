@@ -12,6 +12,9 @@ const teens =
   word_list("ten eleven twelve thirteen fourteen fifteen sixteen seventeen eighteen nineteen")
 
 const tens = word_list("twenty thirty forty fifty sixty seventy eighty ninety")
+const below_hundred = units + teens + tens
+const hundred = word_list("hundred")
+const conjunction = word_list("and")
 
 // If a chapter begins where this sentence does, returns what follows its marker.
 pub fn after_marker(text: Str, starts_paragraph: Bool) -> Str? {
@@ -35,7 +38,7 @@ pub fn mended(marker: Str) -> Text {
 
 // Whether a marker can have this as its last word.
 pub fn may_end_marker(word: Str) -> Bool {
-  is_number(split_word(word).0) or is_one_of(word, unnumbered)
+  is_number(split_word(word).0) or is_one_of(word, hundred) or is_one_of(word, unnumbered)
 }
 
 fn after_hashes(text: Str) -> Str? {
@@ -52,31 +55,71 @@ fn after_name(text: Str) -> Str? {
   if not name.equals_no_case_ascii("chapter") { return none }
 
   (spaces, numbered) = unicode.split_prefix_where(after_word, c => c.is_space())
-  if spaces.is_empty() { return none }
+  if spaces.is_empty() { none } else { after_number(numbered) }
+}
 
-  (number, rest) = split_word(numbered)
-  if is_one_of(number, tens) {
-    (unit, after_unit) = split_word(skip(rest, c => c.is_space() or sentences.is_hyphen(c)))
-    if is_one_of(unit, units) and after_separator(after_unit) is some(title) { return title }
+fn after_number(text: Str) -> Str? {
+  var (number, rest) = split_word(text)
+  while is_digits(number) and rest.strip_prefix(".") is some(fraction) {
+    if not (fraction.get(0) is some(first) and first.is_digit()) { break }
+    (number, rest) = split_word(fraction)
   }
 
-  if is_number(number) { after_separator(rest) } else { none }
+  if is_one_of(number, units) and next_word(rest, hundred) is some((_, following)) {
+    return after_hundred(following)
+  }
+
+  if is_number(number) { after_unit(number, rest) } else { none }
+}
+
+fn after_hundred(text: Str) -> Str? {
+  if next_word(text, conjunction) is some((_, after_and))
+      and next_word(after_and, below_hundred) is some((number, rest)) {
+    return after_unit(number, rest)
+  }
+
+  (number, rest) = next_word(text, below_hundred) else return after_separator(text)
+  after_unit(number, rest) else after_separator(text)
+}
+
+// Takes the text after a number's word, which may go on as "twenty" does with "-one".
+fn after_unit(number: Str, text: Str) -> Str? {
+  from text
+
+  if not is_one_of(number, tens) { return after_separator(text) }
+  (_, rest) = next_word(text, units) else return after_separator(text)
+
+  // After a space it may begin a sentence instead, as in "Chapter Twenty One day he left".
+  is_spaced = text.decode_char(0) is some((first, _)) and first.is_space()
+  after_separator(rest) else if is_spaced { after_separator(text) } else { none }
+}
+
+// If a number goes on with one of these words, returns it and what follows. Two hyphens are a dash,
+// and so is one after a space.
+fn next_word(text: Str, choices: [Text]) -> (Text, Str)? {
+  (hyphens, spaced) = unicode.split_prefix_where(text, sentences.is_hyphen)
+  (word, rest) = split_word(skip(spaced, c => c.is_space()))
+  if hyphens.char_count() <= 1 and is_one_of(word, choices) { (word, rest) } else { none }
 }
 
 // Passes over the punctuation that ends a marker. Returns none if the sentence goes on instead, as
 // in "Chapter 3 was dull".
 fn after_separator(text: Str) -> Str? {
   (gap, following) = sentences.split_at_word(text)
-  if gap.starts_with(",") or sentences.starts_with_lowercase(following) { return none }
+  if skip(gap, is_emphasis).starts_with(",") or sentences.starts_with_lowercase(following) {
+    return none
+  }
+
   ending = skip(text, c => is_emphasis(c) or c is '.' | ':')
   skip(ending, c => c.is_space() or sentences.is_hyphen(c) or is_dash(c))
 }
 
 fn is_number(word: Str) -> Bool {
-  is_numeral = word.bytes.all(c => c.is_digit()) or word.bytes.all(c => "IVXLC".has(c))
-  is_spelled = is_one_of(word, units) or is_one_of(word, teens) or is_one_of(word, tens)
-  (is_numeral and not word.is_empty()) or is_spelled
+  is_roman = not word.is_empty() and word.bytes.all(c => "IVXLC".has(c))
+  is_digits(word) or is_roman or is_one_of(word, below_hundred)
 }
+
+fn is_digits(word: Str) -> Bool { not word.is_empty() and word.bytes.all(c => c.is_digit()) }
 
 fn word_list(words: Str) -> List<Text> { words.words().map(word => "{word}") }
 

@@ -37,6 +37,7 @@ test "no cut parts a marker from its title, or a title from a name" {
     "chapter one. The",
     "Chapter Twenty one! The",
     "Chapter twentyone. The",
+    "Chapter one hundred. The",
     "Chapter seven-\nteen. The",
     "Chapter 1 chapter two. The",
     "prologue? The",
