@@ -31,6 +31,13 @@ test "sentences need no space between them" {
   expect marked(`"Stop!"—He ran.`) == `"Stop!"|—He ran.`
 }
 
+test "a closing quote stays with the sentence that it closes" {
+  expect marked("„Geh.“ Er ging.") == "„Geh.“|Er ging."
+  expect marked("« Bonjour. » Il partit.") == "« Bonjour. »|Il partit."
+  expect marked("Han gick. ”Kom.”") == "Han gick.|”Kom.”"
+  expect marked("他读了《走吧！》她笑了。") == "他读了《走吧！》|她笑了。"
+}
+
 test "a blank line ends a paragraph, however lines end" {
   line_end = each("\n", "\r\n", "\r")
   text = "\n a\nb\n \t\u{a0}\nc\n\n\nd".replace("\n", line_end)
