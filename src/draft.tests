@@ -260,6 +260,52 @@ test "wrapping changes no sentence of disorderly prose" (seed: u32, extra: u8) {
   expect draft.chapters.map(it => it.stretch) == original.chapters.map(it => it.stretch)
 }
 
+// Whole sentences, each quoted in one of the ways that books do.
+const quoted: List<Text> = [
+  "He went.",
+  `"Go."`,
+  "'Go!'",
+  "“Go?”",
+  "‘Go…’",
+  "“He said, ‘Go.’ ”",
+  "‘He said, “Go.” ’",
+  "’Tis late.",
+  "„Geh.“",
+  "„Er sagte: ‚Geh.‘“",
+  "»Geh!«",
+  "»›Geh‹, sagte er.«",
+  "»… Geh.«",
+  "« Va. »",
+  "«\u{a0}Va\u{202f}!\u{a0}»",
+  "(‹ Va. ›)",
+  "«Иди».",
+  "”Gå.”",
+  "—Vete.",
+  "¿Por qué?",
+  "\{Go.}",
+  "*Go.*",
+]
+
+const quoted_without_spaces: List<Text> = [
+  "他走了。", "“好。”", "“他说‘好。’”", "「好！」", "《走吧！》", "【好？】", "“好……”", "“OK。”",
+]
+
+test "a sentence is the same whatever its neighbors are, and however they're wrapped" (seed: u32) {
+  var rng = random.new(seed)
+  written = List.filled_by(12, _ => quoted[rng.below(quoted.size)][..])
+  expect draft_of(wrapped(written.join(" "), edit rng)).plain_keys() == written.map(sentences.key)
+
+  // These need no spaces, and their lines may end anywhere but in a Latin word.
+  unspaced =
+    List.filled_by(12, _ => quoted_without_spaces[rng.below(quoted_without_spaces.size)][..])
+  var text = ""
+  for c in unspaced.join("").chars {
+    text.add(if c != 'O' and rng.below(3) == 0 { "{c}\n" } else { "{c}" })
+  }
+
+  expect draft_of(text).plain_keys() == unspaced.map(sentences.key)
+}
+
 fn letters_and_digits(text: Str) -> List<Char> {
   text.char_list().filter(c => unicode.is_letter(c) or unicode.is_digit(c))
 }
