@@ -31,7 +31,8 @@
 - Two sentences match if they're the same apart from white space and hyphens, which wrapping can add
   or remove. So "a part" matches "apart". Case, accents, punctuation and the style of quotes all count.
 - A sentence ends with its paragraph, or at `.`, `!`, `?`, `…` or another script's form of them, with
-  any closing quotes and brackets.
+  any closing quotes and brackets. A quote closes if it touches the stop, or is a closing one with
+  space on both sides, as in French. In Chinese and Japanese, a curly quote goes by the way it faces.
 - It doesn't end there if a lowercase word, a comma, a colon or a semicolon comes next, nor at the
   period of a decimal, an initial, "e.g.", "i.e.", "vs." or a common title such as "Mr.".
 - One hyphen between two letters doesn't part words, so "re-vs." isn't "vs.". Two hyphens do.

@@ -46,7 +46,11 @@ fn after_hashes(text: Str) -> Str? {
   (following, _) = try rest.decode_char(0)
 
   // A line may be wrapped before a dash, which puts a space there.
-  if not hashes.is_empty() and (following.is_space() or is_dash(following)) { rest } else { none }
+  if not hashes.is_empty() and (following.is_space() or sentences.is_dash(following)) {
+    rest
+  } else {
+    none
+  }
 }
 
 fn after_name(text: Str) -> Str? {
@@ -111,7 +115,7 @@ fn after_separator(text: Str) -> Str? {
   }
 
   ending = skip(text, c => is_emphasis(c) or c is '.' | ':')
-  skip(ending, c => c.is_space() or sentences.is_hyphen(c) or is_dash(c))
+  skip(ending, sentences.is_space_or_dash)
 }
 
 fn is_number(word: Str) -> Bool {
@@ -127,7 +131,6 @@ fn is_one_of(word: Str, choices: [Text]) -> Bool {
   choices.any(choice => choice.equals_no_case_ascii(word))
 }
 
-fn is_dash(c: Char) -> Bool { c is '–' | '—' }
 fn is_emphasis(c: Char) -> Bool { c is '*' | '_' }
 
 // Returns the first word without its hyphens, and what follows it. As a hyphen tells nothing, it's

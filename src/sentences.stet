@@ -43,10 +43,12 @@ pub proof fn spaces_are_not_letters(code: Int) {
 }
 
 pub fn is_stop(c: Char) -> Bool { c is '.' | '!' | '?' | '…' | '。' | '！' | '？' | '؟' | '।' }
-fn always_closes(c: Char) -> Bool { c is ')' | ']' | '”' | '」' | '』' | '）' }
-fn may_close(c: Char) -> Bool { c is '"' | '\'' | '’' | '»' | '*' | '_' }
 
 pub fn is_hyphen(c: Char) -> Bool { c is '-' | '\u{2010}' | '\u{ad}' }
+pub fn is_dash(c: Char) -> Bool { c is '–' | '—' }
+
+// Whether a line may end here in any script.
+pub fn is_space_or_dash(c: Char) -> Bool { c.is_space() or is_hyphen(c) or is_dash(c) }
 
 // Whether wrapping a line can add this character or take it away: white space, a hyphen, a soft
 // hyphen or a zero-width space.
@@ -144,17 +146,28 @@ fn first_end(paragraph: Str) -> Size {
 
     (gap, following) = split_at_word(paragraph[at..])
     if following.is_empty() { return paragraph.size }
-    if is_boundary(paragraph[..at], gap, following) { return at + closing_size(gap) }
+    if ending_size(paragraph[..at], gap, following) is some(ending) { return at + ending }
     at += gap.size
   }
 }
 
-// Whether a sentence ends in this gap between two words, which begins with a stop.
-pub fn is_boundary(preceding: Str, gap: Str, following: Str) -> Bool {
-  if starts_with_lowercase(following) or gap.bytes.any(c => c is ',' | ';' | ':') { return false }
-  if gap == "." and following[0].is_digit() { return false }
-  closing = gap[..closing_size(gap)]
-  not (closing == "." and ends_with_abbreviation(preceding))
+// Takes a gap between two words, which begins with a stop. If a sentence ends there, returns how
+// much of the gap belongs to it.
+pub fn ending_size(preceding: Str, gap: Str, following: Str) -> Size? {
+  claim if result is some(size) { is_between_chars(gap, 0, size) }
+
+  if starts_with_lowercase(following) or gap.bytes.any(c => c is ',' | ';' | ':') { return none }
+  if gap == "." and following[0].is_digit() { return none }
+  closing = gap[..closing_size(gap, is_spaced(preceding, gap, following))]
+  if closing == "." and ends_with_abbreviation(preceding) { none } else { closing.size }
+}
+
+// Whether the spaces in this gap are the writer's. In Chinese, wrapping may have added any of them.
+fn is_spaced(preceding: Str, gap: Str, following: Str) -> Bool {
+  to_last_word = unicode.split_suffix_where(preceding, c => not is_in_word(c)).0
+  gap.chars.all(c => unicode.char_width(c) < 2)
+    and unicode.split_suffix_where(to_last_word, is_caseless).1.is_empty()
+    and not (following.decode_char(0) is some((first, _)) and is_caseless(first))
 }
 
 pub fn starts_with_lowercase(text: Str) -> Bool {
@@ -220,19 +233,32 @@ fn ends_inside_contraction(text: Str) -> Bool {
   not unicode.split_suffix_where(stem, is_in_cased_word).1.is_empty()
 }
 
-// Returns how much of a gap belongs to the sentence before it: the stops, and the quotes and
-// brackets that close after them. A straight quote after a space opens the next sentence.
-pub fn closing_size(gap: Str) -> Size {
+// Returns the size of a gap's stops, and of the quotes and brackets that close after them.
+fn closing_size(gap: Str, has_spaces: Bool) -> Size {
+  last_run = unicode.split_suffix_where(gap, c => not is_space_or_dash(c)).0.size
   var end: Size = 0
   for (at, c) in unicode.char_indices(gap) {
-    if is_stop(c) or always_closes(c) or (may_close(c) and at == end) {
-      end = at + c.utf8_size()
+    next = at + c.utf8_size()
+    leads_to_word = at >= last_run or gap[next..].starts_with("…")
+    if is_stop(c) or closes(c, at == end, leads_to_word, has_spaces) {
+      end = next
     } else if not c.is_space() {
       break
     }
   }
 
   end
+}
+
+// Languages disagree on which way a quote faces, as in „Geh.“, »Geh.« and « Va. ». So where there
+// are spaces to go by, what it touches counts for more.
+fn closes(c: Char, touches_ending: Bool, leads_to_word: Bool, has_spaces: Bool) -> Bool {
+  match unicode.category(c) {
+    :close_punctuation => true
+    :final_punctuation => touches_ending or not (has_spaces and leads_to_word)
+    :initial_punctuation => touches_ending and has_spaces and not leads_to_word
+    else => touches_ending and c is '"' | '\'' | '*' | '_'
+  }
 }
 
 // Two sentences match when their keys are equal. Spaces and hyphens are left out altogether, as

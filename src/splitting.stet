@@ -112,11 +112,9 @@ fn Split.examine(edit self, text: Str, now: Position, at: Size) -> Position {
 
   (gap, following) = sentences.split_at_word(text[at..])
   if paragraph_break(gap) is some(end) { return @end_paragraph(text, now.start, at + end) }
-  if following.is_empty() or not sentences.is_boundary(text[now.start..at], gap, following) {
-    return Position { start: now.start, word: at + gap.size }
-  }
-
-  end = at + sentences.closing_size(gap)
+  if following.is_empty() { return Position { start: now.start, word: text.size } }
+  size = sentences.ending_size(text[now.start..at], gap, following)
+  end = at + (size else return Position { start: now.start, word: at + gap.size })
   @add(text, Span { start: now.start, end })
   @begin(text, end, false)
 }
