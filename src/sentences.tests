@@ -38,6 +38,17 @@ test "a closing quote stays with the sentence that it closes" {
   expect marked("他读了《走吧！》她笑了。") == "他读了《走吧！》|她笑了。"
 }
 
+test "sentences end in other scripts too" {
+  expected = each(
+    "وہ گیا۔|وہ آئی۔",
+    "Նա գնաց։|Նա եկավ։",
+    "ሄደ።|መጣች።",
+    "ის წავიდა.|ის მოვიდა.",
+    "３．５だ．|３人来た｡|“好！”，他说。",
+  )
+  expect marked(expected.replace("|", " ")) == expected
+}
+
 test "a blank line ends a paragraph, however lines end" {
   line_end = each("\n", "\r\n", "\r")
   text = "\n a\nb\n \t\u{a0}\nc\n\n\nd".replace("\n", line_end)
