@@ -306,6 +306,34 @@ test "a sentence is the same whatever its neighbors are, and however they're wra
   expect draft_of(text).plain_keys() == unspaced.map(sentences.key)
 }
 
+// Returns the characters that have a Unicode property.
+fn chars_with(property: Str) -> List<Char> {
+  ranges = unicode.property_ranges(property) else panic("Unicode has this property")
+  var chars = List<Char>()
+  for range in ranges.chunks(2) {
+    for code in range[0]..=range[1] { chars.push(Char.of(u32(code)) else continue) }
+  }
+
+  chars
+}
+
+test "every stop that Unicode lists ends a sentence, unless one of its commas comes next" {
+  stops = chars_with("Sentence_Terminal")
+  for stop in stops { expect shown("Go{stop} He went") == ["Go{stop}", "He went"] }
+  for comma in chars_with("Terminal_Punctuation") {
+    expect stops.has(comma) or shown("“Go!”{comma} Ann said").size == 1
+  }
+}
+
+test "a sentence can begin with any letter, in the form that it takes there" {
+  for letter in chars_with("Lowercase_Letter") {
+    if unicode.upper_char(letter) != letter {
+      expect shown("Go. {unicode.title_char(letter)}{letter}")
+        == ["Go.", "{unicode.title_char(letter)}{letter}"]
+    }
+  }
+}
+
 fn letters_and_digits(text: Str) -> List<Char> {
   text.char_list().filter(c => unicode.is_letter(c) or unicode.is_digit(c))
 }
