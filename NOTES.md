@@ -30,11 +30,13 @@
 ## Other rules
 - Two sentences match if they're the same apart from white space and hyphens, which wrapping can add
   or remove. So "a part" matches "apart". Case, accents, punctuation and the style of quotes all count.
-- A sentence ends with its paragraph, or at `.`, `!`, `?`, `…` or another script's form of them, with
-  any closing quotes and brackets. A quote closes if it touches the stop, or is a closing one with
-  space on both sides, as in French. In Chinese and Japanese, a curly quote goes by the way it faces.
-- It doesn't end there if a lowercase word, a comma, a colon or a semicolon comes next, nor at the
-  period of a decimal, an initial, "e.g.", "i.e.", "vs." or a common title such as "Mr.".
+- A sentence ends with its paragraph, or at `.`, `!`, `?`, `…` or another script's form of them
+  (Unicode's Sentence_Terminal), with any closing quotes and brackets.
+- A quote closes if it touches the stop, or is a closing one with space on both sides, as in French.
+  Beside a script with no capitals, such as Chinese, a curly quote goes by the way that it faces.
+- A sentence doesn't end if a lowercase word, a comma, a colon or a semicolon comes next, nor at the
+  period of a decimal, an initial, "e.g.", "i.e.", "vs." or a common title such as "Mr.". A full-width
+  period can be a decimal point, but isn't taken for an abbreviation's.
 - One hyphen between two letters doesn't part words, so "re-vs." isn't "vs.". Two hyphens do.
 - A letter of a script with no capitals, such as Chinese, is never part of an abbreviation or a
   marker, since a line may end beside it. So "是J." ends with an initial.

@@ -40,7 +40,7 @@ const words = """
   DON'T N’T Chapter chapter CHAPTER Prologue epilogue Chaplin well-known Ca- pt re- P‐ rof Ch- apter E‐ pilogue Pro- logue Six- teen twentyone
   """
 
-const marks = `. . . . ! ? … 。 ؟ " ' “ ” ‘ ’ » « 》 ) ( * _ # ## , : ; - — ‐`
+const marks = `. . . . ! ? … 。 ؟ ։ ． ， " ' “ ” ‘ ’ » « 》 ) ( * _ # ## , : ; - — ‐`
 
 const spaces: List<Text> = [
   " ",

@@ -84,7 +84,7 @@ simd fn mark(bytes: [u8], edit blocks: [Block], text: ProofOnly<List<u8>>, first
 
     block.kept = masks.bitmask_x64(k => (not is_in(spaces, row[k])) & (row[k] != '-'))
     block.events = masks.bitmask_x64(k => is_event(row[k], window[k + 1]))
-    block.unusual = masks.bitmask_x64(k => is_unusual(row[k], window[k + 2]))
+    block.unusual = masks.bitmask_x64(k => is_unusual(row[k], window[k + 1], window[k + 2]))
     spec start = 64 * (first + number)
     prove every k in 0..block_reach { window[k] == (text.get(start + k) else '-') }
     prove every k in 0..64 { has_bit(block.kept, k) == is_kept_by(text, 0, start + k) } by {
@@ -94,7 +94,7 @@ simd fn mark(bytes: [u8], edit blocks: [Block], text: ProofOnly<List<u8>>, first
     prove every k in 0..64 {
       has_bit(block.unusual, k) or wrapping_at(text, start + k) <= 1
     } by {
-      other_wrapping_is_unusual(text, start + k, window[k + 2])
+      other_wrapping_is_unusual(text, start + k, window[k + 1], window[k + 2])
     }
   }
 }
@@ -112,17 +112,21 @@ inline fn is_in(set: ByteSet, c: u8) -> Bool { set[c & 15] == c }
 
 const spaces = byte_set(" \t\n\u{b}\u{c}\r")
 const stops = byte_set(".!?")
-const unusual_first_bytes = byte_set([0xc2, 0xd8, 0xe0, 0xe1, 0xe3, 0xef])
+const unusual_first_bytes = byte_set([0xc2, 0xd6, 0xd8, 0xdb, 0xdc, 0xe0, 0xe1, 0xe3, 0xea, 0xef])
+const more_unusual_first_bytes = byte_set([0xdf, 0xf0])
 
 inline fn is_event(c: u8, next: u8) -> Bool {
   ends_line = (c == '\n') | ((c == '\r') & (next != '\n'))
   is_in(stops, c) | (ends_line & (next <= ' '))
 }
 
-// Whether a character with these first and third bytes may be a stop, or be left out of a key. Of
-// those that begin with E2, the long dashes and curly quotes are known to be neither.
-inline fn is_unusual(first: u8, third: u8) -> Bool {
-  is_in(unusual_first_bytes, first) | ((first == 0xe2) & (third -% 0x93 > 0x9e - 0x93))
+// Whether a character that begins with these bytes may be a stop, or be left out of a key. Of those
+// that begin with E2, the long dashes and curly quotes are known to be neither.
+inline fn is_unusual(first: u8, second: u8, third: u8) -> Bool {
+  is_dash_or_quote = (second == 0x80) & (third -% 0x93 <= 0x9e - 0x93)
+  is_in(unusual_first_bytes, first)
+    | is_in(more_unusual_first_bytes, first)
+    | ((first == 0xe2) & (not is_dash_or_quote))
 }
 
 // Corrects the masks for the unusual characters, and counts the kept bytes and the events.

@@ -32,7 +32,9 @@ test "every character that matters is looked at" {
     c = Char.of(u32(code)) else continue
     if sentences.is_stop(c) or sentences.comes_with_wrapping(c) {
       bytes = "{c}"
-      for third in 0..256 { expect is_unusual(bytes[0], bytes.get(2) else u8(third)) }
+      for third in 0..256 {
+        expect is_unusual(bytes[0], bytes[1], bytes.get(2) else u8(third))
+      }
     }
   }
 }

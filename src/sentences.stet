@@ -42,7 +42,20 @@ pub proof fn spaces_are_not_letters(code: Int) {
   claim not is_letter_code(code)
 }
 
-pub fn is_stop(c: Char) -> Bool { c is '.' | '!' | '?' | '…' | '。' | '！' | '？' | '؟' | '।' }
+const stop_ranges = unicode.property_ranges("Sentence_Terminal") else panic("it's a property")
+const pause_ranges = unicode.property_ranges("Terminal_Punctuation") else panic("it's a property")
+
+pub fn is_stop(c: Char) -> Bool { c == '…' or is_mark_in(stop_ranges, c) }
+
+// A comma, a colon or a semicolon, in any script.
+fn is_pause(c: Char) -> Bool { is_mark_in(pause_ranges, c) and not is_stop(c) }
+
+// The ranges are in order, each as its first and last code.
+fn is_mark_in(ranges: [Int], c: Char) -> Bool {
+  if unicode.category(c) is not :other_punctuation { return false }
+  at = ranges.partition_point(code => code < Int(c))
+  at % 2 == 1 or ranges.get(at) == Int(c)
+}
 
 pub fn is_hyphen(c: Char) -> Bool { c is '-' | '\u{2010}' | '\u{ad}' }
 pub fn is_dash(c: Char) -> Bool { c is '–' | '—' }
@@ -156,10 +169,17 @@ fn first_end(paragraph: Str) -> Size {
 pub fn ending_size(preceding: Str, gap: Str, following: Str) -> Size? {
   claim if result is some(size) { is_between_chars(gap, 0, size) }
 
-  if starts_with_lowercase(following) or gap.bytes.any(c => c is ',' | ';' | ':') { return none }
-  if gap == "." and following[0].is_digit() { return none }
+  if starts_with_lowercase(following) or gap.chars.any(is_pause) { return none }
+  if is_decimal_point(preceding, gap, following) { return none }
   closing = gap[..closing_size(gap, is_spaced(preceding, gap, following))]
   if closing == "." and ends_with_abbreviation(preceding) { none } else { closing.size }
+}
+
+// A line may end on either side of a full-width one.
+fn is_decimal_point(preceding: Str, gap: Str, following: Str) -> Bool {
+  if unicode.trim(gap) != "．" { return gap == "." and following[0].is_digit() }
+  not unicode.split_suffix_where(unicode.trim(preceding), unicode.is_digit).1.is_empty()
+    and not unicode.split_prefix_where(following, unicode.is_digit).0.is_empty()
 }
 
 // Whether the spaces in this gap are the writer's. In Chinese, wrapping may have added any of them.
@@ -170,8 +190,10 @@ fn is_spaced(preceding: Str, gap: Str, following: Str) -> Bool {
     and not (following.decode_char(0) is some((first, _)) and is_caseless(first))
 }
 
+// Unicode calls Georgian's letters lowercase, but its sentences begin with them too.
 pub fn starts_with_lowercase(text: Str) -> Bool {
-  text.decode_char(0) is some((first, _)) and unicode.is_lower(first)
+  (first, _) = text.decode_char(0) else return false
+  unicode.is_lower(first) and (first < '\u{80}' or unicode.script(first) is not :georgian)
 }
 
 fn ends_with_abbreviation(text: Str) -> Bool {

@@ -70,9 +70,9 @@ proof fn ascii_wrapping_is_known(c: u8) {
   claim (is_in(spaces, c) or c == '-') == (c < 128 and is_wrapping(c))
 }
 
-proof fn other_wrapping_is_unusual(text: [u8], at: Int, third: u8) {
-  require third == (text.get(at + 2) else '-')
-  claim if wrapping_at(text, at) > 1 { is_unusual(text[at], third) }
+proof fn other_wrapping_is_unusual(text: [u8], at: Int, second: u8, third: u8) {
+  require second == (text.get(at + 1) else '-'), third == (text.get(at + 2) else '-')
+  claim if wrapping_at(text, at) > 1 { is_unusual(text[at], second, third) }
 }
 
 proof fn mask_counts_kept(mask: u64, text: [u8], start: Int, size: Int, bits: Int) {
