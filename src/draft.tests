@@ -75,6 +75,13 @@ test "a chapter is found by its words when they're hyphenated" {
   expect contents.find("seven").is_empty()
 }
 
+test "a name doesn't find a chapter that only looks a little like it" {
+  text = "# काल\n\nGo.\n\n# Cafe\u{301}\n\nGo.\n\nChapter 1-\n2 Days\n\nGo.\n\n# Straße\n\nGo."
+  contents = Contents.of(draft_of(text).chapters)
+  for name in ["कुल", "cafe", "12"] { expect contents.find(name).is_empty() }
+  expect contents.find("café") == [1] and contents.find("STRASSE") == [3]
+}
+
 // These are the words and marks that the splitting rules look at.
 const vocabulary: List<Text> = [
   "he",
