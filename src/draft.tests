@@ -82,6 +82,30 @@ test "a name doesn't find a chapter that only looks a little like it" {
   expect contents.find("café") == [1] and contents.find("STRASSE") == [3]
 }
 
+// These are all different words, though many differ only by a sign or by where they're divided.
+const lookalikes = "cafe café cafés s काल कील कुल क ล ลิ straße İz z 1 2 12 1a a ΟΔΟΣ ёж еж"
+
+test "a name finds just the chapters that have its words" (seed: u32) {
+  var rng = random.new(seed)
+  words = lookalikes.words().list()
+  titles = List.filled_by(8, _ => List.filled_by(3, _ => words[rng.below(words.size)]))
+  var text = ""
+  for title in titles {
+    // A hyphen that ends a line would join two letters, but nothing else.
+    joint = if title[1][0].is_digit() { "-\n" } else { "\n" }
+    heading = "# {title[0]}{joint}{title[1]} {title[2]}\n\n"
+    text.add(if rng.below(2) == 0 { unicode.nfd(heading) } else { heading })
+  }
+
+  contents = Contents.of(draft_of(text).chapters)
+  for word in words {
+    expected = List.filled_by(titles.size, at => at).filter(at => titles[at].has(word))
+    for name in [unicode.nfd(word), unicode.upper(word), unicode.lower(word)] {
+      expect contents.find(name) == expected
+    }
+  }
+}
+
 // These are the words and marks that the splitting rules look at.
 const vocabulary: List<Text> = [
   "he",
