@@ -49,9 +49,10 @@
   "Chapter IV-The Storm" begins a chapter, and "CHAPTER TEN-ANTS" doesn't.
 - That marker isn't a sentence, so renumbering chapters changes no count. A title after it is one.
 - Text before the first chapter is called "Opening". A chapter with no sentences isn't listed.
-- `--chapter` gives every chapter whose heading has those whole words together, in any case. The
-  heading is the marker, and the next sentence if that's in the same paragraph. A title's word that's
-  hyphenated at the end of a line is found whole, and by either half.
+- `--chapter` gives every chapter whose heading has those whole words together, in any case. Accents
+  and vowel signs count, however they're typed. The heading is the marker, and the next sentence if
+  that's in the same paragraph. A title's word that's hyphenated at the end of a line is found whole,
+  and by either half.
 - `--passage` includes both ends, and a single number is one sentence.
 - If stretches tie for most rewritten, the earliest is given. It may run across chapters.
 - A share is of the stretch's own length, and is rounded down, so 100% means every sentence.

@@ -334,8 +334,7 @@ pub fn Contents.of(chapters: [Chapter]) -> Contents {
     words.add("{padded_words(chapter.heading)}\n")
 
     // A hyphen that ended a line may be inside a word, so the heading is read that way too.
-    var joined = chapter.heading
-    for hyphen in line_end_hyphens { joined = joined.replace(hyphen, "") }
+    joined = without_line_end_hyphens(chapter.heading)
     if joined != chapter.heading { words.add("{padded_words(joined)}\n") }
     ends.push(words.size)
   }
@@ -358,8 +357,29 @@ pub fn Contents.find(self, name: Str) -> List<Size> {
   found
 }
 
+// Only a hyphen between two letters can be inside a word.
+fn without_line_end_hyphens(heading: Str) -> Text {
+  var joined = "", rest = heading
+  while rest.decode_char(0) is some((c, size)) {
+    joined.push_char(c)
+    rest = rest[size..]
+    if not (unicode.is_letter(c) or is_accent(c)) { continue }
+    for hyphen in line_end_hyphens {
+      following = rest.strip_prefix(hyphen) else continue
+      if sentences.starts_with_letter(following) { rest = following }
+    }
+  }
+
+  joined
+}
+
 fn padded_words(text: Str) -> Text {
-  lowered = unicode.lower(text)
-  words = unicode.split_where(lowered, c => not sentences.is_in_word(c))
+  folded = unicode.name_key(text)
+  words = unicode.split_where(folded, c => not (sentences.is_in_word(c) or is_accent(c)))
   " {words.filter(word => not word.is_empty()).join(" ")} "
+}
+
+// An accent or a vowel sign that's written as a character of its own.
+fn is_accent(c: Char) -> Bool {
+  unicode.category(c) is :nonspacing_mark | :spacing_mark and not unicode.is_default_ignorable(c)
 }

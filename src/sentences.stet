@@ -239,7 +239,7 @@ fn before_hyphen(text: Str) -> Str? {
   if hyphens.char_count() == 1 and ends_with_letter(stem) { stem } else { none }
 }
 
-fn starts_with_letter(text: Str) -> Bool {
+pub fn starts_with_letter(text: Str) -> Bool {
   text.decode_char(0) is some((first, _)) and unicode.is_letter(first)
 }
 
