@@ -43,6 +43,11 @@ test "a marker is its whole number, and none of the title" {
   }
 }
 
+test "a draft may be files that were joined, each with its byte-order mark" {
+  text = "\u{feff}Chapter 1\n\nGo.\n\n\u{feff}Chapter 2\n\nStop.\n\n\u{feff}# Home\n\nEnd."
+  expect outline(text) == ["Chapter 1 0..1", "Chapter 2 1..2", "Home 2..4"]
+}
+
 test "a draft with no blank lines has chapters too" {
   expect outline("Chapter One\nGo. Stop.\nChapter Two\nEnd.")
     == ["Chapter One Go. 0..2", "Chapter Two End. 2..3"]
