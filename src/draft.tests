@@ -264,6 +264,16 @@ test "wrapping never changes the sentences that are compared" (seed: u32) {
     == draft_of(unbroken).chapters.map(it => it.stretch)
 }
 
+test "an invisible character at the start of a paragraph changes nothing" (seed: u32) {
+  var rng = random.new(seed)
+  paragraphs = any_paragraphs(vocabulary + markers, edit rng)
+  clean = draft_of(paragraphs.join("\n\n"))
+  for invisible in ["\u{feff}", "\u{200b}"] {
+    draft = draft_of(paragraphs.map(paragraph => "{invisible}{paragraph}").join("\n\n"))
+    expect draft.plain_keys() == clean.plain_keys() and draft.chapters == clean.chapters
+  }
+}
+
 // Wraps disorderly text again: at a space, after a hyphen, beside a dash or inside a word. It never
 // puts two line breaks together, which would end a paragraph.
 fn wrapped_again(text: Str, edit rng: random.Rng) -> Text {
