@@ -30,6 +30,7 @@
 ## Other rules
 - Two sentences match if they're the same apart from white space and hyphens, which wrapping can add
   or remove. So "a part" matches "apart". Case, accents, punctuation and the style of quotes all count.
+- A zero-width space or a byte-order mark is ignored in matching, and before a chapter's marker.
 - A sentence ends with its paragraph, or at `.`, `!`, `?`, `…` or another script's form of them
   (Unicode's Sentence_Terminal), with any closing quotes and brackets.
 - A quote closes if it touches the stop, or is a closing one with space on both sides, as in French.

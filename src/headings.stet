@@ -42,7 +42,7 @@ pub fn may_end_marker(word: Str) -> Bool {
 }
 
 fn after_hashes(text: Str) -> Str? {
-  (hashes, rest) = unicode.split_prefix_where(skip(text, c => c.is_space()), c => c == '#')
+  (hashes, rest) = unicode.split_prefix_where(skip(text, sentences.is_blank), c => c == '#')
   (following, _) = try rest.decode_char(0)
 
   // A line may be wrapped before a dash, which puts a space there.
@@ -54,7 +54,7 @@ fn after_hashes(text: Str) -> Str? {
 }
 
 fn after_name(text: Str) -> Str? {
-  (name, after_word) = split_word(skip(text, c => c.is_space() or is_emphasis(c)))
+  (name, after_word) = split_word(skip(text, c => sentences.is_blank(c) or is_emphasis(c)))
   if is_one_of(name, unnumbered) { return after_separator(after_word) }
   if not name.equals_no_case_ascii("chapter") { return none }
 

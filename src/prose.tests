@@ -32,7 +32,7 @@ fn heading_text(from_marker: Str, following: Str) -> Text {
   is_title = headings.after_marker(following, false) is none
   title = if is_title { sentences.split_first(following).0 } else { "" }
   marker = headings.mended(from_marker[..from_marker.size - following.size])
-  sentences.unwrapped("{marker}{title}").trim_chars(ascii_set("# "))
+  unicode.trim_where(sentences.unwrapped("{marker}{title}"), c => c == '#' or sentences.is_blank(c))
 }
 
 const words = """
@@ -60,6 +60,7 @@ const spaces: List<Text> = [
   "\u{c}",
   "\u{1}",
   "\u{ad}",
+  " \u{feff}",
   "                 ",
 ]
 

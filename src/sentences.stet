@@ -63,12 +63,15 @@ pub fn is_dash(c: Char) -> Bool { c is '–' | '—' }
 // Whether a line may end here in any script.
 pub fn is_space_or_dash(c: Char) -> Bool { c.is_space() or is_hyphen(c) or is_dash(c) }
 
-// Whether wrapping a line can add this character or take it away: white space, a hyphen, a soft
-// hyphen or a zero-width space.
+// White space, or a space with no width. One of those is the byte-order mark, which is left inside
+// a draft that was joined from several files.
+pub fn is_blank(c: Char) -> Bool { c.is_space() or c is '\u{200b}' | '\u{feff}' }
+
+// Whether laying a text out can add this character or take it away.
 pub fn comes_with_wrapping(c: Char) -> Bool {
   claim result == is_wrapping(Int(c))
 
-  c.is_space() or is_hyphen(c) or c == '\u{200b}'
+  is_blank(c) or is_hyphen(c)
 }
 
 // Splits the text at its blank lines. splitting.stet is tested against this.

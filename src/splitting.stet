@@ -4,6 +4,7 @@
 // endings.stet knows, and the rules in sentences.stet and headings.stet decide the rest.
 part proofs/splitting
 
+import unicode
 import ./endings { Ending }
 import ./headings
 import ./keys
@@ -11,8 +12,6 @@ import ./scan { Scan }
 import ./sentences { has_no_word, is_letter_at }
 import ./source { Span }
 import ./wrapping { is_between_chars, key_of }
-
-const hashes_and_spaces = ascii_set("# ")
 
 // `start` is the number of sentences before it.
 pub data Heading { text: Text, start: Size }
@@ -189,7 +188,7 @@ fn heading_text(from_marker: Str, following: Str) -> Text {
   is_title = headings.after_marker(following, false) is none
   title = if is_title { sentences.split_first(following).0 } else { "" }
   marker = headings.mended(from_marker[..from_marker.size - following.size])
-  sentences.unwrapped("{marker}{title}").trim_chars(hashes_and_spaces)
+  unicode.trim_where(sentences.unwrapped("{marker}{title}"), c => c == '#' or sentences.is_blank(c))
 }
 
 // Returns where the first line break is that a blank line follows.

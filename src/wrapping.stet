@@ -1,10 +1,10 @@
 // What a sentence's key is, for the proofs, and why wrapping can't change one.
 
-// Unicode's white space, the three hyphens and the zero-width space.
+// Unicode's white space, the three hyphens and the two zero-width spaces.
 pub spec fn is_wrapping(code: Int) -> Bool {
   code is 0x09..=0x0d | 0x20 | 0x85 | 0xa0 | 0x1680 | 0x2000..=0x200a | 0x2028 | 0x2029 | 0x202f
       | 0x205f | 0x3000
-    or code is 0x2d | 0xad | 0x2010 | 0x200b
+    or code is 0x2d | 0xad | 0x2010 | 0x200b | 0xfeff
 }
 
 pub spec fn is_between_chars(text: [u8], start: Int, end: Int) -> Bool {
