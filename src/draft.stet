@@ -309,17 +309,31 @@ pub fn Draft.sentence(self, at: Size, edit window: Window) -> Text {
 
 fn has_word(text: Str) -> Bool { not sentences.split_at_word(text).1.is_empty() }
 
+// Whether the chapters run from the first sentence to `end`, with no gap, overlap or empty one.
+spec fn run_to(chapters: [Chapter], end: Int) -> Bool {
+  end == (chapters.last()?.stretch.end else 0) and every at, chapter in chapters {
+    chapter.stretch.start == (if at == 0 { 0 } else { chapters[at - 1].stretch.end })
+      and chapter.stretch.size() > 0
+  }
+}
+
 fn chapters_of(starts: [Heading], size: Size) -> List<Chapter> {
+  // If a draft has a heading, each of its sentences is in exactly one chapter.
+  claim starts.is_empty() or run_to(result, size)
+
   first = starts.first() else return []
-  var chapters: List<Chapter> = [
-    Chapter { heading: "Opening", stretch: Stretch { start: 0, end: first.start } },
-  ]
-  for at, heading in starts {
-    end = starts.get(at + 1)?.start else size
-    chapters.push(Chapter { heading: heading.text, stretch: Stretch { start: heading.start, end } })
+  var chapters = List<Chapter>()
+  if first.start > 0 {
+    chapters.push(Chapter { heading: "Opening", stretch: Stretch { start: 0, end: first.start } })
   }
 
-  chapters.retain(chapter => chapter.stretch.size() > 0)
+  for at, heading in starts {
+    invariant run_to(chapters, starts.get(at)?.start else size)
+
+    stretch = Stretch { start: heading.start, end: starts.get(at + 1)?.start else size }
+    if stretch.size() > 0 { chapters.push(Chapter { heading: heading.text, stretch }) }
+  }
+
   chapters
 }
 
