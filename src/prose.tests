@@ -38,6 +38,7 @@ fn heading_text(from_marker: Str, following: Str) -> Text {
 const words = """
   he ran home a it Ann The He I J É été Ж 他 3 12 VII one Twenty forty Mr Mrs Prof Capt vs e.g i.e
   DON'T N’T Chapter chapter CHAPTER Prologue epilogue Chaplin well-known Ca- pt re- P‐ rof Ch- apter E‐ pilogue Pro- logue Six- teen twentyone
+  Hundred hundred and AND ONE 3.5 ３
   """
 
 const marks = `. . . . ! ? … 。 ؟ ։ ． ， " ' “ ” ‘ ’ » « 》 ) ( * _ # ## , : ; - — ‐`
