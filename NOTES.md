@@ -2,13 +2,30 @@
 
 ## Open questions
 - **Is a blank line part of line wrapping?** Taken as no: it ends a paragraph, and so a sentence.
-  A draft with a blank line after every line is therefore split at every line.
+  A draft with a blank line after every line is therefore split at every line, and little of it
+  survives. `fold -s` also makes a blank line from a long run of spaces, as in a table. The
+  alternative is to end sentences only at stops, which would join a title to the sentence after it.
 - **Is cutting a word at any letter, with no hyphen, line wrapping?** Taken as no. Sentences still
   match across such a cut, but one that lands in an abbreviation, a number or a chapter marker, or
-  between a full stop and a straight quote, can move the end of a sentence.
+  between a full stop and a straight quote, can move the end of a sentence. Plain `fold` cuts that
+  way, and changed about 1 sentence in 400 of a real book. The alternative is to ignore spaces when
+  finding a sentence's end, which couldn't tell "3.5" from "3. 5".
 - **Is a hyphen between two letters part of the word?** Taken as yes, even with white space after it,
   since nothing says whether wrapping added it, and rule 3 comes first. The cost is that a sentence
   ends at "ex-Mrs." or "Jean-P.", and that "CHAPTER IV-THE STORM" begins no chapter.
+- **May a heading share a paragraph with the text around it?** Taken as yes, but a line break can't
+  show where it starts or ends. So it's missed after a line with no stop, `##` needs a blank line
+  before it, and "Chapter Twenty" takes "Two" from "Two Sisters" on the next line. The alternative is
+  to go by lines, which breaks rule 3.
+- **What else is a chapter's marker?** Taken as only the forms below. "IV" alone isn't one, the
+  number in "# 3. Home" or "# Chapter 3: home" is part of a sentence, and "Chapter 3 I liked." begins a
+  chapter. The alternative is an option that says how a draft marks its chapters.
+- **Should `--chapter` take a number exactly?** Taken as no: it's words like any others, so `twenty`
+  also gives "Chapter Twenty-One", even if there's no chapter 20. Each row shows its heading. The
+  alternative is to match a number only against a marker's whole number.
+- **Do two ways of typing the same thing match?** Taken as no, for straight and curly quotes and for
+  an accent as one character or two. A draft that was converted then looks rewritten. The alternative
+  is to make them alike in a sentence's key.
 - **Should the permutation be saved between runs?** Taken as no, since a novel is combed in
   milliseconds. One run answers any number of questions from it. It keeps only what stretches of the
   new draft need, so all the strands that enter from the old draft's side share the number 0.

@@ -72,12 +72,16 @@ the code, and most of their lemmas are in src/proofs/.
 - **The most rewritten stretch** has the length that was asked for, and is the first with the lowest
   count (`Alignment.most_rewritten`).
 - **Two sentences match exactly when they're the same apart from white space and hyphens**
-  (src/wrapping.stet, `keys.is_same_sentence`), and they then have the same fingerprint. That wrapping
-  moves no sentence's end is only tested.
-- **No text goes missing.** The pieces make up the whole draft, apart from a byte-order mark
+  (src/wrapping.stet, `keys.is_same_sentence`), and they then have the same fingerprint. A zero-width
+  space or a byte-order mark counts as white space there. That wrapping moves no sentence's end is
+  only tested.
+- **No letter or digit goes missing.** The pieces make up the whole draft, apart from a byte-order mark
   (`Piece.read`). Each letter and digit of a piece is in exactly one sentence or chapter marker
   (`Split.new`), and the draft keeps all those sentences in order. That a marker takes no words but
-  its own, and that no word is cut in two, are only tested.
+  its own, that no word is cut in two, and that punctuation and separate accents stay with their
+  sentence are only tested.
+- **Each sentence is in exactly one chapter,** if the draft has any (`chapters_of`). That a chapter
+  starts at its own marker is only tested.
 - **A passage or a length that the draft hasn't got gets no answer,** and none that it has got is
   refused as too long (`report.answer`).
 
@@ -88,14 +92,17 @@ The proofs stop here:
   compiler finds them safe.
 - They take it from the library that work on several cores gives a plain loop's result.
 - The count in a row of the table is proved to be that row's. Passing the right drafts and stretches
-  to the proved functions, in src/main.stet and src/report.stet, is only tested.
+  to the proved functions, in src/main.stet and src/report.stet, is only tested, and so are the
+  row's other columns.
 
 ## What's only tested
 - Splitting in vectors, a piece at a time, finds the sentences and chapters that a plain loop over
-  the paragraphs does.
+  the paragraphs does. The two share their rules.
+- The rules themselves: a draft that's drawn from known sentences gives them back, in many styles of
+  quoting, and every stop that Unicode lists ends one. A chapter's number changes none of its sentences.
 - Wrapping changes no sentence and no chapter. Generated prose is broken at spaces, beside dashes and
-  with a hyphen inside any word, and each abbreviation and kind of marker at every letter. A
-  hyphenated novel also goes through the built program.
+  Chinese characters, and with a hyphen inside any word, and each abbreviation and kind of marker at
+  every letter. A hyphenated novel also goes through the built program.
 - The built program's counts agree with another algorithm's, on manuscripts of 40,000 and 100,000
   sentences. Each proved stage is also still tested against a plain version.
 - No answer comes from a long file whose size changes while it's read in pieces.
