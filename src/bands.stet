@@ -95,6 +95,7 @@ simd fn comb_bands<T: Label, lanes>(
   spec band_size = columns.size
   var kinds = [[T.highest(); lanes]; group_size], carried = [[T.of(0); lanes]; group_size]
   for pass in 0..rows.size.ceil_div(group_size) + lanes - 1 {
+    // The first lane still has the last pass's group, and each later lane the group before.
     invariant every row in 0..group_size {
       has_rows(kinds[row], rows, (pass - 1) * group_size + row)
     }
@@ -119,7 +120,6 @@ simd fn comb_bands<T: Label, lanes>(
     }
 
     for _at, edit column in columns {
-      invariant every at in 0..band_size { has_kinds(columns[at].kinds, slots, band_size, at) }
       invariant every at in 0.._at {
         has_falling(columns[at].strands, slots, band_size, at, first + group_size)
       }
@@ -135,9 +135,6 @@ simd fn comb_bands<T: Label, lanes>(
       var falling = column.strands
       for row in 0..group_size {
         invariant has_falling(falling, slots, band_size, _at, first + row)
-        invariant every done in 0..row {
-          has_carried(carried[done], slots, band_size, _at + 1, first + done)
-        }
 
         invariant every later in row..group_size {
           has_carried(carried[later], slots, band_size, _at, first + later)

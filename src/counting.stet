@@ -62,7 +62,6 @@ pub fn Counter.new(take strands: List<T>) -> Counter<T> {
   var exits = List.filled((size + 1).round_up(64), T.highest()), corners = List<u32>()
   var seen = List.filled(side + 1, u32(0))
   corners.reserve_exact(side * side)
-  prove side == (size >> block_bits) + 1
   for block in 0..side {
     invariant seen.size == side + 1 and corners.size == block * side
     invariant has_exits(strands, exits, size, min(block * block_size, size))
@@ -79,7 +78,6 @@ pub fn Counter.new(take strands: List<T>) -> Counter<T> {
     }
 
     start = block * block_size
-    proof blocks_are_whole_words(block, block_bits)
     tally(
       strands,
       proof_only(size),

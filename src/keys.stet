@@ -149,7 +149,6 @@ fn wrapping_size(text: [u8], at: Size) -> Size {
   claim if is_utf8(text[at..]) { is_utf8(text[at + result..]) }
   claim (result > 0) == starts_with_wrapping(text[at..])
 
-  prove if text.decode_char(at) is some((c, _)) { Int(c) == utf8_point(text[at..], 0) }
   if text.decode_char(at) is some((c, size)) and sentences.comes_with_wrapping(c) {
     size
   } else {

@@ -86,10 +86,6 @@ simd fn mark(bytes: [u8], edit blocks: [Block], text: ProofOnly<List<u8>>, first
     block.events = masks.bitmask_x64(k => is_event(row[k], window[k + 1]))
     block.unusual = masks.bitmask_x64(k => is_unusual(row[k], window[k + 1], window[k + 2]))
     spec start = 64 * (first + number)
-    prove every k in 0..block_reach { window[k] == (text.get(start + k) else '-') }
-    prove every k in 0..64 { has_bit(block.kept, k) == is_kept_by(text, 0, start + k) } by {
-      ascii_wrapping_is_known(row[k])
-    }
 
     prove every k in 0..64 {
       has_bit(block.unusual, k) or wrapping_at(text, start + k) <= 1
@@ -135,14 +131,13 @@ simd fn settle(text: Str, edit blocks: [Block]) -> (Size, Size) {
   claim are_settled(blocks, text, 0)
 
   for number in 0..blocks.size {
+    // Every unusual character before this block has been decoded.
     invariant have_kept(blocks, text, 64 * number)
-    invariant every at in 0..blocks.size { blocks[at].unusual == (old blocks)[at].unusual }
 
     var rest = blocks[number].unusual
     spec var done = 64 * number
     while rest != 0 {
       invariant 64 * number <= done <= 64 * number + 64 and have_kept(blocks, text, done)
-      invariant every at in 0..blocks.size { blocks[at].unusual == (old blocks)[at].unusual }
       invariant every k in 0..64 {
         has_bit(rest, k) == (has_bit(blocks[number].unusual, k) and 64 * number + k >= done)
       }
@@ -162,19 +157,9 @@ simd fn settle(text: Str, edit blocks: [Block]) -> (Size, Size) {
     }
   }
 
-  prove every number in 0..blocks.size {
-    every k in 0..64 {
-      has_bit(blocks[number].kept, k) == is_kept(text, 64 * number + k)
-    }
-  } by {
-    prove has_kept(blocks, 64 * number + k) == is_kept(text, 64 * number + k)
-  }
-
-  spec settled = blocks
   var kept: Size = 0, events: Size = 0
   for _number, edit block in blocks {
     invariant kept == kept_before(text, 64 * _number)
-    invariant every at in 0..blocks.size { blocks[at].kept == settled[at].kept }
 
     proof mask_counts_kept(block.kept, text, 64 * _number, 64, 64)
     block.kept_before = kept
@@ -273,7 +258,6 @@ simd fn pack(
       spec (from, unpacked) = (start + 8 * group, packed)
       prove every k in 0..8 { source[k] == (text.get(from + k) else '-') }
       proof byte_of_mask(block.kept, group)
-      prove every k in 0..64 { has_bit(mask, k) == (k < 8 and is_kept(text, from + k)) }
       for k in 0..8 { packed[count + k] = source[order[k] & 15] }
       proof group_is_packed(unpacked, packed, source, mask, text, start, from)
       proof mask_counts_kept(mask, text, from, 8, 64)

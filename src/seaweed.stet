@@ -392,8 +392,6 @@ inline fn list_bits<T: Label>(word: u64, start: T, edit positions: [T]) {
 
   var rest = word
   for at in 0..64 by 4 {
-    invariant is_left(word, rest, at) and has_listed(positions, word, start.to_size(), rest)
-
     for k in 0..4 {
       invariant is_left(word, rest, at + k) and has_listed(positions, word, start.to_size(), rest)
 

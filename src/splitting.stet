@@ -51,6 +51,7 @@ pub fn Split.new(text: Str) -> Split {
   split.sentences.reserve_exact(scan.events.size + 1)
   var now = split.begin(text, 0, true)
   for events in scan.events.chunks(endings.batch_size) {
+    // Every letter before the current sentence has one owner, and no later one has any.
     invariant split.has_reached(text, now)
 
     endings.recognize(text, events, edit found)
@@ -147,8 +148,6 @@ fn Split.begin(edit self, text: Str, from: Size, starts_paragraph: Bool) -> Posi
 
   var start = from, is_first = starts_paragraph
   loop {
-    invariant @covers(text, start)
-
     word = start + sentences.split_at_word(text[start..]).0.size
     proof letters_are_where_they_were(text, start, word)
     if word == text.size { return Position { start: word, word } }

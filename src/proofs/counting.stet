@@ -39,11 +39,6 @@ proof fn corner_place(row: Int, at: Int, side: Int) {
   claim (row * side + at) / side == row and (row * side + at) % side == at
 }
 
-proof fn blocks_are_whole_words(block: Int, block_bits: Int) {
-  require 0 <= block, 6 <= block_bits <= 32
-  claim (block * (1 << block_bits)) % 64 == 0 and (1 << block_bits) % 64 == 0
-}
-
 proof fn none_below_zero<T: Label>(values: [T], end: Int, limit: Int) {
   about at_most(values, end, limit)
 

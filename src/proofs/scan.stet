@@ -66,10 +66,6 @@ spec fn has_packed(packed: [u8], text: [u8], start: Int, end: Int) -> Bool {
 
 spec fn is_packed(keys: [u8], text: [u8], end: Int) -> Bool { has_packed(keys, text, 0, end) }
 
-proof fn ascii_wrapping_is_known(c: u8) {
-  claim (is_in(spaces, c) or c == '-') == (c < 128 and is_wrapping(c))
-}
-
 proof fn other_wrapping_is_unusual(text: [u8], at: Int, second: u8, third: u8) {
   require second == (text.get(at + 1) else '-'), third == (text.get(at + 2) else '-')
   claim if wrapping_at(text, at) > 1 { is_unusual(text[at], second, third) }
