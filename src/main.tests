@@ -211,3 +211,46 @@ test "a long draft that isn't UTF-8 is named, before any question is refused" wi
       == refused(1, "there's no passage 9999-9999: the new draft has 500 sentences")
   })
 }
+
+test "a draft with straight quotes, three dots and hyphens for dashes survives" with scenarios {
+  before = """
+    Chapter 1
+
+    “I don’t know,” she said. “Wait…” He stopped—and turned. It was 1914–18.
+
+    Chapter 2
+
+    ‘Go home.’ „Geh.“ “Now.” The rain fell.
+    """
+  after = """
+    Chapter 1
+
+    "I don't know," she said. "Wait..." He stopped--
+    and turned. It was 1914-18.
+
+    Chapter 2
+
+    'Go home.' "Geh." 'Now.' The rain fell!
+    """
+  with_drafts(before, after, () => {
+    expect run_command("compare old new") == printed("""
+      The old draft has 8 sentences, and the new one has 8.
+
+      Stretch      Sentences  Length  Survived  Share
+      Whole draft        1-8       8         6    75%
+      Chapter 1          1-4       4         4   100%
+      Chapter 2          5-8       4         2    50%
+      """)
+  })
+}
+
+test "quotes, dots and dashes are shown as they were typed" with scenarios {
+  with_drafts("", "“Wait…” He stopped—and turned.\n\n\"Wait...\" He stopped--and turned.\n", () => {
+    expect run_command("sentences new") == printed("""
+      1  “Wait…”
+      2  He stopped—and turned.
+      3  "Wait..."
+      4  He stopped--and turned.
+      """)
+  })
+}
