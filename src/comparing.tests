@@ -46,3 +46,49 @@ test "the counts don't depend on which core finishes first" {
     expect_plain_answer(lines.join("\n\n"), (lines[10..] + lines[..10]).join("\n\n"), 200)
   })
 }
+
+// Each row has the ways to type one thing, and no two rows are the same thing.
+const spellings: List<List<Text>> = [
+  [`"`, "“", "”", "„"],
+  ["'", "‘", "’", "‚"],
+  ["...", "…"],
+  ["", "–", "—", "-", "--", " — ", "—\n"],
+  ["."],
+  ["«"],
+  ["\u{201f}"],
+  ["―"],
+  ["a"],
+  ["e"],
+  ["the door stood open"],
+]
+
+// Returns a sentence for each list of rows, with each thing typed in any of its ways.
+fn typed(lines: [List<Size>], edit rng: random.Rng) -> Text {
+  var text = ""
+  for rows in lines {
+    text.add("So ")
+    for row in rows { text.add(spellings[row][rng.below(spellings[row].size)]) }
+    text.add(" on\n\n")
+  }
+
+  text
+}
+
+test "sentences match just when they say the same, however they're typed" (seed: u32) {
+  var rng = random.new(seed)
+  before = List.filled_by(20, _ => {
+    List<Size>.filled_by(rng.below(40), _ => rng.below(spellings.size))
+  })
+
+  after = before.map(rows => {
+    rows.map(row => if rng.below(30) == 0 { Size(rng.below(spellings.size)) } else { row })
+  })
+
+  (old_text, new_text) = (typed(before, edit rng), typed(after, edit rng))
+  comparison = compare(Source.of(old_text), Draft.read(Source.of(new_text), 300), 300)
+  said = (before + after).map(rows => rows.map(row => spellings[row][0].replace(" ", "")).join(""))
+  for at in 0..after.size {
+    expect comparison.alignment.survivors(Stretch { start: at, end: at + 1 })
+      == Int(said[..before.size].has(said[before.size + at]))
+  }
+}
