@@ -87,10 +87,10 @@ pub inline fn is_same_sentence(left: Padded, right: Padded) -> Bool {
 
   proof alike_start_is_ignored(left.text(), right.text(), left.size)
   if left.size == right.size and alike_size(left.bytes, right.bytes) >= left.size { return true }
-  is_same_but_for_wrapping(left, right)
+  is_same_but_for_typing(left, right)
 }
 
-simd fn is_same_but_for_wrapping(left: Padded, right: Padded) -> Bool {
+simd fn is_same_but_for_typing(left: Padded, right: Padded) -> Bool {
   spec are_valid = is_utf8(left.text()) and is_utf8(right.text())
   spec is_same = key_of(left.text()) == key_of(right.text())
   claim if are_valid { result == is_same }
@@ -115,14 +115,22 @@ simd fn is_same_but_for_wrapping(left: Padded, right: Padded) -> Bool {
     }
 
     proof alike_start_is_ignored(left_rest, right_rest, alike)
-    proof if are_valid and alike == 0 { unlike_starts_differ(left_rest, right_rest, most) }
     (i, j) = (i + alike, j + alike)
     if i == left.size and j == right.size { return true }
 
-    (left_skip, right_skip) = (wrapping_size(left_text, i), wrapping_size(right_text, j))
-    if alike + left_skip + right_skip == 0 { return false }
+    (left_skip, right_skip) = same_mark_sizes(left_text[i..], right_text[j..])
+      else (ignored_size(left_text, i), ignored_size(right_text, j))
+    if alike + left_skip + right_skip == 0 { return have_same_key(left_text[i..], right_text[j..]) }
     (i, j) = (i + left_skip, j + right_skip)
   }
+}
+
+// It's slow, but it seldom comes to this, since the fingerprints agree. A text isn't UTF-8 only if
+// its file has changed.
+fn have_same_key(left: [u8], right: [u8]) -> Bool {
+  claim if is_utf8(left) and is_utf8(right) { result == (key_of(left) == key_of(right)) }
+
+  sentences.key(left.utf8() else return false) == sentences.key(right.utf8() else return false)
 }
 
 // Returns how many of the first `stride` bytes agree, taking a line feed for a space.
@@ -143,15 +151,37 @@ inline fn unwrapped(c: u8) -> u8 {
 fn is_inside_char(c: u8) -> Bool { c & 0xc0 == 0x80 }
 
 // Returns the size of the character here if keys leave it out, and otherwise 0.
-fn wrapping_size(text: [u8], at: Size) -> Size {
+fn ignored_size(text: [u8], at: Size) -> Size {
   proved require at <= text.size
   claim at + result <= text.size and key_of(text[at + result..]) == key_of(text[at..])
   claim if is_utf8(text[at..]) { is_utf8(text[at + result..]) }
-  claim (result > 0) == starts_with_wrapping(text[at..])
 
-  if text.decode_char(at) is some((c, size)) and sentences.comes_with_wrapping(c) {
-    size
-  } else {
-    0
+  if text.decode_char(at) is some((c, size)) and sentences.is_ignored(c) { size } else { 0 }
+}
+
+// If the texts begin with the same quote, or both with three dots, returns its size in each.
+inline fn same_mark_sizes(left: [u8], right: [u8]) -> (Size, Size)? {
+  claim if is_utf8(left) and is_utf8(right) and result is some((i, j)) {
+    i <= left.size
+      and j <= right.size
+      and is_utf8(left[i..])
+      and is_utf8(right[j..])
+      and (key_of(left) == key_of(right)) == (key_of(left[i..]) == key_of(right[j..]))
   }
+
+  (left_mark, left_size) = try first_mark(left)
+  (right_mark, right_size) = try first_mark(right)
+  if left_mark == right_mark { (left_size, right_size) } else { none }
+}
+
+inline fn first_mark(text: [u8]) -> (Char, Size)? {
+  claim if is_utf8(text) and result is some((mark, size)) {
+    size <= text.size
+      and is_utf8(text[size..])
+      and key_of(text) == wrapping.key_of_char(Int(mark), utf8_of(Int(mark))) + key_of(text[size..])
+  }
+
+  if text.starts_with("...") or text.starts_with("…") { return ('…', 3) }
+  (c, size) = try text.decode_char(0)
+  (try sentences.straight_quote(c), size)
 }

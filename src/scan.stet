@@ -1,6 +1,7 @@
 // Reads a text in vectors, to find where a sentence may end and to make the keys.
 part proofs/scan
 
+import arrays
 import masks
 import ./keys { Padded, stride }
 import ./sentences
@@ -18,35 +19,45 @@ data Block {
 }
 
 pub type Scan {
-  // Every stop, and every line break that a blank line may follow.
+  // Every stop, and every line break that a blank line may follow. Each byte of `…` is one.
   pub readonly events: List<Size>,
 
-  // The text without what `sentences.key` leaves out, and then padding.
+  // The whole text's key, and then padding.
   keys: List<u8>,
   blocks: List<Block>,
   pub readonly text: ProofOnly<List<u8>>,
+  straight: ProofOnly<List<u8>>,
 }
-  claim is_utf8(@text) and @blocks.size == @text.size / 64 + 1 and are_settled(@blocks, @text, 0)
-  claim is_packed(@keys, @text, @text.size)
+  claim is_utf8(@text) and is_straightened(@straight, @text)
+  claim @blocks.size == @straight.size / 64 + 1 and are_settled(@blocks, @straight, 0)
+  claim is_packed(@keys, @straight, @straight.size)
 
-pub fn Scan.new(text: Str) -> Scan {
-  claim result.text == text.bytes
+pub fn Scan.new(written: Str) -> Scan {
+  claim result.text == written.bytes
+
+  text = straightened(written)
 
   // The last block or two are read from a copy, which is padded with what no key has.
   whole = max(text.size - 8, 0) / 64
   var tail = [u8('-'); 64 + block_reach]
-  tail[..text.size - 64 * whole].copy_from(text.bytes[64 * whole..])
+  tail[..text.size - 64 * whole].copy_from(text[64 * whole..])
 
   var blocks = List.filled(text.size / 64 + 1, Block {})
-  mark(text, edit blocks[..whole], proof_only(text.bytes), proof_only(0))
-  mark(tail, edit blocks[whole..], proof_only(text.bytes), proof_only(whole))
+  mark(text, edit blocks[..whole], proof_only(text), proof_only(0))
+  mark(tail, edit blocks[whole..], proof_only(text), proof_only(whole))
 
   (kept, event_count) = settle(text, edit blocks)
 
   var keys = List.filled(kept + stride, u8(0))
-  pack(text, blocks[..whole], edit keys, proof_only(text.bytes), proof_only(0))
-  pack(tail, blocks[whole..], edit keys, proof_only(text.bytes), proof_only(whole))
-  Scan { events: list_events(blocks, event_count), keys, blocks, text: proof_only(text.bytes) }
+  pack(text, blocks[..whole], edit keys, proof_only(text), proof_only(0))
+  pack(tail, blocks[whole..], edit keys, proof_only(text), proof_only(whole))
+  Scan {
+    events: list_events(blocks, event_count),
+    keys,
+    blocks,
+    text: proof_only(written.bytes),
+    straight: proof_only(text),
+  }
 }
 
 // Returns the key of the text at start..end.
@@ -54,7 +65,9 @@ pub inline fn Scan.key(self, start: Size, end: Size) -> Padded {
   claim if is_between_chars(@text, start, end) { result.text() == key_of(@text[start..end]) }
 
   proof if is_between_chars(@text, start, end) {
-    packed_bytes_are_the_key(@keys, @text, start, end)
+    straightening_keeps_the_key(@straight, @text, start, end)
+    straightening_keeps_the_key(@straight, @text, 0, @text.size)
+    packed_bytes_are_the_key(@keys, @straight, @text, start, end)
   }
 
   from = @key_offset(start)
@@ -63,11 +76,55 @@ pub inline fn Scan.key(self, start: Size, end: Size) -> Padded {
 
 // Returns where a place in the text is among the keys.
 inline fn Scan.key_offset(self, at: Size) -> Size {
-  claim result == kept_before(@text, at)
+  claim result == kept_before(@straight, at)
 
   block = @blocks[at / 64]
-  proof mask_counts_kept(block.kept & ((u64(1) << (at % 64)) - 1), @text, at - at % 64, at % 64, 64)
+  proof mask_counts_kept(
+    block.kept & ((u64(1) << (at % 64)) - 1),
+    @straight,
+    at - at % 64,
+    at % 64,
+    64,
+  )
   block.kept_before + (block.kept & ((u64(1) << (at % 64)) - 1)).count_ones()
+}
+
+// Returns the text with ASCII for its curly quotes, ellipses and dashes. Each has three bytes, and
+// is filled out with hyphens, so that nothing moves and a key only has to leave bytes out.
+simd fn straightened(text: [u8]) -> List<u8> {
+  claim is_straightened(result, text)
+
+  padded = concat(["--", text, "--"])
+  var straight = List.filled(text.size, u8(0))
+  for at, edit byte in straight {
+    byte = straight_byte(padded[at], padded[at + 1], padded[at + 2], padded[at + 3], padded[at + 4])
+  }
+
+  straight
+}
+
+// Takes a byte, with the two on each side of it.
+inline fn straight_byte(earlier: u8, previous: u8, c: u8, next: u8, later: u8) -> u8 {
+  from_third = if is_typeset(earlier, previous, c) { straight_rest(c) } else { c }
+  from_second = if is_typeset(previous, c, next) { straight_rest(next) } else { from_third }
+  if is_typeset(c, next, later) { straight_firsts[later & 15] } else { from_second }
+}
+
+// Each is E2 80 and then one of these.
+const typeset_ends = byte_set("“”„‘’‚…–—".char_list().map(c => "{c}"[2]))
+
+// The first byte of each one's ASCII, in the same places.
+const straight_firsts = arrays.map(typeset_ends, end => {
+  c = Char.of(0x2000 + u32(end & 0x3f)) else panic("it's a character")
+  u8(Int(sentences.straight_quote(c) else if c == '…' { '.' } else { '-' }))
+})
+
+inline fn straight_rest(end: u8) -> u8 {
+  if end == "…"[2] { '.' } else { '-' }
+}
+
+inline fn is_typeset(first: u8, second: u8, third: u8) -> Bool {
+  (first == 0xe2) & (second == 0x80) & is_in(typeset_ends, third)
 }
 
 // Sets the masks as if every character beyond ASCII were an ordinary letter.
@@ -84,13 +141,13 @@ simd fn mark(bytes: [u8], edit blocks: [Block], text: ProofOnly<List<u8>>, first
 
     block.kept = masks.bitmask_x64(k => (not is_in(spaces, row[k])) & (row[k] != '-'))
     block.events = masks.bitmask_x64(k => is_event(row[k], window[k + 1]))
-    block.unusual = masks.bitmask_x64(k => is_unusual(row[k], window[k + 1], window[k + 2]))
+    block.unusual = masks.bitmask_x64(k => is_unusual(row[k]))
     spec start = 64 * (first + number)
 
     prove every k in 0..64 {
       has_bit(block.unusual, k) or wrapping_at(text, start + k) <= 1
     } by {
-      other_wrapping_is_unusual(text, start + k, window[k + 1], window[k + 2])
+      other_wrapping_is_unusual(text, start + k)
     }
   }
 }
@@ -109,24 +166,20 @@ inline fn is_in(set: ByteSet, c: u8) -> Bool { set[c & 15] == c }
 const spaces = byte_set(" \t\n\u{b}\u{c}\r")
 const stops = byte_set(".!?")
 const unusual_first_bytes = byte_set([0xc2, 0xd6, 0xd8, 0xdb, 0xdc, 0xe0, 0xe1, 0xe3, 0xea, 0xef])
-const more_unusual_first_bytes = byte_set([0xdf, 0xf0])
+const more_unusual_first_bytes = byte_set([0xdf, 0xe2, 0xf0])
 
 inline fn is_event(c: u8, next: u8) -> Bool {
   ends_line = (c == '\n') | ((c == '\r') & (next != '\n'))
   is_in(stops, c) | (ends_line & (next <= ' '))
 }
 
-// Whether a character that begins with these bytes may be a stop, or be left out of a key. Of those
-// that begin with E2, the long dashes and curly quotes are known to be neither.
-inline fn is_unusual(first: u8, second: u8, third: u8) -> Bool {
-  is_dash_or_quote = (second == 0x80) & (third -% 0x93 <= 0x9e - 0x93)
-  is_in(unusual_first_bytes, first)
-    | is_in(more_unusual_first_bytes, first)
-    | ((first == 0xe2) & (not is_dash_or_quote))
+// Whether a character that begins with this byte may be a stop, or be left out of a key.
+inline fn is_unusual(first: u8) -> Bool {
+  is_in(unusual_first_bytes, first) | is_in(more_unusual_first_bytes, first)
 }
 
 // Corrects the masks for the unusual characters, and counts the kept bytes and the events.
-simd fn settle(text: Str, edit blocks: [Block]) -> (Size, Size) {
+simd fn settle(text: [u8], edit blocks: [Block]) -> (Size, Size) {
   proved require every number in 0..blocks.size { is_marked(blocks[number], text, number) }
   claim are_settled(blocks, text, 0)
 
@@ -170,12 +223,12 @@ simd fn settle(text: Str, edit blocks: [Block]) -> (Size, Size) {
   (kept, events)
 }
 
-fn mark_char(text: Str, at: Size, edit blocks: [Block]) {
+fn mark_char(text: [u8], at: Size, edit blocks: [Block]) {
   proved require have_kept(blocks, text, at)
   claim have_kept(blocks, text, at + 1)
   claim every number in 0..blocks.size { blocks[number].unusual == (old blocks)[number].unusual }
 
-  (c, size) = text.decode_char(at) else panic("a Str is valid UTF-8")
+  (c, size) = text.decode_char(at) else panic("the text is valid UTF-8")
   prove wrapping_at(text, at) == if is_wrapping(Int(c)) { size } else { 0 }
   if sentences.is_stop(c) { blocks[at / 64].events |= bit(at) }
   if c.is_space() and at > 0 and sentences.line_breaks.has(text[at - 1]) {

@@ -8,8 +8,9 @@ fn expect_plain_answer(text: Str) {
     next = text.decode_char(at + c.utf8_size())?.0 else 'x'
     ends_line = c == '\n' or (c == '\r' and next != '\n')
     if sentences.is_stop(c) or (ends_line and (next.is_space() or next < ' ')) { events.push(at) }
+    if c == '…' { events.extend([at + 1, at + 2]) }
     expect scan.key_offset(at) == kept
-    if not sentences.comes_with_wrapping(c) { kept += c.utf8_size() }
+    kept += sentences.key("{c}").size
     at += c.utf8_size()
   }
 
@@ -21,7 +22,7 @@ test "any text gives the plain keys and events" (text: Text, indent: u8) {
 }
 
 test "each kind of character, at every place in a block" {
-  sample = "a.\r\n\r\n\u{3000}“é”…\r\r\u{a0}b-\u{2010}c\n\t。\u{200b}😀!"
+  sample = "a.\r\n\r\n\u{3000}“é”…\r\r\u{a0}b-\u{2010}c\n\t。\u{200b}😀‚—!"
   for indent in 0..=130 { expect_plain_answer("x".repeat(indent) + sample) }
 }
 
@@ -30,11 +31,10 @@ test "a text that's all stops" { expect_plain_answer("?".repeat(1000)) }
 test "every character that matters is looked at" {
   for code in 0x80..=0x1_ffff {
     c = Char.of(u32(code)) else continue
-    if sentences.is_stop(c) or sentences.comes_with_wrapping(c) {
-      bytes = "{c}"
-      for third in 0..256 {
-        expect is_unusual(bytes[0], bytes[1], bytes.get(2) else u8(third))
-      }
-    }
+    if sentences.is_stop(c) or sentences.comes_with_wrapping(c) { expect is_unusual("{c}"[0]) }
   }
+}
+
+test "every character that's near the quotes gets its own key" {
+  for code in 0x1f00..0x2100 { expect_plain_answer("{Char.of(u32(code)) else continue}") }
 }

@@ -60,6 +60,13 @@ fn is_mark_in(ranges: [Int], c: Char) -> Bool {
 pub fn is_hyphen(c: Char) -> Bool { c is '-' | '\u{2010}' | '\u{ad}' }
 pub fn is_dash(c: Char) -> Bool { c is '–' | '—' }
 
+// If this is a quote that could have been typed straight, returns the straight one.
+pub table straight_quote(c: Char) -> Char? {
+  '"' or '“' or '”' or '„'  => '"'
+  '\'' or '‘' or '’' or '‚' => '\''
+  else                      => none
+}
+
 // Whether a line may end here in any script.
 pub fn is_space_or_dash(c: Char) -> Bool { c.is_space() or is_hyphen(c) or is_dash(c) }
 
@@ -73,6 +80,8 @@ pub fn comes_with_wrapping(c: Char) -> Bool {
 
   is_blank(c) or is_hyphen(c)
 }
+
+pub fn is_ignored(c: Char) -> Bool { comes_with_wrapping(c) or is_dash(c) }
 
 // Splits the text at its blank lines. splitting.stet is tested against this.
 pub fn paragraphs(text: Str) -> List<Str> {
@@ -287,8 +296,9 @@ fn closes(c: Char, touches_ending: Bool, leads_to_word: Bool, has_spaces: Bool) 
 }
 
 // Two sentences match when their keys are equal. Spaces and hyphens are left out altogether, as
-// nothing in a wrapped text says whether "re-" and "cover" were "recover" or "re-cover". The
-// command makes and compares keys in scan.stet and keys.stet.
+// nothing in a wrapped text says whether "re-" and "cover" were "recover" or "re-cover". So are
+// dashes, which may be typed as hyphens. The command makes and compares keys in scan.stet and
+// keys.stet.
 pub fn key(sentence: Str) -> Text {
   claim result.bytes == key_of(sentence)
 
@@ -297,7 +307,11 @@ pub fn key(sentence: Str) -> Text {
   for c in sentence.chars {
     invariant kept.bytes + key_of(_rest) == key_of(sentence)
 
-    if not comes_with_wrapping(c) { kept.push_char(c) }
+    if c == '…' {
+      kept.add("...")
+    } else if not is_ignored(c) {
+      kept.push_char(straight_quote(c) else c)
+    }
   }
 
   kept

@@ -1,4 +1,4 @@
-// What a sentence's key is, for the proofs, and why wrapping can't change one.
+// What a sentence's key is, for the proofs, and why wrapping and retyping can't change one.
 
 // Unicode's white space, the three hyphens and the two zero-width spaces.
 pub spec fn is_wrapping(code: Int) -> Bool {
@@ -13,17 +13,20 @@ pub spec fn is_between_chars(text: [u8], start: Int, end: Int) -> Bool {
     and not is_continuation_byte(text, end)
 }
 
-// The text without the characters that come with wrapping.
+// What a key has for this character.
+pub spec fn key_of_char(code: Int, written: [u8]) -> [u8] {
+  if is_wrapping(code) or code == Int('–') or code == Int('—') { return [] }
+  if code == Int('“') or code == Int('”') or code == Int('„') { return ['"'] }
+  if code == Int('‘') or code == Int('’') or code == Int('‚') { return ['\''] }
+  if code == Int('…') { ['.', '.', '.'] } else { written }
+}
+
 pub spec fn key_of(text: [u8]) -> [u8] {
   decreases text.size
 
   if text.size == 0 or not utf8_whole(text, 0) { return [] }
   width = utf8_width(text[0])
-  if is_wrapping(utf8_point(text, 0)) {
-    key_of(text[width..])
-  } else {
-    text[..width] + key_of(text[width..])
-  }
+  key_of_char(utf8_point(text, 0), text[..width]) + key_of(text[width..])
 }
 
 pub spec fn keys_of(sentences: [List<u8>]) -> List<List<u8>> {
@@ -37,6 +40,26 @@ pub proof fn wrapping_changes_no_key(before: [u8], added: [u8], after: [u8]) {
 
   keys_join(before, after)
   wrapping_has_no_key(added)
+}
+
+// These are the ways to type one mark.
+spec fn is_retyping(typeset: [u8], plain: [u8]) -> Bool {
+  (plain == `"`.bytes and (typeset == "“".bytes or typeset == "”".bytes or typeset == "„".bytes))
+    or (plain == "'".bytes
+      and (typeset == "‘".bytes or typeset == "’".bytes or typeset == "‚".bytes))
+    or (plain == "...".bytes and typeset == "…".bytes)
+    or (plain == "--".bytes and (typeset == "–".bytes or typeset == "—".bytes))
+}
+
+// Typing any one of them the other way leaves the key as it was.
+pub proof fn retyping_changes_no_key(before: [u8], typeset: [u8], plain: [u8], after: [u8]) {
+  require is_utf8(before), is_retyping(typeset, plain)
+  claim key_of(before + typeset + after) == key_of(before + plain + after)
+
+  keys_join(before, typeset + after)
+  keys_join(before, plain + after)
+  keys_join(typeset, after)
+  keys_join(plain, after)
 }
 
 pub proof fn keys_join(first: [u8], second: [u8]) {

@@ -1,6 +1,71 @@
 // Which bytes are kept, and why packing them makes the keys. Nothing is proved of the events.
 part of scan
 
+spec fn byte_or_hyphen(text: [u8], at: Int) -> u8 { text.get(at) else '-' }
+
+spec fn is_straightened(straight: [u8], text: [u8]) -> Bool {
+  straight.size == text.size and every at in 0..text.size {
+    straight[at] == straight_byte(
+      byte_or_hyphen(text, at - 2),
+      byte_or_hyphen(text, at - 1),
+      text[at],
+      byte_or_hyphen(text, at + 1),
+      byte_or_hyphen(text, at + 2),
+    )
+  }
+}
+
+proof fn straightening_keeps_the_key(straight: [u8], text: [u8], start: Int, end: Int) {
+  require is_utf8(text), is_straightened(straight, text), is_between_chars(text, start, end)
+  claim is_utf8(straight[start..end]) and key_of(straight[start..end]) == key_of(text[start..end])
+  decreases end - start
+
+  if start < end {
+    utf8_part(text, start, end)
+    utf8_rest(text[start..end])
+    next = start + utf8_width(text[start])
+    straightening_keeps_the_key(straight, text, next, end)
+    char_is_straightened(straight, text, start)
+    prove straight[start..end] == straight[start..next] + straight[next..end]
+    utf8_join(straight[start..next], straight[next..end])
+    wrapping.keys_join(straight[start..next], straight[next..end])
+  }
+}
+
+proof fn char_is_straightened(straight: [u8], text: [u8], at: Int) {
+  require is_straightened(straight, text), 0 <= at < text.size, utf8_whole(text, at)
+
+  spec end = at + utf8_width(text[at])
+  claim is_utf8(straight[at..end])
+  claim key_of(straight[at..end]) == wrapping.key_of_char(utf8_point(text, at), text[at..end])
+
+  typeset_bytes(text[at], byte_or_hyphen(text, at + 1), byte_or_hyphen(text, at + 2))
+  if is_typeset(text[at], byte_or_hyphen(text, at + 1), byte_or_hyphen(text, at + 2)) {
+    rest = straight_rest(text[at + 2])
+    prove straight[at..end] == [straight_firsts[text[at + 2] & 15], rest, rest]
+  } else {
+    prove straight[at..end] == text[at..end]
+  }
+}
+
+proof fn typeset_bytes(first: u8, second: u8, third: u8) {
+  claim is_typeset(first, second, third)
+    == (first == 0xe2
+      and second == 0x80
+      and third is 0x93 | 0x94 | 0x98..=0x9a | 0x9c..=0x9e | 0xa6)
+}
+
+// A key either has this character as it is, or leaves it out.
+proof fn straight_char_is_plain(straight: [u8], text: [u8], at: Int) {
+  require is_straightened(straight, text), 0 <= at < straight.size, utf8_whole(straight, at)
+
+  spec written = straight[at..at + utf8_width(straight[at])]
+  claim wrapping.key_of_char(utf8_point(straight, at), written)
+    == if wrapping_at(straight, at) == 0 { written } else { [] }
+
+  typeset_bytes(straight[at], byte_or_hyphen(straight, at + 1), byte_or_hyphen(straight, at + 2))
+}
+
 // The size of the character that starts here if keys leave it out, and otherwise 0.
 spec fn wrapping_at(text: [u8], at: Int) -> Int {
   claim 0 <= result <= 3
@@ -66,9 +131,8 @@ spec fn has_packed(packed: [u8], text: [u8], start: Int, end: Int) -> Bool {
 
 spec fn is_packed(keys: [u8], text: [u8], end: Int) -> Bool { has_packed(keys, text, 0, end) }
 
-proof fn other_wrapping_is_unusual(text: [u8], at: Int, second: u8, third: u8) {
-  require second == (text.get(at + 1) else '-'), third == (text.get(at + 2) else '-')
-  claim if wrapping_at(text, at) > 1 { is_unusual(text[at], second, third) }
+proof fn other_wrapping_is_unusual(text: [u8], at: Int) {
+  claim if wrapping_at(text, at) > 1 { is_unusual(text[at]) }
 }
 
 proof fn mask_counts_kept(mask: u64, text: [u8], start: Int, size: Int, bits: Int) {
@@ -151,7 +215,8 @@ proof fn block_is_packed(before: [u8], after: [u8], text: [u8], start: Int) {
   claim is_packed(after, text, start + 64)
 }
 
-proof fn packed_bytes_are_the_key(keys: [u8], text: [u8], start: Int, end: Int) {
+proof fn packed_bytes_are_the_key(keys: [u8], text: [u8], written: [u8], start: Int, end: Int) {
+  require is_straightened(text, written)
   require is_utf8(text), is_packed(keys, text, text.size), is_between_chars(text, start, end)
 
   spec key = key_of(text[start..end])
@@ -163,7 +228,8 @@ proof fn packed_bytes_are_the_key(keys: [u8], text: [u8], start: Int, end: Int) 
   if start < end {
     utf8_rest(text[start..end])
     width = utf8_width(text[start])
-    packed_bytes_are_the_key(keys, text, start + width, end)
+    packed_bytes_are_the_key(keys, text, written, start + width, end)
+    straight_char_is_plain(text, written, start)
     prove every at in start..start + width { is_kept(text, at) == (wrapping_at(text, start) == 0) }
     prove every at in start..start + width + 1 {
       kept_before(text, at)
