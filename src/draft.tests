@@ -476,3 +476,19 @@ test "a piece with more sentences than one part holds" {
   text = List.filled_by(max_part_size + 10, number => "N{number}!").join(" ")
   expect_plain_answer(text, pieces.usual_size)
 }
+
+test "quotes, dots and dashes end a sentence in the same place however they're typed" {
+  for (typeset, plain) in [
+    ("Chapter 1… Home", "Chapter 1... Home"),
+    ("#—Home", "#--Home"),
+    ("Er ging. »… Geh.«", "Er ging. »... Geh.«"),
+    ("„Geh.“… Er ging.", `"Geh."... Er ging.`),
+    ("Han gick. ”—Kom.”", `Han gick. "--Kom."`),
+    ("He went. …“And so?”", `He went. ..."And so?"`),
+    ("„שלום.“ הוא הלך.", `"שלום." הוא הלך.`),
+    ("DON‘T. He went.", "DON'T. He went."),
+  ] {
+    expect draft_of(plain).plain_keys() == draft_of(typeset).plain_keys()
+    expect draft_of(plain).chapters.size == draft_of(typeset).chapters.size
+  }
+}
