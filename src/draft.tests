@@ -492,3 +492,63 @@ test "quotes, dots and dashes end a sentence in the same place however they're t
     expect draft_of(plain).chapters.size == draft_of(typeset).chapters.size
   }
 }
+
+fn expect_same_reading(text: Str, retyped: Str, piece_size: Size) {
+  (original, draft) = (draft_of(text), Draft.read(Source.of(retyped), piece_size))
+  expect draft.plain_keys() == original.plain_keys()
+  expect draft.chapters.map(it => it.stretch) == original.chapters.map(it => it.stretch)
+}
+
+// Returns the words and marks that the rules look at, run together with dots and dashes.
+fn any_jumble(edit rng: random.Rng) -> Text {
+  parts = vocabulary + markers + ["\n\n#", "\n\nChapter Twenty", "One", "»", "«", "”", "“", "-"]
+  between = ["", " ", "…", "… ", ".", ". ", "—", "–"]
+  List.filled_by(150, _ => parts[rng.below(parts.size)] + between[rng.below(between.size)]).join("")
+}
+
+test "retyping dots and dashes changes no sentence" (seed: u32, extra: u8) {
+  var rng = random.new(seed)
+  for text in [prose.any_prose(rng.below(1000), edit rng), any_jumble(edit rng)] {
+    retyped = prose.with_dots_and_dashes_retyped(text, edit rng)
+    expect_same_reading(text, retyped, 20 + Int(extra))
+    expect_same_reading(text, wrapped_again(retyped, edit rng), 20 + Int(extra))
+  }
+}
+
+const quotable: List<Text> = [
+  "Go", "go", "DON'T", "'Tis", "the boys'", "Mr", "J", "3", "Chapter 1", "שלום", "वह", "Иди",
+]
+
+// Returns words with stops, dashes, brackets and quotes around them, and no space inside a quote.
+fn any_quotation(edit rng: random.Rng) -> Text {
+  var text = "{quotable[rng.below(quotable.size)]}{[".", ".", "?", ""][rng.below(4)]}"
+  for _ in 0..rng.below(5) {
+    text = [
+      "\"{text}\"",
+      "\"{text}\"",
+      "'{text}'",
+      "({text})",
+      "»{text}«",
+      "*{text}*",
+      "…{text}",
+      "… {text}",
+      ". . . {text}",
+      "—{text}",
+      "— {text}",
+      "{text}…",
+      "{text}—",
+      "{text}.",
+      "😀{text}",
+    ][rng.below(15)]
+  }
+
+  text
+}
+
+test "retyping quotes that touch what they enclose changes no sentence" (seed: u32, extra: u8) {
+  var rng = random.new(seed)
+  text = List.filled_by(40, _ => any_quotation(edit rng)).join(" ")
+  retyped = prose.with_quotes_retyped(prose.with_dots_and_dashes_retyped(text, edit rng), edit rng)
+  expect_same_reading(text, retyped, 20 + Int(extra))
+  expect_same_reading(text, wrapped(retyped, edit rng), 20 + Int(extra))
+}

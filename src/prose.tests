@@ -89,3 +89,33 @@ pub const twins: List<Text> = [
   "The door of room 173158 stood open all night!",
   "The door of room 174562 stood open all night!",
 ]
+
+// Types each ellipsis in either way, and perhaps each dash as two hyphens.
+pub fn with_dots_and_dashes_retyped(text: Str, edit rng: random.Rng) -> Text {
+  var retyped = ""
+  for c in text.replace("...", "…").chars {
+    ways: List<Text> = match c {
+      '…' => ["…", "..."]
+      '–' | '—' => ["–", "—", "--"]
+      else => ["{c}"]
+    }
+
+    retyped.add(ways[rng.below(ways.size)])
+  }
+
+  retyped
+}
+
+// Types each straight quote in any of its ways, whichever end of a quotation it's at.
+pub fn with_quotes_retyped(text: Str, edit rng: random.Rng) -> Text {
+  var retyped = ""
+  for c in text.chars {
+    retyped.push_char(match c {
+      '"' => ['"', '“', '”', '„'][rng.below(4)]
+      '\'' => ['\'', '‘', '’', '‚'][rng.below(4)]
+      else => c
+    })
+  }
+
+  retyped
+}
