@@ -163,7 +163,8 @@ fn wrapped(paragraph: Str, edit rng: random.Rng) -> Text {
     is_in_word = unicode.is_letter(previous) and unicode.is_letter(c)
     if is_in_word and rng.below(4) == 0 { text.add("-{line_break}") }
     previous = c
-    if rng.below(2) == 0 or text.is_empty() or text.last_bytes(2).contains("\n") {
+    is_line_blank = unicode.split_suffix_where(text, it => it.is_space()).1.has('\n')
+    if rng.below(2) == 0 or text.is_empty() or is_line_blank {
       text.push_char(c)
       continue
     }
@@ -521,7 +522,8 @@ const quotable: List<Text> = [
 
 // Returns words with stops, dashes, brackets and quotes around them, and no space inside a quote.
 fn any_quotation(edit rng: random.Rng) -> Text {
-  var text = "{quotable[rng.below(quotable.size)]}{[".", ".", "?", ""][rng.below(4)]}"
+  (inner_stop, outer_stop) = [(".", ""), (".", ""), ("?", ""), ("", "!")][rng.below(4)]
+  var text = "{quotable[rng.below(quotable.size)]}{inner_stop}"
   for _ in 0..rng.below(5) {
     text = [
       "\"{text}\"",
@@ -542,7 +544,7 @@ fn any_quotation(edit rng: random.Rng) -> Text {
     ][rng.below(15)]
   }
 
-  text
+  "{text}{outer_stop}"
 }
 
 test "retyping quotes that touch what they enclose changes no sentence" (seed: u32, extra: u8) {

@@ -46,11 +46,17 @@ fn after_hashes(text: Str) -> Str? {
   (following, _) = try rest.decode_char(0)
 
   // A line may be wrapped before a dash, which puts a space there.
-  if not hashes.is_empty() and (following.is_space() or sentences.is_dash(following)) {
+  if not hashes.is_empty() and (following.is_space() or starts_with_dash(rest)) {
     rest
   } else {
     none
   }
+}
+
+// Two hyphens are a dash, even if a line ends between them.
+fn starts_with_dash(text: Str) -> Bool {
+  marks = unicode.split_prefix_where(text, sentences.is_space_or_dash).0
+  marks.chars.any(sentences.is_dash) or marks.char_list().count(sentences.is_hyphen) >= 2
 }
 
 fn after_name(text: Str) -> Str? {
@@ -114,7 +120,7 @@ fn after_separator(text: Str) -> Str? {
     return none
   }
 
-  ending = skip(text, c => is_emphasis(c) or c is '.' | ':')
+  ending = skip(text, c => is_emphasis(c) or c is '.' | '…' | ':')
   skip(ending, sentences.is_space_or_dash)
 }
 

@@ -197,9 +197,26 @@ fn is_decimal_point(preceding: Str, gap: Str, following: Str) -> Bool {
 // Whether the spaces in this gap are the writer's. In Chinese, wrapping may have added any of them.
 fn is_spaced(preceding: Str, gap: Str, following: Str) -> Bool {
   to_last_word = unicode.split_suffix_where(preceding, c => not is_in_word(c)).0
-  gap.chars.all(c => unicode.char_width(c) < 2)
-    and unicode.split_suffix_where(to_last_word, is_caseless).1.is_empty()
-    and not (following.decode_char(0) is some((first, _)) and is_caseless(first))
+  gap.chars.all(c => unicode.char_width(c) < 2 or unicode.category(c) is :other_symbol)
+    and not (last_char(to_last_word) is some(last) and needs_no_space(last))
+    and not (following.decode_char(0) is some((first, _)) and needs_no_space(first))
+}
+
+// Whether a line may end beside this letter. Hebrew, Arabic and Hindi have no capitals either, but
+// their lines end at spaces.
+fn needs_no_space(c: Char) -> Bool {
+  is_caseless(c)
+    and (unicode.char_width(c) == 2
+      or unicode.script(c) is :common | :katakana | :hangul | :thai | :lao | :khmer | :myanmar
+        | :tibetan | :tai_le | :new_tai_lue | :tai_tham | :tai_viet | :ahom | :javanese | :balinese)
+}
+
+fn last_char(text: Str) -> Char? {
+  for at in reverse 0..text.size {
+    if text.decode_char(at) is some((c, _)) { return c }
+  }
+
+  none
 }
 
 // Unicode calls Georgian's letters lowercase, but its sentences begin with them too.
@@ -263,7 +280,9 @@ pub fn is_title(word: Str) -> Bool { titles.any(title => title == word) }
 
 // As after the N and the apostrophe of DON'T.
 fn ends_inside_contraction(text: Str) -> Bool {
-  stem = text.strip_suffix("'") else text.strip_suffix("’") else return false
+  apostrophe = last_char(text) else return false
+  if straight_quote(apostrophe) != '\'' { return false }
+  stem = text[..text.size - apostrophe.utf8_size()]
   not unicode.split_suffix_where(stem, is_in_cased_word).1.is_empty()
 }
 
@@ -273,26 +292,48 @@ fn closing_size(gap: Str, has_spaces: Bool) -> Size {
   var end: Size = 0
   for (at, c) in unicode.char_indices(gap) {
     next = at + c.utf8_size()
-    leads_to_word = at >= last_run or gap[next..].starts_with("…")
-    if is_stop(c) or closes(c, at == end, leads_to_word, has_spaces) {
-      end = next
-    } else if not c.is_space() {
-      break
+    (touches_ending, touches_word) = (at == end, at >= last_run)
+    is_closing = if has_spaces and last_run > 0 and straight_quote(c) is not none {
+      not touches_word and (touches_ending or closes_after_space(gap[..end], c, gap[next..]))
+    } else {
+      closes(c, touches_ending, touches_word, gap[next..], has_spaces)
     }
+
+    if is_stop(c) or is_closing { end = next } else if not c.is_space() { break }
   }
 
   end
 }
 
-// Languages disagree on which way a quote faces, as in „Geh.“, »Geh.« and « Va. ». So where there
-// are spaces to go by, what it touches counts for more.
-fn closes(c: Char, touches_ending: Bool, leads_to_word: Bool, has_spaces: Bool) -> Bool {
+// A quote that can be retyped goes by the way that it faces only if it touches nothing. A line may
+// end before a dash, so there it's taken to open, unless it can be the outer one of two that close.
+fn closes_after_space(ending: Str, quote: Char, following: Str) -> Bool {
+  rest = unicode.split_prefix_where(following, may_close).1
+  space = unicode.split_prefix_where(rest, is_space_or_dash).0
+  if unicode.trim(space).is_empty() { return not space.is_empty() and quote is '”' | '’' }
+  inner = straight_quote(last_char(ending) else ' ')
+  inner is not none and inner != straight_quote(quote)
+}
+
+fn may_close(c: Char) -> Bool {
+  straight_quote(c) is not none or unicode.category(c) is :close_punctuation | :final_punctuation
+}
+
+// Languages disagree on which way a quote faces, as in »Geh.« and « Va. ». So where there are
+// spaces to go by, what it touches counts for more.
+fn closes(c: Char, touches_ending: Bool, touches_word: Bool, rest: Str, has_spaces: Bool) -> Bool {
   match unicode.category(c) {
     :close_punctuation => true
-    :final_punctuation => touches_ending or not (has_spaces and leads_to_word)
-    :initial_punctuation => touches_ending and has_spaces and not leads_to_word
+    :final_punctuation =>
+      touches_ending or not (has_spaces and (touches_word or starts_with_ellipsis(rest)))
+    :initial_punctuation => touches_ending and has_spaces and not touches_word
     else => touches_ending and c is '"' | '\'' | '*' | '_'
   }
+}
+
+fn starts_with_ellipsis(text: Str) -> Bool {
+  dots = unicode.split_prefix_where(text, c => c is '.' | '…').0
+  dots.size >= "...".size
 }
 
 // Two sentences match when their keys are equal. Spaces and hyphens are left out altogether, as
