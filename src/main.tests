@@ -254,3 +254,18 @@ test "quotes, dots and dashes are shown as they were typed" with scenarios {
       """)
   })
 }
+
+test "a draft with separate accents survives, but one without them doesn't" with scenarios {
+  before = "We met É. Zola there. TWO CAFÉS. They shut. Zoë left the café.\n"
+  after = "We met E\u{301}. Zola there. TWO CAFE\u{301}S. They shut. Zoe\u{308} left the cafe.\n"
+  with_drafts(before, after, () => {
+    expect run_command("compare old new -p 1-3 -p 4-4") == printed("""
+      The old draft has 4 sentences, and the new one has 4.
+
+      Stretch      Sentences  Length  Survived  Share
+      Whole draft        1-4       4         3    75%
+      Passage            1-3       3         3   100%
+      Passage            4-4       1         0     0%
+      """)
+  })
+}
