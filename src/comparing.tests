@@ -59,6 +59,10 @@ const spellings: List<List<Text>> = [
   ["―"],
   ["a"],
   ["e"],
+  ["é", "e\u{301}"],
+  ["è", "e\u{300}"],
+  ["й", "и\u{306}"],
+  ["ệ", "ê\u{323}", "ẹ\u{302}", "e\u{323}\u{302}", "e\u{302}\u{323}"],
   ["the door stood open"],
 ]
 

@@ -554,3 +554,38 @@ test "retyping quotes that touch what they enclose changes no sentence" (seed: u
   expect_same_reading(text, retyped, 20 + Int(extra))
   expect_same_reading(text, wrapped(retyped, edit rng), 20 + Int(extra))
 }
+
+test "any accented letter is read the same with its accents apart, wherever it stands" {
+  set_time_limit(120s)
+  place = each(
+    "We met @. Zola.",
+    "TWO CAF@S. They shut.",
+    "TWO CAF@-\nS. They shut.",
+    "THE CAF@'S. They shut.",
+    "Ask @Mr. Hale, or Mr@. Orr.",
+    "Go.“ @ went @.“ He did.",
+    "Prologu@",
+    "Chapter @ Home",
+    "Chapter I@",
+    "Chapter One@ Home",
+    "Chapter One-@a",
+    "Chapter Twenty On@ Home",
+  )
+  for letter in chars_with("Letter") {
+    // Korean syllables come apart too, and one of them stands for all.
+    parts = unicode.nfd("{letter}")
+    if parts.char_count() > 1 and (letter == '각' or unicode.script(letter) is not :hangul) {
+      expect_same_reading(place.replace("@", "{letter}"), place.replace("@", parts), 100)
+    }
+  }
+}
+
+test "retyping accents changes no sentence of disorderly prose" (seed: u32, extra: u8) {
+  var rng = random.new(seed), text = ""
+  for c in prose.any_prose(rng.below(1500), edit rng).chars {
+    is_accented = unicode.is_letter(c) and rng.below(8) == 0
+    text.add(if is_accented { "{c}\u{301}" } else { "{c}" })
+  }
+
+  expect_same_reading(unicode.nfc(text), wrapped_again(text, edit rng), 20 + Int(extra))
+}
