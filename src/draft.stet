@@ -377,7 +377,7 @@ fn without_line_end_hyphens(heading: Str) -> Text {
   while rest.decode_char(0) is some((c, size)) {
     joined.push_char(c)
     rest = rest[size..]
-    if not (unicode.is_letter(c) or is_accent(c)) { continue }
+    if not (unicode.is_letter(c) or sentences.is_accent(c)) { continue }
     for hyphen in line_end_hyphens {
       following = rest.strip_prefix(hyphen) else continue
       if sentences.starts_with_letter(following) { rest = following }
@@ -389,11 +389,6 @@ fn without_line_end_hyphens(heading: Str) -> Text {
 
 fn padded_words(text: Str) -> Text {
   folded = unicode.name_key(text)
-  words = unicode.split_where(folded, c => not (sentences.is_in_word(c) or is_accent(c)))
+  words = unicode.split_where(folded, c => not (sentences.is_in_word(c) or sentences.is_accent(c)))
   " {words.filter(word => not word.is_empty()).join(" ")} "
-}
-
-// An accent or a vowel sign that's written as a character of its own.
-fn is_accent(c: Char) -> Bool {
-  unicode.category(c) is :nonspacing_mark | :spacing_mark and not unicode.is_default_ignorable(c)
 }

@@ -388,7 +388,8 @@ fn letters_and_digits(text: Str) -> List<Char> {
 test "no word is lost or repeated" (seed: u32, noise: Text) {
   var rng = random.new(seed)
   text = any_paragraphs(vocabulary, edit rng).join("\n\n") + noise
-  expect letters_and_digits(draft_of(text).plain_keys().join("")) == letters_and_digits(text)
+  kept = draft_of(text).written().map(sentence => sentences.bare_key(sentence))
+  expect letters_and_digits(kept.join("")) == letters_and_digits(text)
 }
 
 test "markers take no words but their own" (seed: u32) {

@@ -143,8 +143,9 @@ fn is_emphasis(c: Char) -> Bool { c is '*' | '_' }
 // the letters that show where "One-The", "IV-The" and "twenty-one" come apart.
 fn split_word(text: Str) -> (Text, Str) {
   var letters = "", rest = text
-  while sentences.next_in_word(rest) is some((c, following)) {
+  while sentences.next_in_word(rest) is some((c, accents, following)) {
     letters.push_char(c)
+    letters.add(accents)
     if starts_new_word(c, following) { break }
     rest = following
   }
@@ -156,10 +157,10 @@ fn split_word(text: Str) -> (Text, Str) {
 // Whether the text begins with a capital that follows a letter, and is beside a lowercase one. A
 // caseless letter is a word by itself.
 fn starts_new_word(previous: Char, text: Str) -> Bool {
-  (c, following) = sentences.next_in_word(text) else return false
+  (c, _, following) = sentences.next_in_word(text) else return false
   if sentences.is_caseless(previous) or sentences.is_caseless(c) { return true }
   is_beside_lowercase = unicode.is_lower(previous) or sentences.starts_with_lowercase(following)
-  unicode.is_letter(previous) and unicode.is_upper(c) and is_beside_lowercase
+  unicode.is_letter(previous) and sentences.is_capital(c) and is_beside_lowercase
 }
 
 // Returns "twenty" for "twentyone", and any other word as it is.
@@ -172,12 +173,13 @@ fn without_unit(word: Str) -> Str {
   word
 }
 
-// Passes over this many bytes of letters and digits, and the hyphens and spaces among them.
+// Passes over this many bytes of letters, accents and digits, and the hyphens and spaces among
+// them.
 fn after_letters(text: Str, size: Size) -> Str {
   var passed = 0
   for (at, c) in unicode.char_indices(text) {
     if passed == size { return text[at..] }
-    if sentences.is_in_word(c) { passed += c.utf8_size() }
+    if sentences.is_in_word(c) or sentences.is_accent(c) { passed += c.utf8_size() }
   }
 
   ""

@@ -2,8 +2,9 @@
 part proofs/fingerprints, proofs/keys
 
 import masks
+import unicode
 import ./sentences
-import ./wrapping { is_wrapping, key_of }
+import ./wrapping { bare_key_of, key_of }
 
 // Most sentences are shorter than this, so their loops here have one pass and never mispredict.
 pub const stride = 128
@@ -79,6 +80,36 @@ pub inline fn fingerprint(key: Padded) -> u32 {
   u32.wrap(state)
 }
 
+// Returns the fingerprint of the key that a bare one becomes once its accents are composed.
+pub inline fn composed_fingerprint(bare: Padded) -> u32 {
+  claim result == fingerprint_of(unicode.nfc_spec(bare.text()))
+
+  if may_have_separate_accent(bare) { fingerprint_in_nfc(bare) } else { fingerprint(bare) }
+}
+
+// The separate accents start at U+0300, whose first byte is CC. Looking at the padding too saves a
+// branch, and at worst composes a key that didn't need it.
+inline fn may_have_separate_accent(bare: Padded) -> Bool {
+  claim result or every byte in bare.text() { byte < 0xcc }
+
+  for at in 0..bare.size by stride {
+    bytes = bare.bytes[at..at + stride]
+    found = masks.bitmask_x64(k => max(bytes[k], bytes[64 + k]) >= 0xcc)
+    if found != 0 { return true }
+  }
+
+  false
+}
+
+simd fn fingerprint_in_nfc(bare: Padded) -> u32 {
+  claim result == fingerprint_of(unicode.nfc_spec(bare.text()))
+
+  text = bare.bytes[..bare.size].utf8() else panic("a key has whole characters")
+  key = unicode.nfc(text)
+  if key == text { return fingerprint(bare) }
+  fingerprint(Padded { bytes: concat([key, [u8(0); stride]]), size: key.size })
+}
+
 // Whether two sentences, as they're written, have the same key.
 pub inline fn is_same_sentence(left: Padded, right: Padded) -> Bool {
   claim if is_utf8(left.text()) and is_utf8(right.text()) {
@@ -88,19 +119,21 @@ pub inline fn is_same_sentence(left: Padded, right: Padded) -> Bool {
   proof alike_start_is_ignored(left.text(), right.text(), left.size)
   if left.size == right.size and alike_size(left.bytes, right.bytes) >= left.size { return true }
   is_same_but_for_typing(left, right)
+    or have_same_key(left.bytes[..left.size], right.bytes[..right.size])
 }
 
+// Passes over wrapping, dashes and retyped marks, and gives up at any other difference.
 simd fn is_same_but_for_typing(left: Padded, right: Padded) -> Bool {
   spec are_valid = is_utf8(left.text()) and is_utf8(right.text())
-  spec is_same = key_of(left.text()) == key_of(right.text())
-  claim if are_valid { result == is_same }
+  spec is_same = bare_key_of(left.text()) == bare_key_of(right.text())
+  claim if are_valid and result { is_same }
 
   (left_text, right_text) = (left.bytes[..left.size], right.bytes[..right.size])
   var i: Size = 0, j: Size = 0
   loop {
     invariant if are_valid { is_utf8(left_text[i..]) and is_utf8(right_text[j..]) }
     invariant if are_valid {
-      is_same == (key_of(left_text[i..]) == key_of(right_text[j..]))
+      is_same == (bare_key_of(left_text[i..]) == bare_key_of(right_text[j..]))
     }
 
     spec (left_rest, right_rest) = (left_text[i..], right_text[j..])
@@ -120,13 +153,13 @@ simd fn is_same_but_for_typing(left: Padded, right: Padded) -> Bool {
 
     (left_skip, right_skip) = same_mark_sizes(left_text[i..], right_text[j..])
       else (ignored_size(left_text, i), ignored_size(right_text, j))
-    if alike + left_skip + right_skip == 0 { return have_same_key(left_text[i..], right_text[j..]) }
+    if alike + left_skip + right_skip == 0 { return false }
     (i, j) = (i + left_skip, j + right_skip)
   }
 }
 
-// It's slow, but it seldom comes to this, since the fingerprints agree. A text isn't UTF-8 only if
-// its file has changed.
+// It's slow, but as the fingerprints agree, it seldom comes to this unless accents were retyped. A
+// text isn't UTF-8 only if its file has changed.
 fn have_same_key(left: [u8], right: [u8]) -> Bool {
   claim if is_utf8(left) and is_utf8(right) { result == (key_of(left) == key_of(right)) }
 
@@ -153,7 +186,7 @@ fn is_inside_char(c: u8) -> Bool { c & 0xc0 == 0x80 }
 // Returns the size of the character here if keys leave it out, and otherwise 0.
 fn ignored_size(text: [u8], at: Size) -> Size {
   proved require at <= text.size
-  claim at + result <= text.size and key_of(text[at + result..]) == key_of(text[at..])
+  claim at + result <= text.size and bare_key_of(text[at + result..]) == bare_key_of(text[at..])
   claim if is_utf8(text[at..]) { is_utf8(text[at + result..]) }
 
   if text.decode_char(at) is some((c, size)) and sentences.is_ignored(c) { size } else { 0 }
@@ -166,7 +199,8 @@ inline fn same_mark_sizes(left: [u8], right: [u8]) -> (Size, Size)? {
       and j <= right.size
       and is_utf8(left[i..])
       and is_utf8(right[j..])
-      and (key_of(left) == key_of(right)) == (key_of(left[i..]) == key_of(right[j..]))
+      and (bare_key_of(left) == bare_key_of(right))
+        == (bare_key_of(left[i..]) == bare_key_of(right[j..]))
   }
 
   (left_mark, left_size) = try first_mark(left)
@@ -178,7 +212,8 @@ inline fn first_mark(text: [u8]) -> (Char, Size)? {
   claim if is_utf8(text) and result is some((mark, size)) {
     size <= text.size
       and is_utf8(text[size..])
-      and key_of(text) == wrapping.key_of_char(Int(mark), utf8_of(Int(mark))) + key_of(text[size..])
+      and bare_key_of(text)
+        == wrapping.key_of_char(Int(mark), utf8_of(Int(mark))) + bare_key_of(text[size..])
   }
 
   if text.starts_with("...") or text.starts_with("…") { return ('…', 3) }

@@ -37,7 +37,25 @@ test "any two texts compare as their keys do" (left: Text, right: Text, filler: 
 }
 
 // Several of these begin with the same bytes, and differ only in their last.
-const letters: List<Text> = ["a", "b", "*", "é", "è", "—", "“", "”", `"`, "’", ".", "…", "¡", "😀"]
+const letters: List<Text> = [
+  "a",
+  "b",
+  "*",
+  "é",
+  "è",
+  "e",
+  "\u{301}",
+  "—",
+  "“",
+  "”",
+  `"`,
+  "’",
+  ".",
+  "…",
+  "¡",
+  "😀",
+]
+
 const wrappings: List<Text> = [" ", "\n", "\r\n", "-", "\u{a0}", "\u{ad}", "\u{2010}", "\u{200b}"]
 
 test "a sentence that's wrapped another way, and perhaps edited" (seed: u32, filler: u8) {

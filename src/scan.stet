@@ -5,7 +5,7 @@ import arrays
 import masks
 import ./keys { Padded, stride }
 import ./sentences
-import ./wrapping { is_between_chars, is_wrapping, key_of }
+import ./wrapping { bare_key_of, is_between_chars, is_wrapping }
 
 // A block is 64 bytes, and is read with a few of the bytes after it.
 const block_reach = 72
@@ -22,7 +22,7 @@ pub type Scan {
   // Every stop, and every line break that a blank line may follow. Each byte of `…` is one.
   pub readonly events: List<Size>,
 
-  // The whole text's key, and then padding.
+  // The whole text's bare key, and then padding.
   keys: List<u8>,
   blocks: List<Block>,
   pub readonly text: ProofOnly<List<u8>>,
@@ -60,9 +60,9 @@ pub fn Scan.new(written: Str) -> Scan {
   }
 }
 
-// Returns the key of the text at start..end.
-pub inline fn Scan.key(self, start: Size, end: Size) -> Padded {
-  claim if is_between_chars(@text, start, end) { result.text() == key_of(@text[start..end]) }
+// Returns the key of the text at start..end, with its accents as they were typed.
+pub inline fn Scan.bare_key(self, start: Size, end: Size) -> Padded {
+  claim if is_between_chars(@text, start, end) { result.text() == bare_key_of(@text[start..end]) }
 
   proof if is_between_chars(@text, start, end) {
     straightening_keeps_the_key(@straight, @text, start, end)

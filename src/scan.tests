@@ -1,7 +1,7 @@
 fn expect_plain_answer(text: Str) {
   scan = Scan(text)
-  key = scan.key(0, text.size)
-  expect key.bytes[..key.size] == sentences.key(text).bytes
+  key = scan.bare_key(0, text.size)
+  expect key.bytes[..key.size] == sentences.bare_key(text).bytes
 
   var events = List<Size>(), at: Size = 0, kept = 0
   for c in text.chars {
@@ -10,7 +10,7 @@ fn expect_plain_answer(text: Str) {
     if sentences.is_stop(c) or (ends_line and (next.is_space() or next < ' ')) { events.push(at) }
     if c == '…' { events.extend([at + 1, at + 2]) }
     expect scan.key_offset(at) == kept
-    kept += sentences.key("{c}").size
+    kept += sentences.bare_key("{c}").size
     at += c.utf8_size()
   }
 

@@ -4,7 +4,7 @@
 // beside a Chinese or Japanese character. So nothing here tells a line break from a space, or needs
 // a space between two sentences, or takes a hyphen between two letters for the end of a word.
 import unicode
-import ./wrapping { is_between_chars, is_wrapping, key_of }
+import ./wrapping { bare_key_of, is_between_chars, is_wrapping, key_of }
 
 pub const line_breaks = ascii_set("\r\n")
 const never_a_stop = ascii_set_where(c => c is not '.' | '!' | '?')
@@ -15,14 +15,34 @@ pub const titles: List<Text> = [
 
 pub fn is_in_word(c: Char) -> Bool { unicode.is_letter(c) or unicode.is_digit(c) }
 
+// An accent or a vowel sign that's written as a character of its own.
+pub fn is_accent(c: Char) -> Bool {
+  c >= '\u{300}'
+    and unicode.category(c) is :nonspacing_mark | :spacing_mark
+    and not unicode.is_default_ignorable(c)
+}
+
 // Whether this is a letter of a script that has no capitals, such as Chinese. It may need no space
 // before another word, so it's never part of an abbreviation or a marker. The letters below U+0300
 // that have no case are apostrophes and the like.
 pub fn is_caseless(c: Char) -> Bool {
-  c >= '\u{300}' and unicode.is_letter(c) and not unicode.is_upper(c) and not unicode.is_lower(c)
+  c >= '\u{300}' and unicode.is_letter(c) and not is_capital(c) and not unicode.is_lower(c)
+}
+
+// Unicode doesn't call a Greek capital with an iota under it uppercase, unless the iota is
+// separate.
+pub fn is_capital(c: Char) -> Bool {
+  unicode.is_upper(c) or (c >= '\u{300}' and unicode.category(c) is :titlecase_letter)
 }
 
 fn is_in_cased_word(c: Char) -> Bool { is_in_word(c) and not is_caseless(c) }
+
+// Splits off the letters and digits at the end, with their accents, back to any caseless letter.
+fn split_cased_end(text: Str) -> (Str, Str) {
+  end = unicode.split_suffix_where(text, c => is_in_cased_word(c) or is_accent(c)).1
+  word = unicode.split_prefix_where(end, is_accent).1
+  (text[..text.size - word.size], word)
+}
 
 // Whether a letter or a digit starts at this byte.
 pub spec fn is_letter_at(text: [u8], at: Int) -> Bool {
@@ -227,21 +247,22 @@ pub fn starts_with_lowercase(text: Str) -> Bool {
 
 fn ends_with_abbreviation(text: Str) -> Bool {
   rest = before_last_word(text)
-  word = key(text[rest.size..])
-  is_initial = word.char_count() == 1
-    and word.chars.all(unicode.is_upper)
+  word = bare_key(text[rest.size..])
+  letters = without_last_accents(word)
+  is_initial = letters.char_count() == 1
+    and letters.chars.all(is_capital)
     and word != "I"
     and not ends_inside_contraction(rest)
   is_initial or is_title(word) or text.ends_with("e.g") or text.ends_with("i.e")
 }
 
-// If the text begins with a letter or a digit, returns that and the text from which its word may go
-// on, which is past any hyphen between two letters.
-pub fn next_in_word(text: Str) -> (Char, Str)? {
+// If the text begins with a letter or a digit, returns that, its separate accents, and the text
+// from which its word may go on, which is past any hyphen between two letters.
+pub fn next_in_word(text: Str) -> (Char, Str, Str)? {
   (c, size) = try text.decode_char(0)
   if not is_in_word(c) { return none }
-  rest = text[size..]
-  (c, if unicode.is_letter(c) { after_hyphen(rest) else rest } else { rest })
+  (accents, rest) = unicode.split_prefix_where(text[size..], is_accent)
+  (c, accents, if unicode.is_letter(c) { after_hyphen(rest) else rest } else { rest })
 }
 
 // If the text begins with a hyphen, any white space and a letter, returns it from that letter on.
@@ -255,7 +276,7 @@ fn after_hyphen(text: Str) -> Str? {
 fn before_last_word(text: Str) -> Str {
   var rest = text
   loop {
-    (before, part) = unicode.split_suffix_where(rest, is_in_cased_word)
+    (before, part) = split_cased_end(rest)
     if not starts_with_letter(part) { return before }
     rest = before_hyphen(before) else return before
   }
@@ -273,8 +294,10 @@ pub fn starts_with_letter(text: Str) -> Bool {
 }
 
 fn ends_with_letter(text: Str) -> Bool {
-  not unicode.split_suffix_where(text, unicode.is_letter).1.is_empty()
+  last_char(without_last_accents(text)) is some(last) and unicode.is_letter(last)
 }
+
+fn without_last_accents(text: Str) -> Str { unicode.split_suffix_where(text, is_accent).0 }
 
 pub fn is_title(word: Str) -> Bool { titles.any(title => title == word) }
 
@@ -283,7 +306,7 @@ fn ends_inside_contraction(text: Str) -> Bool {
   apostrophe = last_char(text) else return false
   if straight_quote(apostrophe) != '\'' { return false }
   stem = text[..text.size - apostrophe.utf8_size()]
-  not unicode.split_suffix_where(stem, is_in_cased_word).1.is_empty()
+  not split_cased_end(stem).1.is_empty()
 }
 
 // Returns the size of a gap's stops, and of the quotes and brackets that close after them.
@@ -343,10 +366,17 @@ fn starts_with_ellipsis(text: Str) -> Bool {
 pub fn key(sentence: Str) -> Text {
   claim result.bytes == key_of(sentence)
 
+  unicode.nfc(bare_key(sentence))
+}
+
+// A key whose accents are still as they were typed.
+pub fn bare_key(sentence: Str) -> Text {
+  claim result.bytes == bare_key_of(sentence)
+
   var kept = ""
   kept.reserve(sentence.size)
   for c in sentence.chars {
-    invariant kept.bytes + key_of(_rest) == key_of(sentence)
+    invariant kept.bytes + bare_key_of(_rest) == bare_key_of(sentence)
 
     if c == '…' {
       kept.add("...")

@@ -98,7 +98,7 @@ simd fn fingerprints_of(spans: [Span], scan: Scan) -> List<u32> {
   proved require every span in spans { is_between_chars(scan.text, span.start, span.end) }
   claim are_fingerprints(result, spans, scan.text)
 
-  spans.map(span => keys.fingerprint(scan.key(span.start, span.end)))
+  spans.map(span => keys.composed_fingerprint(scan.bare_key(span.start, span.end)))
 }
 
 // Applies the full rules at a stop, or at a line break that a blank line may follow.

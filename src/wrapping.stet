@@ -1,4 +1,5 @@
 // What a sentence's key is, for the proofs, and why wrapping and retyping can't change one.
+import unicode
 
 // Unicode's white space, the three hyphens and the two zero-width spaces.
 pub spec fn is_wrapping(code: Int) -> Bool {
@@ -21,12 +22,19 @@ pub spec fn key_of_char(code: Int, written: [u8]) -> [u8] {
   if code == Int('…') { ['.', '.', '.'] } else { written }
 }
 
-pub spec fn key_of(text: [u8]) -> [u8] {
+// A key whose accents are still as they were typed.
+pub spec fn bare_key_of(text: [u8]) -> [u8] {
   decreases text.size
 
   if text.size == 0 or not utf8_whole(text, 0) { return [] }
   width = utf8_width(text[0])
-  key_of_char(utf8_point(text, 0), text[..width]) + key_of(text[width..])
+  key_of_char(utf8_point(text, 0), text[..width]) + bare_key_of(text[width..])
+}
+
+// In NFC, the ways to type an accented letter are all one.
+pub spec fn key_of(text: [u8]) -> [u8] {
+  opaque
+  unicode.nfc_spec(bare_key_of(text))
 }
 
 pub spec fn keys_of(sentences: [List<u8>]) -> List<List<u8>> {
@@ -64,7 +72,7 @@ pub proof fn retyping_changes_no_key(before: [u8], typeset: [u8], plain: [u8], a
 
 pub proof fn keys_join(first: [u8], second: [u8]) {
   require is_utf8(first)
-  claim key_of(first + second) == key_of(first) + key_of(second)
+  claim bare_key_of(first + second) == bare_key_of(first) + bare_key_of(second)
   decreases first.size
 
   if first.size > 0 {
@@ -75,7 +83,7 @@ pub proof fn keys_join(first: [u8], second: [u8]) {
 
 proof fn wrapping_has_no_key(text: [u8]) {
   require utf8_chars(text).all(code => is_wrapping(code))
-  claim key_of(text) == []
+  claim bare_key_of(text) == []
   decreases text.size
 
   if text.size > 0 and utf8_whole(text, 0) { wrapping_has_no_key(text[utf8_width(text[0])..]) }

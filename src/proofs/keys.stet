@@ -13,7 +13,8 @@ proof fn alike_start_is_ignored(left: [u8], right: [u8], size: Int) {
     and not is_continuation_byte(left, size)
   claim if applies { is_utf8(left[size..]) and is_utf8(right[size..]) }
   claim if applies {
-    (key_of(left) == key_of(right)) == (key_of(left[size..]) == key_of(right[size..]))
+    (bare_key_of(left) == bare_key_of(right))
+      == (bare_key_of(left[size..]) == bare_key_of(right[size..]))
   }
 
   decreases size

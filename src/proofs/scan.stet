@@ -17,7 +17,8 @@ spec fn is_straightened(straight: [u8], text: [u8]) -> Bool {
 
 proof fn straightening_keeps_the_key(straight: [u8], text: [u8], start: Int, end: Int) {
   require is_utf8(text), is_straightened(straight, text), is_between_chars(text, start, end)
-  claim is_utf8(straight[start..end]) and key_of(straight[start..end]) == key_of(text[start..end])
+  claim is_utf8(straight[start..end])
+    and bare_key_of(straight[start..end]) == bare_key_of(text[start..end])
   decreases end - start
 
   if start < end {
@@ -37,7 +38,7 @@ proof fn char_is_straightened(straight: [u8], text: [u8], at: Int) {
 
   spec end = at + utf8_width(text[at])
   claim is_utf8(straight[at..end])
-  claim key_of(straight[at..end]) == wrapping.key_of_char(utf8_point(text, at), text[at..end])
+  claim bare_key_of(straight[at..end]) == wrapping.key_of_char(utf8_point(text, at), text[at..end])
 
   typeset_bytes(text[at], byte_or_hyphen(text, at + 1), byte_or_hyphen(text, at + 2))
   if is_typeset(text[at], byte_or_hyphen(text, at + 1), byte_or_hyphen(text, at + 2)) {
@@ -219,7 +220,7 @@ proof fn packed_bytes_are_the_key(keys: [u8], text: [u8], written: [u8], start: 
   require is_straightened(text, written)
   require is_utf8(text), is_packed(keys, text, text.size), is_between_chars(text, start, end)
 
-  spec key = key_of(text[start..end])
+  spec key = bare_key_of(text[start..end])
   claim key.size == kept_before(text, end) - kept_before(text, start)
   claim every k in 0..key.size { keys.get(kept_before(text, start) + k) == key[k] }
 
