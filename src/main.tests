@@ -269,3 +269,47 @@ test "a draft with separate accents survives, but one without them doesn't" with
       """)
   })
 }
+
+test "a chapter's number isn't found in another chapter's heading" with scenarios {
+  text = "Chapter 1\nShe had 7 cats.\n\nChapter 12.5\n\nHe hid.\n\nChapter Twenty-One\n\nShe ran.\n"
+  with_drafts("She ran.\n", text, () => {
+    for number in ["twenty", "5", "7"] {
+      expect run_command("compare old new -c {number}")
+        == refused(1, "no chapter of the new draft has \"{number}\" in its heading")
+    }
+  })
+}
+
+test "a number finds the chapter whose heading starts with it" with scenarios {
+  paragraphs = [
+    "Chapter 1\nShe had 7 cats.",
+    "# 3. Home\n\nAll slept.",
+    "Chapter 5: Civil War\n\nGuns spoke.",
+    "Chapter 7\n\nSnow came.",
+    "Chapter 12\n\nIce formed.",
+    "Chapter 12.5\n\nRain fell.",
+    "Chapter Twenty - One Last Chance\n\nHe hid.",
+    "Chapter Twenty-One\n\nShe ran.\n",
+  ]
+  with_drafts(
+    "She had 7 cats. All slept. Rain fell. He hid. She ran.\n",
+    paragraphs.join("\n\n"),
+    () => {
+      names = `-c 7 -c 3 -c 5 -c "chapter 12" -c 12.5 -c twenty -c twenty-one -c civil`
+      expect run_command("compare old new {names}") == printed("""
+        The old draft has 5 sentences, and the new one has 12.
+
+        Stretch                           Sentences  Length  Survived  Share
+        Whole draft                            1-12      12         5    41%
+        Chapter 7                               7-7       1         0     0%
+        3.                                      2-4       3         1    33%
+        Chapter 5: Civil War                    5-6       2         0     0%
+        Chapter 12                              8-8       1         0     0%
+        Chapter 12.5                            9-9       1         1   100%
+        Chapter Twenty - One Last Chance      10-11       2         1    50%
+        Chapter Twenty-One                    12-12       1         1   100%
+        Chapter 5: Civil War                    5-6       2         0     0%
+        """)
+    },
+  )
+}
