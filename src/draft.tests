@@ -590,3 +590,36 @@ test "retyping accents changes no sentence of disorderly prose" (seed: u32, extr
 
   expect_same_reading(unicode.nfc(text), wrapped_again(text, edit rng), 20 + Int(extra))
 }
+
+// These are all different numbers, though many are a part of another.
+const alike_numbers = """
+  1,2,5,12,1.2,12.5,1.2.5,I,II,IV,X,XIV,XC,CCCXCIX,One,Two,Seven,Seventeen,Twenty,Twenty-One
+  One Hundred,Two Hundred,One Hundred and Two,One Hundred and Twenty,One Hundred and Twenty-One
+  """
+
+test "a number finds the chapters that were given it, and no others" (seed: u32) {
+  var rng = random.new(seed), text = ""
+  numbers = unicode.split_where(alike_numbers, c => c is ',' | '\n')
+  given = List.filled_by(12, _ => numbers[rng.below(numbers.size)])
+  for number in given {
+    start = [
+      wrapped("Chapter {number}", edit rng),
+      "**CHAPTER {number.upper_ascii()}**",
+      "# {number}",
+      "## chapter {number.lower_ascii()}",
+    ][rng.below(4)]
+    separator = [": ", ". ", " - ", "--", "—", "… "][rng.below(6)]
+    other = numbers[rng.below(numbers.size)]
+    text.add("{start}{separator}{other} Days Before Chapter {other}\n\n")
+  }
+
+  contents = Contents.of(draft_of(text).chapters)
+  for number in numbers {
+    expected = List.filled_by(given.size, at => at).filter(at => given[at] == number)
+    hyphenated = number.lower_ascii().replace(" ", "-")
+    for name in ["{number}", "{number}.", number.upper_ascii(), hyphenated] {
+      expect contents.find(name) == expected
+      expect contents.find("chapter {name}").all(at => expected.has(at))
+    }
+  }
+}
