@@ -7,6 +7,7 @@ part proofs/draft
 import cores
 import unicode
 import ./alignment { Stretch }
+import ./headings { lone_number, number_of }
 import ./keys { Padded, stride }
 import ./pieces { Piece }
 import ./sentences
@@ -340,7 +341,7 @@ fn chapters_of(starts: [Heading], size: Size) -> List<Chapter> {
 const line_end_hyphens: List<Text> = ["- ", "\u{2010} ", "\u{ad} ", "\u{ad}"]
 
 // The words of every heading in one text, so that a name takes one search however many there are.
-pub type Contents { words: Text, ends: List<Size> }
+pub type Contents { words: Text, ends: List<Size>, numbers: List<Text?> }
 
 pub fn Contents.of(chapters: [Chapter]) -> Contents {
   var words = "", ends = List<Size>()
@@ -353,18 +354,18 @@ pub fn Contents.of(chapters: [Chapter]) -> Contents {
     ends.push(words.size)
   }
 
-  Contents { words, ends }
+  Contents { words, ends, numbers: chapters.map(chapter => number_of(chapter.heading)) }
 }
 
 // Returns the places of the chapters whose headings have these whole words together, whatever their
-// case and punctuation.
+// case and punctuation. If the name is just a number, a heading also has to start with all of it.
 pub fn Contents.find(self, name: Str) -> List<Size> {
   if not has_word(name) { return [] }
-  wanted = padded_words(name)
+  (wanted, number) = (padded_words(name), lone_number(name))
   var found = List<Size>(), from: Size = 0
   while @words.bytes[from..].find_bytes(wanted) is some(at) {
     chapter = @ends.partition_point(end => end <= from + at)
-    found.push(chapter)
+    if number is none or @numbers[chapter] == number { found.push(chapter) }
     from = @ends[chapter]
   }
 

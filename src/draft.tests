@@ -104,7 +104,10 @@ test "a name finds just the chapters that have its words" (seed: u32) {
 
   contents = Contents.of(draft_of(text).chapters)
   for word in words {
-    expected = List.filled_by(titles.size, at => at).filter(at => titles[at].has(word))
+    is_number = word.to_int() is not none
+    expected = List
+      .filled_by(titles.size, at => at)
+      .filter(at => if is_number { titles[at][0] == word } else { titles[at].has(word) })
     for name in [unicode.nfd(word), unicode.upper(word), unicode.lower(word)] {
       expect contents.find(name) == expected
     }

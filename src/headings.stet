@@ -15,6 +15,29 @@ const tens = word_list("twenty thirty forty fifty sixty seventy eighty ninety")
 const below_hundred = units + teens + tens
 const hundred = word_list("hundred")
 const conjunction = word_list("and")
+const number_words = below_hundred + hundred + conjunction
+
+// The numbers that are written in letters, in lowercase and with their words run together.
+const spelled_below_hundred = below_hundred + each_with_each(tens, units)
+const spelled_hundreds = each_with_each(units, hundred)
+
+const spelled_numbers = Set.of(
+  spelled_below_hundred
+    + spelled_hundreds
+    + each_with_each(spelled_hundreds, spelled_below_hundred)
+    + each_with_each(spelled_hundreds, each_with_each(conjunction, spelled_below_hundred))
+)
+
+// Only the proper ones, so that "civil" is still a word. Markers have no D or M.
+const roman_numerals = Set.of(
+  each_with_each(
+    each_with_each(or_nothing("c cc ccc"), or_nothing("x xx xxx xl l lx lxx lxxx xc")),
+    or_nothing("i ii iii iv v vi vii viii ix"),
+  ).filter(numeral => not numeral.is_empty())
+)
+
+// As in "One Hundred and Twenty One".
+const max_number_words = 5
 
 // If a chapter begins where this sentence does, returns what follows its marker.
 pub fn after_marker(text: Str, starts_paragraph: Bool) -> Str? {
@@ -39,6 +62,55 @@ pub fn mended(marker: Str) -> Text {
 // Whether a marker can have this as its last word.
 pub fn may_end_marker(word: Str) -> Bool {
   is_number(split_word(word).0) or is_one_of(word, hundred) or is_one_of(word, unnumbered)
+}
+
+// Returns the whole number that a heading starts with, after any "Chapter". Two are equal if they
+// differ only in case, spaces and hyphens.
+pub fn number_of(heading: Str) -> Text? {
+  // A marker's number ends where the marker does, whatever its title begins with.
+  title = after_name(heading) else ""
+  split_number(heading[..heading.size - title.size])?.0
+}
+
+// Returns the same for a name, if it has no other word.
+pub fn lone_number(name: Str) -> Text? {
+  folded = unicode.name_key(name)
+  (number, rest) = try split_number(folded)
+  if from_first_word(rest).is_empty() { number } else { none }
+}
+
+fn split_number(text: Str) -> (Text, Str)? {
+  var start = from_first_word(text)
+  if split_word(start).0.lower_ascii().starts_with("chapter") {
+    start = from_first_word(after_letters(start, "chapter".size))
+  }
+
+  (word, rest) = split_word(start)
+  if is_digits(word) { return split_decimal(start) }
+  numeral = word.lower_ascii()
+  if roman_numerals.has(numeral) { (numeral, rest) } else { split_spelled(start) }
+}
+
+// Returns none for "3.5b" and "3,000", which aren't 3.
+fn split_decimal(text: Str) -> (Text, Str)? {
+  (last_part, rest) = split_last_part(text)
+  if not is_digits(last_part) or after_mark_in_digits(rest, ",") is not none { return none }
+  ("{text[..text.size - rest.size]}", rest)
+}
+
+// Takes as many words as make a number.
+fn split_spelled(text: Str) -> (Text, Str)? {
+  var (word, rest) = split_word(text)
+  var letters = "", longest: (Text, Str)? = none
+  for _ in 0..max_number_words {
+    lowered = word.lower_ascii()
+    if not number_words.any(start => lowered.starts_with(start)) { break }
+    letters.add(lowered)
+    if spelled_numbers.has(letters) { longest = (letters, rest) }
+    (word, rest) = joined_word(rest) else break
+  }
+
+  longest
 }
 
 fn after_hashes(text: Str) -> Str? {
@@ -69,17 +141,31 @@ fn after_name(text: Str) -> Str? {
 }
 
 fn after_number(text: Str) -> Str? {
-  var (number, rest) = split_word(text)
-  while is_digits(number) and rest.strip_prefix(".") is some(fraction) {
-    if not (fraction.get(0) is some(first) and first.is_digit()) { break }
-    (number, rest) = split_word(fraction)
-  }
-
+  (number, rest) = split_last_part(text)
   if is_one_of(number, units) and next_word(rest, hundred) is some((_, following)) {
     return after_hundred(following)
   }
 
   if is_number(number) { after_unit(number, rest) } else { none }
+}
+
+// Returns the first word and what follows it. For a number such as 12.5, it's the word after the
+// last point.
+fn split_last_part(text: Str) -> (Text, Str) {
+  var (part, rest) = split_word(text)
+  while is_digits(part) and after_mark_in_digits(rest, ".") is some(fraction) {
+    (part, rest) = split_word(fraction)
+  }
+
+  (part, rest)
+}
+
+// If the text begins with this mark and a digit, returns it from the digit on.
+fn after_mark_in_digits(text: Str, mark: Str) -> Str? {
+  from text
+
+  rest = try text.strip_prefix(mark)
+  if (try rest.get(0)).is_digit() { rest } else { none }
 }
 
 fn after_hundred(text: Str) -> Str? {
@@ -104,12 +190,17 @@ fn after_unit(number: Str, text: Str) -> Str? {
   after_separator(rest) else if is_spaced { after_separator(text) } else { none }
 }
 
-// If a number goes on with one of these words, returns it and what follows. Two hyphens are a dash,
-// and so is one after a space.
+// If a number goes on with one of these words, returns it and what follows.
 fn next_word(text: Str, choices: [Text]) -> (Text, Str)? {
+  (word, rest) = try joined_word(text)
+  if is_one_of(word, choices) { (word, rest) } else { none }
+}
+
+// Splits off the next word, unless a dash comes first. Two hyphens are a dash, and so is one after
+// a space.
+fn joined_word(text: Str) -> (Text, Str)? {
   (hyphens, spaced) = unicode.split_prefix_where(text, sentences.is_hyphen)
-  (word, rest) = split_word(skip(spaced, c => c.is_space()))
-  if hyphens.char_count() <= 1 and is_one_of(word, choices) { (word, rest) } else { none }
+  if hyphens.char_count() <= 1 { split_word(skip(spaced, c => c.is_space())) } else { none }
 }
 
 // Passes over the punctuation that ends a marker. Returns none if the sentence goes on instead, as
@@ -132,6 +223,12 @@ fn is_number(word: Str) -> Bool {
 fn is_digits(word: Str) -> Bool { not word.is_empty() and word.bytes.all(c => c.is_digit()) }
 
 fn word_list(words: Str) -> List<Text> { words.words().map(word => "{word}") }
+
+fn or_nothing(words: Str) -> List<Text> { [""] + word_list(words) }
+
+fn each_with_each(firsts: [Text], seconds: [Text]) -> List<Text> {
+  firsts.flat_map(first => seconds.map(second => "{first}{second}"))
+}
 
 fn is_one_of(word: Str, choices: [Text]) -> Bool {
   choices.any(choice => choice.equals_no_case_ascii(word))
@@ -184,6 +281,8 @@ fn after_letters(text: Str, size: Size) -> Str {
 
   ""
 }
+
+fn from_first_word(text: Str) -> Str { sentences.split_at_word(text).1 }
 
 fn skip(text: Str, is_skipped: fn(Char) -> Bool) -> Str {
   unicode.split_prefix_where(text, is_skipped).1

@@ -31,3 +31,35 @@ test after_marker {
   "Chapter 3.5b", true                       => none
   "Chapter-One", true                        => none
 }
+
+test number_of {
+  "Chapter 12.5: Home"              => "12.5"
+  "Chapter 12. 5 Days"              => "12"
+  "**Chapter XIV** I Go"            => "xiv"
+  "Chapter Twenty One day he left." => "twenty"
+  "Chapter Twenty- one"             => "twentyone"
+  "Twenty one pilots"               => "twentyone"
+  "One Hundred and Then"            => "onehundred"
+  "Seven- teen"                     => "seventeen"
+  "Seven Teen Idols"                => "seven"
+  "Chapter 3: home"                 => "3"
+  "3,000 Miles"                     => none
+  "3.5b"                            => none
+  "Part 3"                          => none
+  "Prologue: 7 Days"                => none
+  "Chapter"                         => none
+}
+
+test lone_number {
+  "CHAPTER xiv:"    => "xiv"
+  "chapter-one"     => "one"
+  "twenty one"      => "twentyone"
+  "one hundred two" => "onehundredtwo"
+  "twenty - one"    => none
+  "7 cats"          => none
+  "hundred"         => none
+  "civil"           => none
+  "mix"             => none
+  "chapter"         => none
+  ""                => none
+}

@@ -12,7 +12,7 @@ type Command =
   | sentences(draft: cli.File)  // list a draft's sentences by number
 
 data Options {
-  chapters: List<Text>,     // count within the chapters whose headings have these words
+  chapters: List<Text>,     // count within the chapters that have this number, or these words
   passages: List<Passage>,  // count within these sentences of the new draft
   lengths: List<Length>,    // find the most heavily rewritten stretch of this many sentences
 }
