@@ -313,3 +313,49 @@ test "a number finds the chapter whose heading starts with it" with scenarios {
     },
   )
 }
+
+test "a missing chapter is refused even if another one is found" with scenarios {
+  with_drafts("She ran.\n", "Chapter 1\n\nShe ran.\n\nChapter 2\n\nHe hid.\n", () => {
+    expect run_command("compare old new -c 1 -c epilogue")
+      == refused(1, `no chapter of the new draft has "epilogue" in its heading`)
+  })
+}
+
+test "each length gets its own most rewritten stretch" with scenarios {
+  after = "Ann woke. Rain fell. Bob ran. Cal hid. Snow came. Dee sang. Ice formed.\n"
+  with_drafts("Ann woke. Bob ran. Cal hid. Dee sang.\n", after, () => {
+    expect run_command("compare old new -r 1 -r 3") == printed("""
+      The old draft has 4 sentences, and the new one has 7.
+
+      Stretch         Sentences  Length  Survived  Share
+      Whole draft           1-7       7         4    57%
+      Most rewritten        2-2       1         0     0%
+      Most rewritten        5-7       3         1    33%
+
+      The most rewritten stretch of 1 sentence
+        from 2: Rain fell.
+        to 2: Rain fell.
+
+      The most rewritten stretch of 3 sentences
+        from 5: Snow came.
+        to 7: Ice formed.
+      """)
+  })
+}
+
+test "a chapter's first sentence is shown with that chapter" with scenarios {
+  start = "Chapter 1\n\nAnn woke. Bob ran.\n\nChapter 2\n\n"
+  with_drafts("{start}Cal hid.\n", "{start}Rain fell. Snow came. Cal hid.\n", () => {
+    expect run_command("compare old new -r 2") == printed("""
+      The old draft has 3 sentences, and the new one has 5.
+
+      Stretch         Sentences  Length  Survived  Share
+      Whole draft           1-5       5         3    60%
+      Most rewritten        3-4       2         0     0%
+
+      The most rewritten stretch of 2 sentences
+        from 3 (Chapter 2): Rain fell.
+        to 4 (Chapter 2): Snow came.
+      """)
+  })
+}
