@@ -26,12 +26,35 @@ gaps allowed, between that stretch and the whole old draft.
       from 6 (Chapter 2): The door stood open.
       to 8 (Chapter 2): Someone had laid the table for two.
 
-Each option can be repeated. `--chapter` takes words from a heading, such as `2`, `XIV` or
-`prologue`. `out/survived sentences examples/new.txt` lists the numbers that `--passage` takes.
-Drafts are UTF-8 text, and NOTES.md says where their sentences and chapters begin.
+Each option can be repeated. `--chapter` takes words from a heading, such as `prologue`, or a number,
+such as `2`, `12.5`, `XIV` or `"chapter twenty-one"`. A heading has to start with that whole number,
+after any "Chapter". `out/survived sentences examples/new.txt` lists the numbers that `--passage`
+takes. Drafts are UTF-8 text, and NOTES.md says where their sentences and chapters begin.
 
 It exits with 1 if the draft has no such stretch, 2 for a wrong command line or a file that can't
 be read, and 3 if output was lost.
+
+## When two sentences match
+They match if they differ only in these ways, in any mixture. The output shows them as typed.
+- White space, hyphens, `–` and `—` are ignored.
+- `"` `“` `”` `„` are one mark, and `'` `‘` `’` `‚` are another.
+- `…` is `...`.
+- An accented letter is the same whether it's one character or a letter and a separate accent.
+
+Case, other punctuation and the accents themselves all count, so "café" isn't "cafe".
+
+## Limits
+- **A blank line ends a sentence,** so remove double spacing first.
+- **Cutting words with no hyphen, as plain `fold` does, isn't wrapping.** It can move a sentence's
+  end, and so change a count.
+- **A heading can be missed, or take a word, without blank lines around it.** It's missed after a line
+  with no stop, `##` needs a blank line before it, and "Chapter Twenty" takes "Two" from "Two Sisters"
+  on the next line.
+- **Retyping quotes can move a sentence's end, unless each quote touches what it encloses and a space
+  parts the sentences.** Beside Chinese, Japanese, Korean, Thai and the like, a curly quote also has to
+  face the way that it does in English.
+- **Retype a dash as `--`.** A single hyphen still matches, but it joins two words, which can move a
+  sentence's end.
 
 ## How it works
 Both drafts are read in pieces of 32 KB on every core (`STET_CORES` sets how many). Vector code
@@ -51,13 +74,16 @@ These are whole runs on four cores with AVX-512, for a revised novel like the on
 |-|-|-|
 | 10 | 0.6 ms | 2.2 MB |
 | 10,000 | 3 ms | 3.7 MB |
-| 40,000 | 5 ms | 4.6 MB |
+| 40,000 | 5 ms | 5.0 MB |
 | 100,000 | 12 ms | 6.6 MB |
 | 1,000,000 | 0.5 s | 32 MB |
 
 The 40,000 take 9 ms on one core, or 6 ms on four with AVX2. If the sentences are shuffled, or
 nearly all are repeats, little can be skipped. Combing then takes time in proportion to the two sizes
 multiplied, and a run on 40,000 takes 20 to 50 ms.
+
+Retyped quotes, dots and dashes add up to a fifth. A draft in Russian or Greek takes about 11 ms, as
+each sentence is checked for separate accents, and one with such accents in most sentences about 9.
 
 ## What's proved
 These are claims on the code that the command runs, in both widths of strand. The claims are beside
@@ -71,9 +97,11 @@ the code, and most of their lemmas are in src/proofs/.
   stretch or the old draft has, and is 0 exactly when they share nothing.
 - **The most rewritten stretch** has the length that was asked for, and is the first with the lowest
   count (`Alignment.most_rewritten`).
-- **Two sentences match exactly when they're the same apart from white space and hyphens**
-  (src/wrapping.stet, `keys.is_same_sentence`), and they then have the same fingerprint. A zero-width
-  space or a byte-order mark counts as white space there. That wrapping moves no sentence's end is
+- **Two sentences match exactly when they're the same in Unicode's NFC,** once white space, hyphens and
+  dashes are left out and quotes and dots are made plain (src/wrapping.stet, `keys.is_same_sentence`).
+  They then have the same fingerprint. A zero-width space or a byte-order mark counts as white space
+  there. Wrapping a sentence, or retyping a quote, an ellipsis or a dash in it, never changes what it
+  matches. That retyping an accent doesn't either, and that none of these moves a sentence's end, is
   only tested.
 - **No letter or digit goes missing.** The pieces make up the whole draft, apart from a byte-order mark
   (`Piece.read`). Each letter and digit of a piece is in exactly one sentence or chapter marker
@@ -103,7 +131,12 @@ The proofs stop here:
 - Wrapping changes no sentence and no chapter. Generated prose is broken at spaces, beside dashes and
   Chinese characters, and with a hyphen inside any word, and each abbreviation and kind of marker at
   every letter. A hyphenated novel also goes through the built program.
+- Retyping changes no sentence and no chapter. Dots, dashes and accents are retyped in generated prose,
+  quotes in drawn quotations, and every accented letter in a dozen places. A retyped novel also goes
+  through the built program.
+- A number finds just the chapters that were given it, among drawn headings with similar numbers.
+- Any mixture of questions gets each one's own row and excerpts, or else a refusal.
 - The built program's counts agree with another algorithm's, on manuscripts of 40,000 and 100,000
   sentences. Each proved stage is also still tested against a plain version.
 - No answer comes from a long file whose size changes while it's read in pieces.
-- Reading the command line, choosing chapters and printing the table.
+- Reading the command line, choosing chapters by their words and printing the table.
