@@ -133,6 +133,7 @@ simd fn mark(bytes: [u8], edit blocks: [Block], text: ProofOnly<List<u8>>, first
   claim every number in 0..blocks.size { is_marked(blocks[number], text, first + number) }
 
   for number, edit block in blocks {
+    // Each block is marked by itself.
     invariant every done in 0..number { is_marked(blocks[done], text, first + done) }
 
     window = bytes[64 * number..][..block_reach]
@@ -142,13 +143,6 @@ simd fn mark(bytes: [u8], edit blocks: [Block], text: ProofOnly<List<u8>>, first
     block.kept = masks.bitmask_x64(k => (not is_in(spaces, row[k])) & (row[k] != '-'))
     block.events = masks.bitmask_x64(k => is_event(row[k], window[k + 1]))
     block.unusual = masks.bitmask_x64(k => is_unusual(row[k]))
-    spec start = 64 * (first + number)
-
-    prove every k in 0..64 {
-      has_bit(block.unusual, k) or wrapping_at(text, start + k) <= 1
-    } by {
-      other_wrapping_is_unusual(text, start + k)
-    }
   }
 }
 

@@ -22,12 +22,9 @@ proof fn straightening_keeps_the_key(straight: [u8], text: [u8], start: Int, end
   decreases end - start
 
   if start < end {
-    utf8_part(text, start, end)
-    utf8_rest(text[start..end])
     next = start + utf8_width(text[start])
     straightening_keeps_the_key(straight, text, next, end)
     char_is_straightened(straight, text, start)
-    prove straight[start..end] == straight[start..next] + straight[next..end]
     utf8_join(straight[start..next], straight[next..end])
     wrapping.keys_join(straight[start..next], straight[next..end])
   }
@@ -63,8 +60,6 @@ proof fn straight_char_is_plain(straight: [u8], text: [u8], at: Int) {
   spec written = straight[at..at + utf8_width(straight[at])]
   claim wrapping.key_of_char(utf8_point(straight, at), written)
     == if wrapping_at(straight, at) == 0 { written } else { [] }
-
-  typeset_bytes(straight[at], byte_or_hyphen(straight, at + 1), byte_or_hyphen(straight, at + 2))
 }
 
 // The size of the character that starts here if keys leave it out, and otherwise 0.
@@ -131,10 +126,6 @@ spec fn has_packed(packed: [u8], text: [u8], start: Int, end: Int) -> Bool {
 }
 
 spec fn is_packed(keys: [u8], text: [u8], end: Int) -> Bool { has_packed(keys, text, 0, end) }
-
-proof fn other_wrapping_is_unusual(text: [u8], at: Int) {
-  claim if wrapping_at(text, at) > 1 { is_unusual(text[at]) }
-}
 
 proof fn mask_counts_kept(mask: u64, text: [u8], start: Int, size: Int, bits: Int) {
   require 0 <= start, 0 <= size, 0 <= bits <= 64
