@@ -72,11 +72,11 @@ These are whole runs on four cores with AVX-512, for a revised novel like the on
 
 | Sentences | Time | Memory |
 |-|-|-|
-| 10 | 0.6 ms | 2.2 MB |
-| 10,000 | 3 ms | 3.7 MB |
+| 10 | 0.6 ms | 2.4 MB |
+| 10,000 | 3 ms | 3.8 MB |
 | 40,000 | 5 ms | 5.0 MB |
-| 100,000 | 12 ms | 6.6 MB |
-| 1,000,000 | 0.5 s | 32 MB |
+| 100,000 | 12 ms | 7.1 MB |
+| 1,000,000 | 0.5 s | 33 MB |
 
 The 40,000 take 9 ms on one core, or 6 ms on four with AVX2. If the sentences are shuffled, or
 nearly all are repeats, little can be skipped. Combing then takes time in proportion to the two sizes
