@@ -1,7 +1,6 @@
 // Reads a text in vectors, to find where a sentence may end and to make the keys.
 part proofs/scan
 
-import arrays
 import masks
 import ./keys { Padded, stride }
 import ./sentences
@@ -110,14 +109,20 @@ inline fn straight_byte(earlier: u8, previous: u8, c: u8, next: u8, later: u8) -
   if is_typeset(c, next, later) { straight_firsts[later & 15] } else { from_second }
 }
 
-// Each is E2 80 and then one of these.
-const typeset_ends = byte_set("“”„‘’‚…–—".char_list().map(c => "{c}"[2]))
+// Each is E2 80 and then a byte that differs from the others' in its low four bits.
+const typeset_marks = "“”„‘’‚…–—".char_list()
+const typeset_ends = byte_set(typeset_marks.map(c => "{c}"[2]))
+const straight_firsts = first_bytes_in_ascii()
 
-// The first byte of each one's ASCII, in the same places.
-const straight_firsts = arrays.map(typeset_ends, end => {
-  c = Char.of(0x2000 + u32(end & 0x3f)) else panic("it's a character")
-  u8(Int(sentences.straight_quote(c) else if c == '…' { '.' } else { '-' }))
-})
+// Gives each mark's place among `typeset_ends` the first byte of its ASCII.
+fn first_bytes_in_ascii() -> [u8; 16] {
+  var firsts = [u8(0); 16]
+  for c in typeset_marks {
+    firsts["{c}"[2] & 15] = sentences.bare_key("{c}").get(0) else '-'
+  }
+
+  firsts
+}
 
 inline fn straight_rest(end: u8) -> u8 {
   if end == "…"[2] { '.' } else { '-' }
