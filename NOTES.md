@@ -1,11 +1,9 @@
 # Notes
 
 ## Open questions
-- **May retyping a quote move a sentence's end in Chinese, even with a space there?** Taken as yes,
-  since rule 3 comes first. Where a line may end beside any letter, as in Chinese, Japanese, Korean
-  and Thai, `。“` and a space can't be told from a line that was wrapped after an opening quote. So
-  there a curly quote goes by the way that it faces, and only one that faces the wrong way is
-  affected. The alternative is to go by what it touches, which breaks rule 3.
+- **Should `changes --chapter` list any cuts if the old draft has no chapters?** Taken as no. It lists
+  the cuts from old chapters that are "Now in" the chosen ones, and there are none. The second line
+  still counts them. The alternative is to treat such a draft as one chapter.
 
 ## Rules that must always hold
 1. A count is what I'd get by comparing the old draft with that stretch directly: the longest run of
@@ -20,6 +18,11 @@
 7. Retyping either draft's quotes, dots, dashes or accents never changes a count, within the limits
    that README.md gives.
 8. If I ask for a chapter by number, I never get one with another number.
+9. `changes` counts every old sentence exactly once, as stayed, moved or cut, and every new one as
+   stayed, moved or new. Those that stayed or moved pair off one to one with sentences that they match.
+10. The number that stayed is always `compare`'s count for the whole draft.
+11. Wrapping or retyping either draft changes no number in `changes`, within the limits that README.md
+    gives.
 
 ## Other rules
 - Matching ignores every space, so "a part" matches "apart". Two ways of typing an accent are the same
@@ -27,8 +30,8 @@
 - A chapter that was only moved survives whole, so the chapters' counts can add up to more than the
   whole draft's.
 - A stretch's length is measured in sentences of the new draft.
-- Nothing is saved between runs. One run answers any number of questions, all about stretches of the
-  new draft.
+- Nothing is saved between runs. One run of `compare` answers any number of questions, all about
+  stretches of the new draft.
 - A zero-width space or a byte-order mark is ignored in matching, and before a chapter's marker.
 - A sentence ends with its paragraph, or at `.`, `!`, `?`, `…` or another script's form of them
   (Unicode's Sentence_Terminal), with any closing quotes and brackets.
@@ -36,6 +39,9 @@
   Where a space parts two sentences, one that touches the next word opens.
 - A straight or curly quote between a space and a dash opens, unless it's the outer one of a single
   and a double, as in `‘Go.’ ” —Ann`.
+- Where a line may end beside any letter, as in Chinese, Japanese, Korean and Thai, a curly quote goes
+  by the way that it faces, even with a space there. `。“` and a space can't be told from a line that
+  was wrapped after an opening quote, and rule 3 comes before rule 7.
 - A sentence doesn't end if a lowercase word, a comma, a colon or a semicolon comes next, nor at the
   period of a decimal, an initial, "e.g.", "i.e.", "vs." or a common title such as "Mr.". A full-width
   period can be a decimal point, but isn't taken for an abbreviation's.
@@ -66,3 +72,16 @@
 - A share is of the stretch's own length, and is rounded down, so 100% means every sentence.
 - If any question is refused, nothing is printed but the reason.
 - The new draft may have up to 4,294,967,295 sentences, as a strand's number has 32 bits.
+- Of several longest runs, the one that stayed has the sentences that come earliest in the new draft,
+  and then earliest in the old.
+- A sentence is unique if each draft has it exactly once, and one that didn't stay has moved. In the
+  new draft's order, each of those takes along its neighbors on both sides, even across chapters, for
+  as long as they match in its two places and neither has already stayed or moved.
+- "Now in" is the new chapter that holds most of an old one's unique sentences, and the earliest on a
+  tie. It's `-` if none holds any, as when the new draft has no chapters.
+- A passage of `changes` is a run of cut, new or moved sentences, as long as possible while consecutive
+  and within one chapter. A moved one must be so in both drafts, and is shown as the new one types it.
+- Before, between and after the sentences that stayed, cuts are listed first, in the old draft's order,
+  and then the rest, in the new draft's.
+- The options of `changes` change only its list, which has no passage twice. `--least` must be at least
+  1, and may exceed the draft's size. `--full` still shortens headings.
