@@ -8,6 +8,11 @@ pub fn texts(sentences: [Sentence]) -> List<Str> { sentences.map(sentence => sen
 
 // Returns the longest run of shared sentences in order, with gaps allowed.
 pub fn compare_directly(before: [Str], stretch: [Str]) -> Int {
+  longest_from(before, stretch)[0][0]
+}
+
+// Returns the length of that run for before[i..] and stretch[j..], at [i][j].
+fn longest_from<T: Equal>(before: [T], stretch: [T]) -> List<List<Int>> {
   var longest = List.filled(before.size + 1, List.filled(stretch.size + 1, 0))
   for i in reverse 0..before.size {
     for j in reverse 0..stretch.size {
@@ -19,7 +24,25 @@ pub fn compare_directly(before: [Str], stretch: [Str]) -> Int {
     }
   }
 
-  longest[0][0]
+  longest
+}
+
+// Returns the old and new places of the sentences that stayed. Each new sentence in turn is taken
+// if a longest run can go on from it, with the first old one that allows that.
+pub fn stayed<T: Equal>(before: [T], after: [T]) -> List<(Size, Size)> {
+  longest = longest_from(before, after)
+  var run = List<(Size, Size)>(), from: Size = 0
+  for j in 0..after.size {
+    for i in from..before.size {
+      if before[i] == after[j] and run.size + 1 + longest[i + 1][j + 1] == longest[0][0] {
+        run.push((i, j))
+        from = i + 1
+        break
+      }
+    }
+  }
+
+  run
 }
 
 // Returns the kinds of the old sentences that are in the new draft, and the new draft's repeats.
