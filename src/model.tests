@@ -1,4 +1,5 @@
 // The direct comparison that tests check counts against, written from the spec's words.
+import random
 import ./seaweed { Repeat }
 
 // With so few sentences to choose from, generated drafts share and repeat many of them.
@@ -43,6 +44,56 @@ pub fn stayed<T: Equal>(before: [T], after: [T]) -> List<(Size, Size)> {
   }
 
   run
+}
+
+// Returns the places of the sentences that each draft has exactly once, in the new draft's order.
+pub fn unique(before: [u32], after: [u32]) -> List<(Size, Size)> {
+  after
+    .filter(
+      it => before.count(other => other == it) == 1 and after.count(other => other == it) == 1
+    )
+    .filter_map(it => (try before.find(it), try after.find(it)))
+}
+
+// Returns the old and new places of the sentences that moved.
+pub fn moved(before: [u32], after: [u32]) -> List<(Size, Size)> {
+  run = stayed(before, after)
+  leaders = unique(before, after).filter(pair => not run.has(pair))
+  var paired = run + leaders
+  for leader in leaders {
+    for step in [1, -1] {
+      var i = leader.0 + step, j = leader.1 + step
+      while 0 <= i < before.size and 0 <= j < after.size {
+        if before[i] != after[j] or paired.any(pair => pair.0 == i or pair.1 == j) { break }
+        paired.push((i, j))
+        (i, j) = (i + step, j + step)
+      }
+    }
+  }
+
+  paired[run.size..]
+}
+
+// Half of these are stock sentences, and most of the rest are drawn only once.
+pub fn any_sentence(edit rng: random.Rng) -> u32 { u32(rng.below([2, 200][rng.below(2)])) }
+
+// Cuts, moves, copies and adds a few passages.
+pub fn revised(before: [u32], edit rng: random.Rng) -> List<u32> {
+  var after = copy before
+  for _ in 0..rng.below(8) {
+    start = rng.below(after.size + 1)
+    end = min(start + rng.below(7), after.size)
+    var passage = copy after[start..end]
+    if rng.below(4) > 0 { after.remove_range(start, end) }
+    if rng.below(3) == 0 {
+      passage = List.filled_by(rng.below(4), _ => any_sentence(edit rng))
+    }
+
+    at = rng.below(after.size + 1)
+    after = after[..at] + passage + after[at..]
+  }
+
+  after
 }
 
 // Returns the kinds of the old sentences that are in the new draft, and the new draft's repeats.
