@@ -319,6 +319,22 @@ pub simd fn Catalog.find(
   none
 }
 
+// Returns the kind of each of another draft's sentences. Those that have none get `draft.size`.
+pub fn Catalog.kinds_in(self, draft: Draft, other: Draft) -> List<u32> {
+  require draft.size <= plain.max_sentences
+
+  var kinds = List<u32>(), window = Window(), other_window = Window()
+  for fingerprints in other.fingerprints() {
+    for fingerprint in fingerprints {
+      other.fetch(kinds.size, edit other_window)
+      sentence = other.fetched(kinds.size, other_window)
+      kinds.push(@find(draft, sentence, fingerprint, edit window) else u32(draft.size))
+    }
+  }
+
+  kinds
+}
+
 // How far a search has got: its bucket, and the hits there that it hasn't yet tried.
 data Probe { at: Size, rest: u64 }
 

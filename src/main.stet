@@ -2,6 +2,7 @@
 import cli
 import io
 import system
+import ./changes
 import ./draft { Draft }
 import ./report { Length, Passage, Questions, Refusal }
 import ./source { Source, Unreadable }
@@ -9,6 +10,7 @@ import ./source { Source, Unreadable }
 // Says how much of an old draft survives, in order, within any stretch of the new one.
 type Command =
   | compare(old_draft: cli.File, new_draft: cli.File, Options)  // count the surviving sentences
+  | changes(old_draft: cli.File, new_draft: cli.File)  // show what was cut, moved and added
   | sentences(draft: cli.File)  // list a draft's sentences by number
 
 data Options {
@@ -34,8 +36,15 @@ fn run(command: Command) -> Text {
         lengths: options.lengths,
       }
 
-      compare(old_draft.path(), new_draft.path(), questions)
+      with_sources(old_draft.path(), new_draft.path(), (before, after) => {
+        report.answer(before, Draft.read(after), questions)
+      })
     }
+    :changes(old_draft, new_draft) => with_sources(
+      old_draft.path(),
+      new_draft.path(),
+      (before, after) => { changes.answer(Draft.read(before), Draft.read(after)) },
+    )
     :sentences(file) => {
       text = io.read_text(file.path())
       report.listing(Draft.read(Source.of(text)))
@@ -43,14 +52,14 @@ fn run(command: Command) -> Text {
   }
 }
 
-fn compare(old_path: Path, new_path: Path, questions: Questions) -> Text {
-  answer = source.try_in_place(old_path, new_path, (before, after) => {
-    report.answer(before, Draft.read(after), questions)
-  })
-
-  answer else {
+fn with_sources<E>(
+  old_path: Path,
+  new_path: Path,
+  answer: fn(Source, Source) -> Text fails E,
+) -> Text {
+  source.try_in_place(old_path, new_path, answer) else {
     (before, after) = (io.read_text(old_path), io.read_text(new_path))
-    report.answer(Source.of(before), Draft.read(Source.of(after)), questions)
+    answer(Source.of(before), Source.of(after))
   }
 }
 

@@ -359,3 +359,15 @@ test "a chapter's first sentence is shown with that chapter" with scenarios {
       """)
   })
 }
+
+test "changes counts the sentences that stayed, moved, were cut and are new" with scenarios {
+  with_drafts(old_text, new_text, () => {
+    expect run_command("changes old new").stdout.lines()[..2] == [
+      "The old draft has 5 sentences, and the new one has 6.",
+      "3 stayed, 1 moved, 1 cut, 2 new.",
+    ]
+    expect run_command("changes old lost") == refused(2, `"lost": no such file or folder`)
+    write_file("binary", [u8(0xff), 0xfe])
+    expect run_command("changes binary new") == refused(2, `"binary": it isn't UTF-8 text`)
+  })
+}

@@ -98,8 +98,11 @@ pub fn answer(before: Source, after: Draft, questions: Questions) -> Text {
     excerpts.add("  from {excerpt(after, stretch.start)}\n  to {excerpt(after, stretch.end - 1)}\n")
   }
 
-  sizes = "The old draft has {counted(old_size)}, and the new one has {after.size}."
-  "{sizes}\n\n{table_of(rows, alignment)}{excerpts}"
+  "{sizes(old_size, after.size)}\n\n{table_of(rows, alignment)}{excerpts}"
+}
+
+pub fn sizes(old_size: Size, new_size: Size) -> Text {
+  "The old draft has {counted(old_size)}, and the new one has {new_size}."
 }
 
 fn chosen_chapters(draft: Draft, questions: Questions) -> List<Chapter> {
