@@ -308,6 +308,12 @@ pub fn Draft.sentence(self, at: Size, edit window: Window) -> Text {
   text.bytes[..text.size].utf8() else fail Unreadable {}
 }
 
+// Returns the place of a sentence's chapter, if the draft has chapters.
+pub fn Draft.chapter_at(self, at: Size) -> Size? {
+  found = @chapters.partition_point(chapter => chapter.stretch.end <= at)
+  if found < @chapters.size { found } else { none }
+}
+
 fn has_word(text: Str) -> Bool { not sentences.split_at_word(text).1.is_empty() }
 
 // Whether the chapters run from the first sentence to `end`, with no gap, overlap or empty one.

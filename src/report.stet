@@ -170,7 +170,7 @@ fn excerpt(draft: Draft, at: Size) -> Text {
   printf.replace_control_chars("{at + 1}{place}: {opening}")
 }
 
-fn shortened(heading: Str) -> Text { unicode.truncate(heading, heading_columns) }
+pub fn shortened(heading: Str) -> Text { unicode.truncate(heading, heading_columns) }
 
 // It has no commas, like the numbers in the table and the ones that --passage takes.
 fn counted(count: Int) -> Text {
