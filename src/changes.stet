@@ -3,8 +3,10 @@ import unicode
 import ./catalog { Catalog }
 import ./draft { Draft }
 import ./fates { Fates, Tally }
+import ./passages { Passage }
 import ./plain
 import ./report { Refusal, shortened }
+import ./source { Window }
 import ./staying { Pair }
 
 pub fn answer(before: Draft, after: Draft) -> Text {
@@ -13,6 +15,19 @@ pub fn answer(before: Draft, after: Draft) -> Text {
   now_in = destinations(before, after, fates.unique)
   var text = "{report.sizes(before.size, after.size)}\n{totals(fates)}\n"
   if not before.chapters.is_empty() { text.add("\n{table_of(before, after, fates, now_in)}") }
+  listed = passages.in_reading_order(before, after, fates)
+  if not listed.is_empty() { text.add("\n") }
+  var old_window = Window(), new_window = Window()
+  for passage in listed {
+    first = if passage.change is :cut {
+      before.sentence(passage.start, edit old_window)
+    } else {
+      after.sentence(passage.start, edit new_window)
+    }
+
+    text.add("{title(passage, before, after)}: {report.opening(first)}\n")
+  }
+
   text
 }
 
@@ -56,4 +71,18 @@ fn table_of(before: Draft, after: Draft, fates: Fates, now_in: [Size?]) -> Text 
   }
 
   unicode.format_table(cells, [:left, :right, :right, :right, :right, :left])
+}
+
+fn title(passage: Passage, before: Draft, after: Draft) -> Text {
+  Passage { change, start, size } = passage
+  match change {
+    :cut => "Cut old {place(before, start, size)}"
+    :added => "New {place(after, start, size)}"
+    :moved(from) => "Moved {place(after, start, size)} from old {place(before, from, size)}"
+  }
+}
+
+fn place(draft: Draft, start: Size, size: Size) -> Text {
+  numbers = if size == 1 { "{start + 1}" } else { "{start + 1}-{start + size}" }
+  "{numbers}{report.chapter_note(draft, start)}"
 }

@@ -366,8 +366,141 @@ test "changes counts the sentences that stayed, moved, were cut and are new" wit
       "The old draft has 5 sentences, and the new one has 6.",
       "3 stayed, 1 moved, 1 cut, 2 new.",
     ]
+    expect run_command("changes old old") == printed("""
+      The old draft has 5 sentences, and the new one has 5.
+      5 stayed, 0 moved, 0 cut, 0 new.
+      """)
     expect run_command("changes old lost") == refused(2, `"lost": no such file or folder`)
     write_file("binary", [u8(0xff), 0xfe])
     expect run_command("changes binary new") == refused(2, `"binary": it isn't UTF-8 text`)
+  })
+}
+
+const four_chapters = """
+  Chapter 1
+
+  The ferry was late. Mara counted the gulls. Nobody came. She walked.
+
+  Chapter 2
+
+  The dream began. "Yes." The dream ended.
+
+  Chapter 3
+
+  The house smelled of salt. Mr. Orr had left. The clock had stopped. She slept.
+
+  Chapter 4
+
+  "Yes." It rained. The roof leaked. She fetched a pail.
+  """
+
+const three_chapters = """
+  Chapter 1
+
+  "Yes." It rained. The roof dripped. She fetched a pail.
+
+  Chapter 2
+
+  The ferry was late. Mara counted the gulls. Nobody came. She walked.
+
+  Chapter 3
+
+  The house smelled of salt. The door stood open. A kettle was warm. The clock had stopped. She slept.
+  """
+
+const changes_table = """
+  The old draft has 15 sentences, and the new one has 13.
+  7 stayed, 3 moved, 5 cut, 3 new.
+
+  Old chapter  Length  Stayed  Moved  Cut  Now in
+  Chapter 1         4       4      0    0  Chapter 2
+  Chapter 2         3       0      0    3  -
+  Chapter 3         4       3      0    1  Chapter 3
+  Chapter 4         4       0      3    1  Chapter 1
+  """
+
+test "changes has a row for each old chapter, and the passages in reading order" with scenarios {
+  with_drafts(four_chapters, three_chapters, () => {
+    expect run_command("changes old new") == printed("""
+      {changes_table}
+
+      Moved 1-2 (Chapter 1) from old 12-13 (Chapter 4): "Yes."
+      New 3 (Chapter 1): The roof dripped.
+      Moved 4 (Chapter 1) from old 15 (Chapter 4): She fetched a pail.
+      Cut old 5-7 (Chapter 2): The dream began.
+      Cut old 9 (Chapter 3): Mr. Orr had left.
+      New 10-11 (Chapter 3): The door stood open.
+      Cut old 14 (Chapter 4): The roof leaked.
+      """)
+  })
+}
+
+test "a repeated sentence doesn't move alone, and no chapters means no table" with scenarios {
+  before = "Yes. Ann ran. Bob sat. Yes. No. Cy hid. No.\n"
+  with_drafts(before, "Bob sat. Ann ran. Cy hid. Cy hid. Yes.\n", () => {
+    expect run_command("changes old new") == printed("""
+      The old draft has 7 sentences, and the new one has 5.
+      2 stayed, 1 moved, 4 cut, 2 new.
+
+      Cut old 1: Yes.
+      Cut old 4-5: Yes.
+      Moved 2 from old 2: Ann ran.
+      Cut old 7: No.
+      New 4-5: Cy hid.
+      """)
+  })
+}
+
+test "a passage ends with a chapter of either draft, and is shown as it's now typed"
+    with scenarios {
+  before = """
+    For Ann.
+
+    Chapter 1
+
+    One fell. Two fell. Three fell. Four fell. Gone first.
+
+    Chapter 2
+
+    Gone second. “Wait—it’s the café by the harbor wall, where we met in the first winter…” He nodded.
+
+    Epilogue
+
+    Snow came.
+    """
+  after = """
+    Prologue
+
+    "Wait--it's the café by the har-
+    bor wall, where we met in the
+    first winter..." He nodded. Snow came. Added first.
+
+    Chapter 1
+
+    Added second. One fell. Two fell.
+
+    Chapter 2
+
+    Three fell. Four fell.
+    """
+  with_drafts(before, after, () => {
+    expect run_command("changes old new") == printed("""
+      The old draft has 10 sentences, and the new one has 9.
+      4 stayed, 3 moved, 3 cut, 2 new.
+
+      Old chapter  Length  Stayed  Moved  Cut  Now in
+      Opening           1       0      0    1  -
+      Chapter 1         5       4      0    1  Chapter 1
+      Chapter 2         3       0      2    1  Prologue
+      Epilogue          1       0      1    0  Prologue
+
+      Cut old 1 (Opening): For Ann.
+      Moved 1-2 (Prologue) from old 8-9 (Chapter 2): "Wait--it's the café by the har- bor wall, where we met in …
+      Moved 3 (Prologue) from old 10 (Epilogue): Snow came.
+      New 4 (Prologue): Added first.
+      New 5 (Chapter 1): Added second.
+      Cut old 6 (Chapter 1): Gone first.
+      Cut old 7 (Chapter 2): Gone second.
+      """)
   })
 }

@@ -163,11 +163,18 @@ pub fn listing(draft: Draft) -> Text {
 
 // Gives a sentence's number, chapter and first words, so that a reader can find it.
 fn excerpt(draft: Draft, at: Size) -> Text {
-  chapter = draft.chapters.first_where(it => at < it.stretch.end)
-  place = if chapter is some(found) { " ({shortened(found.heading)})" } else { "" }
   var window = Window()
-  opening = unicode.truncate(sentences.unwrapped(draft.sentence(at, edit window)), excerpt_columns)
-  printf.replace_control_chars("{at + 1}{place}: {opening}")
+  "{at + 1}{chapter_note(draft, at)}: {opening(draft.sentence(at, edit window))}"
+}
+
+// Names a sentence's chapter in parentheses, if the draft has chapters.
+pub fn chapter_note(draft: Draft, at: Size) -> Text {
+  chapter = draft.chapters[draft.chapter_at(at) else return ""]
+  printf.replace_control_chars(" ({shortened(chapter.heading)})")
+}
+
+pub fn opening(sentence: Str) -> Text {
+  printf.replace_control_chars(unicode.truncate(sentences.unwrapped(sentence), excerpt_columns))
 }
 
 pub fn shortened(heading: Str) -> Text { unicode.truncate(heading, heading_columns) }
