@@ -5,27 +5,36 @@ import ./draft { Draft }
 import ./fates { Fates, Tally }
 import ./passages { Passage }
 import ./plain
-import ./report { Refusal, shortened }
+import ./report { Length, Refusal, shortened }
 import ./source { Window }
 import ./staying { Pair }
 
-pub fn answer(before: Draft, after: Draft) -> Text {
+// Which passages are listed, and how. If no chapter is named, they may be in any.
+pub data Listing { least: Length = 1, chapters: List<Text> = [], is_full: Bool = false }
+
+pub fn answer(before: Draft, after: Draft, listing: Listing) -> Text {
   if after.size > plain.max_sentences { fail Refusal.too_many_sentences }
+  chosen = Set.of(report.find_chapters(after, listing.chapters))
   fates = fates_of(before, after)
   now_in = destinations(before, after, fates.unique)
+  listed = passages.in_reading_order(before, after, fates).filter(passage => {
+    is_chosen = new_chapter_of(passage, before, after, now_in) is some(at) and chosen.has(at)
+    passage.size >= listing.least and (listing.chapters.is_empty() or is_chosen)
+  })
+
   var text = "{report.sizes(before.size, after.size)}\n{totals(fates)}\n"
   if not before.chapters.is_empty() { text.add("\n{table_of(before, after, fates, now_in)}") }
-  listed = passages.in_reading_order(before, after, fates)
   if not listed.is_empty() { text.add("\n") }
   var old_window = Window(), new_window = Window()
   for passage in listed {
-    first = if passage.change is :cut {
-      before.sentence(passage.start, edit old_window)
-    } else {
-      after.sentence(passage.start, edit new_window)
-    }
-
-    text.add("{title(passage, before, after)}: {report.opening(first)}\n")
+    text.add("{title(passage, before, after)}:")
+    text.add(
+      if passage.change is :cut {
+        quoted(passage, before, listing.is_full, edit old_window)
+      } else {
+        quoted(passage, after, listing.is_full, edit new_window)
+      }
+    )
   }
 
   text
@@ -73,6 +82,15 @@ fn table_of(before: Draft, after: Draft, fates: Fates, now_in: [Size?]) -> Text 
   unicode.format_table(cells, [:left, :right, :right, :right, :right, :left])
 }
 
+// A cut belongs to the new chapter that its old one is now in.
+fn new_chapter_of(passage: Passage, before: Draft, after: Draft, now_in: [Size?]) -> Size? {
+  if passage.change is :cut {
+    now_in[try before.chapter_at(passage.start)]
+  } else {
+    after.chapter_at(passage.start)
+  }
+}
+
 fn title(passage: Passage, before: Draft, after: Draft) -> Text {
   Passage { change, start, size } = passage
   match change {
@@ -85,4 +103,18 @@ fn title(passage: Passage, before: Draft, after: Draft) -> Text {
 fn place(draft: Draft, start: Size, size: Size) -> Text {
   numbers = if size == 1 { "{start + 1}" } else { "{start + 1}-{start + size}" }
   "{numbers}{report.chapter_note(draft, start)}"
+}
+
+// Returns what follows a passage's colon.
+fn quoted(passage: Passage, draft: Draft, is_full: Bool, edit window: Window) -> Text {
+  if not is_full {
+    return " {report.opening(draft.sentence(passage.start, edit window))}\n"
+  }
+
+  var lines = "\n"
+  for at in passage.start..passage.start + passage.size {
+    lines.add("  {report.in_full(draft.sentence(at, edit window))}\n")
+  }
+
+  lines
 }

@@ -2,8 +2,8 @@ import ./prose
 import ./sentences
 import ./source { Source }
 
-fn answer_to(before: Str, after: Str) -> Text {
-  answer(Draft.read(Source.of(before)), Draft.read(Source.of(after)))
+fn answer_to(before: Str, after: Str, listing: Listing = Listing {}) -> Text {
+  answer(Draft.read(Source.of(before)), Draft.read(Source.of(after)), listing)
 }
 
 fn totals_of(before: Str, after: Str) -> Text { answer_to(before, after).lines()[1] }
@@ -47,4 +47,21 @@ test "the table's headings are shortened and safe to print" {
   text = "Chapter 1: A \u{1b}Title That Goes On for Much Too Long"
   heading = "Chapter 1: A \u{fffd}Title That Goes On for…"
   expect rows_of(text, text) == ["{heading} 1 1 0 0 {heading}"]
+}
+
+test "a chapter has no cuts if the old draft has no chapters" {
+  listing = Listing { chapters: ["1"] }
+  expect answer_to("Ann ran. Bob sat.", "Chapter 1\n\nAnn ran. Cy hid.", listing)
+    .ends_with("1 cut, 1 new.\n\nNew 2 (Chapter 1): Cy hid.\n")
+}
+
+test "a passage in full has whole sentences and a short heading, all safe to print" {
+  long = "Ann\u{7} ran{" on and on".repeat(9)}."
+  before = "# A \u{1b}Title That Goes On for Much, Much Too Long\n\n{long.replace(" and", "\nand")}"
+  expect answer_to(before, "", Listing { is_full: true }).lines()[6..] == [
+    "Cut old 1-2 (A \u{fffd}Title That Goes On for Much, Much…):",
+    "  A \u{fffd}Title That Goes On for Much, Much Too Long",
+    "  {long.replace("\u{7}", "\u{fffd}")}",
+  ]
+  expect answer_to("Bell\u{7}.", "").ends_with("\nCut old 1: Bell\u{fffd}.\n")
 }

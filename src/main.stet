@@ -2,7 +2,7 @@
 import cli
 import io
 import system
-import ./changes
+import ./changes { Listing }
 import ./draft { Draft }
 import ./report { Length, Passage, Questions, Refusal }
 import ./source { Source, Unreadable }
@@ -10,7 +10,8 @@ import ./source { Source, Unreadable }
 // Says how much of an old draft survives, in order, within any stretch of the new one.
 type Command =
   | compare(old_draft: cli.File, new_draft: cli.File, Options)  // count the surviving sentences
-  | changes(old_draft: cli.File, new_draft: cli.File)  // show what was cut, moved and added
+  // show what was cut, moved and added
+  | changes(old_draft: cli.File, new_draft: cli.File, ListOptions)
   | sentences(draft: cli.File)  // list a draft's sentences by number
 
 data Options {
@@ -19,12 +20,23 @@ data Options {
   lengths: List<Length>,    // find the most heavily rewritten stretch of this many sentences
 }
 
+data ListOptions {
+  least: Length = 1,  // leave out the passages that have fewer sentences
+  // list only the changes to the new chapters that have this number, or these words
+  chapters: List<Text>,
+  is_full: Bool,  // show all of each passage's sentences
+}
+
 Command is cli.Cli
 
 Options is cli.Cli {
   chapters as "-c --chapter WORDS",
   passages as "-p --passage FIRST-LAST",
   lengths as "-r --rewritten LENGTH"
+}
+
+ListOptions is cli.Cli {
+  least as "-l --least LENGTH", chapters as "-c --chapter WORDS", is_full as "-f --full"
 }
 
 fn run(command: Command) -> Text {
@@ -40,11 +52,17 @@ fn run(command: Command) -> Text {
         report.answer(before, Draft.read(after), questions)
       })
     }
-    :changes(old_draft, new_draft) => with_sources(
-      old_draft.path(),
-      new_draft.path(),
-      (before, after) => { changes.answer(Draft.read(before), Draft.read(after)) },
-    )
+    :changes(old_draft, new_draft, options) => {
+      listing = Listing {
+        least: options.least,
+        chapters: options.chapters,
+        is_full: options.is_full,
+      }
+
+      with_sources(old_draft.path(), new_draft.path(), (before, after) => {
+        changes.answer(Draft.read(before), Draft.read(after), listing)
+      })
+    }
     :sentences(file) => {
       text = io.read_text(file.path())
       report.listing(Draft.read(Source.of(text)))

@@ -504,3 +504,56 @@ test "a passage ends with a chapter of either draft, and is shown as it's now ty
       """)
   })
 }
+
+test "chosen chapters list their passages once, with the cuts that are now in them" with scenarios {
+  with_drafts(four_chapters, three_chapters, () => {
+    expect run_command(`changes old new -c 1 --chapter 3 -c "chapter 3" --full`) == printed("""
+      {changes_table}
+
+      Moved 1-2 (Chapter 1) from old 12-13 (Chapter 4):
+        "Yes."
+        It rained.
+      New 3 (Chapter 1):
+        The roof dripped.
+      Moved 4 (Chapter 1) from old 15 (Chapter 4):
+        She fetched a pail.
+      Cut old 9 (Chapter 3):
+        Mr. Orr had left.
+      New 10-11 (Chapter 3):
+        The door stood open.
+        A kettle was warm.
+      Cut old 14 (Chapter 4):
+        The roof leaked.
+      """)
+    expect run_command("changes old new -c 1 -c 4")
+      == refused(1, `no chapter of the new draft has "4" in its heading`)
+  })
+}
+
+test "short passages can be left out" with scenarios {
+  with_drafts(four_chapters, three_chapters, () => {
+    expect run_command("changes old new -l 2") == printed("""
+      {changes_table}
+
+      Moved 1-2 (Chapter 1) from old 12-13 (Chapter 4): "Yes."
+      Cut old 5-7 (Chapter 2): The dream began.
+      New 10-11 (Chapter 3): The door stood open.
+      """)
+  })
+}
+
+test "the least length may exceed the draft's size, but can't be 0" with scenarios {
+  with_drafts(
+    "Ann ran. Bob sat. Cy hid.\n",
+    "Chapter 1\n\nAnn ran. Bob sat.\n\nChapter 2\n\nDi swam.\n",
+    () => {
+      expect run_command("changes old new --least 9 -f") == printed("""
+        The old draft has 3 sentences, and the new one has 3.
+        2 stayed, 0 moved, 1 cut, 1 new.
+        """)
+      result = run_command("changes old new -l 0")
+      expect result.exit_code == 2 and result.stdout == ""
+      expect result.stderr.contains("must be at least 1")
+    },
+  )
+}

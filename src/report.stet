@@ -29,7 +29,7 @@ pub Passage is FromText {
   }
 }
 
-// The length of a most rewritten stretch, in sentences.
+// The length of a stretch, in sentences.
 pub type Length = Int where it >= 1, "must be at least 1"
 
 // If nothing is asked, the answer has every chapter.
@@ -107,10 +107,15 @@ pub fn sizes(old_size: Size, new_size: Size) -> Text {
 
 fn chosen_chapters(draft: Draft, questions: Questions) -> List<Chapter> {
   if questions == Questions {} { return draft.chapters }
-  if questions.chapters.is_empty() { return [] }
+  find_chapters(draft, questions.chapters).map(at => draft.chapters[at])
+}
+
+// Returns the places of the chapters that each name finds, and refuses a name that finds none.
+pub fn find_chapters(draft: Draft, names: [Text]) -> List<Size> {
+  if names.is_empty() { return [] }
   contents = Contents.of(draft.chapters)
-  questions.chapters.flat_map(name => {
-    named = contents.find(name).map(at => draft.chapters[at])
+  names.flat_map(name => {
+    named = contents.find(name)
     if named.is_empty() { fail Refusal.no_chapter(name) }
     named
   })
@@ -155,7 +160,7 @@ pub fn listing(draft: Draft) -> Text {
 
     number = "{at + 1}".pad_start(width)
     sentence = draft.sentence(at, edit window)
-    lines.add("{number}  {printf.replace_control_chars(sentences.unwrapped(sentence))}\n")
+    lines.add("{number}  {in_full(sentence)}\n")
   }
 
   lines
@@ -171,6 +176,10 @@ fn excerpt(draft: Draft, at: Size) -> Text {
 pub fn chapter_note(draft: Draft, at: Size) -> Text {
   chapter = draft.chapters[draft.chapter_at(at) else return ""]
   printf.replace_control_chars(" ({shortened(chapter.heading)})")
+}
+
+pub fn in_full(sentence: Str) -> Text {
+  printf.replace_control_chars(sentences.unwrapped(sentence))
 }
 
 pub fn opening(sentence: Str) -> Text {
