@@ -1,3 +1,5 @@
+import random
+import ./model
 import ./prose
 import ./sentences
 import ./source { Source }
@@ -64,4 +66,130 @@ test "a passage in full has whole sentences and a short heading, all safe to pri
     "  {long.replace("\u{7}", "\u{fffd}")}",
   ]
   expect answer_to("Bell\u{7}.", "").ends_with("\nCut old 1: Bell\u{fffd}.\n")
+}
+
+// A draft, with the number of each sentence's chapter. They're all 0 if it has none.
+data Book { lines: List<u32>, chapters: List<Int> }
+
+fn Book.of(lines: [u32], edit rng: random.Rng) -> Book {
+  has_chapters = rng.below(5) > 0
+  chapters = lines.map(_ => if has_chapters { 1 + rng.below(4) } else { 0 })
+  Book { lines, chapters: chapters.sorted() }
+}
+
+fn Book.line(self, at: Int) -> Text { "This is the sentence with the number {@lines[at]}!" }
+
+fn Book.text(self) -> Text {
+  var text = ""
+  for at, chapter in @chapters {
+    if chapter != (@chapters.get(at - 1) else 0) { text.add("\n\nChapter {chapter}\n\n") }
+    text.add("{@line(at)} ")
+  }
+
+  text
+}
+
+fn Book.place(self, places: [Int]) -> Text {
+  last = if places.size > 1 { "-{places[places.size - 1] + 1}" } else { "" }
+  chapter = @chapters[places[0]]
+  "{places[0] + 1}{last}{if chapter > 0 { " (Chapter {chapter})" } else { "" }}"
+}
+
+// What the rules say about two books, a sentence at a time.
+data Revision { before: Book, after: Book, stayed: List<(Size, Size)>, moved: List<(Size, Size)> }
+
+// It's 0 if no chapter holds any of the unique sentences.
+fn Revision.now_in(self, chapter: Int) -> Int {
+  held = model.unique(@before.lines, @after.lines)
+    .filter(pair => chapter > 0 and @before.chapters[pair.0] == chapter)
+    .map(pair => @after.chapters[pair.1])
+  held.min_by(it => (-held.count(other => other == it), it)) else 0
+}
+
+fn Revision.table_lines(self) -> List<Text> {
+  var lines = List<Text>()
+  for chapter in 1..=4 {
+    length = @before.chapters.count(it => it == chapter)
+    if length == 0 { continue }
+    stayed = @stayed.count(pair => @before.chapters[pair.0] == chapter)
+    moved = @moved.count(pair => @before.chapters[pair.0] == chapter)
+    now_in = if @now_in(chapter) == 0 { "-" } else { "Chapter {@now_in(chapter)}" }
+    lines.push("Chapter {chapter} {length} {stayed} {moved} {length - stayed - moved} {now_in}")
+  }
+
+  if not lines.is_empty() {
+    lines.insert(0, "Old chapter Length Stayed Moved Cut Now in")
+  }
+
+  lines
+}
+
+// Returns the places of a book's sentences in groups, each of which has one chapter and one tag.
+fn Book.groups(self, tag: fn(Int) -> Text) -> List<List<Int>> {
+  places = List.filled_by(@lines.size, at => Int(at))
+  places.chunks_by(at => (@chapters[at], tag(at))).map(group => copy group)
+}
+
+// Returns each listed passage's words, after the number of sentences that stayed before it.
+fn Revision.passages(self, listing: Listing) -> List<(Int, Text)> {
+  var found = List<(Int, Text)>()
+  is_cut = List.filled_by(@before.lines.size, at => not (@stayed + @moved).any(it => it.0 == at))
+  for places in @before.groups(at => "{is_cut[at]}") {
+    if is_cut[places[0]] and listing.allows(places, @now_in(@before.chapters[places[0]])) {
+      words = "Cut old {@before.place(places)}: {listing.shown(@before, places)}"
+      found.push((@stayed.count(pair => pair.0 < places[0]), words))
+    }
+  }
+
+  for places in @after.groups(at => @origin(at)) {
+    first = places[0]
+    if @origin(first) == "stayed" or not listing.allows(places, @after.chapters[first]) { continue }
+    from = places.filter_map(at => Int((try @moved.first_where(pair => pair.1 == at)).0))
+    name = if from.is_empty() { "New" } else { "Moved" }
+    source = if from.is_empty() { "" } else { " from old {@before.place(from)}" }
+    words = "{name} {@after.place(places)}{source}: {listing.shown(@after, places)}"
+    found.push((@stayed.count(pair => pair.1 < first), words))
+  }
+
+  found.sorted_by(it => it.0)
+}
+
+fn Revision.origin(self, at: Int) -> Text {
+  if @stayed.any(pair => pair.1 == at) { return "stayed" }
+  pair = @moved.first_where(it => it.1 == at) else return "new"
+  "moved {pair.1 - pair.0} places from chapter {@before.chapters[pair.0]}"
+}
+
+fn Listing.allows(self, places: [Int], chapter: Int) -> Bool {
+  places.size >= @least and (@chapters.is_empty() or @chapters.has("{chapter}"))
+}
+
+fn Listing.shown(self, book: Book, places: [Int]) -> Text {
+  (if @is_full { places } else { places[..1] }).map(at => book.line(at)).join(" ")
+}
+
+test "any revision and any mixture of options get the answer that the rules give" (seed: u32) {
+  var rng = random.new(seed)
+  lines = List.filled_by(rng.below(30), _ => model.any_sentence(edit rng))
+  revised = model.revised(lines, edit rng)
+  (before, after) = (Book.of(lines, edit rng), Book.of(revised, edit rng))
+  listing = Listing {
+    least: [1, 1, 2, 3][rng.below(4)],
+    chapters: List.filled_by([0, 0, 1, 3][rng.below(4)], _ => "{1 + rng.below(4)}"),
+    is_full: rng.below(2) == 0,
+  }
+
+  if listing.chapters.any(name => not after.chapters.any(chapter => "{chapter}" == name)) {
+    expect answer_to(before.text(), after.text(), listing) fails Refusal.no_chapter(_)
+    return
+  }
+
+  (stayed, moved) = (model.stayed(lines, revised), model.moved(lines, revised))
+  revision = Revision { before, after, stayed, moved }
+  (cut, added) = (lines.size - stayed.size - moved.size, revised.size - stayed.size - moved.size)
+  expected = ["{stayed.size} stayed, {moved.size} moved, {cut} cut, {added} new."]
+    + revision.table_lines()
+    + revision.passages(listing).map(it => it.1)
+  output = answer_to(before.text(), after.text(), listing)
+  expect sentences.unwrapped(output.lines()[1..].join(" ")) == expected.join(" ")
 }
