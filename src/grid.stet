@@ -145,7 +145,7 @@ proof fn cell_keeps_apart(grid: Grid, row: Int, column: Int) {
 
 // The kinds of those of these sentences that are in the new draft. A kind is the first column that
 // has the sentence.
-pub spec fn kinds_of(sentences: [List<u8>], after: [List<u8>]) -> List<Int> {
+pub spec fn kinds_of<T: Equal + Exact>(sentences: [T], after: [T]) -> List<Int> {
   decreases sentences.size
 
   last = sentences.last() else return []
@@ -155,9 +155,9 @@ pub spec fn kinds_of(sentences: [List<u8>], after: [List<u8>]) -> List<Int> {
 
 // Comparing the kinds gives the count that comparing the sentences does, although the old
 // sentences that have no kind are left out.
-pub proof fn kinds_stand_for_sentences(
-  before: [List<u8>],
-  after: [List<u8>],
+pub proof fn kinds_stand_for_sentences<T: Equal + Exact>(
+  before: [T],
+  after: [T],
   start: Int,
   end: Int,
 ) {
@@ -172,7 +172,7 @@ pub proof fn kinds_stand_for_sentences(
   first_rows_agree(before, after, before.size, start, end)
 }
 
-pub proof fn every_column_has_a_kind(after: [List<u8>], size: Int) {
+pub proof fn every_column_has_a_kind<T: Equal + Exact>(after: [T], size: Int) {
   require 0 <= size <= after.size
   claim kinds_of(after[..size], after).size == size
   claim every column in 0..size {
@@ -184,7 +184,13 @@ pub proof fn every_column_has_a_kind(after: [List<u8>], size: Int) {
   if size > 0 { every_column_has_a_kind(after, size - 1) }
 }
 
-proof fn first_rows_agree(before: [List<u8>], after: [List<u8>], size: Int, start: Int, end: Int) {
+proof fn first_rows_agree<T: Equal + Exact>(
+  before: [T],
+  after: [T],
+  size: Int,
+  start: Int,
+  end: Int,
+) {
   require 0 <= size <= before.size, 0 <= start <= end <= after.size
 
   spec (rows, kinds) = (kinds_of(before[..size], after), kinds_of(after, after))

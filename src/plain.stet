@@ -160,3 +160,45 @@ pub proof fn nothing_is_invented<T: Equal + Exact>(
     nothing_is_invented(before, rows - 1, after, start, end - 1)
   }
 }
+
+// A count depends only on which sentences match, and not on how they're given or where they start.
+pub proof fn same_matches_give_same_count<T: Equal + Exact, U: Equal + Exact>(
+  before: [T],
+  after: [T],
+  start: Int,
+  other_before: [U],
+  other_after: [U],
+  rows: Int,
+  size: Int,
+) {
+  require 0 <= rows <= min(before.size, other_before.size)
+  require 0 <= start, 0 <= size <= min(after.size - start, other_after.size)
+  require every row in 0..rows {
+    every k in 0..size {
+      (before[row] == after[start + k]) == (other_before[row] == other_after[k])
+    }
+  }
+
+  claim in_order(before, rows, after, start, start + size)
+    == in_order(other_before, rows, other_after, 0, size)
+  decreases rows + size
+
+  if rows > 0 and size > 0 {
+    same_matches_give_same_count(before, after, start, other_before, other_after, rows - 1, size)
+    same_matches_give_same_count(before, after, start, other_before, other_after, rows, size - 1)
+    same_matches_give_same_count(
+      before,
+      after,
+      start,
+      other_before,
+      other_after,
+      rows - 1,
+      size - 1,
+    )
+  }
+}
+
+// The direct comparison of two whole drafts.
+pub spec fn longest<T: Equal + Exact>(before: [T], after: [T]) -> Int {
+  in_order(before, before.size, after, 0, after.size)
+}

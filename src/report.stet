@@ -112,6 +112,8 @@ fn chosen_chapters(draft: Draft, questions: Questions) -> List<Chapter> {
 
 // Returns the places of the chapters that each name finds, and refuses a name that finds none.
 pub fn find_chapters(draft: Draft, names: [Text]) -> List<Size> {
+  claim succeeds or fails Refusal.no_chapter(_)
+
   if names.is_empty() { return [] }
   contents = Contents.of(draft.chapters)
   names.flat_map(name => {
