@@ -322,17 +322,58 @@ pub simd fn Catalog.find(
 // Returns the kind of each of another draft's sentences. Those that have none get `draft.size`.
 pub fn Catalog.kinds_in(self, draft: Draft, other: Draft) -> List<u32> {
   require draft.size <= plain.max_sentences
+  spec sought = other.keys()
+  spec is_ready = @keys == draft.keys() and @is_right()
+  claim every text: List<u8> {
+    every other_text: List<u8> {
+      if succeeds and draft.is_in(text) and other.is_in(other_text) and is_ready {
+        are_kinds(result, sought, @keys)
+      }
+    }
+  }
 
+  runs = other.fingerprints()
   var kinds = List<u32>(), window = Window(), other_window = Window()
-  for fingerprints in other.fingerprints() {
-    for fingerprint in fingerprints {
+  for _run, fingerprints in runs {
+    invariant kinds.size == joined(runs[.._run]).size and kinds.size <= sought.size
+    invariant every text: List<u8> {
+      every other_text: List<u8> {
+        if draft.is_in(text) and other.is_in(other_text) and is_ready {
+          window.shows(text)
+            and other_window.shows(other_text)
+            and are_kinds(kinds, sought[..kinds.size], @keys)
+        }
+      }
+    }
+
+    proof run_is_in_place(runs, _run)
+    spec start = kinds.size
+    for _at, fingerprint in fingerprints {
+      invariant kinds.size == start + _at
+      invariant every text: List<u8> {
+        every other_text: List<u8> {
+          if draft.is_in(text) and other.is_in(other_text) and is_ready {
+            window.shows(text)
+              and other_window.shows(other_text)
+              and are_kinds(kinds, sought[..kinds.size], @keys)
+          }
+        }
+      }
+
+      prove fingerprint == keys.fingerprint_of(sought[kinds.size])
       other.fetch(kinds.size, edit other_window)
       sentence = other.fetched(kinds.size, other_window)
       kinds.push(@find(draft, sentence, fingerprint, edit window) else u32(draft.size))
     }
   }
 
+  prove runs[..runs.size] == runs
   kinds
+}
+
+pub spec fn are_kinds(kinds: [u32], sought: [List<u8>], known: [List<u8>]) -> Bool {
+  kinds.size == sought.size
+    and every at, kind in kinds { kind == (known.find(sought[at]) else known.size) }
 }
 
 // How far a search has got: its bucket, and the hits there that it hasn't yet tried.

@@ -1,10 +1,12 @@
 // The answer of `changes`, which says what was cut, moved and added.
+part proofs/changes
+
 import unicode
-import ./catalog { Catalog }
+import ./catalog { Catalog, are_kinds }
 import ./draft { Draft }
 import ./fates { Fates, Tally }
 import ./passages { Passage }
-import ./plain
+import ./plain { longest }
 import ./report { Length, Refusal, shortened }
 import ./source { Window }
 import ./staying { Pair }
@@ -40,11 +42,32 @@ pub fn answer(before: Draft, after: Draft, listing: Listing) -> Text {
   text
 }
 
+// The number that stayed is `compare`'s count, if neither draft changes while it's read.
 fn fates_of(before: Draft, after: Draft) -> Fates {
   require after.size <= plain.max_sentences
+  spec sought = before.keys()
+  spec known = after.keys()
+  claim never uses files except [files.read]
+  claim every old_text: List<u8> {
+    every new_text: List<u8> {
+      if succeeds and before.is_in(old_text) and after.is_in(new_text) {
+        result.pair_off(sought, known) and result.keep_in_order(longest(sought, known))
+      }
+    }
+  }
 
   (catalog, _) = Catalog.of(after)
-  Fates.of(catalog.kinds_in(after, before), catalog.kinds_in(after, after))
+  prove every new_text: List<u8> {
+    if after.is_in(new_text) { catalog.is_right() }
+  }
+
+  (rows, columns) = (catalog.kinds_in(after, before), catalog.kinds_in(after, after))
+  fates = Fates.of(rows, columns)
+  proof if are_kinds(rows, sought, known) and are_kinds(columns, known, known) {
+    kinds_give_the_same_fates(fates, rows, columns, sought, known)
+  }
+
+  fates
 }
 
 fn totals(fates: Fates) -> Text {
