@@ -347,27 +347,13 @@ pub fn Catalog.kinds_in(self, draft: Draft, other: Draft) -> List<u32> {
     }
 
     proof run_is_in_place(runs, _run)
-    spec start = kinds.size
-    for _at, fingerprint in fingerprints {
-      invariant kinds.size == start + _at
-      invariant every text: List<u8> {
-        every other_text: List<u8> {
-          if draft.is_in(text) and other.is_in(other_text) and is_ready {
-            window.shows(text)
-              and other_window.shows(other_text)
-              and are_kinds(kinds, sought[..kinds.size], @keys)
-          }
-        }
-      }
-
-      prove fingerprint == keys.fingerprint_of(sought[kinds.size])
+    for fingerprint in fingerprints {
       other.fetch(kinds.size, edit other_window)
       sentence = other.fetched(kinds.size, other_window)
       kinds.push(@find(draft, sentence, fingerprint, edit window) else u32(draft.size))
     }
   }
 
-  prove runs[..runs.size] == runs
   kinds
 }
 

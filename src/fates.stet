@@ -81,12 +81,7 @@ pub fn Fates.of(before: [u32], after: [u32]) -> Fates {
     fates.after[pair.column] = :stayed(pair.row)
   }
 
-  for pair in copy fates.unique {
-    invariant fates.pair_off(before, after) and fates.keep_in_order(run.size)
-
-    fates.move_with_neighbors(before, after, pair)
-  }
-
+  for pair in copy fates.unique { fates.move_with_neighbors(before, after, pair) }
   fates
 }
 

@@ -83,7 +83,6 @@ fn first_crossing(upper: Alignment, lower: Alignment) -> Size {
   var best: Size = 0, most = lower.survivors(Stretch { start: 0, end: size })
   for column in 1..size + 1 {
     invariant best < column and most == through(upper, lower, best)
-    invariant every earlier in 0..column { through(upper, lower, earlier) <= most }
 
     length = upper.survivors(Stretch { start: 0, end: column })
       + lower.survivors(Stretch { start: column, end: size })

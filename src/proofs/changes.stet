@@ -13,6 +13,7 @@ proof fn kinds_give_the_same_fates(
     fates.pair_off(rows, columns)
   claim fates.pair_off(sought, known) and longest(rows, columns) == longest(sought, known)
 
+  // Old sentences that have no kind share one number, but no new sentence has it.
   prove every row in 0..rows.size {
     every column in 0..columns.size {
       (rows[row] == columns[column]) == (sought[row] == known[column])

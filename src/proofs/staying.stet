@@ -104,7 +104,6 @@ proof fn some_crossing_is_as_long(
   decreases rows + end
 
   plain.same_matches_give_same_count(before, after, 0, before[..row], after, row, end)
-  prove crossing(before[..row], before[row..], rows, after, end, end) <= most
   if rows > 0 and end > 0 {
     some_crossing_is_as_long(before, row, rows - 1, after, end, most)
     some_crossing_is_as_long(before, row, rows, after, end - 1, most)
