@@ -207,6 +207,8 @@ test "a long draft that isn't UTF-8 is named, before any question is refused" wi
     expect run_command("compare binary new -p 9999") == not_text
     expect run_command("compare binary new") == not_text
     expect run_command("compare old binary") == not_text
+    expect run_command("changes binary new -c 9999") == not_text
+    expect run_command("changes old binary") == not_text
     expect run_command("compare old new -p 9999")
       == refused(1, "there's no passage 9999-9999: the new draft has 500 sentences")
   })
