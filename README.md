@@ -2,7 +2,8 @@
 
 `survived` compares two drafts sentence by sentence, and says how much of the old one survives in
 any chapter or passage of the new. A count is the longest run of shared sentences in order, with
-gaps allowed, between that stretch and the whole old draft.
+gaps allowed, between that stretch and the whole old draft. It can also list what was cut, moved and
+added.
 
     $ stet release -o out/survived
     $ out/survived compare examples/old.txt examples/new.txt
@@ -33,6 +34,41 @@ takes. Drafts are UTF-8 text, and NOTES.md says where their sentences and chapte
 
 It exits with 1 if the draft has no such stretch, 2 for a wrong command line or a file that can't
 be read, and 3 if output was lost.
+
+## What was cut, moved and added
+`changes` reads, matches and exits as `compare` does, and says what became of each sentence.
+
+    $ out/survived changes examples/old.txt examples/new.txt
+    The old draft has 9 sentences, and the new one has 10.
+    7 stayed, 0 moved, 2 cut, 3 new.
+
+    Old chapter  Length  Stayed  Moved  Cut  Now in
+    Chapter 1         4       4      0    0  Chapter 1
+    Chapter 2         5       3      0    2  Chapter 2
+
+    Cut old 6 (Chapter 2): Mr. Orr had left the key under a stone.
+    New 6-8 (Chapter 2): The door stood open.
+    Cut old 8 (Chapter 2): The clock had stopped.
+
+- The sentences that **stayed** are one longest run of shared sentences in order, so their number is
+  `compare`'s count for the whole draft.
+- A sentence that each draft has exactly once has **moved** if it didn't stay. It takes along the
+  neighbors that match in both its places, so a stock "Yes." never moves alone. A moved passage is
+  listed as `Moved 1-3 (Chapter 1) from old 7-9 (Chapter 3): It rained.`
+- Every other old sentence was **cut**, and every other new one is **new**.
+
+"Now in" is the new chapter that holds most of an old chapter's unique sentences, which are the ones
+that each draft has exactly once. The options mix freely, and change only the list of passages:
+- `-l`, `--least LENGTH` leaves out the passages that have fewer sentences.
+- `-c`, `--chapter WORDS` finds chapters of the new draft as in `compare`, and can be repeated. It lists
+  their new and moved passages, and the cuts from the old chapters that are "Now in" them.
+- `-f`, `--full` shows all of each passage's sentences, unshortened.
+
+**A moved chapter survives in its `compare` row, but hasn't "stayed".** That row compares the chapter
+by itself with the whole old draft, so it finds the chapter wherever it used to be, and can say 100%.
+What stayed is a single run through both whole drafts. A chapter that has changed places with others
+can't be in order with them, so the run keeps the side that kept more sentences, and the other has
+moved.
 
 ## When two sentences match
 They match if they differ only in these ways, in any mixture. The output shows them as typed.
@@ -85,12 +121,17 @@ multiplied, and a run on 40,000 takes 20 to 50 ms.
 Retyped quotes, dots and dashes add up to a fifth. A draft in Russian or Greek takes about 11 ms, as
 each sentence is checked for separate accents, and one with such accents in most sentences about 9.
 
+`changes` needs a run's sentences as well as its length, so it combs each half of the old draft, finds
+where the run passes between them, and does the same on either side (src/staying.stet). On 40,000
+sentences it takes about 0.1 s and 11 MB. Shuffled or nearly all repeats, they take up to 0.25 s and
+15 MB, or 30 MB if each is a chapter. A revised million take 4 s and 130 MB, and a million repeats 50 s.
+
 ## What's proved
 These are claims on the code that the command runs, in both widths of strand. The claims are beside
 the code, and most of their lemmas are in src/proofs/.
 
-- **Every count is what a direct comparison finds** between the old draft's sentences and the
-  stretch's, whatever hashes collide. That covers reading the sentences back, matching them, skipping
+- **Every count of `compare` is what a direct comparison finds** between the old draft's sentences and
+  the stretch's, whatever hashes collide. That covers reading the sentences back, matching them, skipping
   columns, combing and counting (`Draft.read`, `comparing.compare`, `Alignment.survivors`). The
   sentences are those that the splitter finds, and where it ends them is only tested.
 - **One more sentence at either end of a stretch adds zero or one.** A count is never more than the
@@ -112,6 +153,10 @@ the code, and most of their lemmas are in src/proofs/.
   starts at its own marker is only tested.
 - **A passage or a length that the draft hasn't got gets no answer,** and none that it has got is
   refused as too long (`report.answer`).
+- **`changes` gives every sentence exactly one fate,** and those that stayed or moved pair off one to
+  one with sentences that they match. **Those that stayed are in order in both drafts, and their number
+  is what a direct comparison finds,** as `compare`'s is (`changes.fates_of`). Which longest run it is,
+  which sentences moved, "Now in", the passages and the printing are only tested.
 
 The proofs stop here:
 - A long file is read more than once, so they suppose that every read agrees with one text.
@@ -119,9 +164,9 @@ The proofs stop here:
   stretch are proved never to panic. Other indexes and arithmetic are checked at run time, unless the
   compiler finds them safe.
 - They take it from the library that work on several cores gives a plain loop's result.
-- The count in a row of the table is proved to be that row's. Passing the right drafts and stretches
-  to the proved functions, in src/main.stet and src/report.stet, is only tested, and so are the
-  row's other columns.
+- The count in a row of `compare`'s table is proved to be that row's. Passing the right drafts and
+  stretches to the proved functions, in src/main.stet, src/report.stet and src/changes.stet, is only
+  tested, and so are the row's other columns.
 
 ## What's only tested
 - Splitting in vectors, a piece at a time, finds the sentences and chapters that a plain loop over
@@ -138,5 +183,11 @@ The proofs stop here:
 - Any mixture of questions gets each one's own row and excerpts, or else a refusal.
 - The built program's counts agree with another algorithm's, on manuscripts of 40,000 and 100,000
   sentences. Each proved stage is also still tested against a plain version.
+- The run that stayed is the earliest of all the longest, for every pair of drafts with up to four
+  sentences of three kinds. Drawn revisions get a plain model's whole answer from `changes`, with any
+  mixture of options.
+- The built `changes` lists the sentences that another algorithm does, for 40,000 that are revised,
+  shuffled or nearly all repeats. Wrapping and retyping either draft of the revised novel changes none
+  of its numbers.
 - No answer comes from a long file whose size changes while it's read in pieces.
 - Reading the command line, choosing chapters by their words and printing the table.
