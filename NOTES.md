@@ -1,9 +1,10 @@
 # Notes
 
 ## Open questions
-- **Should `changes --chapter` list any cuts if the old draft has no chapters?** Taken as no. It lists
-  the cuts from old chapters that are "Now in" the chosen ones, and there are none. The second line
-  still counts them. The alternative is to treat such a draft as one chapter.
+- **Should a number on a line of its own begin a chapter if there's text on the line above or below?**
+  Taken as no, so it needs a blank line, or an end of the draft, on each side. The ticket says any line,
+  but wrapping can leave the "I" of "I ran." or the "Seven" of "Seven Sisters" alone on one, and rule 3
+  comes first. The alternative is to give up rule 3 for drafts with no "Chapter" or `#` marker.
 
 ## Rules that must always hold
 1. A count is what I'd get by comparing the old draft with that stretch directly: the longest run of
@@ -23,6 +24,9 @@
 10. The number that stayed is always `compare`'s count for the whole draft.
 11. Wrapping or retyping either draft changes no number in `changes`, within the limits that README.md
     gives.
+12. Renumbering chapters changes no count, even if they're headed by just a number.
+13. In a draft that has a "Chapter" or `#` marker anywhere, a lone number is a sentence, and changes
+    neither its chapters nor the words that find them.
 
 ## Other rules
 - Matching ignores every space, so "a part" matches "apart". Two ways of typing an accent are the same
@@ -54,11 +58,17 @@
   begins at a sentence that starts with "Prologue", "Epilogue" or "Chapter" and a number (7, 7.5, VII,
   Seven or One Hundred and Seven), unless a comma or a lowercase word follows, as in "Chapter 3 was
   dull". A dash ends the number, so "Chapter Twenty - One Last Chance" is chapter 20.
-- Nothing else is a marker. "IV" alone isn't one, and the number in "# 3. Home" or "# Chapter 3: home"
-  is part of a sentence. "Chapter 3 I liked." begins a chapter.
+- A paragraph that holds nothing but a number is a marker too, unless its draft has one that begins with
+  "Chapter" or `#`. That one counts even if its chapter is empty, or it's "# Prologue" or "**Chapter 2**".
+  Each draft is judged by itself.
+- Such a lone number is one to three digits, a proper Roman number in capitals with no D or M, or a
+  number in words, in any case. It may be indented or wrapped. With any mark, as in "7.", "- 7 -" or
+  "**7**", it's a sentence. The numbers needn't be in order, and mix with "Prologue" and "Epilogue".
+- Nothing else is a marker. The number in "# 3. Home" or "# Chapter 3: home" is part of a sentence.
+  "Chapter 3 I liked." begins a chapter.
 - A hyphen doesn't part a marker's words either, but a capital beside a lowercase letter does. So
   "Chapter IV-The Storm" begins a chapter, and "CHAPTER IV-THE STORM" doesn't.
-- That marker isn't a sentence, so renumbering chapters changes no count. A title after it is one.
+- A marker isn't a sentence, but a title after it is one.
 - Text before the first chapter is called "Opening". A chapter with no sentences isn't listed.
 - `--chapter` gives every chapter whose heading has those whole words together, in any case. Accents
   and vowel signs count, however they're typed. The heading is the marker, and the next sentence if
@@ -67,6 +77,8 @@
 - A number for `--chapter` is one that a marker could have, in any case and with any punctuation around
   it. A Roman one has to be proper, and has no D or M, so "civil", "IIII" and "mix" are just words.
   `7` doesn't find "Seven", and `3` doesn't find "# Part 3" or "# 3,000 Miles".
+- A lone number's heading is that number, and `--chapter` finds it as if "Chapter" came before it. That
+  isn't so for "# 7", which `chapter` and `"chapter 7"` don't find.
 - `--passage` includes both ends, and a single number is one sentence.
 - If stretches tie for most rewritten, the earliest is given. It may run across chapters.
 - A share is of the stretch's own length, and is rounded down, so 100% means every sentence.
@@ -83,5 +95,6 @@
   and within one chapter. A moved one must be so in both drafts, and is shown as the new one types it.
 - Before, between and after the sentences that stayed, cuts are listed first, in the old draft's order,
   and then the rest, in the new draft's.
+- If the old draft has no chapters, `changes --chapter` lists no cuts, though its second line counts them.
 - The options of `changes` change only its list, which has no passage twice. `--least` must be at least
   1, and may exceed the draft's size. `--full` still shortens headings.
