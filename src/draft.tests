@@ -419,6 +419,17 @@ fn spelled(number: Int) -> Text {
   if rest == 0 { first } else { "{first}{joint}{spelled(rest)}" }
 }
 
+test "any number below a thousand can stand alone, in digits or in words" (seed: u32) {
+  var rng = random.new(seed)
+  for _ in 0..20 {
+    number = 1 + rng.below(999)
+    words = spelled(number)
+    for way in ["{number}", words, words.upper_ascii(), words.lower_ascii().replace("-", " ")] {
+      expect headings.is_just_a_number(wrapped(way, edit rng))
+    }
+  }
+}
+
 // Some ways to write a number, with their lines broken at random.
 fn any_marker(number: Int, edit rng: random.Rng) -> Text {
   words = spelled(number)

@@ -39,10 +39,32 @@ const roman_numerals = Set.of(
 // As in "One Hundred and Twenty One".
 const max_number_words = 5
 
+// A longer number that stands by itself is more likely a year.
+const max_lone_digits = 3
+
 // If a chapter begins where this sentence does, returns what follows its marker.
 pub fn after_marker(text: Str, starts_paragraph: Bool) -> Str? {
   if starts_paragraph and after_hashes(text) is some(title) { return after_name(title) else title }
   after_name(text)
+}
+
+// Whether a paragraph holds nothing but a number that could head a chapter.
+pub fn is_just_a_number(paragraph: Str) -> Bool {
+  text = unicode.trim_where(paragraph, sentences.is_blank)
+  if is_digits(text) { return text.size <= max_lone_digits }
+  if not (text.bytes.last() is some(last) and last.is_letter()) { return false }
+
+  // Capitals can part words, which "One-Hundred" needs and "sEVEN" doesn't.
+  is_just_roman(text) or is_just_spelled(text) or is_just_spelled(text.lower_ascii())
+}
+
+fn is_just_roman(text: Str) -> Bool {
+  (word, rest) = split_word(text)
+  rest.is_empty() and word == word.upper_ascii() and roman_numerals.has(word.lower_ascii())
+}
+
+fn is_just_spelled(text: Str) -> Bool {
+  is_one_of(split_word(text).0, below_hundred) and after_number(text) == ""
 }
 
 // Returns a marker without the hyphens inside its words, so that "Seven-teen" isn't found as
