@@ -7,9 +7,14 @@ import ./sentences
 pub data PlainSplit { sentences: List<Str> = [], headings: List<(Text, Size)> = [] }
 
 // Goes through each paragraph, taking a marker or a sentence from its front.
-pub fn split_plainly(text: Str) -> PlainSplit {
+pub fn split_plainly(text: Str, numbers_are_markers: Bool = false) -> PlainSplit {
   var found = PlainSplit {}
   for paragraph in sentences.paragraphs(text) {
+    if numbers_are_markers and headings.is_just_a_number(paragraph) {
+      found.headings.push((heading_text(paragraph, ""), found.sentences.size))
+      continue
+    }
+
     var rest = paragraph
 
     // A paragraph with no word in it, such as "* * *", isn't a sentence.
@@ -79,6 +84,39 @@ pub fn any_prose(size: Size, edit rng: random.Rng) -> Text {
     if rng.below(disorder) == 0 { text.add(all_marks[rng.below(all_marks.size)]) }
   }
 
+  text
+}
+
+const numbers: List<Text> = [
+  "7",
+  "120",
+  "I",
+  "XIV",
+  "Seven",
+  "Six-\nteen",
+  "TWENTY-ONE",
+  "one hundred\nand two",
+  "1914",
+  "IIII",
+]
+
+// Returns prose with no "Chapter" or #, and with numbers in it, many of which stand alone.
+pub fn any_numbered_prose(size: Size, edit rng: random.Rng) -> Text {
+  var text = ""
+  while text.size < size {
+    for at in 0..2 {
+      if rng.below(4) == 0 { text.add(spaces[rng.below(spaces.size)]) }
+      text.add(["\n\n", "\n\n", "\r\n\r\n", "\n \n", "\r\r", "\n", " ", ""][rng.below(8)])
+      if rng.below(4) == 0 { text.add(spaces[rng.below(spaces.size)]) }
+      if at == 0 { text.add(numbers[rng.below(numbers.size)]) }
+    }
+
+    passage = any_prose(rng.below(60), edit rng)
+    text.add(passage.replace("#", "").replace("pter", "p").replace("PTER", "P"))
+    if rng.below(3) == 0 { text.add(" she ran home.") }
+  }
+
+  if rng.below(2) == 0 { text.add("\n\n{numbers[rng.below(numbers.size)]}") }
   text
 }
 

@@ -16,7 +16,11 @@ import ./wrapping { is_between_chars, key_of }
 // `start` is the number of sentences before it.
 pub data Heading { text: Text, start: Size }
 
+// What a piece of a draft doesn't show by itself.
+pub data Context { numbers_are_markers: Bool = false, starts_draft: Bool = true }
+
 pub type Split {
+  context: Context,
   pub readonly sentences: List<Span> = [],  // Without the white space around them.
   pub readonly fingerprints: List<u32> = [],
   pub readonly headings: List<Heading> = [],
@@ -36,7 +40,7 @@ pub spec fn Split.owners(self, at: Int) -> Int {
     + @markers.count(span => span.start <= at < span.end)
 }
 
-pub fn Split.new(text: Str) -> Split {
+pub fn Split.new(text: Str, context: Context = Context {}) -> Split {
   // No text goes missing, or is read twice.
   claim every at in 0..text.size {
     if is_letter_at(text, at) { result.owners(at) == 1 }
@@ -47,7 +51,7 @@ pub fn Split.new(text: Str) -> Split {
   claim are_fingerprints(result.fingerprints, result.sentences, text)
 
   scan = Scan(text)
-  var split = Split {}, found = [Ending {}; endings.batch_size]
+  var split = Split { context }, found = [Ending {}; endings.batch_size]
   split.sentences.reserve_exact(scan.events.size + 1)
   var now = split.begin(text, 0, true)
   for events in scan.events.chunks(endings.batch_size) {
@@ -127,11 +131,26 @@ fn Split.end_paragraph(edit self, text: Str, start: Size, end: Size) -> Position
   @begin(text, end, true)
 }
 
+// Takes the end of a paragraph. A lone number has no stop, so it always comes here.
 fn Split.close(edit self, text: Str, start: Size, end: Size) {
   proved require @covers(text, start) and is_between_chars(text, start, end)
   claim @covers(text, end)
 
-  @add(text, Span { start, end: sentences.before_spaces(text, start, end) })
+  span = Span { start, end: sentences.before_spaces(text, start, end) }
+  last = text[span.start..span.end]
+  if @context.numbers_are_markers
+      and headings.is_just_a_number(last)
+      and @is_paragraph_start(text, start) {
+    @add_marker(span, heading_text(last, ""))
+  } else {
+    @add(text, span)
+  }
+}
+
+// A later piece either starts with a blank line, or in the middle of a paragraph.
+fn Split.is_paragraph_start(self, text: Str, at: Size) -> Bool {
+  (earlier, spaces) = unicode.split_suffix_where(text[..at], c => c.is_space())
+  (earlier.is_empty() and @context.starts_draft) or paragraph_break(spaces) is not none
 }
 
 inline fn Split.add(edit self, _text: Str, span: Span) {
@@ -139,6 +158,11 @@ inline fn Split.add(edit self, _text: Str, span: Span) {
   claim @covers(_text, span.end)
 
   @sentences.push(span)
+}
+
+fn Split.add_marker(edit self, span: Span, take heading: Text) {
+  @headings.push(Heading { text: heading, start: @sentences.size })
+  @markers = proof_only(@markers + [span])
 }
 
 // Finds the next sentence, passing over chapter markers and paragraphs that have no word.
@@ -176,9 +200,8 @@ fn Split.take_marker(edit self, text: Str, start: Size, word: Size, is_first: Bo
 
   rest = text[start..@paragraph_end]
   following = try headings.after_marker(rest, is_first)
-  @headings.push(Heading { text: heading_text(rest, following), start: @sentences.size })
   end = @paragraph_end - following.size
-  @markers = proof_only(@markers + [Span { start, end }])
+  @add_marker(Span { start, end }, heading_text(rest, following))
   end
 }
 

@@ -1,9 +1,9 @@
 import random
 import ./prose
 
-fn expect_plain_answer(text: Str) {
-  split = Split(text)
-  plain = prose.split_plainly(text)
+fn expect_plain_answer(text: Str, numbers_are_markers: Bool = false) {
+  split = Split(text, Context { numbers_are_markers })
+  plain = prose.split_plainly(text, numbers_are_markers)
   expect split.sentences.map(span => text[span.start..span.end]) == plain.sentences
   expect split.headings.map(heading => (heading.text, heading.start)) == plain.headings
 }
@@ -15,6 +15,28 @@ test "prose splits as in the plain version" (seed: u32) {
   for _ in 0..5 {
     expect_plain_answer(prose.any_prose(rng.below(1000), edit rng))
   }
+}
+
+test "numbered prose splits as in the plain version" (seed: u32, numbers_are_markers: Bool) {
+  var rng = random.new(seed)
+  expect_plain_answer(prose.any_numbered_prose(rng.below(2000), edit rng), numbers_are_markers)
+}
+
+fn headings_in(text: Str, starts_draft: Bool) -> Text {
+  split = Split(text, Context { numbers_are_markers: true, starts_draft })
+  split.headings.map(heading => heading.text).join(", ")
+}
+
+test headings_in {
+  "1\n\nShe ran home.\n\n  Two\n\nHe hid.\n\nIII", true => "1, Two, III"
+  "Prologue\r\n\r\nSeven-\r\nteen\r\n \r\nGo.", true    => "Prologue, Seventeen"
+  "Prologue\n7\n\nGo.", true                            => "Prologue 7"
+  "She ran.\n7\n\nHe hid.", true                        => ""
+  "She ran.\n\nI\nhid.", true                           => ""
+  "* * *\n7\n\nHe hid.", true                           => ""
+  "\n7\n\n8", true                                      => "7, 8"
+  "\n7\n\n8", false                                     => "8"
+  "\n\n7\n\n8", false                                   => "7, 8"
 }
 
 const rest_of_page = " and so on, to the end of the page."
