@@ -14,7 +14,7 @@ import ./pieces { Piece }
 import ./plain
 import ./seaweed
 import ./source { Source, Span, Window }
-import ./splitting { Split }
+import ./splitting { Context, Split }
 import ./wrapping { key_of, keys_of }
 
 // A run of guesses may skip this many sentences of the new draft, since reading them is no slower
@@ -66,11 +66,15 @@ pub fn compare(before: Source, after: Draft, piece_size: Size = pieces.usual_siz
 
   (catalog, repeats) = Catalog.of(after)
   spec found_repeats = repeats
+  numbers_are_markers = pieces.numbers_are_markers(before, piece_size)
   done = cores.fold(
     List.filled_by(pieces.count(before, piece_size), number => number),
     :in_order,
     Progress { aligner: Aligner(after.size, repeats) },
-    number => find_rows(Piece.read(before, number, piece_size), after, catalog),
+    number => {
+      context = Context { numbers_are_markers, starts_draft: number == 0 }
+      find_rows(Piece.read(before, number, piece_size), context, after, catalog)
+    },
     (edit progress, take found) => progress.add(found),
   )
 
@@ -89,7 +93,7 @@ pub fn compare(before: Source, after: Draft, piece_size: Size = pieces.usual_siz
         every number in 0..done.added.size {
           are_rows_of(
             done.added[number],
-            pieces.piece_of(old_text, number, piece_size),
+            pieces.sentences_of_piece(old_text, number, piece_size),
             after.keys(),
           )
         }
@@ -113,24 +117,30 @@ pub fn compare(before: Source, after: Draft, piece_size: Size = pieces.usual_siz
 }
 
 // Returns how many sentences a piece has, and the kinds of those that are in the new draft.
-simd fn find_rows(piece: Piece, draft: Draft, catalog: Catalog) -> (Size, List<u32>) {
+simd fn find_rows(
+  piece: Piece,
+  context: Context,
+  draft: Draft,
+  catalog: Catalog,
+) -> (Size, List<u32>) {
   spec known = draft.keys()
   spec is_ready = catalog.keys == known and catalog.is_right()
   claim every old_text: List<u8> {
     every new_text: List<u8> {
       if succeeds and piece.is_in(old_text) and draft.is_in(new_text) and is_ready {
-        are_rows_of(result, old_text[piece.span.start..piece.span.end], known)
+        own = old_text[piece.span.start..piece.span.end]
+        are_rows_of(result, splitting.sentences_in(own, context), known)
       }
     }
   }
 
   written = piece.text()
-  split = Split(written)
+  split = Split(written, context)
   guesses = catalog.guess(split.fingerprints)
   text = piece.window.padded(piece.span).bytes
-  spec sought = keys_of(splitting.sentences_in(written))
+  spec sought = keys_of(splitting.sentences_in(written, context))
   prove text[..written.size] == written.bytes
-  prove splitting.sentences_in(written)
+  prove splitting.sentences_in(written, context)
     == split.sentences.map(span => written.bytes[span.start..span.end])
   prove every at in 0..sought.size { split.fingerprints[at] == keys.fingerprint_of(sought[at]) }
 

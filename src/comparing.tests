@@ -3,7 +3,7 @@ import ./alignment { Stretch }
 import ./prose
 import ./sentences
 
-fn plain_keys(text: Str) -> List<Text> { prose.split_plainly(text).sentences.map(sentences.key) }
+fn plain_keys(text: Str) -> List<Text> { prose.split_draft(text).sentences.map(sentences.key) }
 
 fn expect_plain_answer(before: Str, after: Str, piece_size: Size) {
   (old_keys, new_keys) = (plain_keys(before), plain_keys(after))
@@ -26,6 +26,13 @@ test "a revised draft gets the plain version's counts" (seed: u32, extra: u8) {
   before = List.filled_by(8, _ => passages[rng.below(passages.size)][..]).join(" ")
   after = List.filled_by(8, _ => passages[rng.below(passages.size)][..]).join("\n\n")
   expect_plain_answer(before, after.replace(" ", ["\n", " ", "  "][rng.below(3)]), 50 + Int(extra))
+}
+
+test "each draft's numbers are judged by its own markers" (seed: u32, extra: u8) {
+  var rng = random.new(seed)
+  (before, after) =
+    (prose.any_numbered_draft(600, edit rng), prose.any_numbered_draft(600, edit rng))
+  expect_plain_answer(before, after, 20 + Int(extra))
 }
 
 test "a sentence doesn't survive as another with the same fingerprint" {

@@ -12,7 +12,7 @@ import ./keys { Padded, stride }
 import ./pieces { Piece }
 import ./sentences
 import ./source { Source, Span, Unreadable, Window }
-import ./splitting { Heading, Split }
+import ./splitting { Context, Heading, Split }
 import ./wrapping { key_of, keys_of }
 
 const max_short_size = 24
@@ -74,11 +74,16 @@ pub fn Draft.read(source: Source, piece_size: Size = pieces.usual_size) -> Draft
   }
 
   numbers = List.filled_by(pieces.count(source, piece_size), number => number)
-  found = cores.map(numbers, number => summarize(Piece.read(source, number, piece_size)))
+  numbers_are_markers = pieces.numbers_are_markers(source, piece_size)
+  found = cores.map(numbers, number => {
+    context = Context { numbers_are_markers, starts_draft: number == 0 }
+    summarize(Piece.read(source, number, piece_size), context)
+  })
+
   prove every text: List<u8> {
     if source.holds(text) {
       every number in 0..found.size {
-        are_parts_of(found[number].0, pieces.piece_of(text, number, piece_size), text)
+        are_parts_of(found[number].0, pieces.sentences_of_piece(text, number, piece_size), text)
       }
     }
   }
@@ -143,18 +148,19 @@ fn Draft.join(
   }
 }
 
-fn summarize(piece: Piece) -> (List<Part>, List<Heading>) {
+fn summarize(piece: Piece, context: Context) -> (List<Part>, List<Heading>) {
   claim if succeeds { are_whole(result.0) }
   claim every whole: List<u8> {
     if succeeds and piece.is_in(whole) {
-      are_parts_of(result.0, whole[piece.span.start..piece.span.end], whole)
+      own = whole[piece.span.start..piece.span.end]
+      are_parts_of(result.0, splitting.sentences_in(own, context), whole)
     }
   }
 
   text = piece.text()
-  split = Split(text)
+  split = Split(text, context)
   spec texts = split.sentences.map(span => text.bytes[span.start..span.end])
-  prove texts == splitting.sentences_in(text)
+  prove texts == splitting.sentences_in(text, context)
 
   var parts = List<Part>(), first: Size = 0
   while first < split.sentences.size {

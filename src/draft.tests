@@ -392,7 +392,9 @@ test "no word is lost or repeated" (seed: u32, noise: Text) {
   var rng = random.new(seed)
   text = any_paragraphs(vocabulary, edit rng).join("\n\n") + noise
   kept = draft_of(text).written().map(sentence => sentences.bare_key(sentence))
-  expect letters_and_digits(kept.join("")) == letters_and_digits(text)
+  is_named = prose.split_plainly(text).headings.any(heading => heading.2 is :named)
+  unmarked = sentences.paragraphs(text).filter(it => is_named or not headings.is_just_a_number(it))
+  expect letters_and_digits(kept.join("")) == letters_and_digits(unmarked.join(" "))
 }
 
 test "markers take no words but their own" (seed: u32) {
@@ -471,8 +473,9 @@ test "if there are chapters, each sentence is in exactly one" (seed: u32) {
 
 fn expect_plain_answer(text: Str, piece_size: Size) {
   draft = Draft.read(Source.of(text), piece_size)
-  plain = prose.split_plainly(text)
-  plain_headings = plain.headings.map(((heading, start)) => Heading { text: heading, start })
+  plain = prose.split_draft(text)
+  plain_headings =
+    plain.headings.map(((heading, start, kind)) => Heading { text: heading, start, kind })
   expect draft.written() == plain.sentences.map(sentence => "{sentence}")
   expect draft.chapters == chapters_of(plain_headings, plain.sentences.size)
 }
@@ -480,6 +483,34 @@ fn expect_plain_answer(text: Str, piece_size: Size) {
 test "a draft that's read in pieces has the plain version's sentences" (seed: u32, extra: u8) {
   var rng = random.new(seed)
   expect_plain_answer(prose.any_prose(rng.below(8000), edit rng), 20 + Int(extra))
+}
+
+test "a numbered draft is judged as a whole, however it's cut" (seed: u32, extra: u8) {
+  var rng = random.new(seed)
+  expect_plain_answer(prose.any_numbered_draft(rng.below(2000), edit rng), 20 + Int(extra))
+}
+
+test "a number that ends a paragraph is a sentence, even if a piece begins with it" {
+  for piece_size in pieces.min_size..40 {
+    draft = Draft.read(Source.of("He asked how many were left. Seven\n \nGo."), piece_size)
+    expect draft.size == 3 and draft.chapters.is_empty()
+  }
+}
+
+test "only a marker that begins with Chapter or # keeps lone numbers as sentences" {
+  for named in [
+    "Chapter 2",
+    "_chapter two_",
+    "Go. Chapter II",
+    "# Prologue",
+    "Prologue: Chapter 2",
+  ] {
+    expect shown("7\n\nShe ran.\n\n{named}")[0] == "7"
+  }
+
+  for other in ["Epilogue", "Chapter 2 was dull.", "Chapter", "#", "#1 fan", "Go. # Home"] {
+    expect outline("7\n\nShe ran.\n\n{other}")[0].starts_with("7 0..")
+  }
 }
 
 test "sentences of every size that's stored in its own way" {

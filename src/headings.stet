@@ -48,6 +48,16 @@ pub fn after_marker(text: Str, starts_paragraph: Bool) -> Str? {
   after_name(text)
 }
 
+// A named marker begins with "Chapter" or #. An unnumbered one is "Prologue" or "Epilogue".
+pub type MarkerKind = named | unnumbered | just_a_number
+
+// Takes a marker that `after_marker` found.
+pub fn kind_of(marker: Str) -> MarkerKind {
+  if marker.has('#') or starts_with_chapter(from_first_word(marker)) { :named } else { :unnumbered }
+}
+
+fn starts_with_chapter(text: Str) -> Bool { split_word(text).0.equals_no_case_ascii("chapter") }
+
 // Whether a paragraph holds nothing but a number that could head a chapter.
 pub fn is_just_a_number(paragraph: Str) -> Bool {
   text = unicode.trim_where(paragraph, sentences.is_blank)

@@ -559,3 +559,118 @@ test "the least length may exceed the draft's size, but can't be 0" with scenari
     },
   )
 }
+
+// Returns a draft that has these paragraphs, which are given with bars between them.
+fn spaced(paragraphs: Str) -> Text { "{paragraphs.replace("|", "\n\n")}\n" }
+
+test "chapters that are headed by just a number get their rows" with scenarios {
+  before = spaced("1|Ann woke. Bob ran.|2|Cal hid. Dee sang.")
+  with_drafts(before, spaced("I|Ann woke. Bob ran.|II|Rain fell. Cal hid. Dee sang."), () => {
+    expect run_command("compare old new") == printed("""
+      The old draft has 4 sentences, and the new one has 5.
+
+      Stretch      Sentences  Length  Survived  Share
+      Whole draft        1-5       5         4    80%
+      I                  1-2       2         2   100%
+      II                 3-5       3         2    66%
+      """)
+  })
+}
+
+test "lone numbers come in any form and order, and mix with a prologue" with scenarios {
+  front = "The Ferry|Prologue|It began.|        3|She ran.|TWENTY-ONE|He hid.|XIV|2|Rain fell."
+  back = "one hundred and seven|Ice formed.|999|Snow came.|Epilogue|It ended."
+  with_drafts("", spaced("{front}|{back}"), () => {
+    expect run_command("sentences new") == printed("""
+      [Opening]
+      1  The Ferry
+      [Prologue]
+      2  It began.
+      [3]
+      3  She ran.
+      [TWENTY-ONE]
+      4  He hid.
+      [2]
+      5  Rain fell.
+      [one hundred and seven]
+      6  Ice formed.
+      [999]
+      7  Snow came.
+      [Epilogue]
+      8  It ended.
+      """)
+  })
+}
+
+test "what only looks like a lone number stays a sentence" with scenarios {
+  with_drafts(
+    "",
+    spaced("1|1914|3.5|CIVIL|IIII|xiv|Seven.|“Seven”|Seven Sisters|2|She ran."),
+    () => {
+      expect run_command("sentences new") == printed("""
+        [1]
+        1  1914
+        2  3.5
+        3  CIVIL
+        4  IIII
+        5  xiv
+        6  Seven.
+        7  “Seven”
+        8  Seven Sisters
+        [2]
+        9  She ran.
+        """)
+    },
+  )
+}
+
+test "moving a numbered chapter moves none of the numbers" with scenarios {
+  before = spaced("One|Ann woke. Bob ran. Cal hid.|Two|Dee sang. Eve left.|Three|It rained.")
+  after = spaced("One|It rained.|Two|Ann woke. Bob ran. Cal hid.|Three|Dee sang. Snow came.")
+  with_drafts(before, after, () => {
+    expect run_command("changes old new") == printed("""
+      The old draft has 6 sentences, and the new one has 6.
+      4 stayed, 1 moved, 1 cut, 1 new.
+
+      Old chapter  Length  Stayed  Moved  Cut  Now in
+      One               3       3      0    0  Two
+      Two               2       1      0    1  Three
+      Three             1       0      1    0  One
+
+      Moved 1 (One) from old 6 (Three): It rained.
+      Cut old 5 (Two): Eve left.
+      New 6 (Three): Snow came.
+      """)
+  })
+}
+
+test "a late Chapter keeps the numbers of its own draft as sentences" with scenarios {
+  start = "1|Ann woke.|2|Bob ran."
+  with_drafts(spaced("{start}|3|Cal hid."), spaced("{start}|Chapter 2|Cal hid."), () => {
+    expect run_command("changes old new") == printed("""
+      The old draft has 3 sentences, and the new one has 5.
+      3 stayed, 0 moved, 0 cut, 2 new.
+
+      Old chapter  Length  Stayed  Moved  Cut  Now in
+      1                 1       1      0    0  Opening
+      2                 1       1      0    0  Opening
+      3                 1       1      0    0  Chapter 2
+
+      New 1 (Opening): 1
+      New 3 (Opening): 2
+      """)
+  })
+}
+
+test "numbers under a # heading stay sentences" with scenarios {
+  with_drafts("", spaced("# The Storm|I|She ran.|II|He hid."), () => {
+    expect run_command("sentences new") == printed("""
+      [The Storm]
+      1  The Storm
+      2  I
+      3  She ran.
+      4  II
+      5  He hid.
+      """)
+  })
+}

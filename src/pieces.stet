@@ -1,10 +1,11 @@
 // Cuts a draft into pieces that can be read and split by themselves, on any core.
 //
 // The cuts depend on nothing but the bytes near them, so each piece finds its own two.
+import cores
 import ./headings
 import ./sentences
 import ./source { Source, Span, Unreadable, Window }
-import ./splitting
+import ./splitting { Context }
 
 // A piece and its keys fit in a core's own cache.
 pub const usual_size = 32 * 1024
@@ -46,14 +47,30 @@ pub spec fn piece_of(text: [u8], number: Int, piece_size: Int) -> [u8] {
   text[start_of(text, number, piece_size)..start_of(text, number + 1, piece_size)]
 }
 
+// Whether lone numbers head a text's chapters, which they do unless it has a named marker anywhere.
+pub spec fn is_headed_by_numbers(text: [u8], piece_size: Int) -> Bool {
+  require piece_size >= min_size
+
+  every number in 0..text.size.ceil_div(piece_size) {
+    not splitting.is_named_marker_in(piece_of(text, number, piece_size))
+  }
+}
+
+pub spec fn sentences_of_piece(text: [u8], number: Int, piece_size: Int) -> List<List<u8>> {
+  require number >= 0, piece_size >= min_size
+
+  numbers_are_markers = is_headed_by_numbers(text, piece_size)
+  context = Context { numbers_are_markers, starts_draft: number == 0 }
+  splitting.sentences_in(piece_of(text, number, piece_size), context)
+}
+
 // The sentences of a text's first pieces.
 pub spec fn sentences_before(text: [u8], end: Int, piece_size: Int) -> List<List<u8>> {
   require piece_size >= min_size
   decreases end
 
   if end <= 0 { return [] }
-  sentences_before(text, end - 1, piece_size)
-    + splitting.sentences_in(piece_of(text, end - 1, piece_size))
+  sentences_before(text, end - 1, piece_size) + sentences_of_piece(text, end - 1, piece_size)
 }
 
 // A draft's sentences, as they're written.
@@ -88,6 +105,33 @@ pub fn count(source: Source, piece_size: Size) -> Size {
   require piece_size > 0
 
   source.size.ceil_div(piece_size)
+}
+
+// A named marker anywhere changes how every piece is split, so this has to be known first. A draft
+// that has one nearly always has one in its first piece.
+pub fn numbers_are_markers(source: Source, piece_size: Size) -> Bool {
+  require piece_size >= min_size
+  claim never uses files except [files.read]
+  claim every text: List<u8> {
+    if succeeds and source.holds(text) { result == is_headed_by_numbers(text, piece_size) }
+  }
+
+  if source.size == 0 { return true }
+  if has_named_marker(source, 0, piece_size) { return false }
+  later = List.filled_by(count(source, piece_size) - 1, at => at + 1)
+  not cores.map(later, number => has_named_marker(source, number, piece_size)).has(true)
+}
+
+fn has_named_marker(source: Source, number: Size, piece_size: Size) -> Bool {
+  require piece_size >= min_size, number * piece_size < source.size
+  claim every text: List<u8> {
+    if succeeds and source.holds(text) {
+      result == splitting.is_named_marker_in(piece_of(text, number, piece_size))
+    }
+  }
+
+  piece = Piece.read(source, number, piece_size)
+  splitting.has_named_marker(piece.text())
 }
 
 // Reads from the cut that's soon after `number * piece_size` to the next one. If there's no cut

@@ -15,8 +15,8 @@ fn expect_same_split(text: Str, piece_size: Size) {
   var joined = PlainSplit {}
   for piece in pieces {
     split = prose.split_plainly(piece)
-    for (heading, start) in split.headings {
-      joined.headings.push((heading, joined.sentences.size + start))
+    for (heading, start, kind) in split.headings {
+      joined.headings.push((heading, joined.sentences.size + start, kind))
     }
 
     joined.sentences.extend(split.sentences)

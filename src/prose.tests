@@ -1,17 +1,23 @@
 // Generated text, and the plain way to split it, for the tests of the code that reads a draft.
 import random
 import unicode
-import ./headings
+import ./headings { MarkerKind }
 import ./sentences
 
-pub data PlainSplit { sentences: List<Str> = [], headings: List<(Text, Size)> = [] }
+pub data PlainSplit { sentences: List<Str> = [], headings: List<(Text, Size, MarkerKind)> = [] }
+
+// Lone numbers are a whole draft's markers, unless it has one that begins with "Chapter" or #.
+pub fn split_draft(text: Str) -> PlainSplit {
+  found = split_plainly(text)
+  if found.headings.any(heading => heading.2 is :named) { found } else { split_plainly(text, true) }
+}
 
 // Goes through each paragraph, taking a marker or a sentence from its front.
 pub fn split_plainly(text: Str, numbers_are_markers: Bool = false) -> PlainSplit {
   var found = PlainSplit {}
   for paragraph in sentences.paragraphs(text) {
     if numbers_are_markers and headings.is_just_a_number(paragraph) {
-      found.headings.push((heading_text(paragraph, ""), found.sentences.size))
+      found.headings.push((heading_text(paragraph, ""), found.sentences.size, :just_a_number))
       continue
     }
 
@@ -20,7 +26,10 @@ pub fn split_plainly(text: Str, numbers_are_markers: Bool = false) -> PlainSplit
     // A paragraph with no word in it, such as "* * *", isn't a sentence.
     while not sentences.split_at_word(rest).1.is_empty() {
       if headings.after_marker(rest, rest.size == paragraph.size) is some(following) {
-        found.headings.push((heading_text(rest, following), found.sentences.size))
+        marker = sentences.bare_key(rest[..rest.size - following.size]).lower_ascii()
+        is_named = marker.starts_with("#") or marker.contains("chapter")
+        kind: MarkerKind = if is_named { :named } else { :unnumbered }
+        found.headings.push((heading_text(rest, following), found.sentences.size, kind))
         rest = following
       } else {
         (sentence, following) = sentences.split_first(rest)
@@ -118,6 +127,14 @@ pub fn any_numbered_prose(size: Size, edit rng: random.Rng) -> Text {
 
   if rng.below(2) == 0 { text.add("\n\n{numbers[rng.below(numbers.size)]}") }
   text
+}
+
+// Half of these have one named marker somewhere.
+pub fn any_numbered_draft(size: Size, edit rng: random.Rng) -> Text {
+  named = ["Chapter 7", "Go. **CHAP-\nTER TWO**", "C\u{ad}hapter I: Home", "# Prologue", "## 7"]
+  middle = if rng.below(2) == 0 { "" } else { named[rng.below(named.size)] }
+  front = any_numbered_prose(rng.below(size + 1), edit rng)
+  "{front}\n\n{middle}\n\n{any_numbered_prose(max(size - front.size, 0), edit rng)}"
 }
 
 // Each pair has one fingerprint. The first two are short enough to be kept, and the others aren't.

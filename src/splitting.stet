@@ -6,7 +6,7 @@ part proofs/splitting
 
 import unicode
 import ./endings { Ending }
-import ./headings
+import ./headings { MarkerKind }
 import ./keys
 import ./scan { Scan }
 import ./sentences { has_no_word, is_letter_at }
@@ -14,7 +14,7 @@ import ./source { Span }
 import ./wrapping { is_between_chars, key_of }
 
 // `start` is the number of sentences before it.
-pub data Heading { text: Text, start: Size }
+pub data Heading { text: Text, start: Size, kind: MarkerKind }
 
 // What a piece of a draft doesn't show by itself.
 pub data Context { numbers_are_markers: Bool = false, starts_draft: Bool = true }
@@ -77,17 +77,30 @@ pub fn Split.new(text: Str, context: Context = Context {}) -> Split {
 }
 
 // The sentences that a Split finds in these bytes, as they're written.
-pub spec fn sentences_in(bytes: [u8]) -> List<List<u8>> {
+pub spec fn sentences_in(bytes: [u8], context: Context) -> List<List<u8>> {
   if bytes.size > Size.max_items() { return [] }
-  split = split_if_valid(bytes) else return []
+  split = split_if_valid(bytes, context) else return []
   split.sentences.map(span => bytes[span.start..span.end])
 }
 
+// Whether a Split finds a marker in these bytes that begins with "Chapter" or #.
+pub spec fn is_named_marker_in(bytes: [u8]) -> Bool {
+  bytes.size <= Size.max_items()
+    and split_if_valid(bytes, Context {}) is some(split)
+    and split.headings.any(heading => heading.kind is :named)
+}
+
+pub fn has_named_marker(text: Str) -> Bool {
+  claim result == is_named_marker_in(text)
+
+  Split(text).headings.any(heading => heading.kind is :named)
+}
+
 // Only proofs call this. To them, an optional result is none if the call doesn't return.
-fn split_if_valid(bytes: [u8]) -> Split? {
+fn split_if_valid(bytes: [u8], context: Context) -> Split? {
   claim if result is some(split) { are_in_order(bytes, split.sentences, bytes.size) }
 
-  Split(try bytes.utf8())
+  Split(try bytes.utf8(), context)
 }
 
 // Whether these are the fingerprints of the sentences' keys.
@@ -141,7 +154,7 @@ fn Split.close(edit self, text: Str, start: Size, end: Size) {
   if @context.numbers_are_markers
       and headings.is_just_a_number(last)
       and @is_paragraph_start(text, start) {
-    @add_marker(span, heading_text(last, ""))
+    @add_marker(span, :just_a_number, heading_text(last, ""))
   } else {
     @add(text, span)
   }
@@ -160,8 +173,8 @@ inline fn Split.add(edit self, _text: Str, span: Span) {
   @sentences.push(span)
 }
 
-fn Split.add_marker(edit self, span: Span, take heading: Text) {
-  @headings.push(Heading { text: heading, start: @sentences.size })
+fn Split.add_marker(edit self, span: Span, kind: MarkerKind, take heading: Text) {
+  @headings.push(Heading { text: heading, start: @sentences.size, kind })
   @markers = proof_only(@markers + [span])
 }
 
@@ -201,7 +214,11 @@ fn Split.take_marker(edit self, text: Str, start: Size, word: Size, is_first: Bo
   rest = text[start..@paragraph_end]
   following = try headings.after_marker(rest, is_first)
   end = @paragraph_end - following.size
-  @add_marker(Span { start, end }, heading_text(rest, following))
+  @add_marker(
+    Span { start, end },
+    headings.kind_of(text[start..end]),
+    heading_text(rest, following),
+  )
   end
 }
 

@@ -5,7 +5,8 @@ fn expect_plain_answer(text: Str, numbers_are_markers: Bool = false) {
   split = Split(text, Context { numbers_are_markers })
   plain = prose.split_plainly(text, numbers_are_markers)
   expect split.sentences.map(span => text[span.start..span.end]) == plain.sentences
-  expect split.headings.map(heading => (heading.text, heading.start)) == plain.headings
+  expect split.headings.map(heading => (heading.text, heading.start, heading.kind))
+    == plain.headings
 }
 
 test "any text splits as in the plain version" (text: Text) { expect_plain_answer(text) }

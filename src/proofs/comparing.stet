@@ -2,8 +2,8 @@
 part of comparing
 
 // Whether this is the number of a piece's sentences, and the kinds of those that have one.
-spec fn are_rows_of(found: (Size, List<u32>), piece: [u8], known: [List<u8>]) -> Bool {
-  sought = keys_of(splitting.sentences_in(piece))
+spec fn are_rows_of(found: (Size, List<u32>), texts: [List<u8>], known: [List<u8>]) -> Bool {
+  sought = keys_of(texts)
   found.0 == sought.size and numbers(found.1) == kinds_of(sought, known)
 }
 
@@ -51,7 +51,7 @@ spec fn are_rows_of_pieces(
   require piece_size >= pieces.min_size
 
   every number in 0..added.size {
-    are_rows_of(added[number], pieces.piece_of(text, number, piece_size), known)
+    are_rows_of(added[number], pieces.sentences_of_piece(text, number, piece_size), known)
   }
 }
 
@@ -99,7 +99,7 @@ proof fn rows_add_up(added: [(Size, List<u32>)], text: [u8], piece_size: Int, kn
     last = added.size - 1
     rows_add_up(added[..last], text, piece_size, known)
     earlier = keys_of(pieces.sentences_before(text, last, piece_size))
-    later = keys_of(splitting.sentences_in(pieces.piece_of(text, last, piece_size)))
+    later = keys_of(pieces.sentences_of_piece(text, last, piece_size))
     prove sought == earlier + later
     kinds_join(earlier, later, known)
   }

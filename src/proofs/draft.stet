@@ -43,16 +43,16 @@ spec fn are_in_a_row(parts: [Part]) -> Bool {
   are_whole(parts) and every at in 0..parts.size { parts[at].first == texts_of(parts[..at]).size }
 }
 
-// The parts have the sentences of this piece of the text.
-spec fn are_parts_of(parts: [Part], piece: [u8], text: [u8]) -> Bool {
-  texts_of(parts) == splitting.sentences_in(piece) and every part in parts { part.fits(text) }
+// The parts have these sentences of the text.
+spec fn are_parts_of(parts: [Part], texts: [List<u8>], text: [u8]) -> Bool {
+  texts_of(parts) == texts and every part in parts { part.fits(text) }
 }
 
 spec fn are_summaries(found: [(List<Part>, List<Heading>)], text: [u8], piece_size: Int) -> Bool {
   require piece_size >= pieces.min_size
 
   found.size == text.size.ceil_div(piece_size) and every number in 0..found.size {
-    are_parts_of(found[number].0, pieces.piece_of(text, number, piece_size), text)
+    are_parts_of(found[number].0, pieces.sentences_of_piece(text, number, piece_size), text)
   }
 }
 
