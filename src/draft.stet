@@ -40,7 +40,7 @@ data Part {
   texts: ProofOnly<List<List<u8>>>,
 }
 
-pub data Chapter { heading: Text, stretch: Stretch }
+pub data Chapter { heading: Text, stretch: Stretch, is_just_a_number: Bool = false }
 
 // A chapter's marker isn't a sentence, so renumbering chapters changes no count. Its title is one.
 // A chapter with no sentences, as in a table of contents, is left out.
@@ -344,7 +344,10 @@ fn chapters_of(starts: [Heading], size: Size) -> List<Chapter> {
     invariant run_to(chapters, starts.get(at)?.start else size)
 
     stretch = Stretch { start: heading.start, end: starts.get(at + 1)?.start else size }
-    if stretch.size() > 0 { chapters.push(Chapter { heading: heading.text, stretch }) }
+    is_just_a_number = heading.kind is :just_a_number
+    if stretch.size() > 0 {
+      chapters.push(Chapter { heading: heading.text, stretch, is_just_a_number })
+    }
   }
 
   chapters
@@ -358,15 +361,20 @@ pub type Contents { words: Text, ends: List<Size>, numbers: List<Text?> }
 pub fn Contents.of(chapters: [Chapter]) -> Contents {
   var words = "", ends = List<Size>()
   for chapter in chapters {
-    words.add("{padded_words(chapter.heading)}\n")
+    name = if chapter.is_just_a_number { "Chapter {chapter.heading}" } else { chapter.heading }
+    words.add("{padded_words(name)}\n")
 
     // A hyphen that ended a line may be inside a word, so the heading is read that way too.
-    joined = without_line_end_hyphens(chapter.heading)
-    if joined != chapter.heading { words.add("{padded_words(joined)}\n") }
+    joined = without_line_end_hyphens(name)
+    if joined != name { words.add("{padded_words(joined)}\n") }
     ends.push(words.size)
   }
 
-  Contents { words, ends, numbers: chapters.map(chapter => number_of(chapter.heading)) }
+  Contents { words, ends, numbers: chapters.map(chapter => chapter.number()) }
+}
+
+fn Chapter.number(self) -> Text? {
+  if @is_just_a_number { lone_number(@heading) } else { number_of(@heading) }
 }
 
 // Returns the places of the chapters whose headings have these whole words together, whatever their

@@ -668,3 +668,37 @@ test "a number finds the chapters that were given it, and no others" (seed: u32)
     }
   }
 }
+
+test "a lone number is found just as Chapter with that number is" (seed: u32) {
+  var rng = random.new(seed), lone = "Prologue\n\nGo.\n\n", named = "Prologue\n\nGo.\n\n"
+  numbers = unicode.split_where(alike_numbers, c => c is ',' | '\n').filter(it => not it.has('.'))
+  given = List.filled_by(12, _ => numbers[rng.below(numbers.size)])
+  for number in given {
+    typed = wrapped(if rng.below(2) == 0 { number } else { number.upper_ascii() }, edit rng)
+    lone.add("{typed}\n\nGo.\n\n")
+    named.add("Chapter {typed}\n\nGo.\n\n")
+  }
+
+  (contents, other) = (Contents.of(draft_of(lone).chapters), Contents.of(draft_of(named).chapters))
+  for number in numbers {
+    expected = List.filled_by(given.size, at => at + 1).filter(at => given[at - 1] == number)
+    for name in ["{number}", "chapter {number}", number.lower_ascii().replace(" ", "-")] {
+      expect contents.find(name) == expected and other.find(name) == expected
+    }
+  }
+
+  expect contents.find("chapter") == List.filled_by(given.size, at => at + 1)
+  for name in ["prologue", "hundred", "and two", "go"] {
+    expect contents.find(name) == other.find(name)
+  }
+}
+
+test "a lone number in odd capitals is found by all of it" {
+  contents = Contents.of(draft_of("sevenTEEN\n\nGo.\n\nsEVEN\n\nGo.").chapters)
+  expect contents.find("seventeen") == [0] and contents.find("seven") == [1]
+}
+
+test "a # heading that's just a number isn't found by the word chapter" {
+  contents = Contents.of(draft_of("# 7\n\nGo.").chapters)
+  expect contents.find("7") == [0] and contents.find(each("chapter", "chapter 7")).is_empty()
+}

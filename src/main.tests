@@ -674,3 +674,28 @@ test "numbers under a # heading stay sentences" with scenarios {
       """)
   })
 }
+
+test "a lone number's chapter is found by all of that number" with scenarios {
+  front = "7|She ran.|17|He hid.|Seven|Rain fell."
+  after = spaced("{front}|XIV|Ice formed. Snow came.|Twenty-One|The sun rose.")
+  with_drafts("She ran. Rain fell. Snow came.\n", after, () => {
+    names = `-c 7 -c "chapter 7" -c seven -c xiv -c twenty-one`
+    expect run_command("compare old new {names}") == printed("""
+      The old draft has 3 sentences, and the new one has 6.
+
+      Stretch      Sentences  Length  Survived  Share
+      Whole draft        1-6       6         3    50%
+      7                  1-1       1         1   100%
+      7                  1-1       1         1   100%
+      Seven              3-3       1         1   100%
+      XIV                4-5       2         1    50%
+      Twenty-One         6-6       1         0     0%
+      """)
+    expect run_command(`changes old new -c "chapter 17"`).stdout
+      .ends_with("3 new.\n\nNew 2 (17): He hid.\n")
+
+    write_file("old", "She ran.\n")
+    expect run_command("compare old new -c twenty")
+      == refused(1, `no chapter of the new draft has "twenty" in its heading`)
+  })
+}
