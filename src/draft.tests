@@ -702,3 +702,37 @@ test "a # heading that's just a number isn't found by the word chapter" {
   contents = Contents.of(draft_of("# 7\n\nGo.").chapters)
   expect contents.find("7") == [0] and contents.find(each("chapter", "chapter 7")).is_empty()
 }
+
+test "wrapping or retyping a numbered draft changes no sentence or chapter" (seed: u32, extra: u8) {
+  var rng = random.new(seed)
+  text = prose.any_numbered_draft(rng.below(1000), edit rng)
+  retyped = prose.with_dots_and_dashes_retyped(text, edit rng)
+  for other in [wrapped_again(text, edit rng), retyped] {
+    expect_same_reading(text, other, 20 + Int(extra))
+  }
+}
+
+test "a number that wrapping leaves alone on a line begins no chapter" {
+  text = "1\n\nI ran. Seven Sisters came. She counted to Twenty One\n\n2\n\nHe was 7 then. 12"
+  narrow = text.replace(" ", "\n")
+  expect_same_reading(text, narrow, pieces.usual_size)
+  expect outline(narrow) == ["1 0..3", "2 3..5"]
+}
+
+fn any_lone_number(edit rng: random.Rng) -> Text {
+  number = 1 + rng.below(999)
+  numeral = ["I", "V", "XL", "C", "CCCXCIX"][rng.below(5)]
+  ways: List<Text> = ["{number}", numeral, spelled(number), spelled(number).lower_ascii()]
+  wrapped(ways[rng.below(ways.size)], edit rng)
+}
+
+test "renumbering lone numbers changes no sentence or chapter" (seed: u32, extra: u8) {
+  var rng = random.new(seed), text = "", renumbered = ""
+  for _ in 0..8 {
+    body = prose.any_numbered_prose(rng.below(100), edit rng)
+    text.add("1\n\n{body}\n\n")
+    renumbered.add("{" ".repeat(rng.below(9))}{any_lone_number(edit rng)}\n\n{body}\n\n")
+  }
+
+  expect_same_reading(text, renumbered, 20 + Int(extra))
+}
