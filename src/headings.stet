@@ -2,6 +2,7 @@
 //
 // It goes by words and never by lines, since wrapping can put any word at the start of a line. It
 // can also put a hyphen in any word, so "Seven-teen" has to be read just as "Seventeen" is.
+import masks
 import unicode
 import ./sentences
 
@@ -42,6 +43,9 @@ const max_number_words = 5
 // A longer number that stands by itself is more likely a year.
 const max_lone_digits = 3
 
+// Nearly any other paragraph has one of these.
+const in_no_number = ascii_set("bjkmpqzBJKMPQZ,'")
+
 // If a chapter begins where this sentence does, returns what follows its marker.
 pub fn after_marker(text: Str, starts_paragraph: Bool) -> Str? {
   if starts_paragraph and after_hashes(text) is some(title) { return after_name(title) else title }
@@ -56,13 +60,46 @@ pub fn kind_of(marker: Str) -> MarkerKind {
   if marker.has('#') or starts_with_chapter(from_first_word(marker)) { :named } else { :unnumbered }
 }
 
-fn starts_with_chapter(text: Str) -> Bool { split_word(text).0.equals_no_case_ascii("chapter") }
+// Whether a text has a # or the letters of "chapter". This is far quicker than splitting it.
+pub simd fn may_have_named_marker(text: Str) -> Bool {
+  if text.has('#') { return true }
+  padded = concat([text, [u8(0); 66]])
+  for start in 0..text.size by 64 {
+    window = padded[start..][..66]
+    var places = masks.bitmask_x64(k => may_start_chapter(window[k], window[k + 1], window[k + 2]))
+    while places != 0 {
+      if starts_with_chapter(text[start + masks.first_set_bit(places)..]) { return true }
+      places = masks.clear_first_set_bit(places)
+    }
+  }
+
+  false
+}
+
+inline fn may_start_chapter(first: u8, second: u8, third: u8) -> Bool {
+  goes_on = (second | 0x20 == 'h') & ((third | 0x20 == 'a') | may_be_hyphen(third))
+  (first | 0x20 == 'c') & (goes_on | may_be_hyphen(second))
+}
+
+inline fn may_be_hyphen(byte: u8) -> Bool { (byte == '-') | (byte >= 0x80) }
+
+fn starts_with_chapter(text: Str) -> Bool {
+  var rest = text
+  for letter in "chapter".chars {
+    (c, _, following) = sentences.next_in_word(rest) else return false
+    if c.lower_ascii() != letter { return false }
+    rest = following
+  }
+
+  true
+}
 
 // Whether a paragraph holds nothing but a number that could head a chapter.
 pub fn is_just_a_number(paragraph: Str) -> Bool {
   text = unicode.trim_where(paragraph, sentences.is_blank)
   if is_digits(text) { return text.size <= max_lone_digits }
   if not (text.bytes.last() is some(last) and last.is_letter()) { return false }
+  if text.find_in(in_no_number) is not none { return false }
 
   // Capitals can part words, which "One-Hundred" needs and "sEVEN" doesn't.
   is_just_roman(text) or is_just_spelled(text) or is_just_spelled(text.lower_ascii())

@@ -83,9 +83,11 @@ pub spec fn sentences_in(bytes: [u8], context: Context) -> List<List<u8>> {
   split.sentences.map(span => bytes[span.start..span.end])
 }
 
-// Whether a Split finds a marker in these bytes that begins with "Chapter" or #.
+// Whether these bytes have a marker that begins with "Chapter" or #. It's only tested that the
+// quick search misses none.
 pub spec fn is_named_marker_in(bytes: [u8]) -> Bool {
   bytes.size <= Size.max_items()
+    and search_if_valid(bytes) == true
     and split_if_valid(bytes, Context {}) is some(split)
     and split.headings.any(heading => heading.kind is :named)
 }
@@ -93,10 +95,13 @@ pub spec fn is_named_marker_in(bytes: [u8]) -> Bool {
 pub fn has_named_marker(text: Str) -> Bool {
   claim result == is_named_marker_in(text)
 
-  Split(text).headings.any(heading => heading.kind is :named)
+  headings.may_have_named_marker(text)
+    and Split(text).headings.any(heading => heading.kind is :named)
 }
 
-// Only proofs call this. To them, an optional result is none if the call doesn't return.
+// Only proofs call these two. To them, an optional result is none if the call doesn't return.
+fn search_if_valid(bytes: [u8]) -> Bool? { headings.may_have_named_marker(try bytes.utf8()) }
+
 fn split_if_valid(bytes: [u8], context: Context) -> Split? {
   claim if result is some(split) { are_in_order(bytes, split.sentences, bytes.size) }
 

@@ -65,3 +65,26 @@ test "no title is taken for the end of a sentence" {
     expect_plain_answer("Ask the {title}. He knows{rest_of_page}")
   }
 }
+
+test "a named marker is found just when the plain version finds one" (seed: u32) {
+  var rng = random.new(seed)
+  for _ in 0..20 {
+    text = prose.any_prose(rng.below(300), edit rng).replace("#", "")
+    plain = prose.split_plainly(text)
+    expect has_named_marker(text) == plain.headings.any(heading => heading.2 is :named)
+  }
+}
+
+test "a named marker is found wherever it lies in a vector, and however it's hyphenated" {
+  word = each("Chapter", "CHAPTER", "chapter")
+  joint = each("", "-", "-\r\n  ", "\u{ad}", "\u{2010}\n")
+  for at in 1..word.size {
+    for indent in 0..130 {
+      expect has_named_marker("{" ".repeat(indent)}{word[..at]}{joint}{word[at..]} 7")
+    }
+  }
+}
+
+test "a long word is searched for a named marker in linear time" {
+  expect not has_named_marker("c-cha".repeat(100_000))
+}
