@@ -13,6 +13,9 @@ pub const usual_size = 32 * 1024
 // How far a cut is looked for.
 const max_reach = 2048
 
+// Each batch in the search for a named marker is this many times as large as the last.
+const batch_growth = 8
+
 const byte_order_mark = "\u{feff}"
 pub const min_size = byte_order_mark.size
 
@@ -108,7 +111,7 @@ pub fn count(source: Source, piece_size: Size) -> Size {
 }
 
 // A named marker anywhere changes how every piece is split, so this has to be known first. A draft
-// that has one nearly always has one in its first piece.
+// that has one nearly always has one near its start, so the search takes growing batches.
 pub fn numbers_are_markers(source: Source, piece_size: Size) -> Bool {
   require piece_size >= min_size
   claim never uses files except [files.read]
@@ -116,10 +119,16 @@ pub fn numbers_are_markers(source: Source, piece_size: Size) -> Bool {
     if succeeds and source.holds(text) { result == is_headed_by_numbers(text, piece_size) }
   }
 
-  if source.size == 0 { return true }
-  if has_named_marker(source, 0, piece_size) { return false }
-  later = List.filled_by(count(source, piece_size) - 1, at => at + 1)
-  not cores.map(later, number => has_named_marker(source, number, piece_size)).has(true)
+  var searched: Size = 0
+  while searched < count(source, piece_size) {
+    end = min(batch_growth * searched + 1, count(source, piece_size))
+    batch = List.filled_by(end - searched, at => searched + at)
+    found = cores.map(batch, number => has_named_marker(source, number, piece_size))
+    if found.has(true) { return false }
+    searched = end
+  }
+
+  true
 }
 
 fn has_named_marker(source: Source, number: Size, piece_size: Size) -> Bool {

@@ -60,3 +60,12 @@ test "a draft is cut at blank lines, or else between sentences, or else not at a
 test "only the first piece loses a byte-order mark" {
   expect texts("\u{feff}A\n\n\u{feff}B", 3).join("") == "A\n\n\u{feff}B"
 }
+
+test "a named marker is found in any piece" {
+  filler = List.filled(80, "1\n\nGo on.")
+  expect numbers_are_markers(Source.of(filler.join("\n\n")), 11)
+  for at in 0..=filler.size {
+    paragraphs = filler[..at] + ["Chapter 2"] + filler[at..]
+    expect not numbers_are_markers(Source.of(paragraphs.join("\n\n")), 11)
+  }
+}
