@@ -121,9 +121,25 @@ pub fn numbers_are_markers(source: Source, piece_size: Size) -> Bool {
 
   var searched: Size = 0
   while searched < count(source, piece_size) {
+    invariant every text: List<u8> {
+      if source.holds(text) {
+        every number in 0..searched {
+          not splitting.is_named_marker_in(piece_of(text, number, piece_size))
+        }
+      }
+    }
+
     end = min(batch_growth * searched + 1, count(source, piece_size))
     batch = List.filled_by(end - searched, at => searched + at)
     found = cores.map(batch, number => has_named_marker(source, number, piece_size))
+    prove every text: List<u8> {
+      if source.holds(text) {
+        every at in 0..found.size {
+          found[at] == splitting.is_named_marker_in(piece_of(text, searched + at, piece_size))
+        }
+      }
+    }
+
     if found.has(true) { return false }
     searched = end
   }

@@ -46,6 +46,10 @@ pub fn Split.new(text: Str, context: Context = Context {}) -> Split {
     if is_letter_at(text, at) { result.owners(at) == 1 }
   }
 
+  // In a draft that has a named marker, no lone number begins a chapter.
+  claim context.numbers_are_markers
+    or every heading in result.headings { heading.kind is not :just_a_number }
+
   claim result.markers.size == result.headings.size
   claim are_in_order(text, result.sentences, text.size)
   claim are_fingerprints(result.fingerprints, result.sentences, text)
@@ -56,7 +60,7 @@ pub fn Split.new(text: Str, context: Context = Context {}) -> Split {
   var now = split.begin(text, 0, true)
   for events in scan.events.chunks(endings.batch_size) {
     // Every letter before the current sentence has one owner, and no later one has any.
-    invariant split.has_reached(text, now)
+    invariant split.has_reached(text, now) and split.context == context
 
     endings.recognize(text, events, edit found)
     for k, at in events {
