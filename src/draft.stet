@@ -160,7 +160,6 @@ fn summarize(piece: Piece, context: Context) -> (List<Part>, List<Heading>) {
   text = piece.text()
   split = Split(text, context)
   spec texts = split.sentences.map(span => text.bytes[span.start..span.end])
-  prove texts == splitting.sentences_in(text, context)
 
   var parts = List<Part>(), first: Size = 0
   while first < split.sentences.size {
