@@ -35,6 +35,19 @@ takes. Drafts are UTF-8 text, and NOTES.md says where their sentences and chapte
 It exits with 1 if the draft has no such stretch, 2 for a wrong command line or a file that can't
 be read, and 3 if output was lost.
 
+## Chapters that are headed by just a number
+A line that holds nothing but a number, with a blank line before and after it, begins a chapter in all
+three commands. It may be indented, and may be the draft's first line. The number is one to three
+digits (`7`), a proper Roman number in capitals with no D or M (`VII`), or a number in words (`Seven`).
+So `1914`, `3.5`, `CIVIL` and `Seven.` are sentences.
+
+The number is the chapter's heading, and isn't a sentence. `--chapter` finds it as if "Chapter" came
+before it, so `7` and `"chapter 7"` both find `7`, and `chapter` finds them all.
+
+If a draft has a marker anywhere that begins with "Chapter" or `#`, its lone numbers are taken for
+section or page numbers, and stay sentences. Each draft is judged by itself. **In a draft with no such
+marker, page numbers are taken for chapters, so remove them first.**
+
 ## What was cut, moved and added
 `changes` reads, matches and exits as `compare` does, and says what became of each sentence.
 
@@ -85,7 +98,8 @@ Case, other punctuation and the accents themselves all count, so "café" isn't "
   end, and so change a count.
 - **A heading can be missed, or take a word, without blank lines around it.** It's missed after a line
   with no stop, `##` needs a blank line before it, and "Chapter Twenty" takes "Two" from "Two Sisters"
-  on the next line.
+  on the next line. A lone number needs both blank lines, since wrapping can leave "I" or "Seven" alone
+  on a line, and must never change a count.
 - **Retyping quotes can move a sentence's end, unless each quote touches what it encloses and a space
   parts the sentences.** Beside Chinese, Japanese, Korean, Thai and the like, a curly quote also has to
   face the way that it does in English.
@@ -96,7 +110,7 @@ Case, other punctuation and the accents themselves all count, so "café" isn't "
 Both drafts are read in pieces of 32 KB on every core (`STET_CORES` sets how many). Vector code
 splits each piece into sentences and hashes them. Only the place of each new sentence is kept, and a
 match that a hash suggests is confirmed by reading that text again. Pipes and short files are read
-whole.
+whole. Before that, each draft is searched for a "Chapter" or `#` marker, until one is found.
 
 Seaweed combing (src/plain.stet explains it) then reduces the two drafts to one permutation, with an
 entry for each new sentence. src/seaweed.stet skips the columns in which no strand can bend, and
@@ -117,6 +131,9 @@ These are whole runs on four cores with AVX-512, for a revised novel like the on
 The 40,000 take 9 ms on one core, or 6 ms on four with AVX2. If the sentences are shuffled, or
 nearly all are repeats, little can be skipped. Combing then takes time in proportion to the two sizes
 multiplied, and a run on 40,000 takes 20 to 50 ms.
+
+With no such marker, the search adds about a tenth, or a fifth on one core. If the word "chapter" or a
+`#` is also on every few pages, it adds about a third, or 60% on one core.
 
 Retyped quotes, dots and dashes add up to a fifth. A draft in Russian or Greek takes about 11 ms, as
 each sentence is checked for separate accents, and one with such accents in most sentences about 9.
@@ -149,6 +166,9 @@ the code, and most of their lemmas are in src/proofs/.
   (`Split.new`), and the draft keeps all those sentences in order. That a marker takes no words but
   its own, that no word is cut in two, and that punctuation and separate accents stay with their
   sentence are only tested.
+- **A lone number begins no chapter if the search finds a "Chapter" or `#` marker** in any piece of its
+  draft (`pieces.numbers_are_markers`, `Split.new`). Every piece is split by its own draft's answer.
+  What counts as such a marker or a lone number, and that the search misses none, are only tested.
 - **Each sentence is in exactly one chapter,** if the draft has any (`chapters_of`). That a chapter
   starts at its own marker is only tested.
 - **A passage or a length that the draft hasn't got gets no answer,** and none that it has got is
@@ -180,6 +200,9 @@ The proofs stop here:
   quotes in drawn quotations, and every accented letter in a dozen places. A retyped novel also goes
   through the built program.
 - A number finds just the chapters that were given it, among drawn headings with similar numbers.
+- Renumbering or wrapping a draft that's headed by lone numbers changes no sentence and no chapter, and
+  each is found as "Chapter" with its number is. Such a novel gets the same counts from the built program
+  as it does with "Chapter".
 - Any mixture of questions gets each one's own row and excerpts, or else a refusal.
 - The built program's counts agree with another algorithm's, on manuscripts of 40,000 and 100,000
   sentences. Each proved stage is also still tested against a plain version.
