@@ -144,49 +144,48 @@ sentences it takes about 0.1 s and 11 MB. Shuffled or nearly all repeats, they t
 15 MB, or 30 MB if each is a chapter. A revised million take 4 s and 130 MB, and a million repeats 50 s.
 
 ## What's proved
-These are claims on the code that the command runs, in both widths of strand. The claims are beside
-the code, and most of their lemmas are in src/proofs/.
+These are claims on the code that the command runs. The claims are beside the code, and most of their
+lemmas are in src/proofs/.
 
 - **Every count of `compare` is what a direct comparison finds** between the old draft's sentences and
-  the stretch's, whatever hashes collide. That covers reading the sentences back, matching them, skipping
-  columns, combing and counting (`Draft.read`, `comparing.compare`, `Alignment.survivors`). The
-  sentences are those that the splitter finds, and where it ends them is only tested.
+  the stretch's (`Draft.read`, `comparing.compare`, `Alignment.survivors`).
 - **One more sentence at either end of a stretch adds zero or one.** A count is never more than the
   stretch or the old draft has, and is 0 exactly when they share nothing.
 - **The most rewritten stretch** has the length that was asked for, and is the first with the lowest
   count (`Alignment.most_rewritten`).
-- **Two sentences match exactly when they're the same in Unicode's NFC,** once white space, hyphens and
-  dashes are left out and quotes and dots are made plain (src/wrapping.stet, `keys.is_same_sentence`).
-  They then have the same fingerprint. A zero-width space or a byte-order mark counts as white space
-  there. Wrapping a sentence, or retyping a quote, an ellipsis or a dash in it, never changes what it
-  matches. That retyping an accent doesn't either, and that none of these moves a sentence's end, is
-  only tested.
-- **No letter or digit goes missing.** The pieces make up the whole draft, apart from a byte-order mark
-  (`Piece.read`). Each letter and digit of a piece is in exactly one sentence or chapter marker
-  (`Split.new`), and the draft keeps all those sentences in order. That a marker takes no words but
-  its own, that no word is cut in two, and that punctuation and separate accents stay with their
-  sentence are only tested.
-- **A lone number begins no chapter if the search finds a "Chapter" or `#` marker** in any piece of its
-  draft (`pieces.numbers_are_markers`, `Split.new`). Every piece is split by its own draft's answer.
-  What counts as such a marker or a lone number, and that the search misses none, are only tested.
+- **Two sentences match exactly when they're the same apart from spaces, hyphens, dashes and how their
+  quotes, dots and accents are typed** (src/wrapping.stet, `keys.is_same_sentence`). So wrapping a
+  sentence, or retyping a quote, an ellipsis or a dash in it, never changes what it matches. For
+  retyping an accent, that's only tested. The hyphens are `-`, U+2010 and the soft hyphen. **A
+  non-breaking hyphen (U+2011) isn't among them, and spoils a match.**
+- **No letter or digit goes missing.** Each is in exactly one sentence or chapter marker, and the
+  sentences are all kept, in order (`Piece.read`, `Split.new`). That a marker takes no words but its
+  own, that no word is cut in two, and that punctuation and separate accents stay with their sentence
+  are only tested.
+- **If a "Chapter" or `#` marker is found anywhere in a draft, none of its lone numbers begins a
+  chapter** (`pieces.numbers_are_markers`, `Split.new`). That no such marker is missed, and that lone
+  numbers do begin chapters in other drafts, are only tested.
 - **Each sentence is in exactly one chapter,** if the draft has any (`chapters_of`). That a chapter
   starts at its own marker is only tested.
 - **A passage or a length that the draft hasn't got gets no answer,** and none that it has got is
-  refused as too long (`report.answer`).
-- **`changes` gives every sentence exactly one fate,** and those that stayed or moved pair off one to
-  one with sentences that they match. **Those that stayed are in order in both drafts, and their number
-  is what a direct comparison finds,** as `compare`'s is (`changes.fates_of`). Which longest run it is,
-  which sentences moved, "Now in", the passages and the printing are only tested.
+  refused as too long (`report.answer`). Finding or refusing a chapter is only tested.
+- **`changes` counts every sentence exactly once,** as stayed, moved, cut or new. Those that stayed or
+  moved pair off one to one with sentences that they match. **Those that stayed are in order in both
+  drafts, and their number is `compare`'s count for the whole draft** (`changes.fates_of`). Which longest
+  run stayed, which of the rest moved, "Now in" and the list of passages are only tested.
 
 The proofs stop here:
-- A long file is read more than once, so they suppose that every read agrees with one text.
+- **Where a sentence ends, and what counts as a chapter's marker, are only tested.** The rules above
+  take the sentences as they were found. So it isn't proved that wrapping, retyping or renumbering a
+  whole draft changes no count.
+- Handing the right drafts and stretches to the proved code (src/main.stet, src/report.stet and
+  src/changes.stet) is only tested. So is all that's printed, apart from `compare`'s "Survived" column.
+- A long file is read more than once, and the proofs suppose that it doesn't change meanwhile.
 - They're about runs that finish. Only looking up a count and searching for the most rewritten
   stretch are proved never to panic. Other indexes and arithmetic are checked at run time, unless the
   compiler finds them safe.
-- They take it from the library that work on several cores gives a plain loop's result.
-- The count in a row of `compare`'s table is proved to be that row's. Passing the right drafts and
-  stretches to the proved functions, in src/main.stet, src/report.stet and src/changes.stet, is only
-  tested, and so are the row's other columns.
+- They trust Stet's library that work on several cores gives the same result as on one, and for which
+  ways of typing an accent are the same (Unicode's NFC).
 
 ## What's only tested
 - Splitting in vectors, a piece at a time, finds the sentences and chapters that a plain loop over
