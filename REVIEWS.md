@@ -54,3 +54,61 @@ README.md or NOTES.md allows each of these, but each can mislead, and none gives
   None took much over a second.
 - Pipes, links, a file that's replaced during the run or cut inside a character, UTF-16, empty drafts,
   control characters, a full disk, 1 to 64 cores, and options at and past their limits.
+
+## 2027-01-09, second review, of 36728a1
+Two more bugs, both in finding a chapter by its number. The code hasn't changed since the review above,
+so its bugs and gaps still stand. `\n` is a line break.
+
+### Bugs
+1. **A chapter whose title is "Epilogue" or "Prologue" loses its number.** Both drafts are
+   `Chapter 1: Home\n\nAnn woke.\n\nChapter 2: Epilogue\n\nBob ran.`
+   - `-c 2` should give the last chapter, since its heading starts with "Chapter 2" and it has text.
+     `compare` and `changes` both exit with 1, saying `no chapter of the new draft has "2" in its
+     heading`. They also refuse `-c "Chapter 2: Epilogue"`.
+   - `-c chapter` should give both chapters. `compare` gives only the first, and exits with 0.
+   - `-c 2` is also refused for `# Chapter 2: Epilogue`, `CHAPTER 2 — EPILOGUE` and
+     `Chapter 2: Prologue To War`, though it finds `Chapter 2: The Epilogue`.
+2. **A number in words can find a chapter with a longer number** (rule 8). Minor, as the row shows the
+   true heading. Old is `Ann woke.`, and new is a heading and then `\n\nAnn woke.` Each of these should
+   be refused, but prints that chapter's row and exits with 0:
+   - `-c twenty` for `Chapter Twenty-First`. "First" is also counted as a sentence.
+   - `-c twenty` for `Chapter Twenty One, In Which`, for which `-c "twenty one"` is refused. So too for
+     `Chapter Twenty One: iPhone Days`.
+   - `-c "one hundred"` for `Chapter One Hundred Twenty-One, In Which`.
+
+### For the owner to decide
+README.md or NOTES.md allows each of these, but each can mislead.
+1. **A Markdown subheading ends its chapter.** In
+   `# Chapter 2\n\nBob ran.\n\n## Later\n\nCal hid. Dee sang.`, against old `Bob ran.`, `-c 2` says 100%,
+   though two of the chapter's three sentences are new. With `# Chapter 1\n\n## The Storm`, `-c 1` is
+   refused. If each chapter has sections `## 1` and `## 2`, `-c 2` gives chapter 1's second section.
+2. **An unchanged line of dialogue counts as rewritten when its quote mark moves.** Old
+   `“Go home. It is late.”` against new `“Please. Go home. It is late. Now.”` keeps 0, and `changes`
+   calls both old sentences cut. Changing a draft from `“ ”` to British `‘ ’` spoils matches too.
+3. **`changes -c` lists no cuts for a chapter that was wholly rewritten.** If chapter 2 goes from
+   `Bob ran.` to `Cal hid.`, `-c 2` lists only the new sentence, as the old chapter is "Now in" none.
+   That's gap 6 above, but for a chapter that's still there under the same heading.
+4. **An abbreviation can raise or lower a count.** `Det. Cole ran. Mme. Roux hid.` against
+   `Det. Ray sang. Mme. Blanc wept.` keeps 2 of 4, since each title is a sentence.
+   `He left at 5 P.M. Ann woke.` against `He left at 5 P.M. Bob ran.` keeps 0 of 1.
+5. **A table of contents makes false chapters.** An entry with a title, such as `Chapter 2: Away` in a
+   paragraph of its own, gets a row, so `-c 2` gives two. Even with no titles, a dedication after the
+   list becomes a chapter with the last entry's number.
+6. **A refusal can say that a heading lacks a word that it has.** `-c 1944` is refused for
+   `Chapter 3: June 1944`, and `-c liv` for `Chapter 3: Liv`, as both are taken for numbers. `-c home` is
+   refused for `# 3. Home`, whose heading is just "3.". And `-c 7` doesn't find `07`.
+7. **A scene break with no blank lines joins the next sentence.** Adding a line of `* * *` between
+   `Ann woke.` and `Bob ran.` makes the second one cut and new. A paragraph separator (U+2029), or a line
+   with only a zero-width space, looks like a paragraph's end but isn't one, so a title above it joins
+   the text below.
+
+### Tried, with nothing wrong
+- Every chapter number from 1 to 999 in digits and in words, and Roman ones to 399, in 320 styles of
+  heading. Each found just its own chapter, when asked for as it was typed.
+- 9,900 random mixtures of markers, stops, quotes, spaces and a dozen scripts, through all three
+  commands. None panicked, each matched itself whole, and moving the cuts between pieces changed nothing.
+- Drafts of up to 54 MB that can't be cut into pieces, with 300,000 sentences and moved passages, against
+  a known count. Also a reversed draft, one that holds the old ten times, 2,000,000 sentences against
+  one, a 1 MB heading, and 200,000 accents on one letter. None took over 4 s, and `stet release` and
+  `stet build` gave programs that printed the same.
+- Terminal escapes in a heading, a folder or `-` for a draft, and a closed standard output.
