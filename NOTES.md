@@ -1,11 +1,5 @@
 # Notes
 
-## Open questions
-- **Should a number on a line of its own begin a chapter if there's text on the line above or below?**
-  Taken as no, so it needs a blank line, or an end of the draft, on each side. The ticket says any line,
-  but wrapping can leave the "I" of "I ran." or the "Seven" of "Seven Sisters" alone on one, and rule 3
-  comes first. The alternative is to give up rule 3 for drafts with no "Chapter" or `#` marker.
-
 ## Rules that must always hold
 1. A count is what I'd get by comparing the old draft with that stretch directly: the longest run of
    shared sentences in order, with gaps allowed.
