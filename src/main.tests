@@ -239,10 +239,32 @@ test "a draft with straight quotes, three dots and hyphens for dashes survives" 
       The old draft has 8 sentences, and the new one has 8.
 
       Stretch      Sentences  Length  Survived  Share
-      Whole draft        1-8       8         6    75%
+      Whole draft        1-8       8         7    87%
       Chapter 1          1-4       4         4   100%
-      Chapter 2          5-8       4         2    50%
+      Chapter 2          5-8       4         3    75%
       """)
+  })
+}
+
+test "dialogue survives when its quotes move or change" with scenarios {
+  before = "“Go home. It is late.”\n\n“Why?” said Ann. Its cold. “I will stay.”\n"
+  after = "“Please. Go home. It is late. Now.”\n\n‘Why?’ said Ann. It’s cold. ‘I will stay!’\n"
+  with_drafts(before, after, () => {
+    expect run_command("changes old new -f") == printed("""
+      The old draft has 5 sentences, and the new one has 7.
+      4 stayed, 0 moved, 1 cut, 3 new.
+
+      New 1:
+        “Please.
+      New 4:
+        Now.”
+      Cut old 5:
+        “I will stay.”
+      New 7:
+        ‘I will stay!’
+      """)
+    expect run_command("compare old new -p 1-4").stdout
+      .ends_with("Passage            1-4       4         2    50%\n")
   })
 }
 
