@@ -54,10 +54,9 @@ test "the counts don't depend on which core finishes first" {
   })
 }
 
-// Each row has the ways to type one thing, and no two rows are the same thing.
+// Each row has the ways to type one thing. Those that begin with "" count for nothing.
 const spellings: List<List<Text>> = [
-  [`"`, "“", "”", "„"],
-  ["'", "‘", "’", "‚"],
+  ["", `"`, "“", "”", "„", "'", "‘", "’", "‚"],
   ["...", "…"],
   ["", "–", "—", "-", "--", " — ", "—\n"],
   ["."],
@@ -102,4 +101,28 @@ test "sentences match just when they say the same, however they're typed" (seed:
     expect comparison.alignment.survivors(Stretch { start: at, end: at + 1 })
       == Int(said[..before.size].has(said[before.size + at]))
   }
+}
+
+// Gathers the sentences into speeches at random, each in its own style of quotes.
+fn as_dialogue(lines: [Text], edit rng: random.Rng) -> Text {
+  styles = [("", ""), (`"`, `"`), ("'", "'"), ("“", "”"), ("‘", "’"), ("„", "“"), ("“‚", "‘”")]
+  var text = "", rest = lines
+  while not rest.is_empty() {
+    (opening, closing) = styles[rng.below(styles.size)]
+    size = 1 + rng.below(min(rest.size, 4))
+    text.add("{opening}{rest[..size].join(" ")}{closing}{[" ", "\n", "\n\n"][rng.below(3)]}")
+    rest = rest[size..]
+  }
+
+  text
+}
+
+test "every sentence survives, whichever speech it's in and however that's quoted" (seed: u32) {
+  var rng = random.new(seed)
+  lines = List.filled_by(40, at => "It's {at} o'clock{[".", "?", "!", "…"][rng.below(4)]}")
+  retyped = lines.map(line => line.replace("'", ["'", "’", ""][rng.below(3)]))
+  (before, after) = (as_dialogue(lines, edit rng), as_dialogue(retyped, edit rng))
+  comparison = compare(Source.of(before), Draft.read(Source.of(after), 300), 300)
+  expect comparison.old_size == lines.size and comparison.alignment.size() == lines.size
+  expect comparison.alignment.survivors(Stretch { start: 0, end: lines.size }) == lines.size
 }

@@ -8,6 +8,9 @@ pub spec fn is_wrapping(code: Int) -> Bool {
     or code is 0x2d | 0xad | 0x2010 | 0x200b | 0xfeff
 }
 
+// Which sentence a quote touches depends on the rest of its speech, so no key has one.
+pub spec fn is_quote(code: Int) -> Bool { code is 0x22 | 0x27 | 0x2018..=0x201a | 0x201c..=0x201e }
+
 pub spec fn is_between_chars(text: [u8], start: Int, end: Int) -> Bool {
   0 <= start <= end <= text.size
     and not is_continuation_byte(text, start)
@@ -16,9 +19,7 @@ pub spec fn is_between_chars(text: [u8], start: Int, end: Int) -> Bool {
 
 // What a key has for this character.
 pub spec fn key_of_char(code: Int, written: [u8]) -> [u8] {
-  if is_wrapping(code) or code == Int('–') or code == Int('—') { return [] }
-  if code == Int('“') or code == Int('”') or code == Int('„') { return ['"'] }
-  if code == Int('‘') or code == Int('’') or code == Int('‚') { return ['\''] }
+  if is_wrapping(code) or is_quote(code) or code == Int('–') or code == Int('—') { return [] }
   if code == Int('…') { ['.', '.', '.'] } else { written }
 }
 
@@ -48,6 +49,24 @@ pub proof fn wrapping_changes_no_key(before: [u8], added: [u8], after: [u8]) {
 
   keys_join(before, after)
   wrapping_has_no_key(added)
+}
+
+// So does adding a quote or taking one away.
+pub proof fn quoting_changes_no_key(before: [u8], quote: [u8], after: [u8]) {
+  require is_utf8(before)
+  require quote == `"`.bytes
+    or quote == "“".bytes
+    or quote == "”".bytes
+    or quote == "„".bytes
+    or quote == "'".bytes
+    or quote == "‘".bytes
+    or quote == "’".bytes
+    or quote == "‚".bytes
+  claim key_of(before + quote + after) == key_of(before + after)
+
+  keys_join(before, quote + after)
+  keys_join(before, after)
+  keys_join(quote, after)
 }
 
 // These are the ways to type one mark.
