@@ -21,6 +21,7 @@
 12. Renumbering chapters changes no count, even if they're headed by just a number.
 13. In a draft that has a "Chapter" or `#` marker anywhere, a lone number is a sentence, and changes
     neither its chapters nor the words that find them.
+14. A sentence that differs only in the quote marks that README.md lists still matches.
 
 ## Other rules
 - Matching ignores every space, so "a part" matches "apart". Two ways of typing an accent are the same

@@ -86,7 +86,7 @@ moved.
 ## When two sentences match
 They match if they differ only in these ways, in any mixture. The output shows them as typed.
 - White space, hyphens, `–` and `—` are ignored.
-- `"` `“` `”` `„` are one mark, and `'` `‘` `’` `‚` are another.
+- So are `"` `“` `”` `„` `'` `‘` `’` `‚`, wherever they are. **So "its" matches "it's".**
 - `…` is `...`.
 - An accented letter is the same whether it's one character or a letter and a separate accent.
 
@@ -153,10 +153,10 @@ lemmas are in src/proofs/.
   stretch or the old draft has, and is 0 exactly when they share nothing.
 - **The most rewritten stretch** has the length that was asked for, and is the first with the lowest
   count (`Alignment.most_rewritten`).
-- **Two sentences match exactly when they're the same apart from spaces, hyphens, dashes and how their
-  quotes, dots and accents are typed** (src/wrapping.stet, `keys.is_same_sentence`). So wrapping a
-  sentence, or retyping a quote, an ellipsis or a dash in it, never changes what it matches. For
-  retyping an accent, that's only tested. The hyphens are `-`, U+2010 and the soft hyphen. **A
+- **Two sentences match exactly when they're the same apart from spaces, hyphens, dashes, quotes and
+  how their dots and accents are typed** (src/wrapping.stet, `keys.is_same_sentence`). So wrapping a
+  sentence, adding or removing a quote, or retyping an ellipsis or a dash never changes what it matches.
+  For retyping an accent, that's only tested. The hyphens are `-`, U+2010 and the soft hyphen. **A
   non-breaking hyphen (U+2011) isn't among them, and spoils a match.**
 - **No letter or digit goes missing.** Each is in exactly one sentence or chapter marker, and the
   sentences are all kept, in order (`Piece.read`, `Split.new`). That a marker takes no words but its
@@ -198,6 +198,7 @@ The proofs stop here:
 - Retyping changes no sentence and no chapter. Dots, dashes and accents are retyped in generated prose,
   quotes in drawn quotations, and every accented letter in a dozen places. A retyped novel also goes
   through the built program.
+- Sentences that are drawn into other speeches, with other quotes, all survive.
 - A number finds just the chapters that were given it, among drawn headings with similar numbers.
 - Renumbering or wrapping a draft that's headed by lone numbers changes no sentence and no chapter, and
   each is found as "Chapter" with its number is. Such a novel gets the same counts from the built program

@@ -122,7 +122,7 @@ pub inline fn is_same_sentence(left: Padded, right: Padded) -> Bool {
     or have_same_key(left.bytes[..left.size], right.bytes[..right.size])
 }
 
-// Passes over wrapping, dashes and retyped marks, and gives up at any other difference.
+// Passes over wrapping, dashes, quotes and retyped dots, and gives up at any other difference.
 simd fn is_same_but_for_typing(left: Padded, right: Padded) -> Bool {
   spec are_valid = is_utf8(left.text()) and is_utf8(right.text())
   spec is_same = bare_key_of(left.text()) == bare_key_of(right.text())
@@ -151,8 +151,13 @@ simd fn is_same_but_for_typing(left: Padded, right: Padded) -> Bool {
     (i, j) = (i + alike, j + alike)
     if i == left.size and j == right.size { return true }
 
-    (left_skip, right_skip) = same_mark_sizes(left_text[i..], right_text[j..])
-      else (ignored_size(left_text, i), ignored_size(right_text, j))
+    are_dots = starts_with_dots(left_text[i..]) and starts_with_dots(right_text[j..])
+    (left_skip, right_skip) = if are_dots {
+      (3, 3)
+    } else {
+      (ignored_size(left_text, i), ignored_size(right_text, j))
+    }
+
     if alike + left_skip + right_skip == 0 { return false }
     (i, j) = (i + left_skip, j + right_skip)
   }
@@ -192,31 +197,13 @@ fn ignored_size(text: [u8], at: Size) -> Size {
   if text.decode_char(at) is some((c, size)) and sentences.is_ignored(c) { size } else { 0 }
 }
 
-// If the texts begin with the same quote, or both with three dots, returns its size in each.
-inline fn same_mark_sizes(left: [u8], right: [u8]) -> (Size, Size)? {
-  claim if is_utf8(left) and is_utf8(right) and result is some((i, j)) {
-    i <= left.size
-      and j <= right.size
-      and is_utf8(left[i..])
-      and is_utf8(right[j..])
-      and (bare_key_of(left) == bare_key_of(right))
-        == (bare_key_of(left[i..]) == bare_key_of(right[j..]))
+// An ellipsis has three bytes, however it's typed.
+inline fn starts_with_dots(text: [u8]) -> Bool {
+  claim if is_utf8(text) and result {
+    text.size >= 3
+      and is_utf8(text[3..])
+      and bare_key_of(text) == "...".bytes + bare_key_of(text[3..])
   }
 
-  (left_mark, left_size) = try first_mark(left)
-  (right_mark, right_size) = try first_mark(right)
-  if left_mark == right_mark { (left_size, right_size) } else { none }
-}
-
-inline fn first_mark(text: [u8]) -> (Char, Size)? {
-  claim if is_utf8(text) and result is some((mark, size)) {
-    size <= text.size
-      and is_utf8(text[size..])
-      and bare_key_of(text)
-        == wrapping.key_of_char(Int(mark), utf8_of(Int(mark))) + bare_key_of(text[size..])
-  }
-
-  if text.starts_with("...") or text.starts_with("…") { return ('…', 3) }
-  (c, size) = try text.decode_char(0)
-  (try sentences.straight_quote(c), size)
+  text.starts_with("...") or text.starts_with("…")
 }

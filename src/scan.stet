@@ -88,8 +88,8 @@ inline fn Scan.key_offset(self, at: Size) -> Size {
   block.kept_before + (block.kept & ((u64(1) << (at % 64)) - 1)).count_ones()
 }
 
-// Returns the text with ASCII for its curly quotes, ellipses and dashes. Each has three bytes, and
-// is filled out with hyphens, so that nothing moves and a key only has to leave bytes out.
+// Returns the text with a hyphen for each byte of its quotes and dashes, and a dot for each byte of
+// an ellipsis, so that nothing moves and a key only has to leave bytes out.
 simd fn straightened(text: [u8]) -> List<u8> {
   claim is_straightened(result, text)
 
@@ -104,27 +104,16 @@ simd fn straightened(text: [u8]) -> List<u8> {
 
 // Takes a byte, with the two on each side of it.
 inline fn straight_byte(earlier: u8, previous: u8, c: u8, next: u8, later: u8) -> u8 {
-  from_third = if is_typeset(earlier, previous, c) { straight_rest(c) } else { c }
-  from_second = if is_typeset(previous, c, next) { straight_rest(next) } else { from_third }
-  if is_typeset(c, next, later) { straight_firsts[later & 15] } else { from_second }
+  from_ascii = if (c == '"') | (c == '\'') { '-' } else { c }
+  from_third = if is_typeset(earlier, previous, c) { filler(c) } else { from_ascii }
+  from_second = if is_typeset(previous, c, next) { filler(next) } else { from_third }
+  if is_typeset(c, next, later) { filler(later) } else { from_second }
 }
 
 // Each is E2 80 and then a byte that differs from the others' in its low four bits.
-const typeset_marks = "“”„‘’‚…–—".char_list()
-const typeset_ends = byte_set(typeset_marks.map(c => "{c}"[2]))
-const straight_firsts = first_bytes_in_ascii()
+const typeset_ends = byte_set("“”„‘’‚…–—".char_list().map(c => "{c}"[2]))
 
-// Gives each mark's place among `typeset_ends` the first byte of its ASCII.
-fn first_bytes_in_ascii() -> [u8; 16] {
-  var firsts = [u8(0); 16]
-  for c in typeset_marks {
-    firsts["{c}"[2] & 15] = sentences.bare_key("{c}").get(0) else '-'
-  }
-
-  firsts
-}
-
-inline fn straight_rest(end: u8) -> u8 {
+inline fn filler(end: u8) -> u8 {
   if end == "…"[2] { '.' } else { '-' }
 }
 

@@ -81,7 +81,7 @@ pub fn is_hyphen(c: Char) -> Bool { c is '-' | '\u{2010}' | '\u{ad}' }
 pub fn is_dash(c: Char) -> Bool { c is '–' | '—' }
 
 // If this is a quote that could have been typed straight, returns the straight one.
-pub table straight_quote(c: Char) -> Char? {
+table straight_quote(c: Char) -> Char? {
   '"' or '“' or '”' or '„'  => '"'
   '\'' or '‘' or '’' or '‚' => '\''
   else                      => none
@@ -101,7 +101,9 @@ pub fn comes_with_wrapping(c: Char) -> Bool {
   is_blank(c) or is_hyphen(c)
 }
 
-pub fn is_ignored(c: Char) -> Bool { comes_with_wrapping(c) or is_dash(c) }
+pub fn is_ignored(c: Char) -> Bool {
+  comes_with_wrapping(c) or is_dash(c) or straight_quote(c) is not none
+}
 
 // Splits the text at its blank lines. splitting.stet is tested against this.
 pub fn paragraphs(text: Str) -> List<Str> {
@@ -361,8 +363,8 @@ fn starts_with_ellipsis(text: Str) -> Bool {
 
 // Two sentences match when their keys are equal. Spaces and hyphens are left out altogether, as
 // nothing in a wrapped text says whether "re-" and "cover" were "recover" or "re-cover". So are
-// dashes, which may be typed as hyphens. The command makes and compares keys in scan.stet and
-// keys.stet.
+// dashes, which may be typed as hyphens, and quotes, which move when a speech gains a sentence. The
+// command makes and compares keys in scan.stet and keys.stet.
 pub fn key(sentence: Str) -> Text {
   claim result.bytes == key_of(sentence)
 
@@ -378,11 +380,7 @@ pub fn bare_key(sentence: Str) -> Text {
   for c in sentence.chars {
     invariant kept.bytes + bare_key_of(_rest) == bare_key_of(sentence)
 
-    if c == '…' {
-      kept.add("...")
-    } else if not is_ignored(c) {
-      kept.push_char(straight_quote(c) else c)
-    }
+    if c == '…' { kept.add("...") } else if not is_ignored(c) { kept.push_char(c) }
   }
 
   kept

@@ -51,17 +51,20 @@ pub proof fn wrapping_changes_no_key(before: [u8], added: [u8], after: [u8]) {
   wrapping_has_no_key(added)
 }
 
-// So does adding a quote or taking one away.
+spec fn is_quote_mark(mark: [u8]) -> Bool {
+  mark == `"`.bytes
+    or mark == "“".bytes
+    or mark == "”".bytes
+    or mark == "„".bytes
+    or mark == "'".bytes
+    or mark == "‘".bytes
+    or mark == "’".bytes
+    or mark == "‚".bytes
+}
+
+// Adding a quote or taking one away leaves the key as it was, and so does swapping it for another.
 pub proof fn quoting_changes_no_key(before: [u8], quote: [u8], after: [u8]) {
-  require is_utf8(before)
-  require quote == `"`.bytes
-    or quote == "“".bytes
-    or quote == "”".bytes
-    or quote == "„".bytes
-    or quote == "'".bytes
-    or quote == "‘".bytes
-    or quote == "’".bytes
-    or quote == "‚".bytes
+  require is_utf8(before), is_quote_mark(quote)
   claim key_of(before + quote + after) == key_of(before + after)
 
   keys_join(before, quote + after)
@@ -71,10 +74,7 @@ pub proof fn quoting_changes_no_key(before: [u8], quote: [u8], after: [u8]) {
 
 // These are the ways to type one mark.
 spec fn is_retyping(typeset: [u8], plain: [u8]) -> Bool {
-  (plain == `"`.bytes and (typeset == "“".bytes or typeset == "”".bytes or typeset == "„".bytes))
-    or (plain == "'".bytes
-      and (typeset == "‘".bytes or typeset == "’".bytes or typeset == "‚".bytes))
-    or (plain == "...".bytes and typeset == "…".bytes)
+  (plain == "...".bytes and typeset == "…".bytes)
     or (plain == "--".bytes and (typeset == "–".bytes or typeset == "—".bytes))
 }
 

@@ -39,8 +39,10 @@ proof fn char_is_straightened(straight: [u8], text: [u8], at: Int) {
 
   typeset_bytes(text[at], byte_or_hyphen(text, at + 1), byte_or_hyphen(text, at + 2))
   if is_typeset(text[at], byte_or_hyphen(text, at + 1), byte_or_hyphen(text, at + 2)) {
-    rest = straight_rest(text[at + 2])
-    prove straight[at..end] == [straight_firsts[text[at + 2] & 15], rest, rest]
+    byte = filler(text[at + 2])
+    prove straight[at..end] == [byte, byte, byte]
+  } else if text[at] is '"' | '\'' {
+    prove straight[at..end] == ['-']
   } else {
     prove straight[at..end] == text[at..end]
   }
