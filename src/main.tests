@@ -721,3 +721,51 @@ test "a lone number's chapter is found by all of that number" with scenarios {
       == refused(1, `no chapter of the new draft has "twenty" in its heading`)
   })
 }
+
+test "a subheading doesn't cut its chapter short" with scenarios {
+  first = "# Chapter 1|## The Storm|Ann woke.|## 2|Rain fell."
+  after = spaced("{first}|# Chapter 2|Bob ran.|## Later|Cal hid. Dee sang.")
+  with_drafts("Ann woke. Bob ran.\n", after, () => {
+    expect run_command("compare old new -c 1 -c 2") == printed("""
+      The old draft has 2 sentences, and the new one has 8.
+
+      Stretch      Sentences  Length  Survived  Share
+      Whole draft        1-8       8         2    25%
+      Chapter 1          1-4       4         1    25%
+      Chapter 2          5-8       4         1    25%
+      """)
+    expect run_command("changes old new -c storm")
+      == refused(1, `no chapter of the new draft has "storm" in its heading`)
+  })
+}
+
+test "only a # Chapter, Prologue or Epilogue has subheadings" with scenarios {
+  front = "# The Ferry|## Prologue|### Dawn|It began."
+  middle = "### Chapter 1|#### Noon|Ann woke.|##### Still Noon|Bob ran."
+  back = "### Interlude|Cal hid.|#### Night|Dee sang.|Chapter 2|Eve left.|## Later|It ended."
+  with_drafts("", spaced("{front}|{middle}|{back}"), () => {
+    expect run_command("sentences new") == printed("""
+      [The Ferry]
+       1  The Ferry
+      [Prologue]
+       2  Dawn
+       3  It began.
+      [Chapter 1]
+       4  Noon
+       5  Ann woke.
+       6  Still Noon
+       7  Bob ran.
+      [Interlude]
+       8  Interlude
+       9  Cal hid.
+      [Night]
+      10  Night
+      11  Dee sang.
+      [Chapter 2]
+      12  Eve left.
+      [Later]
+      13  Later
+      14  It ended.
+      """)
+  })
+}
