@@ -736,3 +736,51 @@ test "renumbering lone numbers changes no sentence or chapter" (seed: u32, extra
 
   expect_same_reading(text, renumbered, 20 + Int(extra))
 }
+
+// Each of these starts with "Chapter" and a number, "Prologue" or "Epilogue".
+const chapter_headings: List<Text> = [
+  "Chapter 7",
+  "CHAPTER TWENTY-ONE: HOME",
+  "**Chapter XIV**",
+  "Chapter IIII",
+  "Chapter 3: home",
+  "Chapter Four, In Which",
+  "chapter iv",
+  "Prologue",
+  "Prologue to a war",
+  "_Epilogue_: Later",
+]
+
+const other_headings: List<Text> = [
+  "The Storm", "2", "Two", "3. Home", "Chapter", "Chapter Meetings", "Prologues", "The Epilogue",
+]
+
+test "a Markdown chapter is all of its sections, and nothing else" (seed: u32, extra: u8) {
+  var rng = random.new(seed), text = "", chapters = List<Text>(), deepest = 3
+  for _ in 0..8 {
+    is_named = rng.below(3) > 0
+    depth = 1 + rng.below(if is_named { 3 } else { deepest })
+    deepest = if is_named { depth } else { 5 }
+    names = if is_named { chapter_headings } else { other_headings }
+    heading = names[rng.below(names.size)]
+    var chapter = "{"#".repeat(depth)} {heading}\n\n", unsectioned = chapter
+    for _ in 0..rng.below(4) {
+      if is_named and rng.below(3) > 0 {
+        section = other_headings[rng.below(other_headings.size)]
+        chapter.add("{"#".repeat(depth + 1 + rng.below(3))} {section}\n\n")
+        unsectioned.add("{section}\n\n")
+      } else {
+        (chapter, unsectioned) = (chapter + "She ran.\n\n", unsectioned + "She ran.\n\n")
+      }
+    }
+
+    text.add(chapter)
+    chapters.push(unsectioned)
+  }
+
+  draft = Draft.read(Source.of(text), 20 + Int(extra))
+  expect draft.written() == draft_of(chapters.join("")).written()
+  expect draft.chapters.map(it => (it.heading, it.stretch.size()))
+    == chapters.flat_map(it => draft_of(it).chapters).map(it => (it.heading, it.stretch.size()))
+  expect_same_reading(text, wrapped_again(text, edit rng), 20 + Int(extra))
+}
