@@ -49,10 +49,12 @@
 - A letter of a script with no capitals, such as Chinese, is never part of an abbreviation or a
   marker, since a line may end beside it. So "是J." ends with an initial.
 - A paragraph with no letter or digit, such as `* * *` or a lone `#`, isn't a sentence.
-- A chapter begins at a paragraph that starts with one or more `#` and a space or a dash. It also
-  begins at a sentence that starts with "Prologue", "Epilogue" or "Chapter" and a number (7, 7.5, VII,
-  Seven or One Hundred and Seven), unless a comma or a lowercase word follows, as in "Chapter 3 was
-  dull". A dash ends the number, so "Chapter Twenty - One Last Chance" is chapter 20.
+- A chapter begins at a paragraph that starts with one or more `#` and a space or a dash, unless
+  that's a subheading. It also begins at a sentence that starts with "Prologue", "Epilogue" or "Chapter"
+  and a number (7, 7.5, VII, Seven or One Hundred and Seven), unless a comma or a lowercase word follows,
+  as in "Chapter 3 was dull". A dash ends the number, so "Chapter Twenty - One Last Chance" is chapter 20.
+- In telling subheadings, only a heading's first words count, whatever follows. So "# Chapter 4, In Which"
+  and "# Prologue to a war" can have subheadings, and can't be one.
 - A paragraph that holds nothing but a number is a marker too, unless its draft has one that begins with
   "Chapter" or `#`. That one counts even if its chapter is empty, or it's "# Prologue" or "**Chapter 2**".
   Each draft is judged by itself.

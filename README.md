@@ -48,6 +48,13 @@ If a draft has a marker anywhere that begins with "Chapter" or `#`, its lone num
 section or page numbers, and stay sentences. Each draft is judged by itself. **In a draft with no such
 marker, page numbers are taken for chapters, so remove them first.**
 
+## Markdown subheadings
+In a chapter whose heading is `#`s and then "Chapter" with a number, "Prologue" or "Epilogue", a heading
+with more `#`s is a subheading, unless it too starts with one of those. So `## Later` stays inside
+`# Chapter 2`. A subheading begins no chapter, and `--chapter` doesn't find it. Its words are sentences.
+
+**Under any other heading, a deeper one still begins a chapter,** so `# The Storm` and `## Later` are two.
+
 ## What was cut, moved and added
 `changes` reads, matches and exits as `compare` does, and says what became of each sentence.
 
@@ -166,7 +173,7 @@ lemmas are in src/proofs/.
   chapter** (`pieces.numbers_are_markers`, `Split.new`). That no such marker is missed, and that lone
   numbers do begin chapters in other drafts, are only tested.
 - **Each sentence is in exactly one chapter,** if the draft has any (`chapters_of`). That a chapter
-  starts at its own marker is only tested.
+  starts at its own marker, and runs on past its subheadings, is only tested.
 - **A passage or a length that the draft hasn't got gets no answer,** and none that it has got is
   refused as too long (`report.answer`). Finding or refusing a chapter is only tested.
 - **`changes` counts every sentence exactly once,** as stayed, moved, cut or new. Those that stayed or
@@ -199,6 +206,7 @@ The proofs stop here:
   quotes in drawn quotations, and every accented letter in a dozen places. A retyped novel also goes
   through the built program.
 - Sentences that are drawn into other speeches, with other quotes, all survive.
+- A drawn Markdown chapter is all of its sections, however it's wrapped or cut into pieces.
 - A number finds just the chapters that were given it, among drawn headings with similar numbers.
 - Renumbering or wrapping a draft that's headed by lone numbers changes no sentence and no chapter, and
   each is found as "Chapter" with its number is. Such a novel gets the same counts from the built program

@@ -7,7 +7,7 @@ part proofs/draft
 import cores
 import unicode
 import ./alignment { Stretch }
-import ./headings { lone_number, number_of }
+import ./headings { lone_number, names_a_chapter, number_of }
 import ./keys { Padded, stride }
 import ./pieces { Piece }
 import ./sentences
@@ -141,7 +141,7 @@ fn Draft.join(
   Draft {
     source,
     size,
-    chapters: chapters_of(headings, size),
+    chapters: chapters_of(without_subheadings(headings), size),
     parts,
     marks,
     texts: proof_only(texts),
@@ -320,6 +320,27 @@ pub fn Draft.chapter_at(self, at: Size) -> Size? {
 }
 
 fn has_word(text: Str) -> Bool { not sentences.split_at_word(text).1.is_empty() }
+
+// Takes a whole draft's headings, since a subheading may be in a later piece than its chapter's.
+fn without_subheadings(take all: List<Heading>) -> List<Heading> {
+  // A draft that has a heading still has one.
+  claim result.is_empty() == (old all).is_empty()
+
+  var kept = List<Heading>(), chapter_depth: Size? = none
+  for heading in take all {
+    if heading.depth > 0 and names_a_chapter(heading.text) {
+      chapter_depth = heading.depth
+    } else if chapter_depth is some(depth) and heading.depth > depth {
+      continue
+    } else {
+      chapter_depth = none
+    }
+
+    kept.push(heading)
+  }
+
+  kept
+}
 
 // Whether the chapters run from the first sentence to `end`, with no gap, overlap or empty one.
 spec fn run_to(chapters: [Chapter], end: Int) -> Bool {

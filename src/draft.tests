@@ -392,7 +392,7 @@ test "no word is lost or repeated" (seed: u32, noise: Text) {
   var rng = random.new(seed)
   text = any_paragraphs(vocabulary, edit rng).join("\n\n") + noise
   kept = draft_of(text).written().map(sentence => sentences.bare_key(sentence))
-  is_named = prose.split_plainly(text).headings.any(heading => heading.2 is :named)
+  is_named = prose.split_plainly(text).headings.any(heading => heading.kind is :named)
   unmarked = sentences.paragraphs(text).filter(it => is_named or not headings.is_just_a_number(it))
   expect letters_and_digits(kept.join("")) == letters_and_digits(unmarked.join(" "))
 }
@@ -474,10 +474,8 @@ test "if there are chapters, each sentence is in exactly one" (seed: u32) {
 fn expect_plain_answer(text: Str, piece_size: Size) {
   draft = Draft.read(Source.of(text), piece_size)
   plain = prose.split_draft(text)
-  plain_headings =
-    plain.headings.map(((heading, start, kind)) => Heading { text: heading, start, kind })
   expect draft.written() == plain.sentences.map(sentence => "{sentence}")
-  expect draft.chapters == chapters_of(plain_headings, plain.sentences.size)
+  expect draft.chapters == chapters_of(without_subheadings(plain.headings), plain.sentences.size)
 }
 
 test "a draft that's read in pieces has the plain version's sentences" (seed: u32, extra: u8) {

@@ -133,6 +133,15 @@ pub fn may_end_marker(word: Str) -> Bool {
   is_number(split_word(word).0) or is_one_of(word, hundred) or is_one_of(word, unnumbered)
 }
 
+// Whether a heading starts with "Chapter" and a number, "Prologue" or "Epilogue". After #s those
+// words needn't be a marker, as in "# Chapter 4, In Which".
+pub fn names_a_chapter(heading: Str) -> Bool {
+  start = from_first_word(heading)
+  is_one_of(split_word(start).0, unnumbered)
+    or after_name(start) is not none
+    or (starts_with_chapter(start) and split_number(start) is not none)
+}
+
 // Returns the whole number that a heading starts with, after any "Chapter". Two are equal if they
 // differ only in case, spaces and hyphens.
 pub fn number_of(heading: Str) -> Text? {

@@ -1,5 +1,6 @@
 import random
 import ./prose { PlainSplit }
+import ./splitting { Heading }
 
 fn texts(text: Str, piece_size: Size) -> List<Text> {
   source = Source.of(text)
@@ -15,8 +16,8 @@ fn expect_same_split(text: Str, piece_size: Size) {
   var joined = PlainSplit {}
   for piece in pieces {
     split = prose.split_plainly(piece)
-    for (heading, start, kind) in split.headings {
-      joined.headings.push((heading, joined.sentences.size + start, kind))
+    for heading in split.headings {
+      joined.headings.push(Heading { ..heading, start: joined.sentences.size + heading.start })
     }
 
     joined.sentences.extend(split.sentences)

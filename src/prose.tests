@@ -3,13 +3,18 @@ import random
 import unicode
 import ./headings { MarkerKind }
 import ./sentences
+import ./splitting { Heading }
 
-pub data PlainSplit { sentences: List<Str> = [], headings: List<(Text, Size, MarkerKind)> = [] }
+pub data PlainSplit { sentences: List<Str> = [], headings: List<Heading> = [] }
 
 // Lone numbers are a whole draft's markers, unless it has one that begins with "Chapter" or #.
 pub fn split_draft(text: Str) -> PlainSplit {
   found = split_plainly(text)
-  if found.headings.any(heading => heading.2 is :named) { found } else { split_plainly(text, true) }
+  if found.headings.any(heading => heading.kind is :named) {
+    found
+  } else {
+    split_plainly(text, true)
+  }
 }
 
 // Goes through each paragraph, taking a marker or a sentence from its front.
@@ -17,7 +22,7 @@ pub fn split_plainly(text: Str, numbers_are_markers: Bool = false) -> PlainSplit
   var found = PlainSplit {}
   for paragraph in sentences.paragraphs(text) {
     if numbers_are_markers and headings.is_just_a_number(paragraph) {
-      found.headings.push((heading_text(paragraph, ""), found.sentences.size, :just_a_number))
+      found.add_heading(heading_text(paragraph, ""), :just_a_number, 0)
       continue
     }
 
@@ -29,7 +34,8 @@ pub fn split_plainly(text: Str, numbers_are_markers: Bool = false) -> PlainSplit
         marker = sentences.bare_key(rest[..rest.size - following.size]).lower_ascii()
         is_named = marker.starts_with("#") or marker.contains("chapter")
         kind: MarkerKind = if is_named { :named } else { :unnumbered }
-        found.headings.push((heading_text(rest, following), found.sentences.size, kind))
+        depth = marker.size - marker.trim_chars("#").size
+        found.add_heading(heading_text(rest, following), kind, depth)
         rest = following
       } else {
         (sentence, following) = sentences.split_first(rest)
@@ -40,6 +46,10 @@ pub fn split_plainly(text: Str, numbers_are_markers: Bool = false) -> PlainSplit
   }
 
   found
+}
+
+fn PlainSplit.add_heading(edit self, take text: Text, kind: MarkerKind, depth: Size) {
+  @headings.push(Heading { text, start: @sentences.size, kind, depth })
 }
 
 fn heading_text(from_marker: Str, following: Str) -> Text {

@@ -13,8 +13,8 @@ import ./sentences { has_no_word, is_letter_at }
 import ./source { Span }
 import ./wrapping { is_between_chars, key_of }
 
-// `start` is the number of sentences before it.
-pub data Heading { text: Text, start: Size, kind: MarkerKind }
+// `start` is the number of sentences before it, and `depth` is how many #s it begins with.
+pub data Heading { text: Text, start: Size, kind: MarkerKind, depth: Size }
 
 // What a piece of a draft doesn't show by itself.
 pub data Context { numbers_are_markers: Bool = false, starts_draft: Bool = true }
@@ -163,7 +163,7 @@ fn Split.close(edit self, text: Str, start: Size, end: Size) {
   if @context.numbers_are_markers
       and headings.is_just_a_number(last)
       and @is_paragraph_start(text, start) {
-    @add_marker(span, :just_a_number, heading_text(last, ""))
+    @add_marker(text, span, :just_a_number, heading_text(last, ""))
   } else {
     @add(text, span)
   }
@@ -182,8 +182,9 @@ inline fn Split.add(edit self, _text: Str, span: Span) {
   @sentences.push(span)
 }
 
-fn Split.add_marker(edit self, span: Span, kind: MarkerKind, take heading: Text) {
-  @headings.push(Heading { text: heading, start: @sentences.size, kind })
+fn Split.add_marker(edit self, text: Str, span: Span, kind: MarkerKind, take heading: Text) {
+  depth = text[span.start..span.end].count("#")
+  @headings.push(Heading { text: heading, start: @sentences.size, kind, depth })
   @markers = proof_only(@markers + [span])
 }
 
@@ -224,6 +225,7 @@ fn Split.take_marker(edit self, text: Str, start: Size, word: Size, is_first: Bo
   following = try headings.after_marker(rest, is_first)
   end = @paragraph_end - following.size
   @add_marker(
+    text,
     Span { start, end },
     headings.kind_of(text[start..end]),
     heading_text(rest, following),

@@ -5,8 +5,7 @@ fn expect_plain_answer(text: Str, numbers_are_markers: Bool = false) {
   split = Split(text, Context { numbers_are_markers })
   plain = prose.split_plainly(text, numbers_are_markers)
   expect split.sentences.map(span => text[span.start..span.end]) == plain.sentences
-  expect split.headings.map(heading => (heading.text, heading.start, heading.kind))
-    == plain.headings
+  expect split.headings == plain.headings
 }
 
 test "any text splits as in the plain version" (text: Text) { expect_plain_answer(text) }
@@ -71,7 +70,7 @@ test "a named marker is found just when the plain version finds one" (seed: u32)
   for _ in 0..20 {
     text = prose.any_prose(rng.below(300), edit rng).replace("#", "")
     plain = prose.split_plainly(text)
-    expect has_named_marker(text) == plain.headings.any(heading => heading.2 is :named)
+    expect has_named_marker(text) == plain.headings.any(heading => heading.kind is :named)
   }
 }
 
