@@ -769,3 +769,20 @@ test "only a # Chapter, Prologue or Epilogue has subheadings" with scenarios {
       """)
   })
 }
+
+test "a chapter that's titled Prologue or Epilogue keeps its number" with scenarios {
+  front = "Chapter 1: Prologue To War|Ann woke.|Chapter 2: Epilogue|Bob ran. Cal hid."
+  with_drafts("Ann woke. Bob ran.\n", spaced("{front}|Chapter 3|Epilogue|Dee sang."), () => {
+    expect run_command("compare old new -c 2 -c epilogue -c chapter") == printed("""
+      The old draft has 2 sentences, and the new one has 5.
+
+      Stretch                     Sentences  Length  Survived  Share
+      Whole draft                       1-5       5         2    40%
+      Chapter 2: Epilogue               3-4       2         1    50%
+      Chapter 2: Epilogue               3-4       2         1    50%
+      Epilogue                          5-5       1         0     0%
+      Chapter 1: Prologue To War        1-2       2         1    50%
+      Chapter 2: Epilogue               3-4       2         1    50%
+      """)
+  })
+}
