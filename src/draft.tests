@@ -450,6 +450,23 @@ test "a chapter has the same sentences whatever its number is" (seed: u32) {
   }
 }
 
+test "a chapter keeps its number and its whole heading, whatever its title is" (seed: u32) {
+  var rng = random.new(seed)
+  words = ["Prologue", "PROLOGUE", "Epilogue", "EPILOGUE", "*Epilogue*", "Home", "Chapter"]
+  for separator in [". ", ": ", " - ", "--", " — ", "\n"] {
+    number = 1 + rng.below(250)
+    word = words[rng.below(words.size)]
+    title = "{word}{["", " To War", ": Later", " of sorts"][rng.below(4)]}"
+    heading = "Chapter {number}{separator}{title}"
+    text = "{["", "# "][rng.below(2)]}{heading}\n\nShe ran."
+    expect outline(text) == ["{sentences.unwrapped(heading)} 0..{shown(title).size + 1}"]
+    expect shown(text) == shown(title) + ["She ran."]
+
+    contents = Contents.of(draft_of("{wrapped(heading, edit rng)}\n\nShe ran.").chapters)
+    for name in ["{number}", "chapter", "{word}"] { expect contents.find(name) == [0] }
+  }
+}
+
 test "a mention begins no chapter, whatever its number is" (seed: u32) {
   var rng = random.new(seed)
   marker = any_marker(1 + rng.below(250), edit rng)
