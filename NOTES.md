@@ -53,6 +53,9 @@
   that's a subheading. It also begins at a sentence that starts with "Prologue", "Epilogue" or "Chapter"
   and a number (7, 7.5, VII, Seven or One Hundred and Seven), unless a comma or a lowercase word follows,
   as in "Chapter 3 was dull". A dash ends the number, so "Chapter Twenty - One Last Chance" is chapter 20.
+- "Prologue" or "Epilogue" straight after "Chapter" and its number, in the same paragraph, is part of
+  that marker. So "Chapter 2: Epilogue" is one heading, which `2`, `chapter` and `epilogue` each find,
+  and "Epilogue" isn't a sentence. In a paragraph of its own, it begins another chapter.
 - In telling subheadings, only a heading's first words count, whatever follows. So "# Chapter 4, In Which"
   and "# Prologue to a war" can have subheadings, and can't be one.
 - A paragraph that holds nothing but a number is a marker too, unless its draft has one that begins with

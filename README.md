@@ -208,6 +208,7 @@ The proofs stop here:
 - Sentences that are drawn into other speeches, with other quotes, all survive.
 - A drawn Markdown chapter is all of its sections, however it's wrapped or cut into pieces.
 - A number finds just the chapters that were given it, among drawn headings with similar numbers.
+  A chapter keeps its number and its whole heading, even if it's titled "Prologue" or "Epilogue".
 - Renumbering or wrapping a draft that's headed by lone numbers changes no sentence and no chapter, and
   each is found as "Chapter" with its number is. Such a novel gets the same counts from the built program
   as it does with "Chapter".

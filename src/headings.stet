@@ -210,12 +210,25 @@ fn starts_with_dash(text: Str) -> Bool {
 }
 
 fn after_name(text: Str) -> Str? {
-  (name, after_word) = split_word(skip(text, c => sentences.is_blank(c) or is_emphasis(c)))
-  if is_one_of(name, unnumbered) { return after_separator(after_word) }
-  if not name.equals_no_case_ascii("chapter") { return none }
+  (name, after_word) = split_name(text)
+  if not name.equals_no_case_ascii("chapter") { return after_unnumbered(text) }
 
   (spaces, numbered) = unicode.split_prefix_where(after_word, c => c.is_space())
-  if spaces.is_empty() { none } else { after_number(numbered) }
+  if spaces.is_empty() { return none }
+  var title = try after_number(numbered)
+
+  // "Chapter 2: Epilogue" is one marker.
+  while after_unnumbered(title) is some(rest) { title = rest }
+  title
+}
+
+fn after_unnumbered(text: Str) -> Str? {
+  (name, after_word) = split_name(text)
+  if is_one_of(name, unnumbered) { after_separator(after_word) } else { none }
+}
+
+fn split_name(text: Str) -> (Text, Str) {
+  split_word(skip(text, c => sentences.is_blank(c) or is_emphasis(c)))
 }
 
 fn after_number(text: Str) -> Str? {

@@ -7,6 +7,10 @@ test after_marker {
   "**Chapter 2:** Away", true                => "Away"
   "Prologue", true                           => ""
   "## Epilogue: Later", true                 => "Later"
+  "# Chapter 2: Epilogue", true              => ""
+  "CHAPTER 2 — PROLOGUE TO WAR", true        => "TO WAR"
+  "Chapter 2: Epilogue of sorts", true       => "Epilogue of sorts"
+  "Chapter 9: Epilogue—Prologue", true       => ""
   "# The Storm", true                        => " The Storm"
   "# The Storm", false                       => none
   "##—Home", true                            => "—Home"

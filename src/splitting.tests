@@ -57,6 +57,7 @@ test "every way that an ending can be nearly usual" {
 
 test "markers that are joined by hyphens are read in linear time" {
   expect Split("Prologue- ".repeat(20_000)).headings.size == 20_000
+  expect Split("Chapter 1- " + "Prologue- ".repeat(20_000)).headings.size == 1
 }
 
 test "no title is taken for the end of a sentence" {
