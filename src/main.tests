@@ -786,3 +786,23 @@ test "a chapter that's titled Prologue or Epilogue keeps its number" with scenar
       """)
   })
 }
+
+test "a non-breaking hyphen acts as any other, and is shown as typed" with scenarios {
+  before = spaced("Twenty|A well-known man came.|Twenty\u{2011}One|Ann woke. Bob ran.")
+  first = "Chapter Twenty|A well\u{2011}known man came. Rain fell."
+  with_drafts(before, spaced("{first}|Chapter Twenty\u{2011}One|Ann woke. Snow came."), () => {
+    for name in ["twenty-one", "twenty\u{2011}one"] {
+      expect run_command("changes old new -c {name}") == printed("""
+        The old draft has 3 sentences, and the new one has 4.
+        2 stayed, 0 moved, 1 cut, 2 new.
+
+        Old chapter  Length  Stayed  Moved  Cut  Now in
+        Twenty            1       1      0    0  Chapter Twenty
+        Twenty\u{2011}One        2       1      0    1  Chapter Twenty\u{2011}One
+
+        Cut old 3 (Twenty\u{2011}One): Bob ran.
+        New 4 (Chapter Twenty\u{2011}One): Snow came.
+        """)
+    }
+  })
+}
