@@ -58,7 +58,7 @@ test "the counts don't depend on which core finishes first" {
 const spellings: List<List<Text>> = [
   ["", `"`, "“", "”", "„", "'", "‘", "’", "‚"],
   ["...", "…"],
-  ["", "–", "—", "-", "--", " — ", "—\n"],
+  ["", "–", "—", "-", "\u{2011}", "--", " — ", "—\n"],
   ["."],
   ["«"],
   ["\u{201f}"],

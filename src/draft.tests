@@ -194,7 +194,16 @@ fn hyphenations(text: Str, joint: Str) -> List<Text> {
   })
 }
 
-const joints: List<Text> = ["-\n", "-\r\n", "- \n    ", "\u{2010}\n", "\u{ad}\n", "\u{ad}", "-"]
+const joints: List<Text> = [
+  "-\n",
+  "-\r\n",
+  "- \n    ",
+  "\u{2010}\n",
+  "\u{2011}\n",
+  "\u{ad}\n",
+  "\u{ad}",
+  "-",
+]
 
 // The small pieces put a cut at every place that allows one.
 fn expect_same_when_hyphenated(text: Str) {
@@ -574,6 +583,25 @@ test "retyping dots and dashes changes no sentence" (seed: u32, extra: u8) {
     retyped = prose.with_dots_and_dashes_retyped(text, edit rng)
     expect_same_reading(text, retyped, 20 + Int(extra))
     expect_same_reading(text, wrapped_again(retyped, edit rng), 20 + Int(extra))
+  }
+}
+
+test "every kind of hyphen gives the same sentences, headings and chapters found" (seed: u32) {
+  var rng = random.new(seed)
+  hyphen = ["\u{2010}", "\u{2011}"][rng.below(2)]
+  titled = wrapped("# Twenty-One: Homeward--Again", edit rng)
+  numbered = prose.any_numbered_prose(400, edit rng)
+  for text in [numbered, "{titled}\n\n{prose.any_prose(400, edit rng)}", any_jumble(edit rng)] {
+    retyped = text.replace("-", hyphen)
+    expect_same_reading(text, retyped, 20 + rng.below(200))
+
+    (chapters, others) = (draft_of(text).chapters, draft_of(retyped).chapters)
+    expect others.map(it => it.heading) == chapters.map(it => it.heading.replace("-", hyphen))
+    (contents, other) = (Contents.of(chapters), Contents.of(others))
+    for name in ["twenty", "twenty-one", "chapter forty-two", "homeward", "one--again"] {
+      expect other.find(name) == contents.find(name)
+      expect contents.find(name.replace("-", hyphen)) == contents.find(name)
+    }
   }
 }
 

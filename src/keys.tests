@@ -56,7 +56,17 @@ const letters: List<Text> = [
   "😀",
 ]
 
-const wrappings: List<Text> = [" ", "\n", "\r\n", "-", "\u{a0}", "\u{ad}", "\u{2010}", "\u{200b}"]
+const wrappings: List<Text> = [
+  " ",
+  "\n",
+  "\r\n",
+  "-",
+  "\u{a0}",
+  "\u{ad}",
+  "\u{2010}",
+  "\u{2011}",
+  "\u{200b}",
+]
 
 test "a sentence that's wrapped another way, and perhaps edited" (seed: u32, filler: u8) {
   var rng = random.new(seed), left = "", right = ""

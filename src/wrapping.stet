@@ -1,11 +1,11 @@
 // What a sentence's key is, for the proofs, and why wrapping and retyping can't change one.
 import unicode
 
-// Unicode's white space, the three hyphens and the two zero-width spaces.
+// Unicode's white space, the four hyphens and the two zero-width spaces.
 pub spec fn is_wrapping(code: Int) -> Bool {
   code is 0x09..=0x0d | 0x20 | 0x85 | 0xa0 | 0x1680 | 0x2000..=0x200a | 0x2028 | 0x2029 | 0x202f
       | 0x205f | 0x3000
-    or code is 0x2d | 0xad | 0x2010 | 0x200b | 0xfeff
+    or code is 0x2d | 0xad | 0x2010 | 0x2011 | 0x200b | 0xfeff
 }
 
 // Which sentence a quote touches depends on the rest of its speech, so no key has one.
