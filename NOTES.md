@@ -21,7 +21,8 @@
 12. Renumbering chapters changes no count, even if they're headed by just a number.
 13. In a draft that has a "Chapter" or `#` marker anywhere, a lone number is a sentence, and changes
     neither its chapters nor the words that find them.
-14. A sentence that differs only in the quote marks that README.md lists still matches.
+14. A sentence that differs only in the quote marks that README.md lists, or in its kind of hyphen, still
+    matches.
 
 ## Other rules
 - Matching ignores every space, so "a part" matches "apart". Two ways of typing an accent are the same
@@ -66,6 +67,7 @@
   "**7**", it's a sentence. The numbers needn't be in order, and mix with "Prologue" and "Epilogue".
 - Nothing else is a marker. The number in "# 3. Home" or "# Chapter 3: home" is part of a sentence.
   "Chapter 3 I liked." begins a chapter.
+- A non-breaking hyphen (U+2011) acts as `-` does, in the drafts and in `--chapter`.
 - A hyphen doesn't part a marker's words either, but a capital beside a lowercase letter does. So
   "Chapter IV-The Storm" begins a chapter, and "CHAPTER IV-THE STORM" doesn't.
 - A marker isn't a sentence, but a title after it is one.

@@ -92,7 +92,8 @@ moved.
 
 ## When two sentences match
 They match if they differ only in these ways, in any mixture. The output shows them as typed.
-- White space, hyphens, `–` and `—` are ignored.
+- White space, hyphens, `–` and `—` are ignored. The hyphens are `-`, U+2010, the non-breaking one
+  (U+2011) and the soft one.
 - So are `"` `“` `”` `„` `'` `‘` `’` `‚`, wherever they are. **So "its" matches "it's".**
 - `…` is `...`.
 - An accented letter is the same whether it's one character or a letter and a separate accent.
@@ -163,8 +164,7 @@ lemmas are in src/proofs/.
 - **Two sentences match exactly when they're the same apart from spaces, hyphens, dashes, quotes and
   how their dots and accents are typed** (src/wrapping.stet, `keys.is_same_sentence`). So wrapping a
   sentence, adding or removing a quote, or retyping an ellipsis or a dash never changes what it matches.
-  For retyping an accent, that's only tested. The hyphens are `-`, U+2010 and the soft hyphen. **A
-  non-breaking hyphen (U+2011) isn't among them, and spoils a match.**
+  For retyping an accent, that's only tested.
 - **No letter or digit goes missing.** Each is in exactly one sentence or chapter marker, and the
   sentences are all kept, in order (`Piece.read`, `Split.new`). That a marker takes no words but its
   own, that no word is cut in two, and that punctuation and separate accents stay with their sentence
@@ -205,6 +205,7 @@ The proofs stop here:
 - Retyping changes no sentence and no chapter. Dots, dashes and accents are retyped in generated prose,
   quotes in drawn quotations, and every accented letter in a dozen places. A retyped novel also goes
   through the built program.
+- U+2010 and U+2011 act as `-` does, in drawn drafts and in `--chapter`.
 - Sentences that are drawn into other speeches, with other quotes, all survive.
 - A drawn Markdown chapter is all of its sections, however it's wrapped or cut into pieces.
 - A number finds just the chapters that were given it, among drawn headings with similar numbers.

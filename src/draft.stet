@@ -373,8 +373,6 @@ fn chapters_of(starts: [Heading], size: Size) -> List<Chapter> {
   chapters
 }
 
-const line_end_hyphens: List<Text> = ["- ", "\u{2010} ", "\u{ad} ", "\u{ad}"]
-
 // The words of every heading in one text, so that a name takes one search however many there are.
 pub type Contents { words: Text, ends: List<Size>, numbers: List<Text?> }
 
@@ -419,13 +417,18 @@ fn without_line_end_hyphens(heading: Str) -> Text {
     joined.push_char(c)
     rest = rest[size..]
     if not (unicode.is_letter(c) or sentences.is_accent(c)) { continue }
-    for hyphen in line_end_hyphens {
-      following = rest.strip_prefix(hyphen) else continue
-      if sentences.starts_with_letter(following) { rest = following }
-    }
+    following = after_line_end_hyphen(rest) else continue
+    if sentences.starts_with_letter(following) { rest = following }
   }
 
   joined
+}
+
+// A heading has a space where its line ended. A soft hyphen needs none.
+fn after_line_end_hyphen(text: Str) -> Str? {
+  (c, size) = try text.decode_char(0)
+  if not sentences.is_hyphen(c) { return none }
+  text[size..].strip_prefix(" ") else text.strip_prefix("\u{ad}")
 }
 
 fn padded_words(text: Str) -> Text {

@@ -123,7 +123,7 @@ pub inline fn may_be_marker(bytes: u32) -> Bool {
     | ((lowered ^ marker_starts[2]) & known == 0)
 }
 
-// A soft hyphen begins with C2, and U+2010 with E2.
+// A soft hyphen begins with C2, and U+2010 and U+2011 with E2.
 inline fn may_be_hyphen(bytes: u32) -> Bool { (bytes & 0xff == '-') | (bytes & 0xdf == 0xc2) }
 
 // Whether these bytes may end an initial, a title, "vs", "e.g" or "i.e".

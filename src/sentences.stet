@@ -77,7 +77,7 @@ fn is_mark_in(ranges: [Int], c: Char) -> Bool {
   at % 2 == 1 or ranges.get(at) == Int(c)
 }
 
-pub fn is_hyphen(c: Char) -> Bool { c is '-' | '\u{2010}' | '\u{ad}' }
+pub fn is_hyphen(c: Char) -> Bool { c is '-' | '\u{2010}' | '\u{2011}' | '\u{ad}' }
 pub fn is_dash(c: Char) -> Bool { c is '–' | '—' }
 
 // If this is a quote that could have been typed straight, returns the straight one.
