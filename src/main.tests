@@ -806,3 +806,32 @@ test "a non-breaking hyphen acts as any other, and is shown as typed" with scena
     }
   })
 }
+
+test "a number doesn't find a heading in which it goes on" with scenarios {
+  sevens = "Chapter 7|Ann woke.|Chapter 7½|Bob ran.|Chapter 7 1/2|Cal hid."
+  twenty = "Chapter Twenty: One Last Chance|Eve left."
+  others = "Chapter Twenty-First|Dee sang.|Chapter Twenty One, In Which|It rained."
+  with_drafts("Ann woke. Eve left.\n", spaced("{sevens}|{twenty}|{others}"), () => {
+    expect run_command("compare old new -c 7 -c 7½ -c twenty -c twenty-first") == printed("""
+      The old draft has 2 sentences, and the new one has 10.
+
+      Stretch                          Sentences  Length  Survived  Share
+      Whole draft                           1-10      10         2    20%
+      Chapter 7                              1-1       1         1   100%
+      Chapter 7½                             2-2       1         0     0%
+      Chapter Twenty: One Last Chance        5-6       2         1    50%
+      Chapter Twenty-First                   7-8       2         0     0%
+      """)
+  })
+}
+
+test "a number is refused if the draft has only a longer or a shorter one" with scenarios {
+  with_drafts("Ann woke.\n", spaced("Chapter One Hundred Twenty-One, In Which|Ann woke."), () => {
+    expect run_command(`compare old new -c "one hundred"`)
+      == refused(1, `no chapter of the new draft has "one hundred" in its heading`)
+
+    write_file("new", spaced("Chapter 7|Ann woke."))
+    expect run_command("changes old new -c 7½")
+      == refused(1, `no chapter of the new draft has "7½" in its heading`)
+  })
+}
