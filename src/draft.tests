@@ -712,6 +712,114 @@ test "a number finds the chapters that were given it, and no others" (seed: u32)
   }
 }
 
+fn ordinal(number: Int) -> Text {
+  words = spelled(number)
+  irregular = [
+    ("One", "First"),
+    ("Two", "Second"),
+    ("Three", "Third"),
+    ("Five", "Fifth"),
+    ("Eight", "Eighth"),
+    ("Nine", "Ninth"),
+    ("Twelve", "Twelfth"),
+    ("ty", "tieth"),
+  ]
+  for (ending, replacement) in irregular {
+    if words.strip_suffix(ending) is some(stem) { return "{stem}{replacement}" }
+  }
+
+  "{words}th"
+}
+
+// Returns a chapter that's headed by this, with its words joined and its lines broken at random.
+fn any_contents(number: Str, title: Str, edit rng: random.Rng) -> Contents {
+  var typed = if rng.below(2) == 0 { "{number}" } else { number.replace(" and", "") }
+  typed = [typed, typed.upper_ascii(), typed.lower_ascii()][rng.below(3)]
+  words = unicode.split_where(typed, c => c is ' ' | '-')
+  joined = words[0] + words[1..].map(word => "{[" ", "-"][rng.below(2)]}{word}").join("")
+  heading = "{["Chapter", "# Chapter", "#"][rng.below(3)]} {joined}{title}"
+  Contents.of(draft_of("{wrapped(heading, edit rng)}\n\nShe ran.").chapters)
+}
+
+const fractions: List<Text> = [
+  "½",
+  "¾",
+  "⅓",
+  "⅞",
+  "1/2",
+  "3/4",
+  "1\u{2044}3",
+  "²\u{2044}₃",
+  "11/12",
+]
+
+test "no number finds a chapter that has another, however that's written" (seed: u32) {
+  var rng = random.new(seed)
+  number = 1 + rng.below([99, 999][rng.below(2)])
+  (words, fraction) = (spelled(number), fractions[rng.below(fractions.size)])
+  more = [
+    "Thousand", "Thousand And One", "Millionth", "And a Half", "And Three-Quarters", "Point Five",
+  ][rng.below(6)]
+
+  // A number that finds a heading has to be among its words, so it's one of these.
+  parts = [number / 100, number - number % 100, number - number % 10, number % 100, number % 10]
+  names = (parts[..] + [number]).filter(it => it > 0).flat_map(it => ["{it}", spelled(it)])
+  for written in [
+    words,
+    ordinal(number),
+    "{words} {more}",
+    "{words} {fraction}",
+    "{number} {fraction}",
+    "{number}/7",
+  ] {
+    for title in ["", ", In Which", ": iPhone Days", " day he left.", " Home"] {
+      contents = any_contents(written, title, edit rng)
+      for name in names {
+        if name == written { continue }
+        expect contents.find(name).is_empty() and contents.find(name.replace(" and", "")).is_empty()
+      }
+    }
+  }
+}
+
+test "a number with a fraction finds the chapters that were given it, and no others" {
+  numbers: List<Text> = ["7", "7½", "7¼", "17½", "7 1/2", "7 1/20", "7.1.2", "VII", "VII½"]
+  text = numbers.map(number => "Chapter {number}: 7½ or 7 1/2 Weeks\n\n").join("")
+  contents = Contents.of(draft_of(text).chapters)
+  for at, number in numbers {
+    expect contents.find(number) == [at] and contents.find("chapter {number}.") == [at]
+  }
+}
+
+test "a number still finds its chapter if the title can't be more of it" (seed: u32) {
+  var rng = random.new(seed)
+  number = 1 + rng.below(999)
+  for written in ["{number}", spelled(number)] {
+    var titles: List<Text> = [
+      " Hundreds Came", " Ones", " And Then", " A Third Man", " Second-hand", " 12/25/1990",
+      " 2 Days",
+    ]
+
+    if written[0].is_digit() { titles.push(" Hundred Acres") }
+
+    // Only "Twenty", "One Hundred" and the like go on with a smaller number.
+    if number % 10 != 0 or written[0].is_digit() {
+      titles.extend([" One day he left.", " First Light", " Ten Men"])
+    }
+
+    for separator in [": ", ". ", " - ", "--", "—", "\n\n"] {
+      for start in ["One day", "First", "Thousand", "½", "1/2"] {
+        titles.push("{separator}{start}")
+      }
+    }
+
+    for title in titles {
+      text = "{wrapped("Chapter {written}", edit rng)}{title}\n\nShe ran."
+      expect Contents.of(draft_of(text).chapters).find(written) == [0]
+    }
+  }
+}
+
 test "a lone number is found just as Chapter with that number is" (seed: u32) {
   var rng = random.new(seed), lone = "Prologue\n\nGo.\n\n", named = "Prologue\n\nGo.\n\n"
   numbers = unicode.split_where(alike_numbers, c => c is ',' | '\n').filter(it => not it.has('.'))
