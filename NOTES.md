@@ -1,5 +1,10 @@
 # Notes
 
+## Open questions
+- **Should `-c "twenty one"` find "Chapter Twenty One, In Which"?** Taken as no, so no number finds it,
+  though `"twenty one in which"` does. It can't be told from "Chapter Twenty" with "One, two, three." on
+  the next line, and rule 8 comes first.
+
 ## Rules that must always hold
 1. A count is what I'd get by comparing the old draft with that stretch directly: the longest run of
    shared sentences in order, with gaps allowed.
@@ -76,9 +81,14 @@
   and vowel signs count, however they're typed. The heading is the marker, and the next sentence if
   that's in the same paragraph. A title's word that's hyphenated at the end of a line is found whole,
   and by either half.
-- A number for `--chapter` is one that a marker could have, in any case and with any punctuation around
-  it. A Roman one has to be proper, and has no D or M, so "civil", "IIII" and "mix" are just words.
-  `7` doesn't find "Seven", and `3` doesn't find "# Part 3" or "# 3,000 Miles".
+- A number for `--chapter` is one that a marker could have, perhaps with a fraction in figures, in any
+  case and with any punctuation around it. A Roman one has to be proper, and has no D or M, so "civil",
+  "IIII" and "mix" are just words, as are "1/2" and "twenty-first". `7` doesn't find "Seven", `7½`
+  doesn't find "Chapter 7 1/2", and `3` doesn't find "# Part 3" or "# 3,000 Miles".
+- Any number goes on with a fraction, such as "½", "1/2", "and a half" or "Three-Quarters", and `1`
+  doesn't find "Chapter 1/2". A date such as 12/25/1990 isn't a fraction. Only a number in words goes on
+  with other words, as in "One Thousand", "One Half" or "Seven Point Five". So `7` finds "Chapter 7
+  Hundred Acres", and `seven` finds "Chapter Seven First Light".
 - A lone number's heading is that number, and `--chapter` finds it as if "Chapter" came before it. That
   isn't so for "# 7", which `chapter` and `"chapter 7"` don't find.
 - `--passage` includes both ends, and a single number is one sentence.

@@ -28,9 +28,9 @@ added.
       to 8 (Chapter 2): Someone had laid the table for two.
 
 Each option can be repeated. `--chapter` takes words from a heading, such as `prologue`, or a number,
-such as `2`, `12.5`, `XIV` or `"chapter twenty-one"`. A heading has to start with that whole number,
-after any "Chapter". `out/survived sentences examples/new.txt` lists the numbers that `--passage`
-takes. Drafts are UTF-8 text, and NOTES.md says where their sentences and chapters begin.
+such as `2`, `12.5`, `7½`, `XIV` or `"chapter twenty-one"`. A heading has to start with that whole
+number, after any "Chapter". `out/survived sentences examples/new.txt` lists the numbers that
+`--passage` takes. Drafts are UTF-8 text, and NOTES.md says where their sentences and chapters begin.
 
 It exits with 1 if the draft has no such stretch, 2 for a wrong command line or a file that can't
 be read, and 3 if output was lost.
@@ -108,6 +108,11 @@ Case, other punctuation and the accents themselves all count, so "café" isn't "
   with no stop, `##` needs a blank line before it, and "Chapter Twenty" takes "Two" from "Two Sisters"
   on the next line. A lone number needs both blank lines, since wrapping can leave "I" or "Seven" alone
   on a line, and must never change a count.
+- **A number doesn't find a heading in which it goes on, even into the text's first words.** It goes on
+  if a fraction, or words that make a longer number or an ordinal, follow it after nothing but spaces or
+  one hyphen. So `7` doesn't find "Chapter 7½", nor `twenty` "Chapter Twenty-First", nor "Chapter Twenty"
+  with "One day he left." on the next line. A colon, a dash or a blank line ends the number, and other
+  words, such as `twenty-first`, still find these chapters.
 - **Retyping quotes can move a sentence's end, unless each quote touches what it encloses and a space
   parts the sentences.** Beside Chinese, Japanese, Korean, Thai and the like, a curly quote also has to
   face the way that it does in English.
@@ -208,8 +213,9 @@ The proofs stop here:
 - U+2010 and U+2011 act as `-` does, in drawn drafts and in `--chapter`.
 - Sentences that are drawn into other speeches, with other quotes, all survive.
 - A drawn Markdown chapter is all of its sections, however it's wrapped or cut into pieces.
-- A number finds just the chapters that were given it, among drawn headings with similar numbers.
-  A chapter keeps its number and its whole heading, even if it's titled "Prologue" or "Epilogue".
+- A number finds just the chapters that were given it, among drawn headings with similar numbers,
+  ordinals and fractions. A chapter keeps its number and its whole heading, even if it's titled
+  "Prologue" or "Epilogue".
 - Renumbering or wrapping a draft that's headed by lone numbers changes no sentence and no chapter, and
   each is found as "Chapter" with its number is. Such a novel gets the same counts from the built program
   as it does with "Chapter".

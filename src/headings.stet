@@ -29,6 +29,29 @@ const spelled_numbers = Set.of(
     + each_with_each(spelled_hundreds, each_with_each(conjunction, spelled_below_hundred))
 )
 
+// A marker's number never has these words, but a heading's may go on with them.
+const unit_ordinals = word_list("first second third fourth fifth sixth seventh eighth ninth")
+
+const ordinals = unit_ordinals
+  + word_list("tenth eleventh twelfth")
+  + each_with_each(teens[3..], word_list("th"))
+  + tens.map(ten => ten.replace("ty", "tieth"))
+
+const multipliers = each_with_each(word_list("hundred thousand million billion"), or_nothing("th"))
+const articles = word_list("a an")
+const denominators = word_list("half quarter") + ordinals[2..]
+const plural_denominators = each_with_each(denominators[1..], word_list("s"))
+
+const longer_number_words = Set.of(
+  number_words
+    + ordinals
+    + multipliers
+    + articles
+    + denominators
+    + plural_denominators
+    + word_list("point zero")
+)
+
 // Only the proper ones, so that "civil" is still a word. Markers have no D or M.
 const roman_numerals = Set.of(
   each_with_each(
@@ -39,6 +62,9 @@ const roman_numerals = Set.of(
 
 // As in "One Hundred and Twenty One".
 const max_number_words = 5
+
+// No number's words are longer than this when they're run together.
+const max_number_letters = 100
 
 // A longer number that stands by itself is more likely a year.
 const max_lone_digits = 3
@@ -144,16 +170,21 @@ pub fn names_a_chapter(heading: Str) -> Bool {
 
 // Returns the whole number that a heading starts with, after any "Chapter". Two are equal if they
 // differ only in case, spaces and hyphens.
+//
+// If it goes on past its marker in words, there's no telling whether those belong to it or to the
+// text, as in "Chapter Twenty One day he left". Then neither number may find it.
 pub fn number_of(heading: Str) -> Text? {
-  // A marker's number ends where the marker does, whatever its title begins with.
-  title = after_name(heading) else ""
-  split_number(heading[..heading.size - title.size])?.0
+  marker = heading[..heading.size - (after_name(heading) else "").size]
+  (whole, ending) = try split_number(marker)
+  (number, rest) = with_fraction(whole, heading[marker.size - ending.size..])
+  if after_denominator(rest) is none and not goes_on_in_words(number, rest) { number } else { none }
 }
 
 // Returns the same for a name, if it has no other word.
 pub fn lone_number(name: Str) -> Text? {
   folded = unicode.name_key(name)
-  (number, rest) = try split_number(folded)
+  (whole, following) = try split_number(folded)
+  (number, rest) = with_fraction(whole, following)
   if from_first_word(rest).is_empty() { number } else { none }
 }
 
@@ -189,6 +220,94 @@ fn split_spelled(text: Str) -> (Text, Str)? {
   }
 
   longest
+}
+
+// If the text after a number begins with a fraction in figures, moves that into the number.
+fn with_fraction(number: Str, text: Str) -> (Text, Str) {
+  from text
+
+  if after_joint(text) is some(start) and after_fraction(start) is some(rest) {
+    fraction = start[..start.size - rest.size].replace(fraction_slash, "/")
+    return ("{number} {fraction}", rest)
+  }
+
+  ("{number}", text)
+}
+
+const fraction_slash = "\u{2044}"
+
+// It may be one character, as "½" is.
+fn after_fraction(text: Str) -> Str? {
+  (c, size) = try text.decode_char(0)
+  if not is_figure(c) { return none }
+  if unicode.nfkd("{c}").contains(fraction_slash) { return text[size..] }
+  after_denominator(skip(text, is_figure))
+}
+
+// A date such as 12/25/1990 is no fraction.
+fn after_denominator(text: Str) -> Str? {
+  rest = try after_slashed_figures(text)
+  if after_slashed_figures(rest) is none { rest } else { none }
+}
+
+fn after_slashed_figures(text: Str) -> Str? {
+  slashed = try (text.strip_prefix("/") else text.strip_prefix(fraction_slash))
+  (figures, rest) = unicode.split_prefix_where(slashed, is_figure)
+  if figures.is_empty() { none } else { rest }
+}
+
+// A digit, which may be raised or lowered, or a fraction.
+fn is_figure(c: Char) -> Bool { unicode.category(c) is :decimal_number | :other_number }
+
+// Whether the words after a number are a fraction, or make a longer number or an ordinal of it.
+fn goes_on_in_words(number: Str, text: Str) -> Bool {
+  words = leading_number_words(text)
+  next = words.first() else return false
+  added = if next == "and" { words[1..] } else { words[..] }
+
+  // "A third" needs its "and", as it more often begins a sentence.
+  if added is [top, bottom, ..] and is_fraction(top, bottom) and not articles.has(next) {
+    return true
+  }
+
+  if not spelled_numbers.has(number) { return false }
+  is_unit = units.has(next) or unit_ordinals.has(next)
+  is_below_hundred = added is [first, ..] and (below_hundred.has(first) or ordinals.has(first))
+  (is_unit and tens.any(ten => number.ends_with(ten)))
+    or (is_below_hundred and number.ends_with("hundred"))
+    or multipliers.has(next)
+    or (is_fraction(number, next) and not ordinals.has(next))
+    or (words is ["point", digit, ..] and (units.has(digit) or digit == "zero"))
+}
+
+fn is_fraction(top: Str, bottom: Str) -> Bool {
+  if top == "one" or is_one_of(top, articles) { return is_one_of(bottom, denominators) }
+  is_one_of(top, below_hundred) and is_one_of(bottom, plural_denominators)
+}
+
+// Returns the first few words after a number, in lowercase, for as long as a number could have
+// them.
+fn leading_number_words(text: Str) -> List<Text> {
+  var words = List<Text>(), rest = text
+  while words.size < max_number_words and joined_word(rest) is some((word, following)) {
+    if word.is_empty() or word.size > max_number_letters { break }
+    words.append(taken_apart(word.lower_ascii()) else break)
+    rest = following
+  }
+
+  words
+}
+
+// Parts the number words that have been run together in this one, as they are in "twentyfirst".
+fn taken_apart(word: Str) -> List<Text>? {
+  if word.is_empty() { return [] }
+  for first in longer_number_words {
+    if word.strip_prefix(first) is some(rest) and taken_apart(rest) is some(others) {
+      return [first] + others
+    }
+  }
+
+  none
 }
 
 fn after_hashes(text: Str) -> Str? {
@@ -287,11 +406,14 @@ fn next_word(text: Str, choices: [Text]) -> (Text, Str)? {
   if is_one_of(word, choices) { (word, rest) } else { none }
 }
 
-// Splits off the next word, unless a dash comes first. Two hyphens are a dash, and so is one after
-// a space.
-fn joined_word(text: Str) -> (Text, Str)? {
+// Splits off the next word, unless a dash comes first.
+fn joined_word(text: Str) -> (Text, Str)? { split_word(try after_joint(text)) }
+
+// Passes over what may join the parts of a number. Two hyphens are a dash, and so is one after a
+// space.
+fn after_joint(text: Str) -> Str? {
   (hyphens, spaced) = unicode.split_prefix_where(text, sentences.is_hyphen)
-  if hyphens.char_count() <= 1 { split_word(skip(spaced, c => c.is_space())) } else { none }
+  if hyphens.char_count() <= 1 { skip(spaced, c => c.is_space()) } else { none }
 }
 
 // Passes over the punctuation that ends a marker. Returns none if the sentence goes on instead, as

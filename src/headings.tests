@@ -99,7 +99,19 @@ test number_of {
   "Chapter 12.5: Home"              => "12.5"
   "Chapter 12. 5 Days"              => "12"
   "**Chapter XIV** I Go"            => "xiv"
-  "Chapter Twenty One day he left." => "twenty"
+  "Chapter Twenty One day he left." => none
+  "Chapter Twenty Ten men left."    => "twenty"
+  "Chapter Twenty Sixteen Candles"  => "twenty"
+  "Chapter One Half"                => none
+  "Chapter One Third Avenue"        => "one"
+  "Chapter Two Thirds"              => none
+  "Chapter Seven Half Moon"         => "seven"
+  "Chapter Seven Point Blank"       => "seven"
+  "CHAPTER 7 AND A HALF"            => none
+  "Chapter 7-½"                     => "7 ½"
+  "Chapter 7 1\u{2044}2: Home"      => "7 1/2"
+  "Chapter 1 9½ Weeks"              => "1"
+  "Chapter 7¹"                      => "7"
   "Chapter Twenty- one"             => "twentyone"
   "Twenty one pilots"               => "twentyone"
   "One Hundred and Then"            => "onehundred"
@@ -113,11 +125,19 @@ test number_of {
   "Chapter"                         => none
 }
 
+test "a long run of number words is read quickly" {
+  for repeats in [19, 100_000] {
+    expect number_of("Chapter 7 {"THIRD".repeat(repeats)}X") == "7"
+  }
+}
+
 test lone_number {
   "CHAPTER xiv:"    => "xiv"
   "chapter-one"     => "one"
   "twenty one"      => "twentyone"
   "one hundred two" => "onehundredtwo"
+  "7 ½"             => "7 ½"
+  "9/11"            => none
   "twenty - one"    => none
   "7 cats"          => none
   "hundred"         => none
