@@ -1,6 +1,7 @@
 #!/usr/bin/env python3
 """Runs the built program on a novel of 40,000 sentences. Retyping the quotes, dots, dashes and
-accents of either draft must change no count, and a retyped copy must survive whole."""
+accents of either draft must change no count, and a retyped copy must survive whole. So must one
+with British quotes and non-breaking hyphens, whose Markdown subheadings must stay in their chapters."""
 import os
 import random
 import subprocess
@@ -10,6 +11,7 @@ import unicodedata
 WORDS = "the night don’t café Zoë said—and well…no 1914–18 ‘home’ É. Zola Việt чай".split()
 FORMS = ["Then {}.", "“Then {}?”", "‘Then {}…’", "„Then {}.“", "“—Then {}!”", "Then {} CAFÉS."]
 STRAIGHT = str.maketrans(dict(zip("“”„‘’‚…–—", ['"'] * 3 + ["'"] * 3 + ["...", "--", "--"])))
+BRITISH = str.maketrans("“”„‘’–", "‘’‚“”\u2011")
 rng = random.Random(3)
 
 
@@ -42,3 +44,11 @@ retyped_old, retyped_new = retyped(old), retyped(new)
 whole_draft = report(old, retyped_old).splitlines()[3].split()
 assert whole_draft[2:] == ["1-40000", "40000", "40000", "100%"], whole_draft
 assert report(retyped_old, new) == report(old, retyped_new) == report(old, new)
+
+sections = [
+    [" ".join(chapter[at : at + 100]) + "\n\n## Later\n\n" for at in range(0, 1000, 100)]
+    for chapter in old_chapters
+]
+british = novel(sections).replace("Chapter", "# Chapter").translate(BRITISH)
+rows = [line.split()[-3:-1] for line in report(old, british).splitlines()[3:]]
+assert rows == [["40400", "40000"]] + [["1010", "1000"]] * 40, rows
