@@ -169,7 +169,7 @@ lemmas are in src/proofs/.
 - **Two sentences match exactly when they're the same apart from spaces, hyphens, dashes, quotes and
   how their dots and accents are typed** (src/wrapping.stet, `keys.is_same_sentence`). So wrapping a
   sentence, adding or removing a quote, or retyping an ellipsis or a dash never changes what it matches.
-  For retyping an accent, that's only tested.
+  For retyping an accent, that's only tested. The hyphens, dashes and quotes are those listed above.
 - **No letter or digit goes missing.** Each is in exactly one sentence or chapter marker, and the
   sentences are all kept, in order (`Piece.read`, `Split.new`). That a marker takes no words but its
   own, that no word is cut in two, and that punctuation and separate accents stay with their sentence

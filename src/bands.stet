@@ -107,6 +107,7 @@ simd fn comb_bands<T: Label, lanes>(
         has_carried(carried[done], slots, band_size, 0, first + done)
       }
 
+      // The rows that haven't advanced yet still have the last pass's group.
       invariant every later in row..group_size {
         has_rows(kinds[later], rows, first - group_size + later)
       }

@@ -258,6 +258,8 @@ simd fn Shard.find_or_add(
     (earlier, later) = (draft.fetched(kind, windows.earlier), draft.fetched(column, windows.later))
     is_same = keys.is_same_sentence(earlier, later)
     prove if @lists(known, number, column) { kind < column and is_kind(known, kind) }
+
+    // Comparing the two as they're written decides whether their keys are equal.
     prove every text: List<u8> {
       if draft.is_in(text) and (old windows).show(text) and @lists(known, number, column) {
         is_same == (known[kind] == known[column])

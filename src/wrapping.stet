@@ -68,8 +68,6 @@ pub proof fn quoting_changes_no_key(before: [u8], quote: [u8], after: [u8]) {
   claim key_of(before + quote + after) == key_of(before + after)
 
   keys_join(before, quote + after)
-  keys_join(before, after)
-  keys_join(quote, after)
 }
 
 // These are the ways to type one mark.
