@@ -397,14 +397,35 @@ fn letters_and_digits(text: Str) -> List<Char> {
   text.char_list().filter(c => unicode.is_letter(c) or unicode.is_digit(c))
 }
 
-test "no word is lost or repeated" (seed: u32, noise: Text) {
-  var rng = random.new(seed)
-  text = any_paragraphs(vocabulary, edit rng).join("\n\n") + noise
+fn without_markers(paragraph: Str) -> Text {
+  var kept = "", rest = paragraph
+  while not rest.is_empty() {
+    if headings.after_marker(rest, rest.size == paragraph.size) is some(following) {
+      rest = following
+    } else {
+      (sentence, following) = sentences.split_first(rest)
+      kept.add(sentence)
+      rest = following
+    }
+  }
+
+  kept
+}
+
+fn expect_every_word(text: Str) {
   kept = draft_of(text).written().map(sentence => sentences.bare_key(sentence))
   is_named = prose.split_plainly(text).headings.any(heading => heading.kind is :named)
   unmarked = sentences.paragraphs(text).filter(it => is_named or not headings.is_just_a_number(it))
-  expect letters_and_digits(kept.join("")) == letters_and_digits(unmarked.join(" "))
+  expect letters_and_digits(kept.join(""))
+    == letters_and_digits(unmarked.map(without_markers).join(" "))
 }
+
+test "no word is lost or repeated" (seed: u32, noise: Text) {
+  var rng = random.new(seed)
+  expect_every_word(any_paragraphs(vocabulary, edit rng).join("\n\n") + noise)
+}
+
+test "a marker's words are in no sentence" { expect_every_word("He ran.\n\rchapter 0") }
 
 test "markers take no words but their own" (seed: u32) {
   var rng = random.new(seed)
