@@ -1,9 +1,6 @@
 // These tests run the real main on a simulated machine.
 import server/scenarios { CommandResult, run_command, start_command, write_file }
 
-const old_text = "Ann woke. It rained. She left.\n\nBo waited. He slept.\n"
-const new_text = "Bo waited. Ann\nwoke. It snowed.\n\nShe left. He slept. The end.\n"
-
 fn with_drafts(before: Str, after: Str, scene: fn()) {
   scenarios.run(main, autostart: false, () => {
     write_file("old", before)
@@ -18,20 +15,11 @@ fn refused(exit_code: Int, message: Str) -> CommandResult {
   CommandResult { exit_code, stderr: "survived: {message}\n" }
 }
 
-test "counts for the whole draft and for passages" with scenarios {
-  with_drafts(old_text, new_text, () => {
-    expect run_command("compare old new -p 1-2 --passage 2-4 -p 3 -p 5-6") == printed("""
-      The old draft has 5 sentences, and the new one has 6.
+// Returns a draft that has these paragraphs, which are given with bars between them.
+fn spaced(paragraphs: Str) -> Text { "{paragraphs.replace("|", "\n\n")}\n" }
 
-      Stretch      Sentences  Length  Survived  Share
-      Whole draft        1-6       6         3    50%
-      Passage            1-2       2         1    50%
-      Passage            2-4       3         2    66%
-      Passage            3-3       1         0     0%
-      Passage            5-6       2         1    50%
-      """)
-  })
-}
+const old_text = "Ann woke. It rained. She left.\n\nBo waited. He slept.\n"
+const new_text = "Bo waited. Ann\nwoke. It snowed.\n\nShe left. He slept. The end.\n"
 
 const old_book = "Chapter 1\n\nAnn woke. She left.\n\nChapter 2\n\nBo waited. He slept. It rained."
 const new_book = """
@@ -48,80 +36,19 @@ const new_book = """
   Ann woke. She left.
   """
 
-test "every chapter is counted unless something else is asked" with scenarios {
-  with_drafts(old_book, new_book, () => {
-    expect run_command("compare old new") == printed("""
-      The old draft has 5 sentences, and the new one has 7.
+// Counts for passages, and the most rewritten stretch
 
-      Stretch                               Sentences  Length  Survived  Share
-      Whole draft                                 1-7       7         3    42%
-      Prologue                                    1-1       1         0     0%
-      Chapter 1                                   2-4       3         3   100%
-      Chapter 2: A Title That Goes On for…        5-7       3         2    66%
-      """)
-    expect run_command("compare old new --chapter 1 -c prologue") == printed("""
-      The old draft has 5 sentences, and the new one has 7.
+test "counts for the whole draft and for passages" with scenarios {
+  with_drafts(old_text, new_text, () => {
+    expect run_command("compare old new -p 1-2 --passage 2-4 -p 3 -p 5-6") == printed("""
+      The old draft has 5 sentences, and the new one has 6.
 
       Stretch      Sentences  Length  Survived  Share
-      Whole draft        1-7       7         3    42%
-      Chapter 1          2-4       3         3   100%
-      Prologue           1-1       1         0     0%
-      """)
-    expect run_command("compare old new -c 3")
-      == refused(1, `no chapter of the new draft has "3" in its heading`)
-  })
-}
-
-test "the most rewritten stretch is shown by its first and last sentences" with scenarios {
-  with_drafts(old_book, new_book, () => {
-    expect run_command("compare old new --rewritten 3") == printed("""
-      The old draft has 5 sentences, and the new one has 7.
-
-      Stretch         Sentences  Length  Survived  Share
-      Whole draft           1-7       7         3    42%
-      Most rewritten        4-6       3         1    33%
-
-      The most rewritten stretch of 3 sentences
-        from 4 (Chapter 1): It rained.
-        to 6 (Chapter 2: A Title That Goes On for…): Ann woke.
-      """)
-    expect run_command("compare old new -r 7").stdout.contains("Most rewritten        1-7")
-    expect run_command("compare old new -r 8")
-      == refused(1, "there's no stretch of 8 sentences: the new draft has 7")
-    expect run_command("compare old new -r 0").exit_code == 2
-  })
-}
-
-test "a draft with no chapters has a most rewritten stretch too" with scenarios {
-  with_drafts(old_text, new_text, () => {
-    expect run_command("compare old new -r 1").stdout
-      .ends_with("of 1 sentence\n  from 3: It snowed.\n  to 3: It snowed.\n")
-  })
-}
-
-test "a draft can't send escape codes to the terminal" with scenarios {
-  with_drafts("", "# Red\u{1b}[31m\n\nBell\u{7}.", () => {
-    output = run_command("compare old new -c red -r 2").stdout + run_command("sentences new").stdout
-    expect output.contains("Bell")
-      and not output.contains("\u{1b}")
-      and not output.contains("\u{7}")
-  })
-}
-
-test "sentences are listed with the numbers that passages use" with scenarios {
-  with_drafts("", new_book, () => {
-    expect run_command("sentences old") == CommandResult {}
-    expect run_command("sentences new") == printed("""
-      [Prologue]
-      1  All new.
-      [Chapter 1]
-      2  Bo waited.
-      3  He slept.
-      4  It rained.
-      [Chapter 2: A Title That Goes On for Much Too Long]
-      5  A Title That Goes On for Much Too Long
-      6  Ann woke.
-      7  She left.
+      Whole draft        1-6       6         3    50%
+      Passage            1-2       2         1    50%
+      Passage            2-4       3         2    66%
+      Passage            3-3       1         0     0%
+      Passage            5-6       2         1    50%
       """)
   })
 }
@@ -155,64 +82,73 @@ test "a passage that isn't in the draft is refused" with scenarios {
   })
 }
 
-test "a draft that can't be read is named" with scenarios {
-  with_drafts(old_text, new_text, () => {
-    expect run_command("compare old lost") == refused(2, `"lost": no such file or folder`)
-    write_file("binary", [u8(0xff), 0xfe])
-    expect run_command("compare binary new") == refused(2, `"binary": it isn't UTF-8 text`)
-  })
-}
-
-test "a reader that goes away ends the tool with 141" with scenarios {
-  with_drafts(old_text, new_text, () => {
-    process = start_command("compare old new")
-    process.close_output()
-    expect process.wait_for_exit(1m) == 141
-  })
-}
-
-// It's long enough to be read in place, and so is any text that has it.
-fn long_chapter(name: Str) -> Text {
-  filler = "and on ".repeat(40)
-  "Chapter {name}\n\n{List.filled_by(500, at => "Line {at} of {name} goes on {filler}!").join("\n\n")}"
-}
-
-test "long drafts are compared where they are" with scenarios {
-  set_time_limit(120s)
-  (one, two) = (long_chapter("One"), long_chapter("Two"))
-  revised = one.replace("Line 300 ", "Page 300 ").replace(" and", "\nand")
-  with_drafts("{one}\n\n{two}", "{two}\n\n{revised}", () => {
-    expect run_command("compare old new -c chapter -r 1") == printed("""
-      The old draft has 1000 sentences, and the new one has 1000.
+test "the most rewritten stretch is shown by its first and last sentences" with scenarios {
+  with_drafts(old_book, new_book, () => {
+    expect run_command("compare old new --rewritten 3") == printed("""
+      The old draft has 5 sentences, and the new one has 7.
 
       Stretch         Sentences  Length  Survived  Share
-      Whole draft        1-1000    1000       500    50%
-      Chapter Two         1-500     500       500   100%
-      Chapter One      501-1000     500       499    99%
-      Most rewritten    801-801       1         0     0%
+      Whole draft           1-7       7         3    42%
+      Most rewritten        4-6       3         1    33%
+
+      The most rewritten stretch of 3 sentences
+        from 4 (Chapter 1): It rained.
+        to 6 (Chapter 2: A Title That Goes On for…): Ann woke.
+      """)
+    expect run_command("compare old new -r 7").stdout.contains("Most rewritten        1-7")
+    expect run_command("compare old new -r 8")
+      == refused(1, "there's no stretch of 8 sentences: the new draft has 7")
+    expect run_command("compare old new -r 0").exit_code == 2
+  })
+}
+
+test "a draft with no chapters has a most rewritten stretch too" with scenarios {
+  with_drafts(old_text, new_text, () => {
+    expect run_command("compare old new -r 1").stdout
+      .ends_with("of 1 sentence\n  from 3: It snowed.\n  to 3: It snowed.\n")
+  })
+}
+
+test "each length gets its own most rewritten stretch" with scenarios {
+  after = "Ann woke. Rain fell. Bob ran. Cal hid. Snow came. Dee sang. Ice formed.\n"
+  with_drafts("Ann woke. Bob ran. Cal hid. Dee sang.\n", after, () => {
+    expect run_command("compare old new -r 1 -r 3") == printed("""
+      The old draft has 4 sentences, and the new one has 7.
+
+      Stretch         Sentences  Length  Survived  Share
+      Whole draft           1-7       7         4    57%
+      Most rewritten        2-2       1         0     0%
+      Most rewritten        5-7       3         1    33%
 
       The most rewritten stretch of 1 sentence
-        from 801 (Chapter One): Page 300 of One goes on and on and on and on and on and on …
-        to 801 (Chapter One): Page 300 of One goes on and on and on and on and on and on …
+        from 2: Rain fell.
+        to 2: Rain fell.
+
+      The most rewritten stretch of 3 sentences
+        from 5: Snow came.
+        to 7: Ice formed.
       """)
   })
 }
 
-test "a long draft that isn't UTF-8 is named, before any question is refused" with scenarios {
-  set_time_limit(120s)
-  text = long_chapter("One")
-  with_drafts(text, text, () => {
-    write_file("binary", concat([text, [u8(0xff)]]))
-    not_text = refused(2, `"binary": it isn't UTF-8 text`)
-    expect run_command("compare binary new -p 9999") == not_text
-    expect run_command("compare binary new") == not_text
-    expect run_command("compare old binary") == not_text
-    expect run_command("changes binary new -c 9999") == not_text
-    expect run_command("changes old binary") == not_text
-    expect run_command("compare old new -p 9999")
-      == refused(1, "there's no passage 9999-9999: the new draft has 500 sentences")
+test "a chapter's first sentence is shown with that chapter" with scenarios {
+  start = "Chapter 1\n\nAnn woke. Bob ran.\n\nChapter 2\n\n"
+  with_drafts("{start}Cal hid.\n", "{start}Rain fell. Snow came. Cal hid.\n", () => {
+    expect run_command("compare old new -r 2") == printed("""
+      The old draft has 3 sentences, and the new one has 5.
+
+      Stretch         Sentences  Length  Survived  Share
+      Whole draft           1-5       5         3    60%
+      Most rewritten        3-4       2         0     0%
+
+      The most rewritten stretch of 2 sentences
+        from 3 (Chapter 2): Rain fell.
+        to 4 (Chapter 2): Snow came.
+      """)
   })
 }
+
+// Retyped drafts
 
 test "a draft with straight quotes, three dots and hyphens for dashes survives" with scenarios {
   before = """
@@ -268,17 +204,6 @@ test "dialogue survives when its quotes move or change" with scenarios {
   })
 }
 
-test "quotes, dots and dashes are shown as they were typed" with scenarios {
-  with_drafts("", "“Wait…” He stopped—and turned.\n\n\"Wait...\" He stopped--and turned.\n", () => {
-    expect run_command("sentences new") == printed("""
-      1  “Wait…”
-      2  He stopped—and turned.
-      3  "Wait..."
-      4  He stopped--and turned.
-      """)
-  })
-}
-
 test "a draft with separate accents survives, but one without them doesn't" with scenarios {
   before = "We met É. Zola there. TWO CAFÉS. They shut. Zoë left the café.\n"
   after = "We met E\u{301}. Zola there. TWO CAFE\u{301}S. They shut. Zoe\u{308} left the cafe.\n"
@@ -294,13 +219,247 @@ test "a draft with separate accents survives, but one without them doesn't" with
   })
 }
 
-test "a chapter's number isn't found in another chapter's heading" with scenarios {
-  text = "Chapter 1\nShe had 7 cats.\n\nChapter 12.5\n\nHe hid.\n\nChapter Twenty-One\n\nShe ran.\n"
-  with_drafts("She ran.\n", text, () => {
-    for number in ["twenty", "5", "7"] {
-      expect run_command("compare old new -c {number}")
-        == refused(1, "no chapter of the new draft has \"{number}\" in its heading")
+test "a non-breaking hyphen acts as any other, and is shown as typed" with scenarios {
+  before = spaced("Twenty|A well-known man came.|Twenty\u{2011}One|Ann woke. Bob ran.")
+  first = "Chapter Twenty|A well\u{2011}known man came. Rain fell."
+  with_drafts(before, spaced("{first}|Chapter Twenty\u{2011}One|Ann woke. Snow came."), () => {
+    for name in ["twenty-one", "twenty\u{2011}one"] {
+      expect run_command("changes old new -c {name}") == printed("""
+        The old draft has 3 sentences, and the new one has 4.
+        2 stayed, 0 moved, 1 cut, 2 new.
+
+        Old chapter  Length  Stayed  Moved  Cut  Now in
+        Twenty            1       1      0    0  Chapter Twenty
+        Twenty\u{2011}One        2       1      0    1  Chapter Twenty\u{2011}One
+
+        Cut old 3 (Twenty\u{2011}One): Bob ran.
+        New 4 (Chapter Twenty\u{2011}One): Snow came.
+        """)
     }
+  })
+}
+
+test "quotes, dots and dashes are shown as they were typed" with scenarios {
+  with_drafts("", "“Wait…” He stopped—and turned.\n\n\"Wait...\" He stopped--and turned.\n", () => {
+    expect run_command("sentences new") == printed("""
+      1  “Wait…”
+      2  He stopped—and turned.
+      3  "Wait..."
+      4  He stopped--and turned.
+      """)
+  })
+}
+
+// Where sentences and chapters begin
+
+test "sentences are listed with the numbers that passages use" with scenarios {
+  with_drafts("", new_book, () => {
+    expect run_command("sentences old") == CommandResult {}
+    expect run_command("sentences new") == printed("""
+      [Prologue]
+      1  All new.
+      [Chapter 1]
+      2  Bo waited.
+      3  He slept.
+      4  It rained.
+      [Chapter 2: A Title That Goes On for Much Too Long]
+      5  A Title That Goes On for Much Too Long
+      6  Ann woke.
+      7  She left.
+      """)
+  })
+}
+
+test "every chapter is counted unless something else is asked" with scenarios {
+  with_drafts(old_book, new_book, () => {
+    expect run_command("compare old new") == printed("""
+      The old draft has 5 sentences, and the new one has 7.
+
+      Stretch                               Sentences  Length  Survived  Share
+      Whole draft                                 1-7       7         3    42%
+      Prologue                                    1-1       1         0     0%
+      Chapter 1                                   2-4       3         3   100%
+      Chapter 2: A Title That Goes On for…        5-7       3         2    66%
+      """)
+    expect run_command("compare old new --chapter 1 -c prologue") == printed("""
+      The old draft has 5 sentences, and the new one has 7.
+
+      Stretch      Sentences  Length  Survived  Share
+      Whole draft        1-7       7         3    42%
+      Chapter 1          2-4       3         3   100%
+      Prologue           1-1       1         0     0%
+      """)
+    expect run_command("compare old new -c 3")
+      == refused(1, `no chapter of the new draft has "3" in its heading`)
+  })
+}
+
+test "chapters that are headed by just a number get their rows" with scenarios {
+  before = spaced("1|Ann woke. Bob ran.|2|Cal hid. Dee sang.")
+  with_drafts(before, spaced("I|Ann woke. Bob ran.|II|Rain fell. Cal hid. Dee sang."), () => {
+    expect run_command("compare old new") == printed("""
+      The old draft has 4 sentences, and the new one has 5.
+
+      Stretch      Sentences  Length  Survived  Share
+      Whole draft        1-5       5         4    80%
+      I                  1-2       2         2   100%
+      II                 3-5       3         2    66%
+      """)
+  })
+}
+
+test "lone numbers come in any form and order, and mix with a prologue" with scenarios {
+  front = "The Ferry|Prologue|It began.|        3|She ran.|TWENTY-ONE|He hid.|XIV|2|Rain fell."
+  back = "one hundred and seven|Ice formed.|999|Snow came.|Epilogue|It ended."
+  with_drafts("", spaced("{front}|{back}"), () => {
+    expect run_command("sentences new") == printed("""
+      [Opening]
+      1  The Ferry
+      [Prologue]
+      2  It began.
+      [3]
+      3  She ran.
+      [TWENTY-ONE]
+      4  He hid.
+      [2]
+      5  Rain fell.
+      [one hundred and seven]
+      6  Ice formed.
+      [999]
+      7  Snow came.
+      [Epilogue]
+      8  It ended.
+      """)
+  })
+}
+
+test "what only looks like a lone number stays a sentence" with scenarios {
+  with_drafts(
+    "",
+    spaced("1|1914|3.5|CIVIL|IIII|xiv|Seven.|“Seven”|Seven Sisters|2|She ran."),
+    () => {
+      expect run_command("sentences new") == printed("""
+        [1]
+        1  1914
+        2  3.5
+        3  CIVIL
+        4  IIII
+        5  xiv
+        6  Seven.
+        7  “Seven”
+        8  Seven Sisters
+        [2]
+        9  She ran.
+        """)
+    },
+  )
+}
+
+test "moving a numbered chapter moves none of the numbers" with scenarios {
+  before = spaced("One|Ann woke. Bob ran. Cal hid.|Two|Dee sang. Eve left.|Three|It rained.")
+  after = spaced("One|It rained.|Two|Ann woke. Bob ran. Cal hid.|Three|Dee sang. Snow came.")
+  with_drafts(before, after, () => {
+    expect run_command("changes old new") == printed("""
+      The old draft has 6 sentences, and the new one has 6.
+      4 stayed, 1 moved, 1 cut, 1 new.
+
+      Old chapter  Length  Stayed  Moved  Cut  Now in
+      One               3       3      0    0  Two
+      Two               2       1      0    1  Three
+      Three             1       0      1    0  One
+
+      Moved 1 (One) from old 6 (Three): It rained.
+      Cut old 5 (Two): Eve left.
+      New 6 (Three): Snow came.
+      """)
+  })
+}
+
+test "a late Chapter keeps the numbers of its own draft as sentences" with scenarios {
+  start = "1|Ann woke.|2|Bob ran."
+  with_drafts(spaced("{start}|3|Cal hid."), spaced("{start}|Chapter 2|Cal hid."), () => {
+    expect run_command("changes old new") == printed("""
+      The old draft has 3 sentences, and the new one has 5.
+      3 stayed, 0 moved, 0 cut, 2 new.
+
+      Old chapter  Length  Stayed  Moved  Cut  Now in
+      1                 1       1      0    0  Opening
+      2                 1       1      0    0  Opening
+      3                 1       1      0    0  Chapter 2
+
+      New 1 (Opening): 1
+      New 3 (Opening): 2
+      """)
+  })
+}
+
+test "numbers under a # heading stay sentences" with scenarios {
+  with_drafts("", spaced("# The Storm|I|She ran.|II|He hid."), () => {
+    expect run_command("sentences new") == printed("""
+      [The Storm]
+      1  The Storm
+      2  I
+      3  She ran.
+      4  II
+      5  He hid.
+      """)
+  })
+}
+
+test "a subheading doesn't cut its chapter short" with scenarios {
+  first = "# Chapter 1|## The Storm|Ann woke.|## 2|Rain fell."
+  after = spaced("{first}|# Chapter 2|Bob ran.|## Later|Cal hid. Dee sang.")
+  with_drafts("Ann woke. Bob ran.\n", after, () => {
+    expect run_command("compare old new -c 1 -c 2") == printed("""
+      The old draft has 2 sentences, and the new one has 8.
+
+      Stretch      Sentences  Length  Survived  Share
+      Whole draft        1-8       8         2    25%
+      Chapter 1          1-4       4         1    25%
+      Chapter 2          5-8       4         1    25%
+      """)
+    expect run_command("changes old new -c storm")
+      == refused(1, `no chapter of the new draft has "storm" in its heading`)
+  })
+}
+
+test "only a # Chapter, Prologue or Epilogue has subheadings" with scenarios {
+  front = "# The Ferry|## Prologue|### Dawn|It began."
+  middle = "### Chapter 1|#### Noon|Ann woke.|##### Still Noon|Bob ran."
+  back = "### Interlude|Cal hid.|#### Night|Dee sang.|Chapter 2|Eve left.|## Later|It ended."
+  with_drafts("", spaced("{front}|{middle}|{back}"), () => {
+    expect run_command("sentences new") == printed("""
+      [The Ferry]
+       1  The Ferry
+      [Prologue]
+       2  Dawn
+       3  It began.
+      [Chapter 1]
+       4  Noon
+       5  Ann woke.
+       6  Still Noon
+       7  Bob ran.
+      [Interlude]
+       8  Interlude
+       9  Cal hid.
+      [Night]
+      10  Night
+      11  Dee sang.
+      [Chapter 2]
+      12  Eve left.
+      [Later]
+      13  Later
+      14  It ended.
+      """)
+  })
+}
+
+// Finding chapters
+
+test "a missing chapter is refused even if another one is found" with scenarios {
+  with_drafts("She ran.\n", "Chapter 1\n\nShe ran.\n\nChapter 2\n\nHe hid.\n", () => {
+    expect run_command("compare old new -c 1 -c epilogue")
+      == refused(1, `no chapter of the new draft has "epilogue" in its heading`)
   })
 }
 
@@ -338,51 +497,88 @@ test "a number finds the chapter whose heading starts with it" with scenarios {
   )
 }
 
-test "a missing chapter is refused even if another one is found" with scenarios {
-  with_drafts("She ran.\n", "Chapter 1\n\nShe ran.\n\nChapter 2\n\nHe hid.\n", () => {
-    expect run_command("compare old new -c 1 -c epilogue")
-      == refused(1, `no chapter of the new draft has "epilogue" in its heading`)
+test "a chapter's number isn't found in another chapter's heading" with scenarios {
+  text = "Chapter 1\nShe had 7 cats.\n\nChapter 12.5\n\nHe hid.\n\nChapter Twenty-One\n\nShe ran.\n"
+  with_drafts("She ran.\n", text, () => {
+    for number in ["twenty", "5", "7"] {
+      expect run_command("compare old new -c {number}")
+        == refused(1, "no chapter of the new draft has \"{number}\" in its heading")
+    }
   })
 }
 
-test "each length gets its own most rewritten stretch" with scenarios {
-  after = "Ann woke. Rain fell. Bob ran. Cal hid. Snow came. Dee sang. Ice formed.\n"
-  with_drafts("Ann woke. Bob ran. Cal hid. Dee sang.\n", after, () => {
-    expect run_command("compare old new -r 1 -r 3") == printed("""
-      The old draft has 4 sentences, and the new one has 7.
+test "a lone number's chapter is found by all of that number" with scenarios {
+  front = "7|She ran.|17|He hid.|Seven|Rain fell."
+  after = spaced("{front}|XIV|Ice formed. Snow came.|Twenty-One|The sun rose.")
+  with_drafts("She ran. Rain fell. Snow came.\n", after, () => {
+    names = `-c 7 -c "chapter 7" -c seven -c xiv -c twenty-one`
+    expect run_command("compare old new {names}") == printed("""
+      The old draft has 3 sentences, and the new one has 6.
 
-      Stretch         Sentences  Length  Survived  Share
-      Whole draft           1-7       7         4    57%
-      Most rewritten        2-2       1         0     0%
-      Most rewritten        5-7       3         1    33%
+      Stretch      Sentences  Length  Survived  Share
+      Whole draft        1-6       6         3    50%
+      7                  1-1       1         1   100%
+      7                  1-1       1         1   100%
+      Seven              3-3       1         1   100%
+      XIV                4-5       2         1    50%
+      Twenty-One         6-6       1         0     0%
+      """)
+    expect run_command(`changes old new -c "chapter 17"`).stdout
+      .ends_with("3 new.\n\nNew 2 (17): He hid.\n")
 
-      The most rewritten stretch of 1 sentence
-        from 2: Rain fell.
-        to 2: Rain fell.
+    write_file("old", "She ran.\n")
+    expect run_command("compare old new -c twenty")
+      == refused(1, `no chapter of the new draft has "twenty" in its heading`)
+  })
+}
 
-      The most rewritten stretch of 3 sentences
-        from 5: Snow came.
-        to 7: Ice formed.
+test "a chapter that's titled Prologue or Epilogue keeps its number" with scenarios {
+  front = "Chapter 1: Prologue To War|Ann woke.|Chapter 2: Epilogue|Bob ran. Cal hid."
+  with_drafts("Ann woke. Bob ran.\n", spaced("{front}|Chapter 3|Epilogue|Dee sang."), () => {
+    expect run_command("compare old new -c 2 -c epilogue -c chapter") == printed("""
+      The old draft has 2 sentences, and the new one has 5.
+
+      Stretch                     Sentences  Length  Survived  Share
+      Whole draft                       1-5       5         2    40%
+      Chapter 2: Epilogue               3-4       2         1    50%
+      Chapter 2: Epilogue               3-4       2         1    50%
+      Epilogue                          5-5       1         0     0%
+      Chapter 1: Prologue To War        1-2       2         1    50%
+      Chapter 2: Epilogue               3-4       2         1    50%
       """)
   })
 }
 
-test "a chapter's first sentence is shown with that chapter" with scenarios {
-  start = "Chapter 1\n\nAnn woke. Bob ran.\n\nChapter 2\n\n"
-  with_drafts("{start}Cal hid.\n", "{start}Rain fell. Snow came. Cal hid.\n", () => {
-    expect run_command("compare old new -r 2") == printed("""
-      The old draft has 3 sentences, and the new one has 5.
+test "a number doesn't find a heading in which it goes on" with scenarios {
+  sevens = "Chapter 7|Ann woke.|Chapter 7½|Bob ran.|Chapter 7 1/2|Cal hid."
+  twenty = "Chapter Twenty: One Last Chance|Eve left."
+  others = "Chapter Twenty-First|Dee sang.|Chapter Twenty One, In Which|It rained."
+  with_drafts("Ann woke. Eve left.\n", spaced("{sevens}|{twenty}|{others}"), () => {
+    expect run_command("compare old new -c 7 -c 7½ -c twenty -c twenty-first") == printed("""
+      The old draft has 2 sentences, and the new one has 10.
 
-      Stretch         Sentences  Length  Survived  Share
-      Whole draft           1-5       5         3    60%
-      Most rewritten        3-4       2         0     0%
-
-      The most rewritten stretch of 2 sentences
-        from 3 (Chapter 2): Rain fell.
-        to 4 (Chapter 2): Snow came.
+      Stretch                          Sentences  Length  Survived  Share
+      Whole draft                           1-10      10         2    20%
+      Chapter 7                              1-1       1         1   100%
+      Chapter 7½                             2-2       1         0     0%
+      Chapter Twenty: One Last Chance        5-6       2         1    50%
+      Chapter Twenty-First                   7-8       2         0     0%
       """)
   })
 }
+
+test "a number is refused if the draft has only a longer or a shorter one" with scenarios {
+  with_drafts("Ann woke.\n", spaced("Chapter One Hundred Twenty-One, In Which|Ann woke."), () => {
+    expect run_command(`compare old new -c "one hundred"`)
+      == refused(1, `no chapter of the new draft has "one hundred" in its heading`)
+
+    write_file("new", spaced("Chapter 7|Ann woke."))
+    expect run_command("changes old new -c 7½")
+      == refused(1, `no chapter of the new draft has "7½" in its heading`)
+  })
+}
+
+// What was cut, moved and added
 
 test "changes counts the sentences that stayed, moved, were cut and are new" with scenarios {
   with_drafts(old_text, new_text, () => {
@@ -582,256 +778,72 @@ test "the least length may exceed the draft's size, but can't be 0" with scenari
   )
 }
 
-// Returns a draft that has these paragraphs, which are given with bars between them.
-fn spaced(paragraphs: Str) -> Text { "{paragraphs.replace("|", "\n\n")}\n" }
+// Files and the terminal
 
-test "chapters that are headed by just a number get their rows" with scenarios {
-  before = spaced("1|Ann woke. Bob ran.|2|Cal hid. Dee sang.")
-  with_drafts(before, spaced("I|Ann woke. Bob ran.|II|Rain fell. Cal hid. Dee sang."), () => {
-    expect run_command("compare old new") == printed("""
-      The old draft has 4 sentences, and the new one has 5.
+test "a draft that can't be read is named" with scenarios {
+  with_drafts(old_text, new_text, () => {
+    expect run_command("compare old lost") == refused(2, `"lost": no such file or folder`)
+    write_file("binary", [u8(0xff), 0xfe])
+    expect run_command("compare binary new") == refused(2, `"binary": it isn't UTF-8 text`)
+  })
+}
 
-      Stretch      Sentences  Length  Survived  Share
-      Whole draft        1-5       5         4    80%
-      I                  1-2       2         2   100%
-      II                 3-5       3         2    66%
+// It's long enough to be read in place, and so is any text that has it.
+fn long_chapter(name: Str) -> Text {
+  filler = "and on ".repeat(40)
+  "Chapter {name}\n\n{List.filled_by(500, at => "Line {at} of {name} goes on {filler}!").join("\n\n")}"
+}
+
+test "long drafts are compared where they are" with scenarios {
+  set_time_limit(120s)
+  (one, two) = (long_chapter("One"), long_chapter("Two"))
+  revised = one.replace("Line 300 ", "Page 300 ").replace(" and", "\nand")
+  with_drafts("{one}\n\n{two}", "{two}\n\n{revised}", () => {
+    expect run_command("compare old new -c chapter -r 1") == printed("""
+      The old draft has 1000 sentences, and the new one has 1000.
+
+      Stretch         Sentences  Length  Survived  Share
+      Whole draft        1-1000    1000       500    50%
+      Chapter Two         1-500     500       500   100%
+      Chapter One      501-1000     500       499    99%
+      Most rewritten    801-801       1         0     0%
+
+      The most rewritten stretch of 1 sentence
+        from 801 (Chapter One): Page 300 of One goes on and on and on and on and on and on …
+        to 801 (Chapter One): Page 300 of One goes on and on and on and on and on and on …
       """)
   })
 }
 
-test "lone numbers come in any form and order, and mix with a prologue" with scenarios {
-  front = "The Ferry|Prologue|It began.|        3|She ran.|TWENTY-ONE|He hid.|XIV|2|Rain fell."
-  back = "one hundred and seven|Ice formed.|999|Snow came.|Epilogue|It ended."
-  with_drafts("", spaced("{front}|{back}"), () => {
-    expect run_command("sentences new") == printed("""
-      [Opening]
-      1  The Ferry
-      [Prologue]
-      2  It began.
-      [3]
-      3  She ran.
-      [TWENTY-ONE]
-      4  He hid.
-      [2]
-      5  Rain fell.
-      [one hundred and seven]
-      6  Ice formed.
-      [999]
-      7  Snow came.
-      [Epilogue]
-      8  It ended.
-      """)
+test "a long draft that isn't UTF-8 is named, before any question is refused" with scenarios {
+  set_time_limit(120s)
+  text = long_chapter("One")
+  with_drafts(text, text, () => {
+    write_file("binary", concat([text, [u8(0xff)]]))
+    not_text = refused(2, `"binary": it isn't UTF-8 text`)
+    expect run_command("compare binary new -p 9999") == not_text
+    expect run_command("compare binary new") == not_text
+    expect run_command("compare old binary") == not_text
+    expect run_command("changes binary new -c 9999") == not_text
+    expect run_command("changes old binary") == not_text
+    expect run_command("compare old new -p 9999")
+      == refused(1, "there's no passage 9999-9999: the new draft has 500 sentences")
   })
 }
 
-test "what only looks like a lone number stays a sentence" with scenarios {
-  with_drafts(
-    "",
-    spaced("1|1914|3.5|CIVIL|IIII|xiv|Seven.|“Seven”|Seven Sisters|2|She ran."),
-    () => {
-      expect run_command("sentences new") == printed("""
-        [1]
-        1  1914
-        2  3.5
-        3  CIVIL
-        4  IIII
-        5  xiv
-        6  Seven.
-        7  “Seven”
-        8  Seven Sisters
-        [2]
-        9  She ran.
-        """)
-    },
-  )
-}
-
-test "moving a numbered chapter moves none of the numbers" with scenarios {
-  before = spaced("One|Ann woke. Bob ran. Cal hid.|Two|Dee sang. Eve left.|Three|It rained.")
-  after = spaced("One|It rained.|Two|Ann woke. Bob ran. Cal hid.|Three|Dee sang. Snow came.")
-  with_drafts(before, after, () => {
-    expect run_command("changes old new") == printed("""
-      The old draft has 6 sentences, and the new one has 6.
-      4 stayed, 1 moved, 1 cut, 1 new.
-
-      Old chapter  Length  Stayed  Moved  Cut  Now in
-      One               3       3      0    0  Two
-      Two               2       1      0    1  Three
-      Three             1       0      1    0  One
-
-      Moved 1 (One) from old 6 (Three): It rained.
-      Cut old 5 (Two): Eve left.
-      New 6 (Three): Snow came.
-      """)
+test "a draft can't send escape codes to the terminal" with scenarios {
+  with_drafts("", "# Red\u{1b}[31m\n\nBell\u{7}.", () => {
+    output = run_command("compare old new -c red -r 2").stdout + run_command("sentences new").stdout
+    expect output.contains("Bell")
+      and not output.contains("\u{1b}")
+      and not output.contains("\u{7}")
   })
 }
 
-test "a late Chapter keeps the numbers of its own draft as sentences" with scenarios {
-  start = "1|Ann woke.|2|Bob ran."
-  with_drafts(spaced("{start}|3|Cal hid."), spaced("{start}|Chapter 2|Cal hid."), () => {
-    expect run_command("changes old new") == printed("""
-      The old draft has 3 sentences, and the new one has 5.
-      3 stayed, 0 moved, 0 cut, 2 new.
-
-      Old chapter  Length  Stayed  Moved  Cut  Now in
-      1                 1       1      0    0  Opening
-      2                 1       1      0    0  Opening
-      3                 1       1      0    0  Chapter 2
-
-      New 1 (Opening): 1
-      New 3 (Opening): 2
-      """)
-  })
-}
-
-test "numbers under a # heading stay sentences" with scenarios {
-  with_drafts("", spaced("# The Storm|I|She ran.|II|He hid."), () => {
-    expect run_command("sentences new") == printed("""
-      [The Storm]
-      1  The Storm
-      2  I
-      3  She ran.
-      4  II
-      5  He hid.
-      """)
-  })
-}
-
-test "a lone number's chapter is found by all of that number" with scenarios {
-  front = "7|She ran.|17|He hid.|Seven|Rain fell."
-  after = spaced("{front}|XIV|Ice formed. Snow came.|Twenty-One|The sun rose.")
-  with_drafts("She ran. Rain fell. Snow came.\n", after, () => {
-    names = `-c 7 -c "chapter 7" -c seven -c xiv -c twenty-one`
-    expect run_command("compare old new {names}") == printed("""
-      The old draft has 3 sentences, and the new one has 6.
-
-      Stretch      Sentences  Length  Survived  Share
-      Whole draft        1-6       6         3    50%
-      7                  1-1       1         1   100%
-      7                  1-1       1         1   100%
-      Seven              3-3       1         1   100%
-      XIV                4-5       2         1    50%
-      Twenty-One         6-6       1         0     0%
-      """)
-    expect run_command(`changes old new -c "chapter 17"`).stdout
-      .ends_with("3 new.\n\nNew 2 (17): He hid.\n")
-
-    write_file("old", "She ran.\n")
-    expect run_command("compare old new -c twenty")
-      == refused(1, `no chapter of the new draft has "twenty" in its heading`)
-  })
-}
-
-test "a subheading doesn't cut its chapter short" with scenarios {
-  first = "# Chapter 1|## The Storm|Ann woke.|## 2|Rain fell."
-  after = spaced("{first}|# Chapter 2|Bob ran.|## Later|Cal hid. Dee sang.")
-  with_drafts("Ann woke. Bob ran.\n", after, () => {
-    expect run_command("compare old new -c 1 -c 2") == printed("""
-      The old draft has 2 sentences, and the new one has 8.
-
-      Stretch      Sentences  Length  Survived  Share
-      Whole draft        1-8       8         2    25%
-      Chapter 1          1-4       4         1    25%
-      Chapter 2          5-8       4         1    25%
-      """)
-    expect run_command("changes old new -c storm")
-      == refused(1, `no chapter of the new draft has "storm" in its heading`)
-  })
-}
-
-test "only a # Chapter, Prologue or Epilogue has subheadings" with scenarios {
-  front = "# The Ferry|## Prologue|### Dawn|It began."
-  middle = "### Chapter 1|#### Noon|Ann woke.|##### Still Noon|Bob ran."
-  back = "### Interlude|Cal hid.|#### Night|Dee sang.|Chapter 2|Eve left.|## Later|It ended."
-  with_drafts("", spaced("{front}|{middle}|{back}"), () => {
-    expect run_command("sentences new") == printed("""
-      [The Ferry]
-       1  The Ferry
-      [Prologue]
-       2  Dawn
-       3  It began.
-      [Chapter 1]
-       4  Noon
-       5  Ann woke.
-       6  Still Noon
-       7  Bob ran.
-      [Interlude]
-       8  Interlude
-       9  Cal hid.
-      [Night]
-      10  Night
-      11  Dee sang.
-      [Chapter 2]
-      12  Eve left.
-      [Later]
-      13  Later
-      14  It ended.
-      """)
-  })
-}
-
-test "a chapter that's titled Prologue or Epilogue keeps its number" with scenarios {
-  front = "Chapter 1: Prologue To War|Ann woke.|Chapter 2: Epilogue|Bob ran. Cal hid."
-  with_drafts("Ann woke. Bob ran.\n", spaced("{front}|Chapter 3|Epilogue|Dee sang."), () => {
-    expect run_command("compare old new -c 2 -c epilogue -c chapter") == printed("""
-      The old draft has 2 sentences, and the new one has 5.
-
-      Stretch                     Sentences  Length  Survived  Share
-      Whole draft                       1-5       5         2    40%
-      Chapter 2: Epilogue               3-4       2         1    50%
-      Chapter 2: Epilogue               3-4       2         1    50%
-      Epilogue                          5-5       1         0     0%
-      Chapter 1: Prologue To War        1-2       2         1    50%
-      Chapter 2: Epilogue               3-4       2         1    50%
-      """)
-  })
-}
-
-test "a non-breaking hyphen acts as any other, and is shown as typed" with scenarios {
-  before = spaced("Twenty|A well-known man came.|Twenty\u{2011}One|Ann woke. Bob ran.")
-  first = "Chapter Twenty|A well\u{2011}known man came. Rain fell."
-  with_drafts(before, spaced("{first}|Chapter Twenty\u{2011}One|Ann woke. Snow came."), () => {
-    for name in ["twenty-one", "twenty\u{2011}one"] {
-      expect run_command("changes old new -c {name}") == printed("""
-        The old draft has 3 sentences, and the new one has 4.
-        2 stayed, 0 moved, 1 cut, 2 new.
-
-        Old chapter  Length  Stayed  Moved  Cut  Now in
-        Twenty            1       1      0    0  Chapter Twenty
-        Twenty\u{2011}One        2       1      0    1  Chapter Twenty\u{2011}One
-
-        Cut old 3 (Twenty\u{2011}One): Bob ran.
-        New 4 (Chapter Twenty\u{2011}One): Snow came.
-        """)
-    }
-  })
-}
-
-test "a number doesn't find a heading in which it goes on" with scenarios {
-  sevens = "Chapter 7|Ann woke.|Chapter 7½|Bob ran.|Chapter 7 1/2|Cal hid."
-  twenty = "Chapter Twenty: One Last Chance|Eve left."
-  others = "Chapter Twenty-First|Dee sang.|Chapter Twenty One, In Which|It rained."
-  with_drafts("Ann woke. Eve left.\n", spaced("{sevens}|{twenty}|{others}"), () => {
-    expect run_command("compare old new -c 7 -c 7½ -c twenty -c twenty-first") == printed("""
-      The old draft has 2 sentences, and the new one has 10.
-
-      Stretch                          Sentences  Length  Survived  Share
-      Whole draft                           1-10      10         2    20%
-      Chapter 7                              1-1       1         1   100%
-      Chapter 7½                             2-2       1         0     0%
-      Chapter Twenty: One Last Chance        5-6       2         1    50%
-      Chapter Twenty-First                   7-8       2         0     0%
-      """)
-  })
-}
-
-test "a number is refused if the draft has only a longer or a shorter one" with scenarios {
-  with_drafts("Ann woke.\n", spaced("Chapter One Hundred Twenty-One, In Which|Ann woke."), () => {
-    expect run_command(`compare old new -c "one hundred"`)
-      == refused(1, `no chapter of the new draft has "one hundred" in its heading`)
-
-    write_file("new", spaced("Chapter 7|Ann woke."))
-    expect run_command("changes old new -c 7½")
-      == refused(1, `no chapter of the new draft has "7½" in its heading`)
+test "a reader that goes away ends the tool with 141" with scenarios {
+  with_drafts(old_text, new_text, () => {
+    process = start_command("compare old new")
+    process.close_output()
+    expect process.wait_for_exit(1m) == 141
   })
 }
