@@ -16,10 +16,10 @@ fn refused(exit_code: Int, message: Str) -> CommandResult {
 }
 
 // Returns a draft that has these paragraphs, which are given with bars between them.
-fn spaced(paragraphs: Str) -> Text { "{paragraphs.replace("|", "\n\n")}\n" }
+fn paragraphs(barred: Str) -> Text { "{barred.replace("|", "\n\n")}\n" }
 
-const old_text = "Ann woke. It rained. She left.\n\nBo waited. He slept.\n"
-const new_text = "Bo waited. Ann\nwoke. It snowed.\n\nShe left. He slept. The end.\n"
+const old_text = paragraphs("Ann woke. It rained. She left.|Bo waited. He slept.")
+const new_text = paragraphs("Bo waited. Ann\nwoke. It snowed.|She left. He slept. The end.")
 
 const old_book = "Chapter 1\n\nAnn woke. She left.\n\nChapter 2\n\nBo waited. He slept. It rained."
 const new_book = """
@@ -132,8 +132,9 @@ test "each length gets its own most rewritten stretch" with scenarios {
 }
 
 test "a chapter's first sentence is shown with that chapter" with scenarios {
-  start = "Chapter 1\n\nAnn woke. Bob ran.\n\nChapter 2\n\n"
-  with_drafts("{start}Cal hid.\n", "{start}Rain fell. Snow came. Cal hid.\n", () => {
+  start = "Chapter 1|Ann woke. Bob ran.|Chapter 2"
+  after = paragraphs("{start}|Rain fell. Snow came. Cal hid.")
+  with_drafts(paragraphs("{start}|Cal hid."), after, () => {
     expect run_command("compare old new -r 2") == printed("""
       The old draft has 3 sentences, and the new one has 5.
 
@@ -183,8 +184,9 @@ test "a draft with straight quotes, three dots and hyphens for dashes survives" 
 }
 
 test "dialogue survives when its quotes move or change" with scenarios {
-  before = "“Go home. It is late.”\n\n“Why?” said Ann. Its cold. “I will stay.”\n"
-  after = "“Please. Go home. It is late. Now.”\n\n‘Why?’ said Ann. It’s cold. ‘I will stay!’\n"
+  before = paragraphs("“Go home. It is late.”|“Why?” said Ann. Its cold. “I will stay.”")
+  after =
+    paragraphs("“Please. Go home. It is late. Now.”|‘Why?’ said Ann. It’s cold. ‘I will stay!’")
   with_drafts(before, after, () => {
     expect run_command("changes old new -f") == printed("""
       The old draft has 5 sentences, and the new one has 7.
@@ -220,9 +222,9 @@ test "a draft with separate accents survives, but one without them doesn't" with
 }
 
 test "a non-breaking hyphen acts as any other, and is shown as typed" with scenarios {
-  before = spaced("Twenty|A well-known man came.|Twenty\u{2011}One|Ann woke. Bob ran.")
+  before = paragraphs("Twenty|A well-known man came.|Twenty\u{2011}One|Ann woke. Bob ran.")
   first = "Chapter Twenty|A well\u{2011}known man came. Rain fell."
-  with_drafts(before, spaced("{first}|Chapter Twenty\u{2011}One|Ann woke. Snow came."), () => {
+  with_drafts(before, paragraphs("{first}|Chapter Twenty\u{2011}One|Ann woke. Snow came."), () => {
     for name in ["twenty-one", "twenty\u{2011}one"] {
       expect run_command("changes old new -c {name}") == printed("""
         The old draft has 3 sentences, and the new one has 4.
@@ -240,7 +242,8 @@ test "a non-breaking hyphen acts as any other, and is shown as typed" with scena
 }
 
 test "quotes, dots and dashes are shown as they were typed" with scenarios {
-  with_drafts("", "“Wait…” He stopped—and turned.\n\n\"Wait...\" He stopped--and turned.\n", () => {
+  text = paragraphs(`“Wait…” He stopped—and turned.|"Wait..." He stopped--and turned.`)
+  with_drafts("", text, () => {
     expect run_command("sentences new") == printed("""
       1  “Wait…”
       2  He stopped—and turned.
@@ -295,8 +298,8 @@ test "every chapter is counted unless something else is asked" with scenarios {
 }
 
 test "chapters that are headed by just a number get their rows" with scenarios {
-  before = spaced("1|Ann woke. Bob ran.|2|Cal hid. Dee sang.")
-  with_drafts(before, spaced("I|Ann woke. Bob ran.|II|Rain fell. Cal hid. Dee sang."), () => {
+  before = paragraphs("1|Ann woke. Bob ran.|2|Cal hid. Dee sang.")
+  with_drafts(before, paragraphs("I|Ann woke. Bob ran.|II|Rain fell. Cal hid. Dee sang."), () => {
     expect run_command("compare old new") == printed("""
       The old draft has 4 sentences, and the new one has 5.
 
@@ -311,7 +314,7 @@ test "chapters that are headed by just a number get their rows" with scenarios {
 test "lone numbers come in any form and order, and mix with a prologue" with scenarios {
   front = "The Ferry|Prologue|It began.|        3|She ran.|TWENTY-ONE|He hid.|XIV|2|Rain fell."
   back = "one hundred and seven|Ice formed.|999|Snow came.|Epilogue|It ended."
-  with_drafts("", spaced("{front}|{back}"), () => {
+  with_drafts("", paragraphs("{front}|{back}"), () => {
     expect run_command("sentences new") == printed("""
       [Opening]
       1  The Ferry
@@ -334,30 +337,27 @@ test "lone numbers come in any form and order, and mix with a prologue" with sce
 }
 
 test "what only looks like a lone number stays a sentence" with scenarios {
-  with_drafts(
-    "",
-    spaced("1|1914|3.5|CIVIL|IIII|xiv|Seven.|“Seven”|Seven Sisters|2|She ran."),
-    () => {
-      expect run_command("sentences new") == printed("""
-        [1]
-        1  1914
-        2  3.5
-        3  CIVIL
-        4  IIII
-        5  xiv
-        6  Seven.
-        7  “Seven”
-        8  Seven Sisters
-        [2]
-        9  She ran.
-        """)
-    },
-  )
+  after = paragraphs("1|1914|3.5|CIVIL|IIII|xiv|Seven.|“Seven”|Seven Sisters|2|She ran.")
+  with_drafts("", after, () => {
+    expect run_command("sentences new") == printed("""
+      [1]
+      1  1914
+      2  3.5
+      3  CIVIL
+      4  IIII
+      5  xiv
+      6  Seven.
+      7  “Seven”
+      8  Seven Sisters
+      [2]
+      9  She ran.
+      """)
+  })
 }
 
 test "moving a numbered chapter moves none of the numbers" with scenarios {
-  before = spaced("One|Ann woke. Bob ran. Cal hid.|Two|Dee sang. Eve left.|Three|It rained.")
-  after = spaced("One|It rained.|Two|Ann woke. Bob ran. Cal hid.|Three|Dee sang. Snow came.")
+  before = paragraphs("One|Ann woke. Bob ran. Cal hid.|Two|Dee sang. Eve left.|Three|It rained.")
+  after = paragraphs("One|It rained.|Two|Ann woke. Bob ran. Cal hid.|Three|Dee sang. Snow came.")
   with_drafts(before, after, () => {
     expect run_command("changes old new") == printed("""
       The old draft has 6 sentences, and the new one has 6.
@@ -377,7 +377,7 @@ test "moving a numbered chapter moves none of the numbers" with scenarios {
 
 test "a late Chapter keeps the numbers of its own draft as sentences" with scenarios {
   start = "1|Ann woke.|2|Bob ran."
-  with_drafts(spaced("{start}|3|Cal hid."), spaced("{start}|Chapter 2|Cal hid."), () => {
+  with_drafts(paragraphs("{start}|3|Cal hid."), paragraphs("{start}|Chapter 2|Cal hid."), () => {
     expect run_command("changes old new") == printed("""
       The old draft has 3 sentences, and the new one has 5.
       3 stayed, 0 moved, 0 cut, 2 new.
@@ -394,7 +394,7 @@ test "a late Chapter keeps the numbers of its own draft as sentences" with scena
 }
 
 test "numbers under a # heading stay sentences" with scenarios {
-  with_drafts("", spaced("# The Storm|I|She ran.|II|He hid."), () => {
+  with_drafts("", paragraphs("# The Storm|I|She ran.|II|He hid."), () => {
     expect run_command("sentences new") == printed("""
       [The Storm]
       1  The Storm
@@ -408,7 +408,7 @@ test "numbers under a # heading stay sentences" with scenarios {
 
 test "a subheading doesn't cut its chapter short" with scenarios {
   first = "# Chapter 1|## The Storm|Ann woke.|## 2|Rain fell."
-  after = spaced("{first}|# Chapter 2|Bob ran.|## Later|Cal hid. Dee sang.")
+  after = paragraphs("{first}|# Chapter 2|Bob ran.|## Later|Cal hid. Dee sang.")
   with_drafts("Ann woke. Bob ran.\n", after, () => {
     expect run_command("compare old new -c 1 -c 2") == printed("""
       The old draft has 2 sentences, and the new one has 8.
@@ -427,7 +427,7 @@ test "only a # Chapter, Prologue or Epilogue has subheadings" with scenarios {
   front = "# The Ferry|## Prologue|### Dawn|It began."
   middle = "### Chapter 1|#### Noon|Ann woke.|##### Still Noon|Bob ran."
   back = "### Interlude|Cal hid.|#### Night|Dee sang.|Chapter 2|Eve left.|## Later|It ended."
-  with_drafts("", spaced("{front}|{middle}|{back}"), () => {
+  with_drafts("", paragraphs("{front}|{middle}|{back}"), () => {
     expect run_command("sentences new") == printed("""
       [The Ferry]
        1  The Ferry
@@ -457,48 +457,38 @@ test "only a # Chapter, Prologue or Epilogue has subheadings" with scenarios {
 // Finding chapters
 
 test "a missing chapter is refused even if another one is found" with scenarios {
-  with_drafts("She ran.\n", "Chapter 1\n\nShe ran.\n\nChapter 2\n\nHe hid.\n", () => {
+  with_drafts("She ran.\n", paragraphs("Chapter 1|She ran.|Chapter 2|He hid."), () => {
     expect run_command("compare old new -c 1 -c epilogue")
       == refused(1, `no chapter of the new draft has "epilogue" in its heading`)
   })
 }
 
 test "a number finds the chapter whose heading starts with it" with scenarios {
-  paragraphs = [
-    "Chapter 1\nShe had 7 cats.",
-    "# 3. Home\n\nAll slept.",
-    "Chapter 5: Civil War\n\nGuns spoke.",
-    "Chapter 7\n\nSnow came.",
-    "Chapter 12\n\nIce formed.",
-    "Chapter 12.5\n\nRain fell.",
-    "Chapter Twenty - One Last Chance\n\nHe hid.",
-    "Chapter Twenty-One\n\nShe ran.\n",
-  ]
-  with_drafts(
-    "She had 7 cats. All slept. Rain fell. He hid. She ran.\n",
-    paragraphs.join("\n\n"),
-    () => {
-      names = `-c 7 -c 3 -c 5 -c "chapter 12" -c 12.5 -c twenty -c twenty-one -c civil`
-      expect run_command("compare old new {names}") == printed("""
-        The old draft has 5 sentences, and the new one has 12.
+  front = "Chapter 1\nShe had 7 cats.|# 3. Home|All slept.|Chapter 5: Civil War|Guns spoke."
+  middle = "Chapter 7|Snow came.|Chapter 12|Ice formed.|Chapter 12.5|Rain fell."
+  back = "Chapter Twenty - One Last Chance|He hid.|Chapter Twenty-One|She ran."
+  before = "She had 7 cats. All slept. Rain fell. He hid. She ran.\n"
+  with_drafts(before, paragraphs("{front}|{middle}|{back}"), () => {
+    names = `-c 7 -c 3 -c 5 -c "chapter 12" -c 12.5 -c twenty -c twenty-one -c civil`
+    expect run_command("compare old new {names}") == printed("""
+      The old draft has 5 sentences, and the new one has 12.
 
-        Stretch                           Sentences  Length  Survived  Share
-        Whole draft                            1-12      12         5    41%
-        Chapter 7                               7-7       1         0     0%
-        3.                                      2-4       3         1    33%
-        Chapter 5: Civil War                    5-6       2         0     0%
-        Chapter 12                              8-8       1         0     0%
-        Chapter 12.5                            9-9       1         1   100%
-        Chapter Twenty - One Last Chance      10-11       2         1    50%
-        Chapter Twenty-One                    12-12       1         1   100%
-        Chapter 5: Civil War                    5-6       2         0     0%
-        """)
-    },
-  )
+      Stretch                           Sentences  Length  Survived  Share
+      Whole draft                            1-12      12         5    41%
+      Chapter 7                               7-7       1         0     0%
+      3.                                      2-4       3         1    33%
+      Chapter 5: Civil War                    5-6       2         0     0%
+      Chapter 12                              8-8       1         0     0%
+      Chapter 12.5                            9-9       1         1   100%
+      Chapter Twenty - One Last Chance      10-11       2         1    50%
+      Chapter Twenty-One                    12-12       1         1   100%
+      Chapter 5: Civil War                    5-6       2         0     0%
+      """)
+  })
 }
 
 test "a chapter's number isn't found in another chapter's heading" with scenarios {
-  text = "Chapter 1\nShe had 7 cats.\n\nChapter 12.5\n\nHe hid.\n\nChapter Twenty-One\n\nShe ran.\n"
+  text = paragraphs("Chapter 1\nShe had 7 cats.|Chapter 12.5|He hid.|Chapter Twenty-One|She ran.")
   with_drafts("She ran.\n", text, () => {
     for number in ["twenty", "5", "7"] {
       expect run_command("compare old new -c {number}")
@@ -509,7 +499,7 @@ test "a chapter's number isn't found in another chapter's heading" with scenario
 
 test "a lone number's chapter is found by all of that number" with scenarios {
   front = "7|She ran.|17|He hid.|Seven|Rain fell."
-  after = spaced("{front}|XIV|Ice formed. Snow came.|Twenty-One|The sun rose.")
+  after = paragraphs("{front}|XIV|Ice formed. Snow came.|Twenty-One|The sun rose.")
   with_drafts("She ran. Rain fell. Snow came.\n", after, () => {
     names = `-c 7 -c "chapter 7" -c seven -c xiv -c twenty-one`
     expect run_command("compare old new {names}") == printed("""
@@ -534,7 +524,7 @@ test "a lone number's chapter is found by all of that number" with scenarios {
 
 test "a chapter that's titled Prologue or Epilogue keeps its number" with scenarios {
   front = "Chapter 1: Prologue To War|Ann woke.|Chapter 2: Epilogue|Bob ran. Cal hid."
-  with_drafts("Ann woke. Bob ran.\n", spaced("{front}|Chapter 3|Epilogue|Dee sang."), () => {
+  with_drafts("Ann woke. Bob ran.\n", paragraphs("{front}|Chapter 3|Epilogue|Dee sang."), () => {
     expect run_command("compare old new -c 2 -c epilogue -c chapter") == printed("""
       The old draft has 2 sentences, and the new one has 5.
 
@@ -553,7 +543,7 @@ test "a number doesn't find a heading in which it goes on" with scenarios {
   sevens = "Chapter 7|Ann woke.|Chapter 7½|Bob ran.|Chapter 7 1/2|Cal hid."
   twenty = "Chapter Twenty: One Last Chance|Eve left."
   others = "Chapter Twenty-First|Dee sang.|Chapter Twenty One, In Which|It rained."
-  with_drafts("Ann woke. Eve left.\n", spaced("{sevens}|{twenty}|{others}"), () => {
+  with_drafts("Ann woke. Eve left.\n", paragraphs("{sevens}|{twenty}|{others}"), () => {
     expect run_command("compare old new -c 7 -c 7½ -c twenty -c twenty-first") == printed("""
       The old draft has 2 sentences, and the new one has 10.
 
@@ -568,11 +558,12 @@ test "a number doesn't find a heading in which it goes on" with scenarios {
 }
 
 test "a number is refused if the draft has only a longer or a shorter one" with scenarios {
-  with_drafts("Ann woke.\n", spaced("Chapter One Hundred Twenty-One, In Which|Ann woke."), () => {
+  after = paragraphs("Chapter One Hundred Twenty-One, In Which|Ann woke.")
+  with_drafts("Ann woke.\n", after, () => {
     expect run_command(`compare old new -c "one hundred"`)
       == refused(1, `no chapter of the new draft has "one hundred" in its heading`)
 
-    write_file("new", spaced("Chapter 7|Ann woke."))
+    write_file("new", paragraphs("Chapter 7|Ann woke."))
     expect run_command("changes old new -c 7½")
       == refused(1, `no chapter of the new draft has "7½" in its heading`)
   })
@@ -763,19 +754,16 @@ test "short passages can be left out" with scenarios {
 }
 
 test "the least length may exceed the draft's size, but can't be 0" with scenarios {
-  with_drafts(
-    "Ann ran. Bob sat. Cy hid.\n",
-    "Chapter 1\n\nAnn ran. Bob sat.\n\nChapter 2\n\nDi swam.\n",
-    () => {
-      expect run_command("changes old new --least 9 -f") == printed("""
-        The old draft has 3 sentences, and the new one has 3.
-        2 stayed, 0 moved, 1 cut, 1 new.
-        """)
-      result = run_command("changes old new -l 0")
-      expect result.exit_code == 2 and result.stdout == ""
-      expect result.stderr.contains("must be at least 1")
-    },
-  )
+  after = paragraphs("Chapter 1|Ann ran. Bob sat.|Chapter 2|Di swam.")
+  with_drafts("Ann ran. Bob sat. Cy hid.\n", after, () => {
+    expect run_command("changes old new --least 9 -f") == printed("""
+      The old draft has 3 sentences, and the new one has 3.
+      2 stayed, 0 moved, 1 cut, 1 new.
+      """)
+    result = run_command("changes old new -l 0")
+    expect result.exit_code == 2 and result.stdout == ""
+    expect result.stderr.contains("must be at least 1")
+  })
 }
 
 // Files and the terminal
