@@ -82,6 +82,13 @@ test "a passage that isn't in the draft is refused" with scenarios {
   })
 }
 
+test "a passage that ends one sentence too late is refused" with scenarios {
+  with_drafts("Ann woke.\n", "Ann woke. Bob ran.\n", () => {
+    expect run_command("compare old new -p 1-2 -p 2-3")
+      == refused(1, "there's no passage 2-3: the new draft has 2 sentences")
+  })
+}
+
 test "the most rewritten stretch is shown by its first and last sentences" with scenarios {
   with_drafts(old_book, new_book, () => {
     expect run_command("compare old new --rewritten 3") == printed("""
@@ -297,6 +304,28 @@ test "every chapter is counted unless something else is asked" with scenarios {
   })
 }
 
+test "a marker takes its number, and leaves the rest as sentences" with scenarios {
+  front = "Chapter IIII|Ann woke.|Chapter xiv|Chapter 3.5b|Chapter 4, In Which|Chapter 7 1/2"
+  back = "Bob ran.|Chapter One Hundred\nTwo men came.|Chap-\nter Seven-\nteen: Home|Cal hid."
+  with_drafts("", paragraphs("{front}|{back}"), () => {
+    expect run_command("sentences new") == printed("""
+      [Chapter IIII]
+      1  Ann woke.
+      2  Chapter xiv
+      3  Chapter 3.5b
+      4  Chapter 4, In Which
+      [Chapter 7 1/2]
+      5  1/2
+      6  Bob ran.
+      [Chapter One Hundred Two men came.]
+      7  Two men came.
+      [Chapter Seventeen: Home]
+      8  Home
+      9  Cal hid.
+      """)
+  })
+}
+
 test "chapters that are headed by just a number get their rows" with scenarios {
   before = paragraphs("1|Ann woke. Bob ran.|2|Cal hid. Dee sang.")
   with_drafts(before, paragraphs("I|Ann woke. Bob ran.|II|Rain fell. Cal hid. Dee sang."), () => {
@@ -393,6 +422,27 @@ test "a late Chapter keeps the numbers of its own draft as sentences" with scena
   })
 }
 
+test "an unlisted abbreviation ends a sentence, and a stray marker turns off lone numbers"
+    with scenarios {
+  front = "1|Det. Cole met Dr. J. Orr. It cost 3.50, e.g. Ann’s fare.|* * *"
+  back = "2|We were broke. Chapter 11.|“Why?” she asked. 他走了。她笑了！"
+  with_drafts("", paragraphs("{front}|{back}"), () => {
+    expect run_command("sentences new") == printed("""
+      [Opening]
+      1  1
+      2  Det.
+      3  Cole met Dr. J. Orr.
+      4  It cost 3.50, e.g. Ann’s fare.
+      5  2
+      6  We were broke.
+      [Chapter 11.]
+      7  “Why?” she asked.
+      8  他走了。
+      9  她笑了！
+      """)
+  })
+}
+
 test "numbers under a # heading stay sentences" with scenarios {
   with_drafts("", paragraphs("# The Storm|I|She ran.|II|He hid."), () => {
     expect run_command("sentences new") == printed("""
@@ -402,6 +452,20 @@ test "numbers under a # heading stay sentences" with scenarios {
       3  She ran.
       4  II
       5  He hid.
+      """)
+  })
+}
+
+test "the number in a # heading is a sentence, so renumbering it changes a count" with scenarios {
+  before = paragraphs("# 1|Ann woke.|# 2|Bob ran.")
+  with_drafts(before, paragraphs("# 3|Ann woke.|# 4|Bob ran."), () => {
+    expect run_command("compare old new") == printed("""
+      The old draft has 4 sentences, and the new one has 4.
+
+      Stretch      Sentences  Length  Survived  Share
+      Whole draft        1-4       4         2    50%
+      3                  1-2       2         1    50%
+      4                  3-4       2         1    50%
       """)
   })
 }
@@ -460,6 +524,23 @@ test "a missing chapter is refused even if another one is found" with scenarios 
   with_drafts("She ran.\n", paragraphs("Chapter 1|She ran.|Chapter 2|He hid."), () => {
     expect run_command("compare old new -c 1 -c epilogue")
       == refused(1, `no chapter of the new draft has "epilogue" in its heading`)
+  })
+}
+
+test "words find the opening, a hyphenated title and an accented one" with scenarios {
+  front = "For Ann.|Chapter 1: Home-\nward|Bob ran.|Chapter 2: The Cafe|Cal hid."
+  after = paragraphs("{front}|Chapter 3: The Café at the End of the Long Road|Dee sang.")
+  with_drafts("For Ann. Bob ran.\n", after, () => {
+    expect run_command("compare old new -c opening -c homeward -c ward -c CAFÉ") == printed("""
+      The old draft has 2 sentences, and the new one has 7.
+
+      Stretch                               Sentences  Length  Survived  Share
+      Whole draft                                 1-7       7         2    28%
+      Opening                                     1-1       1         1   100%
+      Chapter 1: Home- ward                       2-3       2         1    50%
+      Chapter 1: Home- ward                       2-3       2         1    50%
+      Chapter 3: The Café at the End of t…        6-7       2         0     0%
+      """)
   })
 }
 
@@ -554,6 +635,35 @@ test "a number doesn't find a heading in which it goes on" with scenarios {
       Chapter Twenty: One Last Chance        5-6       2         1    50%
       Chapter Twenty-First                   7-8       2         0     0%
       """)
+  })
+}
+
+test "words find a heading that no number does" with scenarios {
+  romans = "Chapter IIII|Ann woke.|# Chapter xiv|Bob ran."
+  digits = "Chapter 7 Hundred Acres|Cal hid.|Chapter 7 1/2|Dee sang."
+  spelled = "Chapter Seven First Light|Rain fell.|Chapter Seven Point Five|Snow came."
+  after = paragraphs("{romans}|{digits}|{spelled}|Chapter Twenty One, In Which|Eve left.")
+  with_drafts("Ann woke. Cal hid. Eve left.\n", after, () => {
+    names = `-c iiii -c xiv -c 7 -c "7 1/2" -c seven -c "twenty one in which"`
+    expect run_command("compare old new {names}") == printed("""
+      The old draft has 3 sentences, and the new one has 13.
+
+      Stretch                       Sentences  Length  Survived  Share
+      Whole draft                        1-13      13         3    23%
+      Chapter IIII                        1-1       1         1   100%
+      Chapter xiv                         2-3       2         0     0%
+      Chapter 7 Hundred Acres             4-5       2         1    50%
+      Chapter 7 1/2                       6-7       2         0     0%
+      Chapter Seven First Light           8-9       2         0     0%
+      Chapter Twenty One, In Which      12-13       2         1    50%
+      """)
+  })
+}
+
+test "no number finds a heading whose number may end in either of two places" with scenarios {
+  with_drafts("Ann woke.\n", paragraphs("Chapter Twenty One, In Which|Ann woke."), () => {
+    expect run_command(`compare old new -c "twenty one"`)
+      == refused(1, `no chapter of the new draft has "twenty one" in its heading`)
   })
 }
 
@@ -738,6 +848,22 @@ test "chosen chapters list their passages once, with the cuts that are now in th
       """)
     expect run_command("changes old new -c 1 -c 4")
       == refused(1, `no chapter of the new draft has "4" in its heading`)
+  })
+}
+
+test "a chosen chapter that was wholly rewritten lists no cuts" with scenarios {
+  start = "Chapter 1|Ann woke.|Chapter 2"
+  with_drafts(paragraphs("{start}|Bob ran."), paragraphs("{start}|Cal hid."), () => {
+    expect run_command("changes old new -c 2") == printed("""
+      The old draft has 2 sentences, and the new one has 2.
+      1 stayed, 0 moved, 1 cut, 1 new.
+
+      Old chapter  Length  Stayed  Moved  Cut  Now in
+      Chapter 1         1       1      0    0  Chapter 1
+      Chapter 2         1       0      0    1  -
+
+      New 2 (Chapter 2): Cal hid.
+      """)
   })
 }
 
