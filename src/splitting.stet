@@ -12,6 +12,7 @@ import ./scan { Scan }
 import ./sentences { has_no_word, is_letter_at }
 import ./source { Span }
 import ./wrapping { is_between_chars, key_of }
+import ./marker_search
 
 // `start` is the number of sentences before it, and `depth` is how many #s it begins with.
 pub data Heading { text: Text, start: Size, kind: MarkerKind, depth: Size }
@@ -99,12 +100,12 @@ pub spec fn is_named_marker_in(bytes: [u8]) -> Bool {
 pub fn has_named_marker(text: Str) -> Bool {
   claim result == is_named_marker_in(text)
 
-  headings.may_have_named_marker(text)
+  marker_search.may_have_named_marker(text)
     and Split(text).headings.any(heading => heading.kind is :named)
 }
 
 // Only proofs call these two. To them, an optional result is none if the call doesn't return.
-fn search_if_valid(bytes: [u8]) -> Bool? { headings.may_have_named_marker(try bytes.utf8()) }
+fn search_if_valid(bytes: [u8]) -> Bool? { marker_search.may_have_named_marker(try bytes.utf8()) }
 
 fn split_if_valid(bytes: [u8], context: Context) -> Split? {
   claim if result is some(split) { are_in_order(bytes, split.sentences, bytes.size) }
