@@ -1,9 +1,9 @@
 // Recognizes the marker that begins a chapter, such as "Chapter Twenty-One:" or "## Prologue".
 //
-// It goes by words and never by lines, since wrapping can put any word at the start of a line. It
-// can also put a hyphen in any word, so "Seven-teen" has to be read just as "Seventeen" is.
+// It goes by words and never by lines, since wrapping can put any word at the start of a line.
 import unicode
 import ./sentences
+import ./words { after_letters, from_first_word, is_one_of, skip, split_word, word_list }
 
 const unnumbered = word_list("prologue epilogue")
 const units = word_list("one two three four five six seven eight nine")
@@ -113,7 +113,7 @@ fn is_just_roman(text: Str) -> Bool {
 }
 
 fn is_just_spelled(text: Str) -> Bool {
-  is_one_of(split_word(text).0, below_hundred) and after_number(text) == ""
+  is_one_of(split_number_word(text).0, below_hundred) and after_number(text) == ""
 }
 
 // Returns a marker without the hyphens inside its words, so that "Seven-teen" isn't found as
@@ -122,7 +122,7 @@ pub fn mended(marker: Str) -> Text {
   var whole = "", rest = marker
   while not rest.is_empty() {
     (gap, from_word) = sentences.split_at_word(rest)
-    (word, following) = split_word(from_word)
+    (word, following) = split_number_word(from_word)
     whole.add("{gap}{word}")
     rest = following
   }
@@ -132,7 +132,7 @@ pub fn mended(marker: Str) -> Text {
 
 // Whether a marker can have this as its last word.
 pub fn may_end_marker(word: Str) -> Bool {
-  is_number(split_word(word).0) or is_one_of(word, hundred) or is_one_of(word, unnumbered)
+  is_number(split_number_word(word).0) or is_one_of(word, hundred) or is_one_of(word, unnumbered)
 }
 
 // Whether a heading starts with "Chapter" and a number, "Prologue" or "Epilogue". After #s those
@@ -185,7 +185,7 @@ fn split_decimal(text: Str) -> (Text, Str)? {
 
 // Takes as many words as make a number.
 fn split_spelled(text: Str) -> (Text, Str)? {
-  var (word, rest) = split_word(text)
+  var (word, rest) = split_number_word(text)
   var letters = "", longest: (Text, Str)? = none
   for _ in 0..max_number_words {
     lowered = word.lower_ascii()
@@ -338,9 +338,9 @@ fn after_number(text: Str) -> Str? {
 // Returns the first word and what follows it. For a number such as 12.5, it's the word after the
 // last point.
 fn split_last_part(text: Str) -> (Text, Str) {
-  var (part, rest) = split_word(text)
+  var (part, rest) = split_number_word(text)
   while is_digits(part) and after_mark_in_digits(rest, ".") is some(fraction) {
-    (part, rest) = split_word(fraction)
+    (part, rest) = split_number_word(fraction)
   }
 
   (part, rest)
@@ -383,7 +383,7 @@ fn next_word(text: Str, choices: [Text]) -> (Text, Str)? {
 }
 
 // Splits off the next word, unless a dash comes first.
-fn joined_word(text: Str) -> (Text, Str)? { split_word(try after_joint(text)) }
+fn joined_word(text: Str) -> (Text, Str)? { split_number_word(try after_joint(text)) }
 
 // Passes over what may join the parts of a number. Two hyphens are a dash, and so is one after a
 // space.
@@ -411,68 +411,23 @@ fn is_number(word: Str) -> Bool {
 
 fn is_digits(word: Str) -> Bool { not word.is_empty() and word.bytes.all(c => c.is_digit()) }
 
-fn word_list(words: Str) -> List<Text> { words.words().map(word => "{word}") }
-
 fn or_nothing(words: Str) -> List<Text> { [""] + word_list(words) }
 
 fn each_with_each(firsts: [Text], seconds: [Text]) -> List<Text> {
   firsts.flat_map(first => seconds.map(second => "{first}{second}"))
 }
 
-fn is_one_of(word: Str, choices: [Text]) -> Bool {
-  choices.any(choice => choice.equals_no_case_ascii(word))
-}
-
 fn is_emphasis(c: Char) -> Bool { c is '*' | '_' }
 
-// Returns the first word without its hyphens, and what follows it. As a hyphen tells nothing, it's
-// the letters that show where "One-The", "IV-The" and "twenty-one" come apart.
-fn split_word(text: Str) -> (Text, Str) {
-  var letters = "", rest = text
-  while sentences.next_in_word(rest) is some((c, accents, following)) {
-    letters.push_char(c)
-    letters.add(accents)
-    if starts_new_word(c, following) { break }
-    rest = following
-  }
-
-  word = without_unit(letters)
-  (word, after_letters(text, word.size))
-}
-
-// Whether the text begins with a capital that follows a letter, and is beside a lowercase one. A
-// caseless letter is a word by itself.
-fn starts_new_word(previous: Char, text: Str) -> Bool {
-  (c, _, following) = sentences.next_in_word(text) else return false
-  if sentences.is_caseless(previous) or sentences.is_caseless(c) { return true }
-  is_beside_lowercase = unicode.is_lower(previous) or sentences.starts_with_lowercase(following)
-  unicode.is_letter(previous) and sentences.is_capital(c) and is_beside_lowercase
-}
-
-// Returns "twenty" for "twentyone", and any other word as it is.
-fn without_unit(word: Str) -> Str {
+// Splits off the first word, or just the "twenty" of "twenty-one".
+fn split_number_word(text: Str) -> (Text, Str) {
+  (word, rest) = split_word(text)
   for ten in tens {
     start = word.first_bytes(ten.size)
-    if start.equals_no_case_ascii(ten) and is_one_of(word[start.size..], units) { return start }
+    if start.equals_no_case_ascii(ten) and is_one_of(word[start.size..], units) {
+      return (start, after_letters(text, ten.size))
+    }
   }
 
-  word
-}
-
-// Passes over this many bytes of letters, accents and digits, and the hyphens and spaces among
-// them.
-fn after_letters(text: Str, size: Size) -> Str {
-  var passed = 0
-  for (at, c) in unicode.char_indices(text) {
-    if passed == size { return text[at..] }
-    if sentences.is_in_word(c) or sentences.is_accent(c) { passed += c.utf8_size() }
-  }
-
-  ""
-}
-
-fn from_first_word(text: Str) -> Str { sentences.split_at_word(text).1 }
-
-fn skip(text: Str, is_skipped: fn(Char) -> Bool) -> Str {
-  unicode.split_prefix_where(text, is_skipped).1
+  (word, rest)
 }
