@@ -7,7 +7,7 @@ part proofs/draft
 import cores
 import unicode
 import ./alignment { Stretch }
-import ./headings { lone_number, names_a_chapter, number_of }
+import ./headings { names_a_chapter, number_of, only_number_in }
 import ./keys { Padded, stride }
 import ./pieces { Piece }
 import ./sentences
@@ -392,14 +392,14 @@ pub fn Contents.of(chapters: [Chapter]) -> Contents {
 }
 
 fn Chapter.number(self) -> Text? {
-  if @is_just_a_number { lone_number(@heading) } else { number_of(@heading) }
+  if @is_just_a_number { only_number_in(@heading) } else { number_of(@heading) }
 }
 
 // Returns the places of the chapters whose headings have these whole words together, whatever their
 // case and punctuation. If the name is just a number, a heading also has to start with all of it.
 pub fn Contents.find(self, name: Str) -> List<Size> {
   if not has_word(name) { return [] }
-  (wanted, number) = (padded_words(name), lone_number(name))
+  (wanted, number) = (padded_words(name), only_number_in(name))
   var found = List<Size>(), from: Size = 0
   while @words.bytes[from..].find_bytes(wanted) is some(at) {
     chapter = @ends.partition_point(end => end <= from + at)

@@ -1,4 +1,5 @@
 import random
+import ./numerals { is_lone_number }
 import ./prose
 
 fn draft_of(text: Str) -> Draft { Draft.read(Source.of(text)) }
@@ -415,7 +416,7 @@ fn without_markers(paragraph: Str) -> Text {
 fn expect_every_word(text: Str) {
   kept = draft_of(text).written().map(sentence => sentences.bare_key(sentence))
   is_named = prose.split_plainly(text).headings.any(heading => heading.kind is :named)
-  unmarked = sentences.paragraphs(text).filter(it => is_named or not headings.is_just_a_number(it))
+  unmarked = sentences.paragraphs(text).filter(it => is_named or not is_lone_number(it))
   expect letters_and_digits(kept.join(""))
     == letters_and_digits(unmarked.map(without_markers).join(" "))
 }
@@ -457,7 +458,7 @@ test "any number below a thousand can stand alone, in digits or in words" (seed:
     number = 1 + rng.below(999)
     words = spelled(number)
     for way in ["{number}", words, words.upper_ascii(), words.lower_ascii().replace("-", " ")] {
-      expect headings.is_just_a_number(wrapped(way, edit rng))
+      expect is_lone_number(wrapped(way, edit rng))
     }
   }
 }

@@ -36,65 +36,6 @@ test after_marker {
   "Chapter-One", true                        => none
 }
 
-test is_just_a_number {
-  "7"                      => true
-  "0"                      => true
-  "007"                    => true
-  "\u{feff} \t999\u{a0}\r" => true
-  "XIV"                    => true
-  "X-\nIV"                 => true
-  "Seven"                  => true
-  "sEVEN"                  => true
-  "Seven-\nteen"           => true
-  "TWENTY-ONE"             => true
-  "Twenty\nOne"            => true
-  "One-Hundred"            => true
-  "one hundred and seven"  => true
-  ""                       => false
-  "1914"                   => false
-  "3.5"                    => false
-  "7."                     => false
-  "- 7 -"                  => false
-  "7th"                    => false
-  "1\n2"                   => false
-  "３"                     => false
-  "xiv"                    => false
-  "Xiv"                    => false
-  "I I"                    => false
-  "Seven."                 => false
-  "Seven-"                 => false
-  "“Seven”"                => false
-  "*Seven"                 => false
-  "Seven Sisters"          => false
-  "Seven\nSeven"           => false
-  "Twenty - One"           => false
-  "Twenty. One"            => false
-  "Hundred"                => false
-  "One Hundred and"        => false
-}
-
-fn roman(number: Int) -> Text {
-  values = [100, 90, 50, 40, 10, 9, 5, 4, 1]
-  var numeral = "", left = number
-  for at, letters in word_list("C XC L XL X IX V IV I") {
-    numeral.add(letters.repeat(left / values[at]))
-    left %= values[at]
-  }
-
-  numeral
-}
-
-test "Roman letters are a number only if they're proper, and have no D or M" {
-  proper = Set.of(List.filled_by(399, below => roman(below + 1)))
-  for numeral in proper { expect is_just_a_number(numeral) }
-
-  var words: List<Text> = [""]
-  for _ in 0..5 {
-    words = each_with_each(words, word_list("I V X L C D M"))
-    for word in words { expect is_just_a_number(word) == proper.has(word) }
-  }
-}
-
 test number_of {
   "Chapter 12.5: Home"              => "12.5"
   "Chapter 12. 5 Days"              => "12"
@@ -131,7 +72,7 @@ test "a long run of number words is read quickly" {
   }
 }
 
-test lone_number {
+test only_number_in {
   "CHAPTER xiv:"    => "xiv"
   "chapter-one"     => "one"
   "twenty one"      => "twentyone"

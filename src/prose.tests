@@ -2,6 +2,7 @@
 import random
 import unicode
 import ./headings { MarkerKind }
+import ./numerals { is_lone_number }
 import ./sentences
 import ./splitting { Heading }
 
@@ -21,7 +22,7 @@ pub fn split_draft(text: Str) -> PlainSplit {
 pub fn split_plainly(text: Str, numbers_are_markers: Bool = false) -> PlainSplit {
   var found = PlainSplit {}
   for paragraph in sentences.paragraphs(text) {
-    if numbers_are_markers and headings.is_just_a_number(paragraph) {
+    if numbers_are_markers and is_lone_number(paragraph) {
       found.add_heading(heading_text(paragraph, ""), :just_a_number, 0)
       continue
     }

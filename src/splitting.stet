@@ -8,6 +8,7 @@ import unicode
 import ./endings { Ending }
 import ./headings { MarkerKind }
 import ./keys
+import ./numerals { is_lone_number }
 import ./scan { Scan }
 import ./sentences { has_no_word, is_letter_at }
 import ./source { Span }
@@ -161,9 +162,7 @@ fn Split.close(edit self, text: Str, start: Size, end: Size) {
 
   span = Span { start, end: sentences.before_spaces(text, start, end) }
   last = text[span.start..span.end]
-  if @context.numbers_are_markers
-      and headings.is_just_a_number(last)
-      and @is_paragraph_start(text, start) {
+  if @context.numbers_are_markers and is_lone_number(last) and @is_paragraph_start(text, start) {
     @add_marker(text, span, :just_a_number, heading_text(last, ""))
   } else {
     @add(text, span)
