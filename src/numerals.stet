@@ -41,10 +41,9 @@ const spelled_numbers = Set.of(
     + each_with_each(spelled_hundreds, each_with_each(conjunction, spelled_below_hundred))
 )
 
-// A marker's number never has these words, but a heading's may go on with them.
-const unit_ordinals = word_list("first second third fourth fifth sixth seventh eighth ninth")
-
-const ordinals = unit_ordinals
+// A number is never read with the words from here on, but it may go on with them. The ordinals are
+// in the order of `below_hundred`.
+const ordinals = word_list("first second third fourth fifth sixth seventh eighth ninth")
   + word_list("tenth eleventh twelfth")
   + each_with_each(teens[3..], word_list("th"))
   + tens.map(ten => ten.replace("ty", "tieth"))
@@ -203,28 +202,36 @@ fn is_figure(c: Char) -> Bool { unicode.category(c) is :decimal_number | :other_
 
 // Whether more of the number follows than was read, so that it's really another one.
 pub fn Number.goes_on(self) -> Bool {
-  after_denominator(@rest) is not none or goes_on_in_words(@key, @rest)
+  following = leading_number_words(@rest)
+  after_denominator(@rest) is not none
+    or starts_with_fraction(following)
+    or (spelled_numbers.has(@key) and makes_another_number(@key, following))
 }
 
-// Whether the words after a number are a fraction, or make a longer number or an ordinal of it.
-fn goes_on_in_words(number: Str, text: Str) -> Bool {
-  words = leading_number_words(text)
-  next = words.first() else return false
-  added = if next == "and" { words[1..] } else { words[..] }
-
-  // "A third" needs its "and", as it more often begins a sentence.
-  if added is [top, bottom, ..] and is_fraction(top, bottom) and not articles.has(next) {
-    return true
+// "A third" needs its "and", as it more often begins a sentence.
+fn starts_with_fraction(following: [Text]) -> Bool {
+  match following {
+    ["and", top, bottom, ..] => is_fraction(top, bottom)
+    [top, bottom, ..] => is_fraction(top, bottom) and not articles.has(top)
+    else => false
   }
+}
 
-  if not spelled_numbers.has(number) { return false }
-  is_unit = units.has(next) or unit_ordinals.has(next)
-  is_below_hundred = added is [first, ..] and (below_hundred.has(first) or ordinals.has(first))
-  (is_unit and tens.any(ten => number.ends_with(ten)))
-    or (is_below_hundred and number.ends_with("hundred"))
-    or multipliers.has(next)
-    or (is_fraction(number, next) and not ordinals.has(next))
-    or (words is ["point", digit, ..] and (units.has(digit) or digit == "zero"))
+// Takes a number in words, and says whether these make it longer, an ordinal or a fraction.
+fn makes_another_number(key: Str, following: [Text]) -> Bool {
+  match following {
+    [] => false
+    ["and", next, ..] => spelled_numbers.has("{key}and{cardinal(next)}")
+    ["point", digit, ..] => units.has(digit) or digit == "zero"
+    [next, ..] => spelled_numbers.has("{key}{cardinal(next)}")
+      or multipliers.has(next)
+      or (is_fraction(key, next) and not ordinals.has(next))
+  }
+}
+
+// Returns "one" for "first", and a word that's no ordinal as it is.
+fn cardinal(word: Str) -> Str {
+  below_hundred[ordinals.find_where(it => it == word) else return word]
 }
 
 fn is_fraction(top: Str, bottom: Str) -> Bool {

@@ -91,3 +91,9 @@ test early_ends {
   "One Hundred Twenty One"     => "onehundred onehundredtwenty"
   "One Hundred and Twenty One" => "onehundredandtwenty"
 }
+
+test "each ordinal is in its cardinal's place" {
+  expect ordinals.size == below_hundred.size
+  expect ["first", "twelfth", "nineteenth", "ninetieth", "half"].map(it => "{cardinal(it)}")
+    == ["one", "twelve", "nineteen", "ninety", "half"]
+}
