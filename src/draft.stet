@@ -5,12 +5,9 @@
 part proofs/draft
 
 import cores
-import unicode
-import ./alignment { Stretch }
-import ./headings { names_a_chapter, number_of, only_number_in }
+import ./chapters { Chapter, chapters_of }
 import ./keys { Padded, stride }
 import ./pieces { Piece }
-import ./sentences
 import ./source { Source, Span, Unreadable, Window }
 import ./splitting { Context, Heading, Split }
 import ./wrapping { key_of, keys_of }
@@ -40,10 +37,6 @@ data Part {
   texts: ProofOnly<List<List<u8>>>,
 }
 
-pub data Chapter { heading: Text, stretch: Stretch, is_just_a_number: Bool = false }
-
-// A chapter's marker isn't a sentence, so renumbering chapters changes no count. Its title is one.
-// A chapter with no sentences, as in a table of contents, is left out.
 pub type Draft {
   pub readonly source: Source,
   pub readonly size: Size,
@@ -141,7 +134,7 @@ fn Draft.join(
   Draft {
     source,
     size,
-    chapters: chapters_of(without_subheadings(headings), size),
+    chapters: chapters_of(headings, size),
     parts,
     marks,
     texts: proof_only(texts),
@@ -317,122 +310,4 @@ pub fn Draft.sentence(self, at: Size, edit window: Window) -> Text {
 pub fn Draft.chapter_at(self, at: Size) -> Size? {
   found = @chapters.partition_point(chapter => chapter.stretch.end <= at)
   if found < @chapters.size { found } else { none }
-}
-
-fn has_word(text: Str) -> Bool { not sentences.split_at_word(text).1.is_empty() }
-
-// Takes a whole draft's headings, since a subheading may be in a later piece than its chapter's.
-fn without_subheadings(take all: List<Heading>) -> List<Heading> {
-  // A draft that has a heading still has one.
-  claim result.is_empty() == (old all).is_empty()
-
-  var kept = List<Heading>(), chapter_depth: Size? = none
-  for heading in take all {
-    if heading.depth > 0 and names_a_chapter(heading.text) {
-      chapter_depth = heading.depth
-    } else if chapter_depth is some(depth) and heading.depth > depth {
-      continue
-    } else {
-      chapter_depth = none
-    }
-
-    kept.push(heading)
-  }
-
-  kept
-}
-
-// Whether the chapters run from the first sentence to `end`, with no gap, overlap or empty one.
-spec fn run_to(chapters: [Chapter], end: Int) -> Bool {
-  end == (chapters.last()?.stretch.end else 0) and every at, chapter in chapters {
-    chapter.stretch.start == (if at == 0 { 0 } else { chapters[at - 1].stretch.end })
-      and chapter.stretch.size() > 0
-  }
-}
-
-fn chapters_of(starts: [Heading], size: Size) -> List<Chapter> {
-  // If a draft has a heading, each of its sentences is in exactly one chapter.
-  claim starts.is_empty() or run_to(result, size)
-
-  first = starts.first() else return []
-  var chapters = List<Chapter>()
-  if first.start > 0 {
-    chapters.push(Chapter { heading: "Opening", stretch: Stretch { start: 0, end: first.start } })
-  }
-
-  for at, heading in starts {
-    invariant run_to(chapters, starts.get(at)?.start else size)
-
-    stretch = Stretch { start: heading.start, end: starts.get(at + 1)?.start else size }
-    is_just_a_number = heading.kind is :just_a_number
-    if stretch.size() > 0 {
-      chapters.push(Chapter { heading: heading.text, stretch, is_just_a_number })
-    }
-  }
-
-  chapters
-}
-
-// The words of every heading in one text, so that a name takes one search however many there are.
-pub type Contents { words: Text, ends: List<Size>, numbers: List<Text?> }
-
-pub fn Contents.of(chapters: [Chapter]) -> Contents {
-  var words = "", ends = List<Size>()
-  for chapter in chapters {
-    name = if chapter.is_just_a_number { "Chapter {chapter.heading}" } else { chapter.heading }
-    words.add("{padded_words(name)}\n")
-
-    // A hyphen that ended a line may be inside a word, so the heading is read that way too.
-    joined = without_line_end_hyphens(name)
-    if joined != name { words.add("{padded_words(joined)}\n") }
-    ends.push(words.size)
-  }
-
-  Contents { words, ends, numbers: chapters.map(chapter => chapter.number()) }
-}
-
-fn Chapter.number(self) -> Text? {
-  if @is_just_a_number { only_number_in(@heading) } else { number_of(@heading) }
-}
-
-// Returns the places of the chapters whose headings have these whole words together, whatever their
-// case and punctuation. If the name is just a number, a heading also has to start with all of it.
-pub fn Contents.find(self, name: Str) -> List<Size> {
-  if not has_word(name) { return [] }
-  (wanted, number) = (padded_words(name), only_number_in(name))
-  var found = List<Size>(), from: Size = 0
-  while @words.bytes[from..].find_bytes(wanted) is some(at) {
-    chapter = @ends.partition_point(end => end <= from + at)
-    if number is none or @numbers[chapter] == number { found.push(chapter) }
-    from = @ends[chapter]
-  }
-
-  found
-}
-
-// Only a hyphen between two letters can be inside a word.
-fn without_line_end_hyphens(heading: Str) -> Text {
-  var joined = "", rest = heading
-  while rest.decode_char(0) is some((c, size)) {
-    joined.push_char(c)
-    rest = rest[size..]
-    if not (unicode.is_letter(c) or sentences.is_accent(c)) { continue }
-    following = after_line_end_hyphen(rest) else continue
-    if sentences.starts_with_letter(following) { rest = following }
-  }
-
-  joined
-}
-
-// A heading has a space where its line ended. A soft hyphen needs none.
-fn after_line_end_hyphen(text: Str) -> Str? {
-  (c, size) = try text.decode_char(0)
-  if not sentences.is_hyphen(c) { return none }
-  text[size..].strip_prefix(" ") else text.strip_prefix("\u{ad}")
-}
-
-fn padded_words(text: Str) -> Text {
-  folded = unicode.name_key(text)
-  words = unicode.split_where(folded, c => not (sentences.is_in_word(c) or sentences.is_accent(c)))
-  " {words.filter(word => not word.is_empty()).join(" ")} "
 }

@@ -1,6 +1,11 @@
 import random
+import unicode
+import ./alignment { Stretch }
+import ./contents { Contents }
+import ./headings
 import ./numerals { is_lone_number }
 import ./prose
+import ./sentences
 
 fn draft_of(text: Str) -> Draft { Draft.read(Source.of(text)) }
 
@@ -523,7 +528,7 @@ fn expect_plain_answer(text: Str, piece_size: Size) {
   draft = Draft.read(Source.of(text), piece_size)
   plain = prose.split_draft(text)
   expect draft.written() == plain.sentences.map(sentence => "{sentence}")
-  expect draft.chapters == chapters_of(without_subheadings(plain.headings), plain.sentences.size)
+  expect draft.chapters == chapters_of(plain.headings, plain.sentences.size)
 }
 
 test "a draft that's read in pieces has the plain version's sentences" (seed: u32, extra: u8) {

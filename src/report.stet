@@ -2,8 +2,10 @@
 import printf
 import unicode
 import ./alignment { Alignment, Stretch }
+import ./chapters { Chapter }
 import ./comparing { Comparison }
-import ./draft { Chapter, Contents, Draft }
+import ./contents { Contents }
+import ./draft { Draft }
 import ./plain
 import ./sentences
 import ./source { Source, Window }
