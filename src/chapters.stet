@@ -3,10 +3,11 @@
 // A chapter's marker isn't a sentence, so changing its number changes no count. Its title is one.
 // A chapter with no sentences, as in a table of contents, is left out.
 import ./alignment { Stretch }
-import ./headings { names_a_chapter }
+import ./headings { MarkerKind, names_a_chapter }
 import ./splitting { Heading }
 
-pub data Chapter { heading: Text, stretch: Stretch, is_just_a_number: Bool = false }
+// The text before the first heading has no marker.
+pub data Chapter { heading: Text, stretch: Stretch, marker: MarkerKind? = none }
 
 // Whether the chapters run from the first sentence to `end`, with no gap, overlap or empty one.
 spec fn run_to(chapters: [Chapter], end: Int) -> Bool {
@@ -32,9 +33,8 @@ pub fn chapters_of(take all: List<Heading>, size: Size) -> List<Chapter> {
     invariant run_to(chapters, starts.get(at)?.start else size)
 
     stretch = Stretch { start: heading.start, end: starts.get(at + 1)?.start else size }
-    is_just_a_number = heading.kind is :just_a_number
     if stretch.size() > 0 {
-      chapters.push(Chapter { heading: heading.text, stretch, is_just_a_number })
+      chapters.push(Chapter { heading: heading.text, stretch, marker: heading.kind })
     }
   }
 

@@ -10,7 +10,12 @@ pub type Contents { words: Text, ends: List<Size>, numbers: List<Text?> }
 pub fn Contents.of(chapters: [Chapter]) -> Contents {
   var words = "", ends = List<Size>()
   for chapter in chapters {
-    name = if chapter.is_just_a_number { "Chapter {chapter.heading}" } else { chapter.heading }
+    name = if chapter.marker is some(:just_a_number) {
+      "Chapter {chapter.heading}"
+    } else {
+      chapter.heading
+    }
+
     words.add("{padded_words(name)}\n")
 
     // A hyphen that ended a line may be inside a word, so the heading is read that way too.
@@ -23,7 +28,7 @@ pub fn Contents.of(chapters: [Chapter]) -> Contents {
 }
 
 fn number_of_chapter(chapter: Chapter) -> Text? {
-  if chapter.is_just_a_number {
+  if chapter.marker is some(:just_a_number) {
     only_number_in(chapter.heading)
   } else {
     number_of(chapter.heading)
