@@ -11,7 +11,7 @@ import ./report { Length, Refusal, shortened }
 import ./source { Window }
 import ./staying { Pair }
 
-// Which passages are listed, and how. If no chapter is named, they may be in any.
+// Which passages are listed, and how. If no chapter is asked for, they may be in any.
 pub data Listing { least: Length = 1, chapters: List<Text> = [], is_full: Bool = false }
 
 pub fn answer(before: Draft, after: Draft, listing: Listing) -> Text {

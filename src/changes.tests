@@ -179,7 +179,7 @@ test "any revision and any mixture of options get the answer that the rules give
     is_full: rng.below(2) == 0,
   }
 
-  if listing.chapters.any(name => not after.chapters.any(chapter => "{chapter}" == name)) {
+  if listing.chapters.any(query => not after.chapters.any(chapter => "{chapter}" == query)) {
     expect answer_to(before.text(), after.text(), listing) fails Refusal.no_chapter(_)
     return
   }

@@ -3,7 +3,7 @@
 // A chapter's marker isn't a sentence, so changing its number changes no count. Its title is one.
 // A chapter with no sentences, as in a table of contents, is left out.
 import ./alignment { Stretch }
-import ./headings { MarkerKind, names_a_chapter }
+import ./headings { MarkerKind, starts_with_keyword }
 import ./splitting { Heading }
 
 // The text before the first heading has no marker.
@@ -47,7 +47,7 @@ fn without_subheadings(take all: List<Heading>) -> List<Heading> {
 
   var kept = List<Heading>(), chapter_depth: Size? = none
   for heading in take all {
-    if heading.depth > 0 and names_a_chapter(heading.text) {
+    if heading.depth > 0 and starts_with_keyword(heading.text) {
       chapter_depth = heading.depth
     } else if chapter_depth is some(depth) and heading.depth > depth {
       continue

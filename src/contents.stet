@@ -4,42 +4,31 @@ import ./chapters { Chapter }
 import ./headings { number_of, only_number_in }
 import ./sentences
 
-// The words of every heading in one text, so that a name takes one search however many there are.
+// The words of every heading in one text, so that a query takes one search however many there are.
 pub type Contents { words: Text, ends: List<Size>, numbers: List<Text?> }
 
 pub fn Contents.of(chapters: [Chapter]) -> Contents {
-  var words = "", ends = List<Size>()
+  var words = "", ends = List<Size>(), numbers = List<Text?>()
   for chapter in chapters {
-    name = if chapter.marker is some(:just_a_number) {
-      "Chapter {chapter.heading}"
-    } else {
-      chapter.heading
-    }
-
-    words.add("{padded_words(name)}\n")
+    is_lone = chapter.marker is some(:lone_number)
+    numbers.push(if is_lone { only_number_in(chapter.heading) } else { number_of(chapter.heading) })
+    heading = if is_lone { "Chapter {chapter.heading}" } else { chapter.heading }
+    words.add("{padded_words(heading)}\n")
 
     // A hyphen that ended a line may be inside a word, so the heading is read that way too.
-    joined = without_line_end_hyphens(name)
-    if joined != name { words.add("{padded_words(joined)}\n") }
+    joined = without_line_end_hyphens(heading)
+    if joined != heading { words.add("{padded_words(joined)}\n") }
     ends.push(words.size)
   }
 
-  Contents { words, ends, numbers: chapters.map(number_of_chapter) }
-}
-
-fn number_of_chapter(chapter: Chapter) -> Text? {
-  if chapter.marker is some(:just_a_number) {
-    only_number_in(chapter.heading)
-  } else {
-    number_of(chapter.heading)
-  }
+  Contents { words, ends, numbers }
 }
 
 // Returns the places of the chapters whose headings have these whole words together, whatever their
-// case and punctuation. If the name is just a number, a heading also has to start with all of it.
-pub fn Contents.find(self, name: Str) -> List<Size> {
-  if not has_word(name) { return [] }
-  (wanted, number) = (padded_words(name), only_number_in(name))
+// case and punctuation. If the query is just a number, a heading also has to start with all of it.
+pub fn Contents.find(self, query: Str) -> List<Size> {
+  if not has_word(query) { return [] }
+  (wanted, number) = (padded_words(query), only_number_in(query))
   var found = List<Size>(), from: Size = 0
   while @words.bytes[from..].find_bytes(wanted) is some(at) {
     chapter = @ends.partition_point(end => end <= from + at)

@@ -63,14 +63,16 @@ test "a chapter that's only mentioned begins nothing, wherever the line breaks" 
   expect outline("She read\nChapter 2\nTwice. Chapter 3 was dull, and\n# 4 worse.").is_empty()
 }
 
-test "a chapter is named by whole words of its heading" {
+test "a chapter is found by whole words of its heading" {
   chapter = Chapter { heading: "Chapter 12: The Storm", stretch: Stretch { start: 0, end: 1 } }
   contents = Contents.of([chapter])
-  for name in ["12", "chapter 12", "the STORM", "12: The"] { expect contents.find(name) == [0] }
-  for name in ["1", "2", "Stor", "chapter storm", "", ":"] { expect contents.find(name).is_empty() }
+  for query in ["12", "chapter 12", "the STORM", "12: The"] { expect contents.find(query) == [0] }
+  for query in ["1", "2", "Stor", "chapter storm", "", ":"] {
+    expect contents.find(query).is_empty()
+  }
 }
 
-test "a name finds each chapter that has it once, and can't run from one heading to the next" {
+test "a query finds each chapter that has it once, and can't run from one heading to the next" {
   contents = Contents.of(draft_of("# A a\n\nGo.\n\n# B\n\nGo.\n\n# B a\n\nGo.").chapters)
   expect contents.find("a") == [0, 2]
   expect contents.find("b") == [1, 2]
@@ -86,17 +88,17 @@ test "a chapter is found by its words when they're hyphenated" {
   expect contents.find("seven").is_empty()
 }
 
-test "a name doesn't find a chapter that only looks a little like it" {
+test "a query doesn't find a chapter that only looks a little like it" {
   text = "# काल\n\nGo.\n\n# Cafe\u{301}\n\nGo.\n\nChapter 1-\n2 Days\n\nGo.\n\n# Straße\n\nGo."
   contents = Contents.of(draft_of(text).chapters)
-  for name in ["कुल", "cafe", "12"] { expect contents.find(name).is_empty() }
+  for query in ["कुल", "cafe", "12"] { expect contents.find(query).is_empty() }
   expect contents.find("café") == [1] and contents.find("STRASSE") == [3]
 }
 
 // These are all different words, though many differ only by a sign or by where they're divided.
 const lookalikes = "cafe café cafés s काल कील कुल क ล ลิ straße İz z 1 2 12 1a a ΟΔΟΣ ёж еж"
 
-test "a name finds just the chapters that have its words" (seed: u32) {
+test "a query finds just the chapters that have its words" (seed: u32) {
   var rng = random.new(seed)
   words = lookalikes.words().list()
   titles = List.filled_by(8, _ => List.filled_by(3, _ => words[rng.below(words.size)]))
@@ -114,8 +116,8 @@ test "a name finds just the chapters that have its words" (seed: u32) {
     expected = List
       .filled_by(titles.size, at => at)
       .filter(at => if is_number { titles[at][0] == word } else { titles[at].has(word) })
-    for name in [unicode.nfd(word), unicode.upper(word), unicode.lower(word)] {
-      expect contents.find(name) == expected
+    for query in [unicode.nfd(word), unicode.upper(word), unicode.lower(word)] {
+      expect contents.find(query) == expected
     }
   }
 }
@@ -420,8 +422,9 @@ fn without_markers(paragraph: Str) -> Text {
 
 fn expect_every_word(text: Str) {
   kept = draft_of(text).written().map(sentence => sentences.bare_key(sentence))
-  is_named = prose.split_plainly(text).headings.any(heading => heading.kind is :named)
-  unmarked = sentences.paragraphs(text).filter(it => is_named or not is_lone_number(it))
+  keeps_numbers =
+    prose.split_plainly(text).headings.any(heading => heading.kind is :chapter_or_hash)
+  unmarked = sentences.paragraphs(text).filter(it => keeps_numbers or not is_lone_number(it))
   expect letters_and_digits(kept.join(""))
     == letters_and_digits(unmarked.map(without_markers).join(" "))
 }
@@ -499,7 +502,7 @@ test "a chapter keeps its number and its whole heading, whatever its title is" (
     expect shown(text) == shown(title) + ["She ran."]
 
     contents = Contents.of(draft_of("{wrapped(heading, edit rng)}\n\nShe ran.").chapters)
-    for name in ["{number}", "chapter", "{word}"] { expect contents.find(name) == [0] }
+    for query in ["{number}", "chapter", "{word}"] { expect contents.find(query) == [0] }
   }
 }
 
@@ -549,14 +552,14 @@ test "a number that ends a paragraph is a sentence, even if a piece begins with 
 }
 
 test "only a marker that begins with Chapter or # keeps lone numbers as sentences" {
-  for named in [
+  for marker in [
     "Chapter 2",
     "_chapter two_",
     "Go. Chapter II",
     "# Prologue",
     "Prologue: Chapter 2",
   ] {
-    expect shown("7\n\nShe ran.\n\n{named}")[0] == "7"
+    expect shown("7\n\nShe ran.\n\n{marker}")[0] == "7"
   }
 
   for other in ["Epilogue", "Chapter 2 was dull.", "Chapter", "#", "#1 fan", "Go. # Home"] {
@@ -625,9 +628,9 @@ test "every kind of hyphen gives the same sentences, headings and chapters found
     (chapters, others) = (draft_of(text).chapters, draft_of(retyped).chapters)
     expect others.map(it => it.heading) == chapters.map(it => it.heading.replace("-", hyphen))
     (contents, other) = (Contents.of(chapters), Contents.of(others))
-    for name in ["twenty", "twenty-one", "chapter forty-two", "homeward", "one--again"] {
-      expect other.find(name) == contents.find(name)
-      expect contents.find(name.replace("-", hyphen)) == contents.find(name)
+    for query in ["twenty", "twenty-one", "chapter forty-two", "homeward", "one--again"] {
+      expect other.find(query) == contents.find(query)
+      expect contents.find(query.replace("-", hyphen)) == contents.find(query)
     }
   }
 }
@@ -732,9 +735,9 @@ test "a number finds the chapters that were given it, and no others" (seed: u32)
   for number in numbers {
     expected = List.filled_by(given.size, at => at).filter(at => given[at] == number)
     hyphenated = number.lower_ascii().replace(" ", "-")
-    for name in ["{number}", "{number}.", number.upper_ascii(), hyphenated] {
-      expect contents.find(name) == expected
-      expect contents.find("chapter {name}").all(at => expected.has(at))
+    for query in ["{number}", "{number}.", number.upper_ascii(), hyphenated] {
+      expect contents.find(query) == expected
+      expect contents.find("chapter {query}").all(at => expected.has(at))
     }
   }
 }
@@ -790,7 +793,7 @@ test "no number finds a chapter that has another, however that's written" (seed:
 
   // A number that finds a heading has to be among its words, so it's one of these.
   parts = [number / 100, number - number % 100, number - number % 10, number % 100, number % 10]
-  names = (parts[..] + [number]).filter(it => it > 0).flat_map(it => ["{it}", spelled(it)])
+  queries = (parts[..] + [number]).filter(it => it > 0).flat_map(it => ["{it}", spelled(it)])
   for written in [
     words,
     ordinal(number),
@@ -801,9 +804,10 @@ test "no number finds a chapter that has another, however that's written" (seed:
   ] {
     for title in ["", ", In Which", ": iPhone Days", " day he left.", " Home"] {
       contents = any_contents(written, title, edit rng)
-      for name in names {
-        if name == written { continue }
-        expect contents.find(name).is_empty() and contents.find(name.replace(" and", "")).is_empty()
+      for query in queries {
+        if query == written { continue }
+        expect contents.find(query).is_empty()
+          and contents.find(query.replace(" and", "")).is_empty()
       }
     }
   }
@@ -848,26 +852,26 @@ test "a number still finds its chapter if the title can't be more of it" (seed: 
 }
 
 test "a lone number is found just as Chapter with that number is" (seed: u32) {
-  var rng = random.new(seed), lone = "Prologue\n\nGo.\n\n", named = "Prologue\n\nGo.\n\n"
+  var rng = random.new(seed), lone = "Prologue\n\nGo.\n\n", headed = "Prologue\n\nGo.\n\n"
   numbers = unicode.split_where(alike_numbers, c => c is ',' | '\n').filter(it => not it.has('.'))
   given = List.filled_by(12, _ => numbers[rng.below(numbers.size)])
   for number in given {
     typed = wrapped(if rng.below(2) == 0 { number } else { number.upper_ascii() }, edit rng)
     lone.add("{typed}\n\nGo.\n\n")
-    named.add("Chapter {typed}\n\nGo.\n\n")
+    headed.add("Chapter {typed}\n\nGo.\n\n")
   }
 
-  (contents, other) = (Contents.of(draft_of(lone).chapters), Contents.of(draft_of(named).chapters))
+  (contents, other) = (Contents.of(draft_of(lone).chapters), Contents.of(draft_of(headed).chapters))
   for number in numbers {
     expected = List.filled_by(given.size, at => at + 1).filter(at => given[at - 1] == number)
-    for name in ["{number}", "chapter {number}", number.lower_ascii().replace(" ", "-")] {
-      expect contents.find(name) == expected and other.find(name) == expected
+    for query in ["{number}", "chapter {number}", number.lower_ascii().replace(" ", "-")] {
+      expect contents.find(query) == expected and other.find(query) == expected
     }
   }
 
   expect contents.find("chapter") == List.filled_by(given.size, at => at + 1)
-  for name in ["prologue", "hundred", "and two", "go"] {
-    expect contents.find(name) == other.find(name)
+  for query in ["prologue", "hundred", "and two", "go"] {
+    expect contents.find(query) == other.find(query)
   }
 }
 
@@ -936,14 +940,14 @@ const other_headings: List<Text> = [
 test "a Markdown chapter is all of its sections, and nothing else" (seed: u32, extra: u8) {
   var rng = random.new(seed), text = "", chapters = List<Text>(), deepest = 3
   for _ in 0..8 {
-    is_named = rng.below(3) > 0
-    depth = 1 + rng.below(if is_named { 3 } else { deepest })
-    deepest = if is_named { depth } else { 5 }
-    names = if is_named { chapter_headings } else { other_headings }
-    heading = names[rng.below(names.size)]
+    has_keyword = rng.below(3) > 0
+    depth = 1 + rng.below(if has_keyword { 3 } else { deepest })
+    deepest = if has_keyword { depth } else { 5 }
+    choices = if has_keyword { chapter_headings } else { other_headings }
+    heading = choices[rng.below(choices.size)]
     var chapter = "{"#".repeat(depth)} {heading}\n\n", unsectioned = chapter
     for _ in 0..rng.below(4) {
-      if is_named and rng.below(3) > 0 {
+      if has_keyword and rng.below(3) > 0 {
         section = other_headings[rng.below(other_headings.size)]
         chapter.add("{"#".repeat(depth + 1 + rng.below(3))} {section}\n\n")
         unsectioned.add("{section}\n\n")

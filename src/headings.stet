@@ -1,25 +1,32 @@
 // Recognizes the marker that begins a chapter, such as "Chapter Twenty-One:" or "## Prologue".
 //
+// A marker is some #s, or a *keyword* (Chapter with its number, Prologue or Epilogue), or both. It
+// can also be a lone number, which numerals.stet knows.
+//
 // It goes by words and never by lines, since wrapping can put any word at the start of a line.
 import unicode
 import ./numerals { Number }
 import ./sentences
 import ./words { after_letters, from_first_word, is_one_of, skip, split_word, word_list }
 
-const unnumbered = word_list("prologue epilogue")
+const unnumbered_keywords = word_list("prologue epilogue")
 
 // If a chapter begins where this sentence does, returns what follows its marker.
 pub fn after_marker(text: Str, starts_paragraph: Bool) -> Str? {
-  if starts_paragraph and after_hashes(text) is some(title) { return after_name(title) else title }
-  after_name(text)
+  if starts_paragraph and after_hashes(text) is some(title) {
+    return after_keyword_marker(title) else title
+  }
+
+  after_keyword_marker(text)
 }
 
-// A named marker begins with "Chapter" or #. An unnumbered one is "Prologue" or "Epilogue".
-pub type MarkerKind = named | unnumbered | just_a_number
+// What a marker begins with. One of the first kind makes sentences of its draft's lone numbers.
+pub type MarkerKind = chapter_or_hash | prologue_or_epilogue | lone_number
 
 // Takes a marker that `after_marker` found.
 pub fn kind_of(marker: Str) -> MarkerKind {
-  if marker.has('#') or starts_with_chapter(from_first_word(marker)) { :named } else { :unnumbered }
+  if marker.has('#') or starts_with_chapter(from_first_word(marker)) { return :chapter_or_hash }
+  :prologue_or_epilogue
 }
 
 pub fn starts_with_chapter(text: Str) -> Bool {
@@ -51,15 +58,14 @@ pub fn mended(marker: Str) -> Text {
 pub fn may_end_marker(word: Str) -> Bool {
   numerals.read(word, :after_chapter) is not none
     or word.equals_no_case_ascii("hundred")
-    or is_one_of(word, unnumbered)
+    or is_one_of(word, unnumbered_keywords)
 }
 
-// Whether a heading starts with "Chapter" and a number, "Prologue" or "Epilogue". After #s those
-// words needn't be a marker, as in "# Chapter 4, In Which".
-pub fn names_a_chapter(heading: Str) -> Bool {
+// After #s a keyword needn't be part of the marker, as in "# Chapter 4, In Which".
+pub fn starts_with_keyword(heading: Str) -> Bool {
   start = from_first_word(heading)
-  is_one_of(split_word(start).0, unnumbered)
-    or after_name(start) is not none
+  is_one_of(split_word(start).0, unnumbered_keywords)
+    or after_keyword_marker(start) is not none
     or (starts_with_chapter(start) and leading_number(start) is not none)
 }
 
@@ -68,7 +74,7 @@ pub fn names_a_chapter(heading: Str) -> Bool {
 // If it goes on past its marker in words, there's no telling whether those belong to it or to the
 // text, as in "Chapter Twenty One day he left". Then neither number may find it.
 pub fn number_of(heading: Str) -> Text? {
-  marker = heading[..heading.size - (after_name(heading) else "").size]
+  marker = heading[..heading.size - (after_keyword_marker(heading) else "").size]
   whole = try leading_number(marker)
   number = Number { key: whole.key, rest: heading[marker.size - whole.rest.size..] }.with_fraction()
   if number.goes_on() { none } else { number.key }
@@ -109,25 +115,25 @@ fn starts_with_dash(text: Str) -> Bool {
   marks.chars.any(sentences.is_dash) or marks.char_list().count(sentences.is_hyphen) >= 2
 }
 
-fn after_name(text: Str) -> Str? {
-  (name, after_word) = split_name(text)
-  if not name.equals_no_case_ascii("chapter") { return after_unnumbered(text) }
+fn after_keyword_marker(text: Str) -> Str? {
+  (keyword, after_word) = split_keyword(text)
+  if not keyword.equals_no_case_ascii("chapter") { return after_prologue_or_epilogue(text) }
 
   (spaces, numbered) = unicode.split_prefix_where(after_word, c => c.is_space())
   if spaces.is_empty() { return none }
   var title = try after_number(numbered)
 
   // "Chapter 2: Epilogue" is one marker.
-  while after_unnumbered(title) is some(rest) { title = rest }
+  while after_prologue_or_epilogue(title) is some(rest) { title = rest }
   title
 }
 
-fn after_unnumbered(text: Str) -> Str? {
-  (name, after_word) = split_name(text)
-  if is_one_of(name, unnumbered) { after_separator(after_word) } else { none }
+fn after_prologue_or_epilogue(text: Str) -> Str? {
+  (keyword, after_word) = split_keyword(text)
+  if is_one_of(keyword, unnumbered_keywords) { after_separator(after_word) } else { none }
 }
 
-fn split_name(text: Str) -> (Text, Str) {
+fn split_keyword(text: Str) -> (Text, Str) {
   split_word(skip(text, c => sentences.is_blank(c) or is_emphasis(c)))
 }
 

@@ -232,8 +232,8 @@ test "a non-breaking hyphen acts as any other, and is shown as typed" with scena
   before = paragraphs("Twenty|A well-known man came.|Twenty\u{2011}One|Ann woke. Bob ran.")
   first = "Chapter Twenty|A well\u{2011}known man came. Rain fell."
   with_drafts(before, paragraphs("{first}|Chapter Twenty\u{2011}One|Ann woke. Snow came."), () => {
-    for name in ["twenty-one", "twenty\u{2011}one"] {
-      expect run_command("changes old new -c {name}") == printed("""
+    for query in ["twenty-one", "twenty\u{2011}one"] {
+      expect run_command("changes old new -c {query}") == printed("""
         The old draft has 3 sentences, and the new one has 4.
         2 stayed, 0 moved, 1 cut, 2 new.
 
@@ -550,8 +550,8 @@ test "a number finds the chapter whose heading starts with it" with scenarios {
   back = "Chapter Twenty - One Last Chance|He hid.|Chapter Twenty-One|She ran."
   before = "She had 7 cats. All slept. Rain fell. He hid. She ran.\n"
   with_drafts(before, paragraphs("{front}|{middle}|{back}"), () => {
-    names = `-c 7 -c 3 -c 5 -c "chapter 12" -c 12.5 -c twenty -c twenty-one -c civil`
-    expect run_command("compare old new {names}") == printed("""
+    queries = `-c 7 -c 3 -c 5 -c "chapter 12" -c 12.5 -c twenty -c twenty-one -c civil`
+    expect run_command("compare old new {queries}") == printed("""
       The old draft has 5 sentences, and the new one has 12.
 
       Stretch                           Sentences  Length  Survived  Share
@@ -582,8 +582,8 @@ test "a lone number's chapter is found by all of that number" with scenarios {
   front = "7|She ran.|17|He hid.|Seven|Rain fell."
   after = paragraphs("{front}|XIV|Ice formed. Snow came.|Twenty-One|The sun rose.")
   with_drafts("She ran. Rain fell. Snow came.\n", after, () => {
-    names = `-c 7 -c "chapter 7" -c seven -c xiv -c twenty-one`
-    expect run_command("compare old new {names}") == printed("""
+    queries = `-c 7 -c "chapter 7" -c seven -c xiv -c twenty-one`
+    expect run_command("compare old new {queries}") == printed("""
       The old draft has 3 sentences, and the new one has 6.
 
       Stretch      Sentences  Length  Survived  Share
@@ -644,8 +644,8 @@ test "words find a heading that no number does" with scenarios {
   spelled = "Chapter Seven First Light|Rain fell.|Chapter Seven Point Five|Snow came."
   after = paragraphs("{romans}|{digits}|{spelled}|Chapter Twenty One, In Which|Eve left.")
   with_drafts("Ann woke. Cal hid. Eve left.\n", after, () => {
-    names = `-c iiii -c xiv -c 7 -c "7 1/2" -c seven -c "twenty one in which"`
-    expect run_command("compare old new {names}") == printed("""
+    queries = `-c iiii -c xiv -c 7 -c "7 1/2" -c seven -c "twenty one in which"`
+    expect run_command("compare old new {queries}") == printed("""
       The old draft has 3 sentences, and the new one has 13.
 
       Stretch                       Sentences  Length  Survived  Share

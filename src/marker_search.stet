@@ -4,7 +4,7 @@ import masks
 import ./headings
 
 // Whether a text has a # or the letters of "chapter". This is far quicker than splitting it.
-pub simd fn may_have_named_marker(text: Str) -> Bool {
+pub simd fn may_have_chapter_or_hash(text: Str) -> Bool {
   if text.has('#') { return true }
   padded = concat([text, [u8(0); 66]])
   for start in 0..text.size by 64 {

@@ -13,7 +13,7 @@ pub const usual_size = 32 * 1024
 // How far a cut is looked for.
 const max_reach = 2048
 
-// Each batch in the search for a named marker is this many times as large as the last.
+// Each batch in the search for a Chapter or # marker is this many times as large as the last.
 const batch_growth = 8
 
 const byte_order_mark = "\u{feff}"
@@ -50,12 +50,12 @@ pub spec fn piece_of(text: [u8], number: Int, piece_size: Int) -> [u8] {
   text[start_of(text, number, piece_size)..start_of(text, number + 1, piece_size)]
 }
 
-// Whether lone numbers head a text's chapters, which they do unless it has a named marker anywhere.
+// Whether lone numbers head a text's chapters, which they do unless it has a Chapter or # marker.
 pub spec fn is_headed_by_numbers(text: [u8], piece_size: Int) -> Bool {
   require piece_size >= min_size
 
   every number in 0..text.size.ceil_div(piece_size) {
-    not splitting.is_named_marker_in(piece_of(text, number, piece_size))
+    not splitting.is_chapter_or_hash_in(piece_of(text, number, piece_size))
   }
 }
 
@@ -110,8 +110,8 @@ pub fn count(source: Source, piece_size: Size) -> Size {
   source.size.ceil_div(piece_size)
 }
 
-// A named marker anywhere changes how every piece is split, so this has to be known first. A draft
-// that has one nearly always has one near its start, so the search takes growing batches.
+// A Chapter or # marker anywhere changes how every piece is split, so this has to be known first. A
+// draft that has one nearly always has one near its start, so the search takes growing batches.
 pub fn numbers_are_markers(source: Source, piece_size: Size) -> Bool {
   require piece_size >= min_size
   claim never uses files except [files.read]
@@ -124,18 +124,18 @@ pub fn numbers_are_markers(source: Source, piece_size: Size) -> Bool {
     invariant every text: List<u8> {
       if source.holds(text) {
         every number in 0..searched {
-          not splitting.is_named_marker_in(piece_of(text, number, piece_size))
+          not splitting.is_chapter_or_hash_in(piece_of(text, number, piece_size))
         }
       }
     }
 
     end = min(batch_growth * searched + 1, count(source, piece_size))
     batch = List.filled_by(end - searched, at => searched + at)
-    found = cores.map(batch, number => has_named_marker(source, number, piece_size))
+    found = cores.map(batch, number => has_chapter_or_hash(source, number, piece_size))
     prove every text: List<u8> {
       if source.holds(text) {
         every at in 0..found.size {
-          found[at] == splitting.is_named_marker_in(piece_of(text, searched + at, piece_size))
+          found[at] == splitting.is_chapter_or_hash_in(piece_of(text, searched + at, piece_size))
         }
       }
     }
@@ -147,16 +147,16 @@ pub fn numbers_are_markers(source: Source, piece_size: Size) -> Bool {
   true
 }
 
-fn has_named_marker(source: Source, number: Size, piece_size: Size) -> Bool {
+fn has_chapter_or_hash(source: Source, number: Size, piece_size: Size) -> Bool {
   require piece_size >= min_size, number * piece_size < source.size
   claim every text: List<u8> {
     if succeeds and source.holds(text) {
-      result == splitting.is_named_marker_in(piece_of(text, number, piece_size))
+      result == splitting.is_chapter_or_hash_in(piece_of(text, number, piece_size))
     }
   }
 
   piece = Piece.read(source, number, piece_size)
-  splitting.has_named_marker(piece.text())
+  splitting.has_chapter_or_hash(piece.text())
 }
 
 // Reads from the cut that's soon after `number * piece_size` to the next one. If there's no cut

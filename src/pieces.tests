@@ -62,7 +62,7 @@ test "only the first piece loses a byte-order mark" {
   expect texts("\u{feff}A\n\n\u{feff}B", 3).join("") == "A\n\n\u{feff}B"
 }
 
-test "a named marker is found in any piece" {
+test "a Chapter or # marker is found in any piece" {
   filler = List.filled(80, "1\n\nGo on.")
   expect numbers_are_markers(Source.of(filler.join("\n\n")), 11)
   for at in 0..=filler.size {

@@ -11,7 +11,7 @@ pub data PlainSplit { sentences: List<Str> = [], headings: List<Heading> = [] }
 // Lone numbers are a whole draft's markers, unless it has one that begins with "Chapter" or #.
 pub fn split_draft(text: Str) -> PlainSplit {
   found = split_plainly(text)
-  if found.headings.any(heading => heading.kind is :named) {
+  if found.headings.any(heading => heading.kind is :chapter_or_hash) {
     found
   } else {
     split_plainly(text, true)
@@ -23,7 +23,7 @@ pub fn split_plainly(text: Str, numbers_are_markers: Bool = false) -> PlainSplit
   var found = PlainSplit {}
   for paragraph in sentences.paragraphs(text) {
     if numbers_are_markers and is_lone_number(paragraph) {
-      found.add_heading(heading_text(paragraph, ""), :just_a_number, 0)
+      found.add_heading(heading_text(paragraph, ""), :lone_number, 0)
       continue
     }
 
@@ -33,8 +33,12 @@ pub fn split_plainly(text: Str, numbers_are_markers: Bool = false) -> PlainSplit
     while not sentences.split_at_word(rest).1.is_empty() {
       if headings.after_marker(rest, rest.size == paragraph.size) is some(following) {
         marker = sentences.bare_key(rest[..rest.size - following.size]).lower_ascii()
-        is_named = marker.starts_with("#") or marker.contains("chapter")
-        kind: MarkerKind = if is_named { :named } else { :unnumbered }
+        kind: MarkerKind = if marker.starts_with("#") or marker.contains("chapter") {
+          :chapter_or_hash
+        } else {
+          :prologue_or_epilogue
+        }
+
         depth = marker.size - marker.trim_chars("#").size
         found.add_heading(heading_text(rest, following), kind, depth)
         rest = following
@@ -140,10 +144,10 @@ pub fn any_numbered_prose(size: Size, edit rng: random.Rng) -> Text {
   text
 }
 
-// Half of these have one named marker somewhere.
+// Half of these have one Chapter or # marker somewhere.
 pub fn any_numbered_draft(size: Size, edit rng: random.Rng) -> Text {
-  named = ["Chapter 7", "Go. **CHAP-\nTER TWO**", "C\u{ad}hapter I: Home", "# Prologue", "## 7"]
-  middle = if rng.below(2) == 0 { "" } else { named[rng.below(named.size)] }
+  ways = ["Chapter 7", "Go. **CHAP-\nTER TWO**", "C\u{ad}hapter I: Home", "# Prologue", "## 7"]
+  middle = if rng.below(2) == 0 { "" } else { ways[rng.below(ways.size)] }
   front = any_numbered_prose(rng.below(size + 1), edit rng)
   "{front}\n\n{middle}\n\n{any_numbered_prose(max(size - front.size, 0), edit rng)}"
 }

@@ -51,7 +51,7 @@ Refusal is Shown {
   fn text(self) -> Text {
     match self {
       :too_many_sentences => "the new draft has more than {counted(plain.max_sentences)}"
-      :no_chapter(name) => "no chapter of the new draft has \"{name}\" in its heading"
+      :no_chapter(query) => "no chapter of the new draft has \"{query}\" in its heading"
       :past_the_end(passage, draft_size) =>
         "there's no passage {passage}: the new draft has {counted(draft_size)}"
       :too_long(length, draft_size) =>
@@ -112,16 +112,16 @@ fn chosen_chapters(draft: Draft, questions: Questions) -> List<Chapter> {
   find_chapters(draft, questions.chapters).map(at => draft.chapters[at])
 }
 
-// Returns the places of the chapters that each name finds, and refuses a name that finds none.
-pub fn find_chapters(draft: Draft, names: [Text]) -> List<Size> {
+// Returns the places of the chapters that each query finds, and refuses one that finds none.
+pub fn find_chapters(draft: Draft, queries: [Text]) -> List<Size> {
   claim succeeds or fails Refusal.no_chapter(_)
 
-  if names.is_empty() { return [] }
+  if queries.is_empty() { return [] }
   contents = Contents.of(draft.chapters)
-  names.flat_map(name => {
-    named = contents.find(name)
-    if named.is_empty() { fail Refusal.no_chapter(name) }
-    named
+  queries.flat_map(query => {
+    found = contents.find(query)
+    if found.is_empty() { fail Refusal.no_chapter(query) }
+    found
   })
 }
 

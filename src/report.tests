@@ -32,8 +32,8 @@ fn Book.row(self, before: [Str], label: Str, start: Int, length: Int) -> Text {
 // Works out the words of an answer from its table on. Returns none if it should be refused.
 fn Book.expected(self, before: [Str], questions: Questions) -> Text? {
   var rows: List<Text> = [@row(before, "Whole draft", 0, @lines.size)], excerpts = List<Text>()
-  for name in questions.chapters {
-    number = try name.to_int()
+  for query in questions.chapters {
+    number = try query.to_int()
     length = @chapters.count(it => it == number)
     rows.push(@row(before, "Chapter {number}", try @chapters.find(number), length))
   }

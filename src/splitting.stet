@@ -48,9 +48,9 @@ pub fn Split.new(text: Str, context: Context = Context {}) -> Split {
     if is_letter_at(text, at) { result.owners(at) == 1 }
   }
 
-  // In a draft that has a named marker, no lone number begins a chapter.
+  // In a draft that has a Chapter or # marker, no lone number begins a chapter.
   claim context.numbers_are_markers
-    or every heading in result.headings { heading.kind is not :just_a_number }
+    or every heading in result.headings { heading.kind is not :lone_number }
 
   claim result.markers.size == result.headings.size
   claim are_in_order(text, result.sentences, text.size)
@@ -91,22 +91,24 @@ pub spec fn sentences_in(bytes: [u8], context: Context) -> List<List<u8>> {
 
 // Whether these bytes have a marker that begins with "Chapter" or #. It's only tested that the
 // quick search misses none.
-pub spec fn is_named_marker_in(bytes: [u8]) -> Bool {
+pub spec fn is_chapter_or_hash_in(bytes: [u8]) -> Bool {
   bytes.size <= Size.max_items()
     and search_if_valid(bytes) == true
     and split_if_valid(bytes, Context {}) is some(split)
-    and split.headings.any(heading => heading.kind is :named)
+    and split.headings.any(heading => heading.kind is :chapter_or_hash)
 }
 
-pub fn has_named_marker(text: Str) -> Bool {
-  claim result == is_named_marker_in(text)
+pub fn has_chapter_or_hash(text: Str) -> Bool {
+  claim result == is_chapter_or_hash_in(text)
 
-  marker_search.may_have_named_marker(text)
-    and Split(text).headings.any(heading => heading.kind is :named)
+  marker_search.may_have_chapter_or_hash(text)
+    and Split(text).headings.any(heading => heading.kind is :chapter_or_hash)
 }
 
 // Only proofs call these two. To them, an optional result is none if the call doesn't return.
-fn search_if_valid(bytes: [u8]) -> Bool? { marker_search.may_have_named_marker(try bytes.utf8()) }
+fn search_if_valid(bytes: [u8]) -> Bool? {
+  marker_search.may_have_chapter_or_hash(try bytes.utf8())
+}
 
 fn split_if_valid(bytes: [u8], context: Context) -> Split? {
   claim if result is some(split) { are_in_order(bytes, split.sentences, bytes.size) }
@@ -163,7 +165,7 @@ fn Split.close(edit self, text: Str, start: Size, end: Size) {
   span = Span { start, end: sentences.before_spaces(text, start, end) }
   last = text[span.start..span.end]
   if @context.numbers_are_markers and is_lone_number(last) and @is_paragraph_start(text, start) {
-    @add_marker(text, span, :just_a_number, heading_text(last, ""))
+    @add_marker(text, span, :lone_number, heading_text(last, ""))
   } else {
     @add(text, span)
   }

@@ -66,25 +66,26 @@ test "no title is taken for the end of a sentence" {
   }
 }
 
-test "a named marker is found just when the plain version finds one" (seed: u32) {
+test "a Chapter or # marker is found just when the plain version finds one" (seed: u32) {
   var rng = random.new(seed)
   for _ in 0..20 {
     text = prose.any_prose(rng.below(300), edit rng).replace("#", "")
     plain = prose.split_plainly(text)
-    expect has_named_marker(text) == plain.headings.any(heading => heading.kind is :named)
+    expect has_chapter_or_hash(text)
+      == plain.headings.any(heading => heading.kind is :chapter_or_hash)
   }
 }
 
-test "a named marker is found wherever it lies in a vector, and however it's hyphenated" {
+test "a Chapter or # marker is found wherever it lies in a vector, and however it's hyphenated" {
   word = each("Chapter", "CHAPTER", "chapter")
   joint = each("", "-", "-\r\n  ", "\u{ad}", "\u{2010}\n")
   for at in 1..word.size {
     for indent in 0..130 {
-      expect has_named_marker("{" ".repeat(indent)}{word[..at]}{joint}{word[at..]} 7")
+      expect has_chapter_or_hash("{" ".repeat(indent)}{word[..at]}{joint}{word[at..]} 7")
     }
   }
 }
 
-test "a long word is searched for a named marker in linear time" {
-  expect not has_named_marker("c-cha".repeat(100_000))
+test "a long word is searched for a Chapter or # marker in linear time" {
+  expect not has_chapter_or_hash("c-cha".repeat(100_000))
 }

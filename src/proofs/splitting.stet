@@ -15,7 +15,7 @@ spec fn Split.covers(self, text: [u8], end: Int) -> Bool {
   0 <= end <= text.size
     and @markers.size == @headings.size
     and (@context.numbers_are_markers
-      or every heading in @headings { heading.kind is not :just_a_number })
+      or every heading in @headings { heading.kind is not :lone_number })
     and are_in_order(text, @sentences, end)
     and every at in 0..text.size {
       if is_letter_at(text, at) { @owners(at) == Int(at < end) }
