@@ -25,16 +25,16 @@ pub type Scan {
   keys: List<u8>,
   blocks: List<Block>,
   pub readonly text: ProofOnly<List<u8>>,
-  straight: ProofOnly<List<u8>>,
+  substituted: ProofOnly<List<u8>>,
 }
-  claim is_utf8(@text) and is_straightened(@straight, @text)
-  claim @blocks.size == @straight.size / 64 + 1 and are_settled(@blocks, @straight, 0)
-  claim is_packed(@keys, @straight, @straight.size)
+  claim is_utf8(@text) and is_substituted(@substituted, @text)
+  claim @blocks.size == @substituted.size / 64 + 1 and are_settled(@blocks, @substituted, 0)
+  claim is_packed(@keys, @substituted, @substituted.size)
 
 pub fn Scan.new(written: Str) -> Scan {
   claim result.text == written.bytes
 
-  text = straightened(written)
+  text = with_substitutes(written)
 
   // The last block or two are read from a copy, which is padded with what no key has.
   whole = max(text.size - 8, 0) / 64
@@ -55,7 +55,7 @@ pub fn Scan.new(written: Str) -> Scan {
     keys,
     blocks,
     text: proof_only(written.bytes),
-    straight: proof_only(text),
+    substituted: proof_only(text),
   }
 }
 
@@ -64,9 +64,9 @@ pub inline fn Scan.bare_key(self, start: Size, end: Size) -> Padded {
   claim if is_between_chars(@text, start, end) { result.text() == bare_key_of(@text[start..end]) }
 
   proof if is_between_chars(@text, start, end) {
-    straightening_keeps_the_key(@straight, @text, start, end)
-    straightening_keeps_the_key(@straight, @text, 0, @text.size)
-    packed_bytes_are_the_key(@keys, @straight, @text, start, end)
+    substitution_keeps_the_key(@substituted, @text, start, end)
+    substitution_keeps_the_key(@substituted, @text, 0, @text.size)
+    packed_bytes_are_the_key(@keys, @substituted, @text, start, end)
   }
 
   from = @key_offset(start)
@@ -75,12 +75,12 @@ pub inline fn Scan.bare_key(self, start: Size, end: Size) -> Padded {
 
 // Returns where a place in the text is among the keys.
 inline fn Scan.key_offset(self, at: Size) -> Size {
-  claim result == kept_before(@straight, at)
+  claim result == kept_before(@substituted, at)
 
   block = @blocks[at / 64]
   proof mask_counts_kept(
     block.kept & ((u64(1) << (at % 64)) - 1),
-    @straight,
+    @substituted,
     at - at % 64,
     at % 64,
     64,
@@ -90,20 +90,21 @@ inline fn Scan.key_offset(self, at: Size) -> Size {
 
 // Returns the text with a hyphen for each byte of its quotes and dashes, and a dot for each byte of
 // an ellipsis, so that nothing moves and a key only has to leave bytes out.
-simd fn straightened(text: [u8]) -> List<u8> {
-  claim is_straightened(result, text)
+simd fn with_substitutes(text: [u8]) -> List<u8> {
+  claim is_substituted(result, text)
 
   padded = concat(["--", text, "--"])
-  var straight = List.filled(text.size, u8(0))
-  for at, edit byte in straight {
-    byte = straight_byte(padded[at], padded[at + 1], padded[at + 2], padded[at + 3], padded[at + 4])
+  var substituted = List.filled(text.size, u8(0))
+  for at, edit byte in substituted {
+    byte =
+      substitute_byte(padded[at], padded[at + 1], padded[at + 2], padded[at + 3], padded[at + 4])
   }
 
-  straight
+  substituted
 }
 
 // Takes a byte, with the two on each side of it.
-inline fn straight_byte(earlier: u8, previous: u8, c: u8, next: u8, later: u8) -> u8 {
+inline fn substitute_byte(earlier: u8, previous: u8, c: u8, next: u8, later: u8) -> u8 {
   from_ascii = if (c == '"') | (c == '\'') { '-' } else { c }
   from_third = if is_typeset(earlier, previous, c) { filler(c) } else { from_ascii }
   from_second = if is_typeset(previous, c, next) { filler(next) } else { from_third }

@@ -3,9 +3,9 @@ part of scan
 
 spec fn byte_or_hyphen(text: [u8], at: Int) -> u8 { text.get(at) else '-' }
 
-spec fn is_straightened(straight: [u8], text: [u8]) -> Bool {
-  straight.size == text.size and every at in 0..text.size {
-    straight[at] == straight_byte(
+spec fn is_substituted(substituted: [u8], text: [u8]) -> Bool {
+  substituted.size == text.size and every at in 0..text.size {
+    substituted[at] == substitute_byte(
       byte_or_hyphen(text, at - 2),
       byte_or_hyphen(text, at - 1),
       text[at],
@@ -15,36 +15,37 @@ spec fn is_straightened(straight: [u8], text: [u8]) -> Bool {
   }
 }
 
-proof fn straightening_keeps_the_key(straight: [u8], text: [u8], start: Int, end: Int) {
-  require is_utf8(text), is_straightened(straight, text), is_between_chars(text, start, end)
-  claim is_utf8(straight[start..end])
-    and bare_key_of(straight[start..end]) == bare_key_of(text[start..end])
+proof fn substitution_keeps_the_key(substituted: [u8], text: [u8], start: Int, end: Int) {
+  require is_utf8(text), is_substituted(substituted, text), is_between_chars(text, start, end)
+  claim is_utf8(substituted[start..end])
+    and bare_key_of(substituted[start..end]) == bare_key_of(text[start..end])
   decreases end - start
 
   if start < end {
     next = start + utf8_width(text[start])
-    straightening_keeps_the_key(straight, text, next, end)
-    char_is_straightened(straight, text, start)
-    utf8_join(straight[start..next], straight[next..end])
-    wrapping.keys_join(straight[start..next], straight[next..end])
+    substitution_keeps_the_key(substituted, text, next, end)
+    char_is_substituted(substituted, text, start)
+    utf8_join(substituted[start..next], substituted[next..end])
+    wrapping.keys_join(substituted[start..next], substituted[next..end])
   }
 }
 
-proof fn char_is_straightened(straight: [u8], text: [u8], at: Int) {
-  require is_straightened(straight, text), 0 <= at < text.size, utf8_whole(text, at)
+proof fn char_is_substituted(substituted: [u8], text: [u8], at: Int) {
+  require is_substituted(substituted, text), 0 <= at < text.size, utf8_whole(text, at)
 
   spec end = at + utf8_width(text[at])
-  claim is_utf8(straight[at..end])
-  claim bare_key_of(straight[at..end]) == wrapping.key_of_char(utf8_point(text, at), text[at..end])
+  claim is_utf8(substituted[at..end])
+  claim bare_key_of(substituted[at..end])
+    == wrapping.key_of_char(utf8_point(text, at), text[at..end])
 
   typeset_bytes(text[at], byte_or_hyphen(text, at + 1), byte_or_hyphen(text, at + 2))
   if is_typeset(text[at], byte_or_hyphen(text, at + 1), byte_or_hyphen(text, at + 2)) {
     byte = filler(text[at + 2])
-    prove straight[at..end] == [byte, byte, byte]
+    prove substituted[at..end] == [byte, byte, byte]
   } else if text[at] is '"' | '\'' {
-    prove straight[at..end] == ['-']
+    prove substituted[at..end] == ['-']
   } else {
-    prove straight[at..end] == text[at..end]
+    prove substituted[at..end] == text[at..end]
   }
 }
 
@@ -56,12 +57,12 @@ proof fn typeset_bytes(first: u8, second: u8, third: u8) {
 }
 
 // A key either has this character as it is, or leaves it out.
-proof fn straight_char_is_plain(straight: [u8], text: [u8], at: Int) {
-  require is_straightened(straight, text), 0 <= at < straight.size, utf8_whole(straight, at)
+proof fn char_is_kept_or_left_out(substituted: [u8], text: [u8], at: Int) {
+  require is_substituted(substituted, text), 0 <= at < substituted.size, utf8_whole(substituted, at)
 
-  spec written = straight[at..at + utf8_width(straight[at])]
-  claim wrapping.key_of_char(utf8_point(straight, at), written)
-    == if wrapping_at(straight, at) == 0 { written } else { [] }
+  spec written = substituted[at..at + utf8_width(substituted[at])]
+  claim wrapping.key_of_char(utf8_point(substituted, at), written)
+    == if wrapping_at(substituted, at) == 0 { written } else { [] }
 }
 
 // The size of the character that starts here if keys leave it out, and otherwise 0.
@@ -210,7 +211,7 @@ proof fn block_is_packed(before: [u8], after: [u8], text: [u8], start: Int) {
 }
 
 proof fn packed_bytes_are_the_key(keys: [u8], text: [u8], written: [u8], start: Int, end: Int) {
-  require is_straightened(text, written)
+  require is_substituted(text, written)
   require is_utf8(text), is_packed(keys, text, text.size), is_between_chars(text, start, end)
 
   spec key = bare_key_of(text[start..end])
@@ -223,7 +224,7 @@ proof fn packed_bytes_are_the_key(keys: [u8], text: [u8], written: [u8], start: 
     utf8_rest(text[start..end])
     width = utf8_width(text[start])
     packed_bytes_are_the_key(keys, text, written, start + width, end)
-    straight_char_is_plain(text, written, start)
+    char_is_kept_or_left_out(text, written, start)
     prove every at in start..start + width { is_kept(text, at) == (wrapping_at(text, start) == 0) }
     prove every at in start..start + width + 1 {
       kept_before(text, at)
