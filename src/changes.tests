@@ -27,7 +27,7 @@ test "a sentence doesn't stay or move as another with the same fingerprint" {
 // Returns the table's rows, with one space between their cells.
 fn rows_of(before: Str, after: Str) -> List<Text> {
   table_text = answer_to(before, after).split_text("\n\n").list()[1]
-  table_text.lines()[1..].map(sentences.unwrapped)
+  table_text.lines()[1..].map(sentences.on_one_line)
 }
 
 test "an old chapter is now in the one that has most of its unique sentences" {
@@ -191,5 +191,5 @@ test "any revision and any mixture of options get the answer that the rules give
     + revision.table_lines()
     + revision.passages(listing).map(it => it.1)
   output = answer_to(before.text(), after.text(), listing)
-  expect sentences.unwrapped(output.lines()[1..].join(" ")) == expected.join(" ")
+  expect sentences.on_one_line(output.lines()[1..].join(" ")) == expected.join(" ")
 }

@@ -16,7 +16,9 @@ fn Draft.written(self) -> List<Text> {
 
 fn Draft.plain_keys(self) -> List<Text> { @written().map(text => sentences.key(text)) }
 
-fn shown(text: Str) -> List<Text> { draft_of(text).written().map(it => sentences.unwrapped(it)) }
+fn shown(text: Str) -> List<Text> {
+  draft_of(text).written().map(it => sentences.on_one_line(it))
+}
 
 test "paragraphs, scene breaks and a byte-order mark" {
   expect shown("\u{feff}A title\n\nOne is\nhere. Two\n\n* * *\n\n#\n\nThree.")
@@ -498,7 +500,7 @@ test "a chapter keeps its number and its whole heading, whatever its title is" (
     title = "{word}{["", " To War", ": Later", " of sorts"][rng.below(4)]}"
     heading = "Chapter {number}{separator}{title}"
     text = "{["", "# "][rng.below(2)]}{heading}\n\nShe ran."
-    expect outline(text) == ["{sentences.unwrapped(heading)} 0..{shown(title).size + 1}"]
+    expect outline(text) == ["{sentences.on_one_line(heading)} 0..{shown(title).size + 1}"]
     expect shown(text) == shown(title) + ["She ran."]
 
     contents = Contents.of(draft_of("{wrapped(heading, edit rng)}\n\nShe ran.").chapters)
@@ -510,7 +512,7 @@ test "a mention begins no chapter, whatever its number is" (seed: u32) {
   var rng = random.new(seed)
   marker = any_marker(1 + rng.below(250), edit rng)
   for text in ["{marker} was dull.", "{marker}, Ann said.", "_{marker}_, Ann said."] {
-    expect shown(text) == [sentences.unwrapped(text)] and outline(text).is_empty()
+    expect shown(text) == [sentences.on_one_line(text)] and outline(text).is_empty()
   }
 }
 

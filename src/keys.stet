@@ -175,14 +175,17 @@ fn have_same_key(left: [u8], right: [u8]) -> Bool {
 inline fn alike_size(left: [u8], right: [u8]) -> Size {
   require left.size >= stride, right.size >= stride
   claim result <= stride and are_alike(left, right, result)
-  claim result == stride or unwrapped(left[result]) != unwrapped(right[result])
+  claim result == stride or line_feed_as_space(left[result]) != line_feed_as_space(right[result])
 
-  first = masks.first_set_bit(masks.bitmask_x64(k => unwrapped(left[k]) != unwrapped(right[k])))
-  second = masks.bitmask_x64(k => unwrapped(left[64 + k]) != unwrapped(right[64 + k]))
+  first = masks.first_set_bit(
+    masks.bitmask_x64(k => line_feed_as_space(left[k]) != line_feed_as_space(right[k]))
+  )
+  second =
+    masks.bitmask_x64(k => line_feed_as_space(left[64 + k]) != line_feed_as_space(right[64 + k]))
   first + (first / 64) * masks.first_set_bit(second)
 }
 
-inline fn unwrapped(c: u8) -> u8 {
+inline fn line_feed_as_space(c: u8) -> u8 {
   if c == '\n' { ' ' } else { c }
 }
 

@@ -61,7 +61,10 @@ fn heading_text(from_marker: Str, following: Str) -> Text {
   is_title = headings.after_marker(following, false) is none
   title = if is_title { sentences.split_first(following).0 } else { "" }
   marker = headings.mended(from_marker[..from_marker.size - following.size])
-  unicode.trim_where(sentences.unwrapped("{marker}{title}"), c => c == '#' or sentences.is_blank(c))
+  unicode.trim_where(
+    sentences.on_one_line("{marker}{title}"),
+    c => c == '#' or sentences.is_blank(c),
+  )
 }
 
 const words = """

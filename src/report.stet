@@ -183,11 +183,11 @@ pub fn chapter_note(draft: Draft, at: Size) -> Text {
 }
 
 pub fn in_full(sentence: Str) -> Text {
-  printf.replace_control_chars(sentences.unwrapped(sentence))
+  printf.replace_control_chars(sentences.on_one_line(sentence))
 }
 
 pub fn opening(sentence: Str) -> Text {
-  printf.replace_control_chars(unicode.truncate(sentences.unwrapped(sentence), excerpt_columns))
+  printf.replace_control_chars(unicode.truncate(sentences.on_one_line(sentence), excerpt_columns))
 }
 
 pub fn shortened(heading: Str) -> Text { unicode.truncate(heading, heading_columns) }

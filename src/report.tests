@@ -74,7 +74,7 @@ test "any mixture of questions gets each one's answer, or else a refusal" (seed:
   (old_text, new_text) = (before.join(" "), book.text())
   (source, draft) = (Source.of(old_text), Draft.read(Source.of(new_text)))
   if book.expected(before, questions) is some(words) {
-    expect sentences.unwrapped(answer(source, draft, questions)).cut_text("Share ").1 == words
+    expect sentences.on_one_line(answer(source, draft, questions)).cut_text("Share ").1 == words
   } else {
     expect answer(source, draft, questions) fails Refusal(_)
   }

@@ -387,4 +387,4 @@ pub fn bare_key(sentence: Str) -> Text {
 }
 
 // Puts a sentence on one line, for showing it.
-pub fn unwrapped(sentence: Str) -> Text { unicode.words(sentence).join(" ") }
+pub fn on_one_line(sentence: Str) -> Text { unicode.words(sentence).join(" ") }

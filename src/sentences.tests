@@ -3,7 +3,7 @@ fn marked(paragraph: Str) -> Text {
   var found = List<Text>(), rest = paragraph
   while not rest.is_empty() {
     (sentence, following) = split_first(rest)
-    found.push(unwrapped(sentence))
+    found.push(on_one_line(sentence))
     rest = following
   }
 
@@ -52,7 +52,7 @@ test "sentences end in other scripts too" {
 test "a blank line ends a paragraph, however lines end" {
   line_end = each("\n", "\r\n", "\r")
   text = "\n a\nb\n \t\u{a0}\nc\n\n\nd".replace("\n", line_end)
-  expect paragraphs(text).map(unwrapped) == ["a b", "c", "d"]
+  expect paragraphs(text).map(on_one_line) == ["a b", "c", "d"]
   expect paragraphs("").is_empty()
 }
 

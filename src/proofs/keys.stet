@@ -3,7 +3,7 @@ part of keys
 
 spec fn are_alike(left: [u8], right: [u8], size: Int) -> Bool {
   0 <= size <= min(left.size, right.size)
-    and every k in 0..size { unwrapped(left[k]) == unwrapped(right[k]) }
+    and every k in 0..size { line_feed_as_space(left[k]) == line_feed_as_space(right[k]) }
 }
 
 proof fn alike_start_is_ignored(left: [u8], right: [u8], size: Int) {
