@@ -1,6 +1,7 @@
 // Finds the chapters that --chapter asks for.
 import unicode
 import ./chapters { Chapter }
+import ./characters { is_accent, is_hyphen, is_in_word }
 import ./headings { number_of, only_number_in }
 import ./sentences
 
@@ -47,7 +48,7 @@ fn without_line_end_hyphens(heading: Str) -> Text {
   while rest.decode_char(0) is some((c, size)) {
     joined.push_char(c)
     rest = rest[size..]
-    if not (unicode.is_letter(c) or sentences.is_accent(c)) { continue }
+    if not (unicode.is_letter(c) or is_accent(c)) { continue }
     following = after_line_end_hyphen(rest) else continue
     if sentences.starts_with_letter(following) { rest = following }
   }
@@ -58,12 +59,12 @@ fn without_line_end_hyphens(heading: Str) -> Text {
 // A heading has a space where its line ended. A soft hyphen needs none.
 fn after_line_end_hyphen(text: Str) -> Str? {
   (c, size) = try text.decode_char(0)
-  if not sentences.is_hyphen(c) { return none }
+  if not is_hyphen(c) { return none }
   text[size..].strip_prefix(" ") else text.strip_prefix("\u{ad}")
 }
 
 fn padded_words(text: Str) -> Text {
   folded = unicode.name_key(text)
-  words = unicode.split_where(folded, c => not (sentences.is_in_word(c) or sentences.is_accent(c)))
+  words = unicode.split_where(folded, c => not (is_in_word(c) or is_accent(c)))
   " {words.filter(word => not word.is_empty()).join(" ")} "
 }

@@ -5,6 +5,7 @@
 //
 // It goes by words and never by lines, since wrapping can put any word at the start of a line.
 import unicode
+import ./characters { is_blank, is_dash, is_hyphen, is_space_or_dash }
 import ./numerals { Number }
 import ./sentences
 import ./words { after_letters, from_first_word, is_one_of, skip, split_word, word_list }
@@ -98,7 +99,7 @@ fn leading_number(text: Str) -> Number? {
 }
 
 fn after_hashes(text: Str) -> Str? {
-  (hashes, rest) = unicode.split_prefix_where(skip(text, sentences.is_blank), c => c == '#')
+  (hashes, rest) = unicode.split_prefix_where(skip(text, is_blank), c => c == '#')
   (following, _) = try rest.decode_char(0)
 
   // A line may be wrapped before a dash, which puts a space there.
@@ -111,8 +112,8 @@ fn after_hashes(text: Str) -> Str? {
 
 // Two hyphens are a dash, even if a line ends between them.
 fn starts_with_dash(text: Str) -> Bool {
-  marks = unicode.split_prefix_where(text, sentences.is_space_or_dash).0
-  marks.chars.any(sentences.is_dash) or marks.char_list().count(sentences.is_hyphen) >= 2
+  marks = unicode.split_prefix_where(text, is_space_or_dash).0
+  marks.chars.any(is_dash) or marks.char_list().count(is_hyphen) >= 2
 }
 
 fn after_keyword_marker(text: Str) -> Str? {
@@ -134,7 +135,7 @@ fn after_prologue_or_epilogue(text: Str) -> Str? {
 }
 
 fn split_keyword(text: Str) -> (Text, Str) {
-  split_word(skip(text, c => sentences.is_blank(c) or is_emphasis(c)))
+  split_word(skip(text, c => is_blank(c) or is_emphasis(c)))
 }
 
 // Passes over the longest number that can end a marker, and the punctuation after it.
@@ -157,7 +158,7 @@ fn after_separator(text: Str) -> Str? {
   }
 
   ending = skip(text, c => is_emphasis(c) or c is '.' | '…' | ':')
-  skip(ending, sentences.is_space_or_dash)
+  skip(ending, is_space_or_dash)
 }
 
 fn is_emphasis(c: Char) -> Bool { c is '*' | '_' }

@@ -3,6 +3,7 @@ part proofs/fingerprints, proofs/keys
 
 import masks
 import unicode
+import ./characters { is_ignored }
 import ./sentences
 import ./wrapping { bare_key_of, key_of }
 
@@ -197,7 +198,7 @@ fn ignored_size(text: [u8], at: Size) -> Size {
   claim at + result <= text.size and bare_key_of(text[at + result..]) == bare_key_of(text[at..])
   claim if is_utf8(text[at..]) { is_utf8(text[at + result..]) }
 
-  if text.decode_char(at) is some((c, size)) and sentences.is_ignored(c) { size } else { 0 }
+  if text.decode_char(at) is some((c, size)) and is_ignored(c) { size } else { 0 }
 }
 
 // An ellipsis has three bytes, however it's typed.

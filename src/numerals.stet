@@ -1,5 +1,6 @@
 // Reads a chapter's number, which is in digits, in Roman letters or in words.
 import unicode
+import ./characters { is_blank, is_hyphen }
 import ./sentences
 import ./words { after_letters, is_one_of, skip, split_word, word_list }
 
@@ -153,7 +154,7 @@ pub fn Number.may_end_early(self) -> Bool {
 
 // Whether a paragraph holds nothing but a number that could head a chapter.
 pub fn is_lone_number(paragraph: Str) -> Bool {
-  text = unicode.trim_where(paragraph, sentences.is_blank)
+  text = unicode.trim_where(paragraph, is_blank)
   if not may_be_lone_number(text) { return false }
 
   // Capitals can part words, which "One-Hundred" needs and "sEVEN" doesn't.
@@ -283,7 +284,7 @@ fn joined_word(text: Str) -> (Text, Str)? { split_number_word(try after_joint(te
 // Passes over what may join the parts of a number. Two hyphens are a dash, and so is one after a
 // space.
 fn after_joint(text: Str) -> Str? {
-  (hyphens, spaced) = unicode.split_prefix_where(text, sentences.is_hyphen)
+  (hyphens, spaced) = unicode.split_prefix_where(text, is_hyphen)
   if hyphens.char_count() <= 1 { skip(spaced, c => c.is_space()) } else { none }
 }
 

@@ -1,6 +1,7 @@
 // Generated text, and the plain way to split it, for the tests of the code that reads a draft.
 import random
 import unicode
+import ./characters
 import ./headings { MarkerKind }
 import ./numerals { is_lone_number }
 import ./sentences
@@ -63,7 +64,7 @@ fn heading_text(from_marker: Str, following: Str) -> Text {
   marker = headings.mended(from_marker[..from_marker.size - following.size])
   unicode.trim_where(
     sentences.on_one_line("{marker}{title}"),
-    c => c == '#' or sentences.is_blank(c),
+    c => c == '#' or characters.is_blank(c),
   )
 }
 

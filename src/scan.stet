@@ -2,9 +2,10 @@
 part proofs/scan
 
 import masks
+import ./characters { comes_with_wrapping, is_between_chars, is_stop, line_breaks }
 import ./keys { Padded, stride }
 import ./sentences
-import ./wrapping { bare_key_of, is_between_chars, is_wrapping }
+import ./wrapping { bare_key_of, is_wrapping }
 
 // A block is 64 bytes, and is read with a few of the bytes after it.
 const block_reach = 72
@@ -219,12 +220,12 @@ fn mark_char(text: [u8], at: Size, edit blocks: [Block]) {
 
   (c, size) = text.decode_char(at) else panic("the text is valid UTF-8")
   prove wrapping_at(text, at) == if is_wrapping(Int(c)) { size } else { 0 }
-  if sentences.is_stop(c) { blocks[at / 64].events |= bit(at) }
-  if c.is_space() and at > 0 and sentences.line_breaks.has(text[at - 1]) {
+  if is_stop(c) { blocks[at / 64].events |= bit(at) }
+  if c.is_space() and at > 0 and line_breaks.has(text[at - 1]) {
     blocks[(at - 1) / 64].events |= bit(at - 1)
   }
 
-  if sentences.comes_with_wrapping(c) {
+  if comes_with_wrapping(c) {
     for byte in at..at + size {
       invariant every other in 0..64 * blocks.size {
         has_kept(blocks, other) == (is_kept_by(text, at, other) and not (at <= other < byte))

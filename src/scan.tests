@@ -1,3 +1,5 @@
+import ./characters
+
 fn expect_plain_answer(text: Str) {
   scan = Scan(text)
   key = scan.bare_key(0, text.size)
@@ -7,7 +9,7 @@ fn expect_plain_answer(text: Str) {
   for c in text.chars {
     next = text.decode_char(at + c.utf8_size())?.0 else 'x'
     ends_line = c == '\n' or (c == '\r' and next != '\n')
-    if sentences.is_stop(c) or (ends_line and (next.is_space() or next < ' ')) { events.push(at) }
+    if characters.is_stop(c) or (ends_line and (next.is_space() or next < ' ')) { events.push(at) }
     if c == '…' { events.extend([at + 1, at + 2]) }
     expect scan.key_offset(at) == kept
     kept += sentences.bare_key("{c}").size
@@ -31,7 +33,7 @@ test "a text that's all stops" { expect_plain_answer("?".repeat(1000)) }
 test "every character that matters is looked at" {
   for code in 0x80..=0x1_ffff {
     c = Char.of(u32(code)) else continue
-    if sentences.is_stop(c) or sentences.comes_with_wrapping(c) { expect is_unusual("{c}"[0]) }
+    if characters.is_stop(c) or characters.comes_with_wrapping(c) { expect is_unusual("{c}"[0]) }
   }
 }
 

@@ -5,15 +5,16 @@
 part proofs/splitting
 
 import unicode
+import ./characters { has_no_word, is_between_chars, is_blank, is_letter_at, line_breaks }
 import ./endings { Ending }
 import ./headings { MarkerKind }
 import ./keys
+import ./marker_search
 import ./numerals { is_lone_number }
 import ./scan { Scan }
-import ./sentences { has_no_word, is_letter_at }
+import ./sentences
 import ./source { Span }
-import ./wrapping { is_between_chars, key_of }
-import ./marker_search
+import ./wrapping { key_of }
 
 // `start` is the number of sentences before it, and `depth` is how many #s it begins with.
 pub data Heading { text: Text, start: Size, kind: MarkerKind, depth: Size }
@@ -126,6 +127,7 @@ pub spec fn are_fingerprints(fingerprints: [u32], spans: [Span], text: [u8]) -> 
 
 simd fn fingerprints_of(spans: [Span], scan: Scan) -> List<u32> {
   proved require every span in spans { is_between_chars(scan.text, span.start, span.end) }
+
   claim are_fingerprints(result, spans, scan.text)
 
   spans.map(span => keys.composed_fingerprint(scan.bare_key(span.start, span.end)))
@@ -136,7 +138,7 @@ fn Split.examine(edit self, text: Str, now: Position, at: Size) -> Position {
   proved require @has_reached(text, now) and now.start <= at
   claim @has_reached(text, result)
 
-  if sentences.line_breaks.has(text[at]) {
+  if line_breaks.has(text[at]) {
     return if starts_blank_line(text[at + 1..]) { @end_paragraph(text, now.start, at) } else { now }
   }
 
@@ -240,10 +242,7 @@ fn heading_text(from_marker: Str, following: Str) -> Text {
   is_title = headings.after_marker(following, false) is none
   title = if is_title { sentences.split_first(following).0 } else { "" }
   marker = headings.mended(from_marker[..from_marker.size - following.size])
-  unicode.trim_where(
-    sentences.on_one_line("{marker}{title}"),
-    c => c == '#' or sentences.is_blank(c),
-  )
+  unicode.trim_where(sentences.on_one_line("{marker}{title}"), c => c == '#' or is_blank(c))
 }
 
 // Returns where the first line break is that a blank line follows.
@@ -252,7 +251,7 @@ fn paragraph_break(text: Str) -> Size? {
 
   var at: Size = 0
   loop {
-    end = at + try text[at..].find_in(sentences.line_breaks)
+    end = at + try text[at..].find_in(line_breaks)
     at = if text[end..].starts_with("\r\n") { end + 2 } else { end + 1 }
     if starts_blank_line(text[at..]) { return end }
   }

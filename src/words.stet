@@ -2,6 +2,7 @@
 //
 // Wrapping can put a hyphen in any word, so "Seven-teen" has to be read just as "Seventeen" is.
 import unicode
+import ./characters { is_accent, is_capital, is_caseless, is_in_word }
 import ./sentences
 
 // Returns the first word without its hyphens, and what follows it. As a hyphen tells nothing, it's
@@ -22,9 +23,9 @@ pub fn split_word(text: Str) -> (Text, Str) {
 // caseless letter is a word by itself.
 fn starts_new_word(previous: Char, text: Str) -> Bool {
   (c, _, following) = sentences.next_in_word(text) else return false
-  if sentences.is_caseless(previous) or sentences.is_caseless(c) { return true }
+  if is_caseless(previous) or is_caseless(c) { return true }
   is_beside_lowercase = unicode.is_lower(previous) or sentences.starts_with_lowercase(following)
-  unicode.is_letter(previous) and sentences.is_capital(c) and is_beside_lowercase
+  unicode.is_letter(previous) and is_capital(c) and is_beside_lowercase
 }
 
 // Passes over this many bytes of letters, accents and digits, and the hyphens and spaces among
@@ -33,7 +34,7 @@ pub fn after_letters(text: Str, size: Size) -> Str {
   var passed = 0
   for (at, c) in unicode.char_indices(text) {
     if passed == size { return text[at..] }
-    if sentences.is_in_word(c) or sentences.is_accent(c) { passed += c.utf8_size() }
+    if is_in_word(c) or is_accent(c) { passed += c.utf8_size() }
   }
 
   ""

@@ -11,12 +11,6 @@ pub spec fn is_wrapping(code: Int) -> Bool {
 // Which sentence a quote touches depends on the rest of its speech, so no key has one.
 pub spec fn is_quote(code: Int) -> Bool { code is 0x22 | 0x27 | 0x2018..=0x201a | 0x201c..=0x201e }
 
-pub spec fn is_between_chars(text: [u8], start: Int, end: Int) -> Bool {
-  0 <= start <= end <= text.size
-    and not is_continuation_byte(text, start)
-    and not is_continuation_byte(text, end)
-}
-
 // What a key has for this character.
 pub spec fn key_of_char(code: Int, written: [u8]) -> [u8] {
   if is_wrapping(code) or is_quote(code) or code == Int('–') or code == Int('—') { return [] }
