@@ -167,7 +167,7 @@ lemmas are in src/proofs/.
 - **The most rewritten stretch** has the length that was asked for, and is the first with the lowest
   count (`Alignment.most_rewritten`).
 - **Two sentences match exactly when they're the same apart from spaces, hyphens, dashes, quotes and
-  how their dots and accents are typed** (src/wrapping.stet, `keys.is_same_sentence`). So wrapping a
+  how their dots and accents are typed** (src/key_spec.stet, `keys.is_same_sentence`). So wrapping a
   sentence, adding or removing a quote, or retyping an ellipsis or a dash never changes what it matches.
   For retyping an accent, that's only tested. The hyphens, dashes and quotes are those listed above.
 - **No letter or digit goes missing.** Each is in exactly one sentence or chapter marker, and the

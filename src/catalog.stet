@@ -7,11 +7,11 @@ part proofs/catalog
 import cores
 import masks
 import ./draft { Draft, joined }
+import ./key_spec { key_of }
 import ./keys { Padded }
 import ./plain
 import ./seaweed { Repeat }
 import ./source { Window }
-import ./wrapping { key_of }
 
 // A bucket is one vector, and fills from the front. If it's full, a search goes on to the next.
 type Bucket = [u32; 16]

@@ -1,6 +1,6 @@
 // The kinds of character that the rules for sentences, headings and keys go by.
 import unicode
-import ./wrapping { is_wrapping }
+import ./key_spec { is_wrapping }
 
 pub const line_breaks = ascii_set("\r\n")
 

@@ -8,6 +8,7 @@ import ./alignment { Aligner, Alignment }
 import ./catalog { Catalog, Guess, are_repeats }
 import ./draft { Draft }
 import ./grid { kinds_of }
+import ./key_spec { key_of, keys_of }
 import ./keys { Padded }
 import ./labels { numbers }
 import ./pieces { Piece }
@@ -15,7 +16,6 @@ import ./plain
 import ./seaweed
 import ./source { Source, Span, Window }
 import ./splitting { Context, Split }
-import ./wrapping { key_of, keys_of }
 
 // A run of guesses may skip this many sentences of the new draft, since reading them is no slower
 // than making another call. It may also pass over a few guesses in a row that lead elsewhere.

@@ -1,9 +1,8 @@
 import random
 import ./alignment { Stretch }
 import ./prose
-import ./sentences
 
-fn plain_keys(text: Str) -> List<Text> { prose.split_draft(text).sentences.map(sentences.key) }
+fn plain_keys(text: Str) -> List<Text> { prose.split_draft(text).sentences.map(keys.key) }
 
 fn expect_plain_answer(before: Str, after: Str, piece_size: Size) {
   (old_keys, new_keys) = (plain_keys(before), plain_keys(after))

@@ -6,11 +6,11 @@ part proofs/draft
 
 import cores
 import ./chapters { Chapter, chapters_of }
+import ./key_spec { key_of, keys_of }
 import ./keys { Padded, stride }
 import ./pieces { Piece }
 import ./source { Source, Span, Unreadable, Window }
 import ./splitting { Context, Heading, Split }
-import ./wrapping { key_of, keys_of }
 
 const max_short_size = 24
 

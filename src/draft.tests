@@ -14,7 +14,7 @@ fn Draft.written(self) -> List<Text> {
   List.filled_by(@size, at => @sentence(at, edit window))
 }
 
-fn Draft.plain_keys(self) -> List<Text> { @written().map(text => sentences.key(text)) }
+fn Draft.plain_keys(self) -> List<Text> { @written().map(text => keys.key(text)) }
 
 fn shown(text: Str) -> List<Text> {
   draft_of(text).written().map(it => sentences.on_one_line(it))
@@ -362,7 +362,7 @@ const quoted_without_spaces: List<Text> = [
 test "a sentence is the same whatever its neighbors are, and however they're wrapped" (seed: u32) {
   var rng = random.new(seed)
   written = List.filled_by(12, _ => quoted[rng.below(quoted.size)][..])
-  expect draft_of(wrapped(written.join(" "), edit rng)).plain_keys() == written.map(sentences.key)
+  expect draft_of(wrapped(written.join(" "), edit rng)).plain_keys() == written.map(keys.key)
 
   // These need no spaces, and their lines may end anywhere but in a Latin word.
   unspaced =
@@ -372,7 +372,7 @@ test "a sentence is the same whatever its neighbors are, and however they're wra
     text.add(if c != 'O' and rng.below(3) == 0 { "{c}\n" } else { "{c}" })
   }
 
-  expect draft_of(text).plain_keys() == unspaced.map(sentences.key)
+  expect draft_of(text).plain_keys() == unspaced.map(keys.key)
 }
 
 // Returns the characters that have a Unicode property.
@@ -423,7 +423,7 @@ fn without_markers(paragraph: Str) -> Text {
 }
 
 fn expect_every_word(text: Str) {
-  kept = draft_of(text).written().map(sentence => sentences.bare_key(sentence))
+  kept = draft_of(text).written().map(sentence => keys.bare_key(sentence))
   keeps_numbers =
     prose.split_plainly(text).headings.any(heading => heading.kind is :chapter_or_hash)
   unmarked = sentences.paragraphs(text).filter(it => keeps_numbers or not is_lone_number(it))

@@ -1,11 +1,37 @@
-// Hashes and compares sentences' keys in vectors, without building a Text for each.
+// Makes a sentence's key, and hashes and compares keys in vectors without building a Text for
+// each. key_spec.stet defines a key for the proofs.
 part proofs/fingerprints, proofs/keys
 
 import masks
 import unicode
 import ./characters { is_ignored }
-import ./sentences
-import ./wrapping { bare_key_of, key_of }
+import ./key_spec { bare_key_of, key_of }
+
+// Two sentences match when their keys are equal. Spaces and hyphens are left out altogether, as
+// nothing in a wrapped text says whether "re-" and "cover" were "recover" or "re-cover". So are
+// dashes, which may be typed as hyphens, and quotes, which move when a speech gains a sentence.
+//
+// This is the plain way to make one. Most are made in scan.stet, and compared below as written.
+pub fn key(sentence: Str) -> Text {
+  claim result.bytes == key_of(sentence)
+
+  unicode.nfc(bare_key(sentence))
+}
+
+// A key whose accents are still as they were typed.
+pub fn bare_key(sentence: Str) -> Text {
+  claim result.bytes == bare_key_of(sentence)
+
+  var kept = ""
+  kept.reserve(sentence.size)
+  for c in sentence.chars {
+    invariant kept.bytes + bare_key_of(_rest) == bare_key_of(sentence)
+
+    if c == '…' { kept.add("...") } else if not is_ignored(c) { kept.push_char(c) }
+  }
+
+  kept
+}
 
 // Most sentences are shorter than this, so their loops here have one pass and never mispredict.
 pub const stride = 128
@@ -106,9 +132,9 @@ simd fn fingerprint_in_nfc(bare: Padded) -> u32 {
   claim result == fingerprint_of(unicode.nfc_spec(bare.text()))
 
   text = bare.bytes[..bare.size].utf8() else panic("a key has whole characters")
-  key = unicode.nfc(text)
-  if key == text { return fingerprint(bare) }
-  fingerprint(Padded { bytes: concat([key, [u8(0); stride]]), size: key.size })
+  composed = unicode.nfc(text)
+  if composed == text { return fingerprint(bare) }
+  fingerprint(Padded { bytes: concat([composed, [u8(0); stride]]), size: composed.size })
 }
 
 // Whether two sentences, as they're written, have the same key.
@@ -169,7 +195,7 @@ simd fn is_same_but_for_typing(left: Padded, right: Padded) -> Bool {
 fn have_same_key(left: [u8], right: [u8]) -> Bool {
   claim if is_utf8(left) and is_utf8(right) { result == (key_of(left) == key_of(right)) }
 
-  sentences.key(left.utf8() else return false) == sentences.key(right.utf8() else return false)
+  key(left.utf8() else return false) == key(right.utf8() else return false)
 }
 
 // Returns how many of the first `stride` bytes agree, taking a line feed for a space.

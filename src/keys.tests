@@ -1,5 +1,14 @@
 import random
 
+test "a key ignores what wrapping does" {
+  expect key("A well-known\texample—here.") == key(" A well-\nknown exam-\r\n  ple—\nhere.\n")
+  expect key("No\u{a0}hy\u{ad}phen.") == key("No hyphen.")
+}
+
+test "a key keeps letters, case and punctuation" {
+  expect key("He ran.") != key(each("He run.", "he ran.", "He ran!", "He, ran.", "Hé ran."))
+}
+
 fn with_padding(text: Str, filler: u8) -> List<u8> { concat([text, List.filled(stride, filler)]) }
 
 fn padded_fingerprint(key: Str, filler: u8) -> u32 {
@@ -27,7 +36,7 @@ fn expect_plain_answer(left: Str, right: Str, filler: u8) {
   expect is_same_sentence(
     Padded { bytes: left_bytes, size: left.size },
     Padded { bytes: right_bytes, size: right.size },
-  ) == (sentences.key(left) == sentences.key(right))
+  ) == (key(left) == key(right))
 }
 
 test "any two texts compare as their keys do" (left: Text, right: Text, filler: u8) {

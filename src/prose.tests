@@ -3,6 +3,7 @@ import random
 import unicode
 import ./characters
 import ./headings { MarkerKind }
+import ./keys
 import ./numerals { is_lone_number }
 import ./sentences
 import ./splitting { Heading }
@@ -33,7 +34,7 @@ pub fn split_plainly(text: Str, numbers_are_markers: Bool = false) -> PlainSplit
     // A paragraph with no word in it, such as "* * *", isn't a sentence.
     while not sentences.split_at_word(rest).1.is_empty() {
       if headings.after_marker(rest, rest.size == paragraph.size) is some(following) {
-        marker = sentences.bare_key(rest[..rest.size - following.size]).lower_ascii()
+        marker = keys.bare_key(rest[..rest.size - following.size]).lower_ascii()
         kind: MarkerKind = if marker.starts_with("#") or marker.contains("chapter") {
           :chapter_or_hash
         } else {

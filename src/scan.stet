@@ -3,9 +3,9 @@ part proofs/scan
 
 import masks
 import ./characters { comes_with_wrapping, is_between_chars, is_stop, line_breaks }
+import ./key_spec { bare_key_of, is_wrapping }
 import ./keys { Padded, stride }
 import ./sentences
-import ./wrapping { bare_key_of, is_wrapping }
 
 // A block is 64 bytes, and is read with a few of the bytes after it.
 const block_reach = 72

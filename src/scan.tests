@@ -3,7 +3,7 @@ import ./characters
 fn expect_plain_answer(text: Str) {
   scan = Scan(text)
   key = scan.bare_key(0, text.size)
-  expect key.bytes[..key.size] == sentences.bare_key(text).bytes
+  expect key.bytes[..key.size] == keys.bare_key(text).bytes
 
   var events = List<Size>(), at: Size = 0, kept = 0
   for c in text.chars {
@@ -12,7 +12,7 @@ fn expect_plain_answer(text: Str) {
     if characters.is_stop(c) or (ends_line and (next.is_space() or next < ' ')) { events.push(at) }
     if c == '…' { events.extend([at + 1, at + 2]) }
     expect scan.key_offset(at) == kept
-    kept += sentences.bare_key("{c}").size
+    kept += keys.bare_key("{c}").size
     at += c.utf8_size()
   }
 

@@ -1,15 +1,14 @@
-// Where paragraphs and sentences end, and when two sentences are the same.
+// Where a sentence ends.
 //
 // A line can be wrapped at a space, beside a dash, after a hyphen that the wrapping added, or
 // beside a Chinese or Japanese character. So nothing here tells a line break from a space, or needs
 // a space between two sentences, or takes a hyphen between two letters for the end of a word.
 import unicode
 import ./characters {
-  has_no_word, is_accent, is_between_chars, is_capital, is_caseless, is_hyphen, is_ignored,
-  is_in_word, is_pause, is_space_or_dash, is_stop, line_breaks, spaces_are_not_letters,
-  straight_quote,
+  has_no_word, is_accent, is_between_chars, is_capital, is_caseless, is_hyphen, is_in_word,
+  is_pause, is_space_or_dash, is_stop, line_breaks, spaces_are_not_letters, straight_quote,
 }
-import ./wrapping { bare_key_of, key_of }
+import ./keys { bare_key }
 
 const never_a_stop = ascii_set_where(c => c is not '.' | '!' | '?')
 
@@ -280,31 +279,6 @@ fn closes(c: Char, touches_ending: Bool, touches_word: Bool, rest: Str, has_spac
 fn starts_with_ellipsis(text: Str) -> Bool {
   dots = unicode.split_prefix_where(text, c => c is '.' | '…').0
   dots.size >= "...".size
-}
-
-// Two sentences match when their keys are equal. Spaces and hyphens are left out altogether, as
-// nothing in a wrapped text says whether "re-" and "cover" were "recover" or "re-cover". So are
-// dashes, which may be typed as hyphens, and quotes, which move when a speech gains a sentence. The
-// command makes and compares keys in scan.stet and keys.stet.
-pub fn key(sentence: Str) -> Text {
-  claim result.bytes == key_of(sentence)
-
-  unicode.nfc(bare_key(sentence))
-}
-
-// A key whose accents are still as they were typed.
-pub fn bare_key(sentence: Str) -> Text {
-  claim result.bytes == bare_key_of(sentence)
-
-  var kept = ""
-  kept.reserve(sentence.size)
-  for c in sentence.chars {
-    invariant kept.bytes + bare_key_of(_rest) == bare_key_of(sentence)
-
-    if c == '…' { kept.add("...") } else if not is_ignored(c) { kept.push_char(c) }
-  }
-
-  kept
 }
 
 // Puts a sentence on one line, for showing it.

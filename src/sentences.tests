@@ -56,15 +56,6 @@ test "a blank line ends a paragraph, however lines end" {
   expect paragraphs("").is_empty()
 }
 
-test "a key ignores what wrapping does" {
-  expect key("A well-known\texample—here.") == key(" A well-\nknown exam-\r\n  ple—\nhere.\n")
-  expect key("No\u{a0}hy\u{ad}phen.") == key("No hyphen.")
-}
-
-test "a key keeps letters, case and punctuation" {
-  expect key("He ran.") != key(each("He run.", "he ran.", "He ran!", "He, ran.", "Hé ran."))
-}
-
 test "any text is split to its end" (paragraph: Text) {
   expect paragraph.is_empty() or not split_first(paragraph).0.is_empty()
 }

@@ -8,13 +8,13 @@ import unicode
 import ./characters { has_no_word, is_between_chars, is_blank, is_letter_at, line_breaks }
 import ./endings { Ending }
 import ./headings { MarkerKind }
+import ./key_spec { key_of }
 import ./keys
 import ./marker_search
 import ./numerals { is_lone_number }
 import ./scan { Scan }
 import ./sentences
 import ./source { Span }
-import ./wrapping { key_of }
 
 // `start` is the number of sentences before it, and `depth` is how many #s it begins with.
 pub data Heading { text: Text, start: Size, kind: MarkerKind, depth: Size }

@@ -26,7 +26,7 @@ proof fn substitution_keeps_the_key(substituted: [u8], text: [u8], start: Int, e
     substitution_keeps_the_key(substituted, text, next, end)
     char_is_substituted(substituted, text, start)
     utf8_join(substituted[start..next], substituted[next..end])
-    wrapping.keys_join(substituted[start..next], substituted[next..end])
+    key_spec.keys_join(substituted[start..next], substituted[next..end])
   }
 }
 
@@ -36,7 +36,7 @@ proof fn char_is_substituted(substituted: [u8], text: [u8], at: Int) {
   spec end = at + utf8_width(text[at])
   claim is_utf8(substituted[at..end])
   claim bare_key_of(substituted[at..end])
-    == wrapping.key_of_char(utf8_point(text, at), text[at..end])
+    == key_spec.key_of_char(utf8_point(text, at), text[at..end])
 
   typeset_bytes(text[at], byte_or_hyphen(text, at + 1), byte_or_hyphen(text, at + 2))
   if is_typeset(text[at], byte_or_hyphen(text, at + 1), byte_or_hyphen(text, at + 2)) {
@@ -61,7 +61,7 @@ proof fn char_is_kept_or_left_out(substituted: [u8], text: [u8], at: Int) {
   require is_substituted(substituted, text), 0 <= at < substituted.size, utf8_whole(substituted, at)
 
   spec written = substituted[at..at + utf8_width(substituted[at])]
-  claim wrapping.key_of_char(utf8_point(substituted, at), written)
+  claim key_spec.key_of_char(utf8_point(substituted, at), written)
     == if wrapping_at(substituted, at) == 0 { written } else { [] }
 }
 
