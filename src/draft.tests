@@ -426,7 +426,7 @@ fn expect_every_word(text: Str) {
   kept = draft_of(text).written().map(sentence => keys.bare_key(sentence))
   keeps_numbers =
     prose.split_plainly(text).headings.any(heading => heading.kind is :chapter_or_hash)
-  unmarked = sentences.paragraphs(text).filter(it => keeps_numbers or not is_lone_number(it))
+  unmarked = prose.paragraphs(text).filter(it => keeps_numbers or not is_lone_number(it))
   expect letters_and_digits(kept.join(""))
     == letters_and_digits(unmarked.map(without_markers).join(" "))
 }

@@ -23,7 +23,7 @@ pub fn split_draft(text: Str) -> PlainSplit {
 // Goes through each paragraph, taking a marker or a sentence from its front.
 pub fn split_plainly(text: Str, numbers_are_markers: Bool = false) -> PlainSplit {
   var found = PlainSplit {}
-  for paragraph in sentences.paragraphs(text) {
+  for paragraph in paragraphs(text) {
     if numbers_are_markers and is_lone_number(paragraph) {
       found.add_heading(heading_text(paragraph, ""), :lone_number, 0)
       continue
@@ -67,6 +67,31 @@ fn heading_text(from_marker: Str, following: Str) -> Text {
     sentences.on_one_line("{marker}{title}"),
     c => c == '#' or characters.is_blank(c),
   )
+}
+
+// Splits the text at its blank lines.
+pub fn paragraphs(text: Str) -> List<Str> {
+  var found = List<Str>(), start: Size = 0, at: Size = 0
+  while at < text.size {
+    end = at + text[at..].find_in_or_end(characters.line_breaks)
+    next = if text[end..].starts_with("\r\n") { end + 2 } else { min(end + 1, text.size) }
+    if unicode.trim(text[at..end]).is_empty() {
+      if start < at { found.push(text[start..at]) }
+      start = next
+    }
+
+    at = next
+  }
+
+  if start < text.size { found.push(text[start..]) }
+  found
+}
+
+test "a blank line ends a paragraph, however lines end" {
+  line_end = each("\n", "\r\n", "\r")
+  text = "\n a\nb\n \t\u{a0}\nc\n\n\nd".replace("\n", line_end)
+  expect paragraphs(text).map(sentences.on_one_line) == ["a b", "c", "d"]
+  expect paragraphs("").is_empty()
 }
 
 const words = """

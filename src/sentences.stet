@@ -6,7 +6,7 @@
 import unicode
 import ./characters {
   has_no_word, is_accent, is_between_chars, is_capital, is_caseless, is_hyphen, is_in_word,
-  is_pause, is_space_or_dash, is_stop, line_breaks, spaces_are_not_letters, straight_quote,
+  is_pause, is_space_or_dash, is_stop, spaces_are_not_letters, straight_quote,
 }
 import ./keys { bare_key }
 
@@ -23,24 +23,6 @@ fn split_cased_end(text: Str) -> (Str, Str) {
   end = unicode.split_suffix_where(text, c => is_in_cased_word(c) or is_accent(c)).1
   word = unicode.split_prefix_where(end, is_accent).1
   (text[..text.size - word.size], word)
-}
-
-// Splits the text at its blank lines. splitting.stet is tested against this.
-pub fn paragraphs(text: Str) -> List<Str> {
-  var found = List<Str>(), start: Size = 0, at: Size = 0
-  while at < text.size {
-    end = at + text[at..].find_in_or_end(line_breaks)
-    next = if text[end..].starts_with("\r\n") { end + 2 } else { min(end + 1, text.size) }
-    if unicode.trim(text[at..end]).is_empty() {
-      if start < at { found.push(text[start..at]) }
-      start = next
-    }
-
-    at = next
-  }
-
-  if start < text.size { found.push(text[start..]) }
-  found
 }
 
 // Splits off what comes before the first letter or digit.

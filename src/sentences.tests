@@ -49,13 +49,6 @@ test "sentences end in other scripts too" {
   expect marked(expected.replace("|", " ")) == expected
 }
 
-test "a blank line ends a paragraph, however lines end" {
-  line_end = each("\n", "\r\n", "\r")
-  text = "\n a\nb\n \t\u{a0}\nc\n\n\nd".replace("\n", line_end)
-  expect paragraphs(text).map(on_one_line) == ["a b", "c", "d"]
-  expect paragraphs("").is_empty()
-}
-
 test "any text is split to its end" (paragraph: Text) {
   expect paragraph.is_empty() or not split_first(paragraph).0.is_empty()
 }
