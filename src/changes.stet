@@ -3,11 +3,12 @@ part proofs/changes
 
 import unicode
 import ./catalog { Catalog, are_kinds }
+import ./display { chapter_note, draft_sizes, short_heading, short_sentence, whole_sentence }
 import ./draft { Draft }
 import ./fates { Fates, Tally }
 import ./passages { Passage }
 import ./plain { longest }
-import ./report { Length, Refusal, shortened }
+import ./report { Length, Refusal }
 import ./source { Window }
 import ./staying { Pair }
 
@@ -24,7 +25,7 @@ pub fn answer(before: Draft, after: Draft, listing: Listing) -> Text {
     passage.size >= listing.least and (listing.chapters.is_empty() or is_chosen)
   })
 
-  var text = "{report.sizes(before.size, after.size)}\n{totals(fates)}\n"
+  var text = "{draft_sizes(before.size, after.size)}\n{totals(fates)}\n"
   if not before.chapters.is_empty() { text.add("\n{table_of(before, after, fates, now_in)}") }
   if not listed.is_empty() { text.add("\n") }
   var old_window = Window(), new_window = Window()
@@ -93,12 +94,12 @@ fn table_of(before: Draft, after: Draft, fates: Fates, now_in: [Size?]) -> Text 
   for at, chapter in before.chapters {
     tally = Tally.of(fates.before[chapter.stretch.start..chapter.stretch.end])
     cells.push([
-      shortened(chapter.heading),
+      short_heading(chapter.heading),
       "{chapter.stretch.size()}",
       "{tally.stayed}",
       "{tally.moved}",
       "{tally.unpaired}",
-      if now_in[at] is some(to) { shortened(after.chapters[to].heading) } else { "-" },
+      if now_in[at] is some(to) { short_heading(after.chapters[to].heading) } else { "-" },
     ])
   }
 
@@ -125,18 +126,18 @@ fn title(passage: Passage, before: Draft, after: Draft) -> Text {
 
 fn place(draft: Draft, start: Size, size: Size) -> Text {
   numbers = if size == 1 { "{start + 1}" } else { "{start + 1}-{start + size}" }
-  "{numbers}{report.chapter_note(draft, start)}"
+  "{numbers}{chapter_note(draft, start)}"
 }
 
 // Returns what follows a passage's colon.
 fn quoted(passage: Passage, draft: Draft, is_full: Bool, edit window: Window) -> Text {
   if not is_full {
-    return " {report.opening(draft.sentence(passage.start, edit window))}\n"
+    return " {short_sentence(draft.sentence(passage.start, edit window))}\n"
   }
 
   var lines = "\n"
   for at in passage.start..passage.start + passage.size {
-    lines.add("  {report.in_full(draft.sentence(at, edit window))}\n")
+    lines.add("  {whole_sentence(draft.sentence(at, edit window))}\n")
   }
 
   lines

@@ -5,6 +5,7 @@ import system
 import ./changes { Listing }
 import ./draft { Draft }
 import ./report { Length, Passage, Questions, Refusal }
+import ./sentence_list
 import ./source { Source, Unreadable }
 
 // Says how much of an old draft survives, in order, within any stretch of the new one.
@@ -65,7 +66,7 @@ fn run(command: Command) -> Text {
     }
     :sentences(file) => {
       text = io.read_text(file.path())
-      report.listing(Draft.read(Source.of(text)))
+      sentence_list.answer(Draft.read(Source.of(text)))
     }
   }
 }

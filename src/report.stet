@@ -1,17 +1,13 @@
 // The questions that can be asked about two drafts, and the table that answers them.
-import printf
 import unicode
 import ./alignment { Alignment, Stretch }
 import ./chapters { Chapter }
 import ./comparing { Comparison }
 import ./contents { Contents }
+import ./display { chapter_note, draft_sizes, sentence_count, short_heading, short_sentence }
 import ./draft { Draft }
 import ./plain
-import ./sentences
 import ./source { Source, Window }
-
-const heading_columns = 36
-const excerpt_columns = 60
 
 // Sentences as a user numbers them: from 1, and including the last.
 pub data Passage { first: Int, last: Int } where 1 <= first <= last
@@ -50,12 +46,12 @@ pub type Refusal =
 Refusal is Shown {
   fn text(self) -> Text {
     match self {
-      :too_many_sentences => "the new draft has more than {counted(plain.max_sentences)}"
+      :too_many_sentences => "the new draft has more than {sentence_count(plain.max_sentences)}"
       :no_chapter(query) => "no chapter of the new draft has \"{query}\" in its heading"
       :past_the_end(passage, draft_size) =>
-        "there's no passage {passage}: the new draft has {counted(draft_size)}"
+        "there's no passage {passage}: the new draft has {sentence_count(draft_size)}"
       :too_long(length, draft_size) =>
-        "there's no stretch of {counted(length)}: the new draft has {draft_size}"
+        "there's no stretch of {sentence_count(length)}: the new draft has {draft_size}"
     }
   }
 }
@@ -80,7 +76,7 @@ pub fn answer(before: Source, after: Draft, questions: Questions) -> Text {
     Row { label: "Whole draft", stretch: Stretch { start: 0, end: after.size } },
   ]
   for chapter in chosen_chapters(after, questions) {
-    rows.push(Row { label: shortened(chapter.heading), stretch: chapter.stretch })
+    rows.push(Row { label: short_heading(chapter.heading), stretch: chapter.stretch })
   }
 
   for passage in questions.passages {
@@ -96,15 +92,11 @@ pub fn answer(before: Source, after: Draft, questions: Questions) -> Text {
   for length in questions.lengths {
     stretch = alignment.most_rewritten(length)
     rows.push(Row { label: "Most rewritten", stretch })
-    excerpts.add("\nThe most rewritten stretch of {counted(length)}\n")
+    excerpts.add("\nThe most rewritten stretch of {sentence_count(length)}\n")
     excerpts.add("  from {excerpt(after, stretch.start)}\n  to {excerpt(after, stretch.end - 1)}\n")
   }
 
-  "{sizes(old_size, after.size)}\n\n{table_of(rows, alignment)}{excerpts}"
-}
-
-pub fn sizes(old_size: Size, new_size: Size) -> Text {
-  "The old draft has {counted(old_size)}, and the new one has {new_size}."
+  "{draft_sizes(old_size, after.size)}\n\n{table_of(rows, alignment)}{excerpts}"
 }
 
 fn chosen_chapters(draft: Draft, questions: Questions) -> List<Chapter> {
@@ -152,47 +144,8 @@ fn Row.cells(self, alignment: Alignment) -> List<Text> {
   [@label, numbers, "{length}", "{survivors}", share]
 }
 
-// Lists a draft's sentences by number, so that a reader can choose a passage.
-pub fn listing(draft: Draft) -> Text {
-  headings = Map.of(draft.chapters, chapter => (chapter.stretch.start, chapter.heading[..]))
-  width = "{draft.size}".size
-  var lines = "", window = Window()
-  for at in 0..draft.size {
-    if headings.get(at) is some(heading) {
-      lines.add("[{printf.replace_control_chars(heading)}]\n")
-    }
-
-    number = "{at + 1}".pad_start(width)
-    sentence = draft.sentence(at, edit window)
-    lines.add("{number}  {in_full(sentence)}\n")
-  }
-
-  lines
-}
-
 // Gives a sentence's number, chapter and first words, so that a reader can find it.
 fn excerpt(draft: Draft, at: Size) -> Text {
   var window = Window()
-  "{at + 1}{chapter_note(draft, at)}: {opening(draft.sentence(at, edit window))}"
-}
-
-// Names a sentence's chapter in parentheses, if the draft has chapters.
-pub fn chapter_note(draft: Draft, at: Size) -> Text {
-  chapter = draft.chapters[draft.chapter_at(at) else return ""]
-  printf.replace_control_chars(" ({shortened(chapter.heading)})")
-}
-
-pub fn in_full(sentence: Str) -> Text {
-  printf.replace_control_chars(sentences.on_one_line(sentence))
-}
-
-pub fn opening(sentence: Str) -> Text {
-  printf.replace_control_chars(unicode.truncate(sentences.on_one_line(sentence), excerpt_columns))
-}
-
-pub fn shortened(heading: Str) -> Text { unicode.truncate(heading, heading_columns) }
-
-// It has no commas, like the numbers in the table and the ones that --passage takes.
-fn counted(count: Int) -> Text {
-  if count == 1 { "1 sentence" } else { "{count} sentences" }
+  "{at + 1}{chapter_note(draft, at)}: {short_sentence(draft.sentence(at, edit window))}"
 }

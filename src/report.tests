@@ -1,5 +1,6 @@
 import random
 import ./model
+import ./sentences
 
 // A new draft, with the number of each sentence's chapter.
 data Book { lines: List<Str>, chapters: List<Int> }
