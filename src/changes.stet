@@ -8,7 +8,7 @@ import ./draft { Draft }
 import ./fates { Fates, Tally }
 import ./passages { Passage }
 import ./plain { longest }
-import ./report { Length, Refusal }
+import ./requests { Length, Refusal, find_chapters }
 import ./source { Window }
 import ./staying { Pair }
 
@@ -17,7 +17,7 @@ pub data Listing { least: Length = 1, chapters: List<Text> = [], is_full: Bool =
 
 pub fn answer(before: Draft, after: Draft, listing: Listing) -> Text {
   if after.size > plain.max_sentences { fail Refusal.too_many_sentences }
-  chosen = Set.of(report.find_chapters(after, listing.chapters))
+  chosen = Set.of(find_chapters(after, listing.chapters))
   fates = fates_of(before, after)
   now_in = destinations(before, after, fates.unique)
   listed = passages.in_reading_order(before, after, fates).filter(passage => {

@@ -4,7 +4,8 @@ import io
 import system
 import ./changes { Listing }
 import ./draft { Draft }
-import ./report { Length, Passage, Questions, Refusal }
+import ./report { Questions }
+import ./requests { Length, Refusal, SentenceRange }
 import ./sentence_list
 import ./source { Source, Unreadable }
 
@@ -16,9 +17,9 @@ type Command =
   | sentences(draft: cli.File)  // list a draft's sentences by number
 
 data Options {
-  chapters: List<Text>,     // count within the chapters that have this number, or these words
-  passages: List<Passage>,  // count within these sentences of the new draft
-  lengths: List<Length>,    // find the most heavily rewritten stretch of this many sentences
+  chapters: List<Text>,           // count within the chapters that have this number, or these words
+  passages: List<SentenceRange>,  // count within these sentences of the new draft
+  lengths: List<Length>,          // find the most heavily rewritten stretch of this many sentences
 }
 
 data ListOptions {

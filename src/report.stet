@@ -1,59 +1,19 @@
-// The questions that can be asked about two drafts, and the table that answers them.
+// The answer of `compare`, which is a table with a row for each stretch that was asked about.
 import unicode
 import ./alignment { Alignment, Stretch }
 import ./chapters { Chapter }
 import ./comparing { Comparison }
-import ./contents { Contents }
 import ./display { chapter_note, draft_sizes, sentence_count, short_heading, short_sentence }
 import ./draft { Draft }
 import ./plain
+import ./requests { Length, Refusal, SentenceRange, find_chapters }
 import ./source { Source, Window }
-
-// Sentences as a user numbers them: from 1, and including the last.
-pub data Passage { first: Int, last: Int } where 1 <= first <= last
-
-Passage is Shown {
-  fn text(self) -> Text { "{@first}-{@last}" }
-}
-
-pub Passage is FromText {
-  misfit = "must be FIRST-LAST, such as 10-25, counting sentences from 1"
-
-  fn read(text: Str) -> Passage? {
-    (from, to) = text.cut('-')
-    first = try from.to_int()
-    last = try (to else from).to_int()
-    if 1 <= first <= last { Passage { first, last } } else { none }
-  }
-}
-
-// The length of a stretch, in sentences.
-pub type Length = Int where it >= 1, "must be at least 1"
 
 // If nothing is asked, the answer has every chapter.
 pub data Questions {
   chapters: List<Text> = [],
-  passages: List<Passage> = [],
+  passages: List<SentenceRange> = [],
   lengths: List<Length> = [],
-}
-
-pub type Refusal =
-  | too_many_sentences
-  | no_chapter(Text)
-  | past_the_end(Passage, draft_size: Size)
-  | too_long(Length, draft_size: Size)
-
-Refusal is Shown {
-  fn text(self) -> Text {
-    match self {
-      :too_many_sentences => "the new draft has more than {sentence_count(plain.max_sentences)}"
-      :no_chapter(query) => "no chapter of the new draft has \"{query}\" in its heading"
-      :past_the_end(passage, draft_size) =>
-        "there's no passage {passage}: the new draft has {sentence_count(draft_size)}"
-      :too_long(length, draft_size) =>
-        "there's no stretch of {sentence_count(length)}: the new draft has {draft_size}"
-    }
-  }
 }
 
 data Row { label: Text, stretch: Stretch }
@@ -102,27 +62,6 @@ pub fn answer(before: Source, after: Draft, questions: Questions) -> Text {
 fn chosen_chapters(draft: Draft, questions: Questions) -> List<Chapter> {
   if questions == Questions {} { return draft.chapters }
   find_chapters(draft, questions.chapters).map(at => draft.chapters[at])
-}
-
-// Returns the places of the chapters that each query finds, and refuses one that finds none.
-pub fn find_chapters(draft: Draft, queries: [Text]) -> List<Size> {
-  claim succeeds or fails Refusal.no_chapter(_)
-
-  if queries.is_empty() { return [] }
-  contents = Contents.of(draft.chapters)
-  queries.flat_map(query => {
-    found = contents.find(query)
-    if found.is_empty() { fail Refusal.no_chapter(query) }
-    found
-  })
-}
-
-fn Passage.within(self, draft_size: Size) -> Stretch {
-  claim fails == (@last > draft_size)
-  claim if succeeds { result.start + 1 == @first and result.end == @last }
-
-  if @last > draft_size { fail Refusal.past_the_end(self, draft_size) }
-  Stretch { start: @first - 1, end: @last }
 }
 
 fn table_of(rows: [Row], alignment: Alignment) -> Text {

@@ -66,7 +66,7 @@ test "any mixture of questions gets each one's answer, or else a refusal" (seed:
     chapters: List.filled_by(rng.below(4), _ => "{1 + rng.below(4)}"),
     passages: List.filled_by(rng.below(3), _ => {
       first = 1 + rng.below(size)
-      Passage { first, last: first + rng.below(3) }
+      SentenceRange { first, last: first + rng.below(3) }
     }),
     lengths: List.filled_by(rng.below(4), _ => Length(1 + rng.below(size + 1))),
   }
