@@ -4,31 +4,17 @@ import ./alignment { Stretch }
 import ./contents { Contents }
 import ./headings
 import ./numerals { is_lone_number }
-import ./prose
+import ./prose {
+  any_paragraphs, chars_with, joints, markers, rewrapped_draft, spelled, vocabulary,
+  wrapped_paragraph,
+}
+import ./reading { draft_of, expect_same_reading, outline, plain_keys, shown, written_sentences }
 import ./sentences
-
-fn draft_of(text: Str) -> Draft { Draft.read(Source.of(text)) }
-
-fn Draft.written(self) -> List<Text> {
-  var window = Window()
-  List.filled_by(@size, at => @sentence(at, edit window))
-}
-
-fn Draft.plain_keys(self) -> List<Text> { @written().map(text => keys.key(text)) }
-
-fn shown(text: Str) -> List<Text> {
-  draft_of(text).written().map(it => sentences.on_one_line(it))
-}
 
 test "paragraphs, scene breaks and a byte-order mark" {
   expect shown("\u{feff}A title\n\nOne is\nhere. Two\n\n* * *\n\n#\n\nThree.")
     == ["A title", "One is here.", "Two", "Three."]
   expect shown("").is_empty()
-}
-
-fn outline(text: Str) -> List<Text> {
-  draft_of(text).chapters
-    .map(chapter => "{chapter.heading} {chapter.stretch.start}..{chapter.stretch.end}")
 }
 
 test "chapters run from one marker to the next" {
@@ -124,76 +110,6 @@ test "a query finds just the chapters that have its words" (seed: u32) {
   }
 }
 
-// These are the words and marks that the splitting rules look at.
-const vocabulary: List<Text> = [
-  "he",
-  "Ann",
-  "I",
-  "J.",
-  "Mr.",
-  "Capt.",
-  "ex-Mrs.",
-  "revs.",
-  "USA.",
-  "DON'T.",
-  "ran.",
-  "Why?",
-  "no!",
-  "3.5",
-  "12",
-  ".",
-  "…",
-  "etc.,",
-  "e.g.",
-  `"Go`,
-  `home."`,
-  `"`,
-  "'No.'",
-  "“Élan.”",
-  "(so.)",
-  ")",
-  "*",
-  "well-known",
-  `stop!"—He`,
-  "—",
-  "wonder\u{ad}ful.",
-  "他走了。「好。」",
-]
-
-const markers: List<Text> = ["Chapter 7", "Chapter Forty-Two:", "CHAPTER SIXTEEN", "Prologue", "#"]
-
-fn any_paragraphs(words: [Text], edit rng: random.Rng) -> List<Text> {
-  List.filled_by(1 + rng.below(4), _ => {
-    List.filled_by(1 + rng.below(20), _ => words[rng.below(words.size)][..]).join(" ")
-  })
-}
-
-// Breaks lines at random, in the places where an editor or a typesetter might.
-fn wrapped(paragraph: Str, edit rng: random.Rng) -> Text {
-  var text = "", previous = ' '
-  for c in paragraph.chars {
-    line_break = ["\n", "\r\n", " \n", "\n\t"][rng.below(4)]
-    is_in_word = unicode.is_letter(previous) and unicode.is_letter(c)
-    if is_in_word and rng.below(4) == 0 { text.add("-{line_break}") }
-    previous = c
-    is_line_blank = unicode.split_suffix_where(text, it => it.is_space()).1.has('\n')
-    if rng.below(2) == 0 or text.is_empty() or is_line_blank {
-      text.push_char(c)
-      continue
-    }
-
-    text.add(match c {
-      ' ' => "{line_break}"
-      '\u{ad}' => "-{line_break}"
-      '-' => "-{line_break}"
-      '—' | '走' | '「' | '」' | '。' => "{line_break}{c}"
-      else => "{c}"
-    })
-  }
-
-  text
-}
-
 // Returns the text with a word broken at each place in turn where two letters meet.
 fn hyphenations(text: Str, joint: Str) -> List<Text> {
   chars = unicode.char_indices(text).list()
@@ -204,26 +120,12 @@ fn hyphenations(text: Str, joint: Str) -> List<Text> {
   })
 }
 
-const joints: List<Text> = [
-  "-\n",
-  "-\r\n",
-  "- \n    ",
-  "\u{2010}\n",
-  "\u{2011}\n",
-  "\u{ad}\n",
-  "\u{ad}",
-  "-",
-]
-
 // The small pieces put a cut at every place that allows one.
 fn expect_same_when_hyphenated(text: Str) {
-  whole = draft_of(text)
   for joint in joints {
     for broken in hyphenations(text, joint) {
       for piece_size in [pieces.usual_size, 19, 31] {
-        draft = Draft.read(Source.of(broken), piece_size)
-        expect draft.plain_keys() == whole.plain_keys()
-        expect draft.chapters.map(it => it.stretch) == whole.chapters.map(it => it.stretch)
+        expect_same_reading(text, broken, piece_size)
       }
     }
   }
@@ -268,11 +170,8 @@ test "a line break beside a letter that needs no space changes no sentence or ch
   letter = each(0..unspaced_letters.size)
   for word in vocabulary + markers + ["vs.", "'J.", "-J.", "Chapter Six", "Chapter IV"] {
     parts = ["So.", word[..], unspaced_letters[letter][..], word[..], " Ann came."]
-    whole = draft_of(parts.join(""))
     for at in [2, 3] {
-      broken = draft_of("{parts[..at].join("")}\n{parts[at..].join("")}")
-      expect broken.plain_keys() == whole.plain_keys()
-      expect broken.chapters.map(it => it.stretch) == whole.chapters.map(it => it.stretch)
+      expect_same_reading(parts.join(""), "{parts[..at].join("")}\n{parts[at..].join("")}")
     }
   }
 }
@@ -280,11 +179,8 @@ test "a line break beside a letter that needs no space changes no sentence or ch
 test "wrapping never changes the sentences that are compared" (seed: u32) {
   var rng = random.new(seed)
   paragraphs = any_paragraphs(vocabulary + markers, edit rng)
-  rewrapped = paragraphs.map(paragraph => wrapped(paragraph, edit rng)).join("\r\n \r\n")
-  unbroken = paragraphs.join("\n\n")
-  expect draft_of(rewrapped).plain_keys() == draft_of(unbroken).plain_keys()
-  expect draft_of(rewrapped).chapters.map(it => it.stretch)
-    == draft_of(unbroken).chapters.map(it => it.stretch)
+  rewrapped = paragraphs.map(paragraph => wrapped_paragraph(paragraph, edit rng)).join("\r\n \r\n")
+  expect_same_reading(paragraphs.join("\n\n"), rewrapped)
 }
 
 test "an invisible character at the start of a paragraph changes nothing" (seed: u32) {
@@ -293,40 +189,14 @@ test "an invisible character at the start of a paragraph changes nothing" (seed:
   clean = draft_of(paragraphs.join("\n\n"))
   for invisible in ["\u{feff}", "\u{200b}"] {
     draft = draft_of(paragraphs.map(paragraph => "{invisible}{paragraph}").join("\n\n"))
-    expect draft.plain_keys() == clean.plain_keys() and draft.chapters == clean.chapters
+    expect plain_keys(draft) == plain_keys(clean) and draft.chapters == clean.chapters
   }
-}
-
-// Wraps disorderly text again: at a space, after a hyphen, beside a dash or inside a word. It never
-// puts two line breaks together, which would end a paragraph.
-fn wrapped_again(text: Str, edit rng: random.Rng) -> Text {
-  chars = text.char_list()
-  var result = ""
-  for at, c in chars {
-    (previous, next) = (chars.get(at - 1) else ' ', chars.get(at + 1) else ' ')
-    if previous.is_space() or rng.below(3) > 0 {
-      result.push_char(c)
-    } else if c == ' ' and not next.is_space() {
-      result.add("\n")
-    } else if unicode.is_letter(previous) and unicode.is_letter(c) {
-      result.add("{joints[rng.below(joints.size)]}{c}")
-    } else if not c.is_space() and (previous is '-' | '‐' | '\u{ad}' | '—' or c == '—') {
-      result.add("\n{c}")
-    } else {
-      result.push_char(c)
-    }
-  }
-
-  result
 }
 
 test "wrapping changes no sentence of disorderly prose" (seed: u32, extra: u8) {
   var rng = random.new(seed)
   text = prose.any_prose(rng.below(1500), edit rng)
-  (rewrapped, original) = (wrapped_again(text, edit rng), draft_of(text))
-  draft = Draft.read(Source.of(rewrapped), 20 + Int(extra))
-  expect draft.plain_keys() == original.plain_keys()
-  expect draft.chapters.map(it => it.stretch) == original.chapters.map(it => it.stretch)
+  expect_same_reading(text, rewrapped_draft(text, edit rng), 20 + Int(extra))
 }
 
 // Whole sentences, each quoted in one of the ways that books do.
@@ -362,7 +232,8 @@ const quoted_without_spaces: List<Text> = [
 test "a sentence is the same whatever its neighbors are, and however they're wrapped" (seed: u32) {
   var rng = random.new(seed)
   written = List.filled_by(12, _ => quoted[rng.below(quoted.size)][..])
-  expect draft_of(wrapped(written.join(" "), edit rng)).plain_keys() == written.map(keys.key)
+  expect plain_keys(draft_of(wrapped_paragraph(written.join(" "), edit rng)))
+    == written.map(keys.key)
 
   // These need no spaces, and their lines may end anywhere but in a Latin word.
   unspaced =
@@ -372,18 +243,7 @@ test "a sentence is the same whatever its neighbors are, and however they're wra
     text.add(if c != 'O' and rng.below(3) == 0 { "{c}\n" } else { "{c}" })
   }
 
-  expect draft_of(text).plain_keys() == unspaced.map(keys.key)
-}
-
-// Returns the characters that have a Unicode property.
-fn chars_with(property: Str) -> List<Char> {
-  ranges = unicode.property_ranges(property) else panic("Unicode has this property")
-  var chars = List<Char>()
-  for range in ranges.chunks(2) {
-    for code in range[0]..=range[1] { chars.push(Char.of(u32(code)) else continue) }
-  }
-
-  chars
+  expect plain_keys(draft_of(text)) == unspaced.map(keys.key)
 }
 
 test "every stop that Unicode lists ends a sentence, unless one of its commas comes next" {
@@ -423,7 +283,7 @@ fn without_markers(paragraph: Str) -> Text {
 }
 
 fn expect_every_word(text: Str) {
-  kept = draft_of(text).written().map(sentence => keys.bare_key(sentence))
+  kept = written_sentences(draft_of(text)).map(sentence => keys.bare_key(sentence))
   keeps_numbers =
     prose.split_plainly(text).headings.any(heading => heading.kind is :chapter_or_hash)
   unmarked = prose.paragraphs(text).filter(it => keeps_numbers or not is_lone_number(it))
@@ -443,23 +303,7 @@ test "markers take no words but their own" (seed: u32) {
   paragraphs = any_paragraphs(vocabulary, edit rng)
   headed = paragraphs.map(paragraph => "Chapter 7. Title. {paragraph}").join("\n\n")
   titled = paragraphs.map(paragraph => "Title. {paragraph}").join("\n\n")
-  expect draft_of(headed).plain_keys() == draft_of(titled).plain_keys()
-}
-
-fn spelled(number: Int) -> Text {
-  small = """
-    One Two Three Four Five Six Seven Eight Nine Ten Eleven Twelve Thirteen Fourteen Fifteen Sixteen
-    Seventeen Eighteen Nineteen
-    """
-  tens = "Twenty Thirty Forty Fifty Sixty Seventy Eighty Ninety"
-  if number < 20 { return small.words().list()[number - 1] }
-  (first, joint, rest) = if number < 100 {
-    ("{tens.words().list()[number / 10 - 2]}", "-", number % 10)
-  } else {
-    ("{spelled(number / 100)} Hundred", " and ", number % 100)
-  }
-
-  if rest == 0 { first } else { "{first}{joint}{spelled(rest)}" }
+  expect plain_keys(draft_of(headed)) == plain_keys(draft_of(titled))
 }
 
 test "any number below a thousand can stand alone, in digits or in words" (seed: u32) {
@@ -468,7 +312,7 @@ test "any number below a thousand can stand alone, in digits or in words" (seed:
     number = 1 + rng.below(999)
     words = spelled(number)
     for way in ["{number}", words, words.upper_ascii(), words.lower_ascii().replace("-", " ")] {
-      expect is_lone_number(wrapped(way, edit rng))
+      expect is_lone_number(wrapped_paragraph(way, edit rng))
     }
   }
 }
@@ -477,7 +321,7 @@ test "any number below a thousand can stand alone, in digits or in words" (seed:
 fn any_marker(number: Int, edit rng: random.Rng) -> Text {
   words = spelled(number)
   ways: List<Text> = ["{number}", "{number}.5", words, words.upper_ascii(), words.lower_ascii()]
-  wrapped("Chapter {ways[rng.below(ways.size)]}", edit rng)
+  wrapped_paragraph("Chapter {ways[rng.below(ways.size)]}", edit rng)
 }
 
 test "a chapter has the same sentences whatever its number is" (seed: u32) {
@@ -503,7 +347,7 @@ test "a chapter keeps its number and its whole heading, whatever its title is" (
     expect outline(text) == ["{sentences.on_one_line(heading)} 0..{shown(title).size + 1}"]
     expect shown(text) == shown(title) + ["She ran."]
 
-    contents = Contents.of(draft_of("{wrapped(heading, edit rng)}\n\nShe ran.").chapters)
+    contents = Contents.of(draft_of("{wrapped_paragraph(heading, edit rng)}\n\nShe ran.").chapters)
     for query in ["{number}", "chapter", "{word}"] { expect contents.find(query) == [0] }
   }
 }
@@ -532,7 +376,7 @@ test "if there are chapters, each sentence is in exactly one" (seed: u32) {
 fn expect_plain_answer(text: Str, piece_size: Size) {
   draft = Draft.read(Source.of(text), piece_size)
   plain = prose.split_draft(text)
-  expect draft.written() == plain.sentences.map(sentence => "{sentence}")
+  expect written_sentences(draft) == plain.sentences.map(sentence => "{sentence}")
   expect draft.chapters == chapters_of(plain.headings, plain.sentences.size)
 }
 
@@ -591,15 +435,8 @@ test "quotes, dots and dashes end a sentence in the same place however they're t
     ("„שלום.“ הוא הלך.", `"שלום." הוא הלך.`),
     ("DON‘T. He went.", "DON'T. He went."),
   ] {
-    expect draft_of(plain).plain_keys() == draft_of(typeset).plain_keys()
-    expect draft_of(plain).chapters.size == draft_of(typeset).chapters.size
+    expect_same_reading(typeset, plain)
   }
-}
-
-fn expect_same_reading(text: Str, retyped: Str, piece_size: Size) {
-  (original, draft) = (draft_of(text), Draft.read(Source.of(retyped), piece_size))
-  expect draft.plain_keys() == original.plain_keys()
-  expect draft.chapters.map(it => it.stretch) == original.chapters.map(it => it.stretch)
 }
 
 // Returns the words and marks that the rules look at, run together with dots and dashes.
@@ -614,14 +451,14 @@ test "retyping dots and dashes changes no sentence" (seed: u32, extra: u8) {
   for text in [prose.any_prose(rng.below(1000), edit rng), any_jumble(edit rng)] {
     retyped = prose.with_dots_and_dashes_retyped(text, edit rng)
     expect_same_reading(text, retyped, 20 + Int(extra))
-    expect_same_reading(text, wrapped_again(retyped, edit rng), 20 + Int(extra))
+    expect_same_reading(text, rewrapped_draft(retyped, edit rng), 20 + Int(extra))
   }
 }
 
 test "every kind of hyphen gives the same sentences, headings and chapters found" (seed: u32) {
   var rng = random.new(seed)
   hyphen = ["\u{2010}", "\u{2011}"][rng.below(2)]
-  titled = wrapped("# Twenty-One: Homeward--Again", edit rng)
+  titled = wrapped_paragraph("# Twenty-One: Homeward--Again", edit rng)
   numbered = prose.any_numbered_prose(400, edit rng)
   for text in [numbered, "{titled}\n\n{prose.any_prose(400, edit rng)}", any_jumble(edit rng)] {
     retyped = text.replace("-", hyphen)
@@ -673,7 +510,7 @@ test "retyping quotes that touch what they enclose changes no sentence" (seed: u
   text = List.filled_by(40, _ => any_quotation(edit rng)).join(" ")
   retyped = prose.with_quotes_retyped(prose.with_dots_and_dashes_retyped(text, edit rng), edit rng)
   expect_same_reading(text, retyped, 20 + Int(extra))
-  expect_same_reading(text, wrapped(retyped, edit rng), 20 + Int(extra))
+  expect_same_reading(text, wrapped_paragraph(retyped, edit rng), 20 + Int(extra))
 }
 
 test "any accented letter is read the same with its accents apart, wherever it stands" {
@@ -708,7 +545,7 @@ test "retyping accents changes no sentence of disorderly prose" (seed: u32, extr
     text.add(if is_accented { "{c}\u{301}" } else { "{c}" })
   }
 
-  expect_same_reading(unicode.nfc(text), wrapped_again(text, edit rng), 20 + Int(extra))
+  expect_same_reading(unicode.nfc(text), rewrapped_draft(text, edit rng), 20 + Int(extra))
 }
 
 // These are all different numbers, though many are a part of another.
@@ -723,7 +560,7 @@ test "a number finds the chapters that were given it, and no others" (seed: u32)
   given = List.filled_by(12, _ => numbers[rng.below(numbers.size)])
   for number in given {
     start = [
-      wrapped("Chapter {number}", edit rng),
+      wrapped_paragraph("Chapter {number}", edit rng),
       "**CHAPTER {number.upper_ascii()}**",
       "# {number}",
       "## chapter {number.lower_ascii()}",
@@ -770,7 +607,7 @@ fn any_contents(number: Str, title: Str, edit rng: random.Rng) -> Contents {
   words = unicode.split_where(typed, c => c is ' ' | '-')
   joined = words[0] + words[1..].map(word => "{[" ", "-"][rng.below(2)]}{word}").join("")
   heading = "{["Chapter", "# Chapter", "#"][rng.below(3)]} {joined}{title}"
-  Contents.of(draft_of("{wrapped(heading, edit rng)}\n\nShe ran.").chapters)
+  Contents.of(draft_of("{wrapped_paragraph(heading, edit rng)}\n\nShe ran.").chapters)
 }
 
 const fractions: List<Text> = [
@@ -847,7 +684,7 @@ test "a number still finds its chapter if the title can't be more of it" (seed: 
     }
 
     for title in titles {
-      text = "{wrapped("Chapter {written}", edit rng)}{title}\n\nShe ran."
+      text = "{wrapped_paragraph("Chapter {written}", edit rng)}{title}\n\nShe ran."
       expect Contents.of(draft_of(text).chapters).find(written) == [0]
     }
   }
@@ -858,7 +695,8 @@ test "a lone number is found just as Chapter with that number is" (seed: u32) {
   numbers = unicode.split_where(alike_numbers, c => c is ',' | '\n').filter(it => not it.has('.'))
   given = List.filled_by(12, _ => numbers[rng.below(numbers.size)])
   for number in given {
-    typed = wrapped(if rng.below(2) == 0 { number } else { number.upper_ascii() }, edit rng)
+    typed =
+      wrapped_paragraph(if rng.below(2) == 0 { number } else { number.upper_ascii() }, edit rng)
     lone.add("{typed}\n\nGo.\n\n")
     headed.add("Chapter {typed}\n\nGo.\n\n")
   }
@@ -891,7 +729,7 @@ test "wrapping or retyping a numbered draft changes no sentence or chapter" (see
   var rng = random.new(seed)
   text = prose.any_numbered_draft(rng.below(1000), edit rng)
   retyped = prose.with_dots_and_dashes_retyped(text, edit rng)
-  for other in [wrapped_again(text, edit rng), retyped] {
+  for other in [rewrapped_draft(text, edit rng), retyped] {
     expect_same_reading(text, other, 20 + Int(extra))
   }
 }
@@ -899,7 +737,7 @@ test "wrapping or retyping a numbered draft changes no sentence or chapter" (see
 test "a number that wrapping leaves alone on a line begins no chapter" {
   text = "1\n\nI ran. Seven Sisters came. She counted to Twenty One\n\n2\n\nHe was 7 then. 12"
   narrow = text.replace(" ", "\n")
-  expect_same_reading(text, narrow, pieces.usual_size)
+  expect_same_reading(text, narrow)
   expect outline(narrow) == ["1 0..3", "2 3..5"]
 }
 
@@ -907,7 +745,7 @@ fn any_lone_number(edit rng: random.Rng) -> Text {
   number = 1 + rng.below(999)
   numeral = ["I", "V", "XL", "C", "CCCXCIX"][rng.below(5)]
   ways: List<Text> = ["{number}", numeral, spelled(number), spelled(number).lower_ascii()]
-  wrapped(ways[rng.below(ways.size)], edit rng)
+  wrapped_paragraph(ways[rng.below(ways.size)], edit rng)
 }
 
 test "renumbering lone numbers changes no sentence or chapter" (seed: u32, extra: u8) {
@@ -963,8 +801,8 @@ test "a Markdown chapter is all of its sections, and nothing else" (seed: u32, e
   }
 
   draft = Draft.read(Source.of(text), 20 + Int(extra))
-  expect draft.written() == draft_of(chapters.join("")).written()
+  expect written_sentences(draft) == written_sentences(draft_of(chapters.join("")))
   expect draft.chapters.map(it => (it.heading, it.stretch.size()))
     == chapters.flat_map(it => draft_of(it).chapters).map(it => (it.heading, it.stretch.size()))
-  expect_same_reading(text, wrapped_again(text, edit rng), 20 + Int(extra))
+  expect_same_reading(text, rewrapped_draft(text, edit rng), 20 + Int(extra))
 }

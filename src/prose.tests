@@ -219,3 +219,136 @@ pub fn with_quotes_retyped(text: Str, edit rng: random.Rng) -> Text {
 
   retyped
 }
+
+// These are the words and marks that the splitting rules look at.
+pub const vocabulary: List<Text> = [
+  "he",
+  "Ann",
+  "I",
+  "J.",
+  "Mr.",
+  "Capt.",
+  "ex-Mrs.",
+  "revs.",
+  "USA.",
+  "DON'T.",
+  "ran.",
+  "Why?",
+  "no!",
+  "3.5",
+  "12",
+  ".",
+  "…",
+  "etc.,",
+  "e.g.",
+  `"Go`,
+  `home."`,
+  `"`,
+  "'No.'",
+  "“Élan.”",
+  "(so.)",
+  ")",
+  "*",
+  "well-known",
+  `stop!"—He`,
+  "—",
+  "wonder\u{ad}ful.",
+  "他走了。「好。」",
+]
+
+pub const markers: List<Text> = [
+  "Chapter 7", "Chapter Forty-Two:", "CHAPTER SIXTEEN", "Prologue", "#",
+]
+
+pub fn any_paragraphs(choices: [Text], edit rng: random.Rng) -> List<Text> {
+  List.filled_by(1 + rng.below(4), _ => {
+    List.filled_by(1 + rng.below(20), _ => choices[rng.below(choices.size)][..]).join(" ")
+  })
+}
+
+// Breaks one tidy paragraph into lines at random, where an editor or a typesetter might.
+pub fn wrapped_paragraph(paragraph: Str, edit rng: random.Rng) -> Text {
+  var text = "", previous = ' '
+  for c in paragraph.chars {
+    line_break = ["\n", "\r\n", " \n", "\n\t"][rng.below(4)]
+    is_in_word = unicode.is_letter(previous) and unicode.is_letter(c)
+    if is_in_word and rng.below(4) == 0 { text.add("-{line_break}") }
+    previous = c
+    is_line_blank = unicode.split_suffix_where(text, it => it.is_space()).1.has('\n')
+    if rng.below(2) == 0 or text.is_empty() or is_line_blank {
+      text.push_char(c)
+      continue
+    }
+
+    text.add(match c {
+      ' ' => "{line_break}"
+      '\u{ad}' => "-{line_break}"
+      '-' => "-{line_break}"
+      '—' | '走' | '「' | '」' | '。' => "{line_break}{c}"
+      else => "{c}"
+    })
+  }
+
+  text
+}
+
+pub const joints: List<Text> = [
+  "-\n",
+  "-\r\n",
+  "- \n    ",
+  "\u{2010}\n",
+  "\u{2011}\n",
+  "\u{ad}\n",
+  "\u{ad}",
+  "-",
+]
+
+// Adds line breaks to a whole draft that has some already, however disorderly: at a space, after a
+// hyphen, beside a dash or inside a word. It never puts two together, which would end a paragraph.
+pub fn rewrapped_draft(text: Str, edit rng: random.Rng) -> Text {
+  chars = text.char_list()
+  var result = ""
+  for at, c in chars {
+    (previous, next) = (chars.get(at - 1) else ' ', chars.get(at + 1) else ' ')
+    if previous.is_space() or rng.below(3) > 0 {
+      result.push_char(c)
+    } else if c == ' ' and not next.is_space() {
+      result.add("\n")
+    } else if unicode.is_letter(previous) and unicode.is_letter(c) {
+      result.add("{joints[rng.below(joints.size)]}{c}")
+    } else if not c.is_space() and (previous is '-' | '‐' | '\u{ad}' | '—' or c == '—') {
+      result.add("\n{c}")
+    } else {
+      result.push_char(c)
+    }
+  }
+
+  result
+}
+
+pub fn spelled(number: Int) -> Text {
+  small = """
+    One Two Three Four Five Six Seven Eight Nine Ten Eleven Twelve Thirteen Fourteen Fifteen Sixteen
+    Seventeen Eighteen Nineteen
+    """
+  tens = "Twenty Thirty Forty Fifty Sixty Seventy Eighty Ninety"
+  if number < 20 { return small.words().list()[number - 1] }
+  (first, joint, rest) = if number < 100 {
+    ("{tens.words().list()[number / 10 - 2]}", "-", number % 10)
+  } else {
+    ("{spelled(number / 100)} Hundred", " and ", number % 100)
+  }
+
+  if rest == 0 { first } else { "{first}{joint}{spelled(rest)}" }
+}
+
+// Returns the characters that have a Unicode property.
+pub fn chars_with(property: Str) -> List<Char> {
+  ranges = unicode.property_ranges(property) else panic("Unicode has this property")
+  var chars = List<Char>()
+  for range in ranges.chunks(2) {
+    for code in range[0]..=range[1] { chars.push(Char.of(u32(code)) else continue) }
+  }
+
+  chars
+}
