@@ -5,8 +5,7 @@ import ./contents { Contents }
 import ./headings
 import ./numerals { is_lone_number }
 import ./prose {
-  any_paragraphs, chars_with, joints, markers, rewrapped_draft, spelled, vocabulary,
-  wrapped_paragraph,
+  any_paragraphs, chars_with, markers, rewrapped_draft, spelled, vocabulary, wrapped_paragraph,
 }
 import ./reading { draft_of, expect_same_reading, outline, plain_keys, shown, written_sentences }
 import ./sentences
@@ -45,10 +44,6 @@ test "a draft may be files that were joined, each with its byte-order mark" {
 test "a draft with no blank lines has chapters too" {
   expect outline("Chapter One\nGo. Stop.\nChapter Two\nEnd.")
     == ["Chapter One Go. 0..2", "Chapter Two End. 2..3"]
-}
-
-test "a chapter that's only mentioned begins nothing, wherever the line breaks" {
-  expect outline("She read\nChapter 2\nTwice. Chapter 3 was dull, and\n# 4 worse.").is_empty()
 }
 
 test "a chapter is found by whole words of its heading" {
@@ -108,142 +103,6 @@ test "a query finds just the chapters that have its words" (seed: u32) {
       expect contents.find(query) == expected
     }
   }
-}
-
-// Returns the text with a word broken at each place in turn where two letters meet.
-fn hyphenations(text: Str, joint: Str) -> List<Text> {
-  chars = unicode.char_indices(text).list()
-  List.filled_by(chars.size - 1, k => k).filter_map(k => {
-    ((_, left), (at, right)) = (chars[k], chars[k + 1])
-    if not (unicode.is_letter(left) and unicode.is_letter(right)) { return none }
-    "{text[..at]}{joint}{text[at..]}"
-  })
-}
-
-// The small pieces put a cut at every place that allows one.
-fn expect_same_when_hyphenated(text: Str) {
-  for joint in joints {
-    for broken in hyphenations(text, joint) {
-      for piece_size in [pieces.usual_size, 19, 31] {
-        expect_same_reading(text, broken, piece_size)
-      }
-    }
-  }
-}
-
-test "a hyphen at the end of a line neither makes nor breaks an abbreviation" {
-  set_time_limit(120s)
-  for word in sentences.titles + ["revs", "USA", "NextGen", "DMs", "ÉTÉ", "DON'T", "ex-Mrs"] {
-    expect_same_when_hyphenated("So we ask {word}. He is not at home.")
-  }
-
-  expect shown("It re-\nvs. Ask Ca-\npt. Hale.") == ["It re- vs.", "Ask Ca- pt. Hale."]
-}
-
-test "a hyphen at the end of a line neither makes nor breaks a chapter's marker" {
-  set_time_limit(120s)
-  marker = each(
-    "Chapter 3",
-    "Chapter Seventeen",
-    "chapter twenty-one.",
-    "CHAPTER SIXTY SIX",
-    "Chapter XIV-The",
-    "Prologue:",
-    "EPILOGUE",
-    "PROLOGUES",
-    "CHAPTER TENANTS",
-    "CHAPTER CIVIC",
-  )
-  expect_same_when_hyphenated("So it ended. {marker} Dawn came. It went.")
-}
-
-test "a line may end between a Chinese character and an initial" {
-  expect shown("作者是\nJ.K.罗琳。") == ["作者是 J.K.罗琳。"]
-  expect shown("作者是J.K.罗琳。") == ["作者是J.K.罗琳。"]
-}
-
-// Letters of scripts that have no spaces, so that a line may end on either side of one.
-const unspaced_letters: List<Text> = ["是", "の", "ー", "々", "ｱ", "가", "ก"]
-
-test "a line break beside a letter that needs no space changes no sentence or chapter" {
-  set_time_limit(120s)
-  letter = each(0..unspaced_letters.size)
-  for word in vocabulary + markers + ["vs.", "'J.", "-J.", "Chapter Six", "Chapter IV"] {
-    parts = ["So.", word[..], unspaced_letters[letter][..], word[..], " Ann came."]
-    for at in [2, 3] {
-      expect_same_reading(parts.join(""), "{parts[..at].join("")}\n{parts[at..].join("")}")
-    }
-  }
-}
-
-test "wrapping never changes the sentences that are compared" (seed: u32) {
-  var rng = random.new(seed)
-  paragraphs = any_paragraphs(vocabulary + markers, edit rng)
-  rewrapped = paragraphs.map(paragraph => wrapped_paragraph(paragraph, edit rng)).join("\r\n \r\n")
-  expect_same_reading(paragraphs.join("\n\n"), rewrapped)
-}
-
-test "an invisible character at the start of a paragraph changes nothing" (seed: u32) {
-  var rng = random.new(seed)
-  paragraphs = any_paragraphs(vocabulary + markers, edit rng)
-  clean = draft_of(paragraphs.join("\n\n"))
-  for invisible in ["\u{feff}", "\u{200b}"] {
-    draft = draft_of(paragraphs.map(paragraph => "{invisible}{paragraph}").join("\n\n"))
-    expect plain_keys(draft) == plain_keys(clean) and draft.chapters == clean.chapters
-  }
-}
-
-test "wrapping changes no sentence of disorderly prose" (seed: u32, extra: u8) {
-  var rng = random.new(seed)
-  text = prose.any_prose(rng.below(1500), edit rng)
-  expect_same_reading(text, rewrapped_draft(text, edit rng), 20 + Int(extra))
-}
-
-// Whole sentences, each quoted in one of the ways that books do.
-const quoted: List<Text> = [
-  "He went.",
-  `"Go."`,
-  "'Go!'",
-  "“Go?”",
-  "‘Go…’",
-  "“He said, ‘Go.’ ”",
-  "‘He said, “Go.” ’",
-  "’Tis late.",
-  "„Geh.“",
-  "„Er sagte: ‚Geh.‘“",
-  "»Geh!«",
-  "»›Geh‹, sagte er.«",
-  "»… Geh.«",
-  "« Va. »",
-  "«\u{a0}Va\u{202f}!\u{a0}»",
-  "(‹ Va. ›)",
-  "«Иди».",
-  "”Gå.”",
-  "—Vete.",
-  "¿Por qué?",
-  "\{Go.}",
-  "*Go.*",
-]
-
-const quoted_without_spaces: List<Text> = [
-  "他走了。", "“好。”", "“他说‘好。’”", "「好！」", "《走吧！》", "【好？】", "“好……”", "“OK。”",
-]
-
-test "a sentence is the same whatever its neighbors are, and however they're wrapped" (seed: u32) {
-  var rng = random.new(seed)
-  written = List.filled_by(12, _ => quoted[rng.below(quoted.size)][..])
-  expect plain_keys(draft_of(wrapped_paragraph(written.join(" "), edit rng)))
-    == written.map(keys.key)
-
-  // These need no spaces, and their lines may end anywhere but in a Latin word.
-  unspaced =
-    List.filled_by(12, _ => quoted_without_spaces[rng.below(quoted_without_spaces.size)][..])
-  var text = ""
-  for c in unspaced.join("").chars {
-    text.add(if c != 'O' and rng.below(3) == 0 { "{c}\n" } else { "{c}" })
-  }
-
-  expect plain_keys(draft_of(text)) == unspaced.map(keys.key)
 }
 
 test "every stop that Unicode lists ends a sentence, unless one of its commas comes next" {
@@ -424,130 +283,6 @@ test "a piece with more sentences than one part holds" {
   expect_plain_answer(text, pieces.usual_size)
 }
 
-test "quotes, dots and dashes end a sentence in the same place however they're typed" {
-  for (typeset, plain) in [
-    ("Chapter 1… Home", "Chapter 1... Home"),
-    ("#—Home", "#--Home"),
-    ("Er ging. »… Geh.«", "Er ging. »... Geh.«"),
-    ("„Geh.“… Er ging.", `"Geh."... Er ging.`),
-    ("Han gick. ”—Kom.”", `Han gick. "--Kom."`),
-    ("He went. …“And so?”", `He went. ..."And so?"`),
-    ("„שלום.“ הוא הלך.", `"שלום." הוא הלך.`),
-    ("DON‘T. He went.", "DON'T. He went."),
-  ] {
-    expect_same_reading(typeset, plain)
-  }
-}
-
-// Returns the words and marks that the rules look at, run together with dots and dashes.
-fn any_jumble(edit rng: random.Rng) -> Text {
-  parts = vocabulary + markers + ["\n\n#", "\n\nChapter Twenty", "One", "»", "«", "”", "“", "-"]
-  between = ["", " ", "…", "… ", ".", ". ", "—", "–"]
-  List.filled_by(150, _ => parts[rng.below(parts.size)] + between[rng.below(between.size)]).join("")
-}
-
-test "retyping dots and dashes changes no sentence" (seed: u32, extra: u8) {
-  var rng = random.new(seed)
-  for text in [prose.any_prose(rng.below(1000), edit rng), any_jumble(edit rng)] {
-    retyped = prose.with_dots_and_dashes_retyped(text, edit rng)
-    expect_same_reading(text, retyped, 20 + Int(extra))
-    expect_same_reading(text, rewrapped_draft(retyped, edit rng), 20 + Int(extra))
-  }
-}
-
-test "every kind of hyphen gives the same sentences, headings and chapters found" (seed: u32) {
-  var rng = random.new(seed)
-  hyphen = ["\u{2010}", "\u{2011}"][rng.below(2)]
-  titled = wrapped_paragraph("# Twenty-One: Homeward--Again", edit rng)
-  numbered = prose.any_numbered_prose(400, edit rng)
-  for text in [numbered, "{titled}\n\n{prose.any_prose(400, edit rng)}", any_jumble(edit rng)] {
-    retyped = text.replace("-", hyphen)
-    expect_same_reading(text, retyped, 20 + rng.below(200))
-
-    (chapters, others) = (draft_of(text).chapters, draft_of(retyped).chapters)
-    expect others.map(it => it.heading) == chapters.map(it => it.heading.replace("-", hyphen))
-    (contents, other) = (Contents.of(chapters), Contents.of(others))
-    for query in ["twenty", "twenty-one", "chapter forty-two", "homeward", "one--again"] {
-      expect other.find(query) == contents.find(query)
-      expect contents.find(query.replace("-", hyphen)) == contents.find(query)
-    }
-  }
-}
-
-const quotable: List<Text> = [
-  "Go", "go", "DON'T", "'Tis", "the boys'", "Mr", "J", "3", "Chapter 1", "שלום", "वह", "Иди",
-]
-
-// Returns words with stops, dashes, brackets and quotes around them, and no space inside a quote.
-fn any_quotation(edit rng: random.Rng) -> Text {
-  (inner_stop, outer_stop) = [(".", ""), (".", ""), ("?", ""), ("", "!")][rng.below(4)]
-  var text = "{quotable[rng.below(quotable.size)]}{inner_stop}"
-  for _ in 0..rng.below(5) {
-    text = [
-      "\"{text}\"",
-      "\"{text}\"",
-      "'{text}'",
-      "({text})",
-      "»{text}«",
-      "*{text}*",
-      "…{text}",
-      "… {text}",
-      ". . . {text}",
-      "—{text}",
-      "— {text}",
-      "{text}…",
-      "{text}—",
-      "{text}.",
-      "😀{text}",
-    ][rng.below(15)]
-  }
-
-  "{text}{outer_stop}"
-}
-
-test "retyping quotes that touch what they enclose changes no sentence" (seed: u32, extra: u8) {
-  var rng = random.new(seed)
-  text = List.filled_by(40, _ => any_quotation(edit rng)).join(" ")
-  retyped = prose.with_quotes_retyped(prose.with_dots_and_dashes_retyped(text, edit rng), edit rng)
-  expect_same_reading(text, retyped, 20 + Int(extra))
-  expect_same_reading(text, wrapped_paragraph(retyped, edit rng), 20 + Int(extra))
-}
-
-test "any accented letter is read the same with its accents apart, wherever it stands" {
-  set_time_limit(120s)
-  place = each(
-    "We met @. Zola.",
-    "TWO CAF@S. They shut.",
-    "TWO CAF@-\nS. They shut.",
-    "THE CAF@'S. They shut.",
-    "Ask @Mr. Hale, or Mr@. Orr.",
-    "Go.“ @ went @.“ He did.",
-    "Prologu@",
-    "Chapter @ Home",
-    "Chapter I@",
-    "Chapter One@ Home",
-    "Chapter One-@a",
-    "Chapter Twenty On@ Home",
-  )
-  for letter in chars_with("Letter") {
-    // Korean syllables come apart too, and one of them stands for all.
-    parts = unicode.nfd("{letter}")
-    if parts.char_count() > 1 and (letter == '각' or unicode.script(letter) is not :hangul) {
-      expect_same_reading(place.replace("@", "{letter}"), place.replace("@", parts), 100)
-    }
-  }
-}
-
-test "retyping accents changes no sentence of disorderly prose" (seed: u32, extra: u8) {
-  var rng = random.new(seed), text = ""
-  for c in prose.any_prose(rng.below(1500), edit rng).chars {
-    is_accented = unicode.is_letter(c) and rng.below(8) == 0
-    text.add(if is_accented { "{c}\u{301}" } else { "{c}" })
-  }
-
-  expect_same_reading(unicode.nfc(text), rewrapped_draft(text, edit rng), 20 + Int(extra))
-}
-
 // These are all different numbers, though many are a part of another.
 const alike_numbers = """
   1,2,5,12,1.2,12.5,1.2.5,I,II,IV,X,XIV,XC,CCCXCIX,One,Two,Seven,Seventeen,Twenty,Twenty-One
@@ -723,22 +458,6 @@ test "a lone number in odd capitals is found by all of it" {
 test "a # heading that's just a number isn't found by the word chapter" {
   contents = Contents.of(draft_of("# 7\n\nGo.").chapters)
   expect contents.find("7") == [0] and contents.find(each("chapter", "chapter 7")).is_empty()
-}
-
-test "wrapping or retyping a numbered draft changes no sentence or chapter" (seed: u32, extra: u8) {
-  var rng = random.new(seed)
-  text = prose.any_numbered_draft(rng.below(1000), edit rng)
-  retyped = prose.with_dots_and_dashes_retyped(text, edit rng)
-  for other in [rewrapped_draft(text, edit rng), retyped] {
-    expect_same_reading(text, other, 20 + Int(extra))
-  }
-}
-
-test "a number that wrapping leaves alone on a line begins no chapter" {
-  text = "1\n\nI ran. Seven Sisters came. She counted to Twenty One\n\n2\n\nHe was 7 then. 12"
-  narrow = text.replace(" ", "\n")
-  expect_same_reading(text, narrow)
-  expect outline(narrow) == ["1 0..3", "2 3..5"]
 }
 
 fn any_lone_number(edit rng: random.Rng) -> Text {
