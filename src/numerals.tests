@@ -1,3 +1,6 @@
+import random
+import ./prose { spelled, wrapped_paragraph }
+
 test is_lone_number {
   "7"                      => true
   "0"                      => true
@@ -54,6 +57,17 @@ test "Roman letters are a number only if they're proper, and have no D or M" {
   for _ in 0..5 {
     words = each_with_each(words, word_list("I V X L C D M"))
     for word in words { expect is_lone_number(word) == proper.has(word) }
+  }
+}
+
+test "any number below a thousand can stand alone, in digits or in words" (seed: u32) {
+  var rng = random.new(seed)
+  for _ in 0..20 {
+    number = 1 + rng.below(999)
+    words = spelled(number)
+    for way in ["{number}", words, words.upper_ascii(), words.lower_ascii().replace("-", " ")] {
+      expect is_lone_number(wrapped_paragraph(way, edit rng))
+    }
   }
 }
 
