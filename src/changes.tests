@@ -1,4 +1,5 @@
 import random
+import ./books { Book, any_chapters }
 import ./model
 import ./prose
 import ./sentences
@@ -68,25 +69,12 @@ test "a passage in full has whole sentences and a short heading, all safe to pri
   expect answer_to("Bell\u{7}.", "").ends_with("\nCut old 1: Bell\u{fffd}.\n")
 }
 
-// A draft, with the number of each sentence's chapter. They're all 0 if it has none.
-data Book { lines: List<u32>, chapters: List<Int> }
-
-fn Book.of(lines: [u32], edit rng: random.Rng) -> Book {
+fn any_book(numbers: [u32], edit rng: random.Rng) -> Book {
   has_chapters = rng.below(5) > 0
-  chapters = lines.map(_ => if has_chapters { 1 + rng.below(4) } else { 0 })
-  Book { lines, chapters: chapters.sorted() }
-}
-
-fn Book.line(self, at: Int) -> Text { "This is the sentence with the number {@lines[at]}!" }
-
-fn Book.text(self) -> Text {
-  var text = ""
-  for at, chapter in @chapters {
-    if chapter != (@chapters.get(at - 1) else 0) { text.add("\n\nChapter {chapter}\n\n") }
-    text.add("{@line(at)} ")
+  Book {
+    lines: numbers.map(number => "This is the sentence with the number {number}!"),
+    chapters: if has_chapters { any_chapters(numbers.size, edit rng) } else { numbers.map(_ => 0) },
   }
-
-  text
 }
 
 fn Book.place(self, places: [Int]) -> Text {
@@ -96,11 +84,17 @@ fn Book.place(self, places: [Int]) -> Text {
 }
 
 // What the rules say about two books, a sentence at a time.
-data Revision { before: Book, after: Book, stayed: List<(Size, Size)>, moved: List<(Size, Size)> }
+data Revision {
+  before: Book,
+  after: Book,
+  stayed: List<(Size, Size)>,
+  moved: List<(Size, Size)>,
+  unique: List<(Size, Size)>,
+}
 
 // It's 0 if no chapter holds any of the unique sentences.
 fn Revision.now_in(self, chapter: Int) -> Int {
-  held = model.unique(@before.lines, @after.lines)
+  held = @unique
     .filter(pair => chapter > 0 and @before.chapters[pair.0] == chapter)
     .map(pair => @after.chapters[pair.1])
   held.min_by(it => (-held.count(other => other == it), it)) else 0
@@ -165,14 +159,14 @@ fn Listing.allows(self, places: [Int], chapter: Int) -> Bool {
 }
 
 fn Listing.shown(self, book: Book, places: [Int]) -> Text {
-  (if @is_full { places } else { places[..1] }).map(at => book.line(at)).join(" ")
+  (if @is_full { places } else { places[..1] }).map(at => book.lines[at][..]).join(" ")
 }
 
 test "any revision and any mixture of options get the answer that the rules give" (seed: u32) {
   var rng = random.new(seed)
   lines = List.filled_by(rng.below(30), _ => model.any_sentence(edit rng))
   revised = model.revised(lines, edit rng)
-  (before, after) = (Book.of(lines, edit rng), Book.of(revised, edit rng))
+  (before, after) = (any_book(lines, edit rng), any_book(revised, edit rng))
   listing = Listing {
     least: [1, 1, 2, 3][rng.below(4)],
     chapters: List.filled_by([0, 0, 1, 3][rng.below(4)], _ => "{1 + rng.below(4)}"),
@@ -185,7 +179,7 @@ test "any revision and any mixture of options get the answer that the rules give
   }
 
   (stayed, moved) = (model.stayed(lines, revised), model.moved(lines, revised))
-  revision = Revision { before, after, stayed, moved }
+  revision = Revision { before, after, stayed, moved, unique: model.unique(lines, revised) }
   (cut, added) = (lines.size - stayed.size - moved.size, revised.size - stayed.size - moved.size)
   expected = ["{stayed.size} stayed, {moved.size} moved, {cut} cut, {added} new."]
     + revision.table_lines()

@@ -1,9 +1,7 @@
 import random
+import ./books { Book, any_chapters }
 import ./model
 import ./sentences
-
-// A new draft, with the number of each sentence's chapter.
-data Book { lines: List<Str>, chapters: List<Int> }
 
 const lines: List<Text> = ["Ann woke.", "Bob ran.", "Cal hid.", "Dee sang.", "Rain fell."]
 
@@ -11,18 +9,8 @@ fn any_lines(count: Size, edit rng: random.Rng) -> List<Str> {
   List.filled_by(count, _ => lines[rng.below(lines.size)][..])
 }
 
-fn Book.text(self) -> Text {
-  var text = ""
-  for at, line in @lines {
-    if @chapters.get(at - 1) != @chapters[at] { text.add("\n\nChapter {@chapters[at]}\n\n") }
-    text.add("{line} ")
-  }
-
-  text
-}
-
 fn Book.count(self, before: [Str], start: Int, length: Int) -> Int {
-  model.compare_directly(before, @lines[start..start + length])
+  model.compare_directly(before, @lines[start..start + length].map(line => line[..]))
 }
 
 fn Book.row(self, before: [Str], label: Str, start: Int, length: Int) -> Text {
@@ -60,8 +48,8 @@ fn Book.expected(self, before: [Str], questions: Questions) -> Text? {
 test "any mixture of questions gets each one's answer, or else a refusal" (seed: u32) {
   var rng = random.new(seed)
   (before, size) = (any_lines(rng.below(8), edit rng), 1 + rng.below(12))
-  chapters = List.filled_by(size, _ => 1 + rng.below(4)).sorted()
-  book = Book { lines: any_lines(size, edit rng), chapters }
+  chapters = any_chapters(size, edit rng)
+  book = Book { lines: any_lines(size, edit rng).map(line => "{line}"), chapters }
   questions = Questions {
     chapters: List.filled_by(rng.below(4), _ => "{1 + rng.below(4)}"),
     passages: List.filled_by(rng.below(3), _ => {
