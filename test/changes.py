@@ -1,22 +1,17 @@
 #!/usr/bin/env python3
 """Runs `changes` on drafts of 40,000 sentences that are revised, shuffled or nearly all repeats.
 What it lists is checked against another algorithm, on the sentences as they were generated, and
-wrapping or retyping either draft must change no number. The times that it prints only mean
-something with `--thorough`, which optimizes the program."""
+wrapping or retyping either draft must change no number."""
 import collections
-import os
 import random
 import re
-import subprocess
-import textwrap
-import time
-import unicodedata
+
+from drafts import counts, in_groups, novel, retyped, revised, run
 
 SENTENCES = 40_000
 CHAPTER_SIZE = 2000
 WORDS = "the a of river night well-known café don’t he walked never said—and well…no door".split()
 STOCK_LINES = ["“Yes.”", "“No.”", "He nodded.", "Mr. Hale said nothing about it that night."]
-STRAIGHT = str.maketrans({"“": '"', "”": '"', "’": "'", "…": "...", "—": "--"})
 TITLE = re.compile(r"(Cut old|New|Moved) (\d+)\S* \(Chapter \d+\)(?: from old (\d+).*)?:")
 rng = random.Random(4)
 
@@ -31,29 +26,8 @@ def mostly_repeats(stock, others):
     return rng.sample(rng.choices(stock, k=SENTENCES - len(others)) + others, SENTENCES)
 
 
-def novel(sentences):
-    text = []
-    for at in range(0, len(sentences), 5):
-        if at % CHAPTER_SIZE == 0:
-            text.append(f"Chapter {at // CHAPTER_SIZE + 1}")
-        text.append(" ".join(sentences[at : at + 5]))
-    return "\n\n".join(text)
-
-
-def retyped(text):
-    paragraphs = unicodedata.normalize("NFD", text.translate(STRAIGHT)).split("\n\n")
-    return "\n\n".join(textwrap.fill(paragraph, 50) for paragraph in paragraphs)
-
-
-def run(command, old, new, *options):
-    for name, text in ("old.txt", old), ("new.txt", new):
-        with open(name, "w", encoding="utf-8") as file:
-            file.write(text)
-    words = [os.environ["PROGRAM"], command, "old.txt", "new.txt", *options]
-    began = time.monotonic()
-    output = subprocess.check_output(words, encoding="utf-8")
-    print(f"{command} took {time.monotonic() - began:.3f} s")
-    return output
+def laid_out(sentences):
+    return novel(in_groups(sentences, CHAPTER_SIZE))
 
 
 def find_stayed(old, new):
@@ -111,7 +85,7 @@ def check(old, new):
     moved = find_moved(old, new, stayed)
     cut = set(range(len(old))) - {*stayed.values(), *moved.values()}
     added = set(range(len(new))) - {*stayed, *moved}
-    output = run("changes", novel(old), novel(new), "--full")
+    output = run("changes", laid_out(old), laid_out(new), "--full")
     totals = f"{len(stayed)} stayed, {len(moved)} moved, {len(cut)} cut, {len(added)} new."
     assert output.splitlines()[1] == totals, (totals, output[:200])
     assert sorted(listed_sentences(output)) == sorted(
@@ -119,8 +93,8 @@ def check(old, new):
         + [("New", j, None, new[j]) for j in added]
         + [("Moved", j, i, new[j]) for j, i in moved.items()]
     )
-    whole_draft = run("compare", novel(old), novel(new)).splitlines()[3].split()
-    assert whole_draft[-2] == str(len(stayed)), whole_draft
+    _, rows = counts(laid_out(old), laid_out(new))
+    assert rows[0].survived == len(stayed), rows[0]
 
 
 def numbers(old, new):
@@ -128,12 +102,14 @@ def numbers(old, new):
 
 
 old = [any_sentence() for _ in range(SENTENCES)]
-revised = [any_sentence() if rng.random() < 0.2 else sentence for sentence in old]
-revised = revised[:3000] + revised[30_000:32_500] + revised[3000:30_000] + revised[32_500:]
-check(old, revised)
+new = revised(old, any_sentence, rng)
+new = new[:3000] + new[30_000:32_500] + new[3000:30_000] + new[32_500:]
+check(old, new)
 check(old, rng.sample(old, SENTENCES))
 for stock in STOCK_LINES[:2], old[:1500]:
     check(mostly_repeats(stock, old[-100:]), mostly_repeats(stock, old[-100:]))
 
-before, after = novel(old), novel(revised)
-assert numbers(retyped(before), after) == numbers(before, retyped(after)) == numbers(before, after)
+before, after = laid_out(old), laid_out(new)
+expected = numbers(before, after)
+assert numbers(retyped(before, 50), after) == expected
+assert numbers(before, retyped(after, 50)) == expected

@@ -2,12 +2,10 @@
 """Runs the built program on drafts of 100,000 sentences, about three times War and Peace, that are
 wrapped differently. Its counts are checked against another algorithm, on the sentences as they
 were generated."""
-import os
 import random
-import subprocess
 import sys
-import textwrap
-import time
+
+from drafts import counts, novel, revised, wrapped
 
 SENTENCES = int(sys.argv[1]) if len(sys.argv) > 1 else 100_000
 CHAPTER_SIZE = SENTENCES // 20
@@ -20,14 +18,6 @@ def any_sentence():
     if rng.random() < 0.03:
         return rng.choice(STOCK_LINES)
     return " ".join(rng.choices(WORDS, k=rng.randint(6, 22))).capitalize() + rng.choice("...?!")
-
-
-def write_draft(name, chapters, width):
-    with open(name, "w", encoding="utf-8") as file:
-        for number, chapter in enumerate(chapters, 1):
-            file.write(f"Chapter {number}\n\n")
-            for at in range(0, len(chapter), 5):
-                file.write(textwrap.fill(" ".join(chapter[at : at + 5]), width) + "\n\n")
 
 
 def compare_directly(old, stretch):
@@ -45,7 +35,7 @@ def compare_directly(old, stretch):
 
 
 old_chapters = [[any_sentence() for _ in range(CHAPTER_SIZE)] for _ in range(20)]
-new_chapters = [[any_sentence() if rng.random() < 0.2 else s for s in c] for c in old_chapters]
+new_chapters = [revised(chapter, any_sentence, rng) for chapter in old_chapters]
 new_chapters.insert(3, new_chapters.pop(15))
 
 # The only 100 sentences in a row that are all new have kept ones on both sides.
@@ -55,26 +45,21 @@ new_chapters[10][middle - 1 : middle + 101] = (
 )
 fresh = 10 * CHAPTER_SIZE + middle
 
-write_draft("old.txt", old_chapters, 72)
-write_draft("new.txt", new_chapters, 41)
 old, new = sum(old_chapters, []), sum(new_chapters, [])
-
-command = [os.environ["PROGRAM"], "compare", "old.txt", "new.txt", "-c", "chapter", "-r", "100"]
+options = ["-c", "chapter", "-r", "100"]
 stretches = [(0, len(new))] + [(at, at + CHAPTER_SIZE) for at in range(0, len(new), CHAPTER_SIZE)]
 for _ in range(5):
     start, end = sorted(rng.sample(range(len(new) + 1), 2))
-    command += ["-p", f"{start + 1}-{end}"]
+    options += ["-p", f"{start + 1}-{end}"]
     stretches.append((start, end))
 stretches.append((fresh, fresh + 100))
 
-began = time.monotonic()
-output = subprocess.run(command, check=True, capture_output=True, encoding="utf-8").stdout
-print(f"{len(new)} sentences took {time.monotonic() - began:.3f} s")
-
-assert output.startswith(f"The old draft has {len(old)} sentences,"), output
-rows = [line.split()[-4:-1] for line in output.split("\n\n")[1].splitlines()[1:]]
+before = wrapped(novel(old_chapters, end="\n\n"), 72)
+after = wrapped(novel(new_chapters, end="\n\n"), 41)
+sizes, rows = counts(before, after, *options)
+assert sizes.startswith(f"The old draft has {len(old)} sentences,"), sizes
 expected = [
-    [f"{start + 1}-{end}", str(end - start), str(compare_directly(old, new[start:end]))]
+    (f"{start + 1}-{end}", end - start, compare_directly(old, new[start:end]))
     for start, end in stretches
 ]
-assert rows == expected, f"expected {expected}, but got\n{output}"
+assert [(row.sentences, row.length, row.survived) for row in rows] == expected, (expected, rows)
