@@ -1,6 +1,6 @@
 // Reads a chapter's number, which is in digits, in Roman letters or in words.
 import unicode
-import ./characters { is_blank, is_hyphen }
+import ./characters { is_accent, is_blank, is_caseless, is_hyphen, is_in_word }
 import ./sentences
 import ./words { after_letters, is_one_of, skip, split_word, word_list }
 
@@ -65,7 +65,8 @@ const longer_number_words = Set.of(
 )
 
 // No chapter's number has a D or an M, so that "mix" is a word.
-const roman_letters = "ivxlc"
+const roman_capitals = ascii_set("IVXLC")
+const roman_letters = ascii_set("IVXLCivxlc")
 
 const proper_roman = Set.of(
   each_with_each(
@@ -80,6 +81,7 @@ const max_number_words = 5
 // No number's words are longer than this when they're run together.
 const max_number_letters = 100
 
+const digits = ascii_set("0123456789")
 const max_lone_digits = 3
 
 // Nearly any other paragraph has one of these.
@@ -94,32 +96,35 @@ pub fn read(text: Str, place: Place) -> Number? {
 // Returns each number that the text starts with, from the shortest. Only words can make several, as
 // "Twenty One" does.
 pub fn readings(text: Str, place: Place) -> List<Number> {
+  if read_digits(text, place) is some(number) { return [number] }
   (word, rest) = split_number_word(text)
-  if is_digits(word) { return [read_digits(text, rest, place) else return []] }
-  if is_roman(word, place) { return [Number { key: word.lower_ascii(), rest }] }
+  if roman_key(word, place) is some(key) { return [Number { key, rest }] }
   read_words(word, rest, place)
 }
 
 // Goes on past any points, as in 12.5. Returns none for "3.5b" and "3,000", which aren't 3.
-fn read_digits(text: Str, after_first_part: Str, place: Place) -> Number? {
-  var rest = after_first_part
-  while after_mark_in_digits(rest, ".") is some(from_part) {
-    (part, following) = split_word(from_part)
-    if not is_digits(part) { return none }
-    rest = following
-  }
-
+fn read_digits(text: Str, place: Place) -> Number? {
+  var rest = try after_digits(text)
+  while after_mark_in_digits(rest, ".") is some(part) { rest = try after_digits(part) }
   if after_mark_in_digits(rest, ",") is not none { return none }
-  digits = text[..text.size - rest.size]
-  is_long = digits.size > max_lone_digits or digits.has('.')
-  if place.long_digits or not is_long { Number { key: digits, rest } } else { none }
+  key = text[..text.size - rest.size]
+  is_long = key.size > max_lone_digits or key.has('.')
+  if place.long_digits or not is_long { Number { key, rest } } else { none }
 }
 
-fn is_roman(word: Str, place: Place) -> Bool {
-  not word.is_empty()
-    and word.bytes.all(c => roman_letters.has(c.lower_ascii()))
-    and (place.lower_roman or word == word.upper_ascii())
-    and (place.loose_roman or proper_roman.has(word.lower_ascii()))
+// Passes over the first word, if it has nothing but digits.
+fn after_digits(text: Str) -> Str? {
+  rest = text[text.skip(0, digits)..]
+  if rest.size == text.size { return none }
+  (next, _) = rest.decode_char(0) else return rest
+  if is_accent(next) or (is_in_word(next) and not is_caseless(next)) { none } else { rest }
+}
+
+fn roman_key(word: Str, place: Place) -> Text? {
+  letters = if place.lower_roman { roman_letters } else { roman_capitals }
+  if word.is_empty() or word.skip(0, letters) < word.size { return none }
+  key = word.lower_ascii()
+  if place.loose_roman or proper_roman.has(key) { key } else { none }
 }
 
 fn read_words(first: Str, after_first: Str, place: Place) -> List<Number> {
@@ -295,8 +300,6 @@ fn after_mark_in_digits(text: Str, mark: Str) -> Str? {
   rest = try text.strip_prefix(mark)
   if (try rest.get(0)).is_digit() { rest } else { none }
 }
-
-fn is_digits(word: Str) -> Bool { not word.is_empty() and word.bytes.all(c => c.is_digit()) }
 
 fn or_nothing(words: Str) -> List<Text> { [""] + word_list(words) }
 

@@ -81,6 +81,8 @@ test keys_by_place {
   "1914"                => "1914 - 1914"
   "3.5"                 => "3.5 - 3.5"
   "3.5b"                => "- - -"
+  "7\u{301}"            => "- - -"
+  "7他"                 => "7 7 7"
   "3,000"               => "- - -"
   "XIV"                 => "xiv xiv xiv"
   "xiv"                 => "- - xiv"
