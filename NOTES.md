@@ -22,7 +22,6 @@
 ## Other rules
 
 ### Matching
-- Matching ignores every space, so "a part" matches "apart".
 - Two ways of typing an accent are the same if Unicode's NFC makes them so, which also covers Korean
   syllables and signs such as the ohm.
 - A zero-width space or a byte-order mark is ignored in matching, and before a chapter's marker.
